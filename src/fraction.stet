@@ -1,0 +1,143 @@
+// Exact fractions of any size.
+import big { Integer, Nat }
+
+// A fraction in lowest terms, so that `==` compares values.
+pub type Fraction { pub readonly numerator: Integer, pub readonly denominator: Integer }
+  claim @denominator.value() > 0
+
+// Says that this fraction equals top / bottom, given that bottom isn't 0.
+pub spec fn Fraction.equals(self, top: Int, bottom: Int) -> Bool {
+  @top() * bottom == top * @bottom()
+}
+
+pub spec fn Fraction.top(self) -> Int { @numerator.value() }
+pub spec fn Fraction.bottom(self) -> Int { @denominator.value() }
+
+pub fn Fraction.whole(take number: Integer) -> Fraction {
+  claim result.equals((old number).value(), 1)
+
+  Fraction { numerator: number, denominator: Integer.from_int(1) }
+}
+
+pub fn Fraction.from_int(number: Int) -> Fraction {
+  claim result.equals(number, 1)
+
+  Fraction.whole(Integer.from_int(number))
+}
+
+fn divide_evenly(number: Integer, divisor: Integer) -> Integer {
+  claim result.value() * divisor.value() == number.value()
+
+  division = number.div_rem_truncated(divisor) else panic("a common divisor isn't 0")
+  if not division.remainder.is_zero() { panic("a common divisor leaves no remainder") }
+  division.quotient
+}
+
+fn in_lowest_terms(top: Integer, bottom: Integer) -> Fraction {
+  proved require bottom.value() > 0
+  claim result.equals(top.value(), bottom.value())
+
+  common = top.magnitude.gcd(bottom.magnitude).to_integer()
+  Fraction { numerator: divide_evenly(top, common), denominator: divide_evenly(bottom, common) }
+}
+
+pub fn Fraction.plus(self, other: Fraction) -> Fraction {
+  claim result.equals(@top() * other.bottom() + other.top() * @bottom(), @bottom() * other.bottom())
+
+  top = @numerator.mul(other.denominator).add(other.numerator.mul(@denominator))
+  in_lowest_terms(top, @denominator.mul(other.denominator))
+}
+
+pub fn Fraction.negated(self) -> Fraction {
+  claim result.equals(-@top(), @bottom())
+
+  Fraction { numerator: @numerator.neg(), denominator: @denominator }
+}
+
+pub fn Fraction.times(self, other: Fraction) -> Fraction {
+  claim result.equals(@top() * other.top(), @bottom() * other.bottom())
+
+  in_lowest_terms(@numerator.mul(other.numerator), @denominator.mul(other.denominator))
+}
+
+// Returns none for 0.
+pub fn Fraction.reciprocal(self) -> Fraction? {
+  claim (result is none) == (@top() == 0)
+  claim if result is some(inverse) { inverse.equals(@bottom(), @top()) }
+
+  if @numerator.is_zero() { return none }
+  numerator = if @numerator.negative { @denominator.neg() } else { @denominator }
+  Fraction { numerator, denominator: @numerator.abs() }
+}
+
+pub fn Fraction.sign(self) -> Int { @numerator.sign() }
+pub fn Fraction.is_whole(self) -> Bool { @denominator.to_int() == 1 }
+
+// Returns the size in bits of the longer of the numerator and the denominator.
+pub fn Fraction.bit_length(self) -> Int {
+  max(@numerator.magnitude.bit_length(), @denominator.magnitude.bit_length())
+}
+
+// Returns the nearest float, which is infinite if the fraction is too large for one.
+pub fn Fraction.to_float(self) -> F64 {
+  @numerator.divide_to_float(@denominator) else F64.infinity().copysign(F64(@sign()))
+}
+
+// Returns none unless the power is a fraction. As with floats, a negative number has only whole
+// powers. It's also none if the result is sure to have more than `max_bits` bits.
+pub fn Fraction.power(self, exponent: Fraction, max_bits: Size) -> Fraction? {
+  base = if exponent.sign() < 0 { try @reciprocal() } else { self }
+  root = try base.root(exponent.denominator.magnitude)
+  count = exponent.numerator.magnitude
+  if count.is_zero() { return Fraction.from_int(1) }
+
+  // The powers of 0, 1 and -1 don't grow, however large the exponent is.
+  if root.bit_length() == 1 {
+    return if count.is_odd() { root } else { root.times(root) }
+  }
+
+  times = try count.to_u64()
+  if times > u64(max_bits / (root.bit_length() - 1)) { return none }
+  in_lowest_terms(root.numerator.pow(Int(times)), root.denominator.pow(Int(times)))
+}
+
+fn Fraction.root(self, degree: Nat) -> Fraction? {
+  if degree.to_u64() == 1 { return self }
+  if @sign() < 0 { return none }
+  top = try whole_root(@numerator.magnitude, degree)
+  bottom = try whole_root(@denominator.magnitude, degree)
+  Fraction.whole(top.to_integer()).times(try Fraction.whole(bottom.to_integer()).reciprocal())
+}
+
+// Returns the whole number whose power of this degree is `number`, if there is one.
+fn whole_root(number: Nat, degree: Nat) -> Nat? {
+  bits = number.bit_length()
+  if bits <= 1 { return number }
+
+  // Any root would be at least 2, whose power has more bits than its degree.
+  wide_degree = try degree.to_u64()
+  if wide_degree >= u64(bits) { return none }
+  count = Int(wide_degree)
+
+  // Newton's method, which comes down to the root's whole part from above.
+  var root = Nat.from_u64(1).shl(bits.ceil_div(count))
+  loop {
+    share = floor_divide(number, root.pow(count - 1))
+    next = floor_divide(root.mul(Nat.from_u64(wide_degree - 1)).add(share), degree)
+    if next.compare(root) >= 0 { break }
+    root = next
+  }
+
+  if root.pow(count) == number { root } else { none }
+}
+
+fn floor_divide(number: Nat, divisor: Nat) -> Nat {
+  division = number.div_rem(divisor) else panic("a root and its degree are positive")
+  division.quotient
+}
+
+Fraction is Shown {
+  fn text(self) -> Text {
+    if @is_whole() { "{@numerator}" } else { "{@numerator}/{@denominator}" }
+  }
+}
