@@ -1,0 +1,107 @@
+// The numbers in a model, which stay exact for as long as they can.
+import ./fraction { Fraction }
+
+// A constant with more bits than this, or about 20,000 digits, is rounded. Otherwise a few
+// characters, such as 1.0001^1e12, could ask for more memory than there is.
+const max_exact_bits = 1 << 16
+
+pub type Constant {
+  pub readonly exact: Fraction?,  // This is none if the constant had to be rounded.
+  float_bits: u64,  // The nearest float is kept as bits, since a key can't be a float.
+}
+
+pub table Undefined | message: Str {
+  division_by_zero  | "this divides by zero"
+  not_real          | "this isn't a real number"
+  too_large         | "this number is too large"
+}
+
+pub fn Constant.from_int(number: Int) -> Constant {
+  Constant { exact: Fraction.from_int(number), float_bits: F64(number).bits() }
+}
+
+pub fn Constant.from_fraction(take value: Fraction) -> Constant {
+  nearest = value.to_float()
+  if value.bit_length() > max_exact_bits { return Constant.rounded(nearest) }
+  Constant { exact: value, float_bits: nearest.bits() }
+}
+
+pub fn Constant.rounded(value: F64) -> Constant {
+  claim if succeeds { result.exact is none }
+
+  if value.is_nan() { fail Undefined.not_real }
+  if not value.is_finite() { fail Undefined.too_large }
+  Constant { exact: none, float_bits: value.bits() }
+}
+
+// Fails for an exact constant that's too large for a float.
+pub fn Constant.to_float(self) -> F64 {
+  value = F64.from_bits(@float_bits)
+  if not value.is_finite() { fail Undefined.too_large }
+  value
+}
+
+// A rounded constant is never known to be any particular number.
+pub fn Constant.is_exactly(self, number: Int) -> Bool {
+  @exact is some(value) and value.is_whole() and value.numerator.to_int() == number
+}
+
+pub fn Constant.is_negative(self) -> Bool {
+  if @exact is some(value) { value.sign() < 0 } else { F64.from_bits(@float_bits) < 0.0 }
+}
+
+pub fn Constant.negated(self) -> Constant {
+  if @is_exactly(0) { return self }
+  float_bits = (-F64.from_bits(@float_bits)).bits()
+  Constant { exact: @exact.map(value => value.negated()), float_bits }
+}
+
+pub fn Constant.abs(self) -> Constant {
+  if @is_negative() { @negated() } else { self }
+}
+
+pub fn Constant.plus(self, other: Constant) -> Constant {
+  // Rounding is never forgotten.
+  claim if succeeds and result.exact is not none { @exact is not none and other.exact is not none }
+
+  if @exact is some(a) and other.exact is some(b) { return Constant.from_fraction(a.plus(b)) }
+  Constant.rounded(@to_float() + other.to_float())
+}
+
+pub fn Constant.times(self, other: Constant) -> Constant {
+  // Rounding is never forgotten, unless it's multiplied by 0.
+  claim if succeeds and result.exact is not none {
+    (@exact is not none and other.exact is not none) or @is_exactly(0) or other.is_exactly(0)
+  }
+
+  if @exact is some(a) and other.exact is some(b) { return Constant.from_fraction(a.times(b)) }
+  if @is_exactly(0) or other.is_exactly(0) { return Constant.from_int(0) }
+  Constant.rounded(@to_float() * other.to_float())
+}
+
+pub fn Constant.reciprocal(self) -> Constant {
+  value = @exact else return Constant.rounded(1.0 / @to_float())
+  Constant.from_fraction(value.reciprocal() else fail Undefined.division_by_zero)
+}
+
+pub fn Constant.power(self, exponent: Constant) -> Constant {
+  if @is_exactly(0) and exponent.is_negative() { fail Undefined.division_by_zero }
+  if @exact is some(base) and exponent.exact is some(count) {
+    if exact_power(base, count) is some(value) { return Constant.from_fraction(value) }
+  }
+
+  Constant.rounded(@to_float().pow(exponent.to_float()))
+}
+
+// Returns none if the power isn't a fraction, or is too long to keep.
+pub fn exact_power(base: Fraction, exponent: Fraction) -> Fraction? {
+  base.power(exponent, max_exact_bits)
+}
+
+pub fn Constant.sine(self) -> Constant {
+  if @is_exactly(0) { self } else { Constant.rounded(@to_float().sin_full_range()) }
+}
+
+pub fn Constant.cosine(self) -> Constant {
+  if @is_exactly(0) { Constant.from_int(1) } else { Constant.rounded(@to_float().cos_full_range()) }
+}
