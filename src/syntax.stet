@@ -1,0 +1,172 @@
+// Reads the text of a model into statements. README.md describes the notation.
+import big
+import scan
+import system
+import ./constant { Constant, Undefined }
+import ./fraction { Fraction }
+
+pub type Operator = add | subtract | multiply | divide | raise
+pub type Function = sqrt | sin | cos
+
+pub type Expression =
+  | number(Constant)
+  | name(Text)  // A derivative's name includes its primes.
+  | negation(Expression)
+  | call(Function, Expression)
+  | chain(Expression, List<Link>)  // This is a list so that a long sum isn't a deep tree.
+
+// One step of a chain, which is worked out from left to right.
+pub data Link { operator: Operator, operand: Expression }
+
+pub type Meaning =
+  | definition(name: Text, value: Expression)
+  | equation(name: Text, order: Size, value: Expression)
+  | start(name: Text, time: Expression, value: Expression)
+  | until(time: Expression)
+
+pub data Statement { line: Int, meaning: Meaning }
+
+const digits = ascii_set("0123456789")
+const name_bytes = ascii_set_where(byte => byte.is_letter() or byte.is_digit() or byte == '_')
+
+pub fn parse(text: Str) -> List<Statement> {
+  lines = scan.LineIndex.new(text)
+  var input = scan.new(text, scan.Comments { line: "#" }), statements = List<Statement>()
+  while input.skip_to_token() is not none {
+    if not starts_line(input) { fail input.error("expected an operator or a new line") }
+    line = lines.line_at(input.offset())
+    meaning = parse_statement(edit input) catch TooDeep(_) {
+      fail input.error("this is nested too deeply, so give a part of it a name")
+    }
+
+    statements.push(Statement { line, meaning })
+  }
+
+  statements
+}
+
+fn starts_line(input: scan.Scanner) -> Bool {
+  (before, after) = input.text_since(0).cut_last('\n')
+  (after else before).is_blank()
+}
+
+fn parse_statement(edit input: scan.Scanner) -> Meaning {
+  if input.eat_keyword("until", name_bytes) { return :until(parse_sum(edit input)) }
+
+  name = parse_name(edit input) else fail input.error("expected a name")
+  if input.eat_token("(") {
+    time = parse_enclosed(edit input)
+    input.expect_token("=")
+    return :start(name, time, parse_sum(edit input))
+  }
+
+  input.expect_token("=")
+  value = parse_sum(edit input)
+  order = name.count("'")
+  if order == 0 { :definition(name, value) } else { :equation(name.cut('\'').0, order, value) }
+}
+
+fn parse_name(edit input: scan.Scanner) -> Text? {
+  first = try input.skip_to_token()
+  if not (first.is_letter() or first == '_') { return none }
+
+  start = input.offset()
+  input.skip_while(name_bytes)
+  input.skip_while("'")
+  copy input.text_since(start)
+}
+
+fn chain(take first: Expression, take links: List<Link>) -> Expression {
+  if links.is_empty() { first } else { :chain(first, links) }
+}
+
+fn parse_sum(edit input: scan.Scanner) -> Expression {
+  first = parse_product(edit input)
+  var links = List<Link>()
+  while eat_operator(edit input, [("+", :add), ("-", :subtract)]) is some(operator) {
+    links.push(Link { operator, operand: parse_product(edit input) })
+  }
+
+  chain(first, links)
+}
+
+fn parse_product(edit input: scan.Scanner) -> Expression {
+  first = parse_factor(edit input)
+  var links = List<Link>()
+  while eat_operator(edit input, [("*", :multiply), ("/", :divide)]) is some(operator) {
+    links.push(Link { operator, operand: parse_factor(edit input) })
+  }
+
+  chain(first, links)
+}
+
+fn eat_operator(edit input: scan.Scanner, choices: [(Str, Operator)]) -> Operator? {
+  for (symbol, operator) in choices {
+    if input.eat_token(symbol) { return operator }
+  }
+
+  none
+}
+
+// As in print, -x^2 is -(x^2), and a^b^c is a^(b^c).
+fn parse_factor(edit input: scan.Scanner) -> Expression {
+  max_depth 1000  // Every kind of nesting passes through here, and the stack has to hold it.
+
+  if input.eat_token("-") { return :negation(parse_factor(edit input)) }
+  if input.eat_token("+") { return parse_factor(edit input) }
+
+  base = parse_operand(edit input)
+  if not input.eat_token("^") { return base }
+  :chain(base, [Link { operator: :raise, operand: parse_factor(edit input) }])
+}
+
+fn parse_operand(edit input: scan.Scanner) -> Expression {
+  if input.eat_token("(") { return parse_enclosed(edit input) }
+  if input.skip_to_token() is some('0'..='9' | '.') { return :number(parse_number(edit input)) }
+
+  start = input.offset()
+  name = parse_name(edit input) else fail input.error("expected a number, a name or \"(\"")
+  if not input.eat_token("(") { return :name(name) }
+
+  function = Function.from_name(name) else {
+    known = Function.all.map(each => each.name).join(", ")
+    fail input.error_at(start, "{name} isn't one of the functions, which are {known}")
+  }
+
+  :call(function, parse_enclosed(edit input))
+}
+
+// Parses what follows an opening parenthesis.
+fn parse_enclosed(edit input: scan.Scanner) -> Expression {
+  inner = parse_sum(edit input)
+  input.expect_token(")")
+  inner
+}
+
+// A decimal stands for its exact value, so 0.1 is one tenth.
+fn parse_number(edit input: scan.Scanner) -> Constant {
+  start = input.offset()
+  whole = copy input.eat_while(digits)
+  decimals = if input.eat(".") { copy input.eat_while(digits) } else { "" }
+  mantissa = parse_whole(whole + decimals) else fail input.error_at(start, "expected a digit")
+
+  var exponent = big.Integer.from_int(0)
+  if input.eat("e") or input.eat("E") {
+    exponent_start = input.offset()
+    _ = input.eat("+") or input.eat("-")
+    input.skip_while(digits)
+    exponent = parse_whole(input.text_since(exponent_start))
+      else fail input.error("expected the exponent's digits")
+  }
+
+  decimal_value(mantissa, exponent.sub_int(decimals.size)) catch Undefined(reason) {
+    fail input.error_at(start, reason.message)
+  }
+}
+
+fn parse_whole(text: Str) -> big.Integer? { big.Integer.parse_decimal(text, system.no_limit) }
+
+fn decimal_value(mantissa: big.Integer, exponent: big.Integer) -> Constant {
+  scale = Constant.from_int(10).power(Constant.from_fraction(Fraction.whole(exponent)))
+  Constant.from_fraction(Fraction.whole(mantissa)).times(scale)
+}

@@ -1,0 +1,68 @@
+// Writes an expression with all of its parentheses.
+fn spelled(expression: Expression) -> Text {
+  match expression {
+    :number(value) => if value.exact is some(exact) { "{exact}" } else { "rounded" }
+    :name(name) => name
+    :negation(inner) => "(negate {spelled(inner)})"
+    :call(function, inner) => "({function.name} {spelled(inner)})"
+    :chain(first, links) => {
+      var text = spelled(first)
+      for link in links {
+        text = "({text} {link.operator.name} {spelled(link.operand)})"
+      }
+
+      text
+    }
+  }
+}
+
+fn reading(expression: Str) -> Text {
+  statements = parse("a = {expression}")
+  :definition(_, value) = statements[0].meaning else panic("that was a definition")
+  spelled(value)
+}
+
+fn complaint(text: Str) -> Text {
+  _ = parse(text) catch e { return "{e.line}:{e.column}: {e.message}" }
+  "none"
+}
+
+test reading {
+  "a - b - c"               => "((a subtract b) subtract c)"
+  "a + b / c * d"           => "(a add ((b divide c) multiply d))"
+  "-x^2"                    => "(negate (x raise 2))"
+  "a^b^-c"                  => "(a raise (b raise (negate c)))"
+  "+sqrt(x'' * (y + 1))"    => "(sqrt (x'' multiply (y add 1)))"
+  "a +  # why\n b\n  - c"   => "((a add b) subtract c)"
+  "0.1"                     => "1/10"
+  ".5"                      => "1/2"
+  "12.5e-3"                 => "1/80"
+  "2.E+3"                   => "2000"
+  "1e-99999999999999999999" => "rounded"
+}
+
+test "each kind of statement is read, with its line" {
+  one = Expression.number(Constant.from_int(1))
+  expect parse("# A model\nk = 1\r\n\nx'' = k\nx'(1) = 1\nuntil 1\nuntil_then = 1") == [
+    Statement { line: 2, meaning: :definition("k", one) },
+    Statement { line: 4, meaning: :equation("x", 2, :name("k")) },
+    Statement { line: 5, meaning: :start("x'", one, one) },
+    Statement { line: 6, meaning: :until(one) },
+    Statement { line: 7, meaning: :definition("until_then", one) },
+  ]
+}
+
+test complaint {
+  "a = 2 x"        => "1:7: expected an operator or a new line"
+  "a = 1\n= 2"     => "2:1: expected a name"
+  "a = 1 *"        => "1:8: expected a number, a name or \"(\""
+  "a = tan(1)"     => "1:5: tan isn't one of the functions, which are sqrt, sin, cos"
+  "a = ."          => "1:5: expected a digit"
+  "a = 1e+"        => "1:8: expected the exponent's digits"
+  "a = 1e99999999" => "1:5: this number is too large"
+}
+
+test "an unclosed parenthesis and endless nesting are refused" {
+  expect complaint("a = (1").starts_with("1:7: expected")
+  expect complaint("a = " + each("(", "-", "2^", "sin(").repeat(5000)).contains("nested too deeply")
+}
