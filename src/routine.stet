@@ -1,0 +1,221 @@
+// A routine is a list of series, each made by one elementary operation on earlier ones. This module
+// is the only way to build one, and it sees to the order and to sharing.
+import ./constant { Constant }
+
+// A series is known by its position in the routine. No series is a constant: those are kept inside
+// `shift`, `scale`, `power` and Term, so a `product` can't be written with one.
+pub type Operation =
+  | variable(Size)
+  | time
+  | shift(Size, Constant)
+  | scale(Size, Constant)
+  | sum(Size, Size)
+  | difference(Size, Size)
+  | square(Size)
+  | product(Size, Size)
+  | quotient(Size, Size)
+  | sqrt(Size)
+  | power(Size, Constant)
+  | sine(Size)  // Its companion, the cosine of the same series, comes right after it.
+  | cosine(Size)
+
+// The value of an expression: a constant, or a constant times a series.
+pub type Term = constant(Constant) | scaled(Constant, Size)
+
+// A state variable, whose derivative is `rate`.
+pub data Variable { name: Text, rate: Term }
+
+pub type Routine {
+  pub readonly variables: List<Variable>,  // These are also the first series.
+  pub readonly operations: List<Operation>,
+  pub readonly lines: List<Int>,  // The line of the model that first needed each series.
+  positions: Map<Operation, Size>,
+}
+  claim @variables.size <= @operations.size and @lines.size == @operations.size
+  claim every variable in @variables { variable.rate.is_within(@operations.size) }
+
+  // An operation's operands come before it, and its companion is beside it.
+  claim every at, operation in @operations { operation.reads_only_below(at) }
+  claim every at in 0..@operations.size { has_companion(@operations, at) }
+  claim every at, operation in @operations {
+    if at < @variables.size { operation == :variable(at) } else { operation is not :variable(_) }
+  }
+
+  // No operation appears twice, even with its operands the other way round.
+  claim every at, operation in @operations { @positions.get(operation) == at }
+  claim every operation, at in @positions { at < @operations.size and @operations[at] == operation }
+  claim every operation in @operations { operation.is_in_standard_form() }
+
+pub spec fn Term.is_within(self, size: Int) -> Bool {
+  match self {
+    :constant(_) => true
+    :scaled(_, series) => series < size
+  }
+}
+
+pub spec fn Operation.reads_only_below(self, limit: Int) -> Bool {
+  match self {
+    :variable(_) | :time => true
+    :shift(a, _) | :scale(a, _) | :power(a, _) => a < limit
+    :square(a) | :sqrt(a) | :sine(a) | :cosine(a) => a < limit
+    :sum(a, b) | :difference(a, b) | :product(a, b) | :quotient(a, b) => a < limit and b < limit
+  }
+}
+
+pub spec fn has_companion(operations: [Operation], at: Int) -> Bool {
+  match operations.get(at) {
+    some(:sine(angle)) => operations.get(at + 1) == :cosine(angle)
+    some(:cosine(angle)) => operations.get(at - 1) == :sine(angle)
+    else => true
+  }
+}
+
+spec fn Operation.is_in_standard_form(self) -> Bool {
+  match self {
+    :sum(a, b) => a <= b
+    :product(a, b) => a < b
+    else => true
+  }
+}
+
+pub proof fn nothing_is_repeated(routine: Routine, first: Size, second: Size) {
+  require first < routine.operations.size, second < routine.operations.size, first != second
+  claim routine.operations[first] != routine.operations[second]
+  claim if routine.operations[first] is :sum(a, b) { routine.operations[second] != :sum(b, a) }
+  claim if routine.operations[first] is :product(a, b) {
+    routine.operations[second] != :product(b, a)
+  }
+}
+
+pub fn Operation.in_standard_form(self) -> Operation {
+  match self {
+    :sum(a, b) => :sum(min(a, b), max(a, b))
+    :product(a, b) => if a == b { :square(a) } else { :product(min(a, b), max(a, b)) }
+    else => self
+  }
+}
+
+// Returns the same operation on other series.
+fn Operation.renumbered(self, new_position: fn(Size) -> Size) -> Operation {
+  match self {
+    :variable(_) | :time => self
+    :shift(a, amount) => :shift(new_position(a), amount)
+    :scale(a, factor) => :scale(new_position(a), factor)
+    :sum(a, b) => :sum(new_position(a), new_position(b))
+    :difference(a, b) => :difference(new_position(a), new_position(b))
+    :square(a) => :square(new_position(a))
+    :product(a, b) => :product(new_position(a), new_position(b))
+    :quotient(a, b) => :quotient(new_position(a), new_position(b))
+    :sqrt(a) => :sqrt(new_position(a))
+    :power(a, exponent) => :power(new_position(a), exponent)
+    :sine(a) => :sine(new_position(a))
+    :cosine(a) => :cosine(new_position(a))
+  }
+}
+
+fn Operation.operands(self) -> List<Size> {
+  match self {
+    :variable(_) | :time => []
+    :shift(a, _) | :scale(a, _) | :power(a, _) => [a]
+    :square(a) | :sqrt(a) | :sine(a) | :cosine(a) => [a]
+    :sum(a, b) | :difference(a, b) | :product(a, b) | :quotient(a, b) => [a, b]
+  }
+}
+
+// Starts a routine whose variables, each given by its name and line, stand still.
+pub fn Routine.new(declared: [(Text, Int)]) -> Routine {
+  claim result.variables.size == declared.size
+
+  var positions = Map<Operation, Size>()
+  for at in 0..declared.size {
+    invariant every done in 0..at { positions.get(:variable(done)) == done }
+    invariant every operation, done in positions { done < at and operation == :variable(done) }
+
+    positions[:variable(at)] = at
+  }
+
+  Routine {
+    variables: declared.map(((name, _)) => Variable {
+      name,
+      rate: :constant(Constant.from_int(0)),
+    }),
+    operations: List.filled_by(declared.size, at => Operation.variable(at)),
+    lines: declared.map(((_, line)) => line),
+    positions,
+  }
+}
+
+pub fn Routine.set_rate(edit self, variable: Size, take rate: Term) {
+  proved require rate.is_within(@operations.size)
+
+  @variables[variable].rate = rate
+}
+
+// Returns the series that this operation makes, which is an existing one if possible.
+pub fn Routine.add(edit self, requested: Operation, line: Int) -> Size {
+  proved require requested.reads_only_below(@operations.size) and requested is not :variable(_)
+  claim result < @operations.size and @operations[result] == requested.in_standard_form()
+  claim (old @operations).is_prefix_of(@operations) and @variables == old @variables
+
+  operation = requested.in_standard_form()
+  if @positions.get(operation) is some(known) { return known }
+
+  at = @operations.size
+  if operation is :sine(angle) | :cosine(angle) {
+    @positions[:sine(angle)] = at
+    @positions[:cosine(angle)] = at + 1
+    @operations.extend([:sine(angle), :cosine(angle)])
+    @lines.extend([line, line])
+    return if operation is :sine(_) { at } else { at + 1 }
+  }
+
+  @positions[operation] = at
+  @operations.push(operation)
+  @lines.push(line)
+  at
+}
+
+// Returns this routine without the series that no variable's rate depends on.
+pub fn Routine.without_unused(self) -> Routine {
+  claim result.variables.size == @variables.size
+
+  var kept = Routine(List.filled_by(@variables.size, at => (@variables[at].name, @lines[at])))
+  var moved = Map<Size, Size>()
+  is_used = @used_series()
+  for at, operation in @operations {
+    invariant kept.variables.size == @variables.size
+    invariant every _, position in moved { position < kept.operations.size }
+
+    if operation is :variable(_) {
+      moved[at] = at
+    } else if is_used[at] {
+      moved[at] = kept.add(operation.renumbered(operand => moved[operand]), @lines[at])
+    }
+  }
+
+  for at, variable in @variables {
+    invariant kept.variables.size == @variables.size
+    invariant every _, position in moved { position < kept.operations.size }
+
+    kept.set_rate(at, match variable.rate {
+      :constant(value) => :constant(value)
+      :scaled(factor, series) => :scaled(factor, moved[series])
+    })
+  }
+
+  kept
+}
+
+fn Routine.used_series(self) -> List<Bool> {
+  var is_used = List.filled(@operations.size, false)
+  for variable in @variables {
+    if variable.rate is :scaled(_, series) { is_used[series] = true }
+  }
+
+  for at, operation in reverse @operations {
+    if not is_used[at] { continue }
+    for operand in operation.operands() { is_used[operand] = true }
+  }
+
+  is_used
+}
