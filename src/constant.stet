@@ -105,3 +105,8 @@ pub fn Constant.sine(self) -> Constant {
 pub fn Constant.cosine(self) -> Constant {
   if @is_exactly(0) { Constant.from_int(1) } else { Constant.rounded(@to_float().cos_full_range()) }
 }
+
+// Says whether the constant's size is between 2^-bits and 2^bits.
+pub fn Constant.is_within_bits(self, bits: Int) -> Bool {
+  1.0.ldexp(-bits) <= F64.from_bits(@float_bits).abs() <= 1.0.ldexp(bits)
+}

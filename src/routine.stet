@@ -78,6 +78,20 @@ spec fn Operation.is_in_standard_form(self) -> Bool {
   }
 }
 
+// Says whether each of the series' coefficients takes a sum over earlier ones, as a full
+// multiplication's does.
+pub fn Operation.is_convolution(self) -> Bool {
+  match self {
+    :variable(_) | :time | :shift(_, _) | :scale(_, _) | :sum(_, _) | :difference(_, _) => false
+    :square(_) | :product(_, _) | :quotient(_, _) => true
+    :sqrt(_) | :power(_, _) | :sine(_) | :cosine(_) => true
+  }
+}
+
+pub fn Routine.convolution_count(self) -> Int {
+  @operations.count(operation => operation.is_convolution())
+}
+
 pub proof fn nothing_is_repeated(routine: Routine, first: Size, second: Size) {
   require first < routine.operations.size, second < routine.operations.size, first != second
   claim routine.operations[first] != routine.operations[second]
@@ -156,6 +170,7 @@ pub fn Routine.add(edit self, requested: Operation, line: Int) -> Size {
   proved require requested.reads_only_below(@operations.size) and requested is not :variable(_)
   claim result < @operations.size and @operations[result] == requested.in_standard_form()
   claim (old @operations).is_prefix_of(@operations) and @variables == old @variables
+  claim if not requested.is_convolution() { @convolution_count() == (old self).convolution_count() }
 
   operation = requested.in_standard_form()
   if @positions.get(operation) is some(known) { return known }
