@@ -120,9 +120,9 @@ fn Builder.add(edit self, left: Term, right: Term) -> Term {
   match (left, right) {
     (:constant(a), :constant(b)) => :constant(a.plus(b))
     (:constant(amount), :scaled(factor, series)) | (:scaled(factor, series), :constant(amount)) => {
-      if amount.is_exactly(0) { return :scaled(factor, series) }
+      if amount.is_exactly(0) { return :scaled(copy factor, series) }
       unsigned = @multiplied_out(factor.abs(), series)
-      if not factor.is_negative() { return @term(:shift(unsigned, amount)) }
+      if not factor.is_negative() { return @term(:shift(unsigned, copy amount)) }
       negated(@term(:shift(unsigned, amount.negated())))
     }
     (:scaled(a, x), :scaled(b, y)) => {

@@ -51,7 +51,7 @@ pub fn Fraction.plus(self, other: Fraction) -> Fraction {
 pub fn Fraction.negated(self) -> Fraction {
   claim result.equals(-@top(), @bottom())
 
-  Fraction { numerator: @numerator.neg(), denominator: @denominator }
+  Fraction { numerator: @numerator.neg(), denominator: copy @denominator }
 }
 
 pub fn Fraction.times(self, other: Fraction) -> Fraction {

@@ -1,0 +1,236 @@
+// Turns the text of a model into its routine and its sample flight.
+import math
+import ./algebra { Builder }
+import ./constant { Constant, Undefined }
+import ./routine { Routine, Term }
+import ./syntax { Expression, Function, Statement }
+
+pub data Model {
+  routine: Routine,
+  start_time: Constant,
+  start: List<Constant>,  // Each variable's value at the start time.
+  end_time: Constant?,
+} where start.size == routine.variables.size
+
+// Something that's wrong with a model. It has no line if it's about the whole model.
+pub data Mistake { line: Int?, message: Text }
+
+// What each name stands for.
+type Names = Map<Text, Term>
+
+const built_in_names = ["t", "pi", "until"]
+
+pub fn read(text: Str) -> Model {
+  statements = syntax.parse(text)
+  declared = declared_variables(statements)
+  var builder = Builder { routine: Routine(declared), line: 1 }, names = Names()
+  names["pi"] = :constant(Constant.rounded(math.pi) catch _ { panic("pi is finite") })
+  names["t"] = builder.time()
+
+  var positions = Map<Text, Size>()
+  for at, (name, _) in declared {
+    invariant all_held(builder, names)
+
+    names[name] = :scaled(Constant.from_int(1), at)
+    positions[name] = at
+  }
+
+  var flight = Flight { start: List.filled(declared.size, none) }
+  for statement in statements {
+    invariant all_held(builder, names) and builder.routine.variables.size == declared.size
+
+    builder.line = statement.line
+    match statement.meaning {
+      :definition(name, value) => {
+        check_is_free(name, statement.line)
+        if names.has(name) { fail mistake(statement.line, "{name} is already defined") }
+        names[name] = evaluate(edit builder, names, value)
+      }
+      :equation(name, order, value) => {
+        rate = evaluate(edit builder, names, value)
+        set_rates(edit builder.routine, positions[name], order, rate)
+      }
+      :start(name, time, value) => {
+        at = positions.get(name)
+          else fail mistake(statement.line, "no equation needs a start value for {name}")
+        if flight.start[at] is not none {
+          fail mistake(statement.line, "{name} already has a start value")
+        }
+
+        flight.start_at(evaluate_constant(edit builder, names, time), statement.line)
+        flight.start[at] = evaluate_constant(edit builder, names, value)
+      }
+      :until(time) => {
+        if flight.end_time is not none {
+          fail mistake(statement.line, "there's already an `until`")
+        }
+
+        flight.end_time = evaluate_constant(edit builder, names, time)
+      }
+    }
+  }
+
+  start = flight.start_values(declared)
+  start_time = flight.start_time else panic("every start value has a time")
+  Model { routine: builder.routine.without_unused(), start_time, start, end_time: flight.end_time }
+}
+
+fn mistake(line: Int, take message: Text) -> Mistake { Mistake { line, message } }
+
+// What the model has said so far about its sample flight.
+data Flight { start: List<Constant?>, start_time: Constant? = none, end_time: Constant? = none }
+
+fn Flight.start_at(edit self, take time: Constant, line: Int) {
+  if @start_time is some(earlier) and earlier != time {
+    fail mistake(line, "every start value has to be for the same time")
+  }
+
+  @start_time = time
+}
+
+fn Flight.start_values(self, declared: [(Text, Int)]) -> List<Constant> {
+  var values = List<Constant>()
+  for at, (name, line) in declared {
+    values.push(
+      @start[at] else fail mistake(line, "{name} needs a start value, as in {name}(0) = 1")
+    )
+  }
+
+  values
+}
+
+// Returns each variable's name and line. An equation for x'' declares both x and x'.
+fn declared_variables(statements: [Statement]) -> List<(Text, Int)> {
+  var declared = List<(Text, Int)>(), seen = Set<Text>()
+  for statement in statements {
+    :equation(name, order, _) = statement.meaning else continue
+    check_is_free(name, statement.line)
+    if seen.has(name) {
+      fail mistake(statement.line, "{name} already has an equation")
+    }
+
+    seen.add(name)
+    for primes in 0..order { declared.push((name + "'".repeat(primes), statement.line)) }
+  }
+
+  if declared.is_empty() {
+    fail Mistake { line: none, message: "there's no equation, such as x' = -x" }
+  }
+
+  declared
+}
+
+fn check_is_free(name: Str, line: Int) {
+  if built_in_names.has(name) or Function.from_name(name) is not none {
+    fail mistake(line, "{name} is built in, so choose another name")
+  }
+}
+
+// Makes each of an equation's variables the rate of the one before it, and gives the last `rate`.
+fn set_rates(edit routine: Routine, first: Size, order: Size, rate: Term) {
+  require order >= 1, first + order <= routine.variables.size
+  proved require rate.is_within(routine.operations.size)
+
+  last = first + order - 1
+  routine.set_rate(last, rate)
+  for at in first..last { routine.set_rate(at, :scaled(Constant.from_int(1), at + 1)) }
+}
+
+fn evaluate_constant(edit builder: Builder, names: Names, expression: Expression) -> Constant {
+  proved require all_held(builder, names)
+
+  :constant(value) = evaluate(edit builder, names, expression)
+    else fail mistake(builder.line, "this has to be a constant")
+  value
+}
+
+fn evaluate(edit builder: Builder, names: Names, expression: Expression) -> Term {
+  proved require all_held(builder, names)
+
+  lower(edit builder, names, expression) catch e {
+    fail mistake(builder.line, match e {
+      Undefined(reason) => reason.message
+      UnknownName(unknown) => "{unknown.name} isn't a variable, and isn't defined above this line"
+      algebra.VaryingExponent(_) => "an exponent has to be a constant"
+    })
+  }
+}
+
+data UnknownName { name: Text }
+
+// Adds the operations that an expression needs, and returns its value.
+fn lower(edit builder: Builder, names: Names, expression: Expression) -> Term {
+  proved require all_held(builder, names)
+  claim if succeeds { builder.holds(result) and builder.grew_from(old builder) }
+
+  // However a constant is written, it's recognized, so `combine` won't convolve with it.
+  claim if succeeds and is_constant(expression, names) { result is :constant(_) }
+
+  // So equations that are linear, with constant coefficients, need no series multiplication at all.
+  claim if succeeds and is_linear(expression, names) {
+    builder.routine.convolution_count() == (old builder).routine.convolution_count()
+  }
+
+  match expression {
+    :number(value) => :constant(value)
+    :name(name) => names.get(name) else fail UnknownName { name }
+    :negation(inner) => algebra.negated(lower(edit builder, names, inner))
+    :call(function, inner) => {
+      argument = lower(edit builder, names, inner)
+      builder.call(function, argument)
+    }
+    :chain(first, links) => {
+      var value = lower(edit builder, names, first)
+      for at, link in links {
+        invariant builder.holds(value) and builder.grew_from(old builder)
+        invariant if starts_constant(first, links, at, names) { value is :constant(_) }
+        invariant if is_linear(expression, names) {
+          builder.routine.convolution_count() == (old builder).routine.convolution_count()
+        }
+
+        operand = lower(edit builder, names, link.operand)
+        value = builder.combine(value, link.operator, operand)
+      }
+
+      value
+    }
+  }
+}
+
+spec fn all_held(builder: Builder, names: Names) -> Bool {
+  every _, term in names { builder.holds(term) }
+}
+
+// Says whether an expression mentions only numbers and the names of constants.
+spec fn is_constant(expression: Expression, names: Names) -> Bool {
+  match expression {
+    :number(_) => true
+    :name(name) => names.get(name) is some(:constant(_))
+    :negation(inner) | :call(_, inner) => is_constant(inner, names)
+    :chain(first, links) => {
+      is_constant(first, names) and every link in links { is_constant(link.operand, names) }
+    }
+  }
+}
+
+// Says whether a chain is constant as far as its first `count` links.
+spec fn starts_constant(first: Expression, links: [syntax.Link], count: Int, names: Names) -> Bool {
+  is_constant(first, names)
+    and every at, link in links { at >= count or is_constant(link.operand, names) }
+}
+
+spec fn is_linear(expression: Expression, names: Names) -> Bool {
+  match expression {
+    :number(_) | :name(_) => true
+    :negation(inner) => is_linear(inner, names)
+    :call(_, inner) => is_linear(inner, names) and is_constant(inner, names)
+    :chain(first, links) => is_linear(first, names) and every at, link in links {
+      is_linear(link.operand, names)
+        and algebra.is_linear(
+          link.operator,
+          starts_constant(first, links, at, names),
+          is_constant(link.operand, names),
+        )
+    }
+  }
+}

@@ -1,0 +1,70 @@
+fn whole(number: Int) -> Constant { Constant.from_int(number) }
+
+// Counts the convolutions in a model whose last rate is `rate`.
+fn convolutions(rate: Str) -> Int {
+  text = "k = 2^3 / sin(1)\nx' = y\ny' = {rate}\nx(0) = 1\ny(0) = 1"
+  read(text).routine.convolution_count()
+}
+
+fn complaint(text: Str) -> Text {
+  _ = read(text) catch Mistake(e) {
+    return if e.line is some(line) { "{line}: {e.message}" } else { e.message }
+  }
+
+  "none"
+}
+
+test "an equation of higher order becomes several of the first" {
+  model = read("k = 4\nx'' = -k * x'\nx'(k) = 2\nx(4) = k - 1\nuntil 2 * k")
+  expect model.routine.variables == [
+    routine.Variable { name: "x", rate: :scaled(whole(1), 1) },
+    routine.Variable { name: "x'", rate: :scaled(whole(-4), 1) },
+  ]
+  expect model.routine.operations == [:variable(0), :variable(1)]
+  expect model.start == [whole(3), whole(2)]
+  expect model.start_time == whole(4) and model.end_time == whole(8)
+}
+
+test convolutions {
+  "k * x * sqrt(k + pi) - (x + y) / k^2" => 0
+  "(x - x + 2) * y + x^0 * y + x^1"      => 0
+  "0 * sin(x * y)"                       => 0
+  "2*x*y + y*k*x - (-x)*(y/3)"           => 1
+  "(x - y)^2 + (y - x) * (y - x)"        => 1
+  "x^2 + x^3 + x^4"                      => 3
+  "sin(x + y) + cos(y + x)"              => 2
+  "sqrt(x) + x^0.5 + x^(1/2)"            => 1
+}
+
+test "gravity's distance is worked out once, though it's written three times" {
+  var text = ""
+  for axis in ["x", "y", "z"] {
+    text += "{axis}'' = -4902.8 * {axis} * (x^2 + y^2 + z^2)^-1.5\n{axis}(0) = 1\n{axis}'(0) = 0\n"
+  }
+
+  // There are three squares, a power and three products.
+  expect read(text).routine.convolution_count() == 7
+}
+
+test complaint {
+  ""                             => "there's no equation, such as x' = -x"
+  "x' = 1\nx'' = 2"              => "2: x already has an equation"
+  "x' = 1\nx = 2"                => "2: x is already defined"
+  "t' = 1"                       => "1: t is built in, so choose another name"
+  "x' = 1\nsin = 2"              => "2: sin is built in, so choose another name"
+  "x' = 1 / (2 - 2)"             => "1: this divides by zero"
+  "x' = sqrt(-1)"                => "1: this isn't a real number"
+  "x' = 2^x"                     => "1: an exponent has to be a constant"
+  "x'' = 1\nx(0) = 1"            => "1: x' needs a start value, as in x'(0) = 1"
+  "x' = 1\nx'(0) = 1"            => "2: no equation needs a start value for x'"
+  "x' = 1\nx(0) = t"             => "2: this has to be a constant"
+  "x' = 1\nx(0) = 1\nx(0) = 1"   => "3: x already has a start value"
+  "x'' = 1\nx(0) = 1\nx'(1) = 1" => "3: every start value has to be for the same time"
+  "x' = 1\nuntil 1\nuntil 2"     => "3: there's already an `until`"
+}
+
+test "nothing can be defined in a circle" {
+  expect complaint("a = b\nb = a\nx' = a")
+    == "1: b isn't a variable, and isn't defined above this line"
+  expect complaint("x' = x'") == "1: x' isn't a variable, and isn't defined above this line"
+}
