@@ -1,7 +1,7 @@
 // Breaks arithmetic into elementary operations. Constants are worked out here, and constant factors
 // are carried along beside a series, so that 2*x*y and y*x/3 share one product.
 import big
-import ./constant { Constant, Undefined }
+import ./constant { Constant, Undefined, one_half }
 import ./routine { Operation, Routine, Term }
 import ./syntax { Function, Operator }
 
@@ -83,8 +83,6 @@ pub fn negated(term: Term) -> Term {
     :scaled(factor, series) => :scaled(factor.negated(), series)
   }
 }
-
-fn one_half() -> Constant { Constant.from_int(2).reciprocal() }
 
 fn scaled(take factor: Constant, series: Size) -> Term {
   if factor.is_exactly(0) { :constant(factor) } else { :scaled(factor, series) }

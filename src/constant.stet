@@ -20,6 +20,10 @@ pub fn Constant.from_int(number: Int) -> Constant {
   Constant { exact: Fraction.from_int(number), float_bits: F64(number).bits() }
 }
 
+pub fn one_half() -> Constant {
+  Constant { exact: Fraction.from_int(2).reciprocal(), float_bits: 0.5.bits() }
+}
+
 pub fn Constant.from_fraction(take value: Fraction) -> Constant {
   nearest = value.to_float()
   if value.bit_length() > max_exact_bits { return Constant.rounded(nearest) }

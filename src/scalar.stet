@@ -1,0 +1,86 @@
+// The two kinds of number that a routine runs on: floats, and fractions in the exact mode.
+import ./constant { Constant }
+import ./fraction { Fraction }
+
+// Why a coefficient can't be computed.
+pub table Obstacle | message: Str {
+  zero_divisor     | "a divisor is zero"
+  not_positive     | "a square root or a fractional power needs a positive number"
+  overflow         | "a number is too large for floating point"
+  not_exact        | "the exact mode meets a number that's irrational, or too long to keep"
+}
+
+pub trait Scalar: Copy + Owned {
+  of_int(number: Int) -> Self
+  of_constant(value: Constant) -> Self fails Obstacle
+  add(self, other: Self) -> Self
+  subtract(self, other: Self) -> Self
+  multiply(self, other: Self) -> Self
+  divide(self, divisor: Self) -> Self  // The caller has ruled out 0.
+  signum(self) -> Int
+  has_overflowed(self) -> Bool
+  square_root(self) -> Self fails Obstacle
+  raise(self, exponent: Constant) -> Self fails Obstacle
+  sine(self) -> Self fails Obstacle
+  cosine(self) -> Self fails Obstacle
+}
+
+pub F64 is Scalar {
+  fn of_int(number: Int) -> F64 { F64(number) }
+  fn of_constant(value: Constant) -> F64 { to_float(value) }
+  fn add(self, other: F64) -> F64 { self + other }
+  fn subtract(self, other: F64) -> F64 { self - other }
+  fn multiply(self, other: F64) -> F64 { self * other }
+  fn divide(self, divisor: F64) -> F64 { self / divisor }
+
+  fn signum(self) -> Int {
+    if self > 0.0 { 1 } else if self < 0.0 { -1 } else { 0 }
+  }
+
+  fn has_overflowed(self) -> Bool { not @is_finite() }
+  fn square_root(self) -> F64 { @sqrt() }
+  fn raise(self, exponent: Constant) -> F64 { @pow(to_float(exponent)) }
+  fn sine(self) -> F64 { @sin_full_range() }
+  fn cosine(self) -> F64 { @cos_full_range() }
+}
+
+pub fn to_float(value: Constant) -> F64 {
+  value.to_float() catch constant.Undefined(_) { fail Obstacle.overflow }
+}
+
+pub Fraction is Scalar {
+  fn of_int(number: Int) -> Fraction { Fraction.from_int(number) }
+  fn of_constant(value: Constant) -> Fraction { to_fraction(value) }
+  fn add(self, other: Fraction) -> Fraction { @plus(other) }
+  fn subtract(self, other: Fraction) -> Fraction { @plus(other.negated()) }
+  fn multiply(self, other: Fraction) -> Fraction { @times(other) }
+
+  fn divide(self, divisor: Fraction) -> Fraction {
+    @times(divisor.reciprocal() else panic("a zero divisor is refused before it's used"))
+  }
+
+  fn signum(self) -> Int { @sign() }
+  fn has_overflowed(self) -> Bool { false }
+  fn square_root(self) -> Fraction { exact_power(self, constant.one_half()) }
+  fn raise(self, exponent: Constant) -> Fraction { exact_power(self, exponent) }
+
+  // The sine and cosine of every other fraction are irrational.
+  fn sine(self) -> Fraction {
+    if @sign() == 0 { self } else { fail Obstacle.not_exact }
+  }
+
+  fn cosine(self) -> Fraction {
+    if @sign() == 0 { Fraction.from_int(1) } else { fail Obstacle.not_exact }
+  }
+}
+
+fn to_fraction(value: Constant) -> Fraction {
+  // A rounded constant never enters the exact mode.
+  claim if value.exact is some(exact) { succeeds and result == exact } else { fails }
+
+  value.exact else fail Obstacle.not_exact
+}
+
+fn exact_power(base: Fraction, exponent: Constant) -> Fraction {
+  constant.exact_power(base, to_fraction(exponent)) else fail Obstacle.not_exact
+}

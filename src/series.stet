@@ -1,0 +1,168 @@
+// Runs a routine's recurrences, to get the Taylor coefficients of each of its series.
+//
+// A series is a list that holds only the coefficients that have been computed so far. The next line
+// has every index in this file proved to be in range, so nothing is read before it's available.
+must only panic explicitly
+
+import ./constant { Constant }
+import ./routine { Operation, Routine, Term, has_companion }
+import ./scalar { Obstacle, Scalar }
+
+// A recurrence that has no value, and the line of the model that it came from.
+pub data Blocked { line: Int, obstacle: Obstacle }
+
+// Returns coefficients 0 to `order` of each series, about the given time and state.
+pub fn expand<T: Scalar>(routine: Routine, time: T, state: [T], order: u32) -> List<List<T>> {
+  require state.size == routine.variables.size
+  claim if succeeds { result.size == routine.operations.size }
+  claim if succeeds {
+    every series in result { series.size == Int(order) + 1 }
+  }
+
+  var known = List.filled(routine.operations.size, List<T>())
+  for k in 0..Int(order) + 1 {
+    invariant is_filled_to(known, routine, k, 0)
+
+    for at in 0..routine.operations.size {
+      invariant is_filled_to(known, routine, k, at)
+
+      value = coefficient(routine, known, at, k, time, state) catch obstacle {
+        fail Blocked { line: routine.lines[at], obstacle }
+      }
+
+      known[at].push(value)
+    }
+  }
+
+  known
+}
+
+// Says that each series has its coefficients below k, and that those before `at` have k too.
+spec fn is_filled_to<T: Exact>(known: [List<T>], routine: Routine, k: Int, at: Int) -> Bool {
+  known.size == routine.operations.size and every position, series in known {
+    series.size == if position < at { k + 1 } else { k }
+  }
+}
+
+fn coefficient<T: Scalar>(
+  routine: Routine,
+  known: [List<T>],
+  at: Size,
+  k: Size,
+  time: T,
+  state: [T],
+) -> T {
+  proved require at < known.size and state.size == routine.variables.size
+  proved require is_filled_to(known, routine, k, at)
+
+  own = known[at]
+  value = match routine.operations[at] {
+    :variable(_) => if k == 0 { state[at] } else { integral(routine.variables[at].rate, known, k) }
+    :time => if k == 0 {
+      time
+    } else {
+      T.of_int(if k == 1 { 1 } else { 0 })
+    }
+    :shift(a, amount) => if k == 0 { known[a][0].add(T.of_constant(amount)) } else { known[a][k] }
+    :scale(a, factor) => T.of_constant(factor).multiply(known[a][k])
+    :sum(a, b) => known[a][k].add(known[b][k])
+    :difference(a, b) => known[a][k].subtract(known[b][k])
+    :square(a) => symmetric_sum(known[a], 0, k)
+    :product(a, b) => product_sum(known[a], known[b], k + 1, k)
+    :quotient(a, b) => quotient(own, known[a], known[b], k)
+    :sqrt(a) => square_root(own, known[a], k)
+    :power(a, exponent) => power(own, known[a], exponent, k)
+    :sine(a) => if k == 0 { known[a][0].sine() } else { chain_rule(known[a], known[at + 1], k) }
+    :cosine(a) => {
+      if k == 0 {
+        known[a][0].cosine()
+      } else {
+        T.of_int(0).subtract(chain_rule(known[a], known[at - 1], k))
+      }
+    }
+  }
+
+  if value.has_overflowed() { fail Obstacle.overflow }
+  value
+}
+
+// From x' = rate.
+fn integral<T: Scalar>(rate: Term, known: [List<T>], k: Size) -> T {
+  proved require k >= 1
+    and rate.is_within(known.size)
+    and every series in known { series.size >= k }
+
+  match rate {
+    :constant(value) => if k == 1 { T.of_constant(value) } else { T.of_int(0) }
+    :scaled(factor, a) => T.of_constant(factor).multiply(known[a][k - 1]).divide(T.of_int(k))
+  }
+}
+
+// Adds up a[j] * b[k - j] for j below `count`.
+fn product_sum<T: Scalar>(a: [T], b: [T], count: Size, k: Size) -> T {
+  require count <= k + 1, count <= a.size, k < b.size
+
+  var total = T.of_int(0)
+  for j in 0..count { total = total.add(a[j].multiply(b[k - j])) }
+  total
+}
+
+// Adds up a[j] * a[k - j] for j from `first` to k - `first`, with one product for each equal pair.
+fn symmetric_sum<T: Scalar>(a: [T], first: Size, k: Size) -> T {
+  require first <= k, k - first < a.size, k / 2 < a.size
+
+  var half = T.of_int(0)
+  for j in first..(k + 1) / 2 { half = half.add(a[j].multiply(a[k - j])) }
+  total = half.add(half)
+  if k % 2 == 0 { total.add(a[k / 2].multiply(a[k / 2])) } else { total }
+}
+
+// From u * b = a.
+fn quotient<T: Scalar>(u: [T], a: [T], b: [T], k: Size) -> T {
+  require k <= u.size, k < a.size, k < b.size
+
+  if b[0].signum() == 0 { fail Obstacle.zero_divisor }
+  a[k].subtract(product_sum(u, b, k, k)).divide(b[0])
+}
+
+// From u * u = a.
+fn square_root<T: Scalar>(u: [T], a: [T], k: Size) -> T {
+  require k <= u.size, k < a.size
+
+  if a[0].signum() <= 0 { fail Obstacle.not_positive }
+  if k == 0 { return a[0].square_root() }
+  a[k].subtract(symmetric_sum(u, 1, k)).divide(u[0].add(u[0]))
+}
+
+// From a * u' = exponent * a' * u.
+fn power<T: Scalar>(u: [T], a: [T], exponent: Constant, k: Size) -> T {
+  require k <= u.size, k < a.size
+
+  if k == 0 {
+    is_whole = exponent.exact is some(exact) and exact.is_whole()
+    if not is_whole and a[0].signum() <= 0 { fail Obstacle.not_positive }
+    if a[0].signum() == 0 { fail Obstacle.zero_divisor }
+    return a[0].raise(exponent)
+  }
+
+  p = T.of_constant(exponent)
+  var total = T.of_int(0)
+  for j in 0..k {
+    weight = p.multiply(T.of_int(k - j)).subtract(T.of_int(j))
+    total = total.add(weight.multiply(a[k - j]).multiply(u[j]))
+  }
+
+  total.divide(T.of_int(k).multiply(a[0]))
+}
+
+// From u' = a' * slope, as for the sine of a, whose slope is its cosine.
+fn chain_rule<T: Scalar>(a: [T], slope: [T], k: Size) -> T {
+  require 1 <= k <= slope.size, k < a.size
+
+  var total = T.of_int(0)
+  for j in 1..=k {
+    total = total.add(T.of_int(j).multiply(a[j]).multiply(slope[k - j]))
+  }
+
+  total.divide(T.of_int(k))
+}

@@ -1,0 +1,75 @@
+import ./fraction { Fraction }
+import ./model
+
+fn first_series<T: Scalar>(text: Str, order: u32) -> List<T> {
+  read = model.read(text)
+  start = read.start.map(value => T.of_constant(value))
+  expand(read.routine, T.of_constant(read.start_time), start, order)[0]
+}
+
+// Returns the first coefficients of a model's first variable, and checks that floats agree.
+fn exact(text: Str) -> Text {
+  fractions = first_series<Fraction>(text, 7)
+  floats = first_series<F64>(text, 7)
+  for k, value in fractions { expect floats[k].is_near(value.to_float(), 1e-13) }
+  fractions.map(value => "{value}").join(" ")
+}
+
+test "polynomial equations give their well-known series" {
+  expect exact("x' = x\nx(0) = 1") == "1 1 1/2 1/6 1/24 1/120 1/720 1/5040"
+  expect exact("x' = 1 + x^2\nx(0) = 0") == "0 1 0 1/3 0 2/15 0 17/315"
+  expect exact("x'' = -x\nx(0) = 0\nx'(0) = 1") == "0 1 0 -1/6 0 1/120 0 -1/5040"
+  expect exact("x'' = t * x\nx(0) = 1\nx'(0) = 0") == "1 0 0 1/6 0 0 1/180 0"
+  expect exact("x' = 3 * t^2\nx(0.5) = 0.1") == "1/10 3/4 3/2 1 0 0 0 0"
+  expect exact("x'' = -1.62\nx(0) = 9\nx'(0) = 0") == "9 0 -81/100 0 0 0 0 0"
+}
+
+test "quotients, roots, powers and sines give theirs" {
+  expect exact("x' = 1 / (1 + t)\nx(0) = 0") == "0 1 -1/2 1/3 -1/4 1/5 -1/6 1/7"
+  expect exact("x' = x / (2 - t)\nx(0) = 1") == "1 1/2 1/4 1/8 1/16 1/32 1/64 1/128"
+  expect exact("x' = sqrt(1 - x^2)\nx(0) = 0") == "0 1 0 -1/6 0 1/120 0 -1/5040"
+  expect exact("x' = (1 - t^2)^(-1/2)\nx(0) = 0") == "0 1 0 1/6 0 3/40 0 5/112"
+  expect exact("x' = (t - 1)^-2\nx(0) = 1") == "1 1 1 1 1 1 1 1"
+  expect exact("x' = x^1.5\nx(0) = 4") == "4 8 12 16 20 24 28 32"
+  expect exact("x' = cos(x)\nx(0) = 0") == "0 1 0 -1/6 0 1/24 0 -61/5040"
+  expect exact("x' = sin(2 * t)\nx(0) = 0") == "0 0 1 0 -1/3 0 2/45 0"
+}
+
+test "a circular orbit's x is a cosine" {
+  orbit = "r = sqrt(x^2 + y^2)\nx'' = -x / r^3\ny'' = -y / r^3\n"
+  start = "x(0) = 1\nx'(0) = 0\ny(0) = 0\ny'(0) = 1"
+  expect exact(orbit + start) == "1 0 -1/2 0 1/24 0 -1/720 0"
+}
+
+fn obstacle<T: Scalar>(rate: Str) -> Obstacle? {
+  _ = first_series<T>("x(0) = 2\nx' = {rate}", 3) catch Blocked(blocked) {
+    expect blocked.line == 2
+    return blocked.obstacle
+  }
+
+  none
+}
+
+test "the exact mode refuses what it would have to round" {
+  rate = each("sqrt(x)", "x^(1/3)", "sin(x)", "cos(x)", "pi * x", "x + sqrt(2)", "x^pi", "sin(1)")
+  expect obstacle<Fraction>(rate) == :not_exact
+  expect obstacle<F64>(rate) is none
+}
+
+test "a series that doesn't exist is refused in both modes" {
+  (rate, reason) = each(
+    ("1 / t", Obstacle.zero_divisor),
+    ("x / t", Obstacle.zero_divisor),
+    ("sqrt(t)", Obstacle.not_positive),
+    ("sqrt(-x)", Obstacle.not_positive),
+    ("t^1.5", Obstacle.not_positive),
+    ("(-x)^1.5", Obstacle.not_positive),
+  )
+
+  expect obstacle<Fraction>(rate) == reason and obstacle<F64>(rate) == reason
+}
+
+test "only floats overflow" {
+  rate = each("x^2000", "1e400 * x")
+  expect obstacle<F64>(rate) == :overflow and obstacle<Fraction>(rate) is none
+}
