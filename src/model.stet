@@ -3,6 +3,7 @@ import math
 import ./algebra { Builder }
 import ./constant { Constant, Undefined }
 import ./routine { Routine, Term }
+import ./scalar { Scalar }
 import ./syntax { Expression, Function, Statement }
 
 pub data Model {
@@ -12,8 +13,21 @@ pub data Model {
   end_time: Constant?,
 } where start.size == routine.variables.size
 
+// Returns the start time and state as floats or as fractions.
+pub fn Model.start_as<T: Scalar>(self) -> (T, List<T>) {
+  (T.of_constant(@start_time), @start.map(value => T.of_constant(value))) catch obstacle {
+    fail Mistake { line: none, message: "in the start values, {obstacle.message}" }
+  }
+}
+
 // Something that's wrong with a model. It has no line if it's about the whole model.
 pub data Mistake { line: Int?, message: Text }
+
+Mistake is Shown {
+  fn text(self) -> Text {
+    if @line is some(line) { "line {line}: {@message}" } else { @message }
+  }
+}
 
 // What each name stands for.
 type Names = Map<Text, Term>

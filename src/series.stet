@@ -11,6 +11,10 @@ import ./scalar { Obstacle, Scalar }
 // A recurrence that has no value, and the line of the model that it came from.
 pub data Blocked { line: Int, obstacle: Obstacle }
 
+Blocked is Shown {
+  fn text(self) -> Text { "line {@line}: {@obstacle.message}" }
+}
+
 // Returns coefficients 0 to `order` of each series, about the given time and state.
 pub fn expand<T: Scalar>(routine: Routine, time: T, state: [T], order: u32) -> List<List<T>> {
   require state.size == routine.variables.size

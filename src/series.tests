@@ -3,8 +3,8 @@ import ./model
 
 fn first_series<T: Scalar>(text: Str, order: u32) -> List<T> {
   read = model.read(text)
-  start = read.start.map(value => T.of_constant(value))
-  expand(read.routine, T.of_constant(read.start_time), start, order)[0]
+  (time, state) = read.start_as<T>()
+  expand(read.routine, time, state, order)[0]
 }
 
 // Returns the first coefficients of a model's first variable, and checks that floats agree.
