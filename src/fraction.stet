@@ -51,7 +51,7 @@ pub fn Fraction.plus(self, other: Fraction) -> Fraction {
 pub fn Fraction.negated(self) -> Fraction {
   claim result.equals(-@top(), @bottom())
 
-  Fraction { numerator: @numerator.neg(), denominator: copy @denominator }
+  Fraction { numerator: @numerator.neg(), denominator: @denominator }
 }
 
 pub fn Fraction.times(self, other: Fraction) -> Fraction {
@@ -66,7 +66,7 @@ pub fn Fraction.reciprocal(self) -> Fraction? {
   claim if result is some(inverse) { inverse.equals(@bottom(), @top()) }
 
   if @numerator.is_zero() { return none }
-  numerator = if @numerator.negative { @denominator.neg() } else { @denominator }
+  numerator = if @numerator.negative { @denominator.neg() } else { copy @denominator }
   Fraction { numerator, denominator: @numerator.abs() }
 }
 
