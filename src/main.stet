@@ -5,11 +5,13 @@ import scan
 import system
 import ./fraction { Fraction }
 import ./model { Mistake, Model }
+import ./python
 import ./report
 import ./series { Blocked }
 
 // Turns equations of motion into recurrences for their Taylor coefficients.
 type Command =
+  | routine(model: cli.FileOrDash)                // print the stepping routine, as Python
   | series(model: cli.FileOrDash, SeriesOptions)  // print the coefficients at the start
 
 data SeriesOptions {
@@ -28,6 +30,7 @@ fn load(file: cli.FileOrDash) -> Model {
 
 fn run(command: Command) {
   match command {
+    :routine(file) => io.write_stdout(python.source(load(file).routine))
     :series(file, options) => {
       loaded = load(file)
       io.write_stdout(

@@ -1,0 +1,145 @@
+// Prints a routine as Python, with the same recurrences that the series module runs.
+import ./constant { Constant }
+import ./routine { Operation, Routine, Term }
+import ./scalar
+import ./series { Blocked }
+
+// Python's keywords, and the names that the printed code uses for itself.
+const reserved_names = """
+  False None True __debug__ and as assert async await break class continue def del elif else except
+  finally for from global if import in is lambda nonlocal not or pass raise return try while with
+  yield j k order range state sum symmetric_sum t t0
+  """
+
+const symmetric_sum_function = """
+  def symmetric_sum(a, first, k):
+      # Adds up a[j] * a[k-j] for j from first to k - first, with one product for each equal pair.
+      total = 2 * sum(a[j] * a[k-j] for j in range(first, (k + 1) // 2))
+      return total + a[k // 2] * a[k // 2] if k % 2 == 0 else total
+  """
+
+const step_function = """
+  def step(t0, state, h, order):
+      # Returns the state at time t0 + h.
+      new_state = []
+      for series in coefficients(t0, state, order):
+          value = 0
+          for k in range(order, -1, -1):
+              value = value * h + series[k]
+          new_state.append(value)
+      return new_state
+  """
+
+pub fn source(routine: Routine) -> Text {
+  listed = routine.variables.map(variable => variable.name[..]).join(", ")
+  var text = "# A Taylor series routine for the state [{listed}].\n"
+  text.add("# Series: {routine.operations.size}. ")
+  text.add("Convolutions for each coefficient: {routine.convolution_count()}.\n")
+  text.add("from math import cos, sin, sqrt\n\n\n")
+  if routine.operations.any(operation => operation is :square(_) | :sqrt(_)) {
+    text.add("{symmetric_sum_function}\n\n\n")
+  }
+
+  text.add("{coefficients_function(routine)}\n\n{step_function}\n")
+  text
+}
+
+// A series is a dict, so that Python would refuse to read a coefficient that isn't there yet.
+fn coefficients_function(routine: Routine) -> Text {
+  names = series_names(routine)
+  var first_terms = "", later_terms = ""
+  for at, name in names {
+    line = routine.lines[at]
+    formulas = formulas(routine, names, at) catch obstacle { fail Blocked { line, obstacle } }
+    first_terms.add("    {name} = \{0: {formulas.first}}")
+    first_terms.add(if routine.operations[at] is :time { "\n" } else { "  # line {line}\n" })
+    later_terms.add("        {name}[k] = {formulas.later}\n")
+  }
+
+  "def coefficients(t0, state, order):\n"
+    + "    # Coefficient 0 of each series is its value at time t0.\n"
+    + first_terms
+    + "    for k in range(1, order + 1):\n"
+    + later_terms
+    + "    return [{names[..routine.variables.size].join(", ")}]\n"
+}
+
+// How a series gets its coefficient 0, and its coefficient k for k above 0.
+data Formulas { first: Text, later: Text }
+
+fn formulas(routine: Routine, names: [Text], at: Size) -> Formulas {
+  u = names[at]
+  (first, later) = match routine.operations[at] {
+    :variable(_) => ("state[{at}]", integral(routine.variables[at].rate, names))
+    :time => ("t0", "1 if k == 1 else 0")
+    :shift(a, amount) => {
+      sign = if amount.is_negative() { "-" } else { "+" }
+      ("{names[a]}[0] {sign} {number(amount.abs())}", "{names[a]}[k]")
+    }
+    :scale(a, factor) => (times(factor, "{names[a]}[0]"), times(factor, "{names[a]}[k]"))
+    :sum(a, b) => ("{names[a]}[0] + {names[b]}[0]", "{names[a]}[k] + {names[b]}[k]")
+    :difference(a, b) => ("{names[a]}[0] - {names[b]}[0]", "{names[a]}[k] - {names[b]}[k]")
+    :square(a) => ("{names[a]}[0] * {names[a]}[0]", "symmetric_sum({names[a]}, 0, k)")
+    :product(a, b) => (
+      "{names[a]}[0] * {names[b]}[0]",
+      "sum({names[a]}[j] * {names[b]}[k-j] for j in range(k + 1))",
+    )
+    :quotient(a, b) => (
+      "{names[a]}[0] / {names[b]}[0]",
+      "({names[a]}[k] - sum({u}[j] * {names[b]}[k-j] for j in range(k))) / {names[b]}[0]",
+    )
+    :sqrt(a) => ("sqrt({names[a]}[0])", "({names[a]}[k] - symmetric_sum({u}, 1, k)) / (2 * {u}[0])")
+    :power(a, exponent) => {
+      term = "({number(exponent)} * (k-j) - j) * {names[a]}[k-j] * {u}[j]"
+      ("{names[a]}[0] ** {number(exponent)}", "sum({term} for j in range(k)) / (k * {names[a]}[0])")
+    }
+    :sine(a) => ("sin({names[a]}[0])", chain_rule(names[a], names[at + 1]))
+    :cosine(a) => ("cos({names[a]}[0])", "-{chain_rule(names[a], names[at - 1])}")
+  }
+
+  Formulas { first, later }
+}
+
+fn integral(rate: Term, names: [Text]) -> Text {
+  match rate {
+    :constant(value) => "{number(value)} if k == 1 else 0"
+    :scaled(factor, a) => times(factor, "{names[a]}[k-1] / k")
+  }
+}
+
+fn chain_rule(inner: Str, slope: Str) -> Text {
+  "sum(j * {inner}[j] * {slope}[k-j] for j in range(1, k + 1)) / k"
+}
+
+fn times(factor: Constant, rest: Str) -> Text {
+  if factor.is_exactly(1) { return copy rest }
+  if factor.is_exactly(-1) { "-{rest}" } else { "{number(factor)} * {rest}" }
+}
+
+fn number(value: Constant) -> Text { "{scalar.to_float(value)}" }
+
+// Variables keep their names where Python allows it, and the other series are numbered.
+fn series_names(routine: Routine) -> List<Text> {
+  var taken = Set<Text>(), names = List<Text>(), numbered = 0
+  for word in reserved_names.words() { taken.add(word) }
+
+  for at, operation in routine.operations {
+    if operation is :time {
+      names.push("t")
+      continue
+    }
+
+    var name = if operation is :variable(_) {
+      routine.variables[at].name.replace("'", "_dot")
+    } else {
+      numbered += 1
+      "u{numbered}"
+    }
+
+    while taken.has(name) { name.add("_") }
+    taken.add(name)
+    names.push(name)
+  }
+
+  names
+}
