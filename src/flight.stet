@@ -1,0 +1,60 @@
+// Steps a routine through time, forward or backward.
+import ./routine { Routine }
+import ./series { Blocked }
+import ./step { Accuracy, Expansion }
+
+// The flight can't get past `time`. The cause is none if the steps just shrank to nothing.
+pub data Stopped { time: F64, cause: Blocked? }
+
+Stopped is Shown {
+  fn text(self) -> Text {
+    reason = if @cause is some(blocked) {
+      "{blocked}"
+    } else {
+      "its steps have shrunk to nothing, as they do at a collision or another singular point"
+    }
+
+    "the flight stops at t = {@time}: {reason}"
+  }
+}
+
+pub type Flight { routine: read Routine, accuracy: Accuracy, pub readonly here: Expansion }
+
+pub fn Flight.new(routine: Routine, time: F64, state: [F64], accuracy: Accuracy) -> Flight {
+  here = Expansion(routine, time, state, accuracy.order) catch blocked {
+    fail Stopped { time, cause: blocked }
+  }
+
+  Flight { routine, accuracy, here }
+}
+
+pub fn Flight.state(self) -> List<F64> {
+  @here.known[..@routine.variables.size].map(terms => terms[0])
+}
+
+// Takes one step toward `end`, and returns the expansion that holds throughout that step.
+pub fn Flight.advance(edit self, end: F64) -> Expansion {
+  time = @here.time
+  remaining = (end - time).abs()
+  var length = min(min(@here.proposed_length(@accuracy), remaining), F64.max_value())
+  var cause: Blocked? = none
+  loop {
+    next_time = if length == remaining { end } else { time + length.copysign(end - time) }
+    if next_time == time { fail Stopped { time, cause } }
+
+    next = @attempt(next_time) catch blocked {
+      cause = blocked
+      none
+    }
+
+    if take next is some(accepted) { return replace(edit @here, accepted) }
+    length /= 2.0
+  }
+}
+
+// Returns the expansion at `time`, or none if one step can't be trusted to get there.
+fn Flight.attempt(self, time: F64) -> Expansion? {
+  if not @here.is_regular_for(@routine, (time - @here.time).abs()) { return none }
+  next = Expansion(@routine, time, @here.state_at(@routine, time), @accuracy.order)
+  if @here.leads_to(next, @routine, @accuracy) { next } else { none }
+}

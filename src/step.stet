@@ -1,0 +1,126 @@
+// Decides how long a step may be. A length is proposed from the last terms of the series, and then
+// the step is tested, since those terms can mislead: at t = 0, they're all 0 for x' = t^30.
+import ./constant { Constant }
+import ./routine { Routine }
+import ./series
+
+pub type Order = u32 where it >= 2, "has to be at least 2"
+pub type Tolerance = F64 where 0.0 < it < 1.0, "has to be between 0 and 1"
+
+// The tolerance is for one step. It's relative for a value above 1, and absolute for one below.
+pub data Accuracy { order: Order, tolerance: Tolerance }
+
+// How many times too large an estimated error has to be for a step to be refused.
+const margin = 16.0
+
+// The order that needs the least work for a tolerance (Jorba and Zou, 2005).
+pub fn best_order(tolerance: Tolerance) -> Order {
+  order = (1.0 - tolerance.ln() / 2.0).ceil().to_int() else panic("a tolerance is above 0")
+  u32(max(order, 2))
+}
+
+// The coefficients of each of a routine's series, about one moment.
+pub data Expansion { time: F64, known: List<List<F64>> }
+
+pub fn Expansion.new(routine: Routine, time: F64, state: [F64], order: Order) -> Expansion {
+  Expansion { time, known: series.expand(routine, time, state, order) }
+}
+
+pub fn Expansion.state_at(self, routine: Routine, time: F64) -> List<F64> {
+  @known[..routine.variables.size].map(terms => value_at(terms, time - @time))
+}
+
+// Estimates the radius of convergence from the last two terms, since one may be 0 by symmetry, and
+// returns the share of it that makes the last term as small as the tolerance. It may be infinite.
+pub fn Expansion.proposed_length(self, accuracy: Accuracy) -> F64 {
+  order = Int(accuracy.order)
+  var radius = F64.infinity()
+  for k in order - 1..=order {
+    var largest = 0.0
+    for terms in @known { largest = max(largest, terms[k].abs() / size_of(terms[0])) }
+    radius = min(radius, largest.pow(-1.0 / F64(k)))
+  }
+
+  radius * accuracy.tolerance.pow(1.0 / F64(order))
+}
+
+// Says whether every divisor, and every base of a root or a power, stays away from 0 for this long.
+// A series can run smoothly through such a point, and then be the wrong function beyond it.
+pub fn Expansion.is_regular_for(self, routine: Routine, length: F64) -> Bool {
+  routine.operations.all(operation => match operation {
+    :quotient(_, a) | :sqrt(a) | :power(a, _) => {
+      total_size(@known[a][1..], length) * length < @known[a][0].abs()
+    }
+    else => true
+  })
+}
+
+// Says whether the step from here to `next` was accurate. Each variable's series has to arrive with
+// the slope that its equation gives there, and without losing digits to terms that cancel.
+pub fn Expansion.leads_to(self, next: Expansion, routine: Routine, accuracy: Accuracy) -> Bool {
+  h = next.time - @time
+  tolerance = max(accuracy.tolerance, F64.epsilon())
+  noise = next.rate_noise(routine)
+  for at in 0..routine.variables.size {
+    terms = @known[at]
+    allowed = margin * tolerance * max(size_of(terms[0]), size_of(next.known[at][0]))
+    rounding_error = F64.epsilon() * total_size(terms, h.abs())
+    mismatch = (slope_at(terms, h) - next.known[at][1]).abs() - margin * noise[at]
+    truncation_error = mismatch * h.abs() / F64(terms.size)
+    if not (rounding_error <= allowed and truncation_error <= allowed) { return false }
+  }
+
+  true
+}
+
+// Bounds the rounding error in each variable's rate, which no shorter step would reduce. In
+// sin(3.1 * t), for instance, it grows with t.
+fn Expansion.rate_noise(self, routine: Routine) -> List<F64> {
+  sizes = @known.map(terms => terms[0].abs())
+  var noise = List<F64>()
+  for at, operation in routine.operations {
+    inherited = match operation {
+      :variable(_) | :time => 0.0
+      :shift(a, _) | :sine(a) | :cosine(a) => noise[a]
+      :scale(a, factor) => float_size(factor) * noise[a]
+      :sum(a, b) | :difference(a, b) => noise[a] + noise[b]
+      :square(a) => 2.0 * sizes[a] * noise[a]
+      :product(a, b) => sizes[a] * noise[b] + sizes[b] * noise[a]
+      :quotient(a, b) => (noise[a] + sizes[at] * noise[b]) / sizes[b]
+      :sqrt(a) => noise[a] / (2.0 * sizes[at])
+      :power(a, exponent) => float_size(exponent) * sizes[at] * (noise[a] / sizes[a])
+    }
+
+    noise.push(inherited + F64.epsilon() * sizes[at])
+  }
+
+  routine.variables.map(variable => match variable.rate {
+    :constant(_) => 0.0
+    :scaled(factor, a) => float_size(factor) * noise[a]
+  })
+}
+
+fn float_size(value: Constant) -> F64 {
+  value.to_float().abs() catch _ { panic("the expansion has used this constant as a float") }
+}
+
+fn size_of(value: F64) -> F64 { max(value.abs(), 1.0) }
+
+fn value_at(terms: [F64], h: F64) -> F64 {
+  var value = 0.0
+  for term in reverse terms { value = value * h + term }
+  value
+}
+
+fn slope_at(terms: [F64], h: F64) -> F64 {
+  var slope = 0.0
+  for k in reverse 1..terms.size { slope = slope * h + F64(k) * terms[k] }
+  slope
+}
+
+// Adds up the terms' sizes, which bounds the series for every step up to this length.
+fn total_size(terms: [F64], length: F64) -> F64 {
+  var total = 0.0
+  for term in reverse terms { total = total * length + term.abs() }
+  total
+}
