@@ -54,6 +54,8 @@ pub fn Constant.is_negative(self) -> Bool {
   if @exact is some(value) { value.sign() < 0 } else { F64.from_bits(@float_bits) < 0.0 }
 }
 
+pub fn Constant.is_positive(self) -> Bool { @negated().is_negative() }
+
 pub fn Constant.negated(self) -> Constant {
   if @is_exactly(0) { return self }
   float_bits = (-F64.from_bits(@float_bits)).bits()

@@ -3,16 +3,28 @@ import cli
 import io
 import scan
 import system
+import ./constant { Constant }
+import ./flight { Stopped }
 import ./fraction { Fraction }
 import ./model { Mistake, Model }
 import ./python
 import ./report
 import ./series { Blocked }
+import ./step { Accuracy, Order, Tolerance }
 
 // Turns equations of motion into recurrences for their Taylor coefficients.
 type Command =
+  | fly(model: cli.FileOrDash, FlyOptions)        // print the routine, and step through the flight
   | routine(model: cli.FileOrDash)                // print the stepping routine, as Python
   | series(model: cli.FileOrDash, SeriesOptions)  // print the coefficients at the start
+
+data FlyOptions {
+  until: cli.AnyText?,           // when the flight ends, in place of the model's `until`
+  interval: Text?,               // print a row at this interval of time, and not for each step
+  tolerance: Tolerance = 1e-16,  // the error to aim for in one step
+  order: Order?,                 // the highest power of time, which by default suits the tolerance
+  no_routine: Bool,              // print only the flight
+}
 
 data SeriesOptions {
   order: u32 = 10,  // the highest power of time
@@ -20,6 +32,14 @@ data SeriesOptions {
 }
 
 Command is cli.Cli
+
+FlyOptions is cli.Cli {
+  until as "--until TIME",
+  interval as "--every TIME",
+  tolerance as "--tolerance ERROR",
+  order as "--order N"
+}
+
 SeriesOptions is cli.Cli { order as "--order N" }
 
 fn load(file: cli.FileOrDash) -> Model {
@@ -28,8 +48,46 @@ fn load(file: cli.FileOrDash) -> Model {
   model.read(text.trim_prefix("\u{feff}"))
 }
 
+// A command line that can't be used with this model.
+data Misuse { message: Text }
+
+fn read_time(option: Str, text: Str) -> Constant {
+  model.read_constant(text) catch _ {
+    fail Misuse { message: "{option} has to be a constant, such as 3600 or 2*pi" }
+  }
+}
+
+fn itinerary(loaded: Model, options: FlyOptions) -> report.Itinerary {
+  end_time = if options.until is some(until) {
+    read_time("--until", until.text())
+  } else {
+    loaded.end_time else fail Misuse { message: "the model has no `until` line, so give --until" }
+  }
+
+  end = end_time.to_float() catch _ {
+    fail Misuse { message: "the flight's end is too large for floating point" }
+  }
+
+  interval = if options.interval is some(text) { read_time("--every", text) } else { none }
+  if interval is some(time) and not time.is_positive() {
+    fail Misuse { message: "--every has to be more than 0" }
+  }
+
+  order = options.order else step.best_order(options.tolerance)
+  report.Itinerary { end, interval, accuracy: Accuracy { order, tolerance: options.tolerance } }
+}
+
+fn fly(loaded: Model, options: FlyOptions) {
+  planned = itinerary(loaded, options)
+  io.with_stdout(print => {
+    if not options.no_routine { print(python.source(loaded.routine) + "\n\n") }
+    report.flight_table(loaded, planned, line => print(line))
+  })
+}
+
 fn run(command: Command) {
   match command {
+    :fly(file, options) => fly(load(file), options)
     :routine(file) => io.write_stdout(python.source(load(file).routine))
     :series(file, options) => {
       loaded = load(file)
@@ -57,6 +115,8 @@ fn main() -> u8 {
       }
       Mistake(mistake) => complain(1, "{mistake}")
       Blocked(blocked) => complain(1, "{blocked}")
+      Stopped(stopped) => complain(1, "{stopped}")
+      Misuse(misuse) => complain(2, misuse.message)
       io.Error(error) => complain(2, "{error}")
     }
   }

@@ -2,9 +2,10 @@
 import server/scenarios { CommandResult, run_command }
 
 const growth = "x' = x / 3\nx(0.5) = 1\n"
+const fall = "x'' = -2\nx(0) = 9\nx'(0) = 0\nuntil 3\n"
 
 fn with_tool(scene: fn()) {
-  scenarios.run(main, autostart: false, files: [("growth", growth)], scene)
+  scenarios.run(main, autostart: false, files: [("growth", growth), ("fall", fall)], scene)
 }
 
 fn refusal(message: Str) -> CommandResult {
@@ -47,5 +48,88 @@ test "a missing file or a wrong option exits with 2" with scenarios {
       == CommandResult { exit_code: 2, stderr: "taylor: \"x\": no such file or folder\n" }
     expect run_command("series growth --order=-1").exit_code == 2
     expect run_command("--help").stdout.contains("usage")
+  })
+}
+
+// Flies without printing the routine, and returns the lines without their padding.
+fn flown(arguments: Str) -> List<Text> {
+  result = run_command("fly --no-routine {arguments}")
+  expect result.exit_code == 0 and result.stderr == ""
+  result.stdout.lines().map(line => line.words().list().join(" "))
+}
+
+test "fly prints the routine, and then the flight" with scenarios {
+  with_tool(() => {
+    expect flown("fall") == [
+      "# The flight from t = 0 to t = 3, at order 20.",
+      "# t x x'",
+      "0 9 0",
+      "3 0 -6",
+      "# Steps: 1.",
+    ]
+    routine = run_command("routine fall").stdout
+    table = run_command("fly fall --no-routine").stdout
+    expect routine.contains("x_dot[k] = -2 if k == 1 else 0")
+    expect run_command("fly fall") == CommandResult { stdout: "{routine}\n\n{table}" }
+  })
+}
+
+fn rows(arguments: Str) -> List<Text> { flown(arguments).filter(line => not line.starts_with("#")) }
+
+test "--every gives rows at even times, and always the two ends" with scenarios {
+  with_tool(() => {
+    expect rows("fall --every 1") == ["0 9 0", "1 8 -2", "2 5 -4", "3 0 -6"]
+    expect rows("fall --every 2 --until -3") == ["0 9 0", "-2 5 4", "-3 0 6"]
+    expect rows("fall --every 1e400") == ["0 9 0", "3 0 -6"]
+    expect rows("fall --every 1 --until 0") == ["0 9 0"]
+    expect rows("fall --every 0.1 --until 2/5").map(row => copy row.cut(' ').0)
+      == ["0", "0.1", "0.2", "0.3", "0.4"]
+  })
+}
+
+test "rows between steps are accurate, and don't change the flight" with scenarios {
+  with_tool(() => {
+    even = rows("growth --until 20*pi --every 0.25")
+    expect even.size == 251 and even.last() == rows("growth --until 20*pi").last()
+    for row in even {
+      [time, x] = row.words().filter_map(word => word.to_float()) else panic("{row} isn't a row")
+      expect (x / ((time - 0.5) / 3.0).exp()).is_near(1.0, 1e-14)
+    }
+  })
+}
+
+test "the order follows the tolerance, unless it's given" with scenarios {
+  with_tool(() => {
+    expect flown("fall --tolerance 1e-6")[0].ends_with("at order 8.")
+    expect flown("fall --order 5")[0].ends_with("at order 5.")
+  })
+}
+
+test "a flight that can't go on keeps its rows, and says where it stopped" with scenarios {
+  with_tool(() => {
+    result = run_command("fly - --no-routine --every 0.4 --until 2", input: "x' = x^2\nx(0) = 1")
+    expect result.exit_code == 1 and result.stderr.starts_with("taylor: the flight stops at t = ")
+    expect result.stdout.lines()[2..].filter_map(line => line.words().first())
+      == ["0", "0.4", "0.8"]
+    expect run_command("fly - --no-routine --until 2", input: "x(1) = 0\nx' = sqrt(x)") == refusal(
+      "the flight stops at t = 1: line 2: a square root or a fractional power needs a positive number"
+    )
+  })
+}
+
+test "a flight's options are checked before anything is printed" with scenarios {
+  (arguments, message) = each(
+    ("growth", "the model has no `until` line, so give --until"),
+    ("fall --until x", "--until has to be a constant, such as 3600 or 2*pi"),
+    ("fall --until 1e400", "the flight's end is too large for floating point"),
+    ("fall --every 0", "--every has to be more than 0"),
+    ("fall --every=-1", "--every has to be more than 0"),
+    ("fall --order 1", "has to be at least 2"),
+    ("fall --tolerance 0", "has to be between 0 and 1"),
+  )
+
+  with_tool(() => {
+    result = run_command("fly {arguments}")
+    expect result.exit_code == 2 and result.stdout == "" and result.stderr.contains(message)
   })
 }

@@ -37,8 +37,7 @@ const built_in_names = ["t", "pi", "until"]
 pub fn read(text: Str) -> Model {
   statements = syntax.parse(text)
   declared = declared_variables(statements)
-  var builder = Builder { routine: Routine(declared), line: 1 }, names = Names()
-  names["pi"] = :constant(Constant.rounded(math.pi) catch _ { panic("pi is finite") })
+  var builder = Builder { routine: Routine(declared), line: 1 }, names = built_in_constants()
   names["t"] = builder.time()
 
   var positions = Map<Text, Size>()
@@ -87,6 +86,18 @@ pub fn read(text: Str) -> Model {
   start = flight.start_values(declared)
   start_time = flight.start_time else panic("every start value has a time")
   Model { routine: builder.routine.without_unused(), start_time, start, end_time: flight.end_time }
+}
+
+// Reads a constant that stands alone, such as "2 * pi".
+pub fn read_constant(text: Str) -> Constant {
+  var builder = Builder { routine: Routine([]), line: 1 }
+  evaluate_constant(edit builder, built_in_constants(), syntax.parse_expression(text))
+}
+
+fn built_in_constants() -> Names {
+  var names = Names()
+  names["pi"] = :constant(Constant.rounded(math.pi) catch _ { panic("pi is finite") })
+  names
 }
 
 fn mistake(line: Int, take message: Text) -> Mistake { Mistake { line, message } }

@@ -1,7 +1,10 @@
 // The text of the program's results.
+import ./constant { Constant }
+import ./flight { Flight }
 import ./model { Model }
 import ./scalar { Scalar }
 import ./series
+import ./step { Accuracy }
 
 // Lists each variable's coefficients at the start of the flight.
 pub fn coefficients<T: Scalar + Shown>(model: Model, order: u32) -> Text {
@@ -13,4 +16,58 @@ pub fn coefficients<T: Scalar + Shown>(model: Model, order: u32) -> Text {
   }
 
   text
+}
+
+// A flight's table has a row for each step, or else one for each `interval` of time.
+pub data Itinerary { end: F64, interval: Constant?, accuracy: Accuracy }
+
+// This is wide enough for any float.
+const column_width = 25
+
+// Flies the model, and passes on its table a line at a time, so that the rows before a failure are
+// kept. Rows between steps are read from the series, and don't change the steps that are taken.
+pub fn flight_table<E>(model: Model, itinerary: Itinerary, print: fn(Str) fails E) {
+  (start, state) = model.start_as<F64>()
+  end = itinerary.end
+  var flight = Flight(model.routine, start, state, itinerary.accuracy)
+
+  print("# The flight from t = {start} to t = {end}, at order {itinerary.accuracy.order}.\n")
+  print("#" + row("t", model.routine.variables.map(variable => variable.name[..]))[1..])
+  print(row(start, state))
+
+  var steps = 0, intervals = 1
+  while flight.here.time != end {
+    passed = flight.advance(end)
+    steps += 1
+    while itinerary.interval is some(interval)
+        and row_time(model.start_time, interval, intervals, flight.here.time) is some(time) {
+      print(row(time, passed.state_at(model.routine, time)))
+      intervals += 1
+    }
+
+    if itinerary.interval is none or flight.here.time == end {
+      print(row(flight.here.time, flight.state()))
+    }
+  }
+
+  print("# Steps: {steps}.\n")
+}
+
+// Returns the time that's `count` intervals from the start in the direction of `limit`, if that's
+// short of the limit. It's rounded only once, so that three intervals of 0.1 make 0.3.
+fn row_time(start: Constant, interval: Constant, count: Int, limit: F64) -> F64? {
+  {
+    is_forward = start.to_float() < limit
+    offset = interval.times(Constant.from_int(if is_forward { count } else { -count }))
+    time = start.plus(offset).to_float()
+    if (if is_forward { time < limit } else { time > limit }) { time } else { none }
+  } catch constant.Undefined(_) {
+    none  // A time that's too large for a float is past any limit.
+  }
+}
+
+fn row<T: Shown>(time: T, values: [T]) -> Text {
+  var text = "{time}".pad_start(column_width)
+  for value in values { text.add(" " + "{value}".pad_start(column_width - 1)) }
+  text + "\n"
 }

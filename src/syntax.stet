@@ -35,14 +35,22 @@ pub fn parse(text: Str) -> List<Statement> {
   while input.skip_to_token() is not none {
     if not starts_line(input) { fail input.error("expected an operator or a new line") }
     line = lines.line_at(input.offset())
-    meaning = parse_statement(edit input) catch TooDeep(_) {
-      fail input.error("this is nested too deeply, so give a part of it a name")
-    }
-
+    meaning = parse_statement(edit input) catch TooDeep(_) { fail too_deep(input) }
     statements.push(Statement { line, meaning })
   }
 
   statements
+}
+
+pub fn parse_expression(text: Str) -> Expression {
+  var input = scan.new(text)
+  expression = parse_sum(edit input) catch TooDeep(_) { fail too_deep(input) }
+  input.expect_end()
+  expression
+}
+
+fn too_deep(input: scan.Scanner) -> scan.ParseError {
+  input.error("this is nested too deeply, so give a part of it a name")
 }
 
 fn starts_line(input: scan.Scanner) -> Bool {

@@ -62,3 +62,11 @@ for name, series in zip(NAMES, routine["coefficients"](START_TIME, START, 15)):
 
 # And they solve the equations.
 expect_near(routine["step"](START_TIME, START, 0.25, 30), runge_kutta(0.25, 1000), 1e-13)
+
+# Taking the flight's steps with the printed routine gives the flight's rows.
+table = taylor("fly", "--no-routine", "--until", "8").splitlines()
+rows = [[float(cell) for cell in line.split()] for line in table if not line.startswith("#")]
+assert len(rows) > 10 and rows[0] == [START_TIME, *START] and rows[-1][0] == 8
+for before, after in zip(rows, rows[1:]):
+    expect_near(routine["step"](before[0], before[1:], after[0] - before[0], 20), after[1:], 1e-14)
+expect_near(rows[-1][1:], runge_kutta(8 - START_TIME, 30000), 1e-11)
