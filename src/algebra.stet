@@ -12,8 +12,6 @@ const max_carried_bits = 64
 // `line` is the line of the model that's being worked on.
 pub data Builder { routine: Routine, line: Int }
 
-pub data VaryingExponent {}
-
 pub spec fn Builder.holds(self, term: Term) -> Bool { term.is_within(@routine.operations.size) }
 
 pub spec fn Builder.grew_from(self, before: Builder) -> Bool {
@@ -47,8 +45,10 @@ pub fn Builder.combine(edit self, left: Term, operator: Operator, right: Term) -
     :multiply => @multiply(left, right)
     :divide => @divide(left, right)
     :raise => {
-      :constant(exponent) = right else fail VaryingExponent {}
-      @raise(left, exponent)
+      if right is :constant(exponent) { return @raise(left, exponent) }
+      logarithm = @call(:ln, left)
+      product = @multiply(right, logarithm)
+      @call(:exp, product)
     }
   }
 }
@@ -63,6 +63,8 @@ pub fn Builder.call(edit self, function: Function, argument: Term) -> Term {
       :sqrt => value.power(one_half())
       :sin => value.sine()
       :cos => value.cosine()
+      :exp => value.exponential()
+      :ln => value.logarithm()
     })
     :scaled(factor, series) => {
       whole = @multiplied_out(factor, series)
@@ -70,6 +72,8 @@ pub fn Builder.call(edit self, function: Function, argument: Term) -> Term {
         :sqrt => :sqrt(whole)
         :sin => :sine(whole)
         :cos => :cosine(whole)
+        :exp => :exponential(whole)
+        :ln => :logarithm(whole)
       })
     }
   }

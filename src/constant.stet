@@ -112,6 +112,15 @@ pub fn Constant.cosine(self) -> Constant {
   if @is_exactly(0) { Constant.from_int(1) } else { Constant.rounded(@to_float().cos_full_range()) }
 }
 
+pub fn Constant.exponential(self) -> Constant {
+  if @is_exactly(0) { Constant.from_int(1) } else { Constant.rounded(@to_float().exp()) }
+}
+
+pub fn Constant.logarithm(self) -> Constant {
+  if not @is_positive() { fail Undefined.not_real }
+  if @is_exactly(1) { Constant.from_int(0) } else { Constant.rounded(@to_float().ln()) }
+}
+
 // Says whether the constant's size is between 2^-bits and 2^bits.
 pub fn Constant.is_within_bits(self, bits: Int) -> Bool {
   1.0.ldexp(-bits) <= F64.from_bits(@float_bits).abs() <= 1.0.ldexp(bits)

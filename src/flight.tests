@@ -88,6 +88,7 @@ test "a flight stops where its solution does" {
   expect is_close(stop_time("x'' = -1 / x^2\nx(0) = 1\nx'(0) = 0"), pi / 8.0.sqrt())
   expect is_close(stop_time("x' = 1 / t\nx(-1) = 0"), 0.0)
   expect is_close(stop_time("x' = 1e-40 * (1e30 * (t - 1))^-1\nx(0) = 0"), 1.0)
+  expect is_close(stop_time("x' = ln(3 - t)\nx(0) = 0"), 3.0)
   expect stop_time("x' = sqrt(x)\nx(2) = -1") == 2.0
 }
 

@@ -106,14 +106,14 @@ test "the order follows the tolerance, unless it's given" with scenarios {
 }
 
 test "a flight that can't go on keeps its rows, and says where it stopped" with scenarios {
+  reason = "a root, a logarithm or a power that isn't whole needs a positive number"
   with_tool(() => {
     result = run_command("fly - --no-routine --every 0.4 --until 2", input: "x' = x^2\nx(0) = 1")
     expect result.exit_code == 1 and result.stderr.starts_with("taylor: the flight stops at t = ")
     expect result.stdout.lines()[2..].filter_map(line => line.words().first())
       == ["0", "0.4", "0.8"]
-    expect run_command("fly - --no-routine --until 2", input: "x(1) = 0\nx' = sqrt(x)") == refusal(
-      "the flight stops at t = 1: line 2: a square root or a fractional power needs a positive number"
-    )
+    expect run_command("fly - --no-routine --until 2", input: "x(1) = 0\nx' = sqrt(x)")
+      == refusal("the flight stops at t = 1: line 2: {reason}")
   })
 }
 

@@ -176,7 +176,6 @@ fn evaluate(edit builder: Builder, names: Names, expression: Expression) -> Term
     fail mistake(builder.line, match e {
       Undefined(reason) => reason.message
       UnknownName(unknown) => "{unknown.name} isn't a variable, and isn't defined above this line"
-      algebra.VaryingExponent(_) => "an exponent has to be a constant"
     })
   }
 }

@@ -31,6 +31,7 @@ test convolutions {
   "0 * sin(x * y)"                       => 0
   "2*x*y + y*k*x - (-x)*(y/3)"           => 1
   "(x - y)^2 + (y - x) * (y - x)"        => 1
+  "2^x + x^y + ln(x)"                    => 4
   "x^2 + x^3 + x^4"                      => 3
   "sin(x + y) + cos(y + x)"              => 2
   "sqrt(x) + x^0.5 + x^(1/2)"            => 1
@@ -54,7 +55,7 @@ test complaint {
   "x' = 1\nsin = 2"              => "2: sin is built in, so choose another name"
   "x' = 1 / (2 - 2)"             => "1: this divides by zero"
   "x' = sqrt(-1)"                => "1: this isn't a real number"
-  "x' = 2^x"                     => "1: an exponent has to be a constant"
+  "x' = (-2)^x"                  => "1: this isn't a real number"
   "x'' = 1\nx(0) = 1"            => "1: x' needs a start value, as in x'(0) = 1"
   "x' = 1\nx'(0) = 1"            => "2: no equation needs a start value for x'"
   "x' = 1\nx(0) = t"             => "2: this has to be a constant"

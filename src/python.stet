@@ -8,7 +8,7 @@ import ./series { Blocked }
 const reserved_names = """
   False None True __debug__ and as assert async await break class continue def del elif else except
   finally for from global if import in is lambda nonlocal not or pass raise return try while with
-  yield j k order range state sum symmetric_sum t t0
+  yield j k log order range state sum symmetric_sum t t0
   """
 
 const symmetric_sum_function = """
@@ -35,7 +35,7 @@ pub fn source(routine: Routine) -> Text {
   var text = "# A Taylor series routine for the state [{listed}].\n"
   text.add("# Series: {routine.operations.size}. ")
   text.add("Convolutions for each coefficient: {routine.convolution_count()}.\n")
-  text.add("from math import cos, sin, sqrt\n\n\n")
+  text.add("from math import cos, exp, log, sin, sqrt\n\n\n")
   if routine.operations.any(operation => operation is :square(_) | :sqrt(_)) {
     text.add("{symmetric_sum_function}\n\n\n")
   }
@@ -95,6 +95,11 @@ fn formulas(routine: Routine, names: [Text], at: Size) -> Formulas {
     }
     :sine(a) => ("sin({names[a]}[0])", chain_rule(names[a], names[at + 1]))
     :cosine(a) => ("cos({names[a]}[0])", "-{chain_rule(names[a], names[at - 1])}")
+    :exponential(a) => ("exp({names[a]}[0])", chain_rule(names[a], u))
+    :logarithm(a) => (
+      "log({names[a]}[0])",
+      "({names[a]}[k] - sum(j * {u}[j] * {names[a]}[k-j] for j in range(1, k)) / k) / {names[a]}[0]",
+    )
   }
 
   Formulas { first, later }

@@ -18,6 +18,8 @@ pub type Operation =
   | power(Size, Constant)
   | sine(Size)  // Its companion, the cosine of the same series, comes right after it.
   | cosine(Size)
+  | exponential(Size)
+  | logarithm(Size)
 
 // The value of an expression: a constant, or a constant times a series.
 pub type Term = constant(Constant) | scaled(Constant, Size)
@@ -57,7 +59,7 @@ pub spec fn Operation.reads_only_below(self, limit: Int) -> Bool {
   match self {
     :variable(_) | :time => true
     :shift(a, _) | :scale(a, _) | :power(a, _) => a < limit
-    :square(a) | :sqrt(a) | :sine(a) | :cosine(a) => a < limit
+    :square(a) | :sqrt(a) | :sine(a) | :cosine(a) | :exponential(a) | :logarithm(a) => a < limit
     :sum(a, b) | :difference(a, b) | :product(a, b) | :quotient(a, b) => a < limit and b < limit
   }
 }
@@ -84,7 +86,7 @@ pub fn Operation.is_convolution(self) -> Bool {
   match self {
     :variable(_) | :time | :shift(_, _) | :scale(_, _) | :sum(_, _) | :difference(_, _) => false
     :square(_) | :product(_, _) | :quotient(_, _) => true
-    :sqrt(_) | :power(_, _) | :sine(_) | :cosine(_) => true
+    :sqrt(_) | :power(_, _) | :sine(_) | :cosine(_) | :exponential(_) | :logarithm(_) => true
   }
 }
 
@@ -124,6 +126,8 @@ fn Operation.renumbered(self, new_position: fn(Size) -> Size) -> Operation {
     :power(a, exponent) => :power(new_position(a), exponent)
     :sine(a) => :sine(new_position(a))
     :cosine(a) => :cosine(new_position(a))
+    :exponential(a) => :exponential(new_position(a))
+    :logarithm(a) => :logarithm(new_position(a))
   }
 }
 
@@ -131,7 +135,7 @@ fn Operation.operands(self) -> List<Size> {
   match self {
     :variable(_) | :time => []
     :shift(a, _) | :scale(a, _) | :power(a, _) => [a]
-    :square(a) | :sqrt(a) | :sine(a) | :cosine(a) => [a]
+    :square(a) | :sqrt(a) | :sine(a) | :cosine(a) | :exponential(a) | :logarithm(a) => [a]
     :sum(a, b) | :difference(a, b) | :product(a, b) | :quotient(a, b) => [a, b]
   }
 }

@@ -5,7 +5,7 @@ import ./fraction { Fraction }
 // Why a coefficient can't be computed.
 pub table Obstacle | message: Str {
   zero_divisor     | "a divisor is zero"
-  not_positive     | "a square root or a fractional power needs a positive number"
+  not_positive     | "a root, a logarithm or a power that isn't whole needs a positive number"
   overflow         | "a number is too large for floating point"
   not_exact        | "the exact mode meets a number that's irrational, or too long to keep"
 }
@@ -23,6 +23,8 @@ pub trait Scalar: Copy + Owned {
   raise(self, exponent: Constant) -> Self fails Obstacle
   sine(self) -> Self fails Obstacle
   cosine(self) -> Self fails Obstacle
+  exponential(self) -> Self fails Obstacle
+  logarithm(self) -> Self fails Obstacle
 }
 
 pub F64 is Scalar {
@@ -42,6 +44,8 @@ pub F64 is Scalar {
   fn raise(self, exponent: Constant) -> F64 { @pow(to_float(exponent)) }
   fn sine(self) -> F64 { @sin_full_range() }
   fn cosine(self) -> F64 { @cos_full_range() }
+  fn exponential(self) -> F64 { @exp() }
+  fn logarithm(self) -> F64 { @ln() }
 }
 
 pub fn to_float(value: Constant) -> F64 {
@@ -64,14 +68,16 @@ pub Fraction is Scalar {
   fn square_root(self) -> Fraction { exact_power(self, constant.one_half()) }
   fn raise(self, exponent: Constant) -> Fraction { exact_power(self, exponent) }
 
-  // The sine and cosine of every other fraction are irrational.
-  fn sine(self) -> Fraction {
-    if @sign() == 0 { self } else { fail Obstacle.not_exact }
-  }
+  fn sine(self) -> Fraction { only_rational_value(self, at: 0, value: 0) }
+  fn cosine(self) -> Fraction { only_rational_value(self, at: 0, value: 1) }
+  fn exponential(self) -> Fraction { only_rational_value(self, at: 0, value: 1) }
+  fn logarithm(self) -> Fraction { only_rational_value(self, at: 1, value: 0) }
+}
 
-  fn cosine(self) -> Fraction {
-    if @sign() == 0 { Fraction.from_int(1) } else { fail Obstacle.not_exact }
-  }
+// A sine, a cosine, an exponential or a logarithm is irrational at every fraction but one.
+fn only_rational_value(argument: Fraction, at: Int, value: Int) -> Fraction {
+  if argument != Fraction.from_int(at) { fail Obstacle.not_exact }
+  Fraction.from_int(value)
 }
 
 fn to_fraction(value: Constant) -> Fraction {

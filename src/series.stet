@@ -84,6 +84,8 @@ fn coefficient<T: Scalar>(
         T.of_int(0).subtract(chain_rule(known[a], known[at - 1], k))
       }
     }
+    :exponential(a) => if k == 0 { known[a][0].exponential() } else { chain_rule(known[a], own, k) }
+    :logarithm(a) => logarithm(own, known[a], k)
   }
 
   if value.has_overflowed() { fail Obstacle.overflow }
@@ -157,6 +159,21 @@ fn power<T: Scalar>(u: [T], a: [T], exponent: Constant, k: Size) -> T {
   }
 
   total.divide(T.of_int(k).multiply(a[0]))
+}
+
+// From a * u' = a'.
+fn logarithm<T: Scalar>(u: [T], a: [T], k: Size) -> T {
+  require k <= u.size, k < a.size
+
+  if a[0].signum() <= 0 { fail Obstacle.not_positive }
+  if k == 0 { return a[0].logarithm() }
+
+  var total = T.of_int(0)
+  for j in 1..k {
+    total = total.add(T.of_int(j).multiply(u[j]).multiply(a[k - j]))
+  }
+
+  a[k].subtract(total.divide(T.of_int(k))).divide(a[0])
 }
 
 // From u' = a' * slope, as for the sine of a, whose slope is its cosine.

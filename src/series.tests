@@ -35,6 +35,12 @@ test "quotients, roots, powers and sines give theirs" {
   expect exact("x' = sin(2 * t)\nx(0) = 0") == "0 0 1 0 -1/3 0 2/45 0"
 }
 
+test "exponentials, logarithms and varying exponents give theirs" {
+  expect exact("x' = exp(-x)\nx(0) = 0") == "0 1 -1/2 1/3 -1/4 1/5 -1/6 1/7"
+  expect exact("x' = ln(t)\nx(1) = 0") == "0 0 1/2 -1/6 1/12 -1/20 1/30 -1/42"
+  expect exact("x' = t^t\nx(1) = 0") == "0 1 1/2 1/3 1/8 1/15 1/72 3/280"
+}
+
 test "a circular orbit's x is a cosine" {
   orbit = "r = sqrt(x^2 + y^2)\nx'' = -x / r^3\ny'' = -y / r^3\n"
   start = "x(0) = 1\nx'(0) = 0\ny(0) = 0\ny'(0) = 1"
@@ -51,7 +57,19 @@ fn obstacle<T: Scalar>(rate: Str) -> Obstacle? {
 }
 
 test "the exact mode refuses what it would have to round" {
-  rate = each("sqrt(x)", "x^(1/3)", "sin(x)", "cos(x)", "pi * x", "x + sqrt(2)", "x^pi", "sin(1)")
+  rate = each(
+    "sqrt(x)",
+    "x^(1/3)",
+    "sin(x)",
+    "cos(x)",
+    "pi * x",
+    "x + sqrt(2)",
+    "x^pi",
+    "sin(1)",
+    "exp(x)",
+    "ln(x)",
+    "3^t",
+  )
   expect obstacle<Fraction>(rate) == :not_exact
   expect obstacle<F64>(rate) is none
 }
@@ -62,6 +80,7 @@ test "a series that doesn't exist is refused in both modes" {
     ("x / t", Obstacle.zero_divisor),
     ("sqrt(t)", Obstacle.not_positive),
     ("sqrt(-x)", Obstacle.not_positive),
+    ("ln(t)", Obstacle.not_positive),
     ("t^1.5", Obstacle.not_positive),
     ("(-x)^1.5", Obstacle.not_positive),
   )

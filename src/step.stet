@@ -44,11 +44,12 @@ pub fn Expansion.proposed_length(self, accuracy: Accuracy) -> F64 {
   radius * accuracy.tolerance.pow(1.0 / F64(order))
 }
 
-// Says whether every divisor, and every base of a root or a power, stays away from 0 for this long.
-// A series can run smoothly through such a point, and then be the wrong function beyond it.
+// Says whether every divisor, and every argument of a root, a power or a logarithm, stays away from
+// 0 for this long. A series can run smoothly through such a point, and then be the wrong function
+// beyond it.
 pub fn Expansion.is_regular_for(self, routine: Routine, length: F64) -> Bool {
   routine.operations.all(operation => match operation {
-    :quotient(_, a) | :sqrt(a) | :power(a, _) => {
+    :quotient(_, a) | :sqrt(a) | :power(a, _) | :logarithm(a) => {
       total_size(@known[a][1..], length) * length < @known[a][0].abs()
     }
     else => true
@@ -89,6 +90,8 @@ fn Expansion.rate_noise(self, routine: Routine) -> List<F64> {
       :quotient(a, b) => (noise[a] + sizes[at] * noise[b]) / sizes[b]
       :sqrt(a) => noise[a] / (2.0 * sizes[at])
       :power(a, exponent) => float_size(exponent) * sizes[at] * (noise[a] / sizes[a])
+      :exponential(a) => sizes[at] * noise[a]
+      :logarithm(a) => noise[a] / sizes[a]
     }
 
     noise.push(inherited + F64.epsilon() * sizes[at])

@@ -6,7 +6,7 @@ import ./constant { Constant, Undefined }
 import ./fraction { Fraction }
 
 pub type Operator = add | subtract | multiply | divide | raise
-pub type Function = sqrt | sin | cos
+pub type Function = sqrt | sin | cos | exp | ln
 
 pub type Expression =
   | number(Constant)

@@ -56,7 +56,7 @@ test complaint {
   "a = 2 x"        => "1:7: expected an operator or a new line"
   "a = 1\n= 2"     => "2:1: expected a name"
   "a = 1 *"        => "1:8: expected a number, a name or \"(\""
-  "a = tan(1)"     => "1:5: tan isn't one of the functions, which are sqrt, sin, cos"
+  "a = tan(1)"     => "1:5: tan isn't one of the functions, which are sqrt, sin, cos, exp, ln"
   "a = ."          => "1:5: expected a digit"
   "a = 1e+"        => "1:8: expected the exponent's digits"
   "a = 1e99999999" => "1:5: this number is too large"

@@ -8,7 +8,7 @@ import subprocess
 MODEL = """
 r = sqrt(x^2 + k^2 + 1)
 x'' = -3 * x / r^3 + sin(2 * t - k) / 5 - lambda * x'
-k'' = 2 / r - k * (1 + x^2)^-1.5 - cos(x * k) - k
+k'' = 2 / r - k * (1 + x^2)^-1.5 - cos(x * k) - k + r^sin(t) / 2^t
 lambda' = 0.01
 x(0.5) = 1.25
 x'(0.5) = -0.3
@@ -36,7 +36,7 @@ def rates(t, state):
     x, x_dot, k, k_dot, drag = state
     r = math.sqrt(x**2 + k**2 + 1)
     x_force = -3 * x / r**3 + math.sin(2 * t - k) / 5 - drag * x_dot
-    k_force = 2 / r - k * (1 + x**2) ** -1.5 - math.cos(x * k) - k
+    k_force = 2 / r - k * (1 + x**2) ** -1.5 - math.cos(x * k) - k + r ** math.sin(t) / 2**t
     return [x_dot, x_force, k_dot, k_force, 0.01]
 
 
