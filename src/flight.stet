@@ -36,7 +36,7 @@ pub fn Flight.state(self) -> List<F64> {
 pub fn Flight.advance(edit self, end: F64) -> Expansion {
   time = @here.time
   remaining = (end - time).abs()
-  var length = min(min(@here.proposed_length(@accuracy), remaining), F64.max_value())
+  var length = min(min(@here.proposed_length(@routine, @accuracy), remaining), F64.max_value())
   var cause: Blocked? = none
   loop {
     next_time = if length == remaining { end } else { time + length.copysign(end - time) }

@@ -59,6 +59,19 @@ test "a very high order doesn't lose digits to long steps" {
   )
 }
 
+test "a tiny variable keeps its digits" {
+  expect is_close(fly("x' = -x\nx(0) = 1", 100.0).state[0] * 100.0.exp(), 1.0)
+  expect is_close(fly("x'' = -x\nx(0) = 1e-20\nx'(0) = 0", 100.0).state[0] * 1e20, 100.0.cos())
+}
+
+test "a variable can pass through 0, however flatly, or die away to it" {
+  expect is_close(fly("x' = 20 * t^19\nx(-1) = 1", 1.0).state[0], 1.0)
+  expect is_close(fly("x' = 20 * (t - 1e9)^19\nx(1e9) = 1e-300", 1e9 + 1.0).state[0], 1.0)
+
+  // Once its terms are too small for floats, only the absolute tolerance holds.
+  expect fly("x' = -x\nx(0) = 1", 2000.0).state[0].abs() < usual.tolerance
+}
+
 test "a polynomial solution takes one step" {
   expect fly("x'' = -2\nx(0) = 0\nx'(0) = 0", 1000.0)
     == Arrival { state: [-1e6, -2000.0], steps: 1 }

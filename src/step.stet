@@ -7,7 +7,8 @@ import ./series
 pub type Order = u32 where it >= 2, "has to be at least 2"
 pub type Tolerance = F64 where 0.0 < it < 1.0, "has to be between 0 and 1"
 
-// The tolerance is for one step. It's relative for a value above 1, and absolute for one below.
+// The tolerance is the relative error to aim for in one step. The test of a step is more lenient
+// with a value below 1, whose error it takes as absolute.
 pub data Accuracy { order: Order, tolerance: Tolerance }
 
 // How many times too large an estimated error has to be for a step to be refused.
@@ -32,16 +33,32 @@ pub fn Expansion.state_at(self, routine: Routine, time: F64) -> List<F64> {
 
 // Estimates the radius of convergence from the last two terms, since one may be 0 by symmetry, and
 // returns the share of it that makes the last term as small as the tolerance. It may be infinite.
-pub fn Expansion.proposed_length(self, accuracy: Accuracy) -> F64 {
+pub fn Expansion.proposed_length(self, routine: Routine, accuracy: Accuracy) -> F64 {
   order = Int(accuracy.order)
   var radius = F64.infinity()
   for k in order - 1..=order {
     var largest = 0.0
     for terms in @known { largest = max(largest, terms[k].abs() / size_of(terms[0])) }
     radius = min(radius, largest.pow(-1.0 / F64(k)))
+    for terms in @known[..routine.variables.size] {
+      radius = min(radius, relative_radius(terms, k))
+    }
   }
 
-  radius * accuracy.tolerance.pow(1.0 / F64(order))
+  // Only the test of a step may end a flight, so this never proposes less than the clock can tell.
+  max(radius * accuracy.tolerance.pow(1.0 / F64(order)), @time.abs() * F64.epsilon())
+}
+
+// Returns how long it takes term k to outgrow the first two. That doesn't depend on the variable's
+// unit, so a tiny variable is followed as closely as a large one.
+fn relative_radius(terms: [F64], k: Int) -> F64 {
+  if k < 3 or terms[k] == 0.0 { return F64.infinity() }
+  from_value = (terms[0] / terms[k]).abs().pow(1.0 / F64(k))
+  from_slope = (terms[1] / terms[k]).abs().pow(1.0 / F64(k - 1))
+
+  // A variable that's at rest at 0 has no size to go by.
+  radius = max(from_value, from_slope)
+  if radius > 0.0 { radius } else { F64.infinity() }
 }
 
 // Says whether every divisor, and every argument of a root, a power or a logarithm, stays away from
