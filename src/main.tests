@@ -133,3 +133,58 @@ test "a flight's options are checked before anything is printed" with scenarios 
     expect result.exit_code == 2 and result.stdout == "" and result.stderr.contains(message)
   })
 }
+
+const lunar_orbit: [u8] = embed "../examples/lunar_orbit.txt"
+const arenstorf: [u8] = embed "../examples/arenstorf.txt"
+const tumbling: [u8] = embed "../examples/tumbling.txt"
+
+fn states(example: [u8]) -> List<List<F64>> {
+  result = run_command("fly - --no-routine", input: example)
+  expect result.exit_code == 0
+  lines = result.stdout.lines().filter(line => not line.starts_with("#"))
+  lines.map(line => line.words().filter_map(word => word.to_float()))
+}
+
+test "the lunar orbit keeps Jacobi's integral" with scenarios {
+  with_tool(() => {
+    flight = states(lunar_orbit)
+    expect flight.size > 5
+    for state in flight {
+      expect jacobi_integral(state).is_near(jacobi_integral(flight[0]), 1e-14)
+    }
+  })
+}
+
+// The energy in the frame that turns with the Earth. It comes from the potential, where the model
+// has the forces.
+fn jacobi_integral(state: [F64]) -> F64 {
+  [t, x, vx, y, vy, z, vz] = state else panic("a row has the time and six variables")
+  (mu, mu_earth, distance) = (4902.800066, 398600.4418, 384400.0)
+  rate = ((mu + mu_earth) / distance.powi(3)).sqrt()
+  r = (x * x + y * y + z * z).sqrt()
+  toward_earth = x * (rate * t).cos() + y * (rate * t).sin()
+  to_earth = (r * r - 2.0 * distance * toward_earth + distance * distance).sqrt()
+  moon = mu / r * (1.0 - 2.033e-4 * (1738.0 / r).powi(2) * (1.5 * (z / r).powi(2) - 0.5))
+  earth = mu_earth * (1.0 / to_earth - toward_earth / (distance * distance))
+  (vx * vx + vy * vy + vz * vz) / 2.0 - moon - earth - rate * (x * vy - y * vx)
+}
+
+test "Arenstorf's orbit comes back to its start" with scenarios {
+  with_tool(() => {
+    flight = states(arenstorf)
+    for at in 1..=4 {
+      expect flight[flight.size - 1][at].is_near(flight[0][at], 1e-9)
+    }
+  })
+}
+
+test "the tumbling lander keeps its energy, and has exact coefficients" with scenarios {
+  with_tool(() => {
+    for state in states(tumbling) {
+      [_, p, q, r] = state else panic("a row has the time and three variables")
+      expect (3.0 * p * p + 4.0 * q * q + 6.0 * r * r).is_near(1.03, 1e-14)
+    }
+
+    expect run_command("series - --exact", input: tumbling).stdout.contains("p[2] = 1/720\n")
+  })
+}
