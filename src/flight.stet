@@ -9,7 +9,8 @@ pub data Stopped { time: F64, cause: Blocked? }
 Stopped is Shown {
   fn text(self) -> Text {
     reason = if @cause is some(blocked) {
-      "{blocked}"
+      hint = ", as happens near a singular point or at too high an order"
+      "{blocked}{if blocked.obstacle is :overflow { hint } else { "" }}"
     } else {
       "its steps have shrunk to nothing, as they do at a collision or another singular point"
     }
@@ -18,7 +19,16 @@ Stopped is Shown {
   }
 }
 
-pub type Flight { routine: read Routine, accuracy: Accuracy, pub readonly here: Expansion }
+// One step may overflow just because it was too long. If this many in a row do, the overflow is in
+// the flight's path, and steps that are too short to change the state would creep on for ever.
+const max_blocked_steps = 16
+
+pub type Flight {
+  routine: read Routine,
+  accuracy: Accuracy,
+  pub readonly here: Expansion,
+  blocked_steps: Int = 0,  // How many of the latest steps were shortened to avoid an obstacle.
+}
 
 pub fn Flight.new(routine: Routine, time: F64, state: [F64], accuracy: Accuracy) -> Flight {
   here = Expansion(routine, time, state, accuracy.order) catch blocked {
@@ -47,14 +57,19 @@ pub fn Flight.advance(edit self, end: F64) -> Expansion {
       none
     }
 
-    if take next is some(accepted) { return replace(edit @here, accepted) }
+    if take next is some(accepted) {
+      @blocked_steps = if cause is none { 0 } else { @blocked_steps + 1 }
+      if @blocked_steps > max_blocked_steps { fail Stopped { time, cause } }
+      return replace(edit @here, accepted)
+    }
+
     length /= 2.0
   }
 }
 
 // Returns the expansion at `time`, or none if one step can't be trusted to get there.
 fn Flight.attempt(self, time: F64) -> Expansion? {
-  if not @here.is_regular_for(@routine, (time - @here.time).abs()) { return none }
+  if not @here.is_regular_for(@routine, @accuracy, (time - @here.time).abs()) { return none }
   next = Expansion(@routine, time, @here.state_at(@routine, time), @accuracy.order)
   if @here.leads_to(next, @routine, @accuracy) { next } else { none }
 }

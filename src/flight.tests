@@ -110,6 +110,17 @@ test "a square root isn't followed through 0 onto its negative branch" {
   expect is_close(stop_time("x' = sqrt(((t - 1) * (t - 2))^2)\nx(0) = 0"), 1.0)
 }
 
+test "time doesn't creep on once the state is too near a singular point to move" {
+  end = (pi / 2.6).ln()
+  expect is_close(stop_time("x' = -x * ln(cos(y))\ny' = y\nx(0) = 0.7\ny(0) = 1.3"), end)
+  expect is_close(stop_time("x' = ln(y)^-2\ny' = -y\nx(0) = 0.7\ny(0) = 1.3"), 1.3.ln())
+  expect is_close(stop_time("x' = sqrt(y - 1e6)\ny' = -1\nx(0) = 0\ny(0) = 1e6 + 1"), 1.0, 1e-8)
+}
+
+test "an overflow that only too long a step would meet doesn't stop the flight" {
+  expect is_close(fly("x' = 1 - exp(1000 * (x - 1))\nx(0) = 0", 2.0).state[0], 1.0)
+}
+
 test "a value that outgrows floats stops the flight" {
   expect fly("x' = x\nx(0) = 1e300", 100.0) fails Stopped { cause: some(_), .. }
 }

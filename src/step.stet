@@ -1,7 +1,7 @@
 // Decides how long a step may be. A length is proposed from the last terms of the series, and then
 // the step is tested, since those terms can mislead: at t = 0, they're all 0 for x' = t^30.
 import ./constant { Constant }
-import ./routine { Routine }
+import ./routine { Routine, Term }
 import ./series
 
 pub type Order = u32 where it >= 2, "has to be at least 2"
@@ -10,6 +10,9 @@ pub type Tolerance = F64 where 0.0 < it < 1.0, "has to be between 0 and 1"
 // The tolerance is the relative error to aim for in one step. The test of a step is more lenient
 // with a value below 1, whose error it takes as absolute.
 pub data Accuracy { order: Order, tolerance: Tolerance }
+
+// The part of a series' radius of convergence that makes its last term as small as the tolerance.
+fn Accuracy.share_of_radius(self) -> F64 { @tolerance.pow(1.0 / F64(@order)) }
 
 // How many times too large an estimated error has to be for a step to be refused.
 const margin = 16.0
@@ -20,11 +23,14 @@ pub fn best_order(tolerance: Tolerance) -> Order {
   u32(max(order, 2))
 }
 
-// The coefficients of each of a routine's series, about one moment.
-pub data Expansion { time: F64, known: List<List<F64>> }
+// The coefficients of each of a routine's series, about one moment, and the rounding error in each
+// one's value.
+pub data Expansion { time: F64, known: List<List<F64>>, noise: List<F64> }
 
 pub fn Expansion.new(routine: Routine, time: F64, state: [F64], order: Order) -> Expansion {
-  Expansion { time, known: series.expand(routine, time, state, order) }
+  known = series.expand(routine, time, state, order)
+  noise = rounding_noise(routine, known)
+  Expansion { time, known, noise }
 }
 
 pub fn Expansion.state_at(self, routine: Routine, time: F64) -> List<F64> {
@@ -32,7 +38,7 @@ pub fn Expansion.state_at(self, routine: Routine, time: F64) -> List<F64> {
 }
 
 // Estimates the radius of convergence from the last two terms, since one may be 0 by symmetry, and
-// returns the share of it that makes the last term as small as the tolerance. It may be infinite.
+// returns a share of it. That may be infinite.
 pub fn Expansion.proposed_length(self, routine: Routine, accuracy: Accuracy) -> F64 {
   order = Int(accuracy.order)
   var radius = F64.infinity()
@@ -46,7 +52,7 @@ pub fn Expansion.proposed_length(self, routine: Routine, accuracy: Accuracy) -> 
   }
 
   // Only the test of a step may end a flight, so this never proposes less than the clock can tell.
-  max(radius * accuracy.tolerance.pow(1.0 / F64(order)), @time.abs() * F64.epsilon())
+  max(radius * accuracy.share_of_radius(), @time.abs() * F64.epsilon())
 }
 
 // Returns how long it takes term k to outgrow the first two. That doesn't depend on the variable's
@@ -62,12 +68,17 @@ fn relative_radius(terms: [F64], k: Int) -> F64 {
 }
 
 // Says whether every divisor, and every argument of a root, a power or a logarithm, stays away from
-// 0 for this long. A series can run smoothly through such a point, and then be the wrong function
-// beyond it.
-pub fn Expansion.is_regular_for(self, routine: Routine, length: F64) -> Bool {
+// 0 for this long. A series can run smoothly through such a point, and be the wrong function
+// beyond.
+pub fn Expansion.is_regular_for(self, routine: Routine, accuracy: Accuracy, length: F64) -> Bool {
   routine.operations.all(operation => match operation {
     :quotient(_, a) | :sqrt(a) | :power(a, _) | :logarithm(a) => {
-      total_size(@known[a][1..], length) * length < @known[a][0].abs()
+      gap = @known[a][0].abs()
+
+      // If a step's share of the gap were lost in rounding, time would go on and the state
+      // wouldn't.
+      is_resolved = gap * accuracy.share_of_radius() > 2.0 * @noise[a]
+      is_resolved and total_size(@known[a][1..], length) * length < gap
     }
     else => true
   })
@@ -78,12 +89,14 @@ pub fn Expansion.is_regular_for(self, routine: Routine, length: F64) -> Bool {
 pub fn Expansion.leads_to(self, next: Expansion, routine: Routine, accuracy: Accuracy) -> Bool {
   h = next.time - @time
   tolerance = max(accuracy.tolerance, F64.epsilon())
-  noise = next.rate_noise(routine)
-  for at in 0..routine.variables.size {
+  for at, variable in routine.variables {
     terms = @known[at]
     allowed = margin * tolerance * max(size_of(terms[0]), size_of(next.known[at][0]))
     rounding_error = F64.epsilon() * total_size(terms, h.abs())
-    mismatch = (slope_at(terms, h) - next.known[at][1]).abs() - margin * noise[at]
+
+    // No shorter step would reduce the rounding in the equation itself, so that's allowed for.
+    mismatch =
+      (slope_at(terms, h) - next.known[at][1]).abs() - margin * next.noise_in(variable.rate)
     truncation_error = mismatch * h.abs() / F64(terms.size)
     if not (rounding_error <= allowed and truncation_error <= allowed) { return false }
   }
@@ -91,10 +104,9 @@ pub fn Expansion.leads_to(self, next: Expansion, routine: Routine, accuracy: Acc
   true
 }
 
-// Bounds the rounding error in each variable's rate, which no shorter step would reduce. In
-// sin(3.1 * t), for instance, it grows with t.
-fn Expansion.rate_noise(self, routine: Routine) -> List<F64> {
-  sizes = @known.map(terms => terms[0].abs())
+// Bounds the rounding error in each series' value. In sin(3.1 * t), for instance, it grows with t.
+fn rounding_noise(routine: Routine, known: [List<F64>]) -> List<F64> {
+  sizes = known.map(terms => terms[0].abs())
   var noise = List<F64>()
   for at, operation in routine.operations {
     inherited = match operation {
@@ -114,10 +126,14 @@ fn Expansion.rate_noise(self, routine: Routine) -> List<F64> {
     noise.push(inherited + F64.epsilon() * sizes[at])
   }
 
-  routine.variables.map(variable => match variable.rate {
+  noise
+}
+
+fn Expansion.noise_in(self, term: Term) -> F64 {
+  match term {
     :constant(_) => 0.0
-    :scaled(factor, a) => float_size(factor) * noise[a]
-  })
+    :scaled(factor, a) => float_size(factor) * @noise[a]
+  }
 }
 
 fn float_size(value: Constant) -> F64 {
