@@ -17,3 +17,21 @@
 4. The routine never does the same operation twice.
 5. The routine that's printed is the one that's flown.
 6. A flight that can't go on stops and says so. It never prints numbers from beyond that point.
+
+## Other rules
+- Products and sums are grouped as they're written, so `x*y*z` and `z*y*x` share nothing, and
+  `x + 1 - x` isn't seen to be a constant. Naming a quantity makes sure that it's shared.
+- What no equation needs is left out of the routine, so `0 * sqrt(x)` doesn't mind a negative x.
+  `x^0` is 1, even at 0.
+- A whole power that isn't negative works for any base. A negative whole power needs a base that
+  isn't 0, and any other power, `sqrt` and `ln` need a positive one. A constant 0 has a square root.
+- A flight stops where a divisor, or the argument of one of those, reaches 0 or is lost in rounding,
+  even if the solution could go on, as for `sin(t)/t`. The rows before that point are kept.
+- A flight also stops if a coefficient is too large for a float, which a very high order can cause.
+- `--every` counts from the start, and the end always gets a row. It doesn't change the steps.
+- A constant of more than 65,536 bits (about 20,000 digits) is rounded, so the exact mode refuses
+  it. Coefficients have no such limit, apart from the first one of a root or of a negative or
+  fractional power.
+- An expression can nest 1,000 deep. Names are ASCII, and `t`, `pi`, `until` and the functions'
+  names are taken.
+- In the printed routine `x'` is `x_dot`, and a name that would clash gets a trailing underscore.
