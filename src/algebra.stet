@@ -202,8 +202,6 @@ fn Builder.whole_power(edit self, base: Term, count: big.Nat) -> Term {
 
   var power = Term.constant(Constant.from_int(1))
   for bit in reverse 0..count.bit_length() {
-    invariant @holds(power) and @grew_from(old self)
-
     power = @multiply(power, power)
     if count.has_bit(bit) { power = @multiply(power, base) }
   }

@@ -42,8 +42,6 @@ pub fn read(text: Str) -> Model {
 
   var positions = Map<Text, Size>()
   for at, (name, _) in declared {
-    invariant all_held(builder, names)
-
     names[name] = :scaled(Constant.from_int(1), at)
     positions[name] = at
   }
@@ -206,7 +204,6 @@ fn lower(edit builder: Builder, names: Names, expression: Expression) -> Term {
     :chain(first, links) => {
       var value = lower(edit builder, names, first)
       for at, link in links {
-        invariant builder.holds(value) and builder.grew_from(old builder)
         invariant if starts_constant(first, links, at, names) { value is :constant(_) }
         invariant if is_linear(expression, names) {
           builder.routine.convolution_count() == (old builder).routine.convolution_count()

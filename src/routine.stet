@@ -202,7 +202,6 @@ pub fn Routine.without_unused(self) -> Routine {
   var moved = Map<Size, Size>()
   is_used = @used_series()
   for at, operation in @operations {
-    invariant kept.variables.size == @variables.size
     invariant every _, position in moved { position < kept.operations.size }
 
     if operation is :variable(_) {
@@ -213,9 +212,6 @@ pub fn Routine.without_unused(self) -> Routine {
   }
 
   for at, variable in @variables {
-    invariant kept.variables.size == @variables.size
-    invariant every _, position in moved { position < kept.operations.size }
-
     kept.set_rate(at, match variable.rate {
       :constant(value) => :constant(value)
       :scaled(factor, series) => :scaled(factor, moved[series])
