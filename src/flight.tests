@@ -124,3 +124,27 @@ test "an overflow that only too long a step would meet doesn't stop the flight" 
 test "a value that outgrows floats stops the flight" {
   expect fly("x' = x\nx(0) = 1e300", 100.0) fails Stopped { cause: some(_), .. }
 }
+
+test "a short burn changes a lunar orbit" {
+  text = """
+    mu = 4902.8
+    r = sqrt(x^2 + y^2)
+    v = sqrt(x'^2 + y'^2)
+    burn = 0.002 * exp(-((t - 3400) / 5)^2)
+    x'' = -mu * x / r^3 + burn * x' / v
+    y'' = -mu * y / r^3 + burn * y' / v
+    x(0) = 1838
+    y(0) = 0
+    x'(0) = 0
+    y'(0) = sqrt(mu / 1838)
+    """
+
+  state = fly(text, 7200.0).state
+  expect state[0].is_near(1919.701724394, 1e-9) and state[2].is_near(-1.021979316, 1e-9)
+}
+
+test "a pulse acts even if it's 0 in floats at both ends of the flight" {
+  expect fly("x' = exp(-(t - 500)^2)\nx(0) = 0", 7200.0).state[0].is_near(1.772453850906, 1e-12)
+  expect fly("x' = exp(-((t - 3000) / 30)^8)\nx(0) = 0", 7200.0).state[0]
+    .is_near(56.50456199098, 1e-11)
+}

@@ -117,6 +117,33 @@ test "a flight that can't go on keeps its rows, and says where it stopped" with 
   })
 }
 
+test "no row is printed from beyond the point where a pulse ends a flight" with scenarios {
+  (text, first_row) = each(
+    ("x' = -exp(-(t - 500)^2)\ny' = sqrt(x)\nx(0) = 1\ny(0) = 0\nuntil 1000", "0 1 0"),
+    ("x' = exp(-(t - 500)^2)\ny' = sqrt(x)\nx(1000) = 1\ny(1000) = 0\nuntil 0", "1000 1 0"),
+    (
+      "s' = 2\nm' = -exp(-((s - 3000) / 30)^8)\nv' = 1 / m\n"
+        + "s(0) = 0\nm(0) = 10\nv(0) = 0\nuntil 7200",
+      "0 0 10 0",
+    ),
+  )
+
+  with_tool(() => {
+    result = run_command("fly - --no-routine --every 10000", input: text)
+    expect result.exit_code == 1 and result.stderr.starts_with("taylor: the flight stops at t = ")
+    expect result.stdout.lines()[2..].map(line => line.words().list().join(" ")) == [first_row]
+  })
+}
+
+test "a pulse has exact coefficients at its peak" with scenarios {
+  with_tool(() => {
+    result = run_command("series - --exact --order 5", input: "x' = exp(-(t - 500)^2)\nx(500) = 0")
+    expect result.exit_code == 0
+    expect result.stdout.lines()[1..].join(", ")
+      == "x[0] = 0, x[1] = 1, x[2] = 0, x[3] = -1/3, x[4] = 0, x[5] = 1/10"
+  })
+}
+
 test "a flight's options are checked before anything is printed" with scenarios {
   (arguments, message) = each(
     ("growth", "the model has no `until` line, so give --until"),
