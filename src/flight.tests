@@ -148,3 +148,105 @@ test "a pulse acts even if it's 0 in floats at both ends of the flight" {
   expect fly("x' = exp(-((t - 3000) / 30)^8)\nx(0) = 0", 7200.0).state[0]
     .is_near(56.50456199098, 1e-11)
 }
+
+// A pulse's formula in terms of u, which is the distance from its middle in widths.
+table Shape   | formula: Str {
+  bell        | "exp(-u^2)"
+  flat_top    | "exp(-u^8)"
+  box         | "exp(-u^24)"
+  two_peaks   | "u^2 * 2^(-u^2)"
+  steep_power | "(1 + u^2)^-1000"
+  quotient    | "exp(-u^2) / (1 + exp(-u^2))"
+  in_a_root   | "sqrt(9 + 7 * exp(-u^2)) * sqrt(9 + 7 * exp(-u^2)) * exp(-u^2)"
+  faint       | "exp(-100 - u^2)"
+}
+
+fn Shape.area(self) -> F64 {
+  match self {
+    :bell => pi.sqrt()
+    :flat_top => 2.0 * (9.0 / 8.0).gamma()
+    :box => 2.0 * (25.0 / 24.0).gamma()
+    :two_peaks => pi.sqrt() / 2.0 / 2.0.ln().pow(1.5)
+    :steep_power => {
+      var area = pi
+      for n in 1..1000 { area *= 1.0 - 0.5 / F64(n) }
+      area
+    }
+    :quotient => pi.sqrt() * 0.6048986434216304  // This is 1 - 1/sqrt(2) + 1/sqrt(3) - …
+    :in_a_root => 9.0 * pi.sqrt() + 7.0 * (pi / 2.0).sqrt()
+    :faint => pi.sqrt() * (-100.0).exp()
+  }
+}
+
+type Middle = Int where 300 <= it <= 6900
+type WidthPower = Int where -4 <= it <= 1
+type StrengthPower = Int where -40 <= it <= 40
+
+// A pulse in a flight between t = 0 and t = 7200. If it goes by the state, it depends on s, which
+// keeps pace with the time.
+data Pulse {
+  shape: Shape,
+  middle: Middle,
+  width_power: WidthPower,
+  strength_power: StrengthPower,
+  goes_by_state: Bool,
+  is_backward: Bool,
+}
+
+fn Pulse.start(self) -> F64 {
+  if @is_backward { 7200.0 } else { 0.0 }
+}
+
+fn Pulse.end(self) -> F64 { 7200.0 - @start() }
+fn Pulse.width(self) -> F64 { 10.0.powi(@width_power) }
+
+// How much the pulse adds to a variable whose rate it is.
+fn Pulse.effect(self) -> F64 {
+  (@shape.area() * @width() * 10.0.powi(@strength_power)).copysign(@end() - @start())
+}
+
+// The relative error to expect. The time is exact, but the state is rounded at each step.
+fn Pulse.tolerance(self) -> F64 {
+  1e-13 + (if @goes_by_state { 50.0 * F64.epsilon() * F64(@middle) / @width() } else { 0.0 })
+}
+
+// The lines of a model that define s and `pulse`.
+fn Pulse.definition(self) -> Text {
+  "s' = 1\ns({@start()}) = {@start()}\n"
+    + "u = ({if @goes_by_state { "s" } else { "t" }} - {@middle}) / 1e{@width_power}\n"
+    + "pulse = 1e{@strength_power} * {@shape.formula}\n"
+}
+
+test "any pulse has its whole effect, however brief or weak" (pulse: Pulse, starts_at_0: Bool) {
+  first = if starts_at_0 { 0.0 } else { pulse.effect() }
+  x = fly("{pulse.definition()}x' = pulse\nx({pulse.start()}) = {first}", pulse.end()).state[1]
+  expect is_close((x - first) / pulse.effect(), 1.0, pulse.tolerance())
+}
+
+test "any pulse is felt beside other forces" (pulse: Pulse) {
+  (start, end) = (pulse.start(), pulse.end())
+  rate = "pulse / {pulse.effect()} + cos(t / 100) / 100"
+  x = fly("{pulse.definition()}x' = {rate}\nx({start}) = sin({start} / 100)", end).state[1]
+  expect is_close(x - (end / 100.0).sin(), 1.0, pulse.tolerance())
+}
+
+table Singularity | rate: Str {
+  root            | "sqrt(m)"
+  divisor         | "1 / m"
+  logarithm       | "ln(m)"
+  power           | "m^1.5"
+}
+
+test "any pulse that drains a variable stops the flight" (pulse: Pulse, singularity: Singularity) {
+  // Without the pulse m would stay at 1. With it, m is 0 a little before the pulse's middle.
+  text = "{pulse.definition()}m' = -3 * pulse / {pulse.effect()}\nv' = {singularity.rate}\n"
+    + "m({pulse.start()}) = 1\nv({pulse.start()}) = 0"
+
+  _ = fly(text, pulse.end()) catch Stopped(stopped) {
+    early = (F64(pulse.middle) - stopped.time) * (pulse.end() - pulse.start()).sign()
+    expect 0.0 < early < pulse.width()
+    return
+  }
+
+  panic("the flight went on")
+}
