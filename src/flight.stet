@@ -69,7 +69,9 @@ pub fn Flight.advance(edit self, end: F64) -> Expansion {
 
 // Returns the expansion at `time`, or none if one step can't be trusted to get there.
 fn Flight.attempt(self, time: F64) -> Expansion? {
-  if not @here.is_regular_for(@routine, @accuracy, (time - @here.time).abs()) { return none }
+  h = time - @here.time
+  if not @here.is_regular_for(@routine, @accuracy, h.abs()) { return none }
+  if not @here.foresees(@routine, @accuracy, h) { return none }
   next = Expansion(@routine, time, @here.state_at(@routine, time), @accuracy.order)
   if @here.leads_to(next, @routine, @accuracy) { next } else { none }
 }

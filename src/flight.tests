@@ -91,8 +91,8 @@ test "rounding in a large angle doesn't slow the flight" {
   expect arrival.steps < 1000 and is_close(arrival.state[0], 3_100_000_310.0.sin(), 1e-5)
 }
 
-fn stop_time(text: Str) -> F64 {
-  _ = fly(text, 5.0) catch Stopped(stopped) { return stopped.time }
+fn stop_time(text: Str, end: F64 = 5.0) -> F64 {
+  _ = fly(text, end) catch Stopped(stopped) { return stopped.time }
   panic("the flight went on")
 }
 
@@ -238,15 +238,49 @@ table Singularity | rate: Str {
 }
 
 test "any pulse that drains a variable stops the flight" (pulse: Pulse, singularity: Singularity) {
-  // Without the pulse m would stay at 1. With it, m is 0 a little before the pulse's middle.
-  text = "{pulse.definition()}m' = -3 * pulse / {pulse.effect()}\nv' = {singularity.rate}\n"
+  // Without the pulse m would stay at 1. With it, m is 0 at the pulse's middle.
+  text = "{pulse.definition()}m' = -2 * pulse / {pulse.effect()}\nv' = {singularity.rate}\n"
     + "m({pulse.start()}) = 1\nv({pulse.start()}) = 0"
 
-  _ = fly(text, pulse.end()) catch Stopped(stopped) {
-    early = (F64(pulse.middle) - stopped.time) * (pulse.end() - pulse.start()).sign()
-    expect 0.0 < early < pulse.width()
-    return
-  }
+  // Between two peaks m goes as u^3, so an error in m moves that point much further.
+  widths = if pulse.shape is :two_peaks { pulse.tolerance().cbrt() } else { pulse.tolerance() }
+  expect stop_time(text, pulse.end()).is_near(F64(pulse.middle), 1e-11 + widths * pulse.width())
+}
 
-  panic("the flight went on")
+test "a pulse can be made of whole powers alone" {
+  // Each of these is 0 at both ends, and so are its first 20 derivatives at the start.
+  expect is_close(fly("x' = 1e36 * t^30 * (0.1 - t)^2\nx(0) = 0", 0.1).state[0], 2e3 / 32736.0)
+
+  var area = pi
+  for n in 1..=5000 { area *= 1.0 - 0.5 / F64(n) }
+  expect is_close(fly("x' = sin(t)^10000\nx(0) = 0", 3.0 * pi).state[0], 3.0 * area, 1e-12)
+}
+
+test "a pulse is felt at any order and tolerance" {
+  (order, tolerance) =
+    each((u32(2), 1e-4), (u32(5), 1e-3), (u32(5), 1e-9), (u32(8), 1e-6), (u32(60), 1e-16))
+
+  shape = each(Shape.all)
+  text = "u = t - 500\nx' = {shape.formula} / {shape.area()}\nx(0) = 1"
+  arrival = fly(text, 7200.0, Accuracy { order, tolerance })
+  expect is_close(arrival.state[0], 2.0, 1e-13 + tolerance * F64(arrival.steps))
+}
+
+test "a pulse that only touches a singular point stops the flight, however little it matters" {
+  text = "x' = 1e-40 * sqrt(1 - 2 * exp(-(t - 500)^2))\nx(0) = 1"
+  expect is_close(stop_time(text, 7200.0), 500.0 - 2.0.ln().sqrt())
+}
+
+test "a long coast around a pulse is cheap" {
+  arrival = fly("x' = exp(-(t - 500)^2)\nx(-1e12) = 1", 1e12)
+  expect is_close(arrival.state[0], 1.0 + pi.sqrt()) and arrival.steps < 200
+
+  // Here x and y swing widely, but r stays well away from the pulse.
+  circle = orbit("0") + "\nz(0) = 0\nz' = "
+  expect fly(circle + "exp(-((r - 1.001) / 1e-6)^2)", 100.0).steps == fly(circle + "0", 100.0).steps
+}
+
+test "a flat start is passed in a few steps, even if they have to move a large variable" {
+  arrival = fly("x' = 31 * (s - 1e9)^30\ns' = 1\nx(0) = 0\ns(0) = 1e9", 1.0)
+  expect arrival.steps < 30 and is_close(arrival.state[0], 1.0, 1e-4)
 }

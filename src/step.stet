@@ -1,6 +1,7 @@
 // Decides how long a step may be. A length is proposed from the last terms of the series, and then
 // the step is tested, since those terms can mislead: at t = 0, they're all 0 for x' = t^30.
 import ./constant { Constant }
+import ./enclosure
 import ./routine { Routine, Term }
 import ./series
 
@@ -14,8 +15,11 @@ pub data Accuracy { order: Order, tolerance: Tolerance }
 // The part of a series' radius of convergence that makes its last term as small as the tolerance.
 fn Accuracy.share_of_radius(self) -> F64 { @tolerance.pow(1.0 / F64(@order)) }
 
+// No step can be more accurate than a float.
+fn Accuracy.reachable_tolerance(self) -> F64 { max(@tolerance, F64.epsilon()) }
+
 // How many times too large an estimated error has to be for a step to be refused.
-const margin = 16.0
+pub const margin = 16.0
 
 // The order that needs the least work for a tolerance (Jorba and Zou, 2005).
 pub fn best_order(tolerance: Tolerance) -> Order {
@@ -84,11 +88,30 @@ pub fn Expansion.is_regular_for(self, routine: Routine, accuracy: Accuracy, leng
   })
 }
 
+// Says whether a step of h is sure to have no force or singular point in it that the series miss.
+pub fn Expansion.foresees(self, routine: Routine, accuracy: Accuracy, h: F64) -> Bool {
+  tolerance = accuracy.reachable_tolerance()
+  enclosures = enclosure.enclose(routine, @known, h, tolerance) else return false
+  for at, variable in routine.variables {
+    :scaled(factor, a) = variable.rate else continue
+    missed = enclosures[a].error.times(float_size(factor)).times(h.abs())
+
+    // A pulse is judged by the variable's own size, so that even a weak one is felt. A flat start
+    // can't be, since it's all of a variable that starts at 0, however short the step.
+    (allowed, size) = (margin * tolerance, enclosures[at].size)
+    if not (missed.hidden <= allowed * size and missed.flat <= allowed * size_of(size)) {
+      return false
+    }
+  }
+
+  true
+}
+
 // Says whether the step from here to `next` was accurate. Each variable's series has to arrive with
 // the slope that its equation gives there, and without losing digits to terms that cancel.
 pub fn Expansion.leads_to(self, next: Expansion, routine: Routine, accuracy: Accuracy) -> Bool {
   h = next.time - @time
-  tolerance = max(accuracy.tolerance, F64.epsilon())
+  tolerance = accuracy.reachable_tolerance()
   for at, variable in routine.variables {
     terms = @known[at]
     allowed = margin * tolerance * max(size_of(terms[0]), size_of(next.known[at][0]))
@@ -136,9 +159,11 @@ fn Expansion.noise_in(self, term: Term) -> F64 {
   }
 }
 
-fn float_size(value: Constant) -> F64 {
-  value.to_float().abs() catch _ { panic("the expansion has used this constant as a float") }
+pub fn to_float(value: Constant) -> F64 {
+  value.to_float() catch _ { panic("the expansion has used this constant as a float") }
 }
+
+fn float_size(value: Constant) -> F64 { to_float(value).abs() }
 
 fn size_of(value: F64) -> F64 { max(value.abs(), 1.0) }
 
