@@ -284,3 +284,15 @@ test "a flat start is passed in a few steps, even if they have to move a large v
   arrival = fly("x' = 31 * (s - 1e9)^30\ns' = 1\nx(0) = 0\ns(0) = 1e9", 1.0)
   expect arrival.steps < 30 and is_close(arrival.state[0], 1.0, 1e-4)
 }
+
+// Flies a pulse whose place is given by s, which gets rounded at each step.
+fn fly_rounded(formula: Str, width: F64) -> F64 {
+  fly(
+    "u = (s - 1000500.3) / {width}\nx' = {formula}\ns' = 1\nx(0) = 0\ns(0) = 1e6",
+    7200.0,
+  ).state[0]
+}
+
+test "a pulse that rounding would spoil stops the flight" {
+  expect fly_rounded("exp(-u^2)", 1e-6) fails Stopped { .. }
+}
