@@ -296,3 +296,29 @@ fn fly_rounded(formula: Str, width: F64) -> F64 {
 test "a pulse that rounding would spoil stops the flight" {
   expect fly_rounded("exp(-u^2)", 1e-6) fails Stopped { .. }
 }
+
+type Fineness = Int where 5 <= it <= 22
+
+// `fineness` is how many powers of 10 the pulse's width is below its place.
+test "a pulse of any width is flown well, or the flight stops at it" (
+  shape: Shape,
+  fineness: Fineness,
+  goes_by_state: Bool,
+  is_backward: Bool,
+) {
+  (start, end) = if is_backward { (1001.0, 999.0) } else { (999.0, 1001.0) }
+  width = 1e3 * 10.0.powi(-fineness)
+  if shape is :box and fineness > 14 { return }  // u^24 would overflow at the start.
+
+  text = "u = ({if goes_by_state { "s - 701.1" } else { "t - 1000.1" }}) / {width}\n"
+    + "x' = {shape.formula}\ns' = 0.7\nx({start}) = 0\ns({start}) = 0.7 * {start} + 1.03"
+
+  arrival = fly(text, end) catch Stopped(stopped) {
+    expect fineness > (if goes_by_state { 6 } else { 11 })
+    expect stopped.time.is_near(1000.1, 1e-9 + 30.0 * width)
+    return
+  }
+
+  effect = (shape.area() * width).copysign(end - start) / (if goes_by_state { 0.7 } else { 1.0 })
+  expect is_close(arrival.state[0] / effect, 1.0, if goes_by_state { 1e-7 } else { 1e-13 })
+}
