@@ -1,4 +1,5 @@
 // Steps a routine through time, forward or backward.
+import ./resolution
 import ./routine { Routine }
 import ./series { Blocked }
 import ./step { Accuracy, Expansion }
@@ -28,6 +29,7 @@ pub type Flight {
   accuracy: Accuracy,
   pub readonly here: Expansion,
   blocked_steps: Int = 0,  // How many of the latest steps were shortened to avoid an obstacle.
+  blurred: Size? = none,   // A series that rounding has blurred too much here to go on with.
 }
 
 pub fn Flight.new(routine: Routine, time: F64, state: [F64], accuracy: Accuracy) -> Flight {
@@ -45,6 +47,10 @@ pub fn Flight.state(self) -> List<F64> {
 // Takes one step toward `end`, and returns the expansion that holds throughout that step.
 pub fn Flight.advance(edit self, end: F64) -> Expansion {
   time = @here.time
+  if @blurred is some(at) {
+    fail Stopped { time, cause: Blocked { line: @routine.lines[at], obstacle: :too_brief } }
+  }
+
   remaining = (end - time).abs()
   var length = min(min(@here.proposed_length(@routine, @accuracy), remaining), F64.max_value())
   var cause: Blocked? = none
@@ -60,6 +66,7 @@ pub fn Flight.advance(edit self, end: F64) -> Expansion {
     if take next is some(accepted) {
       @blocked_steps = if cause is none { 0 } else { @blocked_steps + 1 }
       if @blocked_steps > max_blocked_steps { fail Stopped { time, cause } }
+      @blurred = resolution.blurred_series(@routine, @here, accepted)
       return replace(edit @here, accepted)
     }
 

@@ -285,16 +285,34 @@ test "a flat start is passed in a few steps, even if they have to move a large v
   expect arrival.steps < 30 and is_close(arrival.state[0], 1.0, 1e-4)
 }
 
-// Flies a pulse whose place is given by s, which gets rounded at each step.
-fn fly_rounded(formula: Str, width: F64) -> F64 {
-  fly(
-    "u = (s - 1000500.3) / {width}\nx' = {formula}\ns' = 1\nx(0) = 0\ns(0) = 1e6",
-    7200.0,
-  ).state[0]
+test "a pulse that rounding would spoil stops the flight" {
+  (formula, width) = each(
+    ("exp(-u^2)", 1e-6),
+    ("exp(-u^2)", 1e-20),
+    ("(1 + u^2)^-1000", 1e-7),
+    ("(1 / (1 + u^2))^500", 1e-8),
+    ("1 / (1 + u^2)", 1e-6),
+    ("u^2 / (1 + u^2)^3", 1e-6),
+    ("cos(u / 1e6)^1e12", 1e-6),
+  )
+
+  text = "u = (s - 1000000.3) / {width}\nx' = {formula}\ns' = 1\nx(0) = 0\ns(0) = 1e6"
+  expect fly(text, 1.0) fails Stopped { cause: some(Blocked { line: 2, obstacle: :too_brief }), .. }
 }
 
-test "a pulse that rounding would spoil stops the flight" {
-  expect fly_rounded("exp(-u^2)", 1e-6) fails Stopped { .. }
+test "a flight that starts inside such a pulse stops too" {
+  expect stop_time("x' = exp(-((s - 3000) / 1e-14)^2)\ns' = 1\nx(0) = 0\ns(0) = 3000") < 1e-12
+}
+
+test "a narrow pulse is flown if each step reaches the state exactly" {
+  text = "x' = 1e9 * exp(-((s - 3000) / 1e-9)^2)\ns' = 2\nx(0) = 0\ns(0) = 0"
+  expect is_close(fly(text, 7200.0).state[0], pi.sqrt() / 2.0)
+}
+
+test "rounding in a large angle isn't taken for a pulse" {
+  (rate, mean) = each(("exp(sin(a))", 1.2660658777520082), ("1 / (2 + cos(a))", 1.0 / 3.0.sqrt()))
+  arrival = fly("a = 2 * pi * t\nx' = {rate}\nx(1e9) = 0", 1e9 + 10.0)
+  expect is_close(arrival.state[0], 10.0 * mean, 1e-5)
 }
 
 type Fineness = Int where 5 <= it <= 22
@@ -315,7 +333,9 @@ test "a pulse of any width is flown well, or the flight stops at it" (
 
   arrival = fly(text, end) catch Stopped(stopped) {
     expect fineness > (if goes_by_state { 6 } else { 11 })
-    expect stopped.time.is_near(1000.1, 1e-9 + 30.0 * width)
+
+    // 2^(-u^2) shows in floats from 33 widths away, which s covers in 47 widths of time.
+    expect stopped.time.is_near(1000.1, 1e-9 + 47.0 * width)
     return
   }
 

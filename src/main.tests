@@ -135,6 +135,15 @@ test "no row is printed from beyond the point where a pulse ends a flight" with 
   })
 }
 
+test "a flight says so if floats can't resolve a pulse" with scenarios {
+  with_tool(() => {
+    result = run_command("fly - --until 1000", input: "x(0) = 0\nx' = exp(-((t - 500) / 1e-20)^2)")
+    expect result.exit_code == 1
+    expect result.stderr.starts_with("taylor: the flight stops at t = 499.99999999")
+    expect result.stderr.ends_with(": line 2: a pulse is too brief for floating point to resolve\n")
+  })
+}
+
 test "a pulse has exact coefficients at its peak" with scenarios {
   with_tool(() => {
     result = run_command("series - --exact --order 5", input: "x' = exp(-(t - 500)^2)\nx(500) = 0")

@@ -2,12 +2,13 @@
 import ./constant { Constant }
 import ./fraction { Fraction }
 
-// Why a coefficient can't be computed.
+// Why a coefficient can't be computed, or can't be relied on.
 pub table Obstacle | message: Str {
   zero_divisor     | "a divisor is zero"
   not_positive     | "a root, a logarithm or a power that isn't whole needs a positive number"
   overflow         | "a number is too large for floating point"
   not_exact        | "the exact mode meets a number that's irrational, or too long to keep"
+  too_brief        | "a pulse is too brief for floating point to resolve"
 }
 
 pub trait Scalar: Copy + Owned {

@@ -33,7 +33,7 @@ pub data Expansion { time: F64, known: List<List<F64>>, noise: List<F64> }
 
 pub fn Expansion.new(routine: Routine, time: F64, state: [F64], order: Order) -> Expansion {
   known = series.expand(routine, time, state, order)
-  noise = rounding_noise(routine, known)
+  noise = rounding_noise(routine, known, (_, worst) => worst)
   Expansion { time, known, noise }
 }
 
@@ -128,7 +128,12 @@ pub fn Expansion.leads_to(self, next: Expansion, routine: Routine, accuracy: Acc
 }
 
 // Bounds the rounding error in each series' value. In sin(3.1 * t), for instance, it grows with t.
-fn rounding_noise(routine: Routine, known: [List<F64>]) -> List<F64> {
+// `refine` is given each series and its bound, and returns the bound to go on with.
+pub fn rounding_noise(
+  routine: Routine,
+  known: [List<F64>],
+  refine: fn(Size, F64) -> F64,
+) -> List<F64> {
   sizes = known.map(terms => terms[0].abs())
   var noise = List<F64>()
   for at, operation in routine.operations {
@@ -137,8 +142,8 @@ fn rounding_noise(routine: Routine, known: [List<F64>]) -> List<F64> {
       :shift(a, _) | :sine(a) | :cosine(a) => noise[a]
       :scale(a, factor) => float_size(factor) * noise[a]
       :sum(a, b) | :difference(a, b) => noise[a] + noise[b]
-      :square(a) => 2.0 * sizes[a] * noise[a]
-      :product(a, b) => sizes[a] * noise[b] + sizes[b] * noise[a]
+      :square(a) => (2.0 * sizes[a] + noise[a]) * noise[a]
+      :product(a, b) => (sizes[a] + noise[a]) * noise[b] + sizes[b] * noise[a]
       :quotient(a, b) => (noise[a] + sizes[at] * noise[b]) / sizes[b]
       :sqrt(a) => noise[a] / (2.0 * sizes[at])
       :power(a, exponent) => float_size(exponent) * sizes[at] * (noise[a] / sizes[a])
@@ -146,7 +151,7 @@ fn rounding_noise(routine: Routine, known: [List<F64>]) -> List<F64> {
       :logarithm(a) => noise[a] / sizes[a]
     }
 
-    noise.push(inherited + F64.epsilon() * sizes[at])
+    noise.push(refine(at, inherited + F64.epsilon() * sizes[at]))
   }
 
   noise
@@ -163,11 +168,11 @@ pub fn to_float(value: Constant) -> F64 {
   value.to_float() catch _ { panic("the expansion has used this constant as a float") }
 }
 
-fn float_size(value: Constant) -> F64 { to_float(value).abs() }
+pub fn float_size(value: Constant) -> F64 { to_float(value).abs() }
 
 fn size_of(value: F64) -> F64 { max(value.abs(), 1.0) }
 
-fn value_at(terms: [F64], h: F64) -> F64 {
+pub fn value_at(terms: [F64], h: F64) -> F64 {
   var value = 0.0
   for term in reverse terms { value = value * h + term }
   value

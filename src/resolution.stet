@@ -1,0 +1,108 @@
+// Finds a pulse that floats can't resolve. A shorter step doesn't help there: the pulse's place is
+// rounded at each step, and a step that's short enough doesn't move the state at all.
+import ./routine { Routine }
+import ./step { Expansion, float_size, margin }
+
+// The relative error that rounding may make in a pulse.
+const max_blur = 1e-7
+
+// A value that a step reaches exactly, as the time always is, can still move only from one float to
+// the next. Counting this share of its rounding leaves a pulse a few hundred floats to be flown in.
+const exact_share = 1e-5
+
+// A power is treated as an exponential from this exponent on. If its base can be 0, rounding there
+// is harmless, so it needs an exponent that makes it underflow long before.
+const steep_exponent = 16.0
+const steep_exponent_with_zeros = 1024.0
+
+// Returns a series that rounding blurs too much at the end of the step from `here` to `next`.
+pub fn blurred_series(routine: Routine, here: Expansion, next: Expansion) -> Size? {
+  // The worst case is already known, and nearly always settles it.
+  if first_blurred(routine, next, next.noise) is none { return none }
+
+  h = next.time - here.time
+  noise = step.rounding_noise(routine, next.known, (at, worst) => match routine.operations[at] {
+    :time => exact_share * worst
+    :variable(_) => {
+      change = step.value_at(here.known[at][1..], h) * h
+      max((next.known[at][0] - here.known[at][0] - change).abs(), exact_share * worst)
+    }
+
+    // A large angle is blurred without being a pulse, until something sharpens it a hundredfold.
+    :sine(_) | :cosine(_) => min(worst, max_blur / 100.0)
+    else => worst
+  })
+
+  first_blurred(routine, next, noise)
+}
+
+fn first_blurred(routine: Routine, point: Expansion, noise: [F64]) -> Size? {
+  for at in 0..routine.operations.size {
+    if is_blurred(routine, point, noise, at) { return at }
+  }
+
+  none
+}
+
+// A pulse is made by an exponential, by a steep power, or by a divisor that dips and rises again.
+fn is_blurred(routine: Routine, point: Expansion, noise: [F64], at: Size) -> Bool {
+  match routine.operations[at] {
+    :exponential(a) => Quantity(point, noise, a).blurs_as_exponent()
+    :power(a, exponent) if float_size(exponent) >= steep_exponent => {
+      (Quantity(point, noise, a).logarithm() * step.to_float(exponent)).blurs_as_exponent()
+    }
+    :square(_) => {
+      0.0 < max_blur * point.known[at][0] < noise[at]
+        and is_steep_whole_power(routine, at)
+        and Quantity(point, noise, at).logarithm().blurs_as_exponent()
+    }
+    :quotient(_, a) | :power(a, _) => Quantity(point, noise, a).blurs_as_divisor()
+    else => false
+  }
+}
+
+// A series' first three coefficients, with the noise in its value and the most that could be.
+data Quantity { value: F64, slope: F64, bend: F64, noise: F64, worst_noise: F64 }
+
+Quantity is vector
+
+fn Quantity.new(point: Expansion, noise: [F64], at: Size) -> Quantity {
+  [value, slope, bend, ..] = point.known[at] else panic("an order is at least 2")
+  Quantity { value, slope, bend, noise: noise[at], worst_noise: point.noise[at] }
+}
+
+fn Quantity.logarithm(self) -> Quantity {
+  relative = self / @value
+  bend = relative.bend - relative.slope * relative.slope / 2.0
+  Quantity { ..relative, value: @value.abs().ln(), bend }
+}
+
+fn Quantity.blurs_as_exponent(self) -> Bool {
+  // Far down a flank more noise is harmless, since little of the pulse is there. The depth is taken
+  // from the parabola's top, unless 0 is nearer.
+  depth = @value.abs().min_ignoring_nan(@slope * @slope / (4.0 * @bend.abs()))
+
+  // Where the pulse is 0, the noise only matters if all of it could be a few floats away.
+  @noise.abs() > max_blur * max(depth, 1.0) and (@value + margin * @worst_noise.abs()).exp() > 0.0
+}
+
+// Only a divisor that's near its turning point counts. One that's heading for 0 doesn't, so that a
+// flight still gets as close to a singular point as it can.
+fn Quantity.blurs_as_divisor(self) -> Bool {
+  @noise > max_blur * @value.abs() and (@value * @bend).abs() > @slope * @slope
+}
+
+// Follows the squarings and products that make a whole power back to its base.
+fn is_steep_whole_power(routine: Routine, series: Size) -> Bool {
+  var at = series, exponent = 1.0
+  while exponent < steep_exponent_with_zeros {
+    if routine.operations[at] is :square(_) { exponent *= 2.0 }
+    match routine.operations[at] {
+      :square(operand) | :scale(operand, _) | :product(_, operand) => at = operand
+      :exponential(_) | :power(_, _) => return exponent >= steep_exponent
+      else => return false
+    }
+  }
+
+  true
+}
