@@ -57,10 +57,12 @@ pub fn enclose(routine: Routine, known: [List<F64>], h: F64, tolerance: F64) -> 
     outcome = try outcome(operation, at, span, enclosures, terms)
     var truncation = outcome.truncation
 
-    // A series that has underflowed looks exact, and only the interval shows what's coming.
-    if operation is :exponential(_) | :power(_, _)
-        and outcome.values.largest_size() > margin * size {
-      truncation = F64.infinity()
+    // A series whose last terms have underflowed has no tail, and looks exact. It's trusted only
+    // while its values stay close together. No series is trusted if they may go far beyond it.
+    if operation is :exponential(_) | :power(_, _) {
+      has_underflowed = known[at][terms.count - 1].abs() < F64.smallest_normal()
+      trusted_size = if has_underflowed { outcome.values.smallest_size() } else { size }
+      if outcome.values.largest_size() > margin * trusted_size { truncation = F64.infinity() }
     }
 
     // However wrong the series is, it's no further from the quantity than this.

@@ -266,6 +266,13 @@ test "a pulse is felt at any order and tolerance" {
   expect is_close(arrival.state[0], 2.0, 1e-13 + tolerance * F64(arrival.steps))
 }
 
+test "a pulse is felt from a flank where only the higher coefficients have underflowed" {
+  hundredths = each(2460..2480)
+  text = "x' = exp(-100 - (t / 8)^2)\nx({-8 * hundredths} / 100) = 0"
+  arrival = fly(text, each(1e7, 1e8, 1e9, 1e10), Accuracy { order: 40, tolerance: 1e-16 })
+  expect is_close(arrival.state[0] / (8.0 * Shape.faint.area()), 1.0)
+}
+
 test "a pulse that only touches a singular point stops the flight, however little it matters" {
   text = "x' = 1e-40 * sqrt(1 - 2 * exp(-(t - 500)^2))\nx(0) = 1"
   expect is_close(stop_time(text, 7200.0), 500.0 - 2.0.ln().sqrt())
