@@ -29,6 +29,9 @@ fn Error.map(self, change: fn(F64) -> F64) -> Error {
   Error { ordinary: change(@ordinary), flat: change(@flat), hidden: change(@hidden) }
 }
 
+// In an exponent or a divisor, a flat start may be the top of a pulse, as it is in exp(-t^30).
+fn Error.without_flat(self) -> Error { Error { ordinary: @ordinary, hidden: @hidden + @flat } }
+
 pub fn Error.times(self, gain: F64) -> Error { @map(part => product(part, gain)) }
 
 // A bound may overflow, but what's exactly 0 stays so.
@@ -132,7 +135,7 @@ fn outcome(
       gap = try gap(earlier[b].values)
       Outcome {
         values: earlier[a].values.times(earlier[b].values.map(value => 1.0 / value)),
-        inherited: earlier[a].error.plus(earlier[b].error.times(span.largest_size()))
+        inherited: earlier[a].error.plus(earlier[b].error.without_flat().times(span.largest_size()))
           .times(1.0 / gap),
         truncation: terms.tail(at, b) / gap,
       }
@@ -152,7 +155,9 @@ fn outcome(
       growth = values.largest_size() / values.smallest_size()
       Outcome {
         values,
-        inherited: earlier[a].error.times(p.abs() * values.largest_size()).times(1.0 / gap),
+        inherited: earlier[a].error.without_flat()
+          .times(p.abs() * values.largest_size())
+          .times(1.0 / gap),
         truncation: product(terms.tail(at, a) / gap, max(p.abs(), 1.0) * growth),
       }
     }
@@ -168,7 +173,7 @@ fn outcome(
       exponent = earlier[a].reach()
       Outcome {
         values: earlier[a].values.map(value => value.exp()),
-        inherited: earlier[a].error.times(exponent.high.exp()),
+        inherited: earlier[a].error.without_flat().times(exponent.high.exp()),
         truncation: product(terms.tail(at, a), (exponent.high - exponent.low).exp()),
       }
     }

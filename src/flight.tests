@@ -273,6 +273,17 @@ test "a pulse is felt from a flank where only the higher coefficients have under
   expect is_close(arrival.state[0] / (8.0 * Shape.faint.area()), 1.0)
 }
 
+test "a weak pulse keeps its edge, even from the middle of its flat top" {
+  (formula, area) = each(
+    ("exp(-u^24)", (25.0 / 24.0).gamma()),
+    ("1 / (1 + u^24)", (pi / 24.0) / (pi / 24.0).sin()),
+    ("u / (1 + u^24)", (pi / 24.0) / (pi / 12.0).sin()),
+  )
+
+  arrival = fly("u = 5 * t\nx' = 5e-30 * {formula}\nx(0) = 0", 100.0)
+  expect is_close(arrival.state[0] * 1e30, area)
+}
+
 test "a pulse that only touches a singular point stops the flight, however little it matters" {
   text = "x' = 1e-40 * sqrt(1 - 2 * exp(-(t - 500)^2))\nx(0) = 1"
   expect is_close(stop_time(text, 7200.0), 500.0 - 2.0.ln().sqrt())
