@@ -23,7 +23,7 @@ pub fn expand<T: Scalar>(routine: Routine, time: T, state: [T], order: u32) -> L
     every series in result { series.size == Int(order) + 1 }
   }
 
-  var known = List.filled(routine.operations.size, List<T>())
+  var known = List.filled_by(routine.operations.size, _ => empty_series<T>(order))
   for k in 0..Int(order) + 1 {
     invariant is_filled_to(known, routine, k, 0)
 
@@ -39,6 +39,15 @@ pub fn expand<T: Scalar>(routine: Routine, time: T, state: [T], order: u32) -> L
   }
 
   known
+}
+
+// Growing a list is slow, so this has room for the usual orders. A huge order may never be reached.
+fn empty_series<T>(order: u32) -> List<T> {
+  claim result.is_empty()
+
+  var series = List<T>()
+  series.reserve(min(Int(order) + 1, 64))
+  series
 }
 
 // Says that each series has its coefficients below k, and that those before `at` have k too.
