@@ -1,13 +1,7 @@
 # Notes
 
 ## Open questions about the spec
-- **In what language is the routine printed?** The spec doesn't say. It's printed as Python, so that
-  a navigator can both read it and run it without this program.
-- **What does the exact mode do with equations that aren't polynomial?** It answers if it needs no
-  irrational number, as for the square root of 9/4 or the sine of an angle that starts at 0, and
-  otherwise refuses. It gives coefficients, and doesn't fly.
-- **What is "a constant"?** An expression of numbers and of names for such expressions, or one that
-  cancels as `x - x` and `0 * x` do. A variable is never one, even if its equation is `m' = 0`.
+None.
 
 ## Rules that must always hold
 1. Every coefficient is computed only from ones that are already available.
@@ -17,8 +11,14 @@
 4. The routine never does the same operation twice.
 5. The routine that's printed is the one that's flown.
 6. A flight that can't go on stops and says so. It never prints numbers from beyond that point.
+7. A flight that ends without complaint has felt every force in its equations, however brief.
 
 ## Other rules
+- The exact mode answers equations that aren't polynomial if it needs no irrational number, as for
+  the square root of 9/4 or the sine of an angle that starts at 0, and otherwise refuses. It gives
+  coefficients, and doesn't fly.
+- A constant is an expression of numbers and of names for such expressions, or one that cancels as
+  `x - x` and `0 * x` do. A variable is never one, even if its equation is `m' = 0`.
 - Products and sums are grouped as they're written, so `x*y*z` and `z*y*x` share nothing, and
   `x + 1 - x` isn't seen to be a constant. Naming a quantity makes sure that it's shared.
 - What no equation needs is left out of the routine, so `0 * sqrt(x)` doesn't mind a negative x.
@@ -27,6 +27,11 @@
   isn't 0, and any other power, `sqrt` and `ln` need a positive one. A constant 0 has a square root.
 - A flight stops where a divisor, or the argument of one of those, reaches 0 or is lost in rounding,
   even if the solution could go on, as for `sin(t)/t`. The rows before that point are kept.
+- A step may pass over a pulse, even one that floats can't resolve, if all that the pulse could do
+  is within the step's error for the variable's own size. For a force that's a whole power alone,
+  and starts as flatly as `t^30` does at 0, a size below 1 counts as 1.
+- Just short of a singular point, rounding can look like a pulse that floats can't resolve, as in
+  `(1 - x)^t`. The flight then stops there, with that reason.
 - A flight also stops if a coefficient is too large for a float, which a very high order can cause.
 - `--every` counts from the start, and the end always gets a row. It doesn't change the steps.
 - A constant of more than 65,536 bits (about 20,000 digits) is rounded, so the exact mode refuses

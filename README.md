@@ -51,6 +51,31 @@ runs until you stop it.
 The exit code is 1 for a mistake in the model or a flight that can't go on, as at a collision, and 2
 for a wrong option or a failure to read or write.
 
+## Pulses
+
+A brief force, such as the burn `0.002 * exp(-((t - 3400) / 5)^2)`, is flown wherever it falls,
+forward or backward, and whether it depends on the time or the state. Before a step is taken, every
+quantity is bounded over the whole of it, and the step is shortened until no force or singular point
+can lie unseen between its ends. Steps are short only near the pulse.
+
+Floats set these limits. Beyond the first three, the flight stops at the pulse and exits with 1.
+
+- **In the time,** a bell curve has to be wider than about 1e-13 of the time at which it falls. One
+  that's written as `(t - 3400) / 5` is flown to full accuracy down to that.
+- **In the state,** it has to be wider than about 1e-8 of the variable's value, since the state is
+  rounded at each step. The pulse's relative error is about 1e-16 times the value over the width.
+  The flight stops if rounding changes the force by more than 1e-7, and just short of that the
+  pulse's effect is right to about 1e-6. The same goes for a time that's rounded before the pulse's
+  middle is subtracted, as in `t / 5 - 680`.
+- **Its coefficients have to fit in floats.** At order 20 it has to be wider than about 1e-14, and a
+  higher order needs more. No part of its formula may overflow during the flight, as the `exp` in
+  `1 / (1 + exp(3400 - t))` does at t = 0.
+- A force below about 1e-200 may lose digits, and one below 1e-308 counts as 0.
+
+A pulse with steep sides counts as being as narrow as they are. The message says that a pulse is too
+brief, or, where floats can't tell it from a singular point, that the steps have shrunk to nothing
+or a number is too large.
+
 ## What's proved
 - Every coefficient is computed only from ones already available. In every routine an operation's
   operands come before it, and the code that runs it never reads a coefficient before computing it.
@@ -71,3 +96,7 @@ for a wrong option or a failure to read or write.
 - A flight's accuracy, against Kepler's equation, Arenstorf's orbit and conserved quantities, and
   that a flight stops at a singular point. Each step is also checked against the equations as it's
   taken.
+- That every pulse is felt. Generated pulses of many shapes, widths and strengths are compared with
+  their known effects, and have to stop the flight if they lead to a singular point or are too
+  narrow for floats. The bounds on a step are compared with the values at points along it. They
+  allow for rounding by an estimate.

@@ -1,5 +1,6 @@
 // Decides how long a step may be. A length is proposed from the last terms of the series, and then
-// the step is tested, since those terms can mislead: at t = 0, they're all 0 for x' = t^30.
+// the step is tested, since those terms can mislead: at t = 0, they're all 0 for x' = t^30. It's
+// tested all along its length as well as at its end, since a pulse can be 0 at both ends.
 import ./constant { Constant }
 import ./enclosure
 import ./routine { Routine, Term }
@@ -8,8 +9,8 @@ import ./series
 pub type Order = u32 where it >= 2, "has to be at least 2"
 pub type Tolerance = F64 where 0.0 < it < 1.0, "has to be between 0 and 1"
 
-// The tolerance is the relative error to aim for in one step. The test of a step is more lenient
-// with a value below 1, whose error it takes as absolute.
+// The tolerance is the relative error to aim for in one step. The test of a step's end is more
+// lenient with a value below 1, whose error it takes as absolute.
 pub data Accuracy { order: Order, tolerance: Tolerance }
 
 // The part of a series' radius of convergence that makes its last term as small as the tolerance.
