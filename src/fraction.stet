@@ -1,9 +1,22 @@
 // Exact fractions of any size.
+part proofs/fraction
+
 import big { Integer, Nat }
+import ./divisor { Canceled, cancel, gcd }
 
 // A fraction in lowest terms, so that `==` compares values.
 pub type Fraction { pub readonly numerator: Integer, pub readonly denominator: Integer }
-  claim @denominator.value() > 0
+  claim @denominator.value() > 0 and gcd(@numerator.value(), @denominator.value()) == 1
+
+pub proof fn equal_values_are_equal_fractions(a: Fraction, b: Fraction) {
+  claim (a == b) == a.equals(b.top(), b.bottom())
+
+  if a.equals(b.top(), b.bottom()) {
+    divisor.lowest_terms_are_unique(a.top(), a.bottom(), b.top(), b.bottom())
+    a.numerator.equals_by_value(b.numerator)
+    a.denominator.equals_by_value(b.denominator)
+  }
+}
 
 // Says that this fraction equals top / bottom, given that bottom isn't 0.
 pub spec fn Fraction.equals(self, top: Int, bottom: Int) -> Bool {
@@ -16,6 +29,7 @@ pub spec fn Fraction.bottom(self) -> Int { @denominator.value() }
 pub fn Fraction.whole(take number: Integer) -> Fraction {
   claim result.equals((old number).value(), 1)
 
+  proof divisor.one_has_no_factor(number.value())
   Fraction { numerator: number, denominator: Integer.from_int(1) }
 }
 
@@ -25,39 +39,30 @@ pub fn Fraction.from_int(number: Int) -> Fraction {
   Fraction.whole(Integer.from_int(number))
 }
 
-fn divide_evenly(number: Integer, divisor: Integer) -> Integer {
-  claim result.value() * divisor.value() == number.value()
-
-  division = number.div_rem_truncated(divisor) else panic("a common divisor isn't 0")
-  if not division.remainder.is_zero() { panic("a common divisor leaves no remainder") }
-  division.quotient
-}
-
-fn in_lowest_terms(top: Integer, bottom: Integer) -> Fraction {
-  proved require bottom.value() > 0
-  claim result.equals(top.value(), bottom.value())
-
-  common = top.magnitude.gcd(bottom.magnitude).to_integer()
-  Fraction { numerator: divide_evenly(top, common), denominator: divide_evenly(bottom, common) }
-}
-
+// Cancels first, as `times` does, since a common divisor is far quicker to find for short numbers.
 pub fn Fraction.plus(self, other: Fraction) -> Fraction {
   claim result.equals(@top() * other.bottom() + other.top() * @bottom(), @bottom() * other.bottom())
 
-  top = @numerator.mul(other.denominator).add(other.numerator.mul(@denominator))
-  in_lowest_terms(top, @denominator.mul(other.denominator))
+  bottoms = cancel(@denominator, other.denominator)
+  top = @numerator.mul(bottoms.b).add(other.numerator.mul(bottoms.a))
+  rest = cancel(top, bottoms.common)
+  proof sum_is_in_lowest_terms(self, other, bottoms, rest)
+  Fraction { numerator: rest.a, denominator: rest.b.mul(bottoms.a.mul(bottoms.b)) }
 }
 
 pub fn Fraction.negated(self) -> Fraction {
   claim result.equals(-@top(), @bottom())
 
+  proof divisor.signs_are_ignored(@top(), @bottom())
   Fraction { numerator: @numerator.neg(), denominator: @denominator }
 }
 
 pub fn Fraction.times(self, other: Fraction) -> Fraction {
   claim result.equals(@top() * other.top(), @bottom() * other.bottom())
 
-  in_lowest_terms(@numerator.mul(other.numerator), @denominator.mul(other.denominator))
+  (down, up) = (cancel(@numerator, other.denominator), cancel(other.numerator, @denominator))
+  proof product_is_in_lowest_terms(self, other, down, up)
+  Fraction { numerator: down.a.mul(up.a), denominator: down.b.mul(up.b) }
 }
 
 // Returns none for 0.
@@ -66,6 +71,11 @@ pub fn Fraction.reciprocal(self) -> Fraction? {
   claim if result is some(inverse) { inverse.equals(@bottom(), @top()) }
 
   if @numerator.is_zero() { return none }
+  proof {
+    divisor.order_is_ignored(@top(), @bottom())
+    divisor.signs_are_ignored(@bottom(), @top())
+  }
+
   numerator = if @numerator.negative { @denominator.neg() } else { copy @denominator }
   Fraction { numerator, denominator: @numerator.abs() }
 }
@@ -98,7 +108,8 @@ pub fn Fraction.power(self, exponent: Fraction, max_bits: Size) -> Fraction? {
 
   times = try count.to_u64()
   if times > u64(max_bits / (root.bit_length() - 1)) { return none }
-  in_lowest_terms(root.numerator.pow(Int(times)), root.denominator.pow(Int(times)))
+  powers = cancel(root.numerator.pow(Int(times)), root.denominator.pow(Int(times)))
+  Fraction { numerator: powers.a, denominator: powers.b }
 }
 
 fn Fraction.root(self, degree: Nat) -> Fraction? {
