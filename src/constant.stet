@@ -9,6 +9,14 @@ pub type Constant {
   pub readonly exact: Fraction?,  // This is none if the constant had to be rounded.
   float_bits: u64,  // The nearest float is kept as bits, since a key can't be a float.
 }
+  claim if @exact is some(value) { @float_bits == value.to_float().bits() }
+
+// Operations are shared by comparing them, so it mustn't matter how a constant was worked out.
+pub proof fn equal_values_are_equal_constants(a: Constant, b: Constant) {
+  claim if a.exact is some(x) and b.exact is some(y) { (a == b) == x.equals(y.top(), y.bottom()) }
+
+  if a.exact is some(x) and b.exact is some(y) { fraction.equal_values_are_equal_fractions(x, y) }
+}
 
 pub table Undefined | message: Str {
   division_by_zero  | "this divides by zero"
@@ -16,18 +24,20 @@ pub table Undefined | message: Str {
   too_large         | "this number is too large"
 }
 
-pub fn Constant.from_int(number: Int) -> Constant {
-  Constant { exact: Fraction.from_int(number), float_bits: F64(number).bits() }
+fn Constant.exactly(take value: Fraction) -> Constant {
+  float_bits = value.to_float().bits()
+  Constant { exact: value, float_bits }
 }
 
+pub fn Constant.from_int(number: Int) -> Constant { Constant.exactly(Fraction.from_int(number)) }
+
 pub fn one_half() -> Constant {
-  Constant { exact: Fraction.from_int(2).reciprocal(), float_bits: 0.5.bits() }
+  Constant.exactly(Fraction.from_int(2).reciprocal() else panic("2 isn't 0"))
 }
 
 pub fn Constant.from_fraction(take value: Fraction) -> Constant {
-  nearest = value.to_float()
-  if value.bit_length() > max_exact_bits { return Constant.rounded(nearest) }
-  Constant { exact: value, float_bits: nearest.bits() }
+  if value.bit_length() > max_exact_bits { return Constant.rounded(value.to_float()) }
+  Constant.exactly(value)
 }
 
 pub fn Constant.rounded(value: F64) -> Constant {
@@ -57,9 +67,8 @@ pub fn Constant.is_negative(self) -> Bool {
 pub fn Constant.is_positive(self) -> Bool { @negated().is_negative() }
 
 pub fn Constant.negated(self) -> Constant {
-  if @is_exactly(0) { return self }
-  float_bits = (-F64.from_bits(@float_bits)).bits()
-  Constant { exact: @exact.map(value => value.negated()), float_bits }
+  if @exact is some(value) { return Constant.exactly(value.negated()) }
+  Constant { exact: none, float_bits: (-F64.from_bits(@float_bits)).bits() }
 }
 
 pub fn Constant.abs(self) -> Constant {

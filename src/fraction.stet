@@ -54,7 +54,7 @@ pub fn Fraction.negated(self) -> Fraction {
   claim result.equals(-@top(), @bottom())
 
   proof divisor.signs_are_ignored(@top(), @bottom())
-  Fraction { numerator: @numerator.neg(), denominator: @denominator }
+  Fraction { numerator: @numerator.neg(), denominator: copy @denominator }
 }
 
 pub fn Fraction.times(self, other: Fraction) -> Fraction {
@@ -90,6 +90,7 @@ pub fn Fraction.bit_length(self) -> Int {
 
 // Returns the nearest float, which is infinite if the fraction is too large for one.
 pub fn Fraction.to_float(self) -> F64 {
+  if @is_whole() and @numerator.to_int() is some(small) { return F64(small) }
   @numerator.divide_to_float(@denominator) else F64.infinity().copysign(F64(@sign()))
 }
 

@@ -37,6 +37,11 @@ test convolutions {
   "sqrt(x) + x^0.5 + x^(1/2)"            => 1
 }
 
+test "equal constants share their work, however they're written" {
+  expect convolutions("exp(x/2) + exp(0.50 * x) + exp(x * (1/6 + 1/3)) + exp(sqrt(1/4) * x)") == 1
+  expect convolutions("ln(x + 3) + ln(x - (-6/2)) + ln(x + 9^0.5)") == 1
+}
+
 test "gravity's distance is worked out once, though it's written three times" {
   var text = ""
   for axis in ["x", "y", "z"] {
