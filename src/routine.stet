@@ -1,6 +1,9 @@
 // A routine is a list of series, each made by one elementary operation on earlier ones. This module
 // is the only way to build one, and it sees to the order and to sharing.
+part proofs/routine
+
 import ./constant { Constant }
+import ./formula { Formula }
 
 // A series is known by its position in the routine. No series is a constant: those are kept inside
 // `shift`, `scale`, `power` and Term, so a `product` can't be written with one.
@@ -80,6 +83,37 @@ spec fn Operation.is_in_standard_form(self) -> Bool {
   }
 }
 
+// Writes out the series at a position. Any formula will do for one that no routine could have.
+pub spec fn formula_at(operations: [Operation], at: Int) -> Formula {
+  decreases at
+
+  if not (0 <= at < operations.size and operations[at].reads_only_below(at)) { return :time }
+  match operations[at] {
+    :variable(number) => :variable(number)
+    :time => :time
+    :shift(a, amount) => :shift(formula_at(operations, a), amount)
+    :scale(a, factor) => :scale(formula_at(operations, a), factor)
+    :sum(a, b) => :sum(formula_at(operations, a), formula_at(operations, b))
+    :difference(a, b) => :difference(formula_at(operations, a), formula_at(operations, b))
+    :square(a) => :square(formula_at(operations, a))
+    :product(a, b) => :product(formula_at(operations, a), formula_at(operations, b))
+    :quotient(a, b) => :quotient(formula_at(operations, a), formula_at(operations, b))
+    :sqrt(a) => :sqrt(formula_at(operations, a))
+    :power(a, exponent) => :power(formula_at(operations, a), exponent)
+    :sine(a) => :sine(formula_at(operations, a))
+    :cosine(a) => :cosine(formula_at(operations, a))
+    :exponential(a) => :exponential(formula_at(operations, a))
+    :logarithm(a) => :logarithm(formula_at(operations, a))
+  }
+}
+
+pub spec fn Routine.formula(self, term: Term) -> Formula {
+  match term {
+    :constant(value) => :number(value)
+    :scaled(factor, series) => :scale(formula_at(@operations, series), factor)
+  }
+}
+
 // Says whether each of the series' coefficients takes a sum over earlier ones, as a full
 // multiplication's does.
 pub fn Operation.is_convolution(self) -> Bool {
@@ -142,7 +176,8 @@ fn Operation.operands(self) -> List<Size> {
 
 // Starts a routine whose variables, each given by its name and line, stand still.
 pub fn Routine.new(declared: [(Text, Int)]) -> Routine {
-  claim result.variables.size == declared.size
+  claim result.variables.size == declared.size and result.operations.size == declared.size
+  claim every at, (name, _) in declared { result.variables[at].name == name }
 
   var positions = Map<Operation, Size>()
   for at in 0..declared.size {
@@ -169,12 +204,22 @@ pub fn Routine.set_rate(edit self, variable: Size, take rate: Term) {
   @variables[variable].rate = rate
 }
 
+// Says that nothing was added but this operation and its companion, and those only if they're new.
+spec fn adds_only(before: [Operation], after: [Operation], operation: Operation) -> Bool {
+  if before.has(operation) { return after == before }
+  match operation {
+    :sine(angle) | :cosine(angle) => after == before + [:sine(angle), :cosine(angle)]
+    else => after == before + [operation]
+  }
+}
+
 // Returns the series that this operation makes, which is an existing one if possible.
 pub fn Routine.add(edit self, requested: Operation, line: Int) -> Size {
   proved require requested.reads_only_below(@operations.size) and requested is not :variable(_)
   claim result < @operations.size and @operations[result] == requested.in_standard_form()
   claim (old @operations).is_prefix_of(@operations) and @variables == old @variables
   claim if not requested.is_convolution() { @convolution_count() == (old self).convolution_count() }
+  claim adds_only(old @operations, @operations, requested.in_standard_form())
 
   operation = requested.in_standard_form()
   if @positions.get(operation) is some(known) { return known }
@@ -197,21 +242,47 @@ pub fn Routine.add(edit self, requested: Operation, line: Int) -> Size {
 // Returns this routine without the series that no variable's rate depends on.
 pub fn Routine.without_unused(self) -> Routine {
   claim result.variables.size == @variables.size
+  claim result.convolution_count() <= @convolution_count()
+  claim every at, variable in @variables {
+    result.variables[at].name == variable.name
+      and result.formula(result.variables[at].rate) == @formula(variable.rate)
+  }
 
   var kept = Routine(List.filled_by(@variables.size, at => (@variables[at].name, @lines[at])))
   var moved = Map<Size, Size>()
   is_used = @used_series()
+  spec var origins = range_list(0, @variables.size)
+  proof variables_are_copies(self, kept)
   for at, operation in @operations {
-    invariant every _, position in moved { position < kept.operations.size }
+    invariant kept.variables.size == @variables.size
+    invariant every index, variable in @variables { kept.variables[index].name == variable.name }
+    invariant is_part_of(kept.operations, @operations, origins)
+    invariant has_reached(self, origins, at) and leads_back(moved, origins)
+    invariant every index in 0..@variables.size { origins[index] == index }
 
     if operation is :variable(_) {
       moved[at] = at
     } else if is_used[at] {
-      moved[at] = kept.add(operation.renumbered(operand => moved[operand]), @lines[at])
+      renumbered = operation.renumbered(operand => moved[operand])
+      prove is_copy(renumbered, operation, origins)
+      spec before = kept
+      position = kept.add(renumbered, @lines[at])
+      proof copy_is_added(self, before, kept, origins, at, renumbered, position)
+      spec origins = origins_after(origins, kept.operations.size, at, operation)
+      moved[at] = position
     }
   }
 
+  proof part_has_no_more_convolutions(kept.operations, @operations, origins)
+  proof part_has_same_formulas(kept.operations, @operations, origins)
+  spec operations = kept.operations
   for at, variable in @variables {
+    invariant kept.operations == operations and kept.variables.size == @variables.size
+    invariant every index, each in @variables { kept.variables[index].name == each.name }
+    invariant every done in 0..at {
+      kept.formula(kept.variables[done].rate) == @formula(@variables[done].rate)
+    }
+
     kept.set_rate(at, match variable.rate {
       :constant(value) => :constant(value)
       :scaled(factor, series) => :scaled(factor, moved[series])

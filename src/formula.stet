@@ -1,0 +1,22 @@
+// What a routine's series stand for, in claims. None of this is built into the program.
+import ./constant { Constant }
+
+// An operation with its operands written out in full, so that it doesn't depend on any positions.
+// Two equal formulas do the same arithmetic in the same order, so they even round alike.
+pub spec type Formula =
+  | number(Constant)
+  | variable(Int)
+  | time
+  | shift(Formula, Constant)
+  | scale(Formula, Constant)
+  | sum(Formula, Formula)
+  | difference(Formula, Formula)
+  | square(Formula)
+  | product(Formula, Formula)
+  | quotient(Formula, Formula)
+  | sqrt(Formula)
+  | power(Formula, Constant)
+  | sine(Formula)
+  | cosine(Formula)
+  | exponential(Formula)
+  | logarithm(Formula)
