@@ -2,6 +2,7 @@
 import math
 import ./algebra { Builder }
 import ./constant { Constant, Undefined }
+import ./meaning { constants_after, is_constant, is_linear, starts_constant, starts_linear }
 import ./routine { Routine, Term }
 import ./scalar { Scalar }
 import ./syntax { Expression, Function, Statement }
@@ -34,21 +35,31 @@ type Names = Map<Text, Term>
 
 const built_in_names = ["t", "pi", "until"]
 
-pub fn read(text: Str) -> Model {
-  statements = syntax.parse(text)
+pub fn read(text: Str) -> Model { from_statements(syntax.parse(text)) }
+
+pub fn from_statements(statements: [Statement]) -> Model {
+  // Linear equations with constant coefficients need no series multiplication at all.
+  claim if succeeds and starts_linear(statements, statements.size) {
+    result.routine.convolution_count() == 0
+  }
+
   declared = declared_variables(statements)
   var builder = Builder { routine: Routine(declared), line: 1 }, names = built_in_constants()
   names["t"] = builder.time()
 
   var positions = Map<Text, Size>()
   for at, (name, _) in declared {
+    invariant names.get("pi") is some(:constant(_))
+
     names[name] = :scaled(Constant.from_int(1), at)
     positions[name] = at
   }
 
   var flight = Flight { start: List.filled(declared.size, none) }
-  for statement in statements {
+  for done, statement in statements {
     invariant all_held(builder, names) and builder.routine.variables.size == declared.size
+    invariant are_constants(constants_after(statements, done), names)
+    invariant if starts_linear(statements, done) { builder.routine.convolution_count() == 0 }
 
     builder.line = statement.line
     match statement.meaning {
@@ -124,16 +135,23 @@ fn Flight.start_values(self, declared: [(Text, Int)]) -> List<Constant> {
 
 // Returns each variable's name and line. An equation for x'' declares both x and x'.
 fn declared_variables(statements: [Statement]) -> List<(Text, Int)> {
+  claim if succeeds {
+    every (name, _) in result { name != "pi" }
+  }
+
   var declared = List<(Text, Int)>(), seen = Set<Text>()
   for statement in statements {
     :equation(name, order, _) = statement.meaning else continue
-    check_is_free(name, statement.line)
-    if seen.has(name) {
-      fail mistake(statement.line, "{name} already has an equation")
-    }
+    for primes in 0..order {
+      variable = name + "'".repeat(primes)
+      check_is_free(variable, statement.line)
+      if seen.has(variable) {
+        fail mistake(statement.line, "{variable} already has an equation")
+      }
 
-    seen.add(name)
-    for primes in 0..order { declared.push((name + "'".repeat(primes), statement.line)) }
+      seen.add(variable)
+      declared.push((variable, statement.line))
+    }
   }
 
   if declared.is_empty() {
@@ -186,11 +204,13 @@ fn lower(edit builder: Builder, names: Names, expression: Expression) -> Term {
   claim if succeeds { builder.holds(result) and builder.grew_from(old builder) }
 
   // However a constant is written, it's recognized, so `combine` won't convolve with it.
-  claim if succeeds and is_constant(expression, names) { result is :constant(_) }
-
-  // So equations that are linear, with constant coefficients, need no series multiplication at all.
-  claim if succeeds and is_linear(expression, names) {
-    builder.routine.convolution_count() == (old builder).routine.convolution_count()
+  claim every constants: SpecSet<Text> {
+    if succeeds and are_constants(constants, names) {
+      (if is_constant(expression, constants) { result is :constant(_) })
+        and if is_linear(expression, constants) {
+          builder.routine.convolution_count() == (old builder).routine.convolution_count()
+        }
+    }
   }
 
   match expression {
@@ -204,9 +224,16 @@ fn lower(edit builder: Builder, names: Names, expression: Expression) -> Term {
     :chain(first, links) => {
       var value = lower(edit builder, names, first)
       for at, link in links {
-        invariant if starts_constant(first, links, at, names) { value is :constant(_) }
-        invariant if is_linear(expression, names) {
-          builder.routine.convolution_count() == (old builder).routine.convolution_count()
+        invariant every constants: SpecSet<Text> {
+          if are_constants(constants, names) and starts_constant(first, links, at, constants) {
+            value is :constant(_)
+          }
+        }
+
+        invariant every constants: SpecSet<Text> {
+          if are_constants(constants, names) and is_linear(expression, constants) {
+            builder.routine.convolution_count() == (old builder).routine.convolution_count()
+          }
         }
 
         operand = lower(edit builder, names, link.operand)
@@ -222,36 +249,8 @@ spec fn all_held(builder: Builder, names: Names) -> Bool {
   every _, term in names { builder.holds(term) }
 }
 
-// Says whether an expression mentions only numbers and the names of constants.
-spec fn is_constant(expression: Expression, names: Names) -> Bool {
-  match expression {
-    :number(_) => true
-    :name(name) => names.get(name) is some(:constant(_))
-    :negation(inner) | :call(_, inner) => is_constant(inner, names)
-    :chain(first, links) => {
-      is_constant(first, names) and every link in links { is_constant(link.operand, names) }
-    }
-  }
-}
-
-// Says whether a chain is constant as far as its first `count` links.
-spec fn starts_constant(first: Expression, links: [syntax.Link], count: Int, names: Names) -> Bool {
-  is_constant(first, names)
-    and every at, link in links { at >= count or is_constant(link.operand, names) }
-}
-
-spec fn is_linear(expression: Expression, names: Names) -> Bool {
-  match expression {
-    :number(_) | :name(_) => true
-    :negation(inner) => is_linear(inner, names)
-    :call(_, inner) => is_linear(inner, names) and is_constant(inner, names)
-    :chain(first, links) => is_linear(first, names) and every at, link in links {
-      is_linear(link.operand, names)
-        and algebra.is_linear(
-          link.operator,
-          starts_constant(first, links, at, names),
-          is_constant(link.operand, names),
-        )
-    }
+spec fn are_constants(constants: SpecSet<Text>, names: Names) -> Bool {
+  every name: Text {
+    if constants.has(name) { names.get(name) is some(:constant(_)) }
   }
 }
