@@ -19,6 +19,8 @@ None.
   coefficients, and doesn't fly.
 - A constant is an expression of numbers and of names for such expressions, or one that cancels as
   `x - x` and `0 * x` do. A variable is never one, even if its equation is `m' = 0`.
+- Rounded numbers never cancel exactly, since different ones can round alike. So the exact mode
+  refuses `(x + pi) - (x + pi)` as it does `pi - pi`, and `pi*x - pi*x` isn't a constant.
 - Products and sums are grouped as they're written, so `x*y*z` and `z*y*x` share nothing, and
   `x + 1 - x` isn't seen to be a constant. Naming a quantity makes sure that it's shared.
 - What no equation needs is left out of the routine, so `0 * sqrt(x)` doesn't mind a negative x.

@@ -128,7 +128,7 @@ fn Builder.add(edit self, left: Term, right: Term) -> Term {
       negated(@term(:shift(unsigned, amount.negated())))
     }
     (:scaled(a, x), :scaled(b, y)) => {
-      if x == y { return scaled(a.plus(b), x) }
+      if x == y { return @like_terms(a.plus(b), x) }
       first = @multiplied_out(a.abs(), x)
       second = @multiplied_out(b.abs(), y)
       low = min(first, second)
@@ -139,6 +139,16 @@ fn Builder.add(edit self, left: Term, right: Term) -> Term {
       if is_low_negative { negated(unsigned) } else { unsigned }
     }
   }
+}
+
+// Different numbers can round to the same float, and then share a series. So one that has a rounded
+// constant in it doesn't cancel exactly, as in (x + pi) - (x + (pi + 1e-30)).
+fn Builder.like_terms(self, take factor: Constant, series: Size) -> Term {
+  if factor.is_exactly(0) and @routine.is_rounded[series] {
+    return :constant(Constant.rounded(0.0))
+  }
+
+  scaled(factor, series)
 }
 
 fn Builder.multiply(edit self, left: Term, right: Term) -> Term {

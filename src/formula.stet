@@ -20,3 +20,16 @@ pub spec type Formula =
   | cosine(Formula)
   | exponential(Formula)
   | logarithm(Formula)
+
+// Says whether a rounded constant is anywhere in it.
+pub spec fn Formula.is_rounded(self) -> Bool {
+  match self {
+    :number(value) => value.exact is none
+    :variable(_) | :time => false
+    :shift(a, value) | :scale(a, value) | :power(a, value) => a.is_rounded() or value.exact is none
+    :square(a) | :sqrt(a) | :sine(a) | :cosine(a) | :exponential(a) | :logarithm(a) =>
+      a.is_rounded()
+    :sum(a, b) | :difference(a, b) | :product(a, b) | :quotient(a, b) =>
+      a.is_rounded() or b.is_rounded()
+  }
+}

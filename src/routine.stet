@@ -33,7 +33,8 @@ pub data Variable { name: Text, rate: Term }
 pub type Routine {
   pub readonly variables: List<Variable>,  // These are also the first series.
   pub readonly operations: List<Operation>,
-  pub readonly lines: List<Int>,  // The line of the model that first needed each series.
+  pub readonly lines: List<Int>,        // The line of the model that first needed each series.
+  pub readonly is_rounded: List<Bool>,  // Whether each series depends on a rounded constant.
   positions: Map<Operation, Size>,
 }
   claim @variables.size <= @operations.size and @lines.size == @operations.size
@@ -50,6 +51,11 @@ pub type Routine {
   claim every at, operation in @operations { @positions.get(operation) == at }
   claim every operation, at in @positions { at < @operations.size and @operations[at] == operation }
   claim every operation in @operations { operation.is_in_standard_form() }
+
+  claim @is_rounded.size == @operations.size
+  claim every at, is_rounded in @is_rounded {
+    is_rounded == formula_at(@operations, at).is_rounded()
+  }
 
 pub spec fn Term.is_within(self, size: Int) -> Bool {
   match self {
@@ -114,6 +120,12 @@ pub spec fn Routine.formula(self, term: Term) -> Formula {
   }
 }
 
+pub spec fn Routine.keeps_formulas_of(self, before: Routine) -> Bool {
+  @operations.size >= before.operations.size and every at in 0..before.operations.size {
+    formula_at(@operations, at) == formula_at(before.operations, at)
+  }
+}
+
 // Says whether each of the series' coefficients takes a sum over earlier ones, as a full
 // multiplication's does.
 pub fn Operation.is_convolution(self) -> Bool {
@@ -174,6 +186,16 @@ fn Operation.operands(self) -> List<Size> {
   }
 }
 
+fn Operation.has_rounded_part(self, is_rounded: [Bool]) -> Bool {
+  match self {
+    :variable(_) | :time => false
+    :shift(a, value) | :scale(a, value) | :power(a, value) => is_rounded[a] or value.exact is none
+    :square(a) | :sqrt(a) | :sine(a) | :cosine(a) | :exponential(a) | :logarithm(a) => is_rounded[a]
+    :sum(a, b) | :difference(a, b) | :product(a, b) | :quotient(a, b) =>
+      is_rounded[a] or is_rounded[b]
+  }
+}
+
 // Starts a routine whose variables, each given by its name and line, stand still.
 pub fn Routine.new(declared: [(Text, Int)]) -> Routine {
   claim result.variables.size == declared.size and result.operations.size == declared.size
@@ -194,6 +216,7 @@ pub fn Routine.new(declared: [(Text, Int)]) -> Routine {
     }),
     operations: List.filled_by(declared.size, at => Operation.variable(at)),
     lines: declared.map(((_, line)) => line),
+    is_rounded: List.filled(declared.size, false),
     positions,
   }
 }
@@ -220,22 +243,29 @@ pub fn Routine.add(edit self, requested: Operation, line: Int) -> Size {
   claim (old @operations).is_prefix_of(@operations) and @variables == old @variables
   claim if not requested.is_convolution() { @convolution_count() == (old self).convolution_count() }
   claim adds_only(old @operations, @operations, requested.in_standard_form())
+  claim @keeps_formulas_of(old self)
 
   operation = requested.in_standard_form()
   if @positions.get(operation) is some(known) { return known }
 
   at = @operations.size
+  is_rounded = operation.has_rounded_part(@is_rounded)
+  spec before = @operations
   if operation is :sine(angle) | :cosine(angle) {
     @positions[:sine(angle)] = at
     @positions[:cosine(angle)] = at + 1
     @operations.extend([:sine(angle), :cosine(angle)])
     @lines.extend([line, line])
+    @is_rounded.extend([is_rounded, is_rounded])
+    proof formulas_stay(before, @operations, before.size)
     return if operation is :sine(_) { at } else { at + 1 }
   }
 
   @positions[operation] = at
   @operations.push(operation)
   @lines.push(line)
+  @is_rounded.push(is_rounded)
+  proof formulas_stay(before, @operations, before.size)
   at
 }
 

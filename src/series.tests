@@ -74,6 +74,22 @@ test "the exact mode refuses what it would have to round" {
   expect obstacle<F64>(rate) is none
 }
 
+test "different numbers that round alike don't cancel in the exact mode" {
+  rate = each(
+    "(x + 1e-30000) - (x + 2e-30000)",
+    "1e40 * ((x + sqrt(2 + 1e-40)) - (x + sqrt(2)))",
+    "x * (x + pi)^2 - x * (x + (pi + 1e-30))^2",
+  )
+
+  expect obstacle<Fraction>(rate) == :not_exact
+  expect obstacle<F64>(rate) is none
+}
+
+test "what's rounded does no harm in the exact mode if it makes no difference" {
+  rate = each("1 + 0 * (x + pi)", "(x + pi)^0", "1^(x + pi)", "1 + 0 / (x + pi)")
+  expect exact("x' = {rate} + (sin(x) - sin(x))\nx(0) = 2") == "2 1 0 0 0 0 0 0"
+}
+
 test "a series that doesn't exist is refused in both modes" {
   (rate, reason) = each(
     ("1 / t", Obstacle.zero_divisor),

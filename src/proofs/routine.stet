@@ -175,3 +175,19 @@ proof fn start_has_same_formulas(kept: [Operation], all: [Operation], origins: [
     }
   }
 }
+
+proof fn formulas_stay(before: [Operation], after: [Operation], count: Int) {
+  require before.is_prefix_of(after), 0 <= count <= before.size
+  decreases count
+  claim every at in 0..count { formula_at(after, at) == formula_at(before, at) }
+
+  if count > 0 {
+    last = count - 1
+    formulas_stay(before, after, last)
+    prove formula_at(after, last) == formula_at(before, last) by {
+      unfold formula_at(after, last)
+      unfold formula_at(before, last)
+      cases before[last]
+    }
+  }
+}
