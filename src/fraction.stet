@@ -3,6 +3,7 @@ part proofs/fraction
 
 import big { Integer, Nat }
 import ./divisor { Canceled, cancel, gcd }
+import ./rational { Rational }
 
 // A fraction in lowest terms, so that `==` compares values.
 pub type Fraction { pub readonly numerator: Integer, pub readonly denominator: Integer }
@@ -26,8 +27,19 @@ pub spec fn Fraction.equals(self, top: Int, bottom: Int) -> Bool {
 pub spec fn Fraction.top(self) -> Int { @numerator.value() }
 pub spec fn Fraction.bottom(self) -> Int { @denominator.value() }
 
+pub spec fn Fraction.value(self) -> Rational {
+  opaque
+
+  claim result.top == @top() and result.bottom == @bottom()
+
+  value = rational.ratio(@top(), @bottom())
+  proof divisor.lowest_terms_are_unique(value.top, value.bottom, @top(), @bottom())
+  value
+}
+
 pub fn Fraction.whole(take number: Integer) -> Fraction {
   claim result.equals((old number).value(), 1)
+  claim result.value() == rational.whole(number.value())
 
   proof divisor.one_has_no_factor(number.value())
   Fraction { numerator: number, denominator: Integer.from_int(1) }
@@ -35,6 +47,7 @@ pub fn Fraction.whole(take number: Integer) -> Fraction {
 
 pub fn Fraction.from_int(number: Int) -> Fraction {
   claim result.equals(number, 1)
+  claim result.value() == rational.whole(number)
 
   Fraction.whole(Integer.from_int(number))
 }
@@ -42,6 +55,7 @@ pub fn Fraction.from_int(number: Int) -> Fraction {
 // Cancels first, as `times` does, since a common divisor is far quicker to find for short numbers.
 pub fn Fraction.plus(self, other: Fraction) -> Fraction {
   claim result.equals(@top() * other.bottom() + other.top() * @bottom(), @bottom() * other.bottom())
+  claim result.value() == @value().plus(other.value()) by { is_sum(result, self, other) }
 
   bottoms = cancel(@denominator, other.denominator)
   top = @numerator.mul(bottoms.b).add(other.numerator.mul(bottoms.a))
@@ -52,6 +66,7 @@ pub fn Fraction.plus(self, other: Fraction) -> Fraction {
 
 pub fn Fraction.negated(self) -> Fraction {
   claim result.equals(-@top(), @bottom())
+  claim result.value() == @value().negated() by { rational.negation_of(@value()) }
 
   proof divisor.signs_are_ignored(@top(), @bottom())
   Fraction { numerator: @numerator.neg(), denominator: copy @denominator }
@@ -59,6 +74,7 @@ pub fn Fraction.negated(self) -> Fraction {
 
 pub fn Fraction.times(self, other: Fraction) -> Fraction {
   claim result.equals(@top() * other.top(), @bottom() * other.bottom())
+  claim result.value() == @value().times(other.value()) by { is_product(result, self, other) }
 
   (down, up) = (cancel(@numerator, other.denominator), cancel(other.numerator, @denominator))
   proof product_is_in_lowest_terms(self, other, down, up)
@@ -69,6 +85,9 @@ pub fn Fraction.times(self, other: Fraction) -> Fraction {
 pub fn Fraction.reciprocal(self) -> Fraction? {
   claim (result is none) == (@top() == 0)
   claim if result is some(inverse) { inverse.equals(@bottom(), @top()) }
+  claim if result is some(inverse) { inverse.value() == @value().reciprocal() } by {
+    if result is some(inverse) { is_reciprocal(inverse, self) }
+  }
 
   if @numerator.is_zero() { return none }
   proof {
@@ -80,8 +99,17 @@ pub fn Fraction.reciprocal(self) -> Fraction? {
   Fraction { numerator, denominator: @numerator.abs() }
 }
 
-pub fn Fraction.sign(self) -> Int { @numerator.sign() }
-pub fn Fraction.is_whole(self) -> Bool { @denominator.to_int() == 1 }
+pub fn Fraction.sign(self) -> Int {
+  claim result == if @top() > 0 { 1 } else if @top() < 0 { -1 } else { 0 }
+
+  @numerator.sign()
+}
+
+pub fn Fraction.is_whole(self) -> Bool {
+  claim result == (@bottom() == 1)
+
+  @denominator.to_int() == 1
+}
 
 // Returns the size in bits of the longer of the numerator and the denominator.
 pub fn Fraction.bit_length(self) -> Int {
@@ -97,23 +125,38 @@ pub fn Fraction.to_float(self) -> F64 {
 // Returns none unless the power is a fraction. As with floats, a negative number has only whole
 // powers. It's also none if the result is sure to have more than `max_bits` bits.
 pub fn Fraction.power(self, exponent: Fraction, max_bits: Size) -> Fraction? {
+  claim if result is some(power) and exponent.bottom() == 1 {
+    power.value() == @value().signed_power(exponent.top())
+  }
+
   base = if exponent.sign() < 0 { try @reciprocal() } else { self }
   root = try base.root(exponent.denominator.magnitude)
-  count = exponent.numerator.magnitude
+  root.whole_power(exponent.numerator.magnitude, max_bits)
+}
+
+fn Fraction.whole_power(self, count: Nat, max_bits: Size) -> Fraction? {
+  claim if result is some(power) { power.value() == @value().power(count.value()) }
+
   if count.is_zero() { return Fraction.from_int(1) }
 
   // The powers of 0, 1 and -1 don't grow, however large the exponent is.
-  if root.bit_length() == 1 {
-    return if count.is_odd() { root } else { root.times(root) }
+  if @bit_length() == 1 {
+    prove @bottom() == 1 and -1 <= @top() <= 1
+    proof powers_repeat(@value(), count.value())
+    return if count.is_odd() { self } else { @times(self) }
   }
 
   times = try count.to_u64()
-  if times > u64(max_bits / (root.bit_length() - 1)) { return none }
-  powers = cancel(root.numerator.pow(Int(times)), root.denominator.pow(Int(times)))
-  Fraction { numerator: powers.a, denominator: powers.b }
+  if times > u64(max_bits / (@bit_length() - 1)) { return none }
+  powers = cancel(@numerator.pow(Int(times)), @denominator.pow(Int(times)))
+  power = Fraction { numerator: powers.a, denominator: powers.b }
+  proof is_power(power, self, Int(times))
+  power
 }
 
 fn Fraction.root(self, degree: Nat) -> Fraction? {
+  claim if degree.value() == 1 { result == self }
+
   if degree.to_u64() == 1 { return self }
   if @sign() < 0 { return none }
   top = try whole_root(@numerator.magnitude, degree)

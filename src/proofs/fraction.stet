@@ -45,3 +45,66 @@ proof fn sum_is_coprime(a: Int, b: Int, c: Int, d: Int, common: Int) {
   divisor.step_keeps_gcd(a * d + c * b, b, c)
   divisor.order_is_ignored(a * d, b)
 }
+
+proof fn is_sum(sum: Fraction, x: Fraction, y: Fraction) {
+  spec (top, bottom) = (x.top() * y.bottom() + y.top() * x.bottom(), x.bottom() * y.bottom())
+
+  require sum.equals(top, bottom)
+
+  claim sum.value() == x.value().plus(y.value())
+
+  rational.sum_of(x.value(), y.value())
+  rational.same_ratio(sum.value(), x.value().plus(y.value()), top, bottom)
+}
+
+proof fn is_product(product: Fraction, x: Fraction, y: Fraction) {
+  spec (top, bottom) = (x.top() * y.top(), x.bottom() * y.bottom())
+
+  require product.equals(top, bottom)
+
+  claim product.value() == x.value().times(y.value())
+
+  rational.product_of(x.value(), y.value())
+  rational.same_ratio(product.value(), x.value().times(y.value()), top, bottom)
+}
+
+proof fn is_reciprocal(inverse: Fraction, x: Fraction) {
+  require x.top() != 0, inverse.equals(x.bottom(), x.top())
+  claim inverse.value() == x.value().reciprocal()
+
+  rational.reciprocal_of(x.value())
+  rational.same_ratio(inverse.value(), x.value().reciprocal(), x.bottom(), x.top())
+}
+
+proof fn is_power(power: Fraction, x: Fraction, count: Int) {
+  require count >= 0, power.equals(big.power(x.top(), count), big.power(x.bottom(), count))
+  claim power.value() == x.value().power(count)
+
+  powers_agree(x.top(), count)
+  powers_agree(x.bottom(), count)
+  rational.power_of(x.value(), count)
+  rational.same_ratio(
+    power.value(),
+    x.value().power(count),
+    x.top().power(count),
+    x.bottom().power(count),
+  )
+}
+
+proof fn powers_repeat(x: Rational, count: Int) {
+  require x.bottom == 1, -1 <= x.top <= 1, count >= 1
+  decreases count
+  claim x.power(count) == if count % 2 == 1 { x } else { x.times(x) }
+
+  prove x == rational.whole(x.top)
+
+  rational.whole_numbers_agree(x.top, 1)
+  rational.whole_numbers_agree(x.top, x.top)
+  rational.whole_numbers_agree(x.top, x.top * x.top)
+  if count > 1 { powers_repeat(x, count - 1) }
+}
+
+proof fn powers_agree(base: Int, count: Int) {
+  require count >= 0
+  claim big.power(base, count) == base.power(count)
+}
