@@ -1,5 +1,6 @@
 // The numbers in a model, which stay exact for as long as they can.
 import ./fraction { Fraction }
+import ./rational { Rational }
 
 // A constant with more bits than this, or about 20,000 digits, is rounded. Otherwise a few
 // characters, such as 1.0001^1e12, could ask for more memory than there is.
@@ -18,6 +19,15 @@ pub proof fn equal_values_are_equal_constants(a: Constant, b: Constant) {
   if a.exact is some(x) and b.exact is some(y) { fraction.equal_values_are_equal_fractions(x, y) }
 }
 
+pub spec fn Constant.is_exact(self) -> Bool { @exact is not none }
+
+// This means nothing for a rounded constant.
+pub spec fn Constant.value(self) -> Rational {
+  if @exact is some(exact) { exact.value() } else { rational.whole(0) }
+}
+
+pub spec fn Constant.equals(self, value: Rational) -> Bool { @is_exact() and @value() == value }
+
 pub table Undefined | message: Str {
   division_by_zero  | "this divides by zero"
   not_real          | "this isn't a real number"
@@ -29,13 +39,21 @@ fn Constant.exactly(take value: Fraction) -> Constant {
   Constant { exact: value, float_bits }
 }
 
-pub fn Constant.from_int(number: Int) -> Constant { Constant.exactly(Fraction.from_int(number)) }
+pub fn Constant.from_int(number: Int) -> Constant {
+  claim result.equals(rational.whole(number))
+
+  Constant.exactly(Fraction.from_int(number))
+}
 
 pub fn one_half() -> Constant {
+  claim result.is_exact() and result.value().equals(1, 2)
+
   Constant.exactly(Fraction.from_int(2).reciprocal() else panic("2 isn't 0"))
 }
 
 pub fn Constant.from_fraction(take value: Fraction) -> Constant {
+  claim if succeeds and result.is_exact() { result.value() == value.value() }
+
   if value.bit_length() > max_exact_bits { return Constant.rounded(value.to_float()) }
   Constant.exactly(value)
 }
@@ -57,6 +75,8 @@ pub fn Constant.to_float(self) -> F64 {
 
 // A rounded constant is never known to be any particular number.
 pub fn Constant.is_exactly(self, number: Int) -> Bool {
+  claim result == @equals(rational.whole(number))
+
   @exact is some(value) and value.is_whole() and value.numerator.to_int() == number
 }
 
@@ -67,6 +87,9 @@ pub fn Constant.is_negative(self) -> Bool {
 pub fn Constant.is_positive(self) -> Bool { @negated().is_negative() }
 
 pub fn Constant.negated(self) -> Constant {
+  claim result.is_exact() == @is_exact()
+  claim if @is_exact() { result.value() == @value().negated() }
+
   if @exact is some(value) { return Constant.exactly(value.negated()) }
   Constant { exact: none, float_bits: (-F64.from_bits(@float_bits)).bits() }
 }
@@ -78,6 +101,7 @@ pub fn Constant.abs(self) -> Constant {
 pub fn Constant.plus(self, other: Constant) -> Constant {
   // Rounding is never forgotten.
   claim if succeeds and result.exact is not none { @exact is not none and other.exact is not none }
+  claim if succeeds and result.is_exact() { result.value() == @value().plus(other.value()) }
 
   if @exact is some(a) and other.exact is some(b) { return Constant.from_fraction(a.plus(b)) }
   Constant.rounded(@to_float() + other.to_float())
@@ -89,17 +113,28 @@ pub fn Constant.times(self, other: Constant) -> Constant {
     (@exact is not none and other.exact is not none) or @is_exactly(0) or other.is_exactly(0)
   }
 
+  claim if succeeds and result.is_exact() { result.value() == @value().times(other.value()) }
+
   if @exact is some(a) and other.exact is some(b) { return Constant.from_fraction(a.times(b)) }
   if @is_exactly(0) or other.is_exactly(0) { return Constant.from_int(0) }
   Constant.rounded(@to_float() * other.to_float())
 }
 
 pub fn Constant.reciprocal(self) -> Constant {
+  claim if succeeds and result.is_exact() {
+    @is_exact() and @value().top != 0 and result.value() == @value().reciprocal()
+  }
+
   value = @exact else return Constant.rounded(1.0 / @to_float())
   Constant.from_fraction(value.reciprocal() else fail Undefined.division_by_zero)
 }
 
 pub fn Constant.power(self, exponent: Constant) -> Constant {
+  claim if succeeds and result.is_exact() { @is_exact() and exponent.is_exact() }
+  claim if succeeds and result.is_exact() and exponent.value().bottom == 1 {
+    result.value() == @value().signed_power(exponent.value().top)
+  }
+
   if @is_exactly(0) and exponent.is_negative() { fail Undefined.division_by_zero }
   if @exact is some(base) and exponent.exact is some(count) {
     if exact_power(base, count) is some(value) { return Constant.from_fraction(value) }
@@ -114,18 +149,34 @@ pub fn exact_power(base: Fraction, exponent: Fraction) -> Fraction? {
 }
 
 pub fn Constant.sine(self) -> Constant {
+  claim if succeeds and result.is_exact() {
+    @equals(rational.whole(0)) and result.equals(rational.whole(0))
+  }
+
   if @is_exactly(0) { self } else { Constant.rounded(@to_float().sin_full_range()) }
 }
 
 pub fn Constant.cosine(self) -> Constant {
+  claim if succeeds and result.is_exact() {
+    @equals(rational.whole(0)) and result.equals(rational.whole(1))
+  }
+
   if @is_exactly(0) { Constant.from_int(1) } else { Constant.rounded(@to_float().cos_full_range()) }
 }
 
 pub fn Constant.exponential(self) -> Constant {
+  claim if succeeds and result.is_exact() {
+    @equals(rational.whole(0)) and result.equals(rational.whole(1))
+  }
+
   if @is_exactly(0) { Constant.from_int(1) } else { Constant.rounded(@to_float().exp()) }
 }
 
 pub fn Constant.logarithm(self) -> Constant {
+  claim if succeeds and result.is_exact() {
+    @equals(rational.whole(1)) and result.equals(rational.whole(0))
+  }
+
   if not @is_positive() { fail Undefined.not_real }
   if @is_exactly(1) { Constant.from_int(0) } else { Constant.rounded(@to_float().ln()) }
 }
