@@ -128,6 +128,15 @@ pub proof fn sum_regroups(a: Rational, b: Rational, c: Rational) {
   same_ratio(a.plus(b).plus(c), a.plus(b.plus(c)), top, a.bottom * b.bottom * c.bottom)
 }
 
+pub proof fn sums_interchange(a: Rational, b: Rational, c: Rational, d: Rational) {
+  claim a.plus(b).plus(c.plus(d)) == a.plus(c).plus(b.plus(d))
+
+  sum_regroups(a, b, c.plus(d))
+  sum_regroups(b, c, d)
+  sum_regroups(c, b, d)
+  sum_regroups(a, c, b.plus(d))
+}
+
 pub proof fn product_regroups(a: Rational, b: Rational, c: Rational) {
   claim a.times(b).times(c) == a.times(b.times(c))
 
@@ -154,7 +163,8 @@ pub proof fn product_distributes(a: Rational, b: Rational, c: Rational) {
 
 pub proof fn zero_adds_nothing(a: Rational) {
   about whole(0).plus(a)
-  claim whole(0).plus(a) == a
+  about a.plus(whole(0))
+  claim whole(0).plus(a) == a and a.plus(whole(0)) == a
 
   sum_of(whole(0), a)
   same_ratio(whole(0).plus(a), a, a.top, a.bottom)
@@ -162,7 +172,8 @@ pub proof fn zero_adds_nothing(a: Rational) {
 
 pub proof fn one_changes_nothing(a: Rational) {
   about whole(1).times(a)
-  claim whole(1).times(a) == a
+  about a.times(whole(1))
+  claim whole(1).times(a) == a and a.times(whole(1)) == a
 
   product_of(whole(1), a)
   same_ratio(whole(1).times(a), a, a.top, a.bottom)
@@ -170,7 +181,8 @@ pub proof fn one_changes_nothing(a: Rational) {
 
 pub proof fn zero_absorbs(a: Rational) {
   about whole(0).times(a)
-  claim whole(0).times(a) == whole(0)
+  about a.times(whole(0))
+  claim whole(0).times(a) == whole(0) and a.times(whole(0)) == whole(0)
 
   product_of(whole(0), a)
   same_ratio(whole(0).times(a), whole(0), 0, a.bottom)
