@@ -1,6 +1,7 @@
 // The two kinds of number that a routine runs on: floats, and fractions in the exact mode.
 import ./constant { Constant }
 import ./fraction { Fraction }
+import ./rational { Rational, whole }
 
 // Why a coefficient can't be computed, or can't be relied on.
 pub table Obstacle | message: Str {
@@ -12,16 +13,47 @@ pub table Obstacle | message: Str {
 }
 
 pub trait Scalar: Copy + Owned {
+  // The claims are only about numbers that are exact.
+  spec is_exact() -> Bool
+  spec exact_value(self) -> Rational
+
   of_int(number: Int) -> Self
+    claim if Self.is_exact() { result.exact_value() == whole(number) }
+
   of_constant(value: Constant) -> Self fails Obstacle
+    claim if Self.is_exact() { succeeds == value.is_exact() }
+    claim if Self.is_exact() and succeeds { result.exact_value() == value.value() }
+
   add(self, other: Self) -> Self
+    claim if Self.is_exact() {
+      result.exact_value() == @exact_value().plus(other.exact_value())
+    }
+
   subtract(self, other: Self) -> Self
+    claim if Self.is_exact() {
+      result.exact_value() == @exact_value().minus(other.exact_value())
+    }
+
   multiply(self, other: Self) -> Self
+    claim if Self.is_exact() {
+      result.exact_value() == @exact_value().times(other.exact_value())
+    }
+
   divide(self, divisor: Self) -> Self  // The caller has ruled out 0.
+    claim if Self.is_exact() {
+      result.exact_value().times(divisor.exact_value()) == @exact_value()
+    }
+
   signum(self) -> Int
+
   has_overflowed(self) -> Bool
+    claim if Self.is_exact() { not result }
+
   square_root(self) -> Self fails Obstacle
+
   raise(self, exponent: Constant) -> Self fails Obstacle
+    claim if Self.is_exact() and succeeds { exponent.is_exact() }
+
   sine(self) -> Self fails Obstacle
   cosine(self) -> Self fails Obstacle
   exponential(self) -> Self fails Obstacle
@@ -29,6 +61,9 @@ pub trait Scalar: Copy + Owned {
 }
 
 pub F64 is Scalar {
+  spec fn is_exact() -> Bool { false }
+  spec fn exact_value(self) -> Rational { whole(0) }
+
   fn of_int(number: Int) -> F64 { F64(number) }
   fn of_constant(value: Constant) -> F64 { to_float(value) }
   fn add(self, other: F64) -> F64 { self + other }
@@ -54,6 +89,9 @@ pub fn to_float(value: Constant) -> F64 {
 }
 
 pub Fraction is Scalar {
+  spec fn is_exact() -> Bool { true }
+  spec fn exact_value(self) -> Rational { @value() }
+
   fn of_int(number: Int) -> Fraction { Fraction.from_int(number) }
   fn of_constant(value: Constant) -> Fraction { to_fraction(value) }
   fn add(self, other: Fraction) -> Fraction { @plus(other) }
@@ -61,7 +99,9 @@ pub Fraction is Scalar {
   fn multiply(self, other: Fraction) -> Fraction { @times(other) }
 
   fn divide(self, divisor: Fraction) -> Fraction {
-    @times(divisor.reciprocal() else panic("a zero divisor is refused before it's used"))
+    inverse = divisor.reciprocal() else panic("a zero divisor is refused before it's used")
+    proof rational.division_is_undone(@value(), divisor.value())
+    @times(inverse)
   }
 
   fn signum(self) -> Int { @sign() }

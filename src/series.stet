@@ -4,7 +4,12 @@
 // has every index in this file proved to be in range, so nothing is read before it's available.
 must only panic explicitly
 
+part proofs/series
+
 import ./constant { Constant }
+import ./polynomial { Polynomial, convolution }
+import ./rational { Rational, whole }
+import ./recurrence { Table, chained, is_power, polynomial_of, table_of, values_of }
 import ./routine { Operation, Routine, Term, has_companion }
 import ./scalar { Obstacle, Scalar }
 
@@ -113,28 +118,63 @@ fn integral<T: Scalar>(rate: Term, known: [List<T>], k: Size) -> T {
   }
 }
 
+spec fn with_next<T: Scalar>(terms: [T], next: T) -> Polynomial {
+  polynomial.of(values_of(terms) + [next.exact_value()])
+}
+
 // Adds up a[j] * b[k - j] for j below `count`.
 fn product_sum<T: Scalar>(a: [T], b: [T], count: Size, k: Size) -> T {
   require count <= k + 1, count <= a.size, k < b.size
+  claim if T.is_exact() {
+    result.exact_value() == convolution(polynomial_of(a), polynomial_of(b), k, 0, count)
+  }
 
   var total = T.of_int(0)
-  for j in 0..count { total = total.add(a[j].multiply(b[k - j])) }
+  for j in 0..count {
+    invariant if T.is_exact() {
+      total.exact_value() == convolution(polynomial_of(a), polynomial_of(b), k, 0, j)
+    }
+
+    total = total.add(a[j].multiply(b[k - j]))
+  }
+
   total
 }
 
 // Adds up a[j] * a[k - j] for j from `first` to k - `first`, with one product for each equal pair.
 fn symmetric_sum<T: Scalar>(a: [T], first: Size, k: Size) -> T {
-  require first <= k, k - first < a.size, k / 2 < a.size
+  spec terms = polynomial_of(a)
+  require first <= (k + 1) / 2, k - first < a.size, k / 2 < a.size
+  claim if T.is_exact() {
+    result.exact_value() == convolution(terms, terms, k, first, k + 1 - first)
+  }
 
   var half = T.of_int(0)
-  for j in first..(k + 1) / 2 { half = half.add(a[j].multiply(a[k - j])) }
+  for j in first..(k + 1) / 2 {
+    invariant if T.is_exact() { half.exact_value() == convolution(terms, terms, k, first, j) }
+
+    half = half.add(a[j].multiply(a[k - j]))
+  }
+
+  proof halves_are_equal(terms, first, k)
   total = half.add(half)
   if k % 2 == 0 { total.add(a[k / 2].multiply(a[k / 2])) } else { total }
 }
 
 // From u * b = a.
 fn quotient<T: Scalar>(u: [T], a: [T], b: [T], k: Size) -> T {
-  require k <= u.size, k < a.size, k < b.size
+  require k == u.size, k < a.size, k < b.size
+  claim if T.is_exact() and succeeds {
+    with_next(u, result).times(polynomial_of(b)).at(k) == polynomial_of(a).at(k)
+  } by {
+    if succeeds {
+      product_with_next(values_of(u), result.exact_value(), polynomial_of(b))
+      rational.subtraction_is_undone(
+        polynomial_of(a).at(k),
+        convolution(polynomial_of(u), polynomial_of(b), k, 0, k),
+      )
+    }
+  }
 
   if b[0].signum() == 0 { fail Obstacle.zero_divisor }
   a[k].subtract(product_sum(u, b, k, k)).divide(b[0])
@@ -142,7 +182,14 @@ fn quotient<T: Scalar>(u: [T], a: [T], b: [T], k: Size) -> T {
 
 // From u * u = a.
 fn square_root<T: Scalar>(u: [T], a: [T], k: Size) -> T {
-  require k <= u.size, k < a.size
+  require k == u.size, k < a.size
+  claim if T.is_exact() and succeeds and k > 0 {
+    with_next(u, result).times(with_next(u, result)).at(k) == polynomial_of(a).at(k)
+  } by {
+    if succeeds and k > 0 {
+      solves_square(values_of(u), result.exact_value(), polynomial_of(a).at(k))
+    }
+  }
 
   if a[0].signum() <= 0 { fail Obstacle.not_positive }
   if k == 0 { return a[0].square_root() }
@@ -151,7 +198,15 @@ fn square_root<T: Scalar>(u: [T], a: [T], k: Size) -> T {
 
 // From a * u' = exponent * a' * u.
 fn power<T: Scalar>(u: [T], a: [T], exponent: Constant, k: Size) -> T {
-  require k <= u.size, k < a.size
+  require k == u.size, k < a.size
+  claim if T.is_exact() and succeeds { exponent.is_exact() }
+  claim if T.is_exact() and succeeds and k > 0 {
+    is_power(with_next(u, result), polynomial_of(a), exponent.value(), k)
+  } by {
+    if succeeds and k > 0 {
+      solves_power(values_of(u), result.exact_value(), polynomial_of(a), exponent.value())
+    }
+  }
 
   if k == 0 {
     is_whole = exponent.exact is some(exact) and exact.is_whole()
@@ -163,6 +218,10 @@ fn power<T: Scalar>(u: [T], a: [T], exponent: Constant, k: Size) -> T {
   p = T.of_constant(exponent)
   var total = T.of_int(0)
   for j in 0..k {
+    invariant if T.is_exact() {
+      total.exact_value() == power_sum(polynomial_of(u), polynomial_of(a), exponent.value(), k, j)
+    }
+
     weight = p.multiply(T.of_int(k - j)).subtract(T.of_int(j))
     total = total.add(weight.multiply(a[k - j]).multiply(u[j]))
   }
@@ -172,25 +231,47 @@ fn power<T: Scalar>(u: [T], a: [T], exponent: Constant, k: Size) -> T {
 
 // From a * u' = a'.
 fn logarithm<T: Scalar>(u: [T], a: [T], k: Size) -> T {
-  require k <= u.size, k < a.size
+  require k == u.size, k < a.size
+  claim if T.is_exact() and succeeds and k > 0 {
+    chained(with_next(u, result), polynomial_of(a), k) == polynomial_of(a).weighted().at(k)
+  }
 
   if a[0].signum() <= 0 { fail Obstacle.not_positive }
   if k == 0 { return a[0].logarithm() }
 
   var total = T.of_int(0)
   for j in 1..k {
+    invariant if T.is_exact() {
+      total.exact_value() == convolution(polynomial_of(u).weighted(), polynomial_of(a), k, 1, j)
+    }
+
     total = total.add(T.of_int(j).multiply(u[j]).multiply(a[k - j]))
   }
 
-  a[k].subtract(total.divide(T.of_int(k))).divide(a[0])
+  share = total.divide(T.of_int(k))
+  next = a[k].subtract(share).divide(a[0])
+  proof if T.is_exact() {
+    solves_logarithm(values_of(u), next.exact_value(), polynomial_of(a), share.exact_value())
+  }
+
+  next
 }
 
 // From u' = a' * slope, as for the sine of a, whose slope is its cosine.
 fn chain_rule<T: Scalar>(a: [T], slope: [T], k: Size) -> T {
   require 1 <= k <= slope.size, k < a.size
+  claim if T.is_exact() {
+    whole(k).times(result.exact_value()) == chained(polynomial_of(a), polynomial_of(slope), k)
+  }
 
+  proof first_term_has_no_weight(polynomial_of(a), polynomial_of(slope), k, k + 1)
+  proof polynomial.term_of_product(polynomial_of(a).weighted(), polynomial_of(slope), k)
   var total = T.of_int(0)
-  for j in 1..=k {
+  for j in 1..k + 1 {
+    invariant if T.is_exact() {
+      total.exact_value() == convolution(polynomial_of(a).weighted(), polynomial_of(slope), k, 1, j)
+    }
+
     total = total.add(T.of_int(j).multiply(a[j]).multiply(slope[k - j]))
   }
 

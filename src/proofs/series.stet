@@ -1,0 +1,151 @@
+// Why each recurrence solves the equation that defines its series.
+part of series
+
+proof fn halves_are_equal(a: Polynomial, first: Int, k: Int) {
+  require 0 <= first <= (k + 1) / 2, k >= 0
+
+  spec half = convolution(a, a, k, first, (k + 1) / 2)
+  spec middle = if k % 2 == 0 { a.at(k / 2).times(a.at(k / 2)) } else { whole(0) }
+  claim convolution(a, a, k, first, k + 1 - first) == half.plus(half).plus(middle)
+
+  polynomial.convolution_reverses(a, a, k, first, (k + 1) / 2)
+  polynomial.convolution_splits(a, a, k, first, k / 2 + 1, k + 1 - first)
+  prove convolution(a, a, k, first, k / 2 + 1) == half.plus(middle)
+  rational.sum_regroups(half, half, middle)
+}
+
+// The newest term of a factor appears in only one of a coefficient's products.
+proof fn product_with_next(u: [Rational], next: Rational, b: Polynomial) {
+  spec (k, before, after) = (u.size, polynomial.of(u), polynomial.of(u + [next]))
+  claim after.times(b).at(k) == convolution(before, b, k, 0, k).plus(next.times(b.at(0)))
+
+  polynomial.term_of_product(after, b, k)
+  polynomial.convolution_is_local(after, b, before, b, k, 0, k)
+}
+
+proof fn solves_square(u: [Rational], next: Rational, goal: Rational) {
+  require u.size > 0
+
+  spec (k, before, after) = (u.size, polynomial.of(u), polynomial.of(u + [next]))
+  spec inner = convolution(before, before, k, 1, k)
+
+  require next.times(u[0].plus(u[0])) == goal.minus(inner)
+
+  claim after.times(after).at(k) == goal
+
+  edge = next.times(u[0])
+  polynomial.term_of_product(after, after, k)
+  polynomial.convolution_splits(after, after, k, 0, 1, k)
+  polynomial.convolution_is_local(after, after, before, before, k, 1, k)
+  prove convolution(after, after, k, 0, 1) == edge by {
+    unfold convolution(after, after, k, 0, 1) 2
+  }
+
+  prove after.times(after).at(k) == inner.plus(edge).plus(edge)
+  rational.sum_regroups(inner, edge, edge)
+  rational.product_distributes(next, u[0], u[0])
+  rational.subtraction_is_undone(goal, inner)
+}
+
+proof fn first_term_has_no_weight(a: Polynomial, b: Polynomial, k: Int, to: Int) {
+  require to >= 1
+  claim convolution(a.weighted(), b, k, 0, to) == convolution(a.weighted(), b, k, 1, to)
+
+  polynomial.convolution_splits(a.weighted(), b, k, 0, 1, to)
+  unfold convolution(a.weighted(), b, k, 0, 1) 2
+}
+
+proof fn chained_with_next(u: [Rational], next: Rational, b: Polynomial) {
+  spec (k, before, after) = (u.size, polynomial.of(u), polynomial.of(u + [next]))
+  claim chained(after, b, k)
+    == convolution(before.weighted(), b, k, 0, k).plus(whole(k).times(next.times(b.at(0))))
+
+  polynomial.term_of_product(after.weighted(), b, k)
+  polynomial.convolution_is_local(after.weighted(), b, before.weighted(), b, k, 0, k)
+  prove after.weighted().at(k) == whole(k).times(next)
+  rational.product_regroups(whole(k), next, b.at(0))
+}
+
+proof fn solves_logarithm(u: [Rational], next: Rational, a: Polynomial, share: Rational) {
+  spec k = u.size
+
+  require k > 0, share.times(whole(k)) == convolution(polynomial.of(u).weighted(), a, k, 1, k)
+  require next.times(a.at(0)) == a.at(k).minus(share)
+
+  claim chained(polynomial.of(u + [next]), a, k) == a.weighted().at(k)
+
+  chained_with_next(u, next, a)
+  first_term_has_no_weight(polynomial.of(u), a, k, k)
+  rational.product_distributes(whole(k), share, a.at(k).minus(share))
+  rational.subtraction_is_undone(a.at(k), share)
+}
+
+// The first `count` terms of the sum in `power`.
+spec fn power_sum(u: Polynomial, a: Polynomial, p: Rational, k: Int, count: Int) -> Rational {
+  decreases count
+
+  if count <= 0 { return whole(0) }
+  j = count - 1
+  weight = p.times(whole(k - j)).minus(whole(j))
+  power_sum(u, a, p, k, j).plus(weight.times(a.at(k - j)).times(u.at(j)))
+}
+
+proof fn power_sum_is_difference(u: Polynomial, a: Polynomial, p: Rational, k: Int, count: Int) {
+  decreases count
+  claim convolution(u.weighted(), a, k, 0, count).plus(power_sum(u, a, p, k, count))
+    == p.times(convolution(u, a.weighted(), k, 0, count))
+
+  if count > 0 {
+    j = count - 1
+    (x, y, weight) = (u.at(j), a.at(k - j), p.times(whole(k - j)).minus(whole(j)))
+    power_sum_is_difference(u, a, p, k, j)
+    weights_add(p, whole(k - j), whole(j), x, y)
+    prove u.weighted().at(j) == whole(j).times(x)
+      and a.weighted().at(k - j) == whole(k - j).times(y)
+    rational.sums_interchange(
+      convolution(u.weighted(), a, k, 0, j),
+      whole(j).times(x).times(y),
+      power_sum(u, a, p, k, j),
+      weight.times(y).times(x),
+    )
+    rational.product_distributes(
+      p,
+      convolution(u, a.weighted(), k, 0, j),
+      x.times(whole(k - j).times(y)),
+    )
+  }
+}
+
+proof fn weights_add(p: Rational, m: Rational, n: Rational, x: Rational, y: Rational) {
+  spec weight = p.times(m).minus(n)
+  claim n.times(x).times(y).plus(weight.times(y).times(x)) == p.times(x.times(m.times(y)))
+
+  rational.product_regroups(n, x, y)
+  rational.product_regroups(weight, y, x)
+  rational.product_distributes(x.times(y), n, weight)
+  rational.subtraction_is_undone(p.times(m), n)
+  rational.product_regroups(p, m, y.times(x))
+  rational.product_regroups(m, y, x)
+}
+
+proof fn solves_power(u: [Rational], next: Rational, a: Polynomial, p: Rational) {
+  spec (k, before, after) = (u.size, polynomial.of(u), polynomial.of(u + [next]))
+
+  require next.times(whole(k).times(a.at(0))) == power_sum(before, a, p, k, k)
+
+  claim is_power(after, a, p, k)
+
+  chained_with_next(u, next, a)
+  power_sum_is_difference(before, a, p, k, k)
+  rational.product_regroups(whole(k), next, a.at(0))
+  rational.product_regroups(next, whole(k), a.at(0))
+  prove whole(k).times(next.times(a.at(0))) == power_sum(before, a, p, k, k)
+  prove chained(a, after, k) == convolution(before, a.weighted(), k, 0, k) by {
+    polynomial.product_commutes(after, a.weighted())
+    product_with_next(u, next, a.weighted())
+    prove a.weighted().at(0) == whole(0)
+    rational.zero_absorbs(next)
+    rational.zero_adds_nothing(convolution(before, a.weighted(), k, 0, k))
+    prove after.times(a.weighted()).at(k) == convolution(before, a.weighted(), k, 0, k)
+  }
+}
