@@ -261,3 +261,10 @@ pub proof fn power_of(a: Rational, count: Int) {
     )
   }
 }
+
+pub proof fn negation_leaves_product(a: Rational, b: Rational) {
+  claim a.times(b.negated()) == a.times(b).negated()
+
+  product_regroups(a, whole(-1), b)
+  product_regroups(whole(-1), a, b)
+}

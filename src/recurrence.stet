@@ -24,6 +24,12 @@ pub spec fn table_of<T: Scalar>(time: T, state: [T], known: [List<T>]) -> Table 
 
 pub spec fn Table.get(self, at: Int) -> Polynomial { @series.get(at) else constant(whole(0)) }
 
+pub spec fn Table.with_series(self, at: Int, series: Polynomial) -> Table {
+  require 0 <= at < @series.size
+
+  Table { ..self, series: @series.with_item_at(at, series) }
+}
+
 pub spec fn Table.value(self, term: Term) -> Polynomial {
   match term {
     :constant(value) => constant(value.value())
@@ -61,6 +67,13 @@ pub spec fn Table.is_true(self, routine: Routine, at: Int, k: Int) -> Bool {
     :cosine(a) => k == 0 or u.weighted().at(k) == chained(@get(a), @get(at - 1), k).negated()
     :exponential(a) => k == 0 or u.weighted().at(k) == chained(@get(a), u, k)
     :logarithm(a) => k == 0 or chained(u, @get(a), k) == @get(a).weighted().at(k)
+  }
+}
+
+// Says that each series is true below coefficient k, and that those before `at` are in k too.
+pub spec fn is_true_up_to(table: Table, routine: Routine, k: Int, at: Int) -> Bool {
+  every position in 0..routine.operations.size {
+    every j in 0..if position < at { k + 1 } else { k } { table.is_true(routine, position, j) }
   }
 }
 

@@ -120,6 +120,35 @@ pub spec fn Routine.formula(self, term: Term) -> Formula {
   }
 }
 
+pub spec fn Routine.is_exact(self) -> Bool {
+  @has_exact_operations(@operations.size) and @has_exact_rates(@variables.size)
+}
+
+// These two are about the first `count` operations or variables.
+pub spec fn Routine.has_exact_operations(self, count: Int) -> Bool {
+  every at, operation in @operations { at >= count or not operation.has_rounded_constant() }
+}
+
+pub spec fn Routine.has_exact_rates(self, count: Int) -> Bool {
+  every at, variable in @variables { at >= count or variable.rate.has_exact_constant() }
+}
+
+pub spec fn Operation.has_rounded_constant(self) -> Bool {
+  self is :shift(_, value) | :scale(_, value) | :power(_, value) and not value.is_exact()
+}
+
+pub spec fn Term.has_exact_constant(self) -> Bool {
+  match self {
+    :constant(value) | :scaled(value, _) => value.is_exact()
+  }
+}
+
+pub spec fn Routine.is_polynomial(self) -> Bool {
+  every operation in @operations {
+    not operation.is_convolution() or operation is :square(_) | :product(_, _)
+  }
+}
+
 pub spec fn Routine.keeps_formulas_of(self, before: Routine) -> Bool {
   @operations.size >= before.operations.size and every at in 0..before.operations.size {
     formula_at(@operations, at) == formula_at(before.operations, at)

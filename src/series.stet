@@ -9,7 +9,7 @@ part proofs/series
 import ./constant { Constant }
 import ./polynomial { Polynomial, convolution }
 import ./rational { Rational, whole }
-import ./recurrence { Table, chained, is_power, polynomial_of, table_of, values_of }
+import ./recurrence { Table, chained, is_power, polynomial_of, is_true_up_to, table_of, values_of }
 import ./routine { Operation, Routine, Term, has_companion }
 import ./scalar { Obstacle, Scalar }
 
@@ -28,18 +28,37 @@ pub fn expand<T: Scalar>(routine: Routine, time: T, state: [T], order: u32) -> L
     every series in result { series.size == Int(order) + 1 }
   }
 
+  // With fractions, every coefficient is true, and no rounded constant has a part in any.
+  claim if T.is_exact() and succeeds {
+    is_true_up_to(table_of(time, state, result), routine, Int(order) + 1, 0)
+  }
+
+  claim if T.is_exact() and succeeds and order > 0 { routine.is_exact() }
+  claim if T.is_exact() and routine.is_exact() and routine.is_polynomial() { succeeds }
+
   var known = List.filled_by(routine.operations.size, _ => empty_series<T>(order))
   for k in 0..Int(order) + 1 {
     invariant is_filled_to(known, routine, k, 0)
+    invariant if T.is_exact() { is_true_up_to(table_of(time, state, known), routine, k, 0) }
+    invariant if T.is_exact() and k > 0 { routine.has_exact_operations(routine.operations.size) }
+    invariant if T.is_exact() and k > 1 { routine.has_exact_rates(routine.operations.size) }
 
     for at in 0..routine.operations.size {
       invariant is_filled_to(known, routine, k, at)
+      invariant if T.is_exact() { is_true_up_to(table_of(time, state, known), routine, k, at) }
+      invariant if T.is_exact() and k == 0 { routine.has_exact_operations(at) }
+      invariant if T.is_exact() and k == 1 { routine.has_exact_rates(at) }
 
       value = coefficient(routine, known, at, k, time, state) catch obstacle {
         fail Blocked { line: routine.lines[at], obstacle }
       }
 
+      spec (before, next) = (known, value)
       known[at].push(value)
+      proof if T.is_exact() {
+        table_grows(time, state, before, known, at, next)
+        all_stay_true(routine, table_of(time, state, before), with_next(before[at], next), at, k)
+      }
     }
   }
 
@@ -72,6 +91,21 @@ fn coefficient<T: Scalar>(
 ) -> T {
   proved require at < known.size and state.size == routine.variables.size
   proved require is_filled_to(known, routine, k, at)
+  claim if T.is_exact() and succeeds {
+    table_of(time, state, known)
+      .with_series(at, with_next(known[at], result))
+      .is_true(routine, at, k)
+  }
+
+  claim if T.is_exact() and succeeds and k == 0 {
+    not routine.operations[at].has_rounded_constant()
+  }
+
+  claim if T.is_exact() and succeeds and k == 1 and at < state.size {
+    routine.variables[at].rate.has_exact_constant()
+  }
+
+  claim if T.is_exact() and routine.is_exact() and routine.is_polynomial() { succeeds }
 
   own = known[at]
   value = match routine.operations[at] {
@@ -95,7 +129,10 @@ fn coefficient<T: Scalar>(
       if k == 0 {
         known[a][0].cosine()
       } else {
-        T.of_int(0).subtract(chain_rule(known[a], known[at - 1], k))
+        opposite = chain_rule(known[a], known[at - 1], k)
+        proof rational.negation_leaves_product(whole(k), opposite.exact_value())
+        proof rational.zero_adds_nothing(opposite.exact_value().negated())
+        T.of_int(0).subtract(opposite)
       }
     }
     :exponential(a) => if k == 0 { known[a][0].exponential() } else { chain_rule(known[a], own, k) }
@@ -103,6 +140,44 @@ fn coefficient<T: Scalar>(
   }
 
   if value.has_overflowed() { fail Obstacle.overflow }
+
+  spec table = table_of(time, state, known).with_series(at, with_next(own, value))
+  spec operation = routine.operations[at]
+  prove table.get(at) == with_next(own, value) and table.get(at).at(k) == value.exact_value()
+  prove every position, terms in known {
+    position == at or table.get(position) == polynomial_of(terms)
+  }
+
+  prove if T.is_exact() { table.is_true(routine, at, k) } by {
+    unfold table.is_true(routine, at, k)
+    polynomial.term_of_weighted(table.get(at), k)
+    if operation is :variable(_) {
+      if routine.variables[at].rate is :scaled(factor, a) {
+        polynomial.term_of_scaled(table.get(a), factor.value(), k - 1)
+        prove k == 0 or table.get(a).at(k - 1) == known[a][k - 1].exact_value()
+      }
+    }
+
+    if operation is :difference(a, b) {
+      polynomial.term_of_difference(table.get(a), table.get(b), k)
+    }
+
+    if operation is :shift(a, amount) {
+      polynomial.term_of_sum(table.get(a), polynomial.constant(amount.value()), k)
+      polynomial.term_of_constant(amount.value(), k)
+      rational.zero_adds_nothing(table.get(a).at(k))
+      prove table.get(a).at(k) == known[a][k].exact_value()
+    }
+
+    if operation is :square(a) { polynomial.term_of_product(table.get(a), table.get(a), k) }
+    if operation is :product(a, b) { polynomial.term_of_product(table.get(a), table.get(b), k) }
+    if operation is :exponential(a) {
+      chain_is_local(table.get(a), polynomial_of(own), table.get(a), table.get(at), k)
+    }
+
+    cases operation
+  }
+
   value
 }
 
@@ -111,6 +186,15 @@ fn integral<T: Scalar>(rate: Term, known: [List<T>], k: Size) -> T {
   proved require k >= 1
     and rate.is_within(known.size)
     and every series in known { series.size >= k }
+  claim if T.is_exact() and succeeds {
+    whole(k).times(result.exact_value()) == match rate {
+      :constant(value) => if k == 1 { value.value() } else { whole(0) }
+      :scaled(factor, a) => factor.value().times(known[a][k - 1].exact_value())
+    }
+  }
+
+  claim if T.is_exact() and k == 1 and succeeds { rate.has_exact_constant() }
+  claim if T.is_exact() and rate.has_exact_constant() { succeeds }
 
   match rate {
     :constant(value) => if k == 1 { T.of_constant(value) } else { T.of_int(0) }

@@ -29,6 +29,13 @@ pub proof fn term_of_scaled(a: Polynomial, factor: Rational, k: Int) {
   unfold a.scaled(factor)
 }
 
+pub proof fn term_of_difference(a: Polynomial, b: Polynomial, k: Int) {
+  claim a.minus(b).at(k) == a.at(k).minus(b.at(k))
+
+  term_of_sum(a, b.negated(), k)
+  term_of_scaled(b, whole(-1), k)
+}
+
 pub proof fn term_of_weighted(a: Polynomial, k: Int) {
   about a.weighted().at(k)
   claim a.weighted().at(k) == whole(k).times(a.at(k))

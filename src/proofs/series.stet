@@ -149,3 +149,128 @@ proof fn solves_power(u: [Rational], next: Rational, a: Polynomial, p: Rational)
     prove after.times(a.weighted()).at(k) == convolution(before, a.weighted(), k, 0, k)
   }
 }
+
+// Says that two tables have the same coefficients, up to coefficient k of the series at `at`.
+spec fn agree_through(a: Table, b: Table, at: Int, k: Int) -> Bool {
+  a.time == b.time
+    and a.state == b.state
+    and a.series.size == b.series.size
+    and every position in 0..a.series.size {
+      a.series[position].starts_like(b.series[position], if position <= at { k + 1 } else { k })
+    }
+}
+
+// Whether a coefficient is true doesn't depend on any that's computed after it.
+proof fn stays_true(routine: Routine, before: Table, after: Table, at: Int, k: Int) {
+  require 0 <= at < routine.operations.size, before.series.size == routine.operations.size, k >= 0
+  require before.is_true(routine, at, k), agree_through(before, after, at, k)
+  claim after.is_true(routine, at, k)
+
+  unfold before.is_true(routine, at, k)
+  unfold after.is_true(routine, at, k)
+  operation = routine.operations[at]
+  (u, v) = (before.get(at), after.get(at))
+  prove u.starts_like(v, k + 1) and u.at(k) == v.at(k)
+  prove operation.reads_only_below(at) and has_companion(routine.operations, at)
+  if operation is :variable(_) {
+    polynomial.term_of_weighted(u, k)
+    polynomial.term_of_weighted(v, k)
+    if routine.variables[at].rate is :scaled(factor, a) {
+      prove before.get(a).at(k - 1) == after.get(a).at(k - 1)
+      polynomial.term_of_scaled(before.get(a), factor.value(), k - 1)
+      polynomial.term_of_scaled(after.get(a), factor.value(), k - 1)
+    }
+  }
+
+  if operation is :shift(a, _) | :scale(a, _) { prove before.get(a).at(k) == after.get(a).at(k) }
+  if operation is :sum(a, b) | :difference(a, b) {
+    prove before.get(a).at(k) == after.get(a).at(k) and before.get(b).at(k) == after.get(b).at(k)
+  }
+
+  if operation is :difference(a, b) {
+    polynomial.term_of_difference(before.get(a), before.get(b), k)
+    polynomial.term_of_difference(after.get(a), after.get(b), k)
+  }
+
+  if operation is :square(a) {
+    polynomial.product_is_local(before.get(a), before.get(a), after.get(a), after.get(a), k)
+  }
+
+  if operation is :product(a, b) {
+    polynomial.product_is_local(before.get(a), before.get(b), after.get(a), after.get(b), k)
+  }
+
+  if operation is :quotient(a, b) {
+    prove before.get(a).at(k) == after.get(a).at(k)
+    polynomial.product_is_local(u, before.get(b), v, after.get(b), k)
+  }
+
+  if operation is :sqrt(a) {
+    prove before.get(a).at(k) == after.get(a).at(k)
+    polynomial.product_is_local(u, u, v, v, k)
+  }
+
+  if operation is :power(a, _) | :exponential(a) | :logarithm(a) {
+    prove before.get(a).at(k) == after.get(a).at(k)
+    chain_is_local(u, before.get(a), v, after.get(a), k)
+    chain_is_local(before.get(a), u, after.get(a), v, k)
+  }
+
+  if operation is :sine(a) {
+    chain_is_local(before.get(a), before.get(at + 1), after.get(a), after.get(at + 1), k)
+  }
+
+  if operation is :cosine(a) {
+    chain_is_local(before.get(a), before.get(at - 1), after.get(a), after.get(at - 1), k)
+  }
+
+  cases operation
+}
+
+proof fn chain_is_local(a: Polynomial, b: Polynomial, c: Polynomial, d: Polynomial, k: Int) {
+  require k >= 0, a.starts_like(c, k + 1), b.starts_like(d, k)
+  claim chained(a, b, k) == chained(c, d, k)
+
+  polynomial.term_of_product(a.weighted(), b, k)
+  polynomial.term_of_product(c.weighted(), d, k)
+  first_term_has_no_weight(a, b, k, k + 1)
+  first_term_has_no_weight(c, d, k, k + 1)
+  polynomial.convolution_is_local(a.weighted(), b, c.weighted(), d, k, 1, k + 1)
+}
+
+proof fn all_stay_true(routine: Routine, before: Table, next: Polynomial, at: Int, k: Int) {
+  require 0 <= at < routine.operations.size, before.series.size == routine.operations.size, k >= 0
+
+  spec after = before.with_series(at, next)
+
+  require is_true_up_to(before, routine, k, at), after.is_true(routine, at, k)
+  require before.series[at].starts_like(next, k)
+
+  claim is_true_up_to(after, routine, k, at + 1)
+
+  prove every position in 0..routine.operations.size {
+    every j in 0..if position < at { k + 1 } else { k } { after.is_true(routine, position, j) }
+  } by {
+    stays_true(routine, before, after, position, j)
+  }
+}
+
+proof fn table_grows<T: Scalar>(
+  time: T,
+  state: [T],
+  before: [List<T>],
+  after: [List<T>],
+  at: Int,
+  value: T,
+) {
+  require 0 <= at < before.size, after.size == before.size
+  require every position in 0..before.size {
+    identical(after[position], if position == at { before[at] + [value] } else { before[position] })
+  }
+
+  claim table_of(time, state, after)
+    == table_of(time, state, before).with_series(at, with_next(before[at], value))
+  claim polynomial_of(before[at]).starts_like(with_next(before[at], value), before[at].size)
+
+  prove values_of(after[at]) == values_of(before[at]) + [value.exact_value()]
+}
