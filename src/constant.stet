@@ -89,6 +89,7 @@ pub fn Constant.is_positive(self) -> Bool { @negated().is_negative() }
 pub fn Constant.negated(self) -> Constant {
   claim result.is_exact() == @is_exact()
   claim if @is_exact() { result.value() == @value().negated() }
+  claim result.is_exactly(0) == @is_exactly(0)
 
   if @exact is some(value) { return Constant.exactly(value.negated()) }
   Constant { exact: none, float_bits: (-F64.from_bits(@float_bits)).bits() }
@@ -114,13 +115,18 @@ pub fn Constant.times(self, other: Constant) -> Constant {
   }
 
   claim if succeeds and result.is_exact() { result.value() == @value().times(other.value()) }
+  claim if succeeds {
+    result.is_exactly(0) == (@is_exactly(0) or other.is_exactly(0))
+  }
 
+  proof rational.product_is_zero(@value(), other.value())
   if @exact is some(a) and other.exact is some(b) { return Constant.from_fraction(a.times(b)) }
   if @is_exactly(0) or other.is_exactly(0) { return Constant.from_int(0) }
   Constant.rounded(@to_float() * other.to_float())
 }
 
 pub fn Constant.reciprocal(self) -> Constant {
+  claim if succeeds { not result.is_exactly(0) }
   claim if succeeds and result.is_exact() {
     @is_exact() and @value().top != 0 and result.value() == @value().reciprocal()
   }

@@ -268,3 +268,13 @@ pub proof fn negation_leaves_product(a: Rational, b: Rational) {
   product_regroups(a, whole(-1), b)
   product_regroups(whole(-1), a, b)
 }
+
+pub proof fn product_is_zero(a: Rational, b: Rational) {
+  claim (a.times(b) == whole(0)) == (a == whole(0) or b == whole(0))
+
+  product_of(a, b)
+  only_zero_has_top_zero(a)
+  only_zero_has_top_zero(b)
+  only_zero_has_top_zero(a.times(b))
+  prove (a.times(b).top == 0) == (a.top * b.top == 0)
+}

@@ -3,7 +3,8 @@
 part proofs/routine
 
 import ./constant { Constant }
-import ./formula { Formula }
+import ./formula { Formula, Inputs }
+import ./polynomial
 
 // A series is known by its position in the routine. No series is a constant: those are kept inside
 // `shift`, `scale`, `power` and Term, so a `product` can't be written with one.
@@ -110,6 +111,27 @@ pub spec fn formula_at(operations: [Operation], at: Int) -> Formula {
     :cosine(a) => :cosine(formula_at(operations, a))
     :exponential(a) => :exponential(formula_at(operations, a))
     :logarithm(a) => :logarithm(formula_at(operations, a))
+  }
+}
+
+// The formula that an operation on this routine's series would have.
+pub spec fn Routine.written_out(self, operation: Operation) -> Formula {
+  match operation {
+    :variable(number) => :variable(number)
+    :time => :time
+    :shift(a, amount) => :shift(formula_at(@operations, a), amount)
+    :scale(a, factor) => :scale(formula_at(@operations, a), factor)
+    :sum(a, b) => :sum(formula_at(@operations, a), formula_at(@operations, b))
+    :difference(a, b) => :difference(formula_at(@operations, a), formula_at(@operations, b))
+    :square(a) => :square(formula_at(@operations, a))
+    :product(a, b) => :product(formula_at(@operations, a), formula_at(@operations, b))
+    :quotient(a, b) => :quotient(formula_at(@operations, a), formula_at(@operations, b))
+    :sqrt(a) => :sqrt(formula_at(@operations, a))
+    :power(a, exponent) => :power(formula_at(@operations, a), exponent)
+    :sine(a) => :sine(formula_at(@operations, a))
+    :cosine(a) => :cosine(formula_at(@operations, a))
+    :exponential(a) => :exponential(formula_at(@operations, a))
+    :logarithm(a) => :logarithm(formula_at(@operations, a))
   }
 }
 
@@ -273,6 +295,9 @@ pub fn Routine.add(edit self, requested: Operation, line: Int) -> Size {
   claim if not requested.is_convolution() { @convolution_count() == (old self).convolution_count() }
   claim adds_only(old @operations, @operations, requested.in_standard_form())
   claim @keeps_formulas_of(old self)
+  claim formula_at(@operations, result).stands_for(@written_out(requested)) by {
+    standard_form_is_the_same(self, requested, result)
+  }
 
   operation = requested.in_standard_form()
   if @positions.get(operation) is some(known) { return known }

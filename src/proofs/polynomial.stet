@@ -258,6 +258,13 @@ pub proof fn product_with_constant(value: Rational, a: Polynomial) {
   product_commutes(a, constant(value))
 }
 
+pub proof fn constants_multiply(m: Rational, n: Rational) {
+  claim constant(m).times(constant(n)) == constant(m.times(n))
+
+  product_with_constant(m, constant(n))
+  constant_scales(n, m)
+}
+
 pub proof fn factor_leaves_product(a: Polynomial, factor: Rational, b: Polynomial) {
   claim a.scaled(factor).times(b) == a.times(b).scaled(factor)
 
@@ -269,6 +276,24 @@ pub proof fn factor_leaves_product(a: Polynomial, factor: Rational, b: Polynomia
   }
 
   same_terms(left, right)
+}
+
+pub proof fn factors_leave_product(a: Polynomial, m: Rational, b: Polynomial, n: Rational) {
+  claim a.scaled(m).times(b.scaled(n)) == a.times(b).scaled(m.times(n))
+
+  factor_leaves_product(a, m, b.scaled(n))
+  product_commutes(a, b.scaled(n))
+  factor_leaves_product(b, n, a)
+  product_commutes(a, b)
+  factors_multiply(a.times(b), n, m)
+}
+
+pub proof fn negation_is_undone(a: Polynomial) {
+  claim a.negated().negated() == a
+
+  factors_multiply(a, whole(-1), whole(-1))
+  rational.whole_numbers_agree(-1, -1)
+  one_changes_nothing(a)
 }
 
 // Drops the first term, and moves the others down.

@@ -191,3 +191,26 @@ proof fn formulas_stay(before: [Operation], after: [Operation], count: Int) {
     }
   }
 }
+
+proof fn standard_form_is_the_same(routine: Routine, requested: Operation, at: Size) {
+  require at < routine.operations.size, routine.operations[at] == requested.in_standard_form()
+  claim formula_at(routine.operations, at).stands_for(routine.written_out(requested))
+
+  prove formula_at(routine.operations, at) == routine.written_out(routine.operations[at]) by {
+    unfold formula_at(routine.operations, at)
+    cases routine.operations[at]
+  }
+
+  if requested is :sum(a, b) | :product(a, b) {
+    (x, y) = (formula_at(routine.operations, a), formula_at(routine.operations, b))
+    prove every inputs: Inputs {
+      x.value(inputs).plus(y.value(inputs)) == y.value(inputs).plus(x.value(inputs))
+        and x.value(inputs).times(y.value(inputs)) == y.value(inputs).times(x.value(inputs))
+    } by {
+      polynomial.sum_commutes(x.value(inputs), y.value(inputs))
+      polynomial.product_commutes(x.value(inputs), y.value(inputs))
+    }
+  }
+
+  cases requested
+}
