@@ -6,6 +6,7 @@ import big
 import ./constant { Constant, Undefined, one_half }
 import ./formula { Formula, Inputs }
 import ./polynomial { Polynomial }
+import ./quantity { Case, Quantity, gives, is_combination }
 import ./rational { Rational }
 import ./routine { Operation, Routine, Term, formula_at }
 import ./syntax { Function, Operator }
@@ -68,21 +69,43 @@ pub fn Builder.combine(edit self, left: Term, operator: Operator, right: Term) -
     @routine.convolution_count() == (old self).routine.convolution_count()
   }
 
+  // The result has the true value, if that's a polynomial.
+  claim if succeeds {
+    is_combination(@formula(result), @formula(left), operator, @formula(right))
+  }
+
   // Rounding is never forgotten, unless the rounded operand makes no difference.
   claim if succeeds and (@is_rounded(left) or @is_rounded(right)) {
     @is_rounded(result) or ignores_an_operand(left, operator, right)
   }
 
+  spec (p, q) = (@formula(left), @formula(right))
   match operator {
-    :add => @add(left, right)
-    :subtract => @add(left, negated(right))
-    :multiply => @multiply(left, right)
+    :add => {
+      sum = @add(left, right)
+      proof sum_is_true(@formula(sum), p, q)
+      sum
+    }
+    :subtract => {
+      opposite = negated(right)
+      proof negation_is_true(self, right)
+      difference = @add(left, opposite)
+      proof difference_is_true(@formula(difference), p, q, @formula(opposite))
+      difference
+    }
+    :multiply => {
+      product = @multiply(left, right)
+      proof product_is_true(@formula(product), p, q)
+      product
+    }
     :divide => @divide(left, right)
     :raise => {
       if right is :constant(exponent) { return @raise(left, exponent) }
       logarithm = @call(:ln, left)
       product = @multiply(right, logarithm)
-      @call(:exp, product)
+      power = @call(:exp, product)
+      proof needs_a_number(@formula(power), p, operator, q)
+      power
     }
   }
 }
@@ -323,6 +346,10 @@ fn Builder.multiply(edit self, left: Term, right: Term) -> Term {
 
 fn Builder.divide(edit self, left: Term, right: Term) -> Term {
   proved require @holds(left) and @holds(right)
+  claim if succeeds {
+    is_combination(@formula(result), @formula(left), :divide, @formula(right))
+  }
+
   claim if succeeds { @holds(result) and @grew_from(old self) }
   claim if succeeds and (@is_rounded(left) or @is_rounded(right)) {
     @is_rounded(result) or is_number(left, 0)
@@ -332,7 +359,13 @@ fn Builder.divide(edit self, left: Term, right: Term) -> Term {
   claim if right is :constant(_) { self == old self }
 
   match right {
-    :constant(divisor) => @multiply(left, :constant(divisor.reciprocal()))
+    :constant(divisor) => {
+      inverse = divisor.reciprocal()
+      spec factor = inverse
+      quotient = @multiply(left, :constant(inverse))
+      proof quotient_is_true(@formula(quotient), @formula(left), divisor, factor)
+      quotient
+    }
     :scaled(b, y) => {
       (divisor_factor, divisor) = @carried(copy b, y)
       (factor, operation) = match left {
@@ -343,7 +376,9 @@ fn Builder.divide(edit self, left: Term, right: Term) -> Term {
         }
       }
 
-      scaled(factor.times(divisor_factor.reciprocal()), @routine.add(operation, @line))
+      quotient = scaled(factor.times(divisor_factor.reciprocal()), @routine.add(operation, @line))
+      proof needs_a_number(@formula(quotient), @formula(left), :divide, @formula(right))
+      quotient
     }
   }
 }
@@ -356,11 +391,10 @@ fn Builder.raise(edit self, base: Term, exponent: Constant) -> Term {
   }
 
   claim if succeeds and base is :constant(_) { result is :constant(_) and self == old self }
-  claim if succeeds
-      and exponent.is_exact()
-      and exponent.value().bottom == 1
-      and exponent.value().top >= 0 {
-    @formula(result).stands_for_power(@formula(base), exponent.value().top)
+  claim if succeeds {
+    is_combination(@formula(result), @formula(base), :raise, :number(exponent))
+  } by {
+    if succeeds { power_is_true(@formula(result), @formula(base), exponent) }
   }
 
   match base {

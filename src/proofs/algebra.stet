@@ -191,3 +191,141 @@ proof fn powers_multiply(product: Formula, a: Formula, b: Formula, base: Formula
     polynomial.exponents_add(base.value(inputs), m, n)
   }
 }
+
+proof fn sum_is_true(made: Formula, p: Formula, q: Formula) {
+  require made.stands_for(:sum(p, q))
+  require if p is :number(_) and q is :number(_) { made is :number(_) }
+  claim is_combination(made, p, :add, q)
+
+  prove every case: Case { case.holds(made, p, :add, q) } by {
+    (inputs, a, b) = (case.inputs, case.left, case.right)
+    unfold a.combined(:add, b)
+    if gives(p, inputs, a) and gives(q, inputs, b) {
+      if a is :number(m) and b is :number(n) { polynomial.constants_add(m, n) }
+    }
+  }
+}
+
+proof fn difference_is_true(made: Formula, p: Formula, q: Formula, opposite: Formula) {
+  require made.stands_for(:sum(p, opposite)), opposite.stands_for_signed(q, true)
+  require if p is :number(_) and q is :number(_) { made is :number(_) }
+  claim is_combination(made, p, :subtract, q)
+
+  prove every case: Case { case.holds(made, p, :subtract, q) } by {
+    (inputs, a, b) = (case.inputs, case.left, case.right)
+    unfold a.combined(:subtract, b)
+    if gives(p, inputs, a) and gives(q, inputs, b) {
+      if a is :number(m) and b is :number(n) {
+        polynomial.constant_scales(n, rational.whole(-1))
+        polynomial.constants_add(m, n.negated())
+      }
+    }
+  }
+}
+
+spec fn is_zero(formula: Formula) -> Bool {
+  formula is :number(value) and value.equals(rational.whole(0))
+}
+
+spec fn is_product(made: Formula, p: Formula, q: Formula) -> Bool {
+  (if is_zero(p) or is_zero(q) { is_zero(made) } else { made.stands_for(:product(p, q)) })
+    and if p is :number(_) and q is :number(_) { made is :number(_) }
+}
+
+proof fn gives_product(
+  made: Formula,
+  p: Formula,
+  q: Formula,
+  inputs: Inputs,
+  a: Quantity,
+  b: Quantity,
+) {
+  require is_product(made, p, q), gives(p, inputs, a), gives(q, inputs, b)
+  claim gives(made, inputs, :varying(a.series().times(b.series())))
+
+  polynomial.product_with_constant(rational.whole(0), a.series())
+  polynomial.product_with_constant(rational.whole(0), b.series())
+  polynomial.zero_absorbs(a.series())
+  polynomial.zero_absorbs(b.series())
+}
+
+proof fn gives_number(constant: Constant, inputs: Inputs, number: Rational) {
+  require gives(:number(constant), inputs, :number(number))
+  claim if constant.is_exact() { constant.value() == number }
+
+  polynomial.term_of_constant(constant.value(), 0)
+  polynomial.term_of_constant(number, 0)
+}
+
+proof fn product_is_true(made: Formula, p: Formula, q: Formula) {
+  require is_product(made, p, q)
+  claim is_combination(made, p, :multiply, q)
+
+  prove every case: Case { case.holds(made, p, :multiply, q) } by {
+    (inputs, a, b) = (case.inputs, case.left, case.right)
+    unfold a.combined(:multiply, b)
+    if gives(p, inputs, a) and gives(q, inputs, b) {
+      gives_product(made, p, q, inputs, a, b)
+      if a is :number(m) and b is :number(n) { polynomial.constants_multiply(m, n) }
+    }
+  }
+}
+
+proof fn quotient_is_true(made: Formula, p: Formula, divisor: Constant, inverse: Constant) {
+  require is_product(made, p, :number(inverse))
+  require if inverse.is_exact() {
+    divisor.is_exact() and inverse.value() == divisor.value().reciprocal()
+  }
+
+  claim is_combination(made, p, :divide, :number(divisor))
+
+  prove every case: Case { case.holds(made, p, :divide, :number(divisor)) } by {
+    (inputs, a, b) = (case.inputs, case.left, case.right)
+    unfold a.combined(:divide, b)
+    if gives(p, inputs, a) and gives(:number(divisor), inputs, b) {
+      if b is :number(n) {
+        gives_number(divisor, inputs, n)
+        gives_product(made, p, :number(inverse), inputs, a, :number(n.reciprocal()))
+        polynomial.product_with_constant(n.reciprocal(), a.series())
+        if a is :number(m) { polynomial.constants_multiply(m, n.reciprocal()) }
+      }
+    }
+  }
+}
+
+proof fn power_is_true(made: Formula, base: Formula, exponent: Constant) {
+  spec count = exponent.value()
+
+  require if not exponent.is_exact() { made.is_rounded() }
+  require if exponent.is_exact() and count.bottom == 1 and count.top >= 0 {
+    made.stands_for_power(base, count.top)
+  }
+
+  require if base is :number(value) {
+    made is :number(power)
+      and if power.is_exact() and count.bottom == 1 {
+        value.is_exact() and power.value() == value.value().signed_power(count.top)
+      }
+  }
+
+  claim is_combination(made, base, :raise, :number(exponent))
+
+  prove every case: Case { case.holds(made, base, :raise, :number(exponent)) } by {
+    (inputs, a, b) = (case.inputs, case.left, case.right)
+    unfold a.combined(:raise, b)
+    if gives(base, inputs, a) and gives(:number(exponent), inputs, b) {
+      if b is :number(n) { gives_number(exponent, inputs, n) }
+      if a is :number(m) and base is :number(constant) { gives_number(constant, inputs, m) }
+    }
+  }
+}
+
+proof fn needs_a_number(made: Formula, p: Formula, operator: Operator, q: Formula) {
+  require operator is :divide | :raise, q is not :number(_)
+  claim is_combination(made, p, operator, q)
+
+  prove every case: Case { case.holds(made, p, operator, q) } by {
+    (inputs, a, b) = (case.inputs, case.left, case.right)
+    unfold a.combined(operator, b)
+  }
+}
