@@ -1,5 +1,7 @@
 // What a model says, for claims. This goes by its statements alone, and knows nothing of routines.
 import ./algebra
+import ./formula { Inputs }
+import ./quantity { Quantity }
 import ./syntax { Expression, Link, Statement }
 
 // Says whether an expression mentions only numbers and the names of constants.
@@ -66,4 +68,33 @@ pub spec fn is_linear_statement(statement: Statement, constants: SpecSet<Text>) 
     :definition(_, value) | :equation(_, _, value) | :until(value) => is_linear(value, constants)
     :start(_, time, value) => is_linear(time, constants) and is_linear(value, constants)
   }
+}
+
+pub spec data Binding { name: Text, value: Quantity }
+
+// The names that have a polynomial's value, when these inputs stand for the time and the variables.
+pub spec data Scope { inputs: Inputs, bindings: List<Binding> }
+
+pub spec fn Scope.get(self, name: Text) -> Quantity? {
+  binding = try @bindings.first_where(each => each.name == name)
+  binding.value
+}
+
+// Returns none unless the expression is a polynomial, and all of its numbers are fractions.
+pub spec fn value_of(expression: Expression, scope: Scope) -> Quantity? {
+  match expression {
+    :number(number) => if number.is_exact() { :number(number.value()) } else { none }
+    :name(name) => scope.get(name)
+    :negation(inner) => (try value_of(inner, scope)).negated()
+    :call(_, _) => none
+    :chain(first, links) => value_after(value_of(first, scope), links, links.size, scope)
+  }
+}
+
+// Returns the value of a chain as far as its first `count` links.
+pub spec fn value_after(first: Quantity?, links: [Link], count: Int, scope: Scope) -> Quantity? {
+  if not (0 < count <= links.size) { return first }
+  link = links[count - 1]
+  left = try value_after(first, links, count - 1, scope)
+  left.combined(link.operator, try value_of(link.operand, scope))
 }

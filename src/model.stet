@@ -1,8 +1,17 @@
 // Turns the text of a model into its routine and its sample flight.
+part proofs/model
+
 import math
 import ./algebra { Builder }
 import ./constant { Constant, Undefined }
-import ./meaning { constants_after, is_constant, is_linear, starts_constant, starts_linear }
+import ./formula { Formula, Inputs }
+import ./meaning {
+  Scope, value_after, value_of, constants_after, is_constant, is_linear, starts_constant,
+  starts_linear,
+}
+import ./polynomial
+import ./quantity { Case, Quantity, gives, is_combination }
+import ./rational
 import ./routine { Routine, Term }
 import ./scalar { Scalar }
 import ./syntax { Expression, Function, Statement }
@@ -203,6 +212,11 @@ fn lower(edit builder: Builder, names: Names, expression: Expression) -> Term {
   proved require all_held(builder, names)
   claim if succeeds { builder.holds(result) and builder.grew_from(old builder) }
 
+  // Breaking a polynomial expression into operations keeps its meaning.
+  claim if succeeds {
+    computes(builder.formula(result), expression, builder, names)
+  }
+
   // However a constant is written, it's recognized, so `combine` won't convolve with it.
   claim every constants: SpecSet<Text> {
     if succeeds and are_constants(constants, names) {
@@ -213,10 +227,23 @@ fn lower(edit builder: Builder, names: Names, expression: Expression) -> Term {
     }
   }
 
+  spec start = builder
   match expression {
     :number(value) => :constant(value)
     :name(name) => names.get(name) else fail UnknownName { name }
-    :negation(inner) => algebra.negated(lower(edit builder, names, inner))
+    :negation(inner) => {
+      operand = lower(edit builder, names, inner)
+      negation = algebra.negated(operand)
+      proof algebra.negation_is_true(builder, operand)
+      proof negation_is_computed(
+        builder.formula(negation),
+        builder.formula(operand),
+        inner,
+        builder,
+        names,
+      )
+      negation
+    }
     :call(function, inner) => {
       argument = lower(edit builder, names, inner)
       builder.call(function, argument)
@@ -224,6 +251,8 @@ fn lower(edit builder: Builder, names: Names, expression: Expression) -> Term {
     :chain(first, links) => {
       var value = lower(edit builder, names, first)
       for at, link in links {
+        invariant builder.holds(value) and builder.grew_from(start)
+        invariant computes_chain(builder.formula(value), first, links, at, builder, names)
         invariant every constants: SpecSet<Text> {
           if are_constants(constants, names) and starts_constant(first, links, at, constants) {
             value is :constant(_)
@@ -236,8 +265,15 @@ fn lower(edit builder: Builder, names: Names, expression: Expression) -> Term {
           }
         }
 
+        spec (before, left) = (builder, builder.formula(value))
         operand = lower(edit builder, names, link.operand)
+        spec (middle, right) = (builder, builder.formula(operand))
         value = builder.combine(value, link.operator, operand)
+        proof {
+          scopes_stay(before, builder, names)
+          scopes_stay(middle, builder, names)
+          link_is_computed(builder.formula(value), left, right, first, links, at, builder, names)
+        }
       }
 
       value
@@ -252,5 +288,23 @@ spec fn all_held(builder: Builder, names: Names) -> Bool {
 spec fn are_constants(constants: SpecSet<Text>, names: Names) -> Bool {
   every name: Text {
     if constants.has(name) { names.get(name) is some(:constant(_)) }
+  }
+}
+
+// Says that the term for each of a scope's names has that name's value.
+spec fn describes(scope: Scope, builder: Builder, names: Names) -> Bool {
+  opaque
+
+  every binding in scope.bindings {
+    names.get(binding.name) is some(term)
+      and gives(builder.formula(term), scope.inputs, binding.value)
+  }
+}
+
+spec fn computes(made: Formula, expression: Expression, builder: Builder, names: Names) -> Bool {
+  every scope: Scope {
+    if describes(scope, builder, names) and value_of(expression, scope) is some(value) {
+      gives(made, scope.inputs, value)
+    }
   }
 }
