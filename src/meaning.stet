@@ -98,3 +98,60 @@ pub spec fn value_after(first: Quantity?, links: [Link], count: Int, scope: Scop
   left = try value_after(first, links, count - 1, scope)
   left.combined(link.operator, try value_of(link.operand, scope))
 }
+
+// Returns the scope that the statement at `count` sees, in a model with these variables.
+pub spec fn scope_at(
+  statements: [Statement],
+  count: Int,
+  variables: [Text],
+  inputs: Inputs,
+) -> Scope {
+  decreases count
+  claim result.inputs == inputs
+
+  last = statements.get(count - 1) else return first_scope(variables, inputs)
+  before = scope_at(statements, count - 1, variables, inputs)
+  if last.meaning is :definition(name, expression) and value_of(expression, before) is some(value) {
+    return Scope { inputs, bindings: before.bindings + [Binding { name, value }] }
+  }
+
+  before
+}
+
+pub spec fn first_scope(variables: [Text], inputs: Inputs) -> Scope {
+  named = range_list(0, variables.size)
+    .map(at => Binding { name: variables[at], value: :varying(inputs.variable(at)) })
+  Scope { inputs, bindings: named + [Binding { name: "t", value: :varying(inputs.time) }] }
+}
+
+// Returns how many variables the first `count` statements declare.
+pub spec fn variable_count(statements: [Statement], count: Int) -> Int {
+  decreases count
+  claim result >= 0
+
+  last = statements.get(count - 1) else return 0
+  variable_count(statements, count - 1)
+    + if last.meaning is :equation(_, order, _) { order } else { 0 }
+}
+
+// Says that no name is repeated, and that each equation's variable and lower derivatives come in
+// turn.
+pub spec fn are_variables_of(statements: [Statement], variables: [Text]) -> Bool {
+  variables.size == variable_count(statements, statements.size)
+    and are_distinct(variables)
+    and every at in 0..statements.size { is_declared(statements, at, variables) }
+}
+
+pub spec fn are_distinct(names: [Text]) -> Bool {
+  every later in 0..names.size {
+    every at in 0..later { names[at] != names[later] }
+  }
+}
+
+pub spec fn is_declared(statements: [Statement], at: Int, variables: [Text]) -> Bool {
+  some(:equation(name, order, _)) = statements.get(at)?.meaning else return true
+  first = variable_count(statements, at)
+  first + order <= variables.size and every primes in 0..order {
+    variables[first + primes] == name + repeated_byte('\'', primes)
+  }
+}

@@ -6,8 +6,8 @@ import ./algebra { Builder }
 import ./constant { Constant, Undefined }
 import ./formula { Formula, Inputs }
 import ./meaning {
-  Scope, value_after, value_of, constants_after, is_constant, is_linear, starts_constant,
-  starts_linear,
+  Scope, are_variables_of, is_declared, scope_at, variable_count, value_after, value_of,
+  constants_after, is_constant, is_linear, starts_constant, starts_linear,
 }
 import ./polynomial
 import ./quantity { Case, Quantity, gives, is_combination }
@@ -22,6 +22,67 @@ pub data Model {
   start: List<Constant>,  // Each variable's value at the start time.
   end_time: Constant?,
 } where start.size == routine.variables.size
+
+// Says that the variables, their rates and their start are the ones that the statements give.
+pub spec fn Model.follows(self, statements: [Statement]) -> Bool {
+  variables = @routine.names()
+  are_variables_of(statements, variables) and every at in 0..statements.size {
+    has_rates(statements, at, variables, @routine.rates())
+      and has_start(statements, at, variables, @start_time, @start.map(value => some(value)))
+  }
+}
+
+pub spec fn has_rates(
+  statements: [Statement],
+  at: Int,
+  variables: [Text],
+  rates: [Formula],
+) -> Bool {
+  opaque
+
+  some(:equation(_, order, value)) = statements.get(at)?.meaning else return true
+  (first, last) = (variable_count(statements, at), variable_count(statements, at) + order - 1)
+  0 < order
+    and last < rates.size
+    and (every position in first..last { rates[position].stands_for(:variable(position + 1)) })
+    and is_value_at(rates[last], value, statements, at, variables)
+}
+
+pub spec fn has_start(
+  statements: [Statement],
+  at: Int,
+  variables: [Text],
+  start_time: Constant?,
+  start: [Constant?],
+) -> Bool {
+  opaque
+
+  some(:start(name, time, value)) = statements.get(at)?.meaning else return true
+  start_time is some(when)
+    and is_value_at(:number(when), time, statements, at, variables)
+    and any position, given in start {
+      variables.get(position) == name
+        and given is some(number)
+        and is_value_at(:number(number), value, statements, at, variables)
+    }
+}
+
+// Says that a formula has the value of an expression in the statement at `at`, for any inputs.
+pub spec fn is_value_at(
+  made: Formula,
+  expression: Expression,
+  statements: [Statement],
+  at: Int,
+  variables: [Text],
+) -> Bool {
+  opaque
+
+  every inputs: Inputs {
+    if value_of(expression, scope_at(statements, at, variables, inputs)) is some(value) {
+      gives(made, inputs, value)
+    }
+  }
+}
 
 // Returns the start time and state as floats or as fractions.
 pub fn Model.start_as<T: Scalar>(self) -> (T, List<T>) {
@@ -47,39 +108,63 @@ const built_in_names = ["t", "pi", "until"]
 pub fn read(text: Str) -> Model { from_statements(syntax.parse(text)) }
 
 pub fn from_statements(statements: [Statement]) -> Model {
+  claim if succeeds { result.follows(statements) }
+
   // Linear equations with constant coefficients need no series multiplication at all.
   claim if succeeds and starts_linear(statements, statements.size) {
     result.routine.convolution_count() == 0
   }
 
   declared = declared_variables(statements)
+  spec variables = names_in(declared)
   var builder = Builder { routine: Routine(declared), line: 1 }, names = built_in_constants()
   names["t"] = builder.time()
+  spec time_term = names["t"]
 
   var positions = Map<Text, Size>()
   for at, (name, _) in declared {
     invariant names.get("pi") is some(:constant(_))
+      and names.get("t") == time_term
+      and all_held(builder, names)
+    invariant every done in 0..at {
+      is_variable(names.get(variables[done]), done) and positions.get(variables[done]) == done
+    }
+
+    invariant every known, position in positions { position < at and variables[position] == known }
 
     names[name] = :scaled(Constant.from_int(1), at)
     positions[name] = at
   }
 
+  prove are_positions_of(variables, positions)
+  proof first_scope_is_described(statements, variables, builder, names)
   var flight = Flight { start: List.filled(declared.size, none) }
   for done, statement in statements {
-    invariant all_held(builder, names) and builder.routine.variables.size == declared.size
+    invariant all_held(builder, names) and builder.routine.names() == variables
     invariant are_constants(constants_after(statements, done), names)
+    invariant describes_at(statements, done, variables, builder, names)
+    invariant has_rates_before(statements, done, variables, builder.routine.rates())
+    invariant flight.follows(statements, done, variables)
     invariant if starts_linear(statements, done) { builder.routine.convolution_count() == 0 }
 
+    spec (before, known, planned) = (builder, names, flight)
+    spec place = Place { statements, at: done, variables, builder }
     builder.line = statement.line
     match statement.meaning {
       :definition(name, value) => {
         check_is_free(name, statement.line)
         if names.has(name) { fail mistake(statement.line, "{name} is already defined") }
-        names[name] = evaluate(edit builder, names, value)
+        term = evaluate(edit builder, names, value)
+        proof value_is_found(term, value, place, builder, names)
+        names[name] = term
       }
       :equation(name, order, value) => {
         rate = evaluate(edit builder, names, value)
+        spec evaluated = builder
+        proof value_is_found(rate, value, place, builder, names)
+        proof name_comes_first(statements, done, variables, positions)
         set_rates(edit builder.routine, positions[name], order, rate)
+        proof rates_are_set(statements, done, variables, evaluated.routine, builder.routine, rate)
       }
       :start(name, time, value) => {
         at = positions.get(name)
@@ -88,8 +173,13 @@ pub fn from_statements(statements: [Statement]) -> Model {
           fail mistake(statement.line, "{name} already has a start value")
         }
 
-        flight.start_at(evaluate_constant(edit builder, names, time), statement.line)
-        flight.start[at] = evaluate_constant(edit builder, names, value)
+        when = evaluate_constant(edit builder, names, time)
+        proof value_is_found(:constant(when), time, place, builder, names)
+        flight.start_at(when, statement.line)
+        number = evaluate_constant(edit builder, names, value)
+        proof value_is_found(:constant(number), value, place, builder, names)
+        flight.start[at] = number
+        proof start_is_set(statements, done, variables, flight, at)
       }
       :until(time) => {
         if flight.end_time is not none {
@@ -99,11 +189,20 @@ pub fn from_statements(statements: [Statement]) -> Model {
         flight.end_time = evaluate_constant(edit builder, names, time)
       }
     }
+
+    proof {
+      names_stay(statements, done, variables, before, builder, known, names)
+      rates_stay(statements, done, variables, before.routine, builder.routine)
+      starts_stay(statements, done, variables, planned, flight)
+    }
   }
 
   start = flight.start_values(declared)
   start_time = flight.start_time else panic("every start value has a time")
-  Model { routine: builder.routine.without_unused(), start_time, start, end_time: flight.end_time }
+  routine = builder.routine.without_unused()
+  prove routine.names() == variables and routine.rates() == builder.routine.rates()
+  prove start.map(value => some(value)) == flight.start
+  Model { routine, start_time, start, end_time: flight.end_time }
 }
 
 // Reads a constant that stands alone, such as "2 * pi".
@@ -132,6 +231,11 @@ fn Flight.start_at(edit self, take time: Constant, line: Int) {
 }
 
 fn Flight.start_values(self, declared: [(Text, Int)]) -> List<Constant> {
+  claim if succeeds {
+    result.size == declared.size
+      and every at, value in result { @start.get(at) == some(some(value)) }
+  }
+
   var values = List<Constant>()
   for at, (name, line) in declared {
     values.push(
@@ -145,14 +249,27 @@ fn Flight.start_values(self, declared: [(Text, Int)]) -> List<Constant> {
 // Returns each variable's name and line. An equation for x'' declares both x and x'.
 fn declared_variables(statements: [Statement]) -> List<(Text, Int)> {
   claim if succeeds {
-    every (name, _) in result { name != "pi" }
+    every (name, _) in result { name != "pi" and name != "t" }
   }
 
+  claim if succeeds { are_variables_of(statements, names_in(result)) }
+
   var declared = List<(Text, Int)>(), seen = Set<Text>()
-  for statement in statements {
+  for done, statement in statements {
+    invariant declared.size == variable_count(statements, done)
+      and are_seen(names_in(declared), seen)
+    invariant every at in 0..done { is_declared(statements, at, names_in(declared)) }
+
     :equation(name, order, _) = statement.meaning else continue
+    spec before = names_in(declared)
     for primes in 0..order {
-      variable = name + "'".repeat(primes)
+      invariant declared.size == before.size + primes and are_seen(names_in(declared), seen)
+      invariant before.is_prefix_of(names_in(declared))
+      invariant every each in 0..primes {
+        declared[before.size + each].0 == name + repeated_byte('\'', each)
+      }
+
+      variable = syntax.primed(name, primes)
       check_is_free(variable, statement.line)
       if seen.has(variable) {
         fail mistake(statement.line, "{variable} already has an equation")
@@ -161,6 +278,8 @@ fn declared_variables(statements: [Statement]) -> List<(Text, Int)> {
       seen.add(variable)
       declared.push((variable, statement.line))
     }
+
+    proof stay_declared(statements, done, before, names_in(declared))
   }
 
   if declared.is_empty() {
@@ -180,10 +299,26 @@ fn check_is_free(name: Str, line: Int) {
 fn set_rates(edit routine: Routine, first: Size, order: Size, rate: Term) {
   require order >= 1, first + order <= routine.variables.size
   proved require rate.is_within(routine.operations.size)
+  claim sets_rates(old routine, routine, first, order, rate)
+  claim routine.convolution_count() == (old routine).convolution_count()
 
   last = first + order - 1
   routine.set_rate(last, rate)
-  for at in first..last { routine.set_rate(at, :scaled(Constant.from_int(1), at + 1)) }
+  for at in first..last {
+    invariant routine.operations == (old routine).operations
+      and routine.names() == (old routine).names()
+    invariant every position, variable in routine.variables {
+      if first <= position < at {
+        is_variable(variable.rate, position + 1)
+      } else if position == last {
+        variable.rate == rate
+      } else {
+        variable.rate == (old routine).variables[position].rate
+      }
+    }
+
+    routine.set_rate(at, :scaled(Constant.from_int(1), at + 1))
+  }
 }
 
 fn evaluate_constant(edit builder: Builder, names: Names, expression: Expression) -> Constant {

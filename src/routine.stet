@@ -142,6 +142,9 @@ pub spec fn Routine.formula(self, term: Term) -> Formula {
   }
 }
 
+pub spec fn Routine.names(self) -> [Text] { @variables.map(variable => variable.name) }
+pub spec fn Routine.rates(self) -> [Formula] { @variables.map(variable => @formula(variable.rate)) }
+
 pub spec fn Routine.is_exact(self) -> Bool {
   @has_exact_operations(@operations.size) and @has_exact_rates(@variables.size)
 }

@@ -26,6 +26,13 @@ pub type Meaning =
 
 pub data Statement { line: Int, meaning: Meaning }
 
+// Returns the name of a variable's derivative.
+pub fn primed(name: Str, primes: Size) -> Text {
+  claim result == name + repeated_byte('\'', primes)
+
+  name + "'".repeat(primes)
+}
+
 const digits = ascii_set("0123456789")
 const name_bytes = ascii_set_where(byte => byte.is_letter() or byte.is_digit() or byte == '_')
 
