@@ -99,6 +99,64 @@ pub spec fn value_after(first: Quantity?, links: [Link], count: Int, scope: Scop
   left.combined(link.operator, try value_of(link.operand, scope))
 }
 
+// Says whether an expression is a polynomial in its plainest form, as in (x + 0.5*y)^3 / 7.
+spec fn is_plain_polynomial(expression: Expression, scope: Scope) -> Bool {
+  match expression {
+    :number(number) => number.is_exact()
+    :name(name) => any binding in scope.bindings { binding.name == name }
+    :negation(inner) => is_plain_polynomial(inner, scope)
+    :call(_, _) => false
+    :chain(first, links) => is_plain_polynomial(first, scope) and every link in links {
+      is_plain_polynomial(link.operand, scope) and is_plain_link(link)
+    }
+  }
+}
+
+spec fn is_plain_link(link: Link) -> Bool {
+  match link.operator {
+    :add | :subtract | :multiply => true
+    :divide => link.operand is :number(number) and number.value().top != 0
+    :raise =>
+      link.operand is :number(number) and number.value().top >= 0 and number.value().bottom == 1
+  }
+}
+
+// The claims say nothing of an expression that has no value, so this shows that polynomials have
+// one.
+pub proof fn polynomials_have_values(expression: Expression, scope: Scope) {
+  claim if is_plain_polynomial(expression, scope) { value_of(expression, scope) is not none }
+
+  if expression is :negation(inner) { polynomials_have_values(inner, scope) }
+  if expression is :chain(first, links) and is_plain_polynomial(expression, scope) {
+    polynomials_have_values(first, scope)
+    prove every link in links { value_of(link.operand, scope) is not none } by {
+      polynomials_have_values(link.operand, scope)
+    }
+
+    chains_have_values(value_of(first, scope), links, links.size, scope)
+  }
+}
+
+proof fn chains_have_values(first: Quantity?, links: [Link], count: Int, scope: Scope) {
+  require first is not none, 0 <= count <= links.size
+  require every link in links {
+    is_plain_link(link) and value_of(link.operand, scope) is not none
+  }
+
+  decreases count
+  claim value_after(first, links, count, scope) is not none
+
+  if count > 0 {
+    chains_have_values(first, links, count - 1, scope)
+    link = links[count - 1]
+    if value_after(first, links, count - 1, scope) is some(left)
+        and value_of(link.operand, scope) is some(right) {
+      unfold left.combined(link.operator, right)
+      prove left.combined(link.operator, right) is not none
+    }
+  }
+}
+
 // Returns the scope that the statement at `count` sees, in a model with these variables.
 pub spec fn scope_at(
   statements: [Statement],

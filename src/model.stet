@@ -86,6 +86,12 @@ pub spec fn is_value_at(
 
 // Returns the start time and state as floats or as fractions.
 pub fn Model.start_as<T: Scalar>(self) -> (T, List<T>) {
+  claim if succeeds { result.1.size == @start.size }
+  claim if T.is_exact() and succeeds {
+    @start_time.equals(result.0.exact_value())
+      and every at, value in @start { value.equals(result.1[at].exact_value()) }
+  }
+
   (T.of_constant(@start_time), @start.map(value => T.of_constant(value))) catch obstacle {
     fail Mistake { line: none, message: "in the start values, {obstacle.message}" }
   }

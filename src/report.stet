@@ -3,16 +3,16 @@ import ./constant { Constant }
 import ./flight { Flight }
 import ./model { Model }
 import ./scalar { Scalar }
-import ./series
+import ./solution
 import ./step { Accuracy }
 
 // Lists each variable's coefficients at the start of the flight.
 pub fn coefficients<T: Scalar + Shown>(model: Model, order: u32) -> Text {
-  (time, state) = model.start_as<T>()
-  known = series.expand(model.routine, time, state, order)
-  var text = "# Entry k is the coefficient of h^k, where h is the time since t = {time}.\n"
-  for at, variable in model.routine.variables {
-    for k, value in known[at] { text.add("{variable.name}[{k}] = {value}\n") }
+  solved = solution.solve<T>(model, order)
+  var text =
+    "# Entry k is the coefficient of h^k, where h is the time since t = {solved.start_time}.\n"
+  for at, name in solved.names {
+    for k, value in solved.series[at] { text.add("{name}[{k}] = {value}\n") }
   }
 
   text
