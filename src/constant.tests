@@ -23,6 +23,13 @@ test "a fraction that's too long to keep is rounded" {
   expect near_e.exact is none and near_e.to_float().is_near(2.7182804693, 1e-9)
 }
 
+test "a sum or a product is exact up to 65,536 bits, and rounded beyond" {
+  tiny = whole(2).power(whole(-65_534))
+  expect tiny.times(ratio(1, 2)).exact is not none and tiny.times(ratio(1, 4)).exact is none
+  expect tiny.plus(whole(3)).exact is not none and tiny.plus(whole(4)).exact is none
+  expect tiny.plus(whole(4)).to_float() == 4.0
+}
+
 test "a fraction beyond the range of floats is still exact" {
   huge = whole(10).power(whole(400))
   expect huge.times(whole(10).power(whole(-399))) == whole(10)
