@@ -51,7 +51,6 @@ pub fn cancel(a: Integer, b: Integer) -> Canceled {
   common = greatest_common(a, b)
   if common.to_int() == 1 { return Canceled { a: copy a, b: copy b, common } }
 
-  proof gcd_divides(a.value(), b.value())
   (a_share, b_share) = (divide_evenly(a, common), divide_evenly(b, common))
   proof shares_are_coprime(a.value(), b.value(), a_share.value(), b_share.value())
   Canceled { a: a_share, b: b_share, common }
@@ -62,12 +61,6 @@ fn divide_evenly(number: Integer, common: Integer) -> Integer {
   claim result.value() * common.value() == number.value()
 
   division = number.div_rem_truncated(common) else panic("a common divisor isn't 0")
-  proof nothing_remains(
-    number.value(),
-    common.value(),
-    division.quotient.value(),
-    division.remainder.value(),
-  )
   division.quotient
 }
 

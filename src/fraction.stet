@@ -41,7 +41,6 @@ pub fn Fraction.whole(take number: Integer) -> Fraction {
   claim result.equals((old number).value(), 1)
   claim result.value() == rational.whole(number.value())
 
-  proof divisor.one_has_no_factor(number.value())
   Fraction { numerator: number, denominator: Integer.from_int(1) }
 }
 
@@ -68,7 +67,6 @@ pub fn Fraction.negated(self) -> Fraction {
   claim result.equals(-@top(), @bottom())
   claim result.value() == @value().negated() by { rational.negation_of(@value()) }
 
-  proof divisor.signs_are_ignored(@top(), @bottom())
   Fraction { numerator: @numerator.neg(), denominator: copy @denominator }
 }
 
@@ -85,9 +83,7 @@ pub fn Fraction.times(self, other: Fraction) -> Fraction {
 pub fn Fraction.reciprocal(self) -> Fraction? {
   claim (result is none) == (@top() == 0)
   claim if result is some(inverse) { inverse.equals(@bottom(), @top()) }
-  claim if result is some(inverse) { inverse.value() == @value().reciprocal() } by {
-    if result is some(inverse) { is_reciprocal(inverse, self) }
-  }
+  claim if result is some(inverse) { inverse.value() == @value().reciprocal() }
 
   if @numerator.is_zero() { return none }
   proof {
@@ -141,7 +137,6 @@ fn Fraction.whole_power(self, count: Nat, max_bits: Size) -> Fraction? {
 
   // The powers of 0, 1 and -1 don't grow, however large the exponent is.
   if @bit_length() == 1 {
-    prove @bottom() == 1 and -1 <= @top() <= 1
     proof powers_repeat(@value(), count.value())
     return if count.is_odd() { self } else { @times(self) }
   }

@@ -146,15 +146,7 @@ proof fn chains_have_values(first: Quantity?, links: [Link], count: Int, scope: 
   decreases count
   claim value_after(first, links, count, scope) is not none
 
-  if count > 0 {
-    chains_have_values(first, links, count - 1, scope)
-    link = links[count - 1]
-    if value_after(first, links, count - 1, scope) is some(left)
-        and value_of(link.operand, scope) is some(right) {
-      unfold left.combined(link.operator, right)
-      prove left.combined(link.operator, right) is not none
-    }
-  }
+  if count > 0 { chains_have_values(first, links, count - 1, scope) }
 }
 
 // Returns the scope that the statement at `count` sees, in a model with these variables.

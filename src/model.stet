@@ -310,21 +310,7 @@ fn set_rates(edit routine: Routine, first: Size, order: Size, rate: Term) {
 
   last = first + order - 1
   routine.set_rate(last, rate)
-  for at in first..last {
-    invariant routine.operations == (old routine).operations
-      and routine.names() == (old routine).names()
-    invariant every position, variable in routine.variables {
-      if first <= position < at {
-        is_variable(variable.rate, position + 1)
-      } else if position == last {
-        variable.rate == rate
-      } else {
-        variable.rate == (old routine).variables[position].rate
-      }
-    }
-
-    routine.set_rate(at, :scaled(Constant.from_int(1), at + 1))
-  }
+  for at in first..last { routine.set_rate(at, :scaled(Constant.from_int(1), at + 1)) }
 }
 
 fn evaluate_constant(edit builder: Builder, names: Names, expression: Expression) -> Constant {
@@ -393,18 +379,9 @@ fn lower(edit builder: Builder, names: Names, expression: Expression) -> Term {
       var value = lower(edit builder, names, first)
       for at, link in links {
         invariant builder.holds(value) and builder.grew_from(start)
-        invariant computes_chain(builder.formula(value), first, links, at, builder, names)
-        invariant every constants: SpecSet<Text> {
-          if are_constants(constants, names) and starts_constant(first, links, at, constants) {
-            value is :constant(_)
-          }
-        }
 
-        invariant every constants: SpecSet<Text> {
-          if are_constants(constants, names) and is_linear(expression, constants) {
-            builder.routine.convolution_count() == (old builder).routine.convolution_count()
-          }
-        }
+        // The value so far is that of the chain up to this link.
+        invariant computes_chain(builder.formula(value), first, links, at, builder, names)
 
         spec (before, left) = (builder, builder.formula(value))
         operand = lower(edit builder, names, link.operand)

@@ -62,8 +62,6 @@ pub proof fn same_ratio(a: Rational, b: Rational, top: Int, bottom: Int) {
   require a.equals(top, bottom), b.equals(top, bottom)
   claim a == b
 
-  prove (a.top * b.bottom - b.top * a.bottom) * bottom == 0
-
   divisor.lowest_terms_are_unique(a.top, a.bottom, b.top, b.bottom)
 }
 
@@ -74,7 +72,6 @@ pub proof fn sum_of_ratios(a: Rational, p: Int, q: Int, b: Rational, r: Int, s: 
 
   unfold a.plus(b)
   sum = a.plus(b)
-  prove sum.top * (a.bottom * b.bottom) == (a.top * b.bottom + b.top * a.bottom) * sum.bottom
   prove (sum.top * (q * s) - (p * s + r * q) * sum.bottom) * (a.bottom * b.bottom) == 0
 }
 
@@ -84,44 +81,31 @@ pub proof fn product_of_ratios(a: Rational, p: Int, q: Int, b: Rational, r: Int,
 
   unfold a.times(b)
   product = a.times(b)
-  prove product.top * (a.bottom * b.bottom) == a.top * b.top * product.bottom
   prove (product.top * (q * s) - p * r * product.bottom) * (a.bottom * b.bottom) == 0
 }
 
 pub proof fn sum_of(a: Rational, b: Rational) {
   claim a.plus(b).equals(a.top * b.bottom + b.top * a.bottom, a.bottom * b.bottom)
-
-  sum_of_ratios(a, a.top, a.bottom, b, b.top, b.bottom)
 }
 
 pub proof fn product_of(a: Rational, b: Rational) {
   claim a.times(b).equals(a.top * b.top, a.bottom * b.bottom)
-
-  product_of_ratios(a, a.top, a.bottom, b, b.top, b.bottom)
 }
 
 pub proof fn sum_commutes(a: Rational, b: Rational) {
   about a.plus(b)
   claim a.plus(b) == b.plus(a)
-
-  unfold a.plus(b)
-  unfold b.plus(a)
 }
 
 pub proof fn product_commutes(a: Rational, b: Rational) {
   about a.times(b)
   claim a.times(b) == b.times(a)
-
-  unfold a.times(b)
-  unfold b.times(a)
 }
 
 pub proof fn sum_regroups(a: Rational, b: Rational, c: Rational) {
   claim a.plus(b).plus(c) == a.plus(b.plus(c))
 
   (ab, bc) = (a.top * b.bottom + b.top * a.bottom, b.top * c.bottom + c.top * b.bottom)
-  sum_of(a, b)
-  sum_of(b, c)
   sum_of_ratios(a.plus(b), ab, a.bottom * b.bottom, c, c.top, c.bottom)
   sum_of_ratios(a, a.top, a.bottom, b.plus(c), bc, b.bottom * c.bottom)
   top = ab * c.bottom + c.top * (a.bottom * b.bottom)
@@ -131,17 +115,13 @@ pub proof fn sum_regroups(a: Rational, b: Rational, c: Rational) {
 pub proof fn sums_interchange(a: Rational, b: Rational, c: Rational, d: Rational) {
   claim a.plus(b).plus(c.plus(d)) == a.plus(c).plus(b.plus(d))
 
-  sum_regroups(a, b, c.plus(d))
   sum_regroups(b, c, d)
   sum_regroups(c, b, d)
-  sum_regroups(a, c, b.plus(d))
 }
 
 pub proof fn product_regroups(a: Rational, b: Rational, c: Rational) {
   claim a.times(b).times(c) == a.times(b.times(c))
 
-  product_of(a, b)
-  product_of(b, c)
   product_of_ratios(a.times(b), a.top * b.top, a.bottom * b.bottom, c, c.top, c.bottom)
   product_of_ratios(a, a.top, a.bottom, b.times(c), b.top * c.top, b.bottom * c.bottom)
   (top, bottom) = (a.top * b.top * c.top, a.bottom * b.bottom * c.bottom)
@@ -153,9 +133,6 @@ pub proof fn product_distributes(a: Rational, b: Rational, c: Rational) {
 
   (ab, ac) = (a.bottom * b.bottom, a.bottom * c.bottom)
   bc = b.top * c.bottom + c.top * b.bottom
-  sum_of(b, c)
-  product_of(a, b)
-  product_of(a, c)
   product_of_ratios(a, a.top * a.bottom, a.bottom * a.bottom, b.plus(c), bc, b.bottom * c.bottom)
   sum_of_ratios(a.times(b), a.top * b.top, ab, a.times(c), a.top * c.top, ac)
   same_ratio(a.times(b.plus(c)), a.times(b).plus(a.times(c)), a.top * a.bottom * bc, ab * ac)
@@ -166,7 +143,6 @@ pub proof fn zero_adds_nothing(a: Rational) {
   about a.plus(whole(0))
   claim whole(0).plus(a) == a and a.plus(whole(0)) == a
 
-  sum_of(whole(0), a)
   same_ratio(whole(0).plus(a), a, a.top, a.bottom)
 }
 
@@ -175,7 +151,6 @@ pub proof fn one_changes_nothing(a: Rational) {
   about a.times(whole(1))
   claim whole(1).times(a) == a and a.times(whole(1)) == a
 
-  product_of(whole(1), a)
   same_ratio(whole(1).times(a), a, a.top, a.bottom)
 }
 
@@ -184,15 +159,12 @@ pub proof fn zero_absorbs(a: Rational) {
   about a.times(whole(0))
   claim whole(0).times(a) == whole(0) and a.times(whole(0)) == whole(0)
 
-  product_of(whole(0), a)
   same_ratio(whole(0).times(a), whole(0), 0, a.bottom)
 }
 
 pub proof fn whole_numbers_agree(m: Int, n: Int) {
   claim whole(m).plus(whole(n)) == whole(m + n) and whole(m).times(whole(n)) == whole(m * n)
 
-  sum_of(whole(m), whole(n))
-  product_of(whole(m), whole(n))
   same_ratio(whole(m).plus(whole(n)), whole(m + n), m + n, 1)
   same_ratio(whole(m).times(whole(n)), whole(m * n), m * n, 1)
 }
@@ -200,24 +172,17 @@ pub proof fn whole_numbers_agree(m: Int, n: Int) {
 pub proof fn negation_of(a: Rational) {
   claim a.negated().top == -a.top and a.negated().bottom == a.bottom
 
-  product_of(whole(-1), a)
   divisor.signs_are_ignored(a.top, a.bottom)
   same_ratio(a.negated(), Rational { top: -a.top, bottom: a.bottom }, -a.top, a.bottom)
 }
 
-pub proof fn only_zero_has_top_zero(a: Rational) {
-  claim (a.top == 0) == (a == whole(0))
-
-  if a.top == 0 { same_ratio(a, whole(0), 0, 1) }
-}
+pub proof fn only_zero_has_top_zero(a: Rational) { claim (a.top == 0) == (a == whole(0)) }
 
 pub proof fn reciprocal_of(a: Rational) {
   require a.top != 0
   claim a.reciprocal().equals(a.bottom, a.top)
   claim a.times(a.reciprocal()) == whole(1)
 
-  unfold a.reciprocal()
-  prove a.reciprocal().equals(a.bottom, a.top)
   product_of_ratios(a, a.top, a.bottom, a.reciprocal(), a.bottom, a.top)
   same_ratio(a.times(a.reciprocal()), whole(1), a.top * a.bottom, a.bottom * a.top)
 }
@@ -233,11 +198,9 @@ pub proof fn division_is_undone(a: Rational, b: Rational) {
 pub proof fn subtraction_is_undone(a: Rational, b: Rational) {
   claim b.plus(a.minus(b)) == a
 
-  whole_numbers_agree(-1, 1)
   product_distributes(b, whole(-1), whole(1))
   prove b.negated().plus(b) == whole(0) by {
     prove b.times(whole(-1).plus(whole(1))) == whole(0).times(b)
-    prove b.times(whole(-1)) == b.negated() and b.times(whole(1)) == whole(1).times(b)
   }
 
   sum_regroups(a, b.negated(), b)
@@ -266,7 +229,6 @@ pub proof fn negation_leaves_product(a: Rational, b: Rational) {
   claim a.times(b.negated()) == a.times(b).negated()
 
   product_regroups(a, whole(-1), b)
-  product_regroups(whole(-1), a, b)
 }
 
 pub proof fn product_is_zero(a: Rational, b: Rational) {
@@ -276,5 +238,4 @@ pub proof fn product_is_zero(a: Rational, b: Rational) {
   only_zero_has_top_zero(a)
   only_zero_has_top_zero(b)
   only_zero_has_top_zero(a.times(b))
-  prove (a.times(b).top == 0) == (a.top * b.top == 0)
 }

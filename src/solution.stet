@@ -30,10 +30,7 @@ pub fn solve<T: Scalar>(model: Model, order: u32) -> Solution<T> {
     series: known,
   }
 
-  proof if T.is_exact() {
-    prove solution.exact().series == table.series[..state.size]
-    table_is_solution(solution.exact(), table, model, order)
-  }
+  proof if T.is_exact() { table_is_solution(solution.exact(), table, model, order) }
 
   solution
 }

@@ -21,7 +21,6 @@ proof fn factors_add(x: Formula, m: Rational, n: Rational) {
       and x.value(inputs).scaled(rational.whole(0)) == polynomial.constant(rational.whole(0))
   } by {
     polynomial.factors_add(x.value(inputs), m, n)
-    polynomial.zero_absorbs(x.value(inputs))
   }
 }
 
@@ -90,7 +89,6 @@ proof fn signs_leave_sum(
       polynomial.negation_is_undone(x)
       polynomial.negation_is_undone(y)
       polynomial.factor_distributes(x.negated(), y.negated(), rational.whole(-1))
-      cases is_p_negative, is_q_negative
     }
 
     sum_commutes(p, q)
@@ -124,10 +122,7 @@ proof fn constant_joins_factor(x: Formula, m: Rational, n: Rational) {
         == x.value(inputs).scaled(m.times(n))
   } by {
     polynomial.product_with_constant(m, x.value(inputs).scaled(n))
-    polynomial.product_with_constant(n, x.value(inputs).scaled(m))
-    polynomial.factors_multiply(x.value(inputs), n, m)
     polynomial.factors_multiply(x.value(inputs), m, n)
-    rational.product_commutes(m, n)
   }
 }
 
@@ -165,17 +160,13 @@ proof fn next_bit(count: Int, bit: Int) {
 
   spec (done, next) = (count / big.power(2, bit + 1), count / big.power(2, bit))
   claim done >= 0 and next == 2 * done + next % 2
-
-  big.division_by_product(count, big.power(2, bit), 2)
 }
 
 proof fn first_power(base: Formula) {
   claim base.stands_for_power(base, 1)
 
   prove every inputs: Inputs { base.value(inputs).power(1) == base.value(inputs) } by {
-    unfold base.value(inputs).power(1) 2
     polynomial.product_with_constant(rational.whole(1), base.value(inputs))
-    polynomial.one_changes_nothing(base.value(inputs))
   }
 }
 
@@ -199,7 +190,6 @@ proof fn sum_is_true(made: Formula, p: Formula, q: Formula) {
 
   prove every case: Case { case.holds(made, p, :add, q) } by {
     (inputs, a, b) = (case.inputs, case.left, case.right)
-    unfold a.combined(:add, b)
     if gives(p, inputs, a) and gives(q, inputs, b) {
       if a is :number(m) and b is :number(n) { polynomial.constants_add(m, n) }
     }
@@ -213,7 +203,6 @@ proof fn difference_is_true(made: Formula, p: Formula, q: Formula, opposite: For
 
   prove every case: Case { case.holds(made, p, :subtract, q) } by {
     (inputs, a, b) = (case.inputs, case.left, case.right)
-    unfold a.combined(:subtract, b)
     if gives(p, inputs, a) and gives(q, inputs, b) {
       if a is :number(m) and b is :number(n) {
         polynomial.constant_scales(n, rational.whole(-1))
@@ -245,8 +234,6 @@ proof fn gives_product(
 
   polynomial.product_with_constant(rational.whole(0), a.series())
   polynomial.product_with_constant(rational.whole(0), b.series())
-  polynomial.zero_absorbs(a.series())
-  polynomial.zero_absorbs(b.series())
 }
 
 proof fn gives_number(constant: Constant, inputs: Inputs, number: Rational) {
@@ -263,7 +250,6 @@ proof fn product_is_true(made: Formula, p: Formula, q: Formula) {
 
   prove every case: Case { case.holds(made, p, :multiply, q) } by {
     (inputs, a, b) = (case.inputs, case.left, case.right)
-    unfold a.combined(:multiply, b)
     if gives(p, inputs, a) and gives(q, inputs, b) {
       gives_product(made, p, q, inputs, a, b)
       if a is :number(m) and b is :number(n) { polynomial.constants_multiply(m, n) }
@@ -281,7 +267,6 @@ proof fn quotient_is_true(made: Formula, p: Formula, divisor: Constant, inverse:
 
   prove every case: Case { case.holds(made, p, :divide, :number(divisor)) } by {
     (inputs, a, b) = (case.inputs, case.left, case.right)
-    unfold a.combined(:divide, b)
     if gives(p, inputs, a) and gives(:number(divisor), inputs, b) {
       if b is :number(n) {
         gives_number(divisor, inputs, n)
@@ -312,7 +297,6 @@ proof fn power_is_true(made: Formula, base: Formula, exponent: Constant) {
 
   prove every case: Case { case.holds(made, base, :raise, :number(exponent)) } by {
     (inputs, a, b) = (case.inputs, case.left, case.right)
-    unfold a.combined(:raise, b)
     if gives(base, inputs, a) and gives(:number(exponent), inputs, b) {
       if b is :number(n) { gives_number(exponent, inputs, n) }
       if a is :number(m) and base is :number(constant) { gives_number(constant, inputs, m) }
@@ -323,9 +307,4 @@ proof fn power_is_true(made: Formula, base: Formula, exponent: Constant) {
 proof fn needs_a_number(made: Formula, p: Formula, operator: Operator, q: Formula) {
   require operator is :divide | :raise, q is not :number(_)
   claim is_combination(made, p, operator, q)
-
-  prove every case: Case { case.holds(made, p, operator, q) } by {
-    (inputs, a, b) = (case.inputs, case.left, case.right)
-    unfold a.combined(operator, b)
-  }
 }

@@ -8,8 +8,6 @@ pub proof fn factoring_is_unique(a: Int, b: Int, other: Factoring) {
   claim gcd(a, b) == other.divisor
 
   own = factoring(a, b)
-  prove own.divisor == own.a_weight * a + own.b_weight * b
-  prove other.divisor == other.a_weight * a + other.b_weight * b
   multiples_are_equal(
     own.divisor,
     other.divisor,
@@ -21,8 +19,6 @@ pub proof fn factoring_is_unique(a: Int, b: Int, other: Factoring) {
 proof fn multiples_are_equal(a: Int, b: Int, m: Int, n: Int) {
   require a >= 0, b >= 0, a == m * b, b == n * a
   claim a == b
-
-  cases m <= 0, n <= 0
 }
 
 pub proof fn step_keeps_gcd(a: Int, b: Int, quotient: Int) {
@@ -65,10 +61,6 @@ proof fn small_gcd_agrees(a: Int, b: Int, found: Int) {
   own = factoring(a, b)
   if a != 0 {
     prove 0 < own.divisor <= a
-    division_is_unique(a, own.divisor, own.a_share, 0)
-    division_is_unique(b, own.divisor, own.b_share, 0)
-    prove found % own.divisor == 0
-    prove own.divisor == own.a_weight * a + own.b_weight * b
     multiples_are_equal(
       found,
       own.divisor,
@@ -84,8 +76,6 @@ pub proof fn shares_are_coprime(a: Int, b: Int, a_share: Int, b_share: Int) {
   claim gcd(a_share, b_share) == 1
 
   own = factoring(a, b)
-  prove own.divisor > 0
-  prove a_share == own.a_share and b_share == own.b_share
   factoring_is_unique(a_share, b_share, Factoring { ..own, divisor: 1 })
 }
 
@@ -104,40 +94,7 @@ pub proof fn order_is_ignored(a: Int, b: Int) {
   step_keeps_gcd(a, b, 0)
 }
 
-pub proof fn one_has_no_factor(a: Int) {
-  claim gcd(a, 1) == 1
-
-  factoring_is_unique(a, 1, Factoring {
-    divisor: 1,
-    a_share: a,
-    b_share: 1,
-    a_weight: 0,
-    b_weight: 1,
-  })
-}
-
-proof fn gcd_divides(a: Int, b: Int) {
-  require b != 0
-  claim gcd(a, b) > 0 and a % gcd(a, b) == 0 and b % gcd(a, b) == 0
-
-  own = factoring(a, b)
-  nothing_remains_of_multiple(own.a_share, own.divisor)
-  nothing_remains_of_multiple(own.b_share, own.divisor)
-}
-
-proof fn nothing_remains_of_multiple(share: Int, factor: Int) {
-  require factor > 0
-  claim factor * share % factor == 0
-}
-
-proof fn nothing_remains(a: Int, b: Int, quotient: Int, remainder: Int) {
-  require b > 0, a % b == 0, quotient * b + remainder == a, -b < remainder < b
-  claim remainder == 0
-
-  prove remainder == (a / b - quotient) * b
-
-  cases a / b < quotient, a / b > quotient
-}
+pub proof fn one_has_no_factor(a: Int) { claim gcd(a, 1) == 1 }
 
 proof fn weights_show_coprime(a: Int, b: Int, a_weight: Int, b_weight: Int) {
   require a_weight * a + b_weight * b == 1
@@ -152,8 +109,6 @@ pub proof fn coprime_to_product(a: Int, b: Int, c: Int) {
   claim (gcd(b * c, a) == 1) == (gcd(b, a) == 1 and gcd(c, a) == 1)
 
   order_is_ignored(a, b * c)
-  order_is_ignored(a, b)
-  order_is_ignored(a, c)
   if gcd(a, b * c) == 1 {
     whole = factoring(a, b * c)
     weights_show_coprime(a, b, whole.a_weight, whole.b_weight * c)
@@ -161,7 +116,6 @@ pub proof fn coprime_to_product(a: Int, b: Int, c: Int) {
   } else {
     if gcd(a, b) == 1 and gcd(a, c) == 1 {
       (p, q) = (factoring(a, b), factoring(a, c))
-      prove p.a_weight * a + p.b_weight * b == 1 and q.a_weight * a + q.b_weight * c == 1
       weights_show_coprime(
         a,
         b * c,

@@ -68,20 +68,11 @@ proof fn is_product(product: Fraction, x: Fraction, y: Fraction) {
   rational.same_ratio(product.value(), x.value().times(y.value()), top, bottom)
 }
 
-proof fn is_reciprocal(inverse: Fraction, x: Fraction) {
-  require x.top() != 0, inverse.equals(x.bottom(), x.top())
-  claim inverse.value() == x.value().reciprocal()
-
-  rational.reciprocal_of(x.value())
-  rational.same_ratio(inverse.value(), x.value().reciprocal(), x.bottom(), x.top())
-}
-
 proof fn is_power(power: Fraction, x: Fraction, count: Int) {
   require count >= 0, power.equals(big.power(x.top(), count), big.power(x.bottom(), count))
   claim power.value() == x.value().power(count)
 
   powers_agree(x.top(), count)
-  powers_agree(x.bottom(), count)
   rational.power_of(x.value(), count)
   rational.same_ratio(
     power.value(),

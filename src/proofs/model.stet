@@ -110,9 +110,7 @@ proof fn name_comes_first(
   }
 
   if statements[at].meaning is :equation(name, order, _) and order > 0 {
-    prove is_declared(statements, at, variables)
     prove variables[variable_count(statements, at) + 0] == name + repeated_byte('\'', 0)
-    prove name + repeated_byte('\'', 0) == name
   }
 }
 
@@ -124,11 +122,8 @@ proof fn variable_is_itself(routine: Routine, term: Term, at: Int) {
   require is_variable(term, at), at < routine.variables.size
   claim routine.formula(term).stands_for(:variable(at)) and not routine.formula(term).is_rounded()
 
-  prove routine.operations[at] == :variable(Size(at))
   prove every inputs: Inputs {
     inputs.variable(at).scaled(rational.whole(1)) == inputs.variable(at)
-  } by {
-    polynomial.one_changes_nothing(inputs.variable(at))
   }
 }
 
@@ -164,11 +159,7 @@ proof fn first_scope_is_described(
 
   prove every inputs: Inputs {
     describes(meaning.first_scope(variables, inputs), builder, names)
-  } by {
-    unfold describes(meaning.first_scope(variables, inputs), builder, names)
   }
-
-  unfold describes_at(statements, 0, variables, builder, names)
 }
 
 // A statement, and the builder as it was just before it.
@@ -191,8 +182,6 @@ proof fn value_is_found(
   claim is_value_at(made, expression, statements, at, variables)
 
   scopes_stay(before, after, names)
-  unfold describes_at(statements, at, variables, before, names)
-  unfold is_value_at(made, expression, statements, at, variables)
 }
 
 // Only a definition changes the names, and only by adding its own.
@@ -217,20 +206,6 @@ proof fn names_stay(
 
   scopes_stay(before, after, known)
   unfold describes_at(statements, at, variables, before, known)
-  prove every inputs: Inputs {
-    describes(scope_at(statements, at + 1, variables, inputs), after, names)
-  } by {
-    scope = scope_at(statements, at, variables, inputs)
-    prove describes(scope, after, known)
-    unfold describes(scope, after, known)
-    unfold scope_at(statements, at + 1, variables, inputs)
-    unfold describes(scope_at(statements, at + 1, variables, inputs), after, names)
-    if statements[at].meaning is :definition(name, value) {
-      unfold is_value_at(after.formula(names[name]), value, statements, at, variables)
-    }
-  }
-
-  unfold describes_at(statements, at + 1, variables, after, names)
 }
 
 spec fn has_rates_before(
@@ -272,9 +247,6 @@ proof fn rates_are_set(
   } by {
     variable_is_itself(after, after.variables[position].rate, position + 1)
   }
-
-  prove after.rates()[end - 1] == before.formula(rate)
-  unfold has_rates(statements, at, variables, after.rates())
 }
 
 // A statement leaves alone the rates that earlier ones gave.
@@ -298,24 +270,6 @@ proof fn rates_stay(
   prove every at, rate in before.rates() {
     at >= variable_count(statements, done) or after.rates()[at] == rate
   }
-
-  prove every at in 0..done { has_rates(statements, at, variables, after.rates()) } by {
-    count_grows(statements, at + 1, done)
-    unfold has_rates(statements, at, variables, before.rates())
-    unfold has_rates(statements, at, variables, after.rates())
-  }
-
-  prove has_rates(statements, done, variables, after.rates()) by {
-    unfold has_rates(statements, done, variables, after.rates())
-  }
-}
-
-proof fn count_grows(statements: [Statement], low: Int, high: Int) {
-  require 0 <= low <= high <= statements.size
-  decreases high
-  claim variable_count(statements, low) <= variable_count(statements, high)
-
-  if low < high { count_grows(statements, low, high - 1) }
 }
 
 spec fn Flight.follows(self, statements: [Statement], count: Int, variables: [Text]) -> Bool {
@@ -338,8 +292,6 @@ proof fn start_is_set(
     and flight.start[position] is some(number)
     and is_value_at(:number(number), value, statements, at, variables)
   claim has_start(statements, at, variables, flight.start_time, flight.start)
-
-  unfold has_start(statements, at, variables, flight.start_time, flight.start)
 }
 
 // A statement leaves alone the start that earlier ones gave.
@@ -357,11 +309,4 @@ proof fn starts_stay(
   require statements[done].meaning is not :start(_, _, _)
     or has_start(statements, done, variables, after.start_time, after.start)
   claim after.follows(statements, done + 1, variables)
-
-  prove every at in 0..done + 1 {
-    has_start(statements, at, variables, after.start_time, after.start)
-  } by {
-    unfold has_start(statements, at, variables, before.start_time, before.start)
-    unfold has_start(statements, at, variables, after.start_time, after.start)
-  }
 }

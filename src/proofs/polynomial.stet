@@ -9,17 +9,13 @@ pub proof fn term_of_list(terms: [Rational], k: Int) {
 pub proof fn term_of_constant(value: Rational, k: Int) {
   about constant(value).at(k)
   claim constant(value).at(k) == if k == 0 { value } else { whole(0) }
-
-  unfold constant(value)
 }
 
 pub proof fn term_of_sum(a: Polynomial, b: Polynomial, k: Int) {
   about a.plus(b).at(k)
   claim a.plus(b).at(k) == a.at(k).plus(b.at(k))
 
-  unfold a.plus(b)
   term_of_list(range_list(0, longer(a, b)).map(j => a.at(j).plus(b.at(j))), k)
-  cases 0 <= k < longer(a, b)
 }
 
 pub proof fn term_of_scaled(a: Polynomial, factor: Rational, k: Int) {
@@ -63,10 +59,6 @@ spec fn longer(a: Polynomial, b: Polynomial) -> Int { max(a.terms.size, b.terms.
 proof fn same_terms(a: Polynomial, b: Polynomial) {
   require every k in 0..longer(a, b) { a.at(k) == b.at(k) }
   claim a == b
-
-  prove a.at(longer(a, b) - 1) == b.at(longer(a, b) - 1)
-  prove a.terms.size == b.terms.size
-  prove every k in 0..a.terms.size { a.terms[k] == b.terms[k] } by { prove a.at(k) == b.at(k) }
 }
 
 pub proof fn convolution_splits(a: Polynomial, b: Polynomial, k: Int, from: Int, at: Int, to: Int) {
@@ -107,10 +99,7 @@ pub proof fn convolution_is_local(
   decreases to - from
   claim convolution(a, b, k, from, to) == convolution(c, d, k, from, to)
 
-  if from < to {
-    convolution_is_local(a, b, c, d, k, from, to - 1)
-    prove a.at(to - 1) == c.at(to - 1) and b.at(k - (to - 1)) == d.at(k - (to - 1))
-  }
+  if from < to { convolution_is_local(a, b, c, d, k, from, to - 1) }
 }
 
 pub proof fn product_is_local(a: Polynomial, b: Polynomial, c: Polynomial, d: Polynomial, k: Int) {
@@ -118,7 +107,6 @@ pub proof fn product_is_local(a: Polynomial, b: Polynomial, c: Polynomial, d: Po
   claim a.times(b).at(k) == c.times(d).at(k)
 
   term_of_product(a, b, k)
-  term_of_product(c, d, k)
   convolution_is_local(a, b, c, d, k, 0, k + 1)
 }
 
@@ -189,8 +177,6 @@ pub proof fn constant_scales(value: Rational, factor: Rational) {
 pub proof fn one_changes_nothing(a: Polynomial) {
   about a.scaled(whole(1))
   claim a.scaled(whole(1)) == a
-
-  same_terms(a.scaled(whole(1)), a)
 }
 
 pub proof fn zero_absorbs(a: Polynomial) {
@@ -218,8 +204,6 @@ pub proof fn factors_add(a: Polynomial, m: Rational, n: Rational) {
   prove every k in 0..longer(left, right) { left.at(k) == right.at(k) } by {
     rational.product_distributes(a.at(k), m, n)
   }
-
-  same_terms(left, right)
 }
 
 pub proof fn factor_distributes(a: Polynomial, b: Polynomial, factor: Rational) {
@@ -229,20 +213,14 @@ pub proof fn factor_distributes(a: Polynomial, b: Polynomial, factor: Rational) 
   prove every k in 0..longer(left, right) { left.at(k) == right.at(k) } by {
     rational.product_distributes(factor, a.at(k), b.at(k))
   }
-
-  same_terms(left, right)
 }
 
 pub proof fn product_commutes(a: Polynomial, b: Polynomial) {
   claim a.times(b) == b.times(a)
 
   prove every k in 0..longer(a.times(b), b.times(a)) { a.times(b).at(k) == b.times(a).at(k) } by {
-    term_of_product(a, b, k)
-    term_of_product(b, a, k)
     convolution_reverses(a, b, k, 0, k + 1)
   }
-
-  same_terms(a.times(b), b.times(a))
 }
 
 pub proof fn product_with_constant(value: Rational, a: Polynomial) {
@@ -254,7 +232,6 @@ pub proof fn product_with_constant(value: Rational, a: Polynomial) {
     convolution_of_constant(value, a, k, k + 1)
   }
 
-  same_terms(left, right)
   product_commutes(a, constant(value))
 }
 
@@ -262,7 +239,6 @@ pub proof fn constants_multiply(m: Rational, n: Rational) {
   claim constant(m).times(constant(n)) == constant(m.times(n))
 
   product_with_constant(m, constant(n))
-  constant_scales(n, m)
 }
 
 pub proof fn factor_leaves_product(a: Polynomial, factor: Rational, b: Polynomial) {
@@ -271,20 +247,15 @@ pub proof fn factor_leaves_product(a: Polynomial, factor: Rational, b: Polynomia
   (left, right) = (a.scaled(factor).times(b), a.times(b).scaled(factor))
   prove every k in 0..longer(left, right) { left.at(k) == right.at(k) } by {
     term_of_product(a.scaled(factor), b, k)
-    term_of_product(a, b, k)
     convolution_of_scaled(a, factor, b, k, k + 1)
   }
-
-  same_terms(left, right)
 }
 
 pub proof fn factors_leave_product(a: Polynomial, m: Rational, b: Polynomial, n: Rational) {
   claim a.scaled(m).times(b.scaled(n)) == a.times(b).scaled(m.times(n))
 
-  factor_leaves_product(a, m, b.scaled(n))
   product_commutes(a, b.scaled(n))
   factor_leaves_product(b, n, a)
-  product_commutes(a, b)
   factors_multiply(a.times(b), n, m)
 }
 
@@ -307,8 +278,6 @@ proof fn term_of_rest(a: Polynomial, k: Int) {
 
   about a.rest().at(k)
   claim a.rest().at(k) == a.at(k + 1)
-
-  unfold a.rest()
 }
 
 proof fn convolution_of_rest(a: Polynomial, b: Polynomial, k: Int, to: Int) {
@@ -352,8 +321,6 @@ proof fn term_regroups(a: Polynomial, b: Polynomial, c: Polynomial, k: Int) {
     prove a.times(b).rest().times(c).at(k - 1) == first.times(y).plus(z) by {
       rest_of_product(a, b)
       term_of_product(near.plus(far), c, k - 1)
-      term_of_product(near, c, k - 1)
-      term_of_product(far, c, k - 1)
       convolution_of_sum(near, far, c, k - 1, k)
       factor_leaves_product(b.rest(), first, c)
     }
@@ -381,8 +348,6 @@ pub proof fn product_regroups(a: Polynomial, b: Polynomial, c: Polynomial) {
   prove every k in 0..longer(left, right) { left.at(k) == right.at(k) } by {
     term_regroups(a, b, c, k)
   }
-
-  same_terms(left, right)
 }
 
 pub proof fn exponents_add(a: Polynomial, m: Int, n: Int) {

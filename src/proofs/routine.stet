@@ -87,36 +87,18 @@ proof fn copy_is_added(
   prove copied.in_standard_form() == copied
   prove every index, each in before.operations {
     if each == copied { origins[index] == at }
-  } by {
-    copy_has_one_original(each, operation, routine.operations[origins[index]], origins)
   }
 
   if not before.operations.has(copied) {
     prove has_companion(routine.operations, at)
     prove every index, origin in origins {
       origin < if operation is :cosine(_) { at - 1 } else { at }
-    } by {
-      prove has_companion(before.operations, index)
     }
 
     prove every index, origin in origins {
       is_copy(before.operations[index], routine.operations[origin], grown)
-    } by {
-      stays_copy(before.operations[index], routine.operations[origin], origins, grown)
     }
-
-    stays_copy(copied, operation, origins, grown)
-    cases operation is :sine(_), operation is :cosine(_)
   }
-}
-
-proof fn copy_has_one_original(copied: Operation, a: Operation, b: Operation, origins: [Int]) {
-  claim if is_copy(copied, a, origins) and is_copy(copied, b, origins) { a == b }
-}
-
-proof fn stays_copy(copied: Operation, original: Operation, origins: [Int], grown: [Int]) {
-  require is_copy(copied, original, origins), origins.is_prefix_of(grown)
-  claim is_copy(copied, original, grown)
 }
 
 proof fn part_has_no_more_convolutions(kept: [Operation], all: [Operation], origins: [Int]) {
@@ -141,7 +123,6 @@ proof fn start_has_no_more_convolutions(
 
   if count > 0 {
     rest = if origins[count - 1] == limit - 1 { count - 1 } else { count }
-    prove kept[count - 1].is_convolution() == all[origins[count - 1]].is_convolution()
     start_has_no_more_convolutions(kept, all, origins, rest, limit - 1)
   }
 }
@@ -168,11 +149,6 @@ proof fn start_has_same_formulas(kept: [Operation], all: [Operation], origins: [
   if count > 0 {
     last = count - 1
     start_has_same_formulas(kept, all, origins, last)
-    prove formula_at(kept, last) == formula_at(all, origins[last]) by {
-      unfold formula_at(kept, last)
-      unfold formula_at(all, origins[last])
-      cases kept[last]
-    }
   }
 }
 
@@ -184,22 +160,13 @@ proof fn formulas_stay(before: [Operation], after: [Operation], count: Int) {
   if count > 0 {
     last = count - 1
     formulas_stay(before, after, last)
-    prove formula_at(after, last) == formula_at(before, last) by {
-      unfold formula_at(after, last)
-      unfold formula_at(before, last)
-      cases before[last]
-    }
+    prove formula_at(after, last) == formula_at(before, last)
   }
 }
 
 proof fn standard_form_is_the_same(routine: Routine, requested: Operation, at: Size) {
   require at < routine.operations.size, routine.operations[at] == requested.in_standard_form()
   claim formula_at(routine.operations, at).stands_for(routine.written_out(requested))
-
-  prove formula_at(routine.operations, at) == routine.written_out(routine.operations[at]) by {
-    unfold formula_at(routine.operations, at)
-    cases routine.operations[at]
-  }
 
   if requested is :sum(a, b) | :product(a, b) {
     (x, y) = (formula_at(routine.operations, a), formula_at(routine.operations, b))
@@ -211,6 +178,4 @@ proof fn standard_form_is_the_same(routine: Routine, requested: Operation, at: S
       polynomial.product_commutes(x.value(inputs), y.value(inputs))
     }
   }
-
-  cases requested
 }

@@ -41,7 +41,6 @@ proof fn solves_square(u: [Rational], next: Rational, goal: Rational) {
     unfold convolution(after, after, k, 0, 1) 2
   }
 
-  prove after.times(after).at(k) == inner.plus(edge).plus(edge)
   rational.sum_regroups(inner, edge, edge)
   rational.product_distributes(next, u[0], u[0])
   rational.subtraction_is_undone(goal, inner)
@@ -62,7 +61,6 @@ proof fn chained_with_next(u: [Rational], next: Rational, b: Polynomial) {
 
   polynomial.term_of_product(after.weighted(), b, k)
   polynomial.convolution_is_local(after.weighted(), b, before.weighted(), b, k, 0, k)
-  prove after.weighted().at(k) == whole(k).times(next)
   rational.product_regroups(whole(k), next, b.at(0))
 }
 
@@ -120,12 +118,9 @@ proof fn weights_add(p: Rational, m: Rational, n: Rational, x: Rational, y: Rati
   spec weight = p.times(m).minus(n)
   claim n.times(x).times(y).plus(weight.times(y).times(x)) == p.times(x.times(m.times(y)))
 
-  rational.product_regroups(n, x, y)
-  rational.product_regroups(weight, y, x)
   rational.product_distributes(x.times(y), n, weight)
   rational.subtraction_is_undone(p.times(m), n)
   rational.product_regroups(p, m, y.times(x))
-  rational.product_regroups(m, y, x)
 }
 
 proof fn solves_power(u: [Rational], next: Rational, a: Polynomial, p: Rational) {
@@ -139,14 +134,11 @@ proof fn solves_power(u: [Rational], next: Rational, a: Polynomial, p: Rational)
   power_sum_is_difference(before, a, p, k, k)
   rational.product_regroups(whole(k), next, a.at(0))
   rational.product_regroups(next, whole(k), a.at(0))
-  prove whole(k).times(next.times(a.at(0))) == power_sum(before, a, p, k, k)
   prove chained(a, after, k) == convolution(before, a.weighted(), k, 0, k) by {
     polynomial.product_commutes(after, a.weighted())
     product_with_next(u, next, a.weighted())
-    prove a.weighted().at(0) == whole(0)
     rational.zero_absorbs(next)
     rational.zero_adds_nothing(convolution(before, a.weighted(), k, 0, k))
-    prove after.times(a.weighted()).at(k) == convolution(before, a.weighted(), k, 0, k)
   }
 }
 
@@ -166,25 +158,15 @@ proof fn stays_true(routine: Routine, before: Table, after: Table, at: Int, k: I
   require before.is_true(routine, at, k), agree_through(before, after, at, k)
   claim after.is_true(routine, at, k)
 
-  unfold before.is_true(routine, at, k)
-  unfold after.is_true(routine, at, k)
   operation = routine.operations[at]
   (u, v) = (before.get(at), after.get(at))
   prove u.starts_like(v, k + 1) and u.at(k) == v.at(k)
   prove operation.reads_only_below(at) and has_companion(routine.operations, at)
   if operation is :variable(_) {
-    polynomial.term_of_weighted(u, k)
-    polynomial.term_of_weighted(v, k)
     if routine.variables[at].rate is :scaled(factor, a) {
-      prove before.get(a).at(k - 1) == after.get(a).at(k - 1)
       polynomial.term_of_scaled(before.get(a), factor.value(), k - 1)
       polynomial.term_of_scaled(after.get(a), factor.value(), k - 1)
     }
-  }
-
-  if operation is :shift(a, _) | :scale(a, _) { prove before.get(a).at(k) == after.get(a).at(k) }
-  if operation is :sum(a, b) | :difference(a, b) {
-    prove before.get(a).at(k) == after.get(a).at(k) and before.get(b).at(k) == after.get(b).at(k)
   }
 
   if operation is :difference(a, b) {
@@ -201,17 +183,12 @@ proof fn stays_true(routine: Routine, before: Table, after: Table, at: Int, k: I
   }
 
   if operation is :quotient(a, b) {
-    prove before.get(a).at(k) == after.get(a).at(k)
     polynomial.product_is_local(u, before.get(b), v, after.get(b), k)
   }
 
-  if operation is :sqrt(a) {
-    prove before.get(a).at(k) == after.get(a).at(k)
-    polynomial.product_is_local(u, u, v, v, k)
-  }
+  if operation is :sqrt(a) { polynomial.product_is_local(u, u, v, v, k) }
 
   if operation is :power(a, _) | :exponential(a) | :logarithm(a) {
-    prove before.get(a).at(k) == after.get(a).at(k)
     chain_is_local(u, before.get(a), v, after.get(a), k)
     chain_is_local(before.get(a), u, after.get(a), v, k)
   }
@@ -223,8 +200,6 @@ proof fn stays_true(routine: Routine, before: Table, after: Table, at: Int, k: I
   if operation is :cosine(a) {
     chain_is_local(before.get(a), before.get(at - 1), after.get(a), after.get(at - 1), k)
   }
-
-  cases operation
 }
 
 proof fn chain_is_local(a: Polynomial, b: Polynomial, c: Polynomial, d: Polynomial, k: Int) {
@@ -232,7 +207,6 @@ proof fn chain_is_local(a: Polynomial, b: Polynomial, c: Polynomial, d: Polynomi
   claim chained(a, b, k) == chained(c, d, k)
 
   polynomial.term_of_product(a.weighted(), b, k)
-  polynomial.term_of_product(c.weighted(), d, k)
   first_term_has_no_weight(a, b, k, k + 1)
   first_term_has_no_weight(c, d, k, k + 1)
   polynomial.convolution_is_local(a.weighted(), b, c.weighted(), d, k, 1, k + 1)

@@ -40,12 +40,6 @@ proof fn series_follows_formula(
     series_follows_formula(table, routine, inputs, before, order)
   }
 
-  prove formula == routine.written_out(operation) by {
-    unfold formula_at(routine.operations, at)
-    cases operation
-  }
-
-  prove not formula.is_rounded() by { cases operation }
   if formula.is_polynomial() {
     prove every k in 0..order + 1 { table.get(at).at(k) == formula.value(inputs).at(k) } by {
       term_follows_formula(table, routine, inputs, at, order, k)
@@ -73,9 +67,7 @@ proof fn term_follows_formula(
   claim table.get(at).at(k) == routine.written_out(operation).value(inputs).at(k)
 
   prove operation.reads_only_below(at) and table.is_true(routine, at, k)
-  unfold table.is_true(routine, at, k)
   if operation is :shift(a, _) | :scale(a, _) | :square(a) {
-    prove follows_formula(table, routine, inputs, a, order)
     (x, y) = (table.get(a), formula_at(routine.operations, a).value(inputs))
     prove x.at(k) == y.at(k)
     polynomial.product_is_local(x, x, y, y, k)
@@ -84,10 +76,7 @@ proof fn term_follows_formula(
       polynomial.term_of_sum(y, polynomial.constant(amount.value()), k)
     }
 
-    if operation is :scale(_, factor) {
-      polynomial.term_of_scaled(x, factor.value(), k)
-      polynomial.term_of_scaled(y, factor.value(), k)
-    }
+    if operation is :scale(_, factor) { polynomial.term_of_scaled(y, factor.value(), k) }
   }
 
   if operation is :sum(a, b) | :difference(a, b) | :product(a, b) {
@@ -105,8 +94,6 @@ proof fn term_follows_formula(
     polynomial.term_of_difference(p, q, k)
     polynomial.product_is_local(u, v, p, q, k)
   }
-
-  cases operation
 }
 
 proof fn variable_has_rate(table: Table, routine: Routine, inputs: Inputs, at: Int, order: Int) {
@@ -117,18 +104,14 @@ proof fn variable_has_rate(table: Table, routine: Routine, inputs: Inputs, at: I
   claim if rate.is_polynomial() { is_rate_of(table.get(at), rate.value(inputs), order) }
 
   term = routine.variables[at].rate
-  prove term.has_exact_constant() and routine.operations[at] is :variable(_)
   if term is :scaled(_, a) { series_follows_formula(table, routine, inputs, a, order) }
   if rate.is_polynomial() {
     prove every k in 1..=order {
       whole(k).times(table.get(at).at(k)) == rate.value(inputs).at(k - 1)
     } by {
       prove table.is_true(routine, at, k)
-      unfold table.is_true(routine, at, k)
-      polynomial.term_of_weighted(table.get(at), k)
       if term is :scaled(factor, a) {
         plain = formula_at(routine.operations, a).value(inputs)
-        prove table.get(a).at(k - 1) == plain.at(k - 1)
         polynomial.term_of_scaled(table.get(a), factor.value(), k - 1)
         polynomial.term_of_scaled(plain, factor.value(), k - 1)
       }
@@ -149,7 +132,6 @@ proof fn table_is_solution(solution: ExactSolution, table: Table, model: Model, 
 
   prove every at, start in model.start { start.equals(solution.series[at].at(0)) } by {
     prove table.is_true(routine, at, 0) and routine.operations[at] is :variable(_)
-    unfold table.is_true(routine, at, 0)
   }
 
   if order > 0 {
@@ -161,13 +143,6 @@ proof fn table_is_solution(solution: ExactSolution, table: Table, model: Model, 
       variable_has_rate(table, routine, inputs, at, order)
     }
   }
-}
-
-proof fn name_is_found(solution: ExactSolution, at: Int) {
-  require meaning.are_distinct(solution.names), 0 <= at < solution.names.size
-  claim solution.get(solution.names[at]) == solution.series.get(at)
-
-  prove solution.names.find_where(each => each == solution.names[at]) is some(found) and found == at
 }
 
 proof fn statement_is_satisfied(
@@ -204,20 +179,16 @@ proof fn start_is_satisfied(
   claim solution.satisfies(statements, at, order)
 
   (names, start) = (solution.names, read.start.map(value => some(value)))
-  scope = scope_at(statements, at, names, solution.inputs())
   prove model.has_start(statements, at, names, read.start_time, start)
   unfold model.has_start(statements, at, names, read.start_time, start)
   if statements[at].meaning is :start(name, time, value) {
-    unfold model.is_value_at(:number(read.start_time), time, statements, at, names)
     polynomial.term_of_constant(solution.start_time, 0)
-    prove if value_of(time, scope) is some(when) { solution.start_time == when.series().at(0) }
     prove every position, number in read.start {
       if names[position] == name
           and model.is_value_at(:number(number), value, statements, at, names) {
         solution.satisfies(statements, at, order)
       }
     } by {
-      name_is_found(solution, position)
       unfold model.is_value_at(:number(number), value, statements, at, names)
       polynomial.term_of_constant(number.value(), 0)
     }
@@ -243,28 +214,10 @@ proof fn equation_is_satisfied(
   prove model.has_rates(statements, at, names, rates) and meaning.is_declared(statements, at, names)
   unfold model.has_rates(statements, at, names, rates)
   if statements[at].meaning is :equation(name, primes, value) {
-    last = first + primes - 1
-    prove every lower in 0..primes {
-      solution.derivative(name, lower) == solution.series[first + lower]
-    } by {
-      name_is_found(solution, first + lower)
-    }
-
     prove every lower in 0..primes - 1 {
       is_rate_of(solution.series[first + lower], solution.series[first + lower + 1], order)
     } by {
-      prove rates[first + lower].stands_for(:variable(first + lower + 1))
       prove order == 0 or rates[first + lower].value(inputs) == solution.series[first + lower + 1]
     }
-
-    if value_of(value, scope_at(statements, at, names, inputs)) is some(rate) {
-      prove gives(rates[last], inputs, rate) by {
-        unfold model.is_value_at(rates[last], value, statements, at, names)
-      }
-
-      prove is_rate_of(solution.series[last], rate.series(), order)
-    }
-
-    prove solution.derivative(name, primes - 1) == solution.series[last]
   }
 }
