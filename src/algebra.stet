@@ -205,7 +205,6 @@ fn Builder.add(edit self, left: Term, right: Term) -> Term {
   claim if succeeds and left is :constant(_) and right is :constant(_) { result is :constant(_) }
   claim @routine.convolution_count() == (old self).routine.convolution_count()
 
-  spec (p, q) = (@formula(left), @formula(right))
   match (left, right) {
     (:constant(a), :constant(b)) => {
       proof polynomial.constants_add(a.value(), b.value())
@@ -235,28 +234,7 @@ fn Builder.add(edit self, left: Term, right: Term) -> Term {
         if is_same_sign { :sum(low, high) } else { :difference(low, high) },
         is_low_negative,
       )
-      proof if low == first {
-        signs_leave_sum(
-          @formula(sum),
-          @series(low),
-          @series(high),
-          p,
-          q,
-          a.is_negative(),
-          b.is_negative(),
-        )
-      } else {
-        signs_leave_sum(
-          @formula(sum),
-          @series(low),
-          @series(high),
-          q,
-          p,
-          b.is_negative(),
-          a.is_negative(),
-        )
-      }
-
+      proof signs_leave_terms(self, sum, first, second, a, x, b, y)
       sum
     }
   }

@@ -142,7 +142,6 @@ fn coefficient<T: Scalar>(
   if value.has_overflowed() { fail Obstacle.overflow }
 
   spec table = table_of(time, state, known).with_series(at, with_next(own, value))
-  spec operation = routine.operations[at]
   prove table.get(at) == with_next(own, value) and table.get(at).at(k) == value.exact_value()
   prove every position, terms in known {
     position == at or table.get(position) == polynomial_of(terms)
@@ -150,32 +149,8 @@ fn coefficient<T: Scalar>(
 
   prove if T.is_exact() { table.is_true(routine, at, k) } by {
     unfold table.is_true(routine, at, k)
-    polynomial.term_of_weighted(table.get(at), k)
-    if operation is :variable(_) {
-      if routine.variables[at].rate is :scaled(factor, a) {
-        polynomial.term_of_scaled(table.get(a), factor.value(), k - 1)
-        prove k == 0 or table.get(a).at(k - 1) == known[a][k - 1].exact_value()
-      }
-    }
-
-    if operation is :difference(a, b) {
-      polynomial.term_of_difference(table.get(a), table.get(b), k)
-    }
-
-    if operation is :shift(a, amount) {
-      polynomial.term_of_sum(table.get(a), polynomial.constant(amount.value()), k)
-      polynomial.term_of_constant(amount.value(), k)
-      rational.zero_adds_nothing(table.get(a).at(k))
-      prove table.get(a).at(k) == known[a][k].exact_value()
-    }
-
-    if operation is :square(a) { polynomial.term_of_product(table.get(a), table.get(a), k) }
-    if operation is :product(a, b) { polynomial.term_of_product(table.get(a), table.get(b), k) }
-    if operation is :exponential(a) {
-      chain_is_local(table.get(a), polynomial_of(own), table.get(a), table.get(at), k)
-    }
-
-    cases operation
+    terms_of_equation(table, routine, polynomial_of(own), at, k)
+    cases routine.operations[at]
   }
 
   value

@@ -95,6 +95,37 @@ proof fn signs_leave_sum(
   }
 }
 
+// The same, for the terms a * x and b * y, whose unsigned series go in the order of their
+// positions.
+proof fn signs_leave_terms(
+  builder: Builder,
+  sum: Term,
+  first: Size,
+  second: Size,
+  a: Constant,
+  x: Size,
+  b: Constant,
+  y: Size,
+) {
+  spec (p, q) = (Formula.scale(builder.series(x), a), Formula.scale(builder.series(y), b))
+  spec (low, high) = (builder.series(min(first, second)), builder.series(max(first, second)))
+
+  require builder.series(first).stands_for_signed(p, a.is_negative())
+  require builder.series(second).stands_for_signed(q, b.is_negative())
+  require builder.formula(sum).stands_for_signed(
+    if a.is_negative() == b.is_negative() { :sum(low, high) } else { :difference(low, high) },
+    if first <= second { a.is_negative() } else { b.is_negative() },
+  )
+
+  claim stands_for_sum(builder.formula(sum), p, q)
+
+  if first <= second {
+    signs_leave_sum(builder.formula(sum), low, high, p, q, a.is_negative(), b.is_negative())
+  } else {
+    signs_leave_sum(builder.formula(sum), low, high, q, p, b.is_negative(), a.is_negative())
+  }
+}
+
 proof fn signs_leave_shift(
   sum: Formula,
   unsigned: Formula,

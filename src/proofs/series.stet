@@ -142,6 +142,47 @@ proof fn solves_power(u: [Rational], next: Rational, a: Polynomial, p: Rational)
   }
 }
 
+// Spells out coefficient k of an operation's equation. `own` is its series without that
+// coefficient.
+proof fn terms_of_equation(table: Table, routine: Routine, own: Polynomial, at: Int, k: Int) {
+  require 0 <= at < routine.operations.size, k >= 0, own.starts_like(table.get(at), k)
+  claim table.get(at).weighted().at(k) == whole(k).times(table.get(at).at(k))
+  claim match routine.operations[at] {
+    :variable(_) => if routine.variables[at].rate is :scaled(factor, a) {
+      table.get(a).scaled(factor.value()).at(k - 1) == factor.value().times(table.get(a).at(k - 1))
+    }
+    :shift(a, amount) => table.get(a).plus(polynomial.constant(amount.value())).at(k)
+      == if k == 0 { table.get(a).at(0).plus(amount.value()) } else { table.get(a).at(k) }
+    :difference(a, b) =>
+      table.get(a).minus(table.get(b)).at(k) == table.get(a).at(k).minus(table.get(b).at(k))
+    :square(a) =>
+      table.get(a).times(table.get(a)).at(k) == convolution(table.get(a), table.get(a), k, 0, k + 1)
+    :product(a, b) =>
+      table.get(a).times(table.get(b)).at(k) == convolution(table.get(a), table.get(b), k, 0, k + 1)
+    :exponential(a) => chained(table.get(a), table.get(at), k) == chained(table.get(a), own, k)
+    else => true
+  }
+
+  operation = routine.operations[at]
+  polynomial.term_of_weighted(table.get(at), k)
+  if operation is :variable(_) and routine.variables[at].rate is :scaled(factor, a) {
+    polynomial.term_of_scaled(table.get(a), factor.value(), k - 1)
+  }
+
+  if operation is :shift(a, amount) {
+    polynomial.term_of_sum(table.get(a), polynomial.constant(amount.value()), k)
+    polynomial.term_of_constant(amount.value(), k)
+    rational.zero_adds_nothing(table.get(a).at(k))
+  }
+
+  if operation is :difference(a, b) { polynomial.term_of_difference(table.get(a), table.get(b), k) }
+  if operation is :square(a) { polynomial.term_of_product(table.get(a), table.get(a), k) }
+  if operation is :product(a, b) { polynomial.term_of_product(table.get(a), table.get(b), k) }
+  if operation is :exponential(a) {
+    chain_is_local(table.get(a), own, table.get(a), table.get(at), k)
+  }
+}
+
 // Says that two tables have the same coefficients, up to coefficient k of the series at `at`.
 spec fn agree_through(a: Table, b: Table, at: Int, k: Int) -> Bool {
   a.time == b.time
