@@ -77,22 +77,49 @@ brief, or, where floats can't tell it from a singular point, that the steps have
 or a number is too large.
 
 ## What's proved
-- Every coefficient is computed only from ones already available. In every routine an operation's
-  operands come before it, and the code that runs it never reads a coefficient before computing it.
-- A product with a constant, or a division by one, adds no series multiplication. Any expression of
-  numbers and of constants' names counts as a constant, so linear equations with constant
-  coefficients get no series multiplication at all.
-- No routine has the same operation on the same series twice, even as `x*y` and `y*x`.
-- Sums, products, negations and reciprocals of fractions are exact. That a common factor divides
-  evenly is checked on every call.
+- **The exact mode gives the true coefficients of polynomial equations.** Whenever it answers, its
+  series have the model's start values, and satisfy each polynomial equation as far as the order
+  goes (`exact_mode_is_true`, in src/solution.stet). A polynomial may have sums, products, whole
+  powers, division by a constant, named quantities and the time. Its constants are made from
+  fractions in the same ways, and may have negative powers. The proof starts at the parsed model and
+  ends at the list of fractions. It says nothing of an equation that calls a function, even
+  `sqrt(4)`.
+- **With fractions, every recurrence solves the equation that defines its series,** such as u*b = a
+  for a quotient or u' = a'*u for an exponential. That leaves out coefficient 0 of a root, a power,
+  a sine, a cosine, an exponential and a logarithm. Floats run the same code, but nothing is proved
+  about their rounding.
+- **Rounding is never forgotten.** An operation on something rounded is marked as rounded, unless
+  that makes no difference, as in `0 * pi`. The exact mode refuses a rounded start and, above order
+  0, a routine with a rounded constant in it. Its recurrences never refuse a routine of sums and
+  products whose constants are exact.
+- **Every coefficient is computed only from ones already available.** In every routine an
+  operation's operands come before it, and the code that runs it never reads a coefficient before
+  computing it.
+- **A product with a constant, or a division by one, adds no series multiplication.** Any expression
+  of numbers and of constants' names counts as a constant. Dropping unused series adds none either,
+  and leaves each rate the same operations in the same order. So a model that's linear, with
+  constant coefficients, has none in the routine that's printed and flown.
+- **No routine has the same operation on the same series twice,** even as `x*y` and `y*x`. A
+  fraction is always in lowest terms, so exact constants with the same value count as the same,
+  however they're written.
+
+The proofs are about calls that return, and rest on the claims of Stet's library of big integers.
+What a model means is set down in src/meaning.stet and src/quantity.stet, and the longer proofs are
+in src/proofs/.
 
 ## What's only tested
-- That the exact mode gives the true coefficients. They're put back into generated polynomial
-  equations, and compared with well-known series for the other operations.
-- That the exact mode refuses whatever was rounded, and that `x - y` and `y - x`, or `2*x*y` and
-  `3*y*x`, share their work.
-- That the printed routine is the one that's flown. Python runs it, and its steps are compared with
-  the flight's and with Runge-Kutta's.
+- Parsing a model and printing its fractions, and that a polynomial isn't refused for being rounded
+  while its constants are short. Generated polynomials are compared with Python's fractions, and
+  their printed coefficients are put back into the equations.
+- That an expression with a function, a varying divisor or any other power is broken up correctly,
+  and has the right coefficient 0. The series of 300 generated models have to solve their equations,
+  and others are compared with well-known series.
+- That `x - y` and `y - x`, or `2*x*y` and `3*y*x`, share their work, and that unused series are
+  dropped.
+- That the printed routine is the one that's flown. For those 300 models, Python runs it and has to
+  get the program's coefficients and first steps to the last bit. For that it adds from left to
+  right, and is given the program's powers, sines and the like, which may differ from its own in the
+  last bit. One more model runs as it's printed, and is also compared with Runge-Kutta.
 - A flight's accuracy, against Kepler's equation, Arenstorf's orbit and conserved quantities, and
   that a flight stops at a singular point. Each step is also checked against the equations as it's
   taken.
