@@ -354,7 +354,6 @@ fn lower(edit builder: Builder, names: Names, expression: Expression) -> Term {
     }
   }
 
-  spec start = builder
   match expression {
     :number(value) => :constant(value)
     :name(name) => names.get(name) else fail UnknownName { name }
@@ -378,8 +377,6 @@ fn lower(edit builder: Builder, names: Names, expression: Expression) -> Term {
     :chain(first, links) => {
       var value = lower(edit builder, names, first)
       for at, link in links {
-        invariant builder.holds(value) and builder.grew_from(start)
-
         // The value so far is that of the chain up to this link.
         invariant computes_chain(builder.formula(value), first, links, at, builder, names)
 

@@ -60,7 +60,6 @@ proof fn small_gcd_agrees(a: Int, b: Int, found: Int) {
 
   own = factoring(a, b)
   if a != 0 {
-    prove 0 < own.divisor <= a
     multiples_are_equal(
       found,
       own.divisor,

@@ -193,8 +193,6 @@ pub proof fn factors_multiply(a: Polynomial, m: Rational, n: Rational) {
   prove every k in 0..longer(left, right) { left.at(k) == right.at(k) } by {
     rational.product_regroups(n, m, a.at(k))
   }
-
-  same_terms(left, right)
 }
 
 pub proof fn factors_add(a: Polynomial, m: Rational, n: Rational) {
@@ -263,7 +261,6 @@ pub proof fn negation_is_undone(a: Polynomial) {
   claim a.negated().negated() == a
 
   factors_multiply(a, whole(-1), whole(-1))
-  rational.whole_numbers_agree(-1, -1)
   one_changes_nothing(a)
 }
 

@@ -98,8 +98,6 @@ proof fn power_sum_is_difference(u: Polynomial, a: Polynomial, p: Rational, k: I
     (x, y, weight) = (u.at(j), a.at(k - j), p.times(whole(k - j)).minus(whole(j)))
     power_sum_is_difference(u, a, p, k, j)
     weights_add(p, whole(k - j), whole(j), x, y)
-    prove u.weighted().at(j) == whole(j).times(x)
-      and a.weighted().at(k - j) == whole(k - j).times(y)
     rational.sums_interchange(
       convolution(u.weighted(), a, k, 0, j),
       whole(j).times(x).times(y),
@@ -137,7 +135,6 @@ proof fn solves_power(u: [Rational], next: Rational, a: Polynomial, p: Rational)
   prove chained(a, after, k) == convolution(before, a.weighted(), k, 0, k) by {
     polynomial.product_commutes(after, a.weighted())
     product_with_next(u, next, a.weighted())
-    rational.zero_absorbs(next)
     rational.zero_adds_nothing(convolution(before, a.weighted(), k, 0, k))
   }
 }
@@ -164,20 +161,11 @@ proof fn terms_of_equation(table: Table, routine: Routine, own: Polynomial, at: 
   }
 
   operation = routine.operations[at]
-  polynomial.term_of_weighted(table.get(at), k)
-  if operation is :variable(_) and routine.variables[at].rate is :scaled(factor, a) {
-    polynomial.term_of_scaled(table.get(a), factor.value(), k - 1)
-  }
 
-  if operation is :shift(a, amount) {
-    polynomial.term_of_sum(table.get(a), polynomial.constant(amount.value()), k)
-    polynomial.term_of_constant(amount.value(), k)
-    rational.zero_adds_nothing(table.get(a).at(k))
-  }
+  if operation is :shift(a, amount) { rational.zero_adds_nothing(table.get(a).at(k)) }
 
   if operation is :difference(a, b) { polynomial.term_of_difference(table.get(a), table.get(b), k) }
   if operation is :square(a) { polynomial.term_of_product(table.get(a), table.get(a), k) }
-  if operation is :product(a, b) { polynomial.term_of_product(table.get(a), table.get(b), k) }
   if operation is :exponential(a) {
     chain_is_local(table.get(a), own, table.get(a), table.get(at), k)
   }

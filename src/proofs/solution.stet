@@ -69,10 +69,8 @@ proof fn term_follows_formula(
   prove operation.reads_only_below(at) and table.is_true(routine, at, k)
   if operation is :shift(a, _) | :scale(a, _) | :square(a) {
     (x, y) = (table.get(a), formula_at(routine.operations, a).value(inputs))
-    prove x.at(k) == y.at(k)
     polynomial.product_is_local(x, x, y, y, k)
     if operation is :shift(_, amount) {
-      polynomial.term_of_sum(x, polynomial.constant(amount.value()), k)
       polynomial.term_of_sum(y, polynomial.constant(amount.value()), k)
     }
 
