@@ -5,13 +5,14 @@ data Arrival { state: List<F64>, steps: Int }
 
 const usual = Accuracy { order: 20, tolerance: 1e-16 }
 
-fn fly(text: Str, end: F64, accuracy: Accuracy = usual) -> Arrival {
+fn fly(text: Str, end: F64, accuracy: Accuracy = usual, max_steps: Int? = none) -> Arrival {
   read = model.read(text)
   (time, state) = read.start_as<F64>()
   var flight = Flight(read.routine, time, state, accuracy), steps = 0
   while flight.here.time != end {
     _ = flight.advance(end)
     steps += 1
+    if max_steps is some(limit) { expect steps <= limit }
   }
 
   Arrival { state: flight.state(), steps }
@@ -301,6 +302,14 @@ test "a long coast around a pulse is cheap" {
 test "a flat start is passed in a few steps, even if they have to move a large variable" {
   arrival = fly("x' = 31 * (s - 1e9)^30\ns' = 1\nx(0) = 0\ns(0) = 1e9", 1.0)
   expect arrival.steps < 30 and is_close(arrival.state[0], 1.0, 1e-4)
+}
+
+test "a flat force of a large variable doesn't hold that variable still" {
+  (rate, start, area) =
+    each(("u^20 / (1 + t)", "1e9", 0.024375777384517367), ("31 * u^30", "1e9 + 1e-7", 1.0))
+
+  text = "u = s - 1e9\nx' = {rate}\ns' = 1\nx(0) = 0\ns(0) = {start}"
+  expect is_close(fly(text, 1.0, max_steps: 1000).state[0] / area, 1.0, 1e-4)
 }
 
 test "a pulse that rounding would spoil stops the flight" {
