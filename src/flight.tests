@@ -312,6 +312,37 @@ test "a flat force of a large variable doesn't hold that variable still" {
   expect is_close(fly(text, 1.0, max_steps: 1000).state[0] / area, 1.0, 1e-4)
 }
 
+// A force that starts as flatly as a power of u. That power goes in place of the #.
+table FlatForce | formula: Str {
+  power         | "u^#"
+  product       | "u^# * cos(u)"
+  quotient      | "u^# / (2 + u)"
+  over_time     | "u^# / (2 + t)"
+  of_a_sine     | "sin(u)^#"
+  in_a_sine     | "sin(u^#)"
+}
+
+type Flatness = Int where 10 <= it <= 32
+type PlacePower = Int where 0 <= it <= 9
+type FloatsAway = Int where -2 <= it <= 2
+
+test "a flat force is flown alike wherever its variable starts" (
+  force: FlatForce,
+  flatness: Flatness,
+  place_power: PlacePower,
+  floats_away: FloatsAway,
+) {
+  place = 10.0.powi(place_power)
+  start = place * (1.0 + F64(floats_away) * F64.epsilon())
+  equation = "x' = {force.formula.replace("#", "{flatness}")}\nx(0) = 0\n"
+  by_time = fly("u = t\n{equation}", 1.0)
+  by_state = fly("u = s - {place}\n{equation}s' = 1\ns(0) = {start}", 1.0, max_steps: 1000)
+
+  // Each step rounds s, and the power magnifies that.
+  tolerance = 50.0 * F64(flatness) * place * F64.epsilon()
+  expect is_close(by_state.state[0] / by_time.state[0], 1.0, tolerance)
+}
+
 test "a pulse that rounding would spoil stops the flight" {
   (formula, width) = each(
     ("exp(-u^2)", 1e-6),
