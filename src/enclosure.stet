@@ -6,7 +6,7 @@
 // exp(-t^2) is tiny even where its series is useless.
 import ./interval { Interval, everything }
 import ./routine { Operation, Routine }
-import ./step { margin, to_float }
+import ./step { Expansion, margin, to_float }
 
 // A bound on how far a quantity is from its series, split by where the difference arose.
 pub data Error {
@@ -51,7 +51,8 @@ data Outcome { values: Interval = everything(), inherited: Error = Error {}, tru
 
 // Encloses each series for a step of h, which may be negative. Returns none if a divisor, or the
 // argument of a root, a power or a logarithm, might reach 0.
-pub fn enclose(routine: Routine, known: [List<F64>], h: F64, tolerance: F64) -> List<Enclosure>? {
+pub fn enclose(routine: Routine, here: Expansion, h: F64, tolerance: F64) -> List<Enclosure>? {
+  known = here.known
   terms = Terms(known, h)
   var enclosures = List<Enclosure>()
   enclosures.reserve(known.size)
@@ -70,10 +71,14 @@ pub fn enclose(routine: Routine, known: [List<F64>], h: F64, tolerance: F64) -> 
 
     // However wrong the series is, it's no further from the quantity than this.
     most = outcome.values.largest_size() + size
+    truncation = truncation.min_ignoring_nan(most)
+
+    // If a step moves a quantity no more than rounding does, a shorter one may not move it at all.
+    is_blurred = span.high - span.low + truncation <= margin * here.noise[at]
     rounding = F64.epsilon() * size
     error = outcome.inherited
       .map(part => part.min_ignoring_nan(most))
-      .plus(classified(truncation.min_ignoring_nan(most), operation, size, tolerance))
+      .plus(classified(truncation, operation, size, tolerance, is_blurred))
       .plus(Error { ordinary: rounding })
 
     values = span.widened(error.total()).overlap(outcome.values)
@@ -83,9 +88,19 @@ pub fn enclose(routine: Routine, known: [List<F64>], h: F64, tolerance: F64) -> 
   enclosures
 }
 
-fn classified(truncation: F64, operation: Operation, size: F64, tolerance: F64) -> Error {
+fn classified(
+  truncation: F64,
+  operation: Operation,
+  size: F64,
+  tolerance: F64,
+  is_blurred: Bool,
+) -> Error {
   allowed = margin * tolerance
   if truncation <= allowed * size + F64.smallest_normal() { return Error { ordinary: truncation } }
+  if operation is :square(_) | :product(_, _) | :quotient(_, _) and is_blurred {
+    return Error { ordinary: truncation }
+  }
+
   if operation is :square(_) | :product(_, _) and truncation <= allowed {
     return Error { flat: truncation }
   }

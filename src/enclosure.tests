@@ -29,8 +29,9 @@ test "an enclosure holds at every point of its step" (
 ) {
   routine = model.read("x' = 1 + x / 4\ny' = {formulas[formula]}\nx(0) = 0\ny(0) = 0").routine
   (x, h) = (F64(start) / 10.0 + 0.01, (if is_backward { -2.0 } else { 2.0 }).ldexp(-halvings))
-  known = series.expand(routine, 0.0, [x, 0.0], u32(order))
-  enclosures = enclose(routine, known, h, 1e-15) else return
+  here = Expansion(routine, 0.0, [x, 0.0], u32(order))
+  known = here.known
+  enclosures = enclose(routine, here, h, 1e-15) else return
 
   for point in 0..=64 {
     time = h * F64(point) / 64.0
@@ -48,7 +49,7 @@ test "an enclosure holds at every point of its step" (
 
 test "a series that follows its quantity hides nothing" {
   routine = model.read("x' = 1 + x / 4\ny' = {each(formulas)}\nx(0) = 0\ny(0) = 0").routine
-  known = series.expand(routine, 0.8, [0.9, 0.0], 20)
-  enclosures = enclose(routine, known, 0.002, 1e-15) else panic("the step is regular")
+  here = Expansion(routine, 0.8, [0.9, 0.0], 20)
+  enclosures = enclose(routine, here, 0.002, 1e-15) else panic("the step is regular")
   expect enclosures.all(enclosure => enclosure.error.hidden == 0.0)
 }

@@ -51,8 +51,11 @@ pub fn Expansion.proposed_length(self, routine: Routine, accuracy: Accuracy) -> 
     var largest = 0.0
     for terms in @known { largest = max(largest, terms[k].abs() / size_of(terms[0])) }
     radius = min(radius, largest.pow(-1.0 / F64(k)))
-    for terms in @known[..routine.variables.size] {
-      radius = min(radius, relative_radius(terms, k))
+    for at, variable in routine.variables {
+      // A rate that's lost in rounding has no digits to follow, and would ask for steps that are
+      // too short to move the state.
+      if @known[at][1].abs() < margin * @noise_in(variable.rate) { continue }
+      radius = min(radius, relative_radius(@known[at], k))
     }
   }
 
@@ -92,7 +95,7 @@ pub fn Expansion.is_regular_for(self, routine: Routine, accuracy: Accuracy, leng
 // Says whether a step of h is sure to have no force or singular point in it that the series miss.
 pub fn Expansion.foresees(self, routine: Routine, accuracy: Accuracy, h: F64) -> Bool {
   tolerance = accuracy.reachable_tolerance()
-  enclosures = enclosure.enclose(routine, @known, h, tolerance) else return false
+  enclosures = enclosure.enclose(routine, self, h, tolerance) else return false
   for at, variable in routine.variables {
     :scaled(factor, a) = variable.rate else continue
     missed = enclosures[a].error.times(float_size(factor)).times(h.abs())
