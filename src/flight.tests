@@ -122,6 +122,11 @@ test "an overflow that only too long a step would meet doesn't stop the flight" 
   expect is_close(fly("x' = 1 - exp(1000 * (x - 1))\nx(0) = 0", 2.0).state[0], 1.0)
 }
 
+test "a slow decay isn't stopped for an overflow that it never nears" {
+  arrival = fly("x' = -x^2\nx(0) = 1", 1e15, Accuracy { order: 60, tolerance: 1e-16 })
+  expect is_close(arrival.state[0], 1e-15)
+}
+
 test "a value that outgrows floats stops the flight" {
   expect fly("x' = x\nx(0) = 1e300", 100.0) fails Stopped { cause: some(_), .. }
 }
