@@ -127,6 +127,20 @@ test "a slow decay isn't stopped for an overflow that it never nears" {
   expect is_close(arrival.state[0], 1e-15)
 }
 
+type DecayPower = Int where 1 <= it <= 4
+type UsefulOrder = Int where 20 <= it <= 60
+type Decades = Int where 0 <= it <= 30
+
+test "a flight with nothing in its way gets to its end, however far that is" (
+  power: DecayPower,
+  order: UsefulOrder,
+  decades: Decades,
+) {
+  (end, accuracy) = (10.0.powi(decades), Accuracy { order: u32(order), tolerance: 1e-16 })
+  arrival = fly("x' = -x * (x / 1e30)^{power} / {power}\nx(0) = 1e30", end, accuracy)
+  expect is_close(arrival.state[0], 1e30 * (1.0 + end).pow(-1.0 / F64(power)), 1e-11)
+}
+
 test "a value that outgrows floats stops the flight" {
   expect fly("x' = x\nx(0) = 1e300", 100.0) fails Stopped { cause: some(_), .. }
 }
