@@ -20,15 +20,16 @@ Stopped is Shown {
   }
 }
 
-// One step may overflow just because it was too long. If this many in a row do, the overflow is in
-// the flight's path, and steps that are too short to change the state would creep on for ever.
+// A step may overflow just because it was too long. If overflow alone sets the length of this many
+// in a row, it's in the flight's path, and steps that are too short to change the state would creep
+// on for ever.
 const max_blocked_steps = 16
 
 pub type Flight {
   routine: read Routine,
   accuracy: Accuracy,
   pub readonly here: Expansion,
-  blocked_steps: Int = 0,  // How many of the latest steps were shortened to avoid an obstacle.
+  blocked_steps: Int = 0,  // How many of the latest steps were as long as an obstacle allowed.
   blurred: Size? = none,   // A series that rounding has blurred too much here to go on with.
 }
 
@@ -53,13 +54,14 @@ pub fn Flight.advance(edit self, end: F64) -> Expansion {
 
   remaining = (end - time).abs()
   var length = min(min(@here.proposed_length(@routine, @accuracy), remaining), F64.max_value())
-  var cause: Blocked? = none
+  var cause: Blocked? = none  // The obstacle, if any, that the last refused length met.
   loop {
     next_time = if length == remaining { end } else { time + length.copysign(end - time) }
     if next_time == time { fail Stopped { time, cause } }
 
+    var obstacle: Blocked? = none
     next = @attempt(next_time) catch blocked {
-      cause = blocked
+      obstacle = blocked
       none
     }
 
@@ -70,6 +72,7 @@ pub fn Flight.advance(edit self, end: F64) -> Expansion {
       return replace(edit @here, accepted)
     }
 
+    cause = obstacle
     length /= 2.0
   }
 }
