@@ -65,6 +65,20 @@ test "a tiny variable keeps its digits" {
   expect is_close(fly("x'' = -x\nx(0) = 1e-20\nx'(0) = 0", 100.0).state[0] * 1e20, 100.0.cos())
 }
 
+test "a tiny variable keeps its digits when its last terms are 0" {
+  (text, end, expected) = each(
+    ("x' = -t^2 * x\nx(0) = 1e-20", 3.0, 1e-20 * (-9.0).exp()),
+    ("x' = -x / 2e17\nx(0) = 1", 1e19, (-50.0).exp()),
+    ("x' = 1e20 * y\ny' = t^30\nx(0) = 0\ny(0) = 0", 0.3, 1e20 * 0.3.powi(32) / 992.0),
+  )
+
+  expect is_close(fly(text, end).state[0] / expected, 1.0)
+}
+
+test "a tiny variable isn't flown through its singular point" {
+  expect is_close(stop_time("x' = t^2 * x * (1e60 * x)\nx(0) = 1e-60", 2.0), 3.0.cbrt())
+}
+
 test "a variable can pass through 0, however flatly, or die away to it" {
   expect is_close(fly("x' = 20 * t^19\nx(-1) = 1", 1.0).state[0], 1.0)
   expect is_close(fly("x' = 20 * (t - 1e9)^19\nx(1e9) = 1e-300", 1e9 + 1.0).state[0], 1.0)
