@@ -75,6 +75,44 @@ test "a tiny variable keeps its digits when its last terms are 0" {
   expect is_close(fly(text, end).state[0] / expected, 1.0)
 }
 
+// The rates of x and y, and x's start. The rates go by `a` and `b`, which are x and y in a unit of
+// size, and `s`, which is the time since the start in a unit of time. y starts at 0.
+table Motion | x_rate: Str     | y_rate: Str      | x_start: Int {
+  decay      | "-10 * a"       | "a"              | 1
+  gapped     | "-s^2 * a"      | "0"              | 1
+  airy       | "b"             | "-8 * s * a"     | 1
+  forced     | "b"             | "s^3 - 9 * a"    | 0
+  saturating | "s^4 * (1 - a)" | "a^2"            | 0
+  flat       | "b"             | "(s / 3)^30"     | 0
+  quotient   | "b"             | "s^20 / (1 + s)" | 0
+}
+
+// Returns x after three units of time, in its unit of size.
+fn Motion.in_units(self, size: F64, time: F64, start: F64, accuracy: Accuracy) -> F64 {
+  text = "a = x / {size}\nb = y / {size}\ns = (t - {start}) / {time}\n"
+    + "x' = ({@x_rate}) * {size} / {time}\ny' = ({@y_rate}) * {size} / {time}\n"
+    + "x({start}) = {@x_start} * {size}\ny({start}) = 0"
+  fly(text, start + 3.0 * time, accuracy, max_steps: 5000).state[0] / size
+}
+
+type SizePower = Int where -40 <= it <= 20
+type TimeBits = Int where -20 <= it <= 60
+
+test "a flight is as accurate in any units, and from any epoch" (
+  size_power: SizePower,
+  time_bits: TimeBits,
+  starts_late: Bool,
+  is_rough: Bool,
+) {
+  motion = each(Motion.all)
+  tolerance = if is_rough { 1e-7 } else { 1e-16 }
+  accuracy = Accuracy { order: step.best_order(tolerance), tolerance }
+  time = 1.0.ldexp(time_bits)
+  start = if starts_late { 8e8 * time } else { 0.0 }
+  got = motion.in_units(10.0.powi(size_power), time, start, accuracy)
+  expect is_close(got / motion.in_units(1.0, 1.0, 0.0, usual), 1.0, 1e4 * tolerance)
+}
+
 test "a tiny variable isn't flown through its singular point" {
   expect is_close(stop_time("x' = t^2 * x * (1e60 * x)\nx(0) = 1e-60", 2.0), 3.0.cbrt())
 }
