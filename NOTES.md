@@ -30,8 +30,10 @@ None.
 - A flight stops where a divisor, or the argument of one of those, reaches 0 or is lost in rounding,
   even if the solution could go on, as for `sin(t)/t`. The rows before that point are kept.
 - A step may pass over a pulse, even one that floats can't resolve, if all that the pulse could do
-  is within the step's error for the variable's own size. For a force that's a whole power alone,
-  and starts as flatly as `t^30` does at 0, a size below 1 counts as 1.
+  is within the step's error for the variable's own size.
+- A variable that leaves 0 more flatly than the order can show, as with `x' = t^30`, begins with
+  very short steps. In a step of only a few floats of time, a size below 1 counts as 1. If such a
+  power is in an exponent, and no step is short enough for it, the flight stops.
 - Just short of a singular point, rounding can look like a pulse that floats can't resolve, as in
   `(1 - x)^t`. The flight then stops there, with that reason.
 - A flight also stops if a coefficient is too large for a float, which a very high order can cause.

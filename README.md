@@ -44,9 +44,10 @@ Each takes a model's file, or `-` for standard input.
 | | `--exact` | Use fractions, and refuse if anything would have to be rounded |
 
 The printed routine has `coefficients(t0, state, order)` and `step(t0, state, h, order)`. `fly`
-chooses each step's length itself. The tolerance is an aim and not a bound, and errors add up over a
-flight. Stiff equations take many steps, and a flight toward endless oscillation, as in `sin(1/t)`,
-runs until you stop it.
+chooses each step's length itself. The tolerance is relative to each variable's own size, in any
+units, though a variable or a part of its equation that's below about 1e-100 may lose digits. It's
+an aim and not a bound, and errors add up over a flight. Stiff equations take many steps, and a
+flight toward endless oscillation, as in `sin(1/t)`, runs until you stop it.
 
 The exit code is 1 for a mistake in the model or a flight that can't go on, as at a collision, and 2
 for a wrong option or a failure to read or write.

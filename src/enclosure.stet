@@ -11,7 +11,7 @@ import ./step { Expansion, margin, to_float }
 // A bound on how far a quantity is from its series, split by where the difference arose.
 pub data Error {
   ordinary: F64 = 0.0,  // in rounding, or in a series that follows its quantity to the tolerance
-  flat: F64 = 0.0,      // in a small product that starts too flatly for its series, as t^30 does
+  flat: F64 = 0.0,      // in a small product or quotient, which may start as flatly as t^30
   hidden: F64 = 0.0,    // in any other series, where it may be a pulse
 }
 
@@ -97,12 +97,9 @@ fn classified(
 ) -> Error {
   allowed = margin * tolerance
   if truncation <= allowed * size + F64.smallest_normal() { return Error { ordinary: truncation } }
-  if operation is :square(_) | :product(_, _) | :quotient(_, _) and is_blurred {
-    return Error { ordinary: truncation }
-  }
-
-  if operation is :square(_) | :product(_, _) and truncation <= allowed {
-    return Error { flat: truncation }
+  if operation is :square(_) | :product(_, _) | :quotient(_, _) {
+    if is_blurred { return Error { ordinary: truncation } }
+    if truncation <= allowed { return Error { flat: truncation } }
   }
 
   Error { hidden: truncation }

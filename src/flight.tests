@@ -113,6 +113,16 @@ test "a flight is as accurate in any units, and from any epoch" (
   expect is_close(got / motion.in_units(1.0, 1.0, 0.0, usual), 1.0, 1e4 * tolerance)
 }
 
+test "a part that underflows doesn't hold up the flight, though it's magnified" {
+  (text, end, expected) = each(
+    ("x' = 1e280 * t^30\nx(0) = 0", 1.0, 1e280 / 31.0),
+    ("x' = 1e250 * exp(-(t - 50)^2)\nx(0) = 0", 100.0, 1e250 * pi.sqrt()),
+    ("x' = 1e300 * y^6\ny' = y\nx(0) = 0\ny(0) = 1e-60", 100.0, 1e-60 * 600.0.exp() / 6.0),
+  )
+
+  expect is_close(fly(text, end, max_steps: 1000).state[0] / expected, 1.0, 1e-12)
+}
+
 test "a tiny variable isn't flown through its singular point" {
   expect is_close(stop_time("x' = t^2 * x * (1e60 * x)\nx(0) = 1e-60", 2.0), 3.0.cbrt())
 }
@@ -121,8 +131,8 @@ test "a variable can pass through 0, however flatly, or die away to it" {
   expect is_close(fly("x' = 20 * t^19\nx(-1) = 1", 1.0).state[0], 1.0)
   expect is_close(fly("x' = 20 * (t - 1e9)^19\nx(1e9) = 1e-300", 1e9 + 1.0).state[0], 1.0)
 
-  // Once its terms are too small for floats, only the absolute tolerance holds.
-  expect fly("x' = -x\nx(0) = 1", 2000.0).state[0].abs() < usual.tolerance
+  // Once it's tiny, it only has to stay so.
+  expect fly("x' = -x\nx(0) = 1", 2000.0).state[0].abs() < 1e-100
 }
 
 test "a polynomial solution takes one step" {
@@ -370,9 +380,9 @@ test "a long coast around a pulse is cheap" {
   expect fly(circle + "exp(-((r - 1.001) / 1e-6)^2)", 100.0).steps == fly(circle + "0", 100.0).steps
 }
 
-test "a flat start is passed in a few steps, even if they have to move a large variable" {
+test "a flat start is soon passed, even if its steps have to move a large variable" {
   arrival = fly("x' = 31 * (s - 1e9)^30\ns' = 1\nx(0) = 0\ns(0) = 1e9", 1.0)
-  expect arrival.steps < 30 and is_close(arrival.state[0], 1.0, 1e-4)
+  expect arrival.steps < 200 and is_close(arrival.state[0], 1.0, 1e-4)
 }
 
 test "a flat force of a large variable doesn't hold that variable still" {

@@ -9,8 +9,7 @@ import ./series
 pub type Order = u32 where it >= 2, "has to be at least 2"
 pub type Tolerance = F64 where 0.0 < it < 1.0, "has to be between 0 and 1"
 
-// The tolerance is the relative error to aim for in one step. The test of a step's end is more
-// lenient with a value below 1, whose error it takes as absolute.
+// The tolerance is the error to aim for in one step, relative to each variable's own size.
 pub data Accuracy { order: Order, tolerance: Tolerance }
 
 // The part of a series' radius of convergence that makes its last term as small as the tolerance.
@@ -21,6 +20,9 @@ fn Accuracy.reachable_tolerance(self) -> F64 { max(@tolerance, F64.epsilon()) }
 
 // How many times too large an estimated error has to be for a step to be refused.
 pub const margin = 16.0
+
+// Below this a quantity may lose digits, since its higher terms and their products can underflow.
+const tiny = 1e-100
 
 // The order that needs the least work for a tolerance (Jorba and Zou, 2005).
 pub fn best_order(tolerance: Tolerance) -> Order {
@@ -54,7 +56,7 @@ pub fn Expansion.proposed_length(self, routine: Routine, accuracy: Accuracy) -> 
     for at, variable in routine.variables {
       // A rate that's lost in rounding has no digits to follow, and would ask for steps that are
       // too short to move the state.
-      if @known[at][1].abs() < margin * @noise_in(variable.rate) { continue }
+      if @known[at][1].abs() < margin * noise_in(variable.rate, @noise) { continue }
       radius = min(radius, relative_radius(@known[at], k))
     }
   }
@@ -92,6 +94,13 @@ pub fn Expansion.is_regular_for(self, routine: Routine, accuracy: Accuracy, leng
   })
 }
 
+// A smaller variable's error is judged as if it had this size. A flat start, as in x' = t^30, is
+// all of a variable that starts at 0, however short the step. So steps shrink until it's tiny, or
+// until they're about as short as the clock can tell, and then an error is judged beside 1.
+fn Expansion.least_size(self, h: F64) -> F64 {
+  if h.abs() <= margin * F64.epsilon() * @time.abs() { 1.0 } else { tiny }
+}
+
 // Says whether a step of h is sure to have no force or singular point in it that the series miss.
 pub fn Expansion.foresees(self, routine: Routine, accuracy: Accuracy, h: F64) -> Bool {
   tolerance = accuracy.reachable_tolerance()
@@ -100,12 +109,10 @@ pub fn Expansion.foresees(self, routine: Routine, accuracy: Accuracy, h: F64) ->
     :scaled(factor, a) = variable.rate else continue
     missed = enclosures[a].error.times(float_size(factor)).times(h.abs())
 
-    // A pulse is judged by the variable's own size, so that even a weak one is felt. A flat start
-    // can't be, since it's all of a variable that starts at 0, however short the step.
+    // A pulse is judged by the variable's own size alone, so that even the weakest is felt.
     (allowed, size) = (margin * tolerance, enclosures[at].size)
-    if not (missed.hidden <= allowed * size and missed.flat <= allowed * size_of(size)) {
-      return false
-    }
+    is_flat_enough = missed.flat <= allowed * max(size, @least_size(h))
+    if not (missed.hidden <= allowed * size and is_flat_enough) { return false }
   }
 
   true
@@ -116,15 +123,25 @@ pub fn Expansion.foresees(self, routine: Routine, accuracy: Accuracy, h: F64) ->
 pub fn Expansion.leads_to(self, next: Expansion, routine: Routine, accuracy: Accuracy) -> Bool {
   h = next.time - @time
   tolerance = accuracy.reachable_tolerance()
+
+  // No shorter step would reduce the rounding in the equations themselves, or the digits that their
+  // tiny parts lose, so those are allowed for. A step reaches its time exactly, however late it is.
+  noise = rounding_noise(routine, next.known, (at, worst) => {
+    F64.epsilon() * tiny
+      + (if routine.operations[at] is :time { F64.epsilon() * h.abs() } else { worst })
+  })
+
   for at, variable in routine.variables {
     terms = @known[at]
-    allowed = margin * tolerance * max(size_of(terms[0]), size_of(next.known[at][0]))
+    size = max(max(terms[0].abs(), next.known[at][0].abs()), @least_size(h))
+    allowed = margin * tolerance * size
     rounding_error = F64.epsilon() * total_size(terms, h.abs())
 
-    // No shorter step would reduce the rounding in the equation itself, so that's allowed for.
-    mismatch =
-      (slope_at(terms, h) - next.known[at][1]).abs() - margin * next.noise_in(variable.rate)
-    truncation_error = mismatch * h.abs() / F64(terms.size)
+    // A tiny part can be magnified without limit, as in ln(x), and mustn't excuse a large error.
+    reach = h.abs() / F64(terms.size)
+    most_excused = noise_in(variable.rate, next.noise) * reach + tolerance
+    excused = (noise_in(variable.rate, noise) * reach).min_ignoring_nan(most_excused)
+    truncation_error = (slope_at(terms, h) - next.known[at][1]).abs() * reach - margin * excused
     if not (rounding_error <= allowed and truncation_error <= allowed) { return false }
   }
 
@@ -161,10 +178,10 @@ pub fn rounding_noise(
   noise
 }
 
-fn Expansion.noise_in(self, term: Term) -> F64 {
+fn noise_in(term: Term, noise: [F64]) -> F64 {
   match term {
     :constant(_) => 0.0
-    :scaled(factor, a) => float_size(factor) * @noise[a]
+    :scaled(factor, a) => float_size(factor) * noise[a]
   }
 }
 
