@@ -433,6 +433,7 @@ test "a pulse that rounding would spoil stops the flight" {
     ("1 / (1 + u^2)", 1e-6),
     ("u^2 / (1 + u^2)^3", 1e-6),
     ("cos(u / 1e6)^1e12", 1e-6),
+    ("ln(4 + u^2) - ln(1 + u^2)", 1e-8),
   )
 
   text = "u = (s - 1000000.3) / {width}\nx' = {formula}\ns' = 1\nx(0) = 0\ns(0) = 1e6"
