@@ -482,3 +482,35 @@ test "a pulse of any width is flown well, or the flight stops at it" (
   effect = (shape.area() * width).copysign(end - start) / (if goes_by_state { 0.7 } else { 1.0 })
   expect is_close(arrival.state[0] / effect, 1.0, if goes_by_state { 1e-7 } else { 1e-13 })
 }
+
+// Between them, these make a pulse by each operation that can. Most have long tails.
+const peaks: List<Text> = [
+  "exp(-u^2)",
+  "1 / (1 + u^2)",
+  "(2 + u) / (1 + u^2)",
+  "(1 + u^2)^-0.75",
+  "1 / sqrt(1 + u^2)",
+  "ln(4 + u^2) - ln(1 + u^2)",
+  "20 - ln(1 + u^2)",
+]
+
+type StateFineness = Int where 5 <= it <= 14
+
+test "a pulse in the state has the effect that it has in the time, or the flight stops" (
+  fineness: StateFineness,
+  is_backward: Bool,
+) {
+  // The flight starts 100 widths from the pulse, to the last bit, and s moves one width each
+  // second.
+  width = 1.0.ldexp(20 - fineness * 10 / 3)
+  end = if is_backward { -200.0 } else { 200.0 }
+  equation = "x' = {each(peaks)}\nx(0) = 0\n"
+  by_time = fly("u = t - {end / 2.0}\n{equation}", end)
+  text = "u = (s - 1e6) / {width}\n{equation}s' = {width}\ns(0) = 1e6 - {end / 2.0} * {width}"
+  by_state = fly(text, end) catch Stopped(_) {
+    expect fineness > 8
+    return
+  }
+
+  expect is_close(by_state.state[0] / by_time.state[0], 1.0, 1e-6)
+}
