@@ -44,7 +44,8 @@ fn first_blurred(routine: Routine, point: Expansion, noise: [F64]) -> Size? {
   none
 }
 
-// A pulse is made by an exponential, by a steep power, or by a divisor that dips and rises again.
+// A pulse is made by an exponential, by a steep power, or by a divisor or a logarithm's argument
+// that dips and rises again. A square root only makes a corner there.
 fn is_blurred(routine: Routine, point: Expansion, noise: [F64], at: Size) -> Bool {
   match routine.operations[at] {
     :exponential(a) => Quantity(point, noise, a).blurs_as_exponent()
@@ -56,7 +57,7 @@ fn is_blurred(routine: Routine, point: Expansion, noise: [F64], at: Size) -> Boo
         and is_steep_whole_power(routine, at)
         and Quantity(point, noise, at).logarithm().blurs_as_exponent()
     }
-    :quotient(_, a) | :power(a, _) => Quantity(point, noise, a).blurs_as_divisor()
+    :quotient(_, a) | :power(a, _) | :logarithm(a) => Quantity(point, noise, a).blurs_as_divisor()
     else => false
   }
 }
