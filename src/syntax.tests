@@ -41,6 +41,16 @@ test reading {
   "1e-99999999999999999999" => "rounded"
 }
 
+fn number_in(text: Str) -> Constant {
+  :number(value) = parse_expression(text) else panic("that was a number")
+  value
+}
+
+test "a decimal that's too long to keep is rounded, and not refused" {
+  third = number_in("0." + "3".repeat(20_000))
+  expect third.exact is none and third.to_float() == 1.0 / 3.0
+}
+
 test "each kind of statement is read, with its line" {
   one = Expression.number(Constant.from_int(1))
   expect parse("# A model\nk = 1\r\n\nx'' = k\nx'(1) = 1\nuntil 1\nuntil_then = 1") == [
