@@ -51,6 +51,20 @@ test "a decimal that's too long to keep is rounded, and not refused" {
   expect third.exact is none and third.to_float() == 1.0 / 3.0
 }
 
+type Thousands = Int where 0 <= it <= 30
+
+test "a decimal has its value, however many digits spell it" (
+  whole: u16,
+  exponent: i8,
+  thousands: Thousands,
+) {
+  (count, plain) = (1000 * thousands, number_in("{whole}e{exponent}"))
+  zeros = "0".repeat(count)
+  expect number_in("{whole}.{zeros}e{exponent}") == plain
+  expect number_in("{whole}{zeros}e{Int(exponent) - count}") == plain
+  expect number_in("0.{zeros}{whole}e{Int(exponent) + count + "{whole}".size}") == plain
+}
+
 test "each kind of statement is read, with its line" {
   one = Expression.number(Constant.from_int(1))
   expect parse("# A model\nk = 1\r\n\nx'' = k\nx'(1) = 1\nuntil 1\nuntil_then = 1") == [
