@@ -1,4 +1,5 @@
 // The numbers in a model, which stay exact for as long as they can.
+import big
 import ./fraction { Fraction }
 import ./rational { Rational }
 
@@ -56,6 +57,19 @@ pub fn Constant.from_fraction(take value: Fraction) -> Constant {
 
   if value.bit_length() > max_exact_bits { return Constant.rounded(value.to_float()) }
   Constant.exactly(value)
+}
+
+// Returns mantissa * 10^exponent. Either factor may be too long to keep when their product isn't.
+pub fn Constant.from_decimal(mantissa: big.Integer, exponent: big.Integer) -> Constant {
+  if mantissa.is_zero() { return Constant.from_int(0) }
+  digits = Fraction.whole(mantissa)
+  max_bits = max_exact_bits + digits.bit_length()
+  if Fraction.from_int(10).power(Fraction.whole(exponent), max_bits) is some(scale) {
+    return Constant.from_fraction(digits.times(scale))
+  }
+
+  // The scale outweighs the digits by far more than the range of floats.
+  if exponent.negative { Constant.rounded(0.0) } else { fail Undefined.too_large }
 }
 
 pub fn Constant.rounded(value: F64) -> Constant {

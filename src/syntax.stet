@@ -3,7 +3,6 @@ import big
 import scan
 import system
 import ./constant { Constant, Undefined }
-import ./fraction { Fraction }
 
 pub type Operator = add | subtract | multiply | divide | raise
 pub type Function = sqrt | sin | cos | exp | ln
@@ -174,14 +173,9 @@ fn parse_number(edit input: scan.Scanner) -> Constant {
       else fail input.error("expected the exponent's digits")
   }
 
-  decimal_value(mantissa, exponent.sub_int(decimals.size)) catch Undefined(reason) {
+  Constant.from_decimal(mantissa, exponent.sub_int(decimals.size)) catch Undefined(reason) {
     fail input.error_at(start, reason.message)
   }
 }
 
 fn parse_whole(text: Str) -> big.Integer? { big.Integer.parse_decimal(text, system.no_limit) }
-
-fn decimal_value(mantissa: big.Integer, exponent: big.Integer) -> Constant {
-  scale = Constant.from_int(10).power(Constant.from_fraction(Fraction.whole(exponent)))
-  Constant.from_fraction(Fraction.whole(mantissa)).times(scale)
-}
