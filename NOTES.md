@@ -1,7 +1,15 @@
 # Notes
 
 ## Open questions about the spec
-None.
+- **Should a square root's corner stop a flight if rounding blurs it?** It doesn't, so that a smoothed
+  ramp such as `u + sqrt(u^2 + 1e-12)` flies. But two corners can make a pulse, as in
+  `sqrt(4 + u^2) - sqrt(1 + u^2)`. With `u = (s - 1000000.3) / 1e-8` its effect is 0.07% off, and
+  nothing says so. Stopping would refuse sharp ramps too.
+- **Should a constant that's too small for a float be refused,** as one that's too large is? Outside
+  the exact mode it counts as 0, so `x' = 1e-400 * exp(t)` leaves x at 0, against rule 7, and
+  `sqrt(2e-400)` is 0. Refusing it would also refuse a term that really is negligible.
+- **Should a flight have a limit on its steps?** It has none, since a long flight may need millions.
+  So `x' = sin(1/t)` never gets to t = 0 and never stops, against rule 6.
 
 ## Rules that must always hold
 1. Every coefficient is computed only from ones that are already available.
@@ -34,6 +42,8 @@ None.
 - A variable that leaves 0 more flatly than the order can show, as with `x' = t^30`, begins with
   very short steps. In a step of only a few floats of time, a size below 1 counts as 1. If such a
   power is in an exponent, and no step is short enough for it, the flight stops.
+- A singular point is only found as accurately as the flight goes. With `--tolerance 1e-3`,
+  `x' = x^2` from 1 gets to t = 1.0001, though its solution ends at 1.
 - Just short of a singular point, rounding can look like a pulse that floats can't resolve, as in
   `(1 - x)^t`. The flight then stops there, with that reason.
 - A flight also stops if a coefficient is too large for a float, which a very high order can cause.

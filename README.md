@@ -67,11 +67,13 @@ Floats set these limits. Beyond the first three, the flight stops at the pulse a
   rounded at each step. The pulse's relative error is about 1e-16 times the value over the width.
   The flight stops if rounding changes the force by more than 1e-7, and just short of that the
   pulse's effect is right to about 1e-6. The same goes for a time that's rounded before the pulse's
-  middle is subtracted, as in `t / 5 - 680`.
+  middle is subtracted, as in `t / 5 - 680`. A pulse that's a difference of square roots has the
+  same error, but isn't stopped.
 - **Its coefficients have to fit in floats.** At order 20 it has to be wider than about 1e-14, and a
   higher order needs more. No part of its formula may overflow during the flight, as the `exp` in
   `1 / (1 + exp(3400 - t))` does at t = 0.
-- A force below about 1e-200 may lose digits, and one below 1e-308 counts as 0.
+- A force below about 1e-200 may lose digits. Any part of its formula that's below 1e-308 may count
+  as 0, even if the rest would magnify it.
 
 A pulse with steep sides counts as being as narrow as they are. The message says that a pulse is too
 brief, or, where floats can't tell it from a singular point, that the steps have shrunk to nothing
@@ -98,8 +100,9 @@ or a number is too large.
   computing it.
 - **A product with a constant, or a division by one, adds no series multiplication.** Any expression
   of numbers and of constants' names counts as a constant. Dropping unused series adds none either,
-  and leaves each rate the same operations in the same order. So a model that's linear, with
-  constant coefficients, has none in the routine that's printed and flown.
+  and leaves each rate the same operations in the same order. So a model that's linear in its
+  variables and the time, with constant coefficients, has none in the routine that's printed and
+  flown. A force such as `sin(t)` or `t^2` needs its own.
 - **No routine has the same operation on the same series twice,** even as `x*y` and `y*x`. A
   fraction is always in lowest terms, so exact constants with the same value count as the same,
   however they're written.
@@ -121,9 +124,9 @@ in src/proofs/.
   get the program's coefficients and first steps to the last bit. For that it adds from left to
   right, and is given the program's powers, sines and the like, which may differ from its own in the
   last bit. One more model runs as it's printed, and is also compared with Runge-Kutta.
-- A flight's accuracy, against Kepler's equation, Arenstorf's orbit and conserved quantities, and
-  that a flight stops at a singular point. Each step is also checked against the equations as it's
-  taken.
+- A flight's accuracy, against Kepler's equation, Arenstorf's orbit, conserved quantities and the
+  same flight in other units, and that a flight stops at a singular point. Each step is also checked
+  against the equations as it's taken.
 - That every pulse is felt. Generated pulses of many shapes, widths and strengths are compared with
   their known effects, and have to stop the flight if they lead to a singular point or are too
   narrow for floats. The bounds on a step are compared with the values at points along it. They
