@@ -1,8 +1,8 @@
 # Notes
 
 ## Open questions about the spec
-- **Should a square root's corner stop a flight if rounding blurs it?** It doesn't, so that a smoothed
-  ramp such as `u + sqrt(u^2 + 1e-12)` flies. But two corners can make a pulse, as in
+- **Should a square root's corner stop a flight if rounding blurs it?** It doesn't, so that a
+  smoothed ramp such as `u + sqrt(u^2 + 1e-12)` flies. But two corners can make a pulse, as in
   `sqrt(4 + u^2) - sqrt(1 + u^2)`. With `u = (s - 1000000.3) / 1e-8` its effect is 0.07% off, and
   nothing says so. Stopping would refuse sharp ramps too.
 - **Should a constant that's too small for a float be refused,** as one that's too large is? Outside
