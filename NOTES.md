@@ -1,17 +1,15 @@
 # Notes
 
 ## Open questions about the spec
-- **Should a square root's corner stop a flight if rounding blurs it?** It doesn't, so that a
-  smoothed ramp such as `u + sqrt(u^2 + 1e-12)` flies. But two corners can make a pulse, as in
-  `sqrt(4 + u^2) - sqrt(1 + u^2)`. With `u = (s - 1000000.3) / 1e-8` its effect is 0.07% off, and
-  nothing says so. Stopping would refuse sharp ramps too.
-- **Should a constant that's too small for a float be refused,** as one that's too large is? Outside
-  the exact mode it counts as 0, so `x' = 1e-400 * exp(t)` leaves x at 0, against rule 7, and
-  `sqrt(2e-400)` is 0. Refusing it would also refuse a term that really is negligible.
-- **Should a flight have a limit on its steps?** It has none, since a long flight may need millions.
-  So `x' = sin(1/t)` never gets to t = 0 and never stops, against rule 6.
+- **Should a ball that's stopped dead stay on its floor?** After `set h' = 0` it starts on B, which
+  isn't an event, so it falls on unless the event also switches gravity off. Any rebound at all is
+  caught. Stopping the flight would also refuse a craft that halts at a mark and moves off again.
+- **Should a `stop` win a tie with a singular point?** It doesn't: if an equation or a condition has
+  `sqrt(h)`, a flight fails just short of `h falls to 0 stop`. That point isn't beyond the stop, and
+  with `1 / h` its row would be wrong.
 
 ## Rules that must always hold
+These hold within the limits that README.md gives.
 1. Every coefficient is computed only from ones that are already available.
 2. For polynomial equations with fractional inputs, the exact mode gives the true coefficients. It
    never passes off a rounded number as exact.
@@ -20,6 +18,11 @@
 5. The routine that's printed is the one that's flown.
 6. A flight that can't go on stops and says so. It never prints numbers from beyond that point.
 7. A flight that ends without complaint has felt every force in its equations, however brief.
+8. No crossing that floats can resolve is missed or reported twice, however brief it is and however
+   long the step.
+9. Nothing that lies beyond a `stop`, or that a `set` averts, prints a row or makes the flight fail.
+10. A bouncing ball never falls through its floor.
+11. A model without events gives the same output as it did before there were events, as fast.
 
 ## Other rules
 - The exact mode answers equations that aren't polynomial if it needs no irrational number, as for
@@ -31,7 +34,7 @@
   refuses `(x + pi) - (x + pi)` as it does `pi - pi`, and `pi*x - pi*x` isn't a constant.
 - Products and sums are grouped as they're written, so `x*y*z` and `z*y*x` share nothing, and
   `x + 1 - x` isn't seen to be a constant. Naming a quantity makes sure that it's shared.
-- What no equation needs is left out of the routine, so `0 * sqrt(x)` doesn't mind a negative x.
+- What no equation or event needs is left out of the routine, so `0 * sqrt(x)` doesn't mind a negative x.
   `x^0` is 1, even at 0.
 - A whole power that isn't negative works for any base. A negative whole power needs a base that
   isn't 0, and any other power, `sqrt` and `ln` need a positive one. A constant 0 has a square root.
@@ -47,10 +50,19 @@
 - Just short of a singular point, rounding can look like a pulse that floats can't resolve, as in
   `(1 - x)^t`. The flight then stops there, with that reason.
 - A flight also stops if a coefficient is too large for a float, which a very high order can cause.
-- `--every` counts from the start, and the end always gets a row. It doesn't change the steps.
+- `--every` counts from the start, and the end always gets a row. It changes no step or event.
 - A constant of more than 65,536 bits (about 20,000 digits) is rounded, so the exact mode refuses
   it. Coefficients have no such limit, apart from the first one of a root or of a negative or
   fractional power.
 - An expression can nest 1,000 deep. Names are ASCII, and `t`, `pi`, `until` and the functions'
   names are taken.
 - In the printed routine `x'` is `x_dot`, and a name that would clash gets a trailing underscore.
+- Outside the exact mode a constant that's too small for floats counts as 0, as `1e-400` does.
+- An event's `stop` or `set` is on the line where its condition ends, and a comma may end a line.
+  An event's name has no primes, and may be the name of anything but another event.
+- An event sees the names that are defined above it. A constant in it that has no value, such as
+  `1/0`, is a mistake in the model, even for `series` and even if the event never happens.
+- A new value is undefined where an equation would be, so `sqrt(x)` needs a positive x there too.
+  Its event then gets no row.
+- Events are at the same time if rounding can't tell their times apart. All of them happen, even if
+  an earlier line's `set` takes a later one's A away from B.
