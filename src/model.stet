@@ -205,7 +205,7 @@ pub fn from_statements(statements: [Statement]) -> Model {
 
   start = flight.start_values(declared)
   start_time = flight.start_time else panic("every start value has a time")
-  routine = builder.routine.without_unused()
+  routine = builder.routine.without_unused().routine
   prove routine.names() == variables and routine.rates() == builder.routine.rates()
   prove start.map(value => some(value)) == flight.start
   Model { routine, start_time, start, end_time: flight.end_time }

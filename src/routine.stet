@@ -326,18 +326,41 @@ pub fn Routine.add(edit self, requested: Operation, line: Int) -> Size {
   at
 }
 
-// Returns this routine without the series that no variable's rate depends on.
-pub fn Routine.without_unused(self) -> Routine {
-  claim result.variables.size == @variables.size
-  claim result.convolution_count() <= @convolution_count()
+// Some terms, and a routine that works them out.
+pub data Excerpt { routine: Routine, terms: List<Term> }
+
+// Says that the excerpt does the same arithmetic for these terms as the whole routine, and no more.
+pub spec fn Excerpt.is_of(self, whole: Routine, terms: [Term]) -> Bool {
+  @routine.variables.size == whole.variables.size
+    and (every at, variable in whole.variables { @routine.variables[at].name == variable.name })
+    and @routine.convolution_count() <= whole.convolution_count()
+    and @terms.size == terms.size
+    and every at, term in terms {
+      @terms[at].is_within(@routine.operations.size)
+        and @routine.formula(@terms[at]) == whole.formula(term)
+    }
+}
+
+// Returns this routine without the series that neither a variable's rate nor a term depends on.
+pub fn Routine.without_unused(self, terms: [Term] = []) -> Excerpt {
+  claim result.is_of(self, terms)
   claim every at, variable in @variables {
-    result.variables[at].name == variable.name
-      and result.formula(result.variables[at].rate) == @formula(variable.rate)
+    result.routine.formula(result.routine.variables[at].rate) == @formula(variable.rate)
   }
+
+  var kept = @excerpt(@variables.map(variable => variable.rate) + terms)
+  moved_terms = kept.terms.split_off(@variables.size)
+  for at, rate in kept.terms { kept.routine.set_rate(at, rate) }
+  Excerpt { routine: kept.routine, terms: moved_terms }
+}
+
+// Keeps only the series that the terms depend on. The variables stand still.
+pub fn Routine.excerpt(self, terms: [Term]) -> Excerpt {
+  claim result.is_of(self, terms)
 
   var kept = Routine(List.filled_by(@variables.size, at => (@variables[at].name, @lines[at])))
   var moved = Map<Size, Size>()
-  is_used = @used_series()
+  is_used = @used_series(terms)
   spec var origins = range_list(0, @variables.size)
   proof variables_are_copies(self, kept)
   for at, operation in @operations {
@@ -362,27 +385,18 @@ pub fn Routine.without_unused(self) -> Routine {
 
   proof part_has_no_more_convolutions(kept.operations, @operations, origins)
   proof part_has_same_formulas(kept.operations, @operations, origins)
-  spec operations = kept.operations
-  for at, variable in @variables {
-    invariant kept.operations == operations and kept.variables.size == @variables.size
-    invariant every index, each in @variables { kept.variables[index].name == each.name }
-    invariant every done in 0..at {
-      kept.formula(kept.variables[done].rate) == @formula(@variables[done].rate)
-    }
+  moved_terms = terms.map(term => match term {
+    :constant(value) => Term.constant(value)
+    :scaled(factor, series) => Term.scaled(factor, moved[series])
+  })
 
-    kept.set_rate(at, match variable.rate {
-      :constant(value) => :constant(value)
-      :scaled(factor, series) => :scaled(factor, moved[series])
-    })
-  }
-
-  kept
+  Excerpt { routine: kept, terms: moved_terms }
 }
 
-fn Routine.used_series(self) -> List<Bool> {
+fn Routine.used_series(self, terms: [Term]) -> List<Bool> {
   var is_used = List.filled(@operations.size, false)
-  for variable in @variables {
-    if variable.rate is :scaled(_, series) { is_used[series] = true }
+  for term in terms {
+    if term is :scaled(_, series) { is_used[series] = true }
   }
 
   for at, operation in reverse @operations {

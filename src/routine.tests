@@ -33,8 +33,25 @@ test "unused series are dropped, but a needed companion stays" {
   routine.set_rate(0, :scaled(two, routine.add(:cosine(angle), 5)))
   routine.set_rate(1, :constant(two))
 
-  kept = routine.without_unused()
+  kept = routine.without_unused().routine
   expect kept.operations[2..] == [:sum(0, 1), :sine(2), :cosine(2)]
   expect kept.lines == [1, 2, 4, 5, 5]
   expect kept.variables.map(variable => variable.rate) == [:scaled(two, 4), :constant(two)]
+}
+
+test "a term keeps its series, beside the rates or without them" {
+  two = Constant.from_int(2)
+  var routine = with_x_and_y()
+  _ = routine.add(:sqrt(0), 3)
+  routine.set_rate(0, :scaled(two, routine.add(:product(0, 1), 4)))
+  terms = [Term.scaled(two, routine.add(:logarithm(1), 5)), Term.constant(two)]
+
+  beside = routine.without_unused(terms)
+  expect beside.routine.operations[2..] == [:product(0, 1), :logarithm(1)]
+  expect beside.routine.variables[0].rate == :scaled(two, 2)
+  expect beside.terms == [:scaled(two, 3), :constant(two)]
+
+  alone = routine.excerpt(terms)
+  expect alone.routine.operations[2..] == [:logarithm(1)]
+  expect alone.terms == [:scaled(two, 2), :constant(two)]
 }

@@ -1,4 +1,4 @@
-// `without_unused` copies some of a routine's operations, in order. `origins` has the position that
+// `excerpt` copies some of a routine's operations, in order. `origins` has the position that
 // each copy came from.
 part of routine
 
