@@ -42,6 +42,22 @@ test "the exact mode refuses a rounded start" with scenarios {
   })
 }
 
+test "series ignores events, unless they're mistaken" with scenarios {
+  text = "event = 2\nstop' = event * stop\n"
+    + "event full when sin(stop) rises to pi / 4 set stop = sqrt(2)\nstop(0) = 1\n"
+  mistaken = "g = 2\nh'' = -g\nh(0) = 100\nh'(0) = 0\n"
+    + "event lighter when t rises to 1 set g = 1\nuntil 4\n"
+  with_tool(() => {
+    expect run_command("series - --exact --order 3", input: text) == CommandResult {
+      stdout: "# Entry k is the coefficient of h^k, where h is the time since t = 0.\n"
+        + "stop[0] = 1\nstop[1] = 2\nstop[2] = 2\nstop[3] = 4/3\n",
+    }
+
+    expect run_command(each("series -", "fly - --no-routine"), input: mistaken)
+      == refusal("line 5: g isn't a variable, so it can't be set")
+  })
+}
+
 test "a missing file or a wrong option exits with 2" with scenarios {
   with_tool(() => {
     expect run_command("series x")

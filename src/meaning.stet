@@ -67,6 +67,7 @@ pub spec fn is_linear_statement(statement: Statement, constants: SpecSet<Text>) 
   match statement.meaning {
     :definition(_, value) | :equation(_, _, value) | :until(value) => is_linear(value, constants)
     :start(_, time, value) => is_linear(time, constants) and is_linear(value, constants)
+    :event(_, _, _, _) => true
   }
 }
 

@@ -1,9 +1,10 @@
-// Turns the text of a model into its routine and its sample flight.
+// Turns the text of a model into its routine, its events and its sample flight.
 part proofs/model
 
 import math
 import ./algebra { Builder }
 import ./constant { Constant, Undefined }
+import ./event { Event, Events }
 import ./formula { Formula, Inputs }
 import ./meaning {
   Scope, are_variables_of, is_declared, scope_at, variable_count, value_after, value_of,
@@ -14,13 +15,14 @@ import ./quantity { Case, Quantity, gives, is_combination }
 import ./rational
 import ./routine { Routine, Term }
 import ./scalar { Scalar }
-import ./syntax { Expression, Function, Statement }
+import ./syntax { Assignment, Expression, Function, Statement }
 
 pub data Model {
-  routine: Routine,
+  routine: Routine,  // This has only what the equations need.
   start_time: Constant,
   start: List<Constant>,  // Each variable's value at the start time.
   end_time: Constant?,
+  events: Events?,
 } where start.size == routine.variables.size
 
 // Says that the variables, their rates and their start are the ones that the statements give.
@@ -144,6 +146,7 @@ pub fn from_statements(statements: [Statement]) -> Model {
 
   prove are_positions_of(variables, positions)
   proof first_scope_is_described(statements, variables, builder, names)
+  first_names = names
   var flight = Flight { start: List.filled(declared.size, none) }
   for done, statement in statements {
     invariant all_held(builder, names) and builder.routine.names() == variables
@@ -194,6 +197,7 @@ pub fn from_statements(statements: [Statement]) -> Model {
 
         flight.end_time = evaluate_constant(edit builder, names, time)
       }
+      :event(_, _, _, _) => {}
     }
 
     proof {
@@ -208,7 +212,65 @@ pub fn from_statements(statements: [Statement]) -> Model {
   routine = builder.routine.without_unused().routine
   prove routine.names() == variables and routine.rates() == builder.routine.rates()
   prove start.map(value => some(value)) == flight.start
-  Model { routine, start_time, start, end_time: flight.end_time }
+  events = read_events(builder, statements, copy first_names, names, positions)
+  Model { routine, start_time, start, end_time: flight.end_time, events }
+}
+
+// Events are read after everything else. Otherwise they could change the order of the equations'
+// operations, and with it their rounding. `names` grows into `last_names`, a definition at a time.
+fn read_events(
+  take builder: Builder,
+  statements: [Statement],
+  take names: Names,
+  last_names: Names,
+  positions: Map<Text, Size>,
+) -> Events? {
+  proved require all_held(builder, names) and all_held(builder, last_names)
+
+  var list = List<Event>(), differences = List<Term>(), seen = Set<Text>()
+  for statement in statements {
+    if statement.meaning is :definition(name, _) { names[name] = last_names[name] }
+    :event(name, difference, direction, written) = statement.meaning else continue
+    if seen.has(name) {
+      fail mistake(statement.line, "there's already an event called {name}")
+    }
+
+    seen.add(name)
+
+    builder.line = statement.line
+    differences.push(evaluate(edit builder, names, difference))
+    action: event.Action = match written {
+      :report => :report
+      :stop => :stop
+      :set(assignments) => read_assignments(edit builder, names, positions, assignments)
+    }
+
+    list.push(Event { name, line: statement.line, direction, action })
+  }
+
+  if list.is_empty() { return none }
+  Events { list, conditions: builder.routine.without_unused(differences) }
+}
+
+fn read_assignments(
+  edit builder: Builder,
+  names: Names,
+  positions: Map<Text, Size>,
+  assignments: [Assignment],
+) -> event.Action {
+  proved require all_held(builder, names)
+
+  var variables = List<Size>(), values = List<Term>()
+  for assignment in assignments {
+    name = assignment.name
+    at = positions.get(name)
+      else fail mistake(builder.line, "{name} isn't a variable, so it can't be set")
+    if variables.has(at) { fail mistake(builder.line, "this event sets {name} twice") }
+    variables.push(at)
+    values.push(evaluate(edit builder, names, assignment.value))
+  }
+
+  :set(variables, builder.routine.excerpt(values))
 }
 
 // Reads a constant that stands alone, such as "2 * pi".

@@ -74,3 +74,30 @@ test "nothing can be defined in a circle" {
     == "1: b isn't a variable, and isn't defined above this line"
   expect complaint("x' = x'") == "1: x' isn't a variable, and isn't defined above this line"
 }
+
+fn event_complaint(rest: Str) -> Text {
+  complaint("g = 2\nh'' = -g\nh(0) = 1\nh'(0) = 0\nevent e when h crosses {rest}")
+}
+
+test event_complaint {
+  "0 set h = g, h' = t"         => "none"
+  "0\nevent e when t crosses 1" => "6: there's already an event called e"
+  "0 set g = 1"                 => "5: g isn't a variable, so it can't be set"
+  "0 set t = 1"                 => "5: t isn't a variable, so it can't be set"
+  "0 set h'' = 1"               => "5: h'' isn't a variable, so it can't be set"
+  "0 set h' = 1, h = 1, h' = 1" => "5: this event sets h' twice"
+  "0 set h = 1 / 0"             => "5: this divides by zero"
+  "k\nk = 1"                    => "5: k isn't a variable, and isn't defined above this line"
+}
+
+test "events leave the equations' routine as it is, wherever they're written" {
+  start = "x(0) = 1\ny(0) = 1"
+  equations = "x' = sin(x) * exp(y)\ny' = exp(y) - sin(x)\n{start}"
+  with_event = read("event e when exp(y) crosses ln(x) set x = sqrt(y)\n{equations}")
+  expect with_event.routine == read("\n{equations}").routine
+}
+
+test "a condition shares its work with the equations, and a new value adds none to them" {
+  text = "x' = sqrt(x^2 + 1)\nx(0) = 1\nevent e when 3 * sqrt(1 + x*x) crosses 5 set x = exp(x)"
+  expect read(text).events?.conditions.routine.convolution_count() == 2
+}

@@ -67,7 +67,7 @@ pub spec fn ExactSolution.satisfies(self, statements: [Statement], at: Int, orde
 
   scope = scope_at(statements, at, @names, @inputs())
   match statements[at].meaning {
-    :definition(_, _) | :until(_) => true
+    :definition(_, _) | :until(_) | :event(_, _, _, _) => true
     :start(name, time, value) => {
       own = @get(name) else return false
       (if value_of(time, scope) is some(when) { @start_time == when.series().at(0) })

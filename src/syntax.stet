@@ -22,6 +22,13 @@ pub type Meaning =
   | equation(name: Text, order: Size, value: Expression)
   | start(name: Text, time: Expression, value: Expression)
   | until(time: Expression)
+  | event(name: Text, difference: Expression, direction: Direction, action: Action)
+
+// How an event's difference, A - B, has to reach 0 as time increases.
+pub type Direction = rises | falls | crosses
+
+pub type Action = report | stop | set(List<Assignment>)
+pub data Assignment { name: Text, value: Expression }
 
 pub data Statement { line: Int, meaning: Meaning }
 
@@ -68,6 +75,7 @@ fn parse_statement(edit input: scan.Scanner) -> Meaning {
   if input.eat_keyword("until", name_bytes) { return :until(parse_sum(edit input)) }
 
   name = parse_name(edit input) else fail input.error("expected a name")
+  if name == "event" and is_at_name(edit input) { return parse_event(edit input) }
   if input.eat_token("(") {
     time = parse_enclosed(edit input)
     input.expect_token("=")
@@ -80,9 +88,53 @@ fn parse_statement(edit input: scan.Scanner) -> Meaning {
   if order == 0 { :definition(name, value) } else { :equation(name.cut('\'').0, order, value) }
 }
 
+// An event's words only count where no name could stand, so they stay free as names.
+fn parse_event(edit input: scan.Scanner) -> Meaning {
+  name = copy input.eat_word(name_bytes)
+  expect_keyword(edit input, "when")
+  left = parse_sum(edit input)
+  direction = parse_direction(edit input)
+  difference = chain(left, [Link { operator: :subtract, operand: parse_sum(edit input) }])
+  :event(name, difference, direction, parse_action(edit input))
+}
+
+fn parse_direction(edit input: scan.Scanner) -> Direction {
+  for direction in Direction.all {
+    if not input.eat_keyword(direction.name, name_bytes) { continue }
+    if direction is not :crosses { expect_keyword(edit input, "to") }
+    return direction
+  }
+
+  fail input.error("expected \"rises to\", \"falls to\" or \"crosses\"")
+}
+
+fn parse_action(edit input: scan.Scanner) -> Action {
+  // On a new line, either word would be a name that starts the next statement.
+  if input.skip_to_token() is none or starts_line(input) { return :report }
+  if input.eat_keyword("stop", name_bytes) { return :stop }
+  if not input.eat_keyword("set", name_bytes) {
+    fail input.error("expected an operator, \"stop\", \"set\" or a new line")
+  }
+
+  var assignments = List<Assignment>()
+  loop {
+    name = parse_name(edit input) else fail input.error("expected a variable to set")
+    input.expect_token("=")
+    assignments.push(Assignment { name, value: parse_sum(edit input) })
+    if not input.eat_token(",") { return :set(assignments) }
+  }
+}
+
+fn expect_keyword(edit input: scan.Scanner, keyword: Str) {
+  if not input.eat_keyword(keyword, name_bytes) { fail input.error("expected \"{keyword}\"") }
+}
+
+fn is_at_name(edit input: scan.Scanner) -> Bool {
+  input.skip_to_token() is some(first) and (first.is_letter() or first == '_')
+}
+
 fn parse_name(edit input: scan.Scanner) -> Text? {
-  first = try input.skip_to_token()
-  if not (first.is_letter() or first == '_') { return none }
+  if not is_at_name(edit input) { return none }
 
   start = input.offset()
   input.skip_while(name_bytes)

@@ -76,6 +76,39 @@ test "each kind of statement is read, with its line" {
   ]
 }
 
+test "an event has a condition, and may have an action" {
+  (a, b) = (Expression.name("a"), Expression.name("b'"))
+  difference = Expression.chain(a, [Link { operator: :subtract, operand: b }])
+  text = "event e when a rises to b'\nevent f when a falls to b' stop\n"
+    + "event g when a crosses b' set a = b',\n  b' = a"
+  swap: List<Assignment> = [Assignment { name: "a", value: b }, Assignment { name: "b'", value: a }]
+  expect parse(text) == [
+    Statement { line: 1, meaning: :event("e", difference, :rises, :report) },
+    Statement { line: 2, meaning: :event("f", difference, :falls, :stop) },
+    Statement { line: 3, meaning: :event("g", difference, :crosses, :set(swap)) },
+  ]
+}
+
+test "an event's words stay free as names" {
+  word = each("event", "when", "rises", "falls", "to", "crosses", "stop", "set")
+  next = each("{word} = 1", "{word}' = 1", "{word}(0) = 1")
+  action = each("", "stop", "set {word} = {word}")
+  statements = parse("event {word} when {word} rises to {word} {action}\n{next}")
+  expect statements.size == 2 and statements[1].meaning == parse(next)[0].meaning
+  expect statements[0].meaning is :event(name, _, :rises, _) and name == word
+}
+
+test "a malformed event is refused" {
+  expect complaint("event e x crosses 1") == "1:9: expected \"when\""
+  expect complaint("event e when x rises 1") == "1:22: expected \"to\""
+  expect complaint("event e when x = 1")
+    == "1:16: expected \"rises to\", \"falls to\" or \"crosses\""
+  expect complaint("event e when x crosses 1 halt")
+    == "1:26: expected an operator, \"stop\", \"set\" or a new line"
+  expect complaint("event e when x crosses 1 set x = 1,") == "1:36: expected a variable to set"
+  expect complaint("event e when x crosses 1 stop set x = 1").starts_with("1:31: expected")
+}
+
 test complaint {
   "a = 2 x"        => "1:7: expected an operator or a new line"
   "a = 1\n= 2"     => "2:1: expected a name"
