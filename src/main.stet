@@ -80,7 +80,7 @@ fn itinerary(loaded: Model, options: FlyOptions) -> report.Itinerary {
 fn fly(loaded: Model, options: FlyOptions) {
   planned = itinerary(loaded, options)
   io.with_stdout(print => {
-    if not options.no_routine { print(python.source(loaded.routine) + "\n\n") }
+    if not options.no_routine { print(python.source(loaded) + "\n\n") }
     report.flight_table(loaded, planned, line => print(line))
   })
 }
@@ -88,7 +88,7 @@ fn fly(loaded: Model, options: FlyOptions) {
 fn run(command: Command) {
   match command {
     :fly(file, options) => fly(load(file), options)
-    :routine(file) => io.write_stdout(python.source(load(file).routine))
+    :routine(file) => io.write_stdout(python.source(load(file)))
     :series(file, options) => {
       loaded = load(file)
       io.write_stdout(

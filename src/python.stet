@@ -1,6 +1,8 @@
 // Prints a routine as Python, with the same recurrences that the series module runs.
 import ./constant { Constant }
-import ./routine { Operation, Routine, Term }
+import ./event { Event, Events }
+import ./model { Model }
+import ./routine { Excerpt, Operation, Routine, Term }
 import ./scalar
 import ./series { Blocked }
 
@@ -30,7 +32,19 @@ const step_function = """
       return new_state
   """
 
-pub fn source(routine: Routine) -> Text {
+const selecting_functions = """
+  def coefficients(t0, state, order):
+      # Returns each variable's series.
+      return expand(t0, state, order)[0]
+
+
+  def conditions(t0, state, order):
+      # Returns each event's series of A - B, under the event's name.
+      return expand(t0, state, order)[1]
+  """
+
+pub fn source(model: Model) -> Text {
+  routine = if model.events is some(events) { events.conditions.routine } else { model.routine }
   listed = routine.variables.map(variable => variable.name[..]).join(", ")
   var text = "# A Taylor series routine for the state [{listed}].\n"
   text.add("# Series: {routine.operations.size}. ")
@@ -40,28 +54,87 @@ pub fn source(routine: Routine) -> Text {
     text.add("{symmetric_sum_function}\n\n\n")
   }
 
-  text.add("{coefficients_function(routine)}\n\n{step_function}\n")
+  events = model.events else return text + "{coefficients_function(routine)}\n\n{step_function}\n"
+  text.add("{expand_function(events)}\n\n{selecting_functions}\n\n\n{step_function}\n")
+  for event in events.list {
+    if event.action is :set(variables, values) {
+      text.add("\n\n{after_function(event, variables, values)}")
+    }
+  }
+
   text
 }
 
-// A series is a dict, so that Python would refuse to read a coefficient that isn't there yet.
 fn coefficients_function(routine: Routine) -> Text {
   names = series_names(routine)
-  var first_terms = "", later_terms = ""
+  "def coefficients(t0, state, order):\n"
+    + recurrences(routine, names)
+    + "    return [{names[..routine.variables.size].join(", ")}]\n"
+}
+
+// The equations and the conditions are expanded together, since they share series.
+fn expand_function(events: Events) -> Text {
+  routine = events.conditions.routine
+  names = series_names(routine)
+  var text = "def expand(t0, state, order):\n{recurrences(routine, names)}"
+  text.add("    return [{names[..routine.variables.size].join(", ")}], \{\n")
+  for at, event in events.list {
+    formula = term_formula(events.conditions.terms[at], names, "k", event.line)
+    entry = if events.conditions.terms[at] is :constant(_) {
+      "{formula} if k == 0 else 0"
+    } else {
+      formula
+    }
+
+    text.add("        \"{event.name}\": \{k: {entry} for k in range(order + 1)},\n")
+  }
+
+  text + "    }\n"
+}
+
+fn after_function(event: Event, variables: [Size], values: Excerpt) -> Text {
+  names = series_names(values.routine)
+  var state = names[..values.routine.variables.size].map(name => "{name}[0]")
+  for at, variable in variables {
+    state[variable] = term_formula(values.terms[at], names, "0", event.line)
+  }
+
+  "def after_{event.name}(t0, state):\n"
+    + "    # Returns the state just after this event, given the state just before it.\n"
+    + assignments(values.routine, names).first
+    + "    return [{state.join(", ")}]\n"
+}
+
+fn term_formula(term: Term, names: [Text], index: Str, line: Int) -> Text {
+  match term {
+    :constant(value) => number(value)
+    :scaled(factor, a) => times(factor, "{names[a]}[{index}]")
+  } catch obstacle {
+    fail Blocked { line, obstacle }
+  }
+}
+
+// A series is a dict, so that Python would refuse to read a coefficient that isn't there yet.
+fn recurrences(routine: Routine, names: [Text]) -> Text {
+  lines = assignments(routine, names)
+  "    # Coefficient 0 of each series is its value at time t0.\n"
+    + lines.first
+    + "    for k in range(1, order + 1):\n"
+    + lines.later
+}
+
+// Returns a line for each series' coefficient 0, and one for its later ones.
+fn assignments(routine: Routine, names: [Text]) -> Formulas {
+  var first = "", later = ""
   for at, name in names {
     line = routine.lines[at]
     formulas = formulas(routine, names, at) catch obstacle { fail Blocked { line, obstacle } }
-    first_terms.add("    {name} = \{0: {formulas.first}}")
-    first_terms.add(if routine.operations[at] is :time { "\n" } else { "  # line {line}\n" })
-    later_terms.add("        {name}[k] = {formulas.later}\n")
+    first.add("    {name} = \{0: {formulas.first}}")
+    first.add(if routine.operations[at] is :time { "\n" } else { "  # line {line}\n" })
+    later.add("        {name}[k] = {formulas.later}\n")
   }
 
-  "def coefficients(t0, state, order):\n"
-    + "    # Coefficient 0 of each series is its value at time t0.\n"
-    + first_terms
-    + "    for k in range(1, order + 1):\n"
-    + later_terms
-    + "    return [{names[..routine.variables.size].join(", ")}]\n"
+  Formulas { first, later }
 }
 
 // How a series gets its coefficient 0, and its coefficient k for k above 0.

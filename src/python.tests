@@ -1,7 +1,6 @@
 // test/routine.py runs the printed code. These tests only look at it.
-import ./model
 
-fn printed(text: Str) -> Text { source(model.read(text).routine) }
+fn printed(text: Str) -> Text { source(model.read(text)) }
 
 test "a driven pendulum's recurrences" {
   pendulum = model.read("x'' = -9.8 * sin(x - 1) + t * x' / 4\nx(0) = 1\nx'(0) = 0")
@@ -48,4 +47,28 @@ test "names that would clash are told apart" {
 
 test "a constant that no float can hold is refused" {
   expect printed("x(0) = 1\nx' = 1e400 * x") fails Blocked { line: 2, obstacle: :overflow }
+}
+
+test "conditions come with the equations' series, and new values have a function of their own" {
+  text = printed(
+    "r = sqrt(x)\nx' = r\ny' = 0\nx(0) = 1\ny(0) = 0\n"
+      + "event far when 2 crosses r set y = 3 * ln(x)\nevent idle when 1 crosses 3 stop"
+  )
+
+  expect text.contains("""
+        return [x, y], \{
+            "far": \{k: -u2[k] for k in range(order + 1)},
+            "idle": \{k: -2 if k == 0 else 0 for k in range(order + 1)},
+        }
+    """)
+  expect text.ends_with("""
+    def after_far(t0, state):
+        # Returns the state just after this event, given the state just before it.
+        x = \{0: state[0]}  # line 2
+        y = \{0: state[1]}  # line 3
+        u1 = \{0: log(x[0])}  # line 6
+        return [x[0], 3 * u1[0]]
+
+    """)
+  expect text.count("sqrt(") == 1 and text.count("log(") == 1 and text.count("def after_") == 1
 }
