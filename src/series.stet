@@ -36,7 +36,7 @@ pub fn expand<T: Scalar>(routine: Routine, time: T, state: [T], order: u32) -> L
   claim if T.is_exact() and succeeds and order > 0 { routine.is_exact() }
   claim if T.is_exact() and routine.is_exact() and routine.is_polynomial() { succeeds }
 
-  var known = List.filled_by(routine.operations.size, _ => empty_series<T>(order))
+  var known = List.filled_by(routine.operations.size, _ => empty_series<T>(Int(order) + 1))
   for k in 0..Int(order) + 1 {
     invariant is_filled_to(known, routine, k, 0)
     invariant if T.is_exact() { is_true_up_to(table_of(time, state, known), routine, k, 0) }
@@ -65,12 +65,40 @@ pub fn expand<T: Scalar>(routine: Routine, time: T, state: [T], order: u32) -> L
   known
 }
 
+// Runs the same recurrences on series for the time and the variables that are already known.
+pub fn follow(routine: Routine, time: [F64], variables: [List<F64>]) -> List<List<F64>> {
+  require variables.size == routine.variables.size
+  require every series in variables { series.size == time.size }
+
+  state = List.filled(variables.size, 0.0)  // Only a variable's own recurrence would read this.
+  var known = List.filled_by(routine.operations.size, _ => empty_series<F64>(time.size))
+  for k in 0..time.size {
+    invariant is_filled_to(known, routine, k, 0)
+
+    for at in 0..routine.operations.size {
+      invariant is_filled_to(known, routine, k, at)
+
+      value = match routine.operations[at] {
+        :variable(_) => variables[at][k]
+        :time => time[k]
+        else => coefficient(routine, known, at, k, 0.0, state) catch obstacle {
+          fail Blocked { line: routine.lines[at], obstacle }
+        }
+      }
+
+      known[at].push(value)
+    }
+  }
+
+  known
+}
+
 // Growing a list is slow, so this has room for the usual orders. A huge order may never be reached.
-fn empty_series<T>(order: u32) -> List<T> {
+fn empty_series<T>(size: Size) -> List<T> {
   claim result.is_empty()
 
   var series = List<T>()
-  series.reserve(min(Int(order) + 1, 64))
+  series.reserve(min(size, 64))
   series
 }
 

@@ -206,7 +206,7 @@ fn slope_at(terms: [F64], h: F64) -> F64 {
 }
 
 // Adds up the terms' sizes, which bounds the series for every step up to this length.
-fn total_size(terms: [F64], length: F64) -> F64 {
+pub fn total_size(terms: [F64], length: F64) -> F64 {
   var total = 0.0
   for term in reverse terms { total = total * length + term.abs() }
   total

@@ -1,0 +1,91 @@
+// Follows the events' conditions along one step. A step's length suits the equations, and may be
+// far too long for a condition's series. So the step is looked at a piece at a time, each with its
+// own series, while the variables keep to the step's.
+import ./enclosure { Enclosure }
+import ./point { Point, Reading }
+import ./routine { Excerpt }
+import ./series
+import ./step { Expansion, total_size, value_at }
+
+// Conditions are followed to the last bit at any tolerance, which a lower order would make slow.
+const least_order = 20
+
+// A condition that moves by no more than this many times its rounding is taken to be steady.
+const steady_roundings = 4.0
+
+// The step that `start` begins and that ends at `end`.
+pub data Course { conditions: read Excerpt, start: read Expansion, end: F64 }
+
+fn Course.variables(self) -> [List<F64>] { @start.known[..@conditions.routine.variables.size] }
+
+pub fn Course.point(self, time: F64) -> Point {
+  h = time - @start.time
+  state = @variables().map(terms => Reading {
+    value: value_at(terms, h),
+    noise: point.variable_rounding * total_size(terms, h.abs()),
+  })
+
+  Point { time: Reading { value: time }, state }
+}
+
+// What a condition may do in a piece of the step.
+pub data Outlook {
+  avoids_zero: Bool,
+  is_monotonic: Bool,  // This and `change` are about its series.
+  change: F64,
+  unseen: F64,  // How far it may be from its series, apart from rounding.
+}
+
+// Returns none if a condition might be undefined somewhere in the piece.
+pub fn Course.outlooks(self, from: F64, to: F64) -> List<Outlook>? {
+  routine = @conditions.routine
+  known = @expand(from, to - from, max(@start.known[0].size - 1, least_order))
+  here = Expansion { time: from, known, noise: @point(from).evaluate(routine).noise }
+  enclosures = try enclosure.enclose(routine, here, 1.0, F64.epsilon())
+  @conditions.terms.map(term => match term {
+    :constant(_) => Outlook { avoids_zero: false, is_monotonic: true, change: 0.0, unseen: 0.0 }
+    :scaled(factor, a) => Outlook(step.float_size(factor), known[a], enclosures[a])
+  })
+}
+
+// Expands the conditions about `time`, with `unit` as the unit of time. If that's the length of a
+// piece, a coefficient only overflows when the piece is too long.
+fn Course.expand(self, time: F64, unit: F64, order: Size) -> List<List<F64>> {
+  series.follow(
+    @conditions.routine,
+    moved([time, 1.0], 0.0, unit, order),
+    @variables().map(terms => moved(terms, time - @start.time, unit, order)),
+  )
+}
+
+// Returns the coefficients of p(offset + unit * s), for the polynomial p that has these terms.
+fn moved(terms: [F64], offset: F64, unit: F64, order: Size) -> List<F64> {
+  var result = copy terms
+  for done in 0..result.size {
+    for k in reverse done + 1..result.size { result[k - 1] += offset * result[k] }
+    for k in done + 1..result.size { result[k] *= unit }
+  }
+
+  result.grow_to(order + 1, 0.0)
+  result.truncate(order + 1)
+  result
+}
+
+fn Outlook.new(factor: F64, terms: [F64], enclosure: Enclosure) -> Outlook {
+  var change_of_slope = 0.0
+  for k in 2..terms.size { change_of_slope += F64(k) * terms[k].abs() }
+  Outlook {
+    avoids_zero: enclosure.values.smallest_size() > 0.0,
+    is_monotonic: change_of_slope < terms[1].abs(),
+    change: factor * total_size(terms[1..], 1.0),
+    unseen: factor * (enclosure.error.hidden + enclosure.error.flat),
+  }
+}
+
+// Says whether the readings at a piece's two ends tell all that the condition does in it. If the
+// ends are neighboring floats, it only matters that no pulse is between them.
+pub fn Outlook.is_told_by(self, first: Reading, last: Reading, is_shortest: Bool) -> Bool {
+  if @avoids_zero and first.side() is not none { return true }
+  allowed = steady_roundings * min(first.noise, last.noise)
+  @unseen <= allowed and (@is_monotonic or @change <= allowed or is_shortest)
+}

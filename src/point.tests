@@ -1,0 +1,35 @@
+import ./model
+
+// Reads `expression - 0` where x has this value and rounding.
+fn reading(expression: Str, value: F64, noise: F64 = 0.0) -> Reading {
+  text = "x' = 1\nx(0) = 0\nevent e when {expression} crosses 0"
+  events = model.read(text).events else panic("there's an event")
+  Point { time: Reading { value: 3.0 }, state: [Reading { value, noise }] }.read(
+    events.conditions
+  )[0]
+}
+
+test "a value is on neither side if it's within rounding of 0" {
+  expect reading("2 * (1 - x)", 1.5).value == -1.0 and reading("1 - x", 1.5).side() == :below
+  expect reading("x - 1", 1.5, noise: 0.4).side() == :above
+  expect reading("x - 1", 1.5, noise: 0.6).side() is none
+  expect reading("sqrt(x)^2 - x", 2.0).side() is none
+}
+
+test "the time has no rounding" {
+  expect reading("t - 3", 0.0).side() is none
+  expect reading("t - 3.0000000000000004", 0.0).side() == :below
+}
+
+test "a divisor or an argument that's lost in rounding is undefined" {
+  (expression, obstacle) = each(
+    ("1 / x", Obstacle.zero_divisor),
+    ("t / x", Obstacle.zero_divisor),
+    ("sqrt(x)", Obstacle.not_positive),
+    ("x^1.5", Obstacle.not_positive),
+    ("ln(x)", Obstacle.not_positive),
+  )
+
+  expect reading(expression, 1e-17).value.is_finite()
+  expect reading(expression, 1e-17, noise: 1e-16) fails Blocked { line: 3, obstacle }
+}
