@@ -16,6 +16,8 @@ const steady_roundings = 4.0
 // The step that `start` begins and that ends at `end`.
 pub data Course { conditions: read Excerpt, start: read Expansion, end: F64 }
 
+pub fn Course.length(self) -> F64 { (@end - @start.time).abs() }
+
 fn Course.variables(self) -> [List<F64>] { @start.known[..@conditions.routine.variables.size] }
 
 pub fn Course.point(self, time: F64) -> Point {
@@ -26,6 +28,17 @@ pub fn Course.point(self, time: F64) -> Point {
   })
 
   Point { time: Reading { value: time }, state }
+}
+
+// The point for a moment that was rounded to this time, or that's within some floats of it.
+pub fn Course.instant(self, time: F64, floats: F64 = 1.0) -> Point {
+  var blurred = @point(time)
+  blurred.time.noise = floats * point.rounded_time(time).noise
+  for at, terms in @variables() {
+    blurred.state[at].noise += step.slope_at(terms, time - @start.time).abs() * blurred.time.noise
+  }
+
+  blurred
 }
 
 // What a condition may do in a piece of the step.
@@ -40,11 +53,14 @@ pub data Outlook {
 pub fn Course.outlooks(self, from: F64, to: F64) -> List<Outlook>? {
   routine = @conditions.routine
   known = @expand(from, to - from, max(@start.known[0].size - 1, least_order))
-  here = Expansion { time: from, known, noise: @point(from).evaluate(routine).noise }
+  (first, last) = (@instant(from).evaluate(routine), @instant(to).evaluate(routine))
+  here = Expansion { time: from, known, noise: first.noise }
   enclosures = try enclosure.enclose(routine, here, 1.0, F64.epsilon())
   @conditions.terms.map(term => match term {
     :constant(_) => Outlook { avoids_zero: false, is_monotonic: true, change: 0.0, unseen: 0.0 }
-    :scaled(factor, a) => Outlook(step.float_size(factor), known[a], enclosures[a])
+    :scaled(factor, a) => {
+      Outlook(step.float_size(factor), known[a], enclosures[a], max(first.noise[a], last.noise[a]))
+    }
   })
 }
 
@@ -71,21 +87,30 @@ fn moved(terms: [F64], offset: F64, unit: F64, order: Size) -> List<F64> {
   result
 }
 
-fn Outlook.new(factor: F64, terms: [F64], enclosure: Enclosure) -> Outlook {
+fn Outlook.new(factor: F64, terms: [F64], enclosure: Enclosure, noise: F64) -> Outlook {
   var change_of_slope = 0.0
   for k in 2..terms.size { change_of_slope += F64(k) * terms[k].abs() }
+
+  // A series can round far more than the piece's ends do. Seen from afar, sqrt(3 + u^2) has lost
+  // its 3, and its series runs straight on through 0.
+  error = enclosure.error
+  excess = if error.ordinary <= step.margin * noise { 0.0 } else { error.ordinary }
   Outlook {
     avoids_zero: enclosure.values.smallest_size() > 0.0,
-    is_monotonic: change_of_slope < terms[1].abs(),
+    is_monotonic: 2.0 * change_of_slope < terms[1].abs(),
     change: factor * total_size(terms[1..], 1.0),
-    unseen: factor * (enclosure.error.hidden + enclosure.error.flat),
+    unseen: factor * (error.hidden + error.flat + excess),
   }
 }
 
 // Says whether the readings at a piece's two ends tell all that the condition does in it. If the
-// ends are neighboring floats, it only matters that no pulse is between them.
+// ends are neighboring floats, it only matters that no pulse between them could reach 0.
 pub fn Outlook.is_told_by(self, first: Reading, last: Reading, is_shortest: Bool) -> Bool {
   if @avoids_zero and first.side() is not none { return true }
   allowed = steady_roundings * min(first.noise, last.noise)
-  @unseen <= allowed and (@is_monotonic or @change <= allowed or is_shortest)
+  if is_shortest {
+    return @unseen <= max(allowed, max(first.value.abs(), last.value.abs()))
+  }
+
+  @unseen <= allowed and (@is_monotonic or @change <= allowed)
 }

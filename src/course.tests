@@ -24,7 +24,7 @@ test "a condition that's told by a piece's ends crosses 0 at most once in it" (
 ) {
   read = model.read("x'' = -2\nx(0) = -0.2\nx'(0) = 2\nevent e when {each(formulas)} crosses 0")
   events = read.events else panic("there's an event")
-  conditions = events.conditions.routine.excerpt(events.conditions.terms)
+  conditions = events.conditions
   here = Expansion(read.routine, 0.0, [-0.2, 2.0], 3)
   course = Course { conditions, start: here, end: 2.0 }
 

@@ -8,5 +8,9 @@ pub data Event { name: Text, line: Int, direction: Direction, action: Action }
 // the routine, since they only have to be defined at their event.
 pub type Action = report | stop | set(variables: List<Size>, values: Excerpt)
 
-// `conditions` has each event's A - B, in one routine with the equations so that they share work.
-pub data Events { list: List<Event>, conditions: Excerpt } where list.size == conditions.terms.size
+// Both excerpts have a term for each event's A - B.
+pub data Events {
+  list: List<Event>,
+  with_equations: Excerpt,  // Here the conditions share the equations' series.
+  conditions: Excerpt,      // This is the part of that routine which the conditions need.
+} where list.size == with_equations.terms.size and list.size == conditions.terms.size

@@ -240,3 +240,38 @@ test "the tumbling lander keeps its energy, and has exact coefficients" with sce
     expect run_command("series - --exact", input: tumbling).stdout.contains("p[2] = 1/720\n")
   })
 }
+
+// Expects this exit code and this table. Its rows are given without their padding.
+fn expect_table(options: Str, text: Str, exit_code: Int, lines: [Str]) {
+  result = run_command("fly - --no-routine {options}", input: text)
+  expect result.exit_code == exit_code and result.stderr.is_empty() == (exit_code == 0)
+  expect result.stdout.lines()[2..].map(line => copy line) == lines.map(line => {
+    (cells, note) = line.cut_text("  #")
+    if line.starts_with("#") { return copy line }
+    cells.words().map(cell => cell.pad_start(25)).join("") + (note.map(rest => "  #{rest}") else "")
+  })
+}
+
+test "plain events are reported in order, and don't end a step" with scenarios {
+  text = """
+    x'' = 2
+    x(0) = 3
+    x'(0) = -4
+    event level when x crosses 0
+    event down when x falls to 0
+    event low when x' rises to 0
+    event top when x' falls to 0
+    event home when x crosses 3
+    until 4
+    """
+
+  with_tool(() => expect_table("", text, 0, [
+    "0 3 -4",
+    "1 0 -2  # level",
+    "1 0 -2  # down",
+    "2 -1 0  # low",
+    "3 0 2  # level",
+    "4 3 4  # home",
+    "# Steps: 1.",
+  ]))
+}

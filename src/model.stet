@@ -249,7 +249,11 @@ fn read_events(
   }
 
   if list.is_empty() { return none }
-  Events { list, conditions: builder.routine.without_unused(differences) }
+  Events {
+    list,
+    with_equations: builder.routine.without_unused(differences),
+    conditions: builder.routine.excerpt(differences),
+  }
 }
 
 fn read_assignments(

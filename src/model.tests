@@ -99,5 +99,5 @@ test "events leave the equations' routine as it is, wherever they're written" {
 
 test "a condition shares its work with the equations, and a new value adds none to them" {
   text = "x' = sqrt(x^2 + 1)\nx(0) = 1\nevent e when 3 * sqrt(1 + x*x) crosses 5 set x = exp(x)"
-  expect read(text).events?.conditions.routine.convolution_count() == 2
+  expect read(text).events?.with_equations.routine.convolution_count() == 2
 }

@@ -24,6 +24,13 @@ pub fn Reading.has_left(self, side: Side) -> Bool {
   if side is :below { @value >= 0.0 } else { @value <= 0.0 }
 }
 
+pub fn float_spacing(value: F64) -> F64 { value.abs().nextafter(F64.infinity()) - value.abs() }
+
+// A moment that was rounded to this float. That's anything short of the floats on either side.
+pub fn rounded_time(time: F64) -> Reading {
+  Reading { value: time, noise: 0.99 * float_spacing(time) }
+}
+
 // A variable's rounding, for each unit of the terms that are added up to get its value.
 pub const variable_rounding = 2.0 * F64.epsilon()
 

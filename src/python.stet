@@ -44,7 +44,7 @@ const selecting_functions = """
   """
 
 pub fn source(model: Model) -> Text {
-  routine = if model.events is some(events) { events.conditions.routine } else { model.routine }
+  routine = if model.events is some(events) { events.with_equations.routine } else { model.routine }
   listed = routine.variables.map(variable => variable.name[..]).join(", ")
   var text = "# A Taylor series routine for the state [{listed}].\n"
   text.add("# Series: {routine.operations.size}. ")
@@ -74,13 +74,13 @@ fn coefficients_function(routine: Routine) -> Text {
 
 // The equations and the conditions are expanded together, since they share series.
 fn expand_function(events: Events) -> Text {
-  routine = events.conditions.routine
+  routine = events.with_equations.routine
   names = series_names(routine)
   var text = "def expand(t0, state, order):\n{recurrences(routine, names)}"
   text.add("    return [{names[..routine.variables.size].join(", ")}], \{\n")
   for at, event in events.list {
-    formula = term_formula(events.conditions.terms[at], names, "k", event.line)
-    entry = if events.conditions.terms[at] is :constant(_) {
+    formula = term_formula(events.with_equations.terms[at], names, "k", event.line)
+    entry = if events.with_equations.terms[at] is :constant(_) {
       "{formula} if k == 0 else 0"
     } else {
       formula

@@ -1,10 +1,12 @@
 // The text of the program's results.
 import ./constant { Constant }
+import ./course { Course }
 import ./flight { Flight }
 import ./model { Model }
 import ./scalar { Scalar }
 import ./solution
-import ./step { Accuracy }
+import ./step { Accuracy, Expansion }
+import ./watch { Watch }
 
 // Lists each variable's coefficients at the start of the flight.
 pub fn coefficients<T: Scalar + Shown>(model: Model, order: u32) -> Text {
@@ -30,27 +32,60 @@ pub fn flight_table<E>(model: Model, itinerary: Itinerary, print: fn(Str) fails 
   (start, state) = model.start_as<F64>()
   end = itinerary.end
   var flight = Flight(model.routine, start, state, itinerary.accuracy)
+  var watching = if model.events is some(events) { Watch(events, start, state, end) } else { none }
 
   print("# The flight from t = {start} to t = {end}, at order {itinerary.accuracy.order}.\n")
   print("#" + row("t", model.routine.variables.map(variable => variable.name[..]))[1..])
   print(row(start, state))
 
-  var steps = 0, intervals = 1
+  var steps = 0, rows = Rows { model, interval: itinerary.interval }
   while flight.here.time != end {
     passed = flight.advance(end)
     steps += 1
-    while itinerary.interval is some(interval)
-        and row_time(model.start_time, interval, intervals, flight.here.time) is some(time) {
-      print(row(time, passed.state_at(model.routine, time)))
-      intervals += 1
+    if edit watching is some(watch) {
+      rows.print_events(edit watch, passed, flight.here.time, print)
     }
 
+    rows.print_intervals(passed, flight.here.time, print)
     if itinerary.interval is none or flight.here.time == end {
-      print(row(flight.here.time, flight.state()))
+      if flight.here.time != rows.event_time { print(row(flight.here.time, flight.state())) }
     }
   }
 
   print("# Steps: {steps}.\n")
+}
+
+// How far a table's rows have got. An event's rows replace any other for the same time.
+data Rows { model: read Model, interval: Constant?, intervals: Int = 1, event_time: F64? = none }
+
+// Prints the rows for `--every` that are in this step and short of `limit`.
+fn Rows.print_intervals<E>(edit self, passed: Expansion, limit: F64, print: fn(Str) fails E) {
+  interval = @interval else return
+  while row_time(@model.start_time, interval, @intervals, limit) is some(time) {
+    if time != @event_time { print(row(time, passed.state_at(@model.routine, time))) }
+    @intervals += 1
+  }
+}
+
+// Prints a step's events, and the rows that come between them.
+fn Rows.print_events<E>(
+  edit self,
+  edit watch: Watch,
+  passed: Expansion,
+  step_end: F64,
+  print: fn(Str) fails E,
+) {
+  events = @model.events else panic("only a model with events is watched")
+  course = Course { conditions: events.conditions, start: passed, end: step_end }
+  while watch.time != step_end {
+    found = watch.advance(course)
+    @print_intervals(passed, watch.time, print)
+    instant = found else continue
+    @event_time = watch.time
+    for at in instant.events {
+      print(row(watch.time, instant.point.values(), "  # {events.list[at].name}"))
+    }
+  }
 }
 
 // Returns the time that's `count` intervals from the start in the direction of `limit`, if that's
@@ -66,8 +101,8 @@ fn row_time(start: Constant, interval: Constant, count: Int, limit: F64) -> F64?
   }
 }
 
-fn row<T: Shown>(time: T, values: [T]) -> Text {
+fn row<T: Shown>(time: T, values: [T], note: Str = "") -> Text {
   var text = "{time}".pad_start(column_width)
   for value in values { text.add(" " + "{value}".pad_start(column_width - 1)) }
-  text + "\n"
+  text + note + "\n"
 }

@@ -199,7 +199,7 @@ pub fn value_at(terms: [F64], h: F64) -> F64 {
   value
 }
 
-fn slope_at(terms: [F64], h: F64) -> F64 {
+pub fn slope_at(terms: [F64], h: F64) -> F64 {
   var slope = 0.0
   for k in reverse 1..terms.size { slope = slope * h + F64(k) * terms[k] }
   slope

@@ -1,0 +1,281 @@
+// Finds a flight's events, in the order that it meets them, so that nothing beyond one is looked at
+// before it's been dealt with. A condition, A - B, is clear if it's further from 0 than rounding.
+// Its event happens when it goes from clear on one side to clear on the other.
+import ./course { Course }
+import ./event { Events }
+import ./flight { Stopped }
+import ./point { Point, Reading, Side }
+import ./series { Blocked }
+import ./step
+
+// A step's series are still good for this share of its length beyond its end.
+const overreach = 1.0 / 64.0
+
+// A look ahead goes no further than this many pieces, so that it doesn't leap over another pulse.
+const pieces_ahead = 1024.0
+
+// What's known of one event's condition.
+data Track {
+  side: Side? = none,  // Where it was last clear. This is none while it has only been on B.
+  slack: F64 = 0.0,    // Rounding from the last instant, which counts until it's clear of that.
+}
+
+pub type Watch {
+  events: read Events,
+  pub readonly time: F64,  // Every event up to here has been found.
+  end: F64,
+  is_forward: Bool,
+  tracks: List<Track>,
+  piece_length: F64 = F64.infinity(),
+}
+
+// Events that happen at the same time, by their positions in the model's list, in that order.
+pub data Instant { point: Point, events: List<Size> }
+
+pub fn Watch.new(events: Events, time: F64, state: [F64], end: F64) -> Watch {
+  var watch = Watch {
+    events,
+    time,
+    end,
+    is_forward: time < end,
+    tracks: List.filled(events.list.size, Track {}),
+  }
+
+  start = Point { ..Point(time, state), time: point.rounded_time(time) }
+  readings = watch.read(start) catch blocked { fail Stopped { time, cause: blocked } }
+  for at, reading in readings { watch.tracks[at].settle(reading) }
+  watch
+}
+
+// Moves on by a piece of the step, or to the first events in that piece, which it returns.
+pub fn Watch.advance(edit self, course: Course) -> Instant? {
+  time = @time
+  {
+    piece = @next_piece(course)
+    found = @first_events(course, piece)
+    @move_to(course, piece, found)
+  } catch Blocked(blocked) {
+    fail Stopped { time, cause: blocked }
+  }
+}
+
+fn Watch.read(self, point: Point) -> List<Reading> {
+  var readings = point.read(@events.conditions)
+  for at, track in @tracks {
+    if not readings[at].value.is_finite() {
+      fail Blocked { line: @events.list[at].line, obstacle: :overflow }
+    }
+
+    readings[at].noise = max(readings[at].noise, track.slack)
+  }
+
+  readings
+}
+
+fn Track.settle(edit self, reading: Reading) {
+  if reading.side() is none { @slack = reading.noise }
+  @update(reading)
+}
+
+fn Track.update(edit self, reading: Reading) {
+  side = reading.side() else return
+  self = Track { side }
+}
+
+// A part of the step, from the watch's time to `end`, in which no condition does anything that its
+// readings at the two ends don't show.
+data Piece { end: F64, first: List<Reading>, last: List<Reading> }
+
+fn Watch.next_piece(edit self, course: Course) -> Piece {
+  first = @read(course.point(@time))
+  (nearest, remaining) = (@time.nextafter(course.end), (course.end - @time).abs())
+  var length = min(2.0 * @piece_length, remaining)
+  loop {
+    proposed = if length == remaining { course.end } else { @after(@time, length) }
+    end = if proposed == @time { nearest } else { proposed }
+    last = @readings_if_told(course, first, end, is_shortest: end == nearest) catch blocked {
+      if end == nearest { fail blocked }
+      none
+    }
+
+    if take last is some(readings) {
+      if end != course.end { @piece_length = (end - @time).abs() }
+      return Piece { end, first, last: readings }
+    }
+
+    if end == nearest {
+      // There's a singular point within a few floats. Reading across them usually finds its line.
+      _ = @read(course.instant(@time, floats: step.margin))
+      fail Stopped { time: @time, cause: none }
+    }
+
+    length /= 2.0
+  }
+}
+
+// Returns the readings at `end`, or none if the piece up to there is too long.
+fn Watch.readings_if_told(
+  self,
+  course: Course,
+  first: [Reading],
+  end: F64,
+  is_shortest: Bool,
+) -> List<Reading>? {
+  outlooks = try course.outlooks(@time, end)
+  last = @read(course.point(end))
+  for at, outlook in outlooks {
+    if outlook.is_told_by(first[at], last[at], is_shortest) { continue }
+    if is_shortest {
+      fail Blocked { line: @events.list[at].line, obstacle: :too_brief }
+    }
+
+    return none
+  }
+
+  last
+}
+
+fn Watch.after(self, time: F64, length: F64) -> F64 {
+  if @is_forward { time + length } else { time - length }
+}
+
+// Returns the side that an event's condition is on, if leaving that side would be the event.
+fn Watch.armed_side(self, at: Size) -> Side? {
+  side = try @tracks[at].side
+  is_rising = (side == :below) == @is_forward
+  match @events.list[at].direction {
+    :rises if not is_rising => none
+    :falls if is_rising => none
+    else => side
+  }
+}
+
+fn Watch.has_left(self, at: Size, reading: Reading) -> Bool {
+  @armed_side(at) is some(side) and reading.has_left(side)
+}
+
+// Says whether a condition that has this reading at `time` is crossing there, or has just crossed,
+// as its event needs. If it's within rounding of 0, it takes a look ahead to tell that from a
+// touch.
+fn Watch.is_crossing(self, course: Course, at: Size, time: F64, reading: Reading) -> Bool {
+  side = @armed_side(at) else return false
+  if reading.side() is some(now) { return now != side }
+
+  var length = point.float_spacing(time)
+  loop {
+    ahead = @read(course.point(@after(time, length))) catch _ { return false }
+    if ahead[at].side() is some(next) { return next != side }
+    length *= 2.0
+    if length > min(pieces_ahead * @piece_length, overreach * course.length()) { return false }
+  }
+}
+
+data Found { time: F64, events: List<Size> }
+
+// Returns the piece's first events, or else its end and no events.
+fn Watch.first_events(self, course: Course, piece: Piece) -> Found {
+  // A condition that lingers just past 0 isn't looked at again until it's clear.
+  var crossing = @positions_where(at => {
+    @has_left(at, piece.last[at])
+      and (piece.last[at].side() is not none or not @has_left(at, piece.first[at]))
+      and @is_crossing(course, at, piece.end, piece.last[at])
+  })
+
+  // Rounding can part the zeros of events that are at the same time. So those found so far wait for
+  // the next zero, or for the flight's end, if they're still within rounding of 0 there.
+  var found = Found { time: piece.end, events: [] }
+  while not crossing.is_empty() {
+    next = @first_zero(course, crossing, piece)
+    readings = @read(course.instant(next.time))
+    if found.events.any(at => readings[at].side() is not none) { return found }
+    events = @positions_where(at => {
+      found.events.has(at)
+        or next.events.has(at)
+        or (crossing.has(at) and readings[at].side() is none)
+        or @is_crossing(course, at, next.time, readings[at])
+    })
+
+    crossing.retain(at => not events.has(at))
+    found = Found { time: next.time, events }
+  }
+
+  if piece.end == @end { @with_arrivals(course, found) } else { found }
+}
+
+// Adds the conditions that reach 0 just as the flight ends, but not those that have lingered there.
+fn Watch.with_arrivals(self, course: Course, take found: Found) -> Found {
+  readings = @read(course.instant(@end))
+  if found.events.any(at => readings[at].side() is not none) { return found }
+
+  earlier = @read(course.point(@after(@end, -overreach * course.length())))
+  events = @positions_where(at => {
+    found.events.has(at)
+      or (@armed_side(at) is not none
+        and readings[at].side() is none
+        and earlier[at].side() is not none)
+  })
+
+  Found { time: @end, events }
+}
+
+fn Watch.positions_where(self, is_wanted: fn(Size) -> Bool) -> List<Size> {
+  var positions = List<Size>()
+  for at in 0..@tracks.size {
+    if is_wanted(at) { positions.push(at) }
+  }
+
+  positions
+}
+
+// Bisects for the float that's nearest to the first zero of these conditions, which all have one in
+// the piece. It's always past the watch's time, which may have had its row.
+fn Watch.first_zero(self, course: Course, crossing: [Size], piece: Piece) -> Found {
+  var short = @time, short_readings = piece.first, reached_readings = piece.last
+  var reached = Found { time: piece.end, events: copy crossing }
+  while reached.events.any(at => reached_readings[at].value != 0.0)
+      and roundest_between(short, reached.time) is some(middle) {
+    readings = @read(course.point(middle))
+    events = reached.events.filter(at => @has_left(at, readings[at]))
+    if events.is_empty() {
+      (short, short_readings) = (middle, readings)
+    } else {
+      (reached, reached_readings) = (Found { time: middle, events }, readings)
+    }
+  }
+
+  is_short_nearer = short != @time
+    and reached.events.all(at => short_readings[at].value.abs() < reached_readings[at].value.abs())
+  if is_short_nearer { Found { ..reached, time: short } } else { reached }
+}
+
+// Returns the float strictly between two others that ends in the most 0 bits. Rounding can make a
+// condition 0 at several floats in a row, and this way 10 is tried before 9.999999999999998 is.
+fn roundest_between(a: F64, b: F64) -> F64? {
+  if min(a, b) < 0.0 < max(a, b) { return 0.0 }
+  (low, high) = (min(a.abs(), b.abs()).bits(), max(a.abs(), b.abs()).bits())
+  if high - low < 2 { return none }
+  zeros = 63 - (low ^ (high - 1)).leading_zeros()
+  F64.from_bits(((high - 1) >> zeros) << zeros).copysign(a + b)
+}
+
+fn Watch.move_to(edit self, course: Course, piece: Piece, take found: Found) -> Instant? {
+  @time = found.time
+  if found.events.is_empty() {
+    for at, reading in piece.last { @tracks[at].update(reading) }
+    return none
+  }
+
+  // The time may be a float short of the zero, where a condition's reading would undo its event.
+  for at, reading in @read(course.point(found.time)) {
+    if found.events.has(at) {
+      @tracks[at] = Track {
+        side: @tracks[at].side.map(side => side.opposite()),
+        slack: reading.noise,
+      }
+    } else {
+      @tracks[at].update(reading)
+    }
+  }
+
+  Instant { point: course.instant(found.time), events: found.events }
+}

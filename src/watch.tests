@@ -1,0 +1,224 @@
+// These tests fly whole models, and read the events from the printed table.
+import math { pi }
+import ./constant { Constant }
+import ./model
+import ./report { Itinerary }
+import ./step { Accuracy }
+
+data Row { time: F64, state: List<F64>, note: Text }
+
+// `failure` is the message of a flight that couldn't go on.
+data Table { rows: List<Row> = [], last_line: Text = "", failure: Text? = none }
+
+const usual = Accuracy { order: 20, tolerance: 1e-16 }
+
+fn fly(text: Str, end: F64, interval: Constant? = none, accuracy: Accuracy = usual) -> Table {
+  var flown = Table {}
+  read = model.read(text)
+  report.flight_table(read, Itinerary { end, interval, accuracy }, line => {
+    flown.last_line = copy line.trim()
+    if line.starts_with("#") { return }
+    (cells, note) = line.cut('#')
+    numbers = cells.words().filter_map(word => word.to_float())
+    flown.rows.push(Row { time: numbers[0], state: copy numbers[1..], note: (note else "").trim() })
+  }) catch e {
+    flown.failure = "{e}"
+  }
+
+  flown
+}
+
+fn Table.events(self) -> List<Row> { @rows.filter(row => not row.note.is_empty()) }
+fn Table.notes(self) -> Text { @events().map(row => row.note[..]).join(", ") }
+
+// Returns the times of a flight's events, and expects it to end well.
+fn times(text: Str, end: F64) -> List<F64> {
+  flown = fly(text, end)
+  expect flown.failure is none
+  flown.events().map(row => row.time)
+}
+
+fn are_near(got: [F64], expected: [F64], tolerance: F64) -> Bool {
+  got.size == expected.size
+    and List.filled_by(got.size, at => (got[at] - expected[at]).abs()).all(gap => gap <= tolerance)
+}
+
+const clock = "x' = 1\nx(0) = 0\n"
+const spring = "x'' = -x\nx(0) = 0\nx'(0) = 1\n"
+
+type Level = Int where -99 <= it <= 99
+
+test "a spring's crossings are all found, in either direction of time" (
+  level: Level,
+  is_backward: Bool,
+) {
+  direction = each("rises to", "falls to", "crosses")
+  (angle, end) = ((F64(level) / 100.0).asin(), if is_backward { -40.0 } else { 40.0 })
+  var expected = List<F64>()
+  for turn in -7..=7 {
+    if direction != "falls to" { expected.push(2.0 * pi * F64(turn) + angle) }
+    if direction != "rises to" { expected.push(2.0 * pi * F64(turn) + pi - angle) }
+  }
+
+  expected.retain(time => 0.0 < time / end < 1.0)
+  if is_backward { expected.reverse() }
+  expect are_near(times("{spring}event e when x {direction} {level} / 100", end), expected, 1e-13)
+}
+
+test "a plain event changes no other row, and --every changes no event" {
+  text = "{spring}event e when sin(9 * x) crosses t / 30"
+  (flown, plain) = (fly(text, 20.0), fly(spring, 20.0))
+  expect flown.rows.filter(row => row.note.is_empty()) == plain.rows
+  expect flown.last_line == plain.last_line and flown.events().size > 30
+
+  even = fly(text, 20.0, model.read_constant("0.3"))
+  expect even.events() == flown.events() and even.rows.map(row => row.time).is_sorted()
+}
+
+test "an event's row replaces any other for its time" {
+  step_end = fly(spring, 5.0).rows[1].time
+  interval = each(none, some(model.read_constant("{step_end}")))
+  flown = fly("{spring}event e when t rises to {step_end}", 5.0, interval)
+  expect flown.rows.filter(row => row.time == step_end).map(row => row.note[..]) == ["e"]
+}
+
+type WidthPower = Int where -12 <= it <= 0
+type EndPower = Int where 3 <= it <= 100
+
+test "a crossing is found however brief it is, and however long the step" (
+  width_power: WidthPower,
+  end_power: EndPower,
+) {
+  // Each of these is true from u = -1 to u = 1.
+  condition = each(
+    "u^2 crosses 1",
+    "exp(-u^2) crosses exp(-1)",
+    "exp(-u^2 / 2)^6 crosses exp(-3)",
+    "1 / (1 + u^2) crosses 1/2",
+    "sqrt(3 + u^2) crosses 2",
+    "ln(1 + u^2) crosses ln(2)",
+  )
+
+  width = 10.0.powi(width_power)
+  text = "{clock}u = ({each("t", "x")} - 70.3) / {width}\nevent e when {condition}"
+  expect are_near(times(text, 10.0.powi(end_power)), [70.3 - width, 70.3 + width], 1e-13)
+}
+
+test "a pulse with very steep sides is found, though rounding in the state blurs them" {
+  // At the last width, the rounding in x changes A more than tenfold.
+  (by, width, tolerance) = each(("t", 1e-12, 1e-13), ("x", 1e-11, 1e-13), ("x", 1e-12, 1e-12))
+  text = "{clock}u = ({by} - 70.3) / {width}\nevent e when exp(-u^2 / 2)^300 crosses exp(-150)"
+  expect are_near(times(text, 1000.0), [70.3 - width, 70.3 + width], tolerance)
+}
+
+type DepthPower = Int where 2 <= it <= 13
+
+test "a shallow crossing is found going in and coming out" (depth_power: DepthPower) {
+  depth = 10.0.powi(-depth_power)
+  half = 2.0 * (depth / 2.0).sqrt().asin()
+  found = times("{spring}event e when x crosses 1 - {depth}", 3.0)
+  expect are_near(found, [pi / 2.0 - half, pi / 2.0 + half], 1e-15 / half)
+}
+
+test "a condition may be far quicker than the flight, at any order" {
+  (order, tolerance) = each((u32(2), 1e-3), (u32(20), 1e-16), (u32(60), 1e-16))
+  flown =
+    fly("{clock}event e when sin(100 * x) crosses 0", 10.0, none, Accuracy { order, tolerance })
+  expected = List.filled_by(318, k => F64(k + 1) * pi / 100.0)
+  expect are_near(flown.events().map(row => row.time), expected, 1e-14)
+}
+
+test "a flat crossing is reported once" {
+  (text, tolerance) = each(
+    ("{clock}event e when (t - 1)^3 crosses 0", 0.0),
+    ("{clock}event e when (x - 1)^9 crosses 0", 1e-15),
+    ("x' = 3 * (t - 1)^2\nx(0) = 4\nevent e when x crosses 5", 1e-4),
+    ("x' = 31 * (t - 1)^30\nx(0) = 4\nevent e when x crosses 5", 0.4),
+  )
+
+  expect are_near(times(text, 2.3), [1.0], tolerance)
+}
+
+test "a touch is no event, and nor is staying on B or only nearing it" {
+  (text, end) = each(
+    ("{spring}event e when x crosses 1", 10.0),
+    ("{spring}event e when x^2 crosses 0", 10.0),
+    ("{clock}event e when (t - 0.1)^2 crosses 0", 10.0),
+    ("x'' = 2\nx(0) = 1\nx'(0) = -2\nevent e when x crosses 0", 2.0),
+    ("{spring}event e when x^2 + x'^2 crosses 1", 10.0),
+    ("{clock}event e when sin(t)^2 + cos(t)^2 crosses 1", 1000.0),
+    ("{clock}event e when x crosses t\nevent f when 1 crosses 1", 1000.0),
+    ("x' = 1 - x\nx(0) = 0\nevent e when x crosses 1", 100.0),
+    ("x' = -x\nx(0) = 1\nevent e when x crosses 0", 2000.0),
+    ("x' = -t^2 * x\nx(0) = 1\nevent e when x crosses 0", 20.0),
+    ("{clock}event e when exp(-(t - 500)^2) crosses 0", 1000.0),
+  )
+
+  expect times(text, end).is_empty()
+}
+
+test "reaching B at the end counts, and starting on it doesn't" {
+  (text, end) = each(
+    ("{spring}event e when x crosses 0", pi),
+    ("{spring}event e when x crosses 0", -pi),
+    ("x' = 0.1\nx(0) = 0\nevent e when x rises to 0.3", 3.0),
+    ("x' = 0.7\nx(0) = 0\nevent e when x rises to 2.1", 3.0),
+    ("x' = 1\nx(pi) = 0\nevent e when sin(t) crosses 0", 2.0 * pi),
+    ("x'' = 2\nx(0) = 1\nx'(0) = -2\nevent e when x falls to 0", 1.0),
+  )
+
+  flown = fly(text, end)
+  expect flown.events().map(row => row.time) == [end]
+  expect flown.rows.count(row => row.time == end) == 1
+}
+
+test "a time is told from the next float" {
+  expect times("{clock}event e when t rises to 1.0000000000000002", 1.0).is_empty()
+  expect times("x' = 1\nx(1) = 0\nevent e when t rises to 1.0000000000000002", 2.0).size == 1
+  expect fly("{clock}event b when t crosses 1.0000000000000002\nevent a when t crosses 1", 2.0)
+      .notes()
+    == "a, b"
+}
+
+type Tenths = Int where 1 <= it <= 99
+
+test "events at the same time come in the order of their lines, however they round" (
+  speed: Tenths,
+  time: Tenths,
+) {
+  conditions = ["x crosses v * when", "t crosses when", "x^3 crosses (v * when)^3"]
+  var text = "v = {speed} / 10\nwhen = {time} / 10\nx' = v\nx(0) = 0\n"
+  first = each(0..3)
+  for at, name in ["a", "b", "c"] {
+    text.add("event {name} when {conditions[(first + at) % 3]}\n")
+  }
+
+  flown = fly(text, 10.0)
+  expect flown.notes() == "a, b, c"
+  expect flown.events().all(row => row.time == flown.events()[0].time)
+  expect flown.events()[0].time.is_near(F64(time) / 10.0, 1e-14)
+}
+
+test "a condition that becomes undefined stops the flight, and earlier rows are kept" {
+  (expression, reason) = each(
+    ("sqrt(2.5 - x)", "a root"),
+    ("ln(2.5 - t)", "a root"),
+    ("1 / (x - 2.5)", "a divisor"),
+    ("1 / (t - 2.5)^2", "a divisor"),
+    ("sin(pi * t / 5) / cos(pi * t / 5)", "a divisor"),
+    ("exp(t * ln(1.7976931348623157e308) / 2.5) / 1e300", "a number is too large"),
+  )
+
+  text = "{clock}event e when {expression} crosses -1e20\nevent f when t crosses 1.5"
+  flown = fly(text, 9.0, model.read_constant("1"))
+  expect flown.rows.map(row => row.time) == [0.0, 1.0, 1.5, 2.0]
+  expect flown.failure is some(message) and message.contains("line 3: {reason}")
+}
+
+test "a condition that's undefined at the start, or too brief for floats, stops the flight" {
+  expect fly("{clock}event e when ln(x) crosses 1", 1.0).rows.is_empty()
+  expect fly("{clock}event e when 1e400 * x crosses 1", 1.0).failure is not none
+  expect fly("{clock}event e when exp(-((t - 0.5) / 1e-20)^2) crosses 0.5", 1.0).failure
+      is some(message)
+    and message.contains("too brief")
+}
