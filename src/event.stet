@@ -1,5 +1,7 @@
 // A model's events, with their conditions and new values broken into operations.
+import ./point { Point, Reading }
 import ./routine { Excerpt }
+import ./series { Blocked }
 import ./syntax { Direction }
 
 pub data Event { name: Text, line: Int, direction: Direction, action: Action }
@@ -14,3 +16,41 @@ pub data Events {
   with_equations: Excerpt,  // Here the conditions share the equations' series.
   conditions: Excerpt,      // This is the part of that routine which the conditions need.
 } where list.size == with_equations.terms.size and list.size == conditions.terms.size
+
+// The flight can't get past this event.
+pub data Halted { time: F64, name: Text, problem: Problem }
+
+pub type Problem = irreversible | undefined(Blocked)
+
+Halted is Shown {
+  fn text(self) -> Text {
+    reason = match @problem {
+      :irreversible => "sets a value, which a backward flight can't undo"
+      :undefined(blocked) => "has a new value that's undefined: {blocked}"
+    }
+
+    "the flight stops at t = {@time}: event {@name} {reason}"
+  }
+}
+
+pub fn Event.halt(self, time: F64, take problem: Problem) -> Halted {
+  Halted { time, name: @name, problem }
+}
+
+// Returns the point just after this event. Its new values are all worked out from `before`.
+pub fn Event.apply(self, before: Point) -> Point {
+  :set(variables, values) = @action else return copy before
+  time = before.time.value
+  readings = before.read(values) catch blocked { fail @halt(time, :undefined(blocked)) }
+  var after = copy before
+  for at, reading in readings {
+    if not reading.value.is_finite() {
+      fail @halt(time, :undefined(Blocked { line: @line, obstacle: :overflow }))
+    }
+
+    noise = max(reading.noise, point.variable_rounding * reading.value.abs())
+    after.state[variables[at]] = Reading { value: reading.value, noise }
+  }
+
+  after
+}

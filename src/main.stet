@@ -4,6 +4,7 @@ import io
 import scan
 import system
 import ./constant { Constant }
+import ./event { Halted }
 import ./flight { Stopped }
 import ./fraction { Fraction }
 import ./model { Mistake, Model }
@@ -116,6 +117,7 @@ fn main() -> u8 {
       Mistake(mistake) => complain(1, "{mistake}")
       Blocked(blocked) => complain(1, "{blocked}")
       Stopped(stopped) => complain(1, "{stopped}")
+      Halted(halted) => complain(1, "{halted}")
       Misuse(misuse) => complain(2, misuse.message)
       io.Error(error) => complain(2, "{error}")
     }

@@ -275,3 +275,111 @@ test "plain events are reported in order, and don't end a step" with scenarios {
     "# Steps: 1.",
   ]))
 }
+
+test "a stop ends the flight, with its count of steps" with scenarios {
+  text = """
+    h'' = -2
+    h(0) = 100
+    h'(0) = 0
+    event impact when h falls to 0 stop
+    until 16
+    """
+
+  with_tool(() => expect_table("--every 4", text, 0, [
+    "0 100 0",
+    "4 84 -8",
+    "8 36 -16",
+    "10 0 -20  # impact",
+    "# Steps: 1.",
+  ]))
+}
+
+test "a variable that's set switches a force" with scenarios {
+  text = """
+    x'' = 2 * on
+    on' = 0
+    x(0) = 0
+    x'(0) = 1
+    on(0) = 0
+    event ignition when t rises to 4 set on = 1
+    event cutoff when x' rises to 5 set on = 0
+    until 10
+    """
+
+  with_tool(() => expect_table("--every 2", text, 0, [
+    "0 0 1 0",
+    "2 2 1 0",
+    "4 4 1 0  # before ignition",
+    "4 4 1 1  # after ignition",
+    "6 10 5 1  # before cutoff",
+    "6 10 5 0  # after cutoff",
+    "8 20 5 0",
+    "10 30 5 0",
+    "# Steps: 3.",
+  ]))
+}
+
+test "events at one time happen in turn, and a jump isn't a crossing" with scenarios {
+  text = """
+    x' = 0
+    y' = 0
+    x(0) = 1
+    y(0) = 3
+    event swap when t rises to 1 set x = y, y = x
+    event double when t rises to 1 set x = 2 * x
+    event jumped when x crosses 2 stop
+    until 2
+    """
+
+  with_tool(() => expect_table("", text, 0, [
+    "0 1 3",
+    "1 1 3  # before swap",
+    "1 3 1  # after swap",
+    "1 3 1  # before double",
+    "1 6 1  # after double",
+    "2 6 1",
+    "# Steps: 2.",
+  ]))
+}
+
+test "a bounce starts on B, which isn't another crossing" with scenarios {
+  text = """
+    h'' = -2
+    h(0) = 8
+    h'(0) = 0
+    event bounce when h crosses 4 set h' = -h' / 2
+    until 4.5
+    """
+
+  with_tool(() => expect_table("", text, 0, [
+    "0 8 0",
+    "2 4 -4  # before bounce",
+    "2 4 2  # after bounce",
+    "4 4 -2  # before bounce",
+    "4 4 1  # after bounce",
+    "4.5 4.25 0",
+    "# Steps: 3.",
+  ]))
+}
+
+test "a backward flight reports events, and can't undo a set" with scenarios {
+  text = """
+    x'' = 2
+    x(0) = 3
+    x'(0) = 4
+    event up when x rises to 0
+    event down when x falls to 0
+    event kick when t rises to -2 set x' = 0
+    until -4
+    """
+
+  with_tool(() => expect_table("--every 10", text, 1, [
+    "0 3 4",
+    "-1 0 2  # up",
+  ]))
+  with_tool(() => {
+    expect run_command("fly -", input: text).stderr
+      == "taylor: the flight stops at t = -2: "
+        + "event kick sets a value, which a backward flight can't undo\n"
+  })
+}

@@ -3,10 +3,11 @@ import ./constant { Constant }
 import ./course { Course }
 import ./flight { Flight }
 import ./model { Model }
+import ./point { Point }
 import ./scalar { Scalar }
 import ./solution
 import ./step { Accuracy, Expansion }
-import ./watch { Watch }
+import ./watch { Instant, Watch }
 
 // Lists each variable's coefficients at the start of the flight.
 pub fn coefficients<T: Scalar + Shown>(model: Model, order: u32) -> Text {
@@ -42,8 +43,13 @@ pub fn flight_table<E>(model: Model, itinerary: Itinerary, print: fn(Str) fails 
   while flight.here.time != end {
     passed = flight.advance(end)
     steps += 1
-    if edit watching is some(watch) {
-      rows.print_events(edit watch, passed, flight.here.time, print)
+    if edit watching is some(watch)
+        and rows.print_events(edit watch, passed, flight.here.time, print) is some(cut) {
+      :set(instant, after) = cut else break
+      if watch.time == end { break }
+      flight = Flight(model.routine, watch.time, after.values(), itinerary.accuracy)
+      watch.resume(instant, after)
+      continue
     }
 
     rows.print_intervals(passed, flight.here.time, print)
@@ -67,14 +73,17 @@ fn Rows.print_intervals<E>(edit self, passed: Expansion, limit: F64, print: fn(S
   }
 }
 
-// Prints a step's events, and the rows that come between them.
+// How an event ends a step.
+type Cut = stop | set(Instant, after: Point)
+
+// Prints a step's events, and the rows that come between them, until an event ends the step.
 fn Rows.print_events<E>(
   edit self,
   edit watch: Watch,
   passed: Expansion,
   step_end: F64,
   print: fn(Str) fails E,
-) {
+) -> Cut? {
   events = @model.events else panic("only a model with events is watched")
   course = Course { conditions: events.conditions, start: passed, end: step_end }
   while watch.time != step_end {
@@ -82,10 +91,38 @@ fn Rows.print_events<E>(
     @print_intervals(passed, watch.time, print)
     instant = found else continue
     @event_time = watch.time
-    for at in instant.events {
-      print(row(watch.time, instant.point.values(), "  # {events.list[at].name}"))
+    if print_instant(watch, instant, print) is some(cut) { return cut }
+  }
+
+  none
+}
+
+// Each event sees the state that the last one left.
+fn print_instant<E>(watch: Watch, instant: Instant, print: fn(Str) fails E) -> Cut? {
+  var now = copy instant.point, has_set = false
+  for at in instant.events {
+    event = watch.events.list[at]
+    match event.action {
+      :report => print(event_row(now, event.name))
+      :stop => {
+        print(event_row(now, event.name))
+        return :stop
+      }
+      :set(_, _) => {
+        if not watch.is_forward { fail event.halt(watch.time, :irreversible) }
+        after = event.apply(now)
+        print(event_row(now, "before {event.name}"))
+        print(event_row(after, "after {event.name}"))
+        (now, has_set) = (after, true)
+      }
     }
   }
+
+  if has_set { :set(instant, now) } else { none }
+}
+
+fn event_row(point: Point, label: Str) -> Text {
+  row(point.time.value, point.values(), "  # {label}")
 }
 
 // Returns the time that's `count` intervals from the start in the direction of `limit`, if that's

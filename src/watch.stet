@@ -21,10 +21,10 @@ data Track {
 }
 
 pub type Watch {
-  events: read Events,
+  pub readonly events: read Events,
   pub readonly time: F64,  // Every event up to here has been found.
   end: F64,
-  is_forward: Bool,
+  pub readonly is_forward: Bool,
   tracks: List<Track>,
   piece_length: F64 = F64.infinity(),
 }
@@ -59,14 +59,38 @@ pub fn Watch.advance(edit self, course: Course) -> Instant? {
   }
 }
 
-fn Watch.read(self, point: Point) -> List<Reading> {
-  var readings = point.read(@events.conditions)
-  for at, track in @tracks {
-    if not readings[at].value.is_finite() {
-      fail Blocked { line: @events.list[at].line, obstacle: :overflow }
+// Goes on from the state that an instant's events have set. A jump is never a crossing.
+pub fn Watch.resume(edit self, instant: Instant, after: Point) {
+  (old_readings, new_readings) = (@read(instant.point), @read_afresh(after)) catch blocked {
+    fail Stopped { time: @time, cause: blocked }
+  }
+
+  for at, before in old_readings {
+    var reading = copy new_readings[at]
+    has_happened = instant.events.has(at)
+    if reading.value == before.value {
+      reading.noise = if has_happened {
+        max(before.noise, before.value.abs())
+      } else {
+        before.noise
+      }
     }
 
-    readings[at].noise = max(readings[at].noise, track.slack)
+    if has_happened or before.side() is not none { @tracks[at].side = none }
+    @tracks[at].settle(reading)
+  }
+}
+
+fn Watch.read(self, point: Point) -> List<Reading> {
+  var readings = @read_afresh(point)
+  for at, track in @tracks { readings[at].noise = max(readings[at].noise, track.slack) }
+  readings
+}
+
+fn Watch.read_afresh(self, point: Point) -> List<Reading> {
+  readings = point.read(@events.conditions)
+  if readings.find_where(reading => not reading.value.is_finite()) is some(at) {
+    fail Blocked { line: @events.list[at].line, obstacle: :overflow }
   }
 
   readings

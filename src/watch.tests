@@ -222,3 +222,82 @@ test "a condition that's undefined at the start, or too brief for floats, stops 
       is some(message)
     and message.contains("too brief")
 }
+
+test "an orbit that's underground for 13 seconds hits the ground" {
+  text = """
+    mu = 4902.8
+    r = sqrt(x^2 + y^2)
+    x'' = -mu * x / r^3
+    y'' = -mu * y / r^3
+    x(0) = 1838
+    y(0) = 0
+    x'(0) = 0
+    y'(0) = sqrt(mu * (2 / 1838 - 2 / (1838 + 1737.999)))
+    event periapsis when x*x' + y*y' rises to 0
+    event impact when r falls to 1738 stop
+    """
+
+  flown = fly(text, 7200.0)
+  expect flown.notes() == "impact" and flown.rows.last() == flown.events().last()
+  expect flown.events()[0].time.is_near(3385.541838, 1e-6)
+}
+
+type GapPower = Int where -11 <= it <= 0
+
+test "nothing beyond a stop, or that a set averts, prints a row or fails" (gap_power: GapPower) {
+  // Each of these goes wrong where d reaches 0, just after t = 1.
+  trouble = each(
+    "y' = sqrt(d)",
+    "y' = 1 / d",
+    "y' = 0\nevent bad when ln(d) crosses 9",
+    "y' = 0\nevent bad when 1 / d crosses 0",
+    "y' = 0\nevent bad when d falls to 0 set y = sqrt(d - 1)",
+    "y' = 0\nevent bad when d falls to 0",
+  )
+
+  (action, notes) = each(("stop", "e"), ("set x = -5", "before e, after e"))
+  text = "{clock}y(0) = 0\nd = 1 + 1e{gap_power} - x\n{trouble}\nevent e when x rises to 1 {action}"
+  flown = fly(text, 5.0, model.read_constant("0.4"))
+  expect flown.failure is none and flown.notes() == notes
+  expect flown.rows.last()?.time == if action == "stop" { 1.0 } else { 5.0 }
+}
+
+test "a stop is found without a look at the endless events beyond it" {
+  text = "{clock}event e when sin(t) crosses 0\nevent f when t rises to 7 stop"
+  expect fly(text, 1e300).notes() == "e, e, f"
+}
+
+test "events at one time happen until one stops, and only the last state has to be flyable" {
+  text =
+    "{clock}y' = 1 / y\ny(0) = 1\nevent a when t crosses 1 set y = 0\nevent b when x crosses 1 "
+  flown = fly("{text}stop\nevent c when t crosses 1", 2.0)
+  expect flown.failure is none and flown.notes() == "before a, after a, b"
+  expect fly("{text}set y = y + 1", 2.0).failure is none
+  expect fly(text, 1.0).failure is none
+  expect fly(text, 2.0).failure == "the flight stops at t = 1: line 3: a divisor is zero"
+}
+
+test "a new value only has to be defined at its event" {
+  text = "{clock}y' = 0\ny(0) = 0\nevent e when x^2 rises to 2 set y = "
+  expect fly("{text}sqrt(x - 1)", 2.0).rows.last()?.state[1] == (2.0.sqrt() - 1.0).sqrt()
+
+  flown = fly(text + each("sqrt(1 - x)", "1 / (x^2 - 2)", "1e400", "1.7e308 * x"), 2.0)
+  expect flown.rows.size == 1
+  expect flown.failure is some(message) and message.contains("event e has a new value that's undef")
+}
+
+test "a set that leaves A on B, or puts it there, makes no crossing" (speed: Tenths) {
+  change = each("x' = -x'", "x' = 2 * x'", "x = 1 / 3, x' = -x'", "x = 2 / 3 - x", "x' = 0")
+  start = "x'' = 0\nx(0) = 0\nx'(0) = {speed} / 10\n"
+  text = "{start}event e when 3 * x crosses 1 set {change}\nevent back when 3 * x falls to 1"
+  expect fly(text, 9.0).notes() == "before e, after e"
+
+  // This one jumps to within rounding of B.
+  jump = "event e when t crosses 0.001 set x = sqrt({speed}), x' = {each(1, -1)}"
+  expect fly("{start}{jump}\nevent f when x^2 crosses {speed}", 0.5).notes() == "before e, after e"
+}
+
+test "a set that takes A back lets its event happen again" {
+  found = times("{clock}event e when x rises to 0.3 set x = 0", 3.1)
+  expect are_near(found, List.filled_by(20, k => 0.3 * F64(k / 2 + 1)), 1e-14)
+}
