@@ -2,8 +2,8 @@
 // far too long for a condition's series. So the step is looked at a piece at a time, each with its
 // own series, while the variables keep to the step's.
 import ./enclosure { Enclosure }
-import ./point { Point, Reading }
-import ./routine { Excerpt }
+import ./point { Point, Reading, Side }
+import ./routine { Excerpt, Routine }
 import ./series
 import ./step { Expansion, total_size, value_at }
 
@@ -62,6 +62,25 @@ pub fn Course.outlooks(self, from: F64, to: F64) -> List<Outlook>? {
       Outlook(step.float_size(factor), known[a], enclosures[a], max(first.noise[a], last.noise[a]))
     }
   })
+}
+
+// Returns the side that a condition is moving toward as a forward step starts, or none if its slope
+// is only what rounding has left. `noise` is the rounding in its value. `routine` is the step's.
+pub fn Course.heading(self, routine: Routine, at: Size, noise: F64) -> Side? {
+  :scaled(factor, a) = @conditions.terms[at] else return none
+  slope = step.to_float(factor) * @expand(@start.time, 1.0, 1)[a][1]
+  if slope == 0.0 { return none }
+
+  // By the time that the slope has taken it well clear, rounding in the rates mustn't have.
+  duration = step.margin * noise / slope.abs()
+  var drifted = @point(@start.time)
+  drifted.time.noise = F64.epsilon() * duration
+  for position, variable in routine.variables {
+    drifted.state[position].noise += step.noise_in(variable.rate, @start.noise) * duration
+  }
+
+  drift = step.float_size(factor) * drifted.evaluate(@conditions.routine).noise[a]
+  if drift <= 2.0 * noise { Reading { value: slope }.side() } else { none }
 }
 
 // Expands the conditions about `time`, with `unit` as the unit of time. If that's the length of a

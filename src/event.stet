@@ -20,18 +20,21 @@ pub data Events {
 // The flight can't get past this event.
 pub data Halted { time: F64, name: Text, problem: Problem }
 
-pub type Problem = irreversible | undefined(Blocked)
+pub type Problem = irreversible | crowded | undefined(Blocked)
 
 Halted is Shown {
   fn text(self) -> Text {
     reason = match @problem {
       :irreversible => "sets a value, which a backward flight can't undo"
+      :crowded => "crowds together with others, until floating point can't separate them"
       :undefined(blocked) => "has a new value that's undefined: {blocked}"
     }
 
     "the flight stops at t = {@time}: event {@name} {reason}"
   }
 }
+
+pub fn Event.sets(self) -> Bool { @action is :set(_, _) }
 
 pub fn Event.halt(self, time: F64, take problem: Problem) -> Halted {
   Halted { time, name: @name, problem }

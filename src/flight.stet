@@ -26,7 +26,7 @@ Stopped is Shown {
 const max_blocked_steps = 16
 
 pub type Flight {
-  routine: read Routine,
+  pub readonly routine: read Routine,
   accuracy: Accuracy,
   pub readonly here: Expansion,
   blocked_steps: Int = 0,  // How many of the latest steps were as long as an obstacle allowed.

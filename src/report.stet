@@ -48,7 +48,7 @@ pub fn flight_table<E>(model: Model, itinerary: Itinerary, print: fn(Str) fails 
       :set(instant, after) = cut else break
       if watch.time == end { break }
       flight = Flight(model.routine, watch.time, after.values(), itinerary.accuracy)
-      watch.resume(instant, after)
+      watch.resume(instant, after, flight)
       continue
     }
 

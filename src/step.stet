@@ -178,7 +178,7 @@ pub fn rounding_noise(
   noise
 }
 
-fn noise_in(term: Term, noise: [F64]) -> F64 {
+pub fn noise_in(term: Term, noise: [F64]) -> F64 {
   match term {
     :constant(_) => 0.0
     :scaled(factor, a) => float_size(factor) * noise[a]

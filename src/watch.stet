@@ -3,22 +3,17 @@
 // Its event happens when it goes from clear on one side to clear on the other.
 import ./course { Course }
 import ./event { Events }
-import ./flight { Stopped }
+import ./flight { Flight, Stopped }
 import ./point { Point, Reading, Side }
 import ./series { Blocked }
 import ./step
+import ./track { Track }
 
 // A step's series are still good for this share of its length beyond its end.
 const overreach = 1.0 / 64.0
 
 // A look ahead goes no further than this many pieces, so that it doesn't leap over another pulse.
 const pieces_ahead = 1024.0
-
-// What's known of one event's condition.
-data Track {
-  side: Side? = none,  // Where it was last clear. This is none while it has only been on B.
-  slack: F64 = 0.0,    // Rounding from the last instant, which counts until it's clear of that.
-}
 
 pub type Watch {
   pub readonly events: read Events,
@@ -52,6 +47,7 @@ pub fn Watch.advance(edit self, course: Course) -> Instant? {
   time = @time
   {
     piece = @next_piece(course)
+    @check_is_separated(piece)
     found = @first_events(course, piece)
     @move_to(course, piece, found)
   } catch Blocked(blocked) {
@@ -59,25 +55,37 @@ pub fn Watch.advance(edit self, course: Course) -> Instant? {
   }
 }
 
-// Goes on from the state that an instant's events have set. A jump is never a crossing.
-pub fn Watch.resume(edit self, instant: Instant, after: Point) {
-  (old_readings, new_readings) = (@read(instant.point), @read_afresh(after)) catch blocked {
-    fail Stopped { time: @time, cause: blocked }
-  }
+// Goes on from the state that an instant's events have set, about which `flight` is expanded.
+pub fn Watch.resume(edit self, instant: Instant, after: Point, flight: Flight) {
+  time = @time
+  course = Course { conditions: @events.conditions, start: flight.here, end: time }
+  {
+    (old_readings, new_readings) = (@read(instant.point), @read_afresh(after))
+    for at, event in @events.list {
+      edit track = @tracks[at]
+      (before, has_happened) = (old_readings[at], instant.events.has(at))
+      if event.sets() and has_happened and not track.start_bounce(time, before.noise) {
+        fail event.halt(time, :crowded)
+      }
 
-  for at, before in old_readings {
-    var reading = copy new_readings[at]
-    has_happened = instant.events.has(at)
-    if reading.value == before.value {
-      reading.noise = if has_happened {
-        max(before.noise, before.value.abs())
-      } else {
-        before.noise
+      track.jump(before, new_readings[at], has_happened)
+      if event.sets() and track.is_rebounding and track.bound_for is none {
+        track.bound_for = course.heading(flight.routine, at, track.slack)
       }
     }
+  } catch Blocked(blocked) {
+    fail Stopped { time, cause: blocked }
+  }
+}
 
-    if has_happened or before.side() is not none { @tracks[at].side = none }
-    @tracks[at].settle(reading)
+// A `set` that's passed over between two floats, or within rounding, would let a ball through its
+// floor.
+fn Watch.check_is_separated(self, piece: Piece) {
+  for at, event in @events.list {
+    side = @tracks[at].bound_for else continue
+    if event.sets() and @is_event_to_leave(at, side) and piece.last[at].side() == side.opposite() {
+      fail event.halt(@time, :crowded)
+    }
   }
 }
 
@@ -94,16 +102,6 @@ fn Watch.read_afresh(self, point: Point) -> List<Reading> {
   }
 
   readings
-}
-
-fn Track.settle(edit self, reading: Reading) {
-  if reading.side() is none { @slack = reading.noise }
-  @update(reading)
-}
-
-fn Track.update(edit self, reading: Reading) {
-  side = reading.side() else return
-  self = Track { side }
 }
 
 // A part of the step, from the watch's time to `end`, in which no condition does anything that its
@@ -163,15 +161,19 @@ fn Watch.after(self, time: F64, length: F64) -> F64 {
   if @is_forward { time + length } else { time - length }
 }
 
+fn Watch.is_event_to_leave(self, at: Size, side: Side) -> Bool {
+  is_rising = (side == :below) == @is_forward
+  match @events.list[at].direction {
+    :rises => is_rising
+    :falls => not is_rising
+    :crosses => true
+  }
+}
+
 // Returns the side that an event's condition is on, if leaving that side would be the event.
 fn Watch.armed_side(self, at: Size) -> Side? {
   side = try @tracks[at].side
-  is_rising = (side == :below) == @is_forward
-  match @events.list[at].direction {
-    :rises if not is_rising => none
-    :falls if is_rising => none
-    else => side
-  }
+  if @is_event_to_leave(at, side) { side } else { none }
 }
 
 fn Watch.has_left(self, at: Size, reading: Reading) -> Bool {
@@ -291,14 +293,7 @@ fn Watch.move_to(edit self, course: Course, piece: Piece, take found: Found) -> 
 
   // The time may be a float short of the zero, where a condition's reading would undo its event.
   for at, reading in @read(course.point(found.time)) {
-    if found.events.has(at) {
-      @tracks[at] = Track {
-        side: @tracks[at].side.map(side => side.opposite()),
-        slack: reading.noise,
-      }
-    } else {
-      @tracks[at].update(reading)
-    }
+    if found.events.has(at) { @tracks[at].cross(reading) } else { @tracks[at].update(reading) }
   }
 
   Instant { point: course.instant(found.time), events: found.events }

@@ -301,3 +301,71 @@ test "a set that takes A back lets its event happen again" {
   found = times("{clock}event e when x rises to 0.3 set x = 0", 3.1)
   expect are_near(found, List.filled_by(20, k => 0.3 * F64(k / 2 + 1)), 1e-14)
 }
+
+// Expects a flight to stop for crowded events, at about this time.
+fn crowded(text: Str, time: F64, tolerance: F64) -> Table {
+  flown = fly(text, 2.0 * time, model.read_constant("{time} / 7.3"))
+  expect flown.failure is some(message) and message.contains("crowds together")
+  expect flown.rows.last() is some(last) and last.time.is_near(time, tolerance)
+  flown
+}
+
+type Restitution = Int where 1 <= it <= 95
+
+test "a bouncing ball comes to rest, and never falls through its floor" (percent: Restitution) {
+  (floor, tolerance) = each((0.0, 1e-10), (1738.0, 1e-3), (-0.1, 1e-5))
+  direction = each("falls to", "crosses")
+  text = "h'' = -2\nh(0) = {floor} + 1\nh'(0) = 0\n"
+    + "event e when h {direction} {floor} set h' = -h' * {percent} / 100\n"
+    + each("", "n' = 0\nn(0) = 0\nevent top when h' falls to 0 set n = n + 1")
+
+  rest = F64(100 + percent) / F64(100 - percent)
+  expect crowded(text, rest, tolerance).rows.all(row => row.state[0] >= floor - 1e-12)
+}
+
+test "rounding doesn't keep a ball bouncing for ever" {
+  (height, floor, restitution) =
+    each(("h", 1738.0, 0.95), ("h", 1.0, 0.995), ("sqrt(h^2 + 0.7)", 1738.0, 0.99))
+  text = "h'' = -2\nh(0) = {floor} + 1\nh'(0) = 0\n"
+    + "event e when {height} falls to {height.replace("h", "{floor}")} set h' = -h' * {restitution}"
+  _ = crowded(text, (1.0 + restitution) / (1.0 - restitution), 1e-2)
+}
+
+test "an elastic ball bounces on, however low" {
+  text = "h'' = -2\nh(0) = 1738 + 1e-10\nh'(0) = 0\nevent e when h falls to 1738 set h' = -h'"
+  expect times(text, 0.001).size == 100
+}
+
+test "even the faintest rebound doesn't go through the floor" {
+  text = "h'' = -2\nh(0) = 6\nh'(0) = 0\nevent e when h falls to 5 set h' = -h' * "
+  expect crowded(text + each("1e-9", "1e-30", "1e-200"), 1.0, 1e-8).notes() == "before e, after e"
+}
+
+test "events that crowd by jumps, or between two walls, stop the flight too" {
+  ratio = each(2.0, 10.0, 1000.0)
+  (rest, time) = each(
+    ("event e when x rises to 1 set x = 1 - d / k, d = d / k", ratio / (ratio - 1.0)),
+    ("event e when t rises to 2 - d set d = d / k", 2.0),
+    ("event e when x rises to 1 set x = 0, x' = k * x'", ratio / (ratio - 1.0)),
+    (
+      "event e when x rises to d set x' = -1, d = d / k\nevent f when x falls to -d set x' = 1",
+      1.0 + (1.0 + 3.0 / ratio) / (1.0 - 1.0 / ratio),
+    ),
+    ("event e when x rises to 3 - t set x' = -2\nevent f when x falls to t - 3 set x' = 2", 3.0),
+  )
+
+  _ = crowded("k = {ratio}\nx'' = 0\nd' = 0\nx(0) = 0\nx'(0) = 1\nd(0) = 1\n{rest}", time, 1e-6)
+}
+
+test "a craft that's left on B by its own event flies on" (tenths: Tenths) {
+  // It lands, it hovers while it gets lighter, and it halts at a mark and moves off again.
+  start = "g = {tenths} / 10\nh(0) = 1\nh'(0) = 0\nf' = 0\nf(0) = 0\n"
+  text = each(
+    "h'' = f - g\nevent e when h falls to 0.3 set h' = 0, f = g",
+    "h'' = -g\nevent e when h falls to 0.3 set h' = 0",
+    "m = 3 - t / 100\nh'' = f / m - g\nevent e when h' crosses -0.3 set f = m * g",
+  )
+
+  flown = fly(start + text, 20.0)
+  expect flown.failure is none and flown.notes() == "before e, after e"
+}
