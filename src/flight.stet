@@ -25,20 +25,31 @@ Stopped is Shown {
 // on for ever.
 const max_blocked_steps = 16
 
+// Each of those steps goes at least halfway there, so this many get to any event that's short of
+// it.
+const max_blocked_steps_with_events = 64
+
 pub type Flight {
   pub readonly routine: read Routine,
   accuracy: Accuracy,
+  has_events: Bool,
   pub readonly here: Expansion,
   blocked_steps: Int = 0,  // How many of the latest steps were as long as an obstacle allowed.
   blurred: Size? = none,   // A series that rounding has blurred too much here to go on with.
 }
 
-pub fn Flight.new(routine: Routine, time: F64, state: [F64], accuracy: Accuracy) -> Flight {
+pub fn Flight.new(
+  routine: Routine,
+  time: F64,
+  state: [F64],
+  accuracy: Accuracy,
+  has_events: Bool = false,
+) -> Flight {
   here = Expansion(routine, time, state, accuracy.order) catch blocked {
     fail Stopped { time, cause: blocked }
   }
 
-  Flight { routine, accuracy, here }
+  Flight { routine, accuracy, has_events, here }
 }
 
 pub fn Flight.state(self) -> List<F64> {
@@ -67,7 +78,8 @@ pub fn Flight.advance(edit self, end: F64) -> Expansion {
 
     if take next is some(accepted) {
       @blocked_steps = if cause is none { 0 } else { @blocked_steps + 1 }
-      if @blocked_steps > max_blocked_steps { fail Stopped { time, cause } }
+      limit = if @has_events { max_blocked_steps_with_events } else { max_blocked_steps }
+      if @blocked_steps > limit { fail Stopped { time, cause } }
       @blurred = resolution.blurred_series(@routine, @here, accepted)
       return replace(edit @here, accepted)
     }
@@ -82,6 +94,7 @@ fn Flight.attempt(self, time: F64) -> Expansion? {
   h = time - @here.time
   if not @here.is_regular_for(@routine, @accuracy, h.abs()) { return none }
   if not @here.foresees(@routine, @accuracy, h) { return none }
+  if @has_events and not @here.foresees_early(@routine, @accuracy, h) { return none }
   next = Expansion(@routine, time, @here.state_at(@routine, time), @accuracy.order)
   if @here.leads_to(next, @routine, @accuracy) { next } else { none }
 }

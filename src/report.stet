@@ -32,7 +32,7 @@ const column_width = 25
 pub fn flight_table<E>(model: Model, itinerary: Itinerary, print: fn(Str) fails E) {
   (start, state) = model.start_as<F64>()
   end = itinerary.end
-  var flight = Flight(model.routine, start, state, itinerary.accuracy)
+  var flight = Flight(model.routine, start, state, itinerary.accuracy, model.events is not none)
   var watching = if model.events is some(events) { Watch(events, start, state, end) } else { none }
 
   print("# The flight from t = {start} to t = {end}, at order {itinerary.accuracy.order}.\n")
@@ -47,7 +47,8 @@ pub fn flight_table<E>(model: Model, itinerary: Itinerary, print: fn(Str) fails 
         and rows.print_events(edit watch, passed, flight.here.time, print) is some(cut) {
       :set(instant, after) = cut else break
       if watch.time == end { break }
-      flight = Flight(model.routine, watch.time, after.values(), itinerary.accuracy)
+      flight =
+        Flight(model.routine, watch.time, after.values(), itinerary.accuracy, has_events: true)
       watch.resume(instant, after, flight)
       continue
     }

@@ -118,6 +118,24 @@ pub fn Expansion.foresees(self, routine: Routine, accuracy: Accuracy, h: F64) ->
   true
 }
 
+// Says the same of the step's early parts, where an event may cut it short. A pulse there is lost
+// in the size that a variable such as t^4 only gets to later.
+pub fn Expansion.foresees_early(self, routine: Routine, accuracy: Accuracy, h: F64) -> Bool {
+  var part = h
+  while @time + part / margin != @time
+      and @known[..routine.variables.size].any(terms => outgrows_slope(terms, part.abs())) {
+    part /= margin
+    if not @foresees(routine, accuracy, part) { return false }
+  }
+
+  true
+}
+
+// A bound on a pulse's effect grows in step with the time, so only faster growth can outweigh it.
+fn outgrows_slope(terms: [F64], length: F64) -> Bool {
+  total_size(terms, length) > margin * max(total_size(terms[..2], length), tiny)
+}
+
 // Says whether the step from here to `next` was accurate. Each variable's series has to arrive with
 // the slope that its equation gives there, and without losing digits to terms that cancel.
 pub fn Expansion.leads_to(self, next: Expansion, routine: Routine, accuracy: Accuracy) -> Bool {

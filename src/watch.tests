@@ -262,6 +262,19 @@ test "nothing beyond a stop, or that a set averts, prints a row or fails" (gap_p
   expect flown.rows.last()?.time == if action == "stop" { 1.0 } else { 5.0 }
 }
 
+test "a pulse before an event is felt, however far off the flight's end is" (decades: Tenths) {
+  text = "x' = t^3 + 1000 * exp(-((t - 1) / 0.01)^2)\nx(0) = 0\n"
+    + "event e when x rises to 10\nevent f when t rises to 2 stop"
+  flown = fly(text, 3.0 * 10.0.powi(decades - 1))
+  expect flown.notes() == "e, f" and flown.events()[0].time.is_near(1.00088917822611, 1e-13)
+  expect flown.events()[1].state[0].is_near(4.0 + 10.0 * pi.sqrt(), 1e-12)
+}
+
+test "a stop just short of an overflow is reached" {
+  flown = fly("x' = 1e300\nx(0) = 0\nevent e when x rises to 1.7976931348623e308 stop", 1e10)
+  expect flown.failure is none and flown.notes() == "e"
+}
+
 test "a stop is found without a look at the endless events beyond it" {
   text = "{clock}event e when sin(t) crosses 0\nevent f when t rises to 7 stop"
   expect fly(text, 1e300).notes() == "e, e, f"
