@@ -109,7 +109,8 @@ spec fn is_filled_to<T: Exact>(known: [List<T>], routine: Routine, k: Int, at: I
   }
 }
 
-fn coefficient<T: Scalar>(
+// A call for each coefficient would slow a flight by a seventh.
+inline fn coefficient<T: Scalar>(
   routine: Routine,
   known: [List<T>],
   at: Size,
