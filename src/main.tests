@@ -187,6 +187,7 @@ test "a flight's options are checked before anything is printed" with scenarios 
 }
 
 const lunar_orbit: [u8] = embed "../examples/lunar_orbit.txt"
+const lunar_impact: [u8] = embed "../examples/lunar_impact.txt"
 const arenstorf: [u8] = embed "../examples/arenstorf.txt"
 const tumbling: [u8] = embed "../examples/tumbling.txt"
 
@@ -219,6 +220,20 @@ fn jacobi_integral(state: [F64]) -> F64 {
   moon = mu / r * (1.0 - 2.033e-4 * (1738.0 / r).powi(2) * (1.5 * (z / r).powi(2) - 0.5))
   earth = mu_earth * (1.0 / to_earth - toward_earth / (distance * distance))
   (vx * vx + vy * vy + vz * vz) / 2.0 - moon - earth - rate * (x * vy - y * vx)
+}
+
+test "the braking craft burns for as long as its fuel says, and ends on the ground" with scenarios {
+  with_tool(() => {
+    lines = run_command("fly - --no-routine", input: lunar_impact).stdout.lines()
+    expect lines.filter_map(line => line.cut_text("  # ").1).join(", ")
+      == "apoapsis, before ignition, after ignition, before cutoff, after cutoff, impact"
+
+    flight = states(lunar_impact)
+    burning = flight.filter(state => state[6] == 1.0)
+    expect burning[0][0] == 3600.0 and burning[burning.size - 1][0].is_near(3678.0, 1e-11)
+    last = flight[flight.size - 1]
+    expect last[1].hypot(last[3]).is_near(1738.0, 1e-12) and last[5].is_near(985.0, 1e-12)
+  })
 }
 
 test "Arenstorf's orbit comes back to its start" with scenarios {
