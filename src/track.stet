@@ -25,7 +25,7 @@ pub data Track {
 pub data Bounce {
   start: F64,
   side: Side,         // The side that it came from.
-  height: F64 = 0.0,  // How far it has got back on that side. This is infinite if it went through.
+  height: F64 = 0.0,  // How far it has got back there, or infinity if it jumped or went through.
   last_length: F64 = F64.infinity(),
   longest: F64 = 0.0,
 }
@@ -91,5 +91,7 @@ pub fn Track.jump(edit self, before: Reading, after: Reading, has_happened: Bool
   }
 
   @settle(reading)
-  if has_happened { @last_gap = reading }
+  if not has_happened { return }
+  @last_gap = reading
+  if reading.side() is not none and edit @bounce is some(bounce) { bounce.height = F64.infinity() }
 }

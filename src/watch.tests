@@ -344,6 +344,13 @@ test "rounding doesn't keep a ball bouncing for ever" {
   _ = crowded(text, (1.0 + restitution) / (1.0 - restitution), 1e-2)
 }
 
+test "a schedule that turns quick and steady isn't taken for a bounce" {
+  text = "next' = 0\nd' = 0\nnext(1e9) = 1e9 + 1\nd(1e9) = 1\n"
+    + "event tick when t rises to next set next = next + d\n"
+    + "event quicken when t rises to 1e9 + 2.5 set d = 0.001"
+  expect times(text, 1e9 + 3.0205).size == 2 * 24
+}
+
 test "an elastic ball bounces on, however low" {
   text = "h'' = -2\nh(0) = 1738 + 1e-10\nh'(0) = 0\nevent e when h falls to 1738 set h' = -h'"
   expect times(text, 0.001).size == 100
