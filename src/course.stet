@@ -2,7 +2,7 @@
 // far too long for a condition's series. So the step is looked at a piece at a time, each with its
 // own series, while the variables keep to the step's.
 import ./enclosure { Enclosure }
-import ./point { Point, Reading, Side }
+import ./point { Estimate, Point, Reading, Side }
 import ./routine { Excerpt, Routine }
 import ./series
 import ./step { Expansion, total_size, value_at }
@@ -22,20 +22,20 @@ fn Course.variables(self) -> [List<F64>] { @start.known[..@conditions.routine.va
 
 pub fn Course.point(self, time: F64) -> Point {
   h = time - @start.time
-  state = @variables().map(terms => Reading {
+  state = @variables().map(terms => Estimate {
     value: value_at(terms, h),
     noise: point.variable_rounding * total_size(terms, h.abs()),
   })
 
-  Point { time: Reading { value: time }, state }
+  Point { time: Estimate { value: time }, state }
 }
 
 // The point for a moment that was rounded to this time, or that's within some floats of it.
 pub fn Course.instant(self, time: F64, floats: F64 = 1.0) -> Point {
   var blurred = @point(time)
-  blurred.time.noise = floats * point.rounded_time(time).noise
+  blurred.time.drift = floats * point.rounded_time(time).drift
   for at, terms in @variables() {
-    blurred.state[at].noise += step.slope_at(terms, time - @start.time).abs() * blurred.time.noise
+    blurred.state[at].drift = step.slope_at(terms, time - @start.time) * blurred.time.drift
   }
 
   blurred
@@ -53,15 +53,25 @@ pub data Outlook {
 pub fn Course.outlooks(self, from: F64, to: F64) -> List<Outlook>? {
   routine = @conditions.routine
   known = @expand(from, to - from, max(@start.known[0].size - 1, least_order))
-  (first, last) = (@instant(from).evaluate(routine), @instant(to).evaluate(routine))
-  here = Expansion { time: from, known, noise: first.noise }
+  (first, last) = (@rounding(from), @rounding(to))
+  here = Expansion { time: from, known, noise: first }
   enclosures = try enclosure.enclose(routine, here, 1.0, F64.epsilon())
   @conditions.terms.map(term => match term {
     :constant(_) => Outlook { avoids_zero: false, is_monotonic: true, change: 0.0, unseen: 0.0 }
     :scaled(factor, a) => {
-      Outlook(step.float_size(factor), known[a], enclosures[a], max(first.noise[a], last.noise[a]))
+      Outlook(step.float_size(factor), known[a], enclosures[a], max(first[a], last[a]))
     }
   })
+}
+
+// Returns the rounding in each series as an enclosure counts it, with the time's own.
+fn Course.rounding(self, time: F64) -> List<F64> {
+  rounded = Point {
+    ..@point(time),
+    time: Estimate { value: time, noise: point.float_spacing(time) },
+  }
+
+  rounded.estimates(@conditions.routine).map(estimate => estimate.noise)
 }
 
 // Returns the side that a condition is moving toward as a forward step starts, or none if its slope
@@ -73,14 +83,14 @@ pub fn Course.heading(self, routine: Routine, at: Size, noise: F64) -> Side? {
 
   // By the time that the slope has taken it well clear, rounding in the rates mustn't have.
   duration = step.margin * noise / slope.abs()
-  var drifted = @point(@start.time)
-  drifted.time.noise = F64.epsilon() * duration
+  var later = @point(@start.time)
+  later.time.noise = F64.epsilon() * duration
   for position, variable in routine.variables {
-    drifted.state[position].noise += step.noise_in(variable.rate, @start.noise) * duration
+    later.state[position].noise += step.noise_in(variable.rate, @start.noise) * duration
   }
 
-  drift = step.float_size(factor) * drifted.evaluate(@conditions.routine).noise[a]
-  if drift <= 2.0 * noise { Reading { value: slope }.side() } else { none }
+  later_noise = step.float_size(factor) * later.estimates(@conditions.routine)[a].noise
+  if later_noise <= 2.0 * noise { Reading { value: slope }.side() } else { none }
 }
 
 // Expands the conditions about `time`, with `unit` as the unit of time. If that's the length of a

@@ -29,8 +29,10 @@ test "a condition that's told by a piece's ends crosses 0 at most once in it" (
   course = Course { conditions, start: here, end: 2.0 }
 
   (from, length) = (F64(start) / 100.0, (if is_backward { -1.0 } else { 1.0 }).ldexp(-halvings))
-  readings =
-    List.filled_by(65, k => course.point(from + length * F64(k) / 64.0).read(conditions)[0])
+  readings = List.filled_by(
+    65,
+    k => course.point(from + length * F64(k) / 64.0).work_out(conditions)[0].reading(),
+  )
   outlooks = course.outlooks(from, from + length) else return
   if not outlooks[0].is_told_by(readings[0], readings[64], is_shortest: false) {
     expect halvings < 12 or readings[0].value.abs() < 0.1

@@ -1,5 +1,5 @@
 // A model's events, with their conditions and new values broken into operations.
-import ./point { Point, Reading }
+import ./point { Estimate, Point }
 import ./routine { Excerpt }
 import ./series { Blocked }
 import ./syntax { Direction }
@@ -44,15 +44,15 @@ pub fn Event.halt(self, time: F64, take problem: Problem) -> Halted {
 pub fn Event.apply(self, before: Point) -> Point {
   :set(variables, values) = @action else return copy before
   time = before.time.value
-  readings = before.read(values) catch blocked { fail @halt(time, :undefined(blocked)) }
+  estimates = before.work_out(values) catch blocked { fail @halt(time, :undefined(blocked)) }
   var after = copy before
-  for at, reading in readings {
-    if not reading.value.is_finite() {
+  for at, estimate in estimates {
+    if not estimate.value.is_finite() {
       fail @halt(time, :undefined(Blocked { line: @line, obstacle: :overflow }))
     }
 
-    noise = max(reading.noise, point.variable_rounding * reading.value.abs())
-    after.state[variables[at]] = Reading { value: reading.value, noise }
+    noise = max(estimate.noise, point.variable_rounding * estimate.value.abs())
+    after.state[variables[at]] = Estimate { ..estimate, noise }
   }
 
   after

@@ -3,7 +3,7 @@ import ./constant { Constant }
 import ./routine { Excerpt, Routine }
 import ./scalar { Obstacle }
 import ./series { Blocked }
-import ./step { Expansion }
+import ./step
 
 pub type Side = below | above
 
@@ -24,37 +24,62 @@ pub fn Reading.has_left(self, side: Side) -> Bool {
   if side is :below { @value >= 0.0 } else { @value <= 0.0 }
 }
 
+// A value at one moment, and how far rounding may have moved it. If the moment was itself rounded,
+// `drift` is the value's change in that much time. It has a sign, so that it cancels in the gap
+// between two things that move together.
+pub data Estimate { value: F64, noise: F64 = 0.0, drift: F64 = 0.0 }
+
+pub fn Estimate.reading(self) -> Reading { Reading { value: @value, noise: @noise + @drift.abs() } }
+
 pub fn float_spacing(value: F64) -> F64 { value.abs().nextafter(F64.infinity()) - value.abs() }
 
 // A moment that was rounded to this float. That's anything short of the floats on either side.
-pub fn rounded_time(time: F64) -> Reading {
-  Reading { value: time, noise: 0.99 * float_spacing(time) }
+pub fn rounded_time(time: F64) -> Estimate {
+  Estimate { value: time, drift: 0.99 * float_spacing(time) }
 }
 
 // A variable's rounding, for each unit of the terms that are added up to get its value.
 pub const variable_rounding = 2.0 * F64.epsilon()
 
-pub data Point { time: Reading, state: List<Reading> }
+pub data Point { time: Estimate, state: List<Estimate> }
 
 pub fn Point.new(time: F64, state: [F64]) -> Point {
   Point {
-    time: Reading { value: time },
-    state: state.map(value => Reading { value, noise: variable_rounding * value.abs() }),
+    time: Estimate { value: time },
+    state: state.map(value => Estimate { value, noise: variable_rounding * value.abs() }),
   }
 }
 
-pub fn Point.values(self) -> List<F64> { @state.map(reading => reading.value) }
+pub fn Point.values(self) -> List<F64> { @state.map(variable => variable.value) }
 
-// Returns the value of each of the excerpt's terms. Fails if one is undefined.
-pub fn Point.read(self, excerpt: Excerpt) -> List<Reading> {
-  here = @evaluate(excerpt.routine)
-  check_is_defined(excerpt.routine, here)
-  readings(excerpt, here)
+// Returns the value of each of the excerpt's terms, and fails if one is undefined. A term that's
+// too large for a float gets a value that isn't finite.
+pub fn Point.work_out(self, excerpt: Excerpt) -> List<Estimate> {
+  estimates = @estimates(excerpt.routine)
+  check_is_defined(excerpt.routine, estimates)
+  excerpt.terms.map(term => match term {
+    :constant(value) => Estimate { value: float_or_infinity(value) }
+    :scaled(constant, a) => {
+      (factor, unscaled) = (float_or_infinity(constant), estimates[a])
+      Estimate {
+        value: factor * unscaled.value,
+        noise: factor.abs() * unscaled.noise,
+        drift: factor * unscaled.drift,
+      }
+    }
+  })
 }
 
-// Returns coefficient 0 of each series, and its rounding.
-pub fn Point.evaluate(self, routine: Routine) -> Expansion {
-  known = series.expand(routine, @time.value, @values(), 0)
+// Returns the value of each of the routine's series.
+pub fn Point.estimates(self, routine: Routine) -> List<Estimate> {
+  // A drift follows the same recurrences as coefficient 1.
+  known = if @time.drift == 0.0 {
+    series.expand(routine, @time.value, @values(), 0)
+  } else {
+    variables: List<List<F64>> = @state.map(variable => [variable.value, variable.drift])
+    series.follow(routine, [@time.value, @time.drift], variables)
+  }
+
   noise = step.rounding_noise(routine, known, (at, worst) => {
     // Below the smallest normal float, rounding no longer shrinks with the value.
     F64.smallest_normal() + match routine.operations[at] {
@@ -64,11 +89,13 @@ pub fn Point.evaluate(self, routine: Routine) -> Expansion {
     }
   })
 
-  Expansion { time: @time.value, known, noise }
+  List.filled_by(known.size, at => {
+    Estimate { value: known[at][0], noise: noise[at], drift: known[at].get(1) else 0.0 }
+  })
 }
 
 // As in an equation, a divisor or an argument that's lost in rounding counts as 0.
-fn check_is_defined(routine: Routine, here: Expansion) {
+fn check_is_defined(routine: Routine, estimates: [Estimate]) {
   for at, operation in routine.operations {
     (argument, obstacle) = match operation {
       :quotient(_, a) => (a, Obstacle.zero_divisor)
@@ -77,21 +104,10 @@ fn check_is_defined(routine: Routine, here: Expansion) {
       else => continue
     }
 
-    if here.known[argument][0].abs() <= here.noise[argument] {
+    if estimates[argument].reading().side() is none {
       fail Blocked { line: routine.lines[at], obstacle }
     }
   }
-}
-
-// A term that's too large for a float gets a value that isn't finite.
-pub fn readings(excerpt: Excerpt, here: Expansion) -> List<Reading> {
-  excerpt.terms.map(term => match term {
-    :constant(value) => Reading { value: float_or_infinity(value) }
-    :scaled(constant, a) => {
-      factor = float_or_infinity(constant)
-      Reading { value: factor * here.known[a][0], noise: factor.abs() * here.noise[a] }
-    }
-  })
 }
 
 fn float_or_infinity(value: Constant) -> F64 {

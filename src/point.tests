@@ -4,9 +4,9 @@ import ./model
 fn reading(expression: Str, value: F64, noise: F64 = 0.0) -> Reading {
   text = "x' = 1\nx(0) = 0\nevent e when {expression} crosses 0"
   events = model.read(text).events else panic("there's an event")
-  Point { time: Reading { value: 3.0 }, state: [Reading { value, noise }] }.read(
+  Point { time: Estimate { value: 3.0 }, state: [Estimate { value, noise }] }.work_out(
     events.conditions
-  )[0]
+  )[0].reading()
 }
 
 test "a value is on neither side if it's within rounding of 0" {

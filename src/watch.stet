@@ -96,7 +96,7 @@ fn Watch.read(self, point: Point) -> List<Reading> {
 }
 
 fn Watch.read_afresh(self, point: Point) -> List<Reading> {
-  readings = point.read(@events.conditions)
+  readings = point.work_out(@events.conditions).map(estimate => estimate.reading())
   if readings.find_where(reading => not reading.value.is_finite()) is some(at) {
     fail Blocked { line: @events.list[at].line, obstacle: :overflow }
   }

@@ -199,6 +199,14 @@ test "events at the same time come in the order of their lines, however they rou
   expect flown.events()[0].time.is_near(F64(time) / 10.0, 1e-14)
 }
 
+test "at a late epoch, a slow gap between two quick variables keeps its own time" {
+  text = "x' = 1000.001\ny' = 1000\nx(1e9) = 0\ny(1e9) = 0\n"
+    + "event b when x - y crosses 0.0011\nevent a when t crosses 1e9 + 1 {each("", "set x = x")}\n"
+    + "event c when x - y crosses 0.0021"
+  flown = fly(text, 1e9 + 2.0)
+  expect flown.notes().ends_with("a, b") and flown.events().last()?.time == 1e9 + 1.1
+}
+
 test "a condition that becomes undefined stops the flight, and earlier rows are kept" {
   (expression, reason) = each(
     ("sqrt(2.5 - x)", "a root"),
