@@ -1,6 +1,6 @@
 // A model's events, with their conditions and new values broken into operations.
 import ./point { Estimate, Point }
-import ./routine { Excerpt }
+import ./routine { Excerpt, Routine }
 import ./series { Blocked }
 import ./syntax { Direction }
 
@@ -16,6 +16,14 @@ pub data Events {
   with_equations: Excerpt,  // Here the conditions share the equations' series.
   conditions: Excerpt,      // This is the part of that routine which the conditions need.
 } where list.size == with_equations.terms.size and list.size == conditions.terms.size
+
+// Says that the routine which is printed does the same arithmetic as the two that are flown.
+pub spec fn Events.are_printed_as_flown(self, equations: Routine) -> Bool {
+  (printed, flown) = (@with_equations, @conditions)
+  printed.routine.rates() == equations.rates() and every at, term in printed.terms {
+    printed.routine.formula(term) == flown.routine.formula(flown.terms[at])
+  }
+}
 
 // The flight can't get past this event.
 pub data Halted { time: F64, name: Text, problem: Problem }

@@ -71,6 +71,21 @@ pub spec fn is_linear_statement(statement: Statement, constants: SpecSet<Text>) 
   }
 }
 
+// Says whether the conditions and new values in the first `count` statements are linear too.
+pub spec fn has_linear_events(statements: [Statement], count: Int) -> Bool {
+  every at, statement in statements {
+    at >= count or is_linear_event(statement, constants_after(statements, at))
+  }
+}
+
+pub spec fn is_linear_event(statement: Statement, constants: SpecSet<Text>) -> Bool {
+  :event(_, difference, _, action) = statement.meaning else return true
+  is_linear(difference, constants)
+    and if action is :set(assignments) {
+      every assignment in assignments { is_linear(assignment.value, constants) }
+    }
+}
+
 pub spec data Binding { name: Text, value: Quantity }
 
 // The names that have a polynomial's value, when these inputs stand for the time and the variables.

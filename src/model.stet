@@ -8,7 +8,7 @@ import ./event { Event, Events }
 import ./formula { Formula, Inputs }
 import ./meaning {
   Scope, are_variables_of, is_declared, scope_at, variable_count, value_after, value_of,
-  constants_after, is_constant, is_linear, starts_constant, starts_linear,
+  constants_after, is_constant, is_linear, starts_constant, starts_linear, has_linear_events,
 }
 import ./polynomial
 import ./quantity { Case, Quantity, gives, is_combination }
@@ -123,6 +123,19 @@ pub fn from_statements(statements: [Statement]) -> Model {
     result.routine.convolution_count() == 0
   }
 
+  // Nor do their events, if those are linear too.
+  claim if succeeds
+      and starts_linear(statements, statements.size)
+      and has_linear_events(statements, statements.size)
+      and result.events is some(events) {
+    events.with_equations.routine.convolution_count() == 0
+      and events.conditions.routine.convolution_count() == 0
+  }
+
+  claim if succeeds and result.events is some(events) {
+    events.are_printed_as_flown(result.routine)
+  }
+
   declared = declared_variables(statements)
   spec variables = names_in(declared)
   var builder = Builder { routine: Routine(declared), line: 1 }, names = built_in_constants()
@@ -226,9 +239,24 @@ fn read_events(
   positions: Map<Text, Size>,
 ) -> Events? {
   proved require all_held(builder, names) and all_held(builder, last_names)
+  proved require are_constants(constants_after(statements, 0), names)
+  proved require are_constants(constants_after(statements, statements.size), last_names)
+  claim if succeeds and result is some(events) { events.are_printed_as_flown(old builder.routine) }
+  claim if succeeds and has_linear_events(statements, statements.size) and result is some(events) {
+    events.with_equations.routine.convolution_count() <= (old builder).routine.convolution_count()
+      and events.conditions.routine.convolution_count() <= (old builder).routine.convolution_count()
+  }
 
   var list = List<Event>(), differences = List<Term>(), seen = Set<Text>()
-  for statement in statements {
+  for done, statement in statements {
+    invariant all_held(builder, names) and builder.grew_from(old builder)
+    invariant every term in differences { builder.holds(term) }
+    invariant are_constants(constants_after(statements, done), names)
+    invariant if has_linear_events(statements, done) {
+      builder.routine.convolution_count() == (old builder).routine.convolution_count()
+    }
+
+    proof constants_stay(statements, done + 1, statements.size)
     if statement.meaning is :definition(name, _) { names[name] = last_names[name] }
     :event(name, difference, direction, written) = statement.meaning else continue
     if seen.has(name) {
@@ -263,9 +291,25 @@ fn read_assignments(
   assignments: [Assignment],
 ) -> event.Action {
   proved require all_held(builder, names)
+  claim if succeeds { builder.grew_from(old builder) }
+  claim every constants: SpecSet<Text> {
+    if succeeds
+        and are_constants(constants, names)
+        and (every assignment in assignments { is_linear(assignment.value, constants) }) {
+      builder.routine.convolution_count() == (old builder).routine.convolution_count()
+    }
+  }
 
   var variables = List<Size>(), values = List<Term>()
-  for assignment in assignments {
+  for done, assignment in assignments {
+    invariant builder.grew_from(old builder)
+    invariant every constants: SpecSet<Text> {
+      if are_constants(constants, names)
+          and (every at in 0..done { is_linear(assignments[at].value, constants) }) {
+        builder.routine.convolution_count() == (old builder).routine.convolution_count()
+      }
+    }
+
     name = assignment.name
     at = positions.get(name)
       else fail mistake(builder.line, "{name} isn't a variable, so it can't be set")

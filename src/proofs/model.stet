@@ -310,3 +310,13 @@ proof fn starts_stay(
     or has_start(statements, done, variables, after.start_time, after.start)
   claim after.follows(statements, done + 1, variables)
 }
+
+proof fn constants_stay(statements: [Statement], count: Int, later: Int) {
+  require 0 <= count <= later <= statements.size
+  decreases later
+  claim every name: Text {
+    if constants_after(statements, count).has(name) { constants_after(statements, later).has(name) }
+  }
+
+  if count < later { constants_stay(statements, count, later - 1) }
+}
