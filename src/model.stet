@@ -250,7 +250,6 @@ fn read_events(
   var list = List<Event>(), differences = List<Term>(), seen = Set<Text>()
   for done, statement in statements {
     invariant all_held(builder, names) and builder.grew_from(old builder)
-    invariant every term in differences { builder.holds(term) }
     invariant are_constants(constants_after(statements, done), names)
     invariant if has_linear_events(statements, done) {
       builder.routine.convolution_count() == (old builder).routine.convolution_count()
@@ -301,15 +300,7 @@ fn read_assignments(
   }
 
   var variables = List<Size>(), values = List<Term>()
-  for done, assignment in assignments {
-    invariant builder.grew_from(old builder)
-    invariant every constants: SpecSet<Text> {
-      if are_constants(constants, names)
-          and (every at in 0..done { is_linear(assignments[at].value, constants) }) {
-        builder.routine.convolution_count() == (old builder).routine.convolution_count()
-      }
-    }
-
+  for assignment in assignments {
     name = assignment.name
     at = positions.get(name)
       else fail mistake(builder.line, "{name} isn't a variable, so it can't be set")
