@@ -2,8 +2,9 @@
 
 ## Open questions about the spec
 - **Should a ball that's stopped dead stay on its floor?** After `set h' = 0` it starts on B, which
-  isn't an event, so it falls on unless the event also switches gravity off. Any rebound at all is
-  caught. Stopping the flight would also refuse a craft that halts at a mark and moves off again.
+  isn't an event, so it falls on unless the event also switches gravity off. A rebound that's more
+  than rounding is caught. Stopping the flight would also refuse a craft that halts at a mark and
+  moves off again.
 - **Should a `stop` win a tie with a singular point?** It doesn't: if an equation or a condition has
   `sqrt(h)`, a flight fails just short of `h falls to 0 stop`. That point isn't beyond the stop, and
   with `1 / h` its row would be wrong.
@@ -66,3 +67,10 @@ These hold within the limits that README.md gives.
   Its event then gets no row.
 - Events are at the same time if rounding can't tell their times apart. All of them happen, even if
   an earlier line's `set` takes a later one's A away from B.
+- A condition that's undefined at the start stops the flight before any row, as an equation does.
+  The routine isn't printed if an event has a constant that's too large for a float.
+- The state that a `set` leaves only has to be flyable once every event at that time has happened,
+  and not at all at the flight's end.
+- Events leave the steps as they'd be without them, unless a step has to be shorter for a pulse to
+  be felt at an event inside it. A step that `stop` or `set` cuts short counts as one.
+- Plain events that crowd together stop the flight too, as a pulse that's too brief.

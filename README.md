@@ -5,6 +5,7 @@ routine, and steps through a sample flight with that routine.
 
     stet build -o tmp/taylor
     tmp/taylor fly examples/lunar_orbit.txt --every 600    # the routine, and then the flight
+    tmp/taylor fly examples/lunar_impact.txt --no-routine  # a burn, and then an impact
     tmp/taylor routine examples/arenstorf.txt              # only the routine, which runs as Python
     tmp/taylor series examples/tumbling.txt --exact        # the coefficients, as fractions
 
@@ -29,6 +30,38 @@ routine, and steps through a sample flight with that routine.
   expression.
 - `until` ends the flight. If it's before the start, the flight goes backward.
 
+## Events
+
+    event periapsis when x*x' + y*y' rises to 0
+    event impact when r falls to 1738 stop
+    event ignition when t rises to 3400 set on = 1, m = m - 2
+
+- A condition is `A rises to B`, `A falls to B` or `A crosses B`, for any expressions A and B.
+  Rising means as time increases, also in a backward flight. Starting on B isn't an event, and nor
+  is a jump that `set` makes.
+- A plain event only reports. `stop` ends the flight. `set` gives new values to variables or their
+  lower derivatives, all from the state just before it, so a variable with `on' = 0` is a switch.
+- Events at the same time happen in the order of their lines, until one stops. Each sees the state
+  that the last one left.
+- An event's row ends with `# NAME`, and a `set` has two, `# before NAME` and `# after NAME`. They
+  replace any other row for that time.
+- `series` ignores events, and their words are free to use as names.
+
+**The rule for rounding: A has to get clear of B, by more than rounding, on one side and then on the
+other.** So a touch is no event, and nor is staying on B or only nearing it. At the flight's end,
+just arriving on B is enough. An event's time is where A - B changes sign, or failing that, a time
+at which A is still within rounding of B.
+
+A variable's rounding is about 1e-15 of the values that it has in a step, and the time has none. So
+a crossing is found however brief it is, if it's a few times deeper than that and above 1e-308.
+These are the crossings of the flight as it's flown, whose errors add up. After many turns a
+circular orbit may show an apsis, and a touch may have become two crossings.
+
+A flight stops with exit code 1 if a condition or a new value is undefined or overflows, if it goes
+backward into a `set`, or if events crowd together until floats can't separate them. So a bouncing
+ball's flight ends as it comes to rest. One that's stopped dead by `set h' = 0` starts on its floor,
+and falls on unless the event also switches off gravity.
+
 ## Commands
 
 Each takes a model's file, or `-` for standard input.
@@ -43,11 +76,17 @@ Each takes a model's file, or `-` for standard input.
 | `series` | `--order N` | The highest power of time, 10 by default |
 | | `--exact` | Use fractions, and refuse if anything would have to be rounded |
 
-The printed routine has `coefficients(t0, state, order)` and `step(t0, state, h, order)`. `fly`
-chooses each step's length itself. The tolerance is relative to each variable's own size, in any
-units, though a variable or a part of its equation that's below about 1e-100 may lose digits. It's
-an aim and not a bound, and errors add up over a flight. Stiff equations take many steps, and a
-flight toward endless oscillation, as in `sin(1/t)`, runs until you stop it.
+The printed routine has `coefficients(t0, state, order)` and `step(t0, state, h, order)`. With
+events it also has `conditions(t0, state, order)`, which gives each one's series of A - B by name
+and shares its work with the equations, and `after_NAME(t0, state)`, which gives the state after a
+`set`.
+
+`fly` chooses each step's length itself. To find events, it runs the conditions' part of the routine
+again along each step, in pieces that are short enough for them. The tolerance is relative to each
+variable's own size, in any units, though a variable or a part of its equation that's below about
+1e-100 may lose digits. It's an aim and not a bound, and errors add up over a flight. Stiff
+equations take many steps, and a flight toward endless oscillation, as in `sin(1/t)`, runs until you
+stop it.
 
 The exit code is 1 for a mistake in the model or a flight that can't go on, as at a collision, and 2
 for a wrong option or a failure to read or write.
@@ -102,7 +141,11 @@ or a number is too large.
   of numbers and of constants' names counts as a constant. Dropping unused series adds none either,
   and leaves each rate the same operations in the same order. So a model that's linear in its
   variables and the time, with constant coefficients, has none in the routine that's printed and
-  flown. A force such as `sin(t)` or `t^2` needs its own.
+  flown, so long as any events' conditions and new values are linear too. A force such as `sin(t)`
+  or `t^2` needs its own.
+- **Conditions don't change the equations' arithmetic.** The routine that's printed with them has,
+  for each rate and each condition, the same operations in the same order as the one that's flown.
+  Turning it into Python is only tested.
 - **No routine has the same operation on the same series twice,** even as `x*y` and `y*x`. A
   fraction is always in lowest terms, so exact constants with the same value count as the same,
   however they're written.
@@ -131,3 +174,9 @@ in src/proofs/.
   their known effects, and have to stop the flight if they lead to a singular point or are too
   narrow for floats. The bounds on a step are compared with the values at points along it. They
   allow for rounding by an estimate.
+- Everything about events in a flight: that each is found once and on time, that nothing beyond a
+  `stop` matters, and that a ball stays above its floor. Generated crossings of many widths and
+  depths are compared with their known times, and 300 generated conditions with the signs that
+  Python finds along the flight.
+- That `series` ignores events, that a condition's series is that of A - B, and that the printed new
+  values are the flown ones.
