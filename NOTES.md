@@ -35,8 +35,8 @@ These hold within the limits that README.md gives.
   refuses `(x + pi) - (x + pi)` as it does `pi - pi`, and `pi*x - pi*x` isn't a constant.
 - Products and sums are grouped as they're written, so `x*y*z` and `z*y*x` share nothing, and
   `x + 1 - x` isn't seen to be a constant. Naming a quantity makes sure that it's shared.
-- What no equation or event needs is left out of the routine, so `0 * sqrt(x)` doesn't mind a negative x.
-  `x^0` is 1, even at 0.
+- What no equation or event needs is left out of the routine, so `0 * sqrt(x)` doesn't mind a
+  negative x. `x^0` is 1, even at 0.
 - A whole power that isn't negative works for any base. A negative whole power needs a base that
   isn't 0, and any other power, `sqrt` and `ln` need a positive one. A constant 0 has a square root.
 - A flight stops where a divisor, or the argument of one of those, reaches 0 or is lost in rounding,
@@ -58,7 +58,6 @@ These hold within the limits that README.md gives.
 - An expression can nest 1,000 deep. Names are ASCII, and `t`, `pi`, `until` and the functions'
   names are taken.
 - In the printed routine `x'` is `x_dot`, and a name that would clash gets a trailing underscore.
-- Outside the exact mode a constant that's too small for floats counts as 0, as `1e-400` does.
 - An event's `stop` or `set` is on the line where its condition ends, and a comma may end a line.
   An event's name has no primes, and may be the name of anything but another event.
 - An event sees the names that are defined above it. A constant in it that has no value, such as

@@ -26,8 +26,8 @@ routine, and steps through a sample flight with that routine.
   used anywhere, and each needs a start value. The start needn't be at time 0.
 - `name = …` names a constant or a quantity that varies, for the lines below it.
 - Expressions have `+ - * / ^`, `sqrt`, `sin`, `cos`, `exp`, `ln`, `pi` and the time `t`. A decimal
-  is exact, so `0.1` is one tenth. A line that starts or ends with an operator continues the
-  expression.
+  is exact, so `0.1` is one tenth, but outside the exact mode a constant that's too small for floats
+  counts as 0. A line that starts or ends with an operator continues the expression.
 - `until` ends the flight. If it's before the start, the flight goes backward.
 
 ## Events
@@ -143,9 +143,8 @@ or a number is too large.
   variables and the time, with constant coefficients, has none in the routine that's printed and
   flown, so long as any events' conditions and new values are linear too. A force such as `sin(t)`
   or `t^2` needs its own.
-- **Conditions don't change the equations' arithmetic.** The routine that's printed with them has,
-  for each rate and each condition, the same operations in the same order as the one that's flown.
-  Turning it into Python is only tested.
+- **With events, the routine that's printed has the arithmetic that's flown:** the same operations
+  in the same order, for each rate and each condition. Turning it into Python is only tested.
 - **No routine has the same operation on the same series twice,** even as `x*y` and `y*x`. A
   fraction is always in lowest terms, so exact constants with the same value count as the same,
   however they're written.
