@@ -1,13 +1,9 @@
 # Notes
 
 ## Open questions about the spec
-- **Should a ball that's stopped dead stay on its floor?** After `set h' = 0` it starts on B, which
-  isn't an event, so it falls on unless the event also switches gravity off. A rebound that's more
-  than rounding is caught. Stopping the flight would also refuse a craft that halts at a mark and
-  moves off again.
-- **Should a `stop` win a tie with a singular point?** It doesn't: if an equation or a condition has
-  `sqrt(h)`, a flight fails just short of `h falls to 0 stop`. That point isn't beyond the stop, and
-  with `1 / h` its row would be wrong.
+- **Should a fixed step fly on over a pulse or a singular point, as the printed routine would?** It
+  doesn't. The ticket says that ordinary error is no failure, but rules 6, 7 and 10 still hold, and
+  a step can't be shortened. So the flight stops with exit code 1, and keeps its earlier rows.
 
 ## Rules that must always hold
 These hold within the limits that README.md gives.
@@ -24,6 +20,9 @@ These hold within the limits that README.md gives.
 9. Nothing that lies beyond a `stop`, or that a `set` averts, prints a row or makes the flight fail.
 10. A bouncing ball never falls through its floor.
 11. A model without events gives the same output as it did before there were events, as fast.
+12. With `--step`, the state at each step's end is what the printed routine gives for that step,
+    from the state at its start. The ordinary error of a low order neither fails nor shortens one.
+13. Without `--step`, every output is as it was before there was that option, as fast.
 
 ## Other rules
 - The exact mode answers equations that aren't polynomial if it needs no irrational number, as for
@@ -73,3 +72,9 @@ These hold within the limits that README.md gives.
 - Events leave the steps as they'd be without them, unless a step has to be shorter for a pulse to
   be felt at an event inside it. A step that `stop` or `set` cuts short counts as one.
 - Plain events that crowd together stop the flight too, as a pulse that's too brief.
+- A `stop` doesn't win a tie with a singular point. If an equation or a condition has `sqrt(h)`, a
+  flight fails just short of `h falls to 0 stop`.
+- A fixed step's end is the float nearest to the start plus a whole number of steps. A start or a
+  step that's irrational, such as `pi/4`, counts as its own nearest float there.
+- A fixed step that's too short for floats to tell its two ends apart stops the flight.
+- With `--step`, the tolerance chooses the order and does nothing else.
