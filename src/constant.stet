@@ -87,6 +87,15 @@ pub fn Constant.to_float(self) -> F64 {
   value
 }
 
+// A rounded constant gives the exact value of its float.
+pub fn Constant.to_fraction(self) -> Fraction {
+  if @exact is some(value) { return value }
+  (mantissa, exponent) = F64.from_bits(@float_bits).frexp()
+  digits = big.Integer.from_float(mantissa.ldexp(53)) else panic("a rounded constant is finite")
+  scale = exact_power(Fraction.from_int(2), Fraction.from_int(exponent - 53))
+  Fraction.whole(digits).times(scale else panic("a float's exponent is small"))
+}
+
 // A rounded constant is never known to be any particular number.
 pub fn Constant.is_exactly(self, number: Int) -> Bool {
   claim result == @equals(rational.whole(number))

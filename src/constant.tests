@@ -43,3 +43,11 @@ test "what has no value is refused" {
   expect whole(-4).power(ratio(1, 2)) fails Undefined.not_real
   expect whole(10).power(whole(1_000_000_000_000)) fails Undefined.too_large
 }
+
+test "a rounded constant's fraction is its float" (value: F64) {
+  if value.is_finite() {
+    expect Constant.rounded(value).to_fraction().to_float() == value
+  }
+
+  expect Constant.rounded(-0.375).to_fraction() == ratio(-3, 8).to_fraction()
+}
