@@ -20,6 +20,21 @@ Stopped is Shown {
   }
 }
 
+// A fixed step can't go past `time`.
+pub data Refused { time: F64, reason: Reason }
+
+pub type Reason = too_short
+
+Refused is Shown {
+  fn text(self) -> Text {
+    reason = match @reason {
+      :too_short => "--step is too short for floating point to tell a step's ends apart"
+    }
+
+    "the flight stops at t = {@time}: {reason}"
+  }
+}
+
 // A step may overflow just because it was too long. If overflow alone sets the length of this many
 // in a row, it's in the flight's path, and steps that are too short to change the state would creep
 // on for ever.

@@ -5,7 +5,7 @@ import scan
 import system
 import ./constant { Constant }
 import ./event { Halted }
-import ./flight { Stopped }
+import ./flight { Refused, Stopped }
 import ./fraction { Fraction }
 import ./model { Mistake, Model }
 import ./python
@@ -22,6 +22,7 @@ type Command =
 data FlyOptions {
   until: cli.AnyText?,           // when the flight ends, in place of the model's `until`
   interval: Text?,               // print a row at this interval of time, and not for each step
+  step: Text?,                   // take steps of this length, and don't choose them
   tolerance: Tolerance = 1e-16,  // the error to aim for in one step
   order: Order?,                 // the highest power of time, which by default suits the tolerance
   no_routine: Bool,              // print only the flight
@@ -37,6 +38,7 @@ Command is cli.Cli
 FlyOptions is cli.Cli {
   until as "--until TIME",
   interval as "--every TIME",
+  step as "--step TIME",
   tolerance as "--tolerance ERROR",
   order as "--order N"
 }
@@ -58,6 +60,12 @@ fn read_time(option: Str, text: Str) -> Constant {
   }
 }
 
+fn read_duration(option: Str, text: Text?) -> Constant? {
+  time = read_time(option, try text)
+  if not time.is_positive() { fail Misuse { message: "{option} has to be more than 0" } }
+  time
+}
+
 fn itinerary(loaded: Model, options: FlyOptions) -> report.Itinerary {
   end_time = if options.until is some(until) {
     read_time("--until", until.text())
@@ -69,13 +77,13 @@ fn itinerary(loaded: Model, options: FlyOptions) -> report.Itinerary {
     fail Misuse { message: "the flight's end is too large for floating point" }
   }
 
-  interval = if options.interval is some(text) { read_time("--every", text) } else { none }
-  if interval is some(time) and not time.is_positive() {
-    fail Misuse { message: "--every has to be more than 0" }
-  }
-
   order = options.order else step.best_order(options.tolerance)
-  report.Itinerary { end, interval, accuracy: Accuracy { order, tolerance: options.tolerance } }
+  report.Itinerary {
+    end,
+    interval: read_duration("--every", options.interval),
+    fixed_step: read_duration("--step", options.step),
+    accuracy: Accuracy { order, tolerance: options.tolerance },
+  }
 }
 
 fn fly(loaded: Model, options: FlyOptions) {
@@ -117,6 +125,7 @@ fn main() -> u8 {
       Mistake(mistake) => complain(1, "{mistake}")
       Blocked(blocked) => complain(1, "{blocked}")
       Stopped(stopped) => complain(1, "{stopped}")
+      Refused(refused) => complain(1, "{refused}")
       Halted(halted) => complain(1, "{halted}")
       Misuse(misuse) => complain(2, misuse.message)
       io.Error(error) => complain(2, "{error}")

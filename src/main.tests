@@ -176,6 +176,12 @@ test "a flight's options are checked before anything is printed" with scenarios 
     ("fall --until 1e400", "the flight's end is too large for floating point"),
     ("fall --every 0", "--every has to be more than 0"),
     ("fall --every=-1", "--every has to be more than 0"),
+    ("fall --step 0", "--step has to be more than 0"),
+    ("fall --step -1 --until -3", "--step has to be more than 0"),
+    ("fall --step -pi", "--step"),
+    ("fall --step t", "--step has to be a constant, such as 3600 or 2*pi"),
+    ("fall --step 1/0", "--step has to be a constant, such as 3600 or 2*pi"),
+    ("fall --step", "--step"),
     ("fall --order 1", "has to be at least 2"),
     ("fall --tolerance 0", "has to be between 0 and 1"),
   )
@@ -191,8 +197,8 @@ const lunar_impact: [u8] = embed "../examples/lunar_impact.txt"
 const arenstorf: [u8] = embed "../examples/arenstorf.txt"
 const tumbling: [u8] = embed "../examples/tumbling.txt"
 
-fn states(example: [u8]) -> List<List<F64>> {
-  result = run_command("fly - --no-routine", input: example)
+fn states(example: [u8], options: Str = "") -> List<List<F64>> {
+  result = run_command("fly - --no-routine {options}", input: example)
   expect result.exit_code == 0
   lines = result.stdout.lines().filter(line => not line.starts_with("#"))
   lines.map(line => line.words().filter_map(word => word.to_float()))
@@ -396,5 +402,108 @@ test "a backward flight reports events, and can't undo a set" with scenarios {
     expect run_command("fly -", input: text).stderr
       == "taylor: the flight stops at t = -2: "
         + "event kick sets a value, which a backward flight can't undo\n"
+  })
+}
+
+test "a fixed step ends at its multiples, and the last is cut short" with scenarios {
+  with_tool(() => {
+    expect_table("--step 4", "h'' = -2\nh(0) = 100\nh'(0) = 0\nuntil 9", 0, [
+      "0 100 0",
+      "4 84 -8",
+      "8 36 -16",
+      "9 19 -18",
+      "# Steps: 3.",
+    ])
+    expect_table("--step 0.1", "x' = 0\nx(0) = 7\nuntil -0.35", 0, [
+      "0 7",
+      "-0.1 7",
+      "-0.2 7",
+      "-0.3 7",
+      "-0.35 7",
+      "# Steps: 4.",
+    ])
+    expect_table("--step 1 --until 0", fall, 0, ["0 9 0", "# Steps: 0."])
+  })
+}
+
+test "a fixed step shows the error of a low order" with scenarios {
+  text = "x' = x\nx(0) = 1\n"
+  with_tool(() => {
+    expect_table("--step 1/2 {each("--order 2", "--tolerance 0.5")}", "{text}until 1.5", 0, [
+      "0 1",
+      "0.5 1.625",
+      "1 2.640625",
+      "1.5 4.291015625",
+      "# Steps: 3.",
+    ])
+    expect_table("--step 1 --order 2 --every 0.5", "{text}until 2", 0, [
+      "0 1",
+      "0.5 1.625",
+      "1 2.5",
+      "1.5 4.0625",
+      "2 6.25",
+      "# Steps: 2.",
+    ])
+  })
+}
+
+test "a set ends a fixed step early, and the next ends on schedule" with scenarios {
+  text = """
+    x'' = 2 * on
+    on' = 0
+    x(0) = 0
+    x'(0) = 1
+    on(0) = 0
+    event mark when x rises to 1
+    event ignition when t rises to 3 set on = 1
+    event cutoff when t rises to 6 set on = 0
+    until 8
+    """
+
+  with_tool(() => expect_table("--step 2", text, 0, [
+    "0 0 1 0",
+    "1 1 1 0  # mark",
+    "2 2 1 0",
+    "3 3 1 0  # before ignition",
+    "3 3 1 1  # after ignition",
+    "4 5 3 1",
+    "6 15 7 1  # before cutoff",
+    "6 15 7 0  # after cutoff",
+    "8 29 7 0",
+    "# Steps: 5.",
+  ]))
+}
+
+test "fixed steps count from the start, until a stop" with scenarios {
+  text = "h'' = -2\nh(1) = 100\nh'(1) = 0\nevent impact when h falls to 0 stop\nuntil 100"
+  with_tool(() => expect_table("--step 4", text, 0, [
+    "1 100 0",
+    "5 84 -8",
+    "9 36 -16",
+    "11 0 -20  # impact",
+    "# Steps: 3.",
+  ]))
+}
+
+test "the lunar orbit ends within a metre after 120 steps at order 4" with scenarios {
+  with_tool(() => {
+    (fixed, chosen) = (states(lunar_orbit, "--step 60 --order 4"), states(lunar_orbit))
+    expect fixed.map(state => state[0]) == List.filled_by(121, k => 60.0 * F64(k))
+    gaps = [1, 3, 5].map(at => fixed[120][at] - chosen[chosen.size - 1][at])
+    expect 1e-5 < gaps[0].hypot(gaps[1]).hypot(gaps[2]) < 1e-3
+  })
+}
+
+test "--step leaves the routine alone, and is only for fly" with scenarios {
+  with_tool(() => {
+    expect run_command("fly fall --step 1").stdout.starts_with(run_command("routine fall").stdout)
+    expect run_command("{each("routine", "series")} fall --step 1").exit_code == 2
+  })
+}
+
+test "a step that floats can't take stops the flight" with scenarios {
+  with_tool(() => {
+    result = run_command("fly growth --until 1 --step 1e-20")
+    expect result.exit_code == 1 and result.stderr.contains("t = 0.5: --step is too short")
   })
 }

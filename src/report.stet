@@ -1,10 +1,11 @@
 // The text of the program's results.
 import ./constant { Constant }
 import ./course { Course }
-import ./flight { Flight }
+import ./flight { Flight, Refused }
 import ./model { Model }
 import ./point { Point }
 import ./scalar { Scalar }
+import ./schedule { Schedule }
 import ./solution
 import ./step { Accuracy, Expansion }
 import ./watch { Instant, Watch }
@@ -22,7 +23,12 @@ pub fn coefficients<T: Scalar + Shown>(model: Model, order: u32) -> Text {
 }
 
 // A flight's table has a row for each step, or else one for each `interval` of time.
-pub data Itinerary { end: F64, interval: Constant?, accuracy: Accuracy }
+pub data Itinerary {
+  end: F64,
+  interval: Constant?,
+  fixed_step: Constant? = none,
+  accuracy: Accuracy,
+}
 
 // This is wide enough for any float.
 const column_width = 25
@@ -32,13 +38,31 @@ const column_width = 25
 pub fn flight_table<E>(model: Model, itinerary: Itinerary, print: fn(Str) fails E) {
   (start, state) = model.start_as<F64>()
   end = itinerary.end
-  var flight = Flight(model.routine, start, state, itinerary.accuracy, model.events is not none)
-  var watching = if model.events is some(events) { Watch(events, start, state, end) } else { none }
+  flight = Flight(model.routine, start, state, itinerary.accuracy, model.events is not none)
+  watching = if model.events is some(events) { Watch(events, start, state, end) } else { none }
 
   print("# The flight from t = {start} to t = {end}, at order {itinerary.accuracy.order}.\n")
   print("#" + row("t", model.routine.variables.map(variable => variable.name[..]))[1..])
   print(row(start, state))
 
+  steps = if itinerary.fixed_step is some(length) {
+    print_fixed_steps(model, itinerary, length, flight, watching, print)
+  } else {
+    print_chosen_steps(model, itinerary, flight, watching, print)
+  }
+
+  print("# Steps: {steps}.\n")
+}
+
+// Prints the rows after the first, and returns the number of steps.
+fn print_chosen_steps<E>(
+  model: Model,
+  itinerary: Itinerary,
+  take flight: Flight,
+  take watching: Watch?,
+  print: fn(Str) fails E,
+) -> Int {
+  end = itinerary.end
   var steps = 0, rows = Rows { model, interval: itinerary.interval }
   while flight.here.time != end {
     passed = flight.advance(end)
@@ -54,16 +78,54 @@ pub fn flight_table<E>(model: Model, itinerary: Itinerary, print: fn(Str) fails 
     }
 
     rows.print_intervals(passed, flight.here.time, print)
-    if itinerary.interval is none or flight.here.time == end {
-      if flight.here.time != rows.event_time { print(row(flight.here.time, flight.state())) }
-    }
+    if rows.shows_step_end(flight.here.time, end) { print(row(flight.here.time, flight.state())) }
   }
 
-  print("# Steps: {steps}.\n")
+  steps
+}
+
+// Does the same for steps of one length. A step's end is only expanded once the flight has got
+// there and has further to go, since an event may come first.
+fn print_fixed_steps<E>(
+  model: Model,
+  itinerary: Itinerary,
+  length: Constant,
+  take flight: Flight,
+  take watching: Watch?,
+  print: fn(Str) fails E,
+) -> Int {
+  end = itinerary.end
+  var steps = 0, rows = Rows { model, interval: itinerary.interval }
+  var schedule = Schedule(model.start_time, length, end)
+  while flight.here.time != end {
+    time = flight.here.time
+    step_end = schedule.next_end(time) else fail Refused { time, reason: :too_short }
+    steps += 1
+    if edit watching is some(watch)
+        and rows.print_events(edit watch, flight.here, step_end, print) is some(cut) {
+      :set(instant, after) = cut else break
+      if watch.time == end { break }
+      flight = Flight(model.routine, watch.time, after.values(), itinerary.accuracy)
+      watch.resume(instant, after, flight)
+      continue
+    }
+
+    rows.print_intervals(flight.here, step_end, print)
+    state = flight.here.state_at(model.routine, step_end)
+    if rows.shows_step_end(step_end, end) { print(row(step_end, state)) }
+    if step_end == end { break }
+    flight = Flight(model.routine, step_end, state, itinerary.accuracy)
+  }
+
+  steps
 }
 
 // How far a table's rows have got. An event's rows replace any other for the same time.
 data Rows { model: read Model, interval: Constant?, intervals: Int = 1, event_time: F64? = none }
+
+fn Rows.shows_step_end(self, time: F64, end: F64) -> Bool {
+  (@interval is none or time == end) and time != @event_time
+}
 
 // Prints the rows for `--every` that are in this step and short of `limit`.
 fn Rows.print_intervals<E>(edit self, passed: Expansion, limit: F64, print: fn(Str) fails E) {
