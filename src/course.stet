@@ -1,6 +1,7 @@
 // Follows the events' conditions along one step. A step's length suits the equations, and may be
 // far too long for a condition's series. So the step is looked at a piece at a time, each with its
-// own series, while the variables keep to the step's.
+// own series, while the variables keep to the step's. A fixed step's equations are followed in the
+// same way.
 import ./enclosure { Enclosure }
 import ./point { Estimate, Point, Reading, Side }
 import ./routine { Excerpt, Routine }
@@ -14,11 +15,11 @@ const least_order = 20
 const steady_roundings = 4.0
 
 // The step that `start` begins and that ends at `end`.
-pub data Course { conditions: read Excerpt, start: read Expansion, end: F64 }
+pub data Course { excerpt: read Excerpt, start: read Expansion, end: F64 }
 
 pub fn Course.length(self) -> F64 { (@end - @start.time).abs() }
 
-fn Course.variables(self) -> [List<F64>] { @start.known[..@conditions.routine.variables.size] }
+fn Course.variables(self) -> [List<F64>] { @start.known[..@excerpt.routine.variables.size] }
 
 pub fn Course.point(self, time: F64) -> Point {
   h = time - @start.time
@@ -51,17 +52,22 @@ pub data Outlook {
 
 // Returns none if a condition might be undefined somewhere in the piece.
 pub fn Course.outlooks(self, from: F64, to: F64) -> List<Outlook>? {
-  routine = @conditions.routine
-  known = @expand(from, to - from, max(@start.known[0].size - 1, least_order))
-  (first, last) = (@rounding(from), @rounding(to))
-  here = Expansion { time: from, known, noise: first }
+  routine = @excerpt.routine
+  here = @piece(from, to)
+  (known, first, last) = (here.known, here.noise, @rounding(to))
   enclosures = try enclosure.enclose(routine, here, 1.0, F64.epsilon())
-  @conditions.terms.map(term => match term {
+  @excerpt.terms.map(term => match term {
     :constant(_) => Outlook { avoids_zero: false, is_monotonic: true, change: 0.0, unseen: 0.0 }
     :scaled(factor, a) => {
       Outlook(step.float_size(factor), known[a], enclosures[a], max(first[a], last[a]))
     }
   })
+}
+
+// Expands the excerpt about `from`, in a unit of time that takes it to `to`.
+pub fn Course.piece(self, from: F64, to: F64) -> Expansion {
+  known = @expand(from, to - from, max(@start.known[0].size - 1, least_order))
+  Expansion { time: from, known, noise: @rounding(from) }
 }
 
 // Returns the rounding in each series as an enclosure counts it, with the time's own.
@@ -71,13 +77,13 @@ fn Course.rounding(self, time: F64) -> List<F64> {
     time: Estimate { value: time, noise: point.float_spacing(time) },
   }
 
-  rounded.estimates(@conditions.routine).map(estimate => estimate.noise)
+  rounded.estimates(@excerpt.routine).map(estimate => estimate.noise)
 }
 
 // Returns the side that a condition is moving toward as a forward step starts, or none if its slope
 // is only what rounding has left. `noise` is the rounding in its value. `routine` is the step's.
 pub fn Course.heading(self, routine: Routine, at: Size, noise: F64) -> Side? {
-  :scaled(factor, a) = @conditions.terms[at] else return none
+  :scaled(factor, a) = @excerpt.terms[at] else return none
   slope = step.to_float(factor) * @expand(@start.time, 1.0, 1)[a][1]
   if slope == 0.0 { return none }
 
@@ -89,7 +95,7 @@ pub fn Course.heading(self, routine: Routine, at: Size, noise: F64) -> Side? {
     later.state[position].noise += step.noise_in(variable.rate, @start.noise) * duration
   }
 
-  later_noise = step.float_size(factor) * later.estimates(@conditions.routine)[a].noise
+  later_noise = step.float_size(factor) * later.estimates(@excerpt.routine)[a].noise
   if later_noise <= 2.0 * noise { Reading { value: slope }.side() } else { none }
 }
 
@@ -97,7 +103,7 @@ pub fn Course.heading(self, routine: Routine, at: Size, noise: F64) -> Side? {
 // piece, a coefficient only overflows when the piece is too long.
 fn Course.expand(self, time: F64, unit: F64, order: Size) -> List<List<F64>> {
   series.follow(
-    @conditions.routine,
+    @excerpt.routine,
     moved([time, 1.0], 0.0, unit, order),
     @variables().map(terms => moved(terms, time - @start.time, unit, order)),
   )

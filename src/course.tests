@@ -26,7 +26,7 @@ test "a condition that's told by a piece's ends crosses 0 at most once in it" (
   events = read.events else panic("there's an event")
   conditions = events.conditions
   here = Expansion(read.routine, 0.0, [-0.2, 2.0], 3)
-  course = Course { conditions, start: here, end: 2.0 }
+  course = Course { excerpt: conditions, start: here, end: 2.0 }
 
   (from, length) = (F64(start) / 100.0, (if is_backward { -1.0 } else { 1.0 }).ldexp(-halvings))
   readings = List.filled_by(

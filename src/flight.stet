@@ -23,12 +23,14 @@ Stopped is Shown {
 // A fixed step can't go past `time`.
 pub data Refused { time: F64, reason: Reason }
 
-pub type Reason = too_short
+pub type Reason = too_short | singular | blocked(Blocked)
 
 Refused is Shown {
   fn text(self) -> Text {
     reason = match @reason {
       :too_short => "--step is too short for floating point to tell a step's ends apart"
+      :singular => "it meets a collision or another singular point"
+      :blocked(blocked) => "{blocked}"
     }
 
     "the flight stops at t = {@time}: {reason}"

@@ -4,8 +4,10 @@ import ./course { Course }
 import ./flight { Flight, Refused }
 import ./model { Model }
 import ./point { Point }
+import ./routine { Excerpt }
 import ./scalar { Scalar }
 import ./schedule { Schedule }
+import ./scout { Scout }
 import ./solution
 import ./step { Accuracy, Expansion }
 import ./watch { Instant, Watch }
@@ -96,13 +98,15 @@ fn print_fixed_steps<E>(
 ) -> Int {
   end = itinerary.end
   var steps = 0, rows = Rows { model, interval: itinerary.interval }
+  equations = Excerpt { routine: model.routine, terms: [] }
   var schedule = Schedule(model.start_time, length, end)
   while flight.here.time != end {
     time = flight.here.time
     step_end = schedule.next_end(time) else fail Refused { time, reason: :too_short }
     steps += 1
-    if edit watching is some(watch)
-        and rows.print_events(edit watch, flight.here, step_end, print) is some(cut) {
+    course = Course { excerpt: equations, start: flight.here, end: step_end }
+    if rows.print_within(course, edit watching, print) is some(cut)
+        and edit watching is some(watch) {
       :set(instant, after) = cut else break
       if watch.time == end { break }
       flight = Flight(model.routine, watch.time, after.values(), itinerary.accuracy)
@@ -110,7 +114,6 @@ fn print_fixed_steps<E>(
       continue
     }
 
-    rows.print_intervals(flight.here, step_end, print)
     state = flight.here.state_at(model.routine, step_end)
     if rows.shows_step_end(step_end, end) { print(row(step_end, state)) }
     if step_end == end { break }
@@ -139,6 +142,27 @@ fn Rows.print_intervals<E>(edit self, passed: Expansion, limit: F64, print: fn(S
 // How an event ends a step.
 type Cut = stop | set(Instant, after: Point)
 
+// Prints the rows and events inside a fixed step, as far as it can go or until an event ends it.
+fn Rows.print_within<E>(
+  edit self,
+  course: Course,
+  edit watching: Watch?,
+  print: fn(Str) fails E,
+) -> Cut? {
+  var scout = Scout(course)
+  while scout.time != course.end {
+    scout.advance()
+    if edit watching is some(watch)
+        and @print_events(edit watch, course.start, scout.time, print) is some(cut) {
+      return cut
+    }
+
+    @print_intervals(course.start, scout.time, print)
+  }
+
+  none
+}
+
 // Prints a step's events, and the rows that come between them, until an event ends the step.
 fn Rows.print_events<E>(
   edit self,
@@ -148,7 +172,7 @@ fn Rows.print_events<E>(
   print: fn(Str) fails E,
 ) -> Cut? {
   events = @model.events else panic("only a model with events is watched")
-  course = Course { conditions: events.conditions, start: passed, end: step_end }
+  course = Course { excerpt: events.conditions, start: passed, end: step_end }
   while watch.time != step_end {
     found = watch.advance(course)
     @print_intervals(passed, watch.time, print)

@@ -58,7 +58,7 @@ pub fn Watch.advance(edit self, course: Course) -> Instant? {
 // Goes on from the state that an instant's events have set, about which `flight` is expanded.
 pub fn Watch.resume(edit self, instant: Instant, after: Point, flight: Flight) {
   time = @time
-  course = Course { conditions: @events.conditions, start: flight.here, end: time }
+  course = Course { excerpt: @events.conditions, start: flight.here, end: time }
   {
     (old_readings, new_readings) = (@read(instant.point), @read_afresh(after))
     for at, event in @events.list {

@@ -1,35 +1,8 @@
 // These tests fly whole models, and read the events from the printed table.
 import math { pi }
-import ./constant { Constant }
 import ./model
-import ./report { Itinerary }
 import ./step { Accuracy }
-
-data Row { time: F64, state: List<F64>, note: Text }
-
-// `failure` is the message of a flight that couldn't go on.
-data Table { rows: List<Row> = [], last_line: Text = "", failure: Text? = none }
-
-const usual = Accuracy { order: 20, tolerance: 1e-16 }
-
-fn fly(text: Str, end: F64, interval: Constant? = none, accuracy: Accuracy = usual) -> Table {
-  var flown = Table {}
-  read = model.read(text)
-  report.flight_table(read, Itinerary { end, interval, accuracy }, line => {
-    flown.last_line = copy line.trim()
-    if line.starts_with("#") { return }
-    (cells, note) = line.cut('#')
-    numbers = cells.words().filter_map(word => word.to_float())
-    flown.rows.push(Row { time: numbers[0], state: copy numbers[1..], note: (note else "").trim() })
-  }) catch e {
-    flown.failure = "{e}"
-  }
-
-  flown
-}
-
-fn Table.events(self) -> List<Row> { @rows.filter(row => not row.note.is_empty()) }
-fn Table.notes(self) -> Text { @events().map(row => row.note[..]).join(", ") }
+import ./tables { Table, fly }
 
 // Returns the times of a flight's events, and expects it to end well.
 fn times(text: Str, end: F64) -> List<F64> {
