@@ -3,6 +3,7 @@ import ./constant { Constant }
 import ./course { Course }
 import ./flight { Flight, Refused }
 import ./model { Model }
+import ./pilot { Pilot }
 import ./point { Point }
 import ./routine { Excerpt }
 import ./scalar { Scalar }
@@ -100,16 +101,18 @@ fn print_fixed_steps<E>(
   var steps = 0, rows = Rows { model, interval: itinerary.interval }
   equations = Excerpt { routine: model.routine, terms: [] }
   var schedule = Schedule(model.start_time, length, end)
+  var flying_ahead = pilot.for_flight(model, flight.here, end)
   while flight.here.time != end {
     time = flight.here.time
     step_end = schedule.next_end(time) else fail Refused { time, reason: :too_short }
     steps += 1
     course = Course { excerpt: equations, start: flight.here, end: step_end }
-    if rows.print_within(course, edit watching, print) is some(cut)
+    if rows.print_within(course, edit flying_ahead, edit watching, print) is some(cut)
         and edit watching is some(watch) {
       :set(instant, after) = cut else break
       if watch.time == end { break }
       flight = Flight(model.routine, watch.time, after.values(), itinerary.accuracy)
+      flying_ahead = pilot.for_flight(model, flight.here, end)
       watch.resume(instant, after, flight)
       continue
     }
@@ -146,12 +149,13 @@ type Cut = stop | set(Instant, after: Point)
 fn Rows.print_within<E>(
   edit self,
   course: Course,
+  edit flying_ahead: Pilot?,
   edit watching: Watch?,
   print: fn(Str) fails E,
 ) -> Cut? {
   var scout = Scout(course)
   while scout.time != course.end {
-    scout.advance()
+    scout.advance(edit flying_ahead)
     if edit watching is some(watch)
         and @print_events(edit watch, course.start, scout.time, print) is some(cut) {
       return cut

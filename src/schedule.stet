@@ -21,6 +21,6 @@ pub fn Schedule.next_end(edit self, time: F64) -> F64? {
 }
 
 // Returns `next`, or `end` if that comes first on the way from `time`.
-fn limited(time: F64, next: F64, end: F64) -> F64 {
+pub fn limited(time: F64, next: F64, end: F64) -> F64 {
   if time < end { min(next, end) } else { max(next, end) }
 }

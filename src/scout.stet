@@ -4,19 +4,38 @@
 import ./course { Course }
 import ./enclosure
 import ./flight { Reason, Refused }
+import ./pilot { Pilot }
+import ./schedule
 import ./series { Blocked }
 
 // The course's excerpt is the whole routine that's flown.
 pub type Scout {
   course: Course,
   pub readonly time: F64,  // Nothing is in the step's way up to here.
+  followed: F64,           // The pieces have got this far, which may be further than the pilot has.
   piece_length: F64 = F64.infinity(),
 }
 
-pub fn Scout.new(course: Course) -> Scout { Scout { course, time: course.start.time } }
+pub fn Scout.new(course: Course) -> Scout {
+  Scout { course, time: course.start.time, followed: course.start.time }
+}
 
-// Moves on by a piece. The pieces close in on an obstacle, so any event short of it comes first.
-pub fn Scout.advance(edit self) {
+// Moves on toward the step's end, or fails if there's an obstacle at the scout's time.
+pub fn Scout.advance(edit self, edit flying_ahead: Pilot?) {
+  from constants
+
+  if @followed == @time { @follow_piece() }
+  flown = if edit flying_ahead is some(ahead) {
+    ahead.fly_past(@time, @course.start)
+  } else {
+    @followed
+  }
+
+  @time = schedule.limited(@time, flown, @followed)
+}
+
+// The pieces close in on an obstacle, so any event that's short of it comes first.
+fn Scout.follow_piece(edit self) {
   (time, step_end) = (@time, @course.end)
   (nearest, remaining) = (time.nextafter(step_end), (step_end - time).abs())
   var length = min(min(2.0 * @piece_length, remaining), F64.max_value())
@@ -25,7 +44,7 @@ pub fn Scout.advance(edit self) {
     end = if proposed == time { nearest } else { proposed }
     obstacle = @obstacle_before(end) catch blocked { Reason.blocked(blocked) }
     reason = obstacle else {
-      (@time, @piece_length) = (end, (end - time).abs())
+      (@followed, @piece_length) = (end, (end - time).abs())
       return
     }
 

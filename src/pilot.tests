@@ -1,0 +1,51 @@
+import math { pi }
+import ./tables { fly_fixed }
+
+type Order = Int where 2 <= it <= 30
+type Hundredths = Int where 1 <= it <= 300
+
+test "fixed steps print no row from beyond the solution's end" (order: Order, step: Hundredths) {
+  (text, last) = each(
+    ("x' = x^2\nx(0) = 1", 1.0),
+    ("x' = -x^2\nx(0) = 1\nevent e when x crosses 2", -1.0),
+    ("x' = 1 + x^2\nx(0) = 0", pi / 2.0),
+    ("x' = exp(x)\nx(0) = 0", 1.0),
+    ("x'' = -1 / x^2\nx(0) = 1\nx'(0) = 0", pi / 8.0.sqrt()),
+  )
+
+  flown = fly_fixed(text, 5.0 * last, "{step} / 100", order, each(none, some("0.07")))
+  expect 0.9 < flown.stop_time() / last < 1.0 + 1e-14
+  expect flown.rows.all(row => row.time / last < 1.0)
+}
+
+test "fixed steps may end just short of the solution's end" (order: Order, step: Hundredths) {
+  expect fly_fixed("x' = x^2\nx(0) = 1", 0.999, "{step} / 100", order).failure is none
+}
+
+test "the solution's end doesn't matter if it's beyond an event, though the steps get there late" {
+  (action, notes) = each(("stop", "e"), ("set x = -1", "before e, after e"))
+  late = fly_fixed("x' = x^2\nx(0) = 1\nevent e when x rises to 18 {action}", 2.0, "0.1", 2)
+  expect late.failure is none and late.notes() == notes and late.events()[0].time > 1.0
+}
+
+test "a stop that's too late doesn't let the steps past the end of their own solution" {
+  flown = fly_fixed("x' = x^2\nx(0) = 1\nevent e when t rises to 1.3 stop", 2.0, "0.45", 2)
+  last = flown.rows[flown.rows.size - 1]
+  expect last.time == 0.9 and flown.stop_time().is_near(0.9 + 1.0 / last.state[0], 1e-12)
+}
+
+test "a set can bring the solution's end nearer" {
+  flown = fly_fixed("x' = x^2\nx(0) = 0\nevent e when t rises to 1 set x = 2", 9.0, "0.4", 4)
+  expect flown.stop_time().is_near(1.5, 0.01) and flown.rows.last()?.time == 1.2
+}
+
+test "a low order flies what's too quick for a high order's coefficients" {
+  flown = fly_fixed("x' = -1e20 * x^2\nx(0) = 1", 1e-20, "1e-22", 4)
+  expect flown.failure is none and flown.rows[100].state[0].is_near(0.5, 1e-8)
+}
+
+test "a long step doesn't wait for steps that it doesn't need" {
+  expect fly_fixed("x'' = -x\nx(0) = 1\nx'(0) = 0", 1e15, "1e15", 2).failure is none
+  text = "x'' = -x^3\nx(0) = 1\nx'(0) = 0\nevent e when t rises to 7 stop"
+  expect fly_fixed(text, 1e15, "1e15", 2).notes() == "e"
+}
