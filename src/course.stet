@@ -70,6 +70,11 @@ pub fn Course.piece(self, from: F64, to: F64) -> Expansion {
   Expansion { time: from, known, noise: @rounding(from) }
 }
 
+// Returns just enough coefficients for each series' slope and bend, in this unit of time.
+pub fn Course.sample(self, time: F64, unit: F64) -> Expansion {
+  Expansion { time, known: @expand(time, unit, 2), noise: @rounding(time) }
+}
+
 // Returns the rounding in each series as an enclosure counts it, with the time's own.
 fn Course.rounding(self, time: F64) -> List<F64> {
   rounded = Point {

@@ -23,14 +23,15 @@ Stopped is Shown {
 // A fixed step can't go past `time`.
 pub data Refused { time: F64, reason: Reason }
 
-pub type Reason = too_short | singular | blocked(Blocked)
+pub type Reason = too_short | singular | blocked(Blocked) | pulse(line: Int)
 
 Refused is Shown {
   fn text(self) -> Text {
     reason = match @reason {
       :too_short => "--step is too short for floating point to tell a step's ends apart"
-      :singular => "it meets a collision or another singular point"
+      :singular => "it meets a collision or another singular point, or a pulse as sharp as one"
       :blocked(blocked) => "{blocked}"
+      :pulse(line) => "line {line}: a force is too brief for a step this long, so shorten --step"
     }
 
     "the flight stops at t = {@time}: {reason}"

@@ -1,6 +1,6 @@
 // Finds a pulse that floats can't resolve. A shorter step doesn't help there: the pulse's place is
 // rounded at each step, and a step that's short enough doesn't move the state at all.
-import ./routine { Routine }
+import ./routine { Operation, Routine }
 import ./step { Expansion, float_size, margin }
 
 // The relative error that rounding may make in a pulse.
@@ -14,6 +14,11 @@ const exact_share = 1e-5
 // is harmless, so it needs an exponent that makes it underflow long before.
 const steep_exponent = 16.0
 const steep_exponent_with_zeros = 1024.0
+
+pub fn is_exponential(operation: Operation) -> Bool {
+  operation is :exponential(_)
+    or (operation is :power(_, exponent) and float_size(exponent) >= steep_exponent)
+}
 
 // Returns a series that rounding blurs too much at the end of the step from `here` to `next`.
 pub fn blurred_series(routine: Routine, here: Expansion, next: Expansion) -> Size? {
@@ -63,16 +68,16 @@ fn is_blurred(routine: Routine, point: Expansion, noise: [F64], at: Size) -> Boo
 }
 
 // A series' first three coefficients, with the noise in its value and the most that could be.
-data Quantity { value: F64, slope: F64, bend: F64, noise: F64, worst_noise: F64 }
+pub data Quantity { value: F64, slope: F64, bend: F64, noise: F64, worst_noise: F64 }
 
-Quantity is vector
+pub Quantity is vector
 
-fn Quantity.new(point: Expansion, noise: [F64], at: Size) -> Quantity {
+pub fn Quantity.new(point: Expansion, noise: [F64], at: Size) -> Quantity {
   [value, slope, bend, ..] = point.known[at] else panic("an order is at least 2")
   Quantity { value, slope, bend, noise: noise[at], worst_noise: point.noise[at] }
 }
 
-fn Quantity.logarithm(self) -> Quantity {
+pub fn Quantity.logarithm(self) -> Quantity {
   relative = self / @value
   bend = relative.bend - relative.slope * relative.slope / 2.0
   Quantity { ..relative, value: @value.abs().ln(), bend }

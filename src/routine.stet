@@ -231,7 +231,7 @@ fn Operation.renumbered(self, new_position: fn(Size) -> Size) -> Operation {
   }
 }
 
-fn Operation.operands(self) -> List<Size> {
+pub fn Operation.operands(self) -> List<Size> {
   match self {
     :variable(_) | :time => []
     :shift(a, _) | :scale(a, _) | :power(a, _) => [a]

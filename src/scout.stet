@@ -1,12 +1,18 @@
 // Finds how far a fixed step may go. Such a step can't be shortened, and its ordinary error is
-// wanted, but it mustn't pass a singular point. So the equations are followed along it a piece at
-// a time, and its rows and events are only dealt with as far as the scout has got.
+// wanted, but it mustn't pass a singular point or miss a pulse. So the equations are followed along
+// it a piece at a time, and its rows and events are only dealt with as far as the scout has got.
 import ./course { Course }
 import ./enclosure
 import ./flight { Reason, Refused }
+import ./lookout { Lookout }
 import ./pilot { Pilot }
+import ./routine { Routine }
 import ./schedule
 import ./series { Blocked }
+import ./step { Expansion }
+
+// A higher order allows longer pieces, which need more samples for a crest to show.
+const terms_for_each_sample = 10
 
 // The course's excerpt is the whole routine that's flown.
 pub type Scout {
@@ -14,6 +20,7 @@ pub type Scout {
   pub readonly time: F64,  // Nothing is in the step's way up to here.
   followed: F64,           // The pieces have got this far, which may be further than the pilot has.
   piece_length: F64 = F64.infinity(),
+  lookout: Lookout? = none,
 }
 
 pub fn Scout.new(course: Course) -> Scout {
@@ -42,25 +49,50 @@ fn Scout.follow_piece(edit self) {
   loop {
     proposed = if length == remaining { step_end } else { time + length.copysign(step_end - time) }
     end = if proposed == time { nearest } else { proposed }
-    obstacle = @obstacle_before(end) catch blocked { Reason.blocked(blocked) }
-    reason = obstacle else {
-      (@followed, @piece_length) = (end, (end - time).abs())
-      return
-    }
-
+    obstacle = @try_piece(end) catch blocked { Reason.blocked(blocked) }
+    reason = obstacle else return
     if end == nearest { fail Refused { time, reason } }
     length /= 2.0
   }
 }
 
-// Returns what may be in the piece up to `end`. A shorter piece may turn out to be clear.
-fn Scout.obstacle_before(self, end: F64) -> Reason? {
-  excerpt = @course.excerpt
+// Follows the piece up to `end`, or returns what may be in it. A shorter one may prove to be clear.
+fn Scout.try_piece(edit self, end: F64) -> Reason? {
+  (excerpt, h) = (@course.excerpt, end - @time)
   _ = @course.point(end).work_out(excerpt)
   piece = @course.piece(@time, end)
-  if enclosure.enclose(excerpt.routine, piece, 1.0, F64.epsilon()) is none {
-    :singular
-  } else {
-    none
+  if not hides_nothing(excerpt.routine, piece, h) { return :singular }
+
+  // If one piece follows the whole step, the step has only the error of its order.
+  if @time != @course.start.time or end != @course.end {
+    var lookout = @lookout else Lookout(piece, h, excerpt.routine)
+    samples = piece.known[0].size / terms_for_each_sample
+    for left in reverse 0..samples {
+      sample = @course.sample(end - h * (F64(left) / F64(samples)), h)
+      lookout.note(excerpt.routine, sample, h)
+      if lookout.missed_series(excerpt.routine, sample) is some(at) {
+        return :pulse(excerpt.routine.lines[at])
+      }
+    }
+
+    @lookout = lookout
   }
+
+  (@followed, @piece_length) = (end, h.abs())
+  none
+}
+
+// Says whether a piece is sure to have no force or singular point in it that its series miss.
+fn hides_nothing(routine: Routine, piece: Expansion, h: F64) -> Bool {
+  enclosures = enclosure.enclose(routine, piece, 1.0, F64.epsilon()) else return false
+  for at, variable in routine.variables {
+    :scaled(factor, a) = variable.rate else continue
+    missed = enclosures[a].error.times(step.float_size(factor)).times(h.abs())
+
+    // An event may end the step early, so a size that the variable only grows to doesn't count.
+    size = step.total_size(piece.known[at][..2], 1.0)
+    if not piece.can_overlook(missed, size, F64.epsilon(), h) { return false }
+  }
+
+  true
 }

@@ -2,7 +2,7 @@
 // the step is tested, since those terms can mislead: at t = 0, they're all 0 for x' = t^30. It's
 // tested all along its length as well as at its end, since a pulse can be 0 at both ends.
 import ./constant { Constant }
-import ./enclosure
+import ./enclosure { Error }
 import ./routine { Routine, Term }
 import ./series
 
@@ -108,14 +108,16 @@ pub fn Expansion.foresees(self, routine: Routine, accuracy: Accuracy, h: F64) ->
   for at, variable in routine.variables {
     :scaled(factor, a) = variable.rate else continue
     missed = enclosures[a].error.times(float_size(factor)).times(h.abs())
-
-    // A pulse is judged by the variable's own size alone, so that even the weakest is felt.
-    (allowed, size) = (margin * tolerance, enclosures[at].size)
-    is_flat_enough = missed.flat <= allowed * max(size, @least_size(h))
-    if not (missed.hidden <= allowed * size and is_flat_enough) { return false }
+    if not @can_overlook(missed, enclosures[at].size, tolerance, h) { return false }
   }
 
   true
+}
+
+// A pulse is judged by the variable's own size alone, so that even the weakest is felt.
+pub fn Expansion.can_overlook(self, missed: Error, size: F64, tolerance: F64, h: F64) -> Bool {
+  allowed = margin * tolerance
+  missed.hidden <= allowed * size and missed.flat <= allowed * max(size, @least_size(h))
 }
 
 // Says the same of the step's early parts, where an event may cut it short. A pulse there is lost

@@ -1,0 +1,135 @@
+// Tells a pulse that a fixed step would miss from the step's ordinary error. Ordinary error is what
+// a higher order would cure, or a force that only grows, fades or swings. A pulse is a crest that's
+// much briefer than the step, that even the pieces' high order can't follow from the step's start,
+// and that matters to a variable.
+import ./resolution { Quantity }
+import ./routine { Routine }
+import ./step { Expansion, margin, noise_in, value_at }
+
+// A crest is brief if the step is more than `widths` times its width, as in exp(-(t / width)^2),
+// and it's more than `contrast` times the quantity's mean size. Mild ones are part of any orbit.
+table Kind    | widths: F64 | contrast: F64 {
+  exponential | 2.0         | 0.0
+  dip         | 4.0         | 2.5
+  other       | 8.0         | 5.0
+}
+
+// Beyond this, which is 14 turns of a sine, even a force that swings steadily is a brief one.
+const most_widths = 64.0
+
+// A crest begins where it's within exp(-8) of its top. A flight may end further down its flank.
+const crest_depth = 8.0
+
+// Below this a quantity's slope and bend may have underflowed.
+const least_height = 1e-290
+
+// The shape of one quantity's size, so far in the step.
+data Profile {
+  kind: Kind,
+  height: F64 = 0.0,
+  peak: F64 = 0.0,
+  area: F64 = 0.0,
+  crest: Crest? = none,  // The sharpest that's at least half as high as the peak.
+}
+
+data Crest { height: F64, width: F64 }
+
+// `first` is the step's first piece, and `unit` is that piece's length, with its sign.
+pub type Lookout {
+  first: Expansion,
+  unit: F64,
+  time: F64,
+  profiles: List<Profile>,  // There's one for each series,
+  dips: List<Profile>,      // and one for the reciprocal of its divisor or argument, if it has one.
+  errors: List<F64>,        // The furthest that each series has been from the first piece's.
+}
+
+pub fn Lookout.new(take first: Expansion, unit: F64, routine: Routine) -> Lookout {
+  var profiles = List<Profile>()
+  for operation in routine.operations {
+    is_exponential = resolution.is_exponential(operation)
+      or operation.operands().any(a => profiles[a].kind is :exponential)
+    profiles.push(Profile { kind: if is_exponential { :exponential } else { :other } })
+  }
+
+  dips = List.filled(routine.operations.size, Profile { kind: :dip })
+  errors = List.filled(routine.operations.size, 0.0)
+  var lookout = Lookout { first, unit, time: first.time, profiles, dips, errors }
+  lookout.note(routine, first, unit)
+  lookout
+}
+
+// Takes the next sample along the step, whose coefficients are in this unit of time.
+pub fn Lookout.note(edit self, routine: Routine, sample: Expansion, unit: F64) {
+  elapsed = (sample.time - @time).abs()
+  for at, operation in routine.operations {
+    own = Quantity(sample, sample.noise, at)
+    @profiles[at].note(own.value.abs(), own.logarithm(), unit, elapsed)
+    if operation is :quotient(_, a) | :sqrt(a) | :power(a, _) | :logarithm(a) {
+      argument = Quantity(sample, sample.noise, a)
+      @dips[at].note(1.0 / argument.value.abs(), argument.logarithm() * -1.0, unit, elapsed)
+    }
+
+    foreseen = value_at(@first.known[at], (sample.time - @first.time) / @unit)
+    error = (own.value - foreseen).abs().min_ignoring_nan(@profiles[at].peak)
+    @errors[at] = max(@errors[at], error)
+  }
+
+  @time = sample.time
+}
+
+fn Profile.note(edit self, height: F64, logarithm: Quantity, unit: F64, elapsed: F64) {
+  @area += (@height + height) / 2.0 * elapsed
+  (@height, @peak) = (height, max(@peak, height))
+  if @crest is some(crest) and crest.height < @peak / 2.0 { @crest = none }
+  if height >= max(@peak / 2.0, least_height) and crest_width(logarithm) is some(units) {
+    width = units * unit.abs()
+    if width < (@crest?.width else F64.infinity()) { @crest = Crest { height, width } }
+  }
+}
+
+// Takes a quantity for a bell curve, whose logarithm is a parabola. Returns its width, or the
+// distance to its top if that's more, so that a power such as t^9 is as wide as it has lasted.
+fn crest_width(logarithm: Quantity) -> F64? {
+  sharpness = -logarithm.bend
+  depth = logarithm.slope * logarithm.slope / (4.0 * sharpness)
+  if sharpness > 0.0 and depth <= crest_depth { (max(depth, 1.0) / sharpness).sqrt() } else { none }
+}
+
+fn Profile.is_brief(self, length: F64) -> Bool {
+  crest = @crest else return false
+  stands_out = @peak * length > @kind.contrast * @area
+  length > crest.width * (if stands_out { @kind.widths } else { most_widths })
+}
+
+// Returns a series with a pulse that the step has missed, if it goes as far as the latest sample.
+pub fn Lookout.missed_series(self, routine: Routine, latest: Expansion) -> Size? {
+  length = (latest.time - @first.time).abs()
+  for at, profile in @profiles {
+    error = @errors[at]
+
+    // A dip may ride on something much larger, as in 20 - ln(1 + t^2), and no order gets past it.
+    is_missed =
+      @dips[at].is_brief(length) or (error > profile.peak / 4.0 and profile.is_brief(length))
+    if is_missed and matters(routine, latest, at, error, length) { return at }
+  }
+
+  none
+}
+
+// Says whether this error in a series, for this long, changes a variable by more than rounding.
+fn matters(routine: Routine, sample: Expansion, series: Size, error: F64, length: F64) -> Bool {
+  spread = step.rounding_noise(routine, sample.known, (at, worst) => {
+    if at == series { error } else { worst }
+  })
+
+  for at, variable in routine.variables {
+    effect = noise_in(variable.rate, spread)
+    if effect > margin * noise_in(variable.rate, sample.noise)
+        and effect * length > margin * F64.epsilon() * sample.known[at][0].abs() {
+      return true
+    }
+  }
+
+  false
+}

@@ -1,0 +1,155 @@
+// These tests fly whole models with a fixed step.
+import math { pi }
+import ./tables { Table, fly_fixed }
+
+type Order = Int where 2 <= it <= 40
+
+// Each is a pulse at u = 0, about 1 wide. The last ones ride on something that doesn't go away.
+const pulses: List<Text> = [
+  "exp(-u^2)",
+  "exp(-u^8)",
+  "exp(-u^24)",
+  "u * exp(-u^2)",
+  "u^2 * 2^(-u^2)",
+  "exp(-100 - u^2)",
+  "(1 + u^2 / 1000)^-1000",
+  "(1 / (1 + u^2 / 500))^500",
+  "1 / (1 + u^2)",
+  "exp(-u^2) / (0.01 + exp(-u^2))",
+  "1 / sqrt(1 + u^2)",
+  "(2 + u^2) / (1 + u^2)",
+  "20 - ln(1 + u^2)",
+  "1 + sqrt(4 + u^2) - sqrt(1 + u^2)",
+]
+
+fn Table.has_missed_a_pulse(self) -> Bool {
+  @failure is some(message) and message.contains("too brief for a step this long")
+}
+
+type Tenths = Int where 0 <= it <= 1000
+type WidthPower = Int where -4 <= it <= 0
+type StrengthPower = Int where -40 <= it <= 40
+
+// A pulse in a flight from 0 to 200, or to -200. Its middle is `place` tenths beyond 50.
+data Placing { place: Tenths, width_power: WidthPower, goes_by_state: Bool, is_backward: Bool }
+
+fn Placing.sign(self) -> F64 {
+  if @is_backward { -1.0 } else { 1.0 }
+}
+
+fn Placing.middle(self) -> F64 { 50.0 + F64(@place) / 10.0 }
+fn Placing.width(self) -> F64 { 10.0.powi(@width_power) }
+
+fn Placing.definition(self) -> Text {
+  "s' = 1\ns(0) = 0\n"
+    + "u = ({@sign()} * {if @goes_by_state { "s" } else { "t" }} - {@middle()}) / {@width()}\n"
+}
+
+test "a fixed step that's too long for a pulse stops the flight there" (
+  placing: Placing,
+  strength_power: StrengthPower,
+  order: Order,
+  step: Tenths,
+) {
+  set_time_limit(120s)
+  formula = each(pulses)
+  text = "{placing.definition()}x' = 1e{strength_power} * ({formula})\nx(0) = 0"
+  flown = fly_fixed(text, 200.0 * placing.sign(), "20 + {step} / 10", order, interval: "0.5")
+  expect flown.has_missed_a_pulse()
+
+  // The rows go up to the pulse, and not past it. A logarithm's flank is broad at any width.
+  flank = if formula.contains("ln") { 1.0 } else { 32.0 * placing.width() }
+  stop = flown.stop_time() * placing.sign()
+  expect -flank < stop - placing.middle() < 12.0 * placing.width()
+  expect flown.rows.last() is some(last) and 0.0 <= stop - last.time * placing.sign() <= 0.5
+}
+
+test "a pulse isn't missed where a step, the flight or a burn begins or ends in it" {
+  (start, end, rest) = each(
+    (0, 1000.0, ""),
+    (0, 500.0, ""),
+    (3, 498.5, ""),
+    (1, 1000.0, ""),
+    (497, 1000.0, ""),
+    (500, 1000.0, ""),
+    (501, 1000.0, ""),
+    (30, 1000.0, "event e when t rises to 499 stop"),
+    (30, 1000.0, "event e when t rises to 496 set x = 2"),
+  )
+
+  text = "x' = exp(-(t - 500)^2)\nx({start}) = 1\n{rest}"
+  (step, order) = each(("6", 2), ("6", 20), ("10", 100), ("100", 2), ("100", 20), ("100", 100))
+  expect fly_fixed(text, end, step, order).has_missed_a_pulse()
+}
+
+test "a pulse isn't lost in a step's ordinary error, or in a size that's only reached later" {
+  (text, end, step) = each(
+    ("x'' = -x + 1e-9 * exp(-((t - 2.3) / 0.01)^2)\nx(0) = 1\nx'(0) = 0", 4.0, "1"),
+    (
+      "x'' = 2 + exp(-((t - 2) / 0.01)^2)\nx(0) = 0\nx'(0) = 0\nevent e when t rises to 3 stop",
+      1e30,
+      "1e30",
+    ),
+    ("x' = 1e36 * t^30 * (0.1 - t)^2\nx(0) = 0", 0.1, "1"),
+    ("x' = 1 / (1 + (t - 25)^2)\nx(0) = 0", 50.0, "10"),
+    ("x' = 1 / (1 + exp(4 * (t - 18))) - 1 / (1 + exp(4 * (t - 14)))\nx(0) = 0", 50.0, "12"),
+    ("x' = sin(t)^30\nx(0) = 0", pi, "pi"),
+    ("x' = sin(t)^10000\nx(0) = 0", 3.0, "1"),
+    // The solution only gets to the pulse after the first step, which jumps over it.
+    ("s' = -s\nx' = exp(-((s - 0.35) / 1e-4)^2)\ns(0) = 1\nx(0) = 0", 2.0, "1"),
+  )
+
+  expect fly_fixed(text, end, step, 3).has_missed_a_pulse()
+}
+
+test "a pulse is flown with steps that are short enough for it" (order: Order, place: Tenths) {
+  set_time_limit(120s)
+  (formula, area, step) = each(
+    ("exp(-u^2)", pi.sqrt(), "1"),
+    ("exp(-u^2)", pi.sqrt(), "0.4"),
+    ("exp(-u^8)", 2.0 * (9.0 / 8.0).gamma(), "0.2"),
+    ("1 / (1 + u^2)^2", pi / 2.0, "0.5"),
+  )
+
+  flown = fly_fixed("u = t - 30 - {place} / 1000\nx' = {formula}\nx(0) = 0", 60.0, step, order)
+  expect flown.failure is none
+  expect flown.rows.last() is some(last) and last.state[0].is_near(area, 0.01)
+}
+
+test "a pulse that can't matter doesn't stop a fixed step" (placing: Placing, order: Order) {
+  (rate, rest) = each(
+    ("on * exp(-u^2)", ""),
+    ("exp(-u^2)", "event e when u crosses -4 stop"),
+    ("(1 + on) * exp(-u^2)", "event e when u crosses -30 stop"),
+  )
+
+  text = "{placing.definition()}x' = sin(t) + {rate}\non' = 0\nx(0) = 1\non(0) = 0\n{rest}"
+  expect fly_fixed(text, 200.0 * placing.sign(), "7", order).failure is none
+}
+
+test "the ordinary error of a low order or a long step doesn't stop the flight" {
+  orbit = "r = sqrt(x^2 + y^2)\nx'' = -x / r^3\ny'' = -y / r^3\nx'(0) = 0\ny(0) = 0\n"
+  (text, step, count) = each(
+    ("x'' = -x\nx(0) = 1\nx'(0) = 0", 30.0, 5),
+    ("x' = t^3\nx(0) = 0", 1.0, 3),
+    ("x' = t^30\nx(0) = 0", 1.0, 3),
+    ("x' = exp(t)\nx(0) = 0", 20.0, 3),
+    ("x' = exp(-t)\nx(0) = 0", 20.0, 3),
+    ("x' = cos(t)\nx(0) = 0", 30.0, 5),
+    ("x' = sin(t)^4 * cos(t)\nx(0) = 0", 1.5, 10),
+    ("x' = 1 / (1 + t^2)\nx(0) = 0", 2.0, 5),
+    ("x' = sqrt(t + 0.01)\nx(0) = 0", 2.0, 5),
+    ("x' = x * (1 - x)\nx(0) = 0.1", 1.5, 10),
+    ("x'' = -sin(x)\nx(0) = 2\nx'(0) = 0", 1.0, 20),
+    ("{orbit}x(0) = 1\ny'(0) = 1", 1.0, 6),
+    ("{orbit}x(0) = 0.5\ny'(0) = sqrt(3)", 0.3, 40),
+  )
+
+  flown = fly_fixed(text, step * F64(count), "{step}", each(2, 3, 4, 8))
+  expect flown.failure is none and flown.last_line == "# Steps: {count}."
+}
+
+test "a step that holds countless swings of a force stops the flight, and soon" {
+  text = each("x' = sin(1e9 * t)\nx(0) = 0", "x'' = -sin(x)\nx(0) = 2\nx'(0) = 0")
+  expect fly_fixed(text, 1000.0, "20", each(2, 20)).has_missed_a_pulse()
+}
