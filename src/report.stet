@@ -120,6 +120,7 @@ fn print_fixed_steps<E>(
     state = flight.here.state_at(model.routine, step_end)
     if rows.shows_step_end(step_end, end) { print(row(step_end, state)) }
     if step_end == end { break }
+    if edit watching is some(watch) { watch.note_fixed_step((step_end - time).abs()) }
     flight = Flight(model.routine, step_end, state, itinerary.accuracy)
   }
 

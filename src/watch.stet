@@ -22,6 +22,7 @@ pub type Watch {
   pub readonly is_forward: Bool,
   tracks: List<Track>,
   piece_length: F64 = F64.infinity(),
+  last_step_length: F64 = 0.0,  // This is only kept for a fixed step that no event cut short.
 }
 
 // Events that happen at the same time, by their positions in the model's list, in that order.
@@ -55,9 +56,13 @@ pub fn Watch.advance(edit self, course: Course) -> Instant? {
   }
 }
 
+// A flight's last fixed step may be only a few floats long, which is too little to look back over.
+pub fn Watch.note_fixed_step(edit self, length: F64) { @last_step_length = length }
+
 // Goes on from the state that an instant's events have set, about which `flight` is expanded.
 pub fn Watch.resume(edit self, instant: Instant, after: Point, flight: Flight) {
   time = @time
+  @last_step_length = 0.0
   course = Course { excerpt: @events.conditions, start: flight.here, end: time }
   {
     (old_readings, new_readings) = (@read(instant.point), @read_afresh(after))
@@ -233,7 +238,8 @@ fn Watch.with_arrivals(self, course: Course, take found: Found) -> Found {
   readings = @read(course.instant(@end))
   if found.events.any(at => readings[at].side() is not none) { return found }
 
-  earlier = @read(course.point(@after(@end, -overreach * course.length())))
+  length = max(course.length(), @last_step_length)
+  earlier = @read(course.point(@after(@end, -overreach * length)))
   events = @positions_where(at => {
     found.events.has(at)
       or (@armed_side(at) is not none

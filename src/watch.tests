@@ -2,7 +2,7 @@
 import math { pi }
 import ./model
 import ./step { Accuracy }
-import ./tables { Table, fly }
+import ./tables { Table, fly, fly_fixed }
 
 // Returns the times of a flight's events, and expects it to end well.
 fn times(text: Str, end: F64) -> List<F64> {
@@ -369,4 +369,41 @@ test "a craft that's left on B by its own event flies on" (tenths: Tenths) {
 
   flown = fly(start + text, 20.0)
   expect flown.failure is none and flown.notes() == "before e, after e"
+}
+
+type LowOrder = Int where 2 <= it <= 6
+
+test "with a fixed step, each crossing is found once, even on a step's end" (
+  step: Tenths,
+  order: LowOrder,
+  is_backward: Bool,
+) {
+  end = if is_backward { -6.0 } else { 6.0 }
+  flown = fly_fixed(
+    "{clock}event e when sin(pi * {each("t", "x")}) crosses 0",
+    end + 0.01 * end,
+    "{step} / 20",
+    order,
+  )
+  expected = List.filled_by(6, k => F64(k + 1).copysign(end))
+  expect flown.failure is none and are_near(flown.events().map(row => row.time), expected, 1e-13)
+}
+
+test "with a fixed step, a plain event changes no other row" (step: Tenths, order: LowOrder) {
+  text = "x'' = -sin(x)\nx(0) = 0\nx'(0) = 1\n"
+  flown = fly_fixed("{text}event e when sin(9 * x) crosses t / 30", 9.0, "{step} / 100", order)
+  plain = fly_fixed(text, 9.0, "{step} / 100", order)
+  expect flown.rows.filter(row => row.note.is_empty()) == plain.rows
+  expect flown.last_line == plain.last_line and flown.events().size > 10
+}
+
+test "reaching B at the end counts, though the last fixed step is a sliver" {
+  // Three steps end one float short of 3.
+  flown = fly_fixed(
+    "x' = 1\nx(0) = 0\nevent e when x rises to 3.0000000000000004",
+    3.0,
+    "0.99999999999999985",
+    2,
+  )
+  expect flown.last_line == "# Steps: 4." and flown.events().map(row => row.time) == [3.0]
 }
