@@ -85,11 +85,17 @@ fn Course.rounding(self, time: F64) -> List<F64> {
   rounded.estimates(@excerpt.routine).map(estimate => estimate.noise)
 }
 
+// Returns a condition's slope along the step's series.
+pub fn Course.slope(self, at: Size, time: F64) -> F64 {
+  :scaled(factor, a) = @excerpt.terms[at] else return 0.0
+  step.to_float(factor) * @expand(time, 1.0, 1)[a][1]
+}
+
 // Returns the side that a condition is moving toward as a forward step starts, or none if its slope
 // is only what rounding has left. `noise` is the rounding in its value. `routine` is the step's.
 pub fn Course.heading(self, routine: Routine, at: Size, noise: F64) -> Side? {
   :scaled(factor, a) = @excerpt.terms[at] else return none
-  slope = step.to_float(factor) * @expand(@start.time, 1.0, 1)[a][1]
+  slope = @slope(at, @start.time)
   if slope == 0.0 { return none }
 
   // By the time that the slope has taken it well clear, rounding in the rates mustn't have.

@@ -111,9 +111,11 @@ fn print_fixed_steps<E>(
         and edit watching is some(watch) {
       :set(instant, after) = cut else break
       if watch.time == end { break }
-      flight = Flight(model.routine, watch.time, after.values(), itinerary.accuracy)
-      flying_ahead = pilot.for_flight(model, flight.here, end)
-      watch.resume(instant, after, flight)
+      resumed = Flight(model.routine, watch.time, after.values(), itinerary.accuracy)
+      watch.resume(instant, after, resumed)
+      watch.check_rebounds(instant, flight.here, resumed)
+      flying_ahead = pilot.for_flight(model, resumed.here, end)
+      flight = resumed
       continue
     }
 

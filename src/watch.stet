@@ -6,7 +6,7 @@ import ./event { Events }
 import ./flight { Flight, Stopped }
 import ./point { Point, Reading, Side }
 import ./series { Blocked }
-import ./step
+import ./step { Expansion }
 import ./track { Track }
 
 // A step's series are still good for this share of its length beyond its end.
@@ -81,6 +81,32 @@ pub fn Watch.resume(edit self, instant: Instant, after: Point, flight: Flight) {
   } catch Blocked(blocked) {
     fail Stopped { time, cause: blocked }
   }
+}
+
+// A long fixed step's error can bring a ball down to its floor with a speed that's upward, or 0. A
+// bounce would then send it through. This is asked once the flight has resumed from `passed`.
+pub fn Watch.check_rebounds(self, instant: Instant, passed: Expansion, flight: Flight) {
+  time = @time
+  {
+    reached = Expansion(flight.routine, time, instant.point.values(), 2)
+    for at in instant.events {
+      event = @events.list[at]
+      if not (event.sets() and @tracks[at].is_rebounding) { continue }
+      (flown, before, after) = (@slope(passed, at), @slope(reached, at), @slope(flight.here, at))
+      onward = Reading { value: flown }.side() else continue
+      is_turned_through = Reading { value: before }.side() == onward.opposite()
+        and Reading { value: after }.side() == onward
+      if is_turned_through or (before == 0.0 and after == 0.0) {
+        fail event.halt(time, :misdirected)
+      }
+    }
+  } catch Blocked(blocked) {
+    fail Stopped { time, cause: blocked }
+  }
+}
+
+fn Watch.slope(self, start: Expansion, at: Size) -> F64 {
+  Course { excerpt: @events.conditions, start, end: @time }.slope(at, @time)
 }
 
 // A `set` that's passed over between two floats, or within rounding, would let a ball through its

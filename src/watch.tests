@@ -407,3 +407,37 @@ test "reaching B at the end counts, though the last fixed step is a sliver" {
   )
   expect flown.last_line == "# Steps: 4." and flown.events().map(row => row.time) == [3.0]
 }
+
+test "a ball never falls through its floor with a fixed step" (
+  percent: Restitution,
+  step: Tenths,
+  order: LowOrder,
+) {
+  (floor, drag) = (each(0.0, 1738.0), each(0.0, 0.5, 3.0))
+  text = "h'' = -2 - {drag} * h'\nh(0) = {floor} + 1\nh'(0) = 0\n"
+    + "event e when h falls to {floor} set h' = -h' * {percent} / 100"
+  flown = fly_fixed(text, 50.0, "{step} / 20", order)
+  expect flown.rows.all(row => not row.note.is_empty() or row.state[0] >= floor - 1e-12)
+
+  // An unstable step can throw the ball very high and fast, which adds to an event's rounding.
+  largest = flown.rows.flat_map(row => row.state.map(value => value.abs())).max() else 0.0
+  expect flown.events().all(row => row.state[0].is_near(floor, 1e-13 * largest))
+  if drag == 0.0 {
+    expect flown.stop_time().is_near(F64(100 + percent) / F64(100 - percent), 1e-3)
+  }
+}
+
+test "a fixed step stops if its error would turn a bounce into the floor" {
+  // At order 2 the ball is on its floor at t = 3 or t = 2, where its speed is upward or 0.
+  text = "h'' = -2 - h'\nh(0) = {each(9, 4)}\nh'(0) = 0\nevent e when h falls to 0 set h' = -h' / 2"
+  flown = fly_fixed(text, 9.0, "4", 2)
+  expect flown.notes() == "before e, after e" and flown.rows.last() == flown.events().last()
+  expect flown.failure is some(message) and message.contains("event e can't rebound")
+}
+
+test "a set that's no bounce goes on, though a fixed step's error has turned its speed" {
+  text =
+    "h'' = -2 * on - h'\non' = 0\nh(0) = 9\nh'(0) = 0\non(0) = 1\nevent e when h falls to 0 set "
+  expect fly_fixed(text + each("on = 0", "on = 0, h' = 0", "h = 9, h' = 0"), 4.0, "4", 2).failure
+    is none
+}
