@@ -3,7 +3,7 @@
 // much briefer than the step, that even the pieces' high order can't follow from the step's start,
 // and that matters to a variable.
 import ./resolution { Quantity }
-import ./routine { Routine }
+import ./routine { Operation, Routine }
 import ./step { Expansion, margin, noise_in, value_at }
 
 // A crest is brief if the step is more than `widths` times its width, as in exp(-(t / width)^2),
@@ -52,11 +52,19 @@ pub fn Lookout.new(take first: Expansion, unit: F64, routine: Routine) -> Lookou
     profiles.push(Profile { kind: if is_exponential { :exponential } else { :other } })
   }
 
-  dips = List.filled(routine.operations.size, Profile { kind: :dip })
+  dips = routine.operations.map(operation => {
+    Profile { kind: if makes_corner(operation) { :other } else { :dip } }
+  })
+
   errors = List.filled(routine.operations.size, 0.0)
   var lookout = Lookout { first, unit, time: first.time, profiles, dips, errors }
   lookout.note(routine, first, unit)
   lookout
+}
+
+// A dip is far milder there than in a divisor, and a speed has one at the top of any steep throw.
+fn makes_corner(operation: Operation) -> Bool {
+  operation is :sqrt(_) or (operation is :power(_, exponent) and exponent.is_positive())
 }
 
 // Takes the next sample along the step, whose coefficients are in this unit of time.

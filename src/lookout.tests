@@ -139,6 +139,7 @@ test "the ordinary error of a low order or a long step doesn't stop the flight" 
     ("x' = sin(t)^4 * cos(t)\nx(0) = 0", 1.5, 10),
     ("x' = 1 / (1 + t^2)\nx(0) = 0", 2.0, 5),
     ("x' = sqrt(t + 0.01)\nx(0) = 0", 2.0, 5),
+    ("v' = -2 - 0.1 * v * sqrt(0.01 + v^2)\nv(0) = 3.7", 0.5, 10),
     ("x' = x * (1 - x)\nx(0) = 0.1", 1.5, 10),
     ("x'' = -sin(x)\nx(0) = 2\nx'(0) = 0", 1.0, 20),
     ("{orbit}x(0) = 1\ny'(0) = 1", 1.0, 6),
