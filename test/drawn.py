@@ -10,6 +10,7 @@ import os
 import random
 import re
 import subprocess
+from fractions import Fraction
 
 MODELS, ORDER = 300, 14
 
@@ -131,7 +132,23 @@ def load(source):
     return routine
 
 
-def check(model, direction):
+def rows_of(table):
+    lines = [line for line in table.splitlines() if not line.startswith("#")]
+    return [[float(cell) for cell in line.split()] for line in lines]
+
+
+# The routine takes the same fixed steps by itself, at any order, and has to give every row.
+def check_fixed_steps(model, routine, end, order):
+    options = [f"--until={end}", "--order", str(order), "--step", "0.025", "--no-routine"]
+    step = Fraction("0.025" if end > model.start_time else "-0.025")
+    rows = [[model.start_time, *model.start]]
+    for time in [float(Fraction(model.start_time) + k * step) for k in [1, 2]] + [end]:
+        last_time, *state = rows[-1]
+        rows.append([time, *routine["step"](last_time, state, time - last_time, order)])
+    assert rows_of(taylor(model.text, "fly", *options)) == rows
+
+
+def check(model, direction, fixed_order):
     end = model.start_time + direction / 16
     printed = taylor(model.text, "fly", f"--until={end}", "--order", str(ORDER))
     source, table = printed.split("\n\n# The flight from")
@@ -142,11 +159,11 @@ def check(model, direction):
     computed = routine["coefficients"](model.start_time, model.start, ORDER)
     assert [[terms[k] for k in range(ORDER + 1)] for terms in computed] == series
 
-    lines = [line for line in table.splitlines()[1:] if not line.startswith("#")]
-    rows = [[float(cell) for cell in line.split()] for line in lines]
+    rows = rows_of(table.partition("\n")[2])
     assert rows[0] == [model.start_time, *model.start] and rows[-1][0] == end
     for before, after in list(zip(rows, rows[1:]))[:3]:
         assert routine["step"](before[0], before[1:], after[0] - before[0], ORDER) == after[1:]
+    check_fixed_steps(model, routine, end, fixed_order)
 
     # Halfway through the first step, the series have the slopes that the equations give.
     h = (rows[1][0] - model.start_time) / 2
@@ -161,7 +178,7 @@ sources = ""
 for seed in range(MODELS):
     model = gentle_model(random.Random(seed))
     try:
-        sources += check(model, 1 if seed % 2 == 0 else -1)
+        sources += check(model, 1 if seed % 2 == 0 else -1, [2, 3, 4, 9, 25][seed % 5])
     except Exception:
         print(f"Seed {seed} drew this model:\n{model.text}")
         raise

@@ -70,7 +70,7 @@ for seed in range(300):
 assert found > 300, found
 
 # The printed routine gives a flight's rows, and its new values to the last bit.
-source, rows = fly("""
+model = """
     r = sqrt(x^2 + range^2)
     x'' = -x / r
     range' = 0
@@ -79,7 +79,8 @@ source, rows = fly("""
     range(0) = 1
     event step when x crosses 0.1 set x' = x' + x' / (r + t), range = -2 - x / (3 + x'^2)
     until 30
-""")
+"""
+source, rows = fly(model)
 routine = load(source)
 assert len(times(rows, "after step")) > 3
 for (before, _), (after, note) in zip(rows, rows[1:]):
@@ -88,6 +89,15 @@ for (before, _), (after, note) in zip(rows, rows[1:]):
     else:
         stepped = routine["step"](before[0], before[1:], after[0] - before[0], 20)
         assert all(abs(a - b) < 1e-14 for a, b in zip(stepped, after[1:])), after
+
+# With a fixed step it gives every row to the last bit, and no multiple of the step is left out.
+_, rows = fly(model, "--step", "0.3", "--order", "3")
+assert len(times(rows, "after step")) > 3 and times(rows, "") == [3 * k / 10 for k in range(101)]
+for (before, _), (after, note) in zip(rows, rows[1:]):
+    if note == "after step":
+        assert routine["after_step"](before[0], before[1:]) == after[1:], after
+    else:
+        assert routine["step"](before[0], before[1:], after[0] - before[0], 3) == after[1:], after
 
 # Ten thousand revolutions have each of their apsides once.
 orbit = "r = sqrt(x^2 + y^2)\nx'' = -x / r^3\ny'' = -y / r^3\n"

@@ -22,6 +22,8 @@ terms = " + ".join(f"cos({i}/{count} * t)" for i in range(1, count + 1))
 lines = taylor(f"x' = {terms}\nx(0) = 0\nuntil 1", "fly")
 expected = math.fsum(math.sin(i / count) * count / i for i in range(1, count + 1))
 assert math.isclose(last_row(lines)[1], expected, rel_tol=1e-12), lines[-2]
+lines = taylor(f"x' = {terms}\nx(0) = 0\nuntil 1", "fly", "--step", "0.4")
+assert math.isclose(last_row(lines)[1], expected, rel_tol=1e-12), lines[-2]
 
 # The deepest nesting that's allowed.
 lines = taylor("x' = " + "sin(0 + 1 * " * 999 + "x" + ")" * 999 + "\nx(0) = 0\nuntil 1", "routine")
@@ -48,6 +50,11 @@ assert abs(momentum) < 1e-11, momentum
 orbit = "r3 = (x^2 + y^2)^1.5\nx'' = -x / r3\ny'' = -y / r3\nx(0) = 1\nx'(0) = 0\ny(0) = 0\ny'(0) = 1"
 _, x, _, y, _ = last_row(taylor(orbit, "fly", "--until", "20000*pi", "--every", "1000"))
 assert math.hypot(x - 1, y) < 1e-7, (x, y)
+
+# Two hundred thousand fixed steps.
+lines = taylor(orbit, "fly", "--until", "200*pi", "--step", "pi/1000", "--order", "6")
+_, x, _, y, _ = last_row(lines)
+assert math.hypot(x - 1, y) < 1e-9 and lines[-1] == "# Steps: 200000.", lines[-2:]
 
 # The solution of x' = x^2 is x(0) / (1 - x(0) * t).
 lines = taylor("x' = x^2\nx(0) = 22/7", "series", "--exact", "--order", "300")
