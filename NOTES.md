@@ -78,3 +78,10 @@ These hold within the limits that README.md gives.
   step that's irrational, such as `pi/4`, counts as its own nearest float there.
 - A fixed step that's too short for floats to tell its two ends apart stops the flight.
 - With `--step`, the tolerance chooses the order and does nothing else.
+- With `--step`, the solution is flown at full accuracy alongside, from the start or the last `set`,
+  and the flight stops where that does. In a model with a `stop` or a `set`, it's tried again from
+  the fixed step's own start first, since the steps may only be late for their event. If that
+  solution ends before the step gets to the event, the flight fails.
+- A fixed step meets a bell curve about 2.8 widths before its middle, so a `stop` or an end that's
+  earlier is safe. A force that only grows or fades in a step, however steeply, is ordinary error.
+- A fixed step may pass over a pulse that changes no variable by more than rounding.

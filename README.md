@@ -70,6 +70,7 @@ Each takes a model's file, or `-` for standard input.
 |-|-|-|
 | `fly` | `--until TIME` | The end, in place of the model's. A time can be written as `2*pi` |
 | | `--every TIME` | Print rows at this interval, and not one for each step |
+| | `--step TIME` | Take steps of this length, as the printed routine would |
 | | `--tolerance ERROR` | The relative error to aim for in one step, 1e-16 by default |
 | | `--order N` | The highest power of time. By default it suits the tolerance: 20 for 1e-16 |
 | | `--no-routine` | Print only the flight |
@@ -81,22 +82,49 @@ events it also has `conditions(t0, state, order)`, which gives each one's series
 and shares its work with the equations, and `after_NAME(t0, state)`, which gives the state after a
 `set`.
 
-`fly` chooses each step's length itself. To find events, it runs the conditions' part of the routine
-again along each step, in pieces that are short enough for them. The tolerance is relative to each
-variable's own size, in any units, though a variable or a part of its equation that's below about
-1e-100 may lose digits. It's an aim and not a bound, and errors add up over a flight. Stiff
-equations take many steps, and a flight toward endless oscillation, as in `sin(1/t)`, runs until you
-stop it.
+Without `--step`, `fly` chooses each step's length itself. To find events, it runs the conditions'
+part of the routine again along each step, in pieces that are short enough for them. The tolerance
+is relative to each variable's own size, in any units, though a variable or a part of its equation
+that's below about 1e-100 may lose digits. It's an aim and not a bound, and errors add up over a
+flight. Stiff equations take many steps, and a flight toward endless oscillation, as in `sin(1/t)`,
+runs until you stop it.
 
 The exit code is 1 for a mistake in the model or a flight that can't go on, as at a collision, and 2
 for a wrong option or a failure to read or write.
+
+## A fixed step
+
+    tmp/taylor fly examples/lunar_orbit.txt --step 60 --order 4
+
+Steps end at one, two, three and more times TIME from the start, and the last is cut short to land
+on the end. TIME is more than 0, also in a backward flight. A `set` ends its step early, and the
+next ends at the next of those same times. The tolerance only chooses the order.
+
+To match the rows, call `step(t0, state, t1 - t0, order)`, where t0 and t1 are the printed times of
+a step's ends. Each is rounded only once, so `t1 - t0` may differ from TIME in its last bits.
+
+The ordinary error of a low order or a long step is shown as it is, however large. But the flight
+stops with exit code 1, and keeps its earlier rows, where a step would:
+
+- **Pass a singular point,** either of the solution or along the step's own series. So `x' = x^2`
+  from 1 stops at t = 1, though the routine would give numbers beyond it.
+- **Miss a pulse.** A bell curve such as `exp(-(t / w)^2)` is flown with a step of up to 2 w, and
+  refused from about 2.5 w, at orders up to 20. A higher order may allow more. A dip in a divisor,
+  as in `1 / (1 + (t / w)^2)` or a close approach, is refused from about 7 w, other shapes from 10
+  to 20 widths, and a steady swing from 14 turns in one step. Short of those limits the force is
+  felt, but the error can be huge.
+- **Bounce a ball into its floor,** because its error has reversed the speed there.
+
+Nothing counts that lies beyond a `stop`, or that a `set` averts. These checks follow the equations
+at order 20 or more, so a low order doesn't make the command much quicker.
 
 ## Pulses
 
 A brief force, such as the burn `0.002 * exp(-((t - 3400) / 5)^2)`, is flown wherever it falls,
 forward or backward, and whether it depends on the time or the state. Before a step is taken, every
 quantity is bounded over the whole of it, and the step is shortened until no force or singular point
-can lie unseen between its ends. Steps are short only near the pulse.
+can lie unseen between its ends. Steps are short only near the pulse. A fixed step can't be
+shortened, and stops the flight instead.
 
 Floats set these limits. Beyond the first three, the flight stops at the pulse and exits with 1.
 
@@ -177,5 +205,9 @@ in src/proofs/.
   `stop` matters, and that a ball stays above its floor. Generated crossings of many widths and
   depths are compared with their known times, and 300 generated conditions with the signs that
   Python finds along the flight.
+- Everything about a fixed step. For the 300 generated models, Python takes three steps with the
+  printed routine and has to get every row to the last bit, as it does for a long flight with
+  `set`s. Generated pulses, singular points and balls have to stop the flight or be flown. The
+  limits that tell a pulse from ordinary error are estimates.
 - That `series` ignores events, that a condition's series is that of A - B, and that the printed new
   values are the flown ones.
