@@ -114,27 +114,28 @@ fn Profile.is_brief(self, length: F64) -> Bool {
 pub fn Lookout.missed_series(self, routine: Routine, latest: Expansion) -> Size? {
   length = (latest.time - @first.time).abs()
   for at, profile in @profiles {
-    error = @errors[at]
-
     // A dip may ride on something much larger, as in 20 - ln(1 + t^2), and no order gets past it.
     is_missed =
-      @dips[at].is_brief(length) or (error > profile.peak / 4.0 and profile.is_brief(length))
-    if is_missed and matters(routine, latest, at, error, length) { return at }
+      @dips[at].is_brief(length) or (@errors[at] > profile.peak / 4.0 and profile.is_brief(length))
+    if is_missed and @matters(routine, latest, at) { return at }
   }
 
   none
 }
 
-// Says whether this error in a series, for this long, changes a variable by more than rounding.
-fn matters(routine: Routine, sample: Expansion, series: Size, error: F64, length: F64) -> Bool {
+// Says whether a series' error, for as long as the step has lasted, changes a variable by more than
+// rounding. Sizes go by the step's start, since a series that has diverged would excuse anything.
+fn Lookout.matters(self, routine: Routine, sample: Expansion, series: Size) -> Bool {
+  length = (sample.time - @first.time).abs()
   spread = step.rounding_noise(routine, sample.known, (at, worst) => {
-    if at == series { error } else { worst }
+    if at == series { @errors[at] } else { worst }
   })
 
   for at, variable in routine.variables {
     effect = noise_in(variable.rate, spread)
+    size = step.total_size(@first.known[at][..2], length / @unit.abs())
     if effect > margin * noise_in(variable.rate, sample.noise)
-        and effect * length > margin * F64.epsilon() * sample.known[at][0].abs() {
+        and effect * length > margin * F64.epsilon() * size {
       return true
     }
   }

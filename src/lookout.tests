@@ -154,3 +154,10 @@ test "a step that holds countless swings of a force stops the flight, and soon" 
   text = each("x' = sin(1e9 * t)\nx(0) = 0", "x'' = -sin(x)\nx(0) = 2\nx'(0) = 0")
   expect fly_fixed(text, 1000.0, "20", each(2, 20)).has_missed_a_pulse()
 }
+
+test "a pulse isn't lost in the error that it makes" {
+  // The step's series diverge just past the pulse, and soon dwarf it.
+  (strength, order) = each((1e-3, 60), (1e-12, 20))
+  text = "x' = {strength} / (1 + (t - {each("1.8", "2.2", "2.9")})^2)\nx(0) = 1"
+  expect fly_fixed(text, 25.0, "25", order).has_missed_a_pulse()
+}
