@@ -147,35 +147,36 @@ brief, or, where floats can't tell it from a singular point, that the steps have
 or a number is too large.
 
 ## What's proved
+The proofs begin once a model has been parsed, and end at its list of operations and their
+coefficients. Reading the model, writing the routine as Python and everything about a flight are
+only tested. Nothing is proved about how floats round.
+
 - **The exact mode gives the true coefficients of polynomial equations.** Whenever it answers, its
   series have the model's start values, and satisfy each polynomial equation as far as the order
   goes (`exact_mode_is_true`, in src/solution.stet). A polynomial may have sums, products, whole
   powers, division by a constant, named quantities and the time. Its constants are made from
-  fractions in the same ways, and may have negative powers. The proof starts at the parsed model and
-  ends at the list of fractions. It says nothing of an equation that calls a function, even
-  `sqrt(4)`.
+  fractions in the same ways, and may have negative powers. An equation or a start value with a
+  function or a fractional power in it, even `sqrt(4)`, is only tested.
 - **With fractions, every recurrence solves the equation that defines its series,** such as u*b = a
   for a quotient or u' = a'*u for an exponential. That leaves out coefficient 0 of a root, a power,
-  a sine, a cosine, an exponential and a logarithm. Floats run the same code, but nothing is proved
-  about their rounding.
-- **Rounding is never forgotten.** An operation on something rounded is marked as rounded, unless
-  that makes no difference, as in `0 * pi`. The exact mode refuses a rounded start and, above order
-  0, a routine with a rounded constant in it. Its recurrences never refuse a routine of sums and
-  products whose constants are exact.
-- **Every coefficient is computed only from ones already available.** In every routine an
-  operation's operands come before it, and the code that runs it never reads a coefficient before
-  computing it.
+  a sine, a cosine, an exponential and a logarithm. Floats run the same code.
+- **Once a number is marked as rounded, it can't pass for exact.** What's made from it is marked
+  too, unless it makes no difference, as in `0 * pi`. The exact mode refuses a rounded start value
+  and, above order 0, a routine with a rounded constant. That `pi` or `sqrt(2)` gets the mark in
+  the first place is only tested.
+- **The exact mode's recurrences never refuse sums and products** whose constants are exact.
+- **Every coefficient is computed only from ones already available.** An operation's operands come
+  before it, and the command never reads a coefficient before computing it.
 - **A product with a constant, or a division by one, adds no series multiplication.** Any expression
-  of numbers and of constants' names counts as a constant. Dropping unused series adds none either,
-  and leaves each rate the same operations in the same order. So a model that's linear in its
-  variables and the time, with constant coefficients, has none in the routine that's printed and
-  flown, so long as any events' conditions and new values are linear too. A force such as `sin(t)`
-  or `t^2` needs its own.
-- **With events, the routine that's printed has the arithmetic that's flown:** the same operations
-  in the same order, for each rate and each condition. Turning it into Python is only tested.
-- **No routine has the same operation on the same series twice,** even as `x*y` and `y*x`. A
-  fraction is always in lowest terms, so exact constants with the same value count as the same,
-  however they're written.
+  of numbers and of constants' names counts as a constant. So a model needs none at all if it's
+  linear in its variables and the time, with constant coefficients, and its events are too. A force
+  such as `sin(t)` or `t^2` needs its own.
+- **Trimming a routine doesn't change its arithmetic.** Dropping unused series adds no series
+  multiplication, and leaves each rate the same operations in the same order. With events, the
+  equations and conditions are printed together but flown apart, and each has the same operations
+  in the same order both ways.
+- **No routine has the same operation on the same series twice,** even as `x*y` and `y*x`. Exact
+  constants with the same value count as the same, however they're written.
 
 The proofs are about calls that return, and rest on the claims of Stet's library of big integers.
 What a model means is set down in src/meaning.stet and src/quantity.stet, and the longer proofs are
