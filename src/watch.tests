@@ -441,3 +441,26 @@ test "a set that's no bounce goes on, though a fixed step's error has turned its
   expect fly_fixed(text + each("on = 0", "on = 0, h' = 0", "h = 9, h' = 0"), 4.0, "4", 2).failure
     is none
 }
+
+const moon = "mu = 4902.8\nr = sqrt(x^2 + y^2)\nx'' = -mu * x / r^3\ny'' = -mu * y / r^3\n"
+
+// A lunar orbit from its lowest point at a, whose highest is at b.
+fn lunar_ellipse(a: Str, b: Str) -> Text {
+  "{moon}a = {a}\nb = {b}\nx(0) = a\ny(0) = 0\nx'(0) = 0\ny'(0) = sqrt(2 * mu * b / (a * (a + b)))\n"
+}
+
+test "a Hohmann transfer burns once" {
+  b = 1900 + 100 * each(0..=20)
+  text = lunar_ellipse("1838", "{b}")
+    + "k = sqrt((a + b) / (2 * a))\n"
+    + "event burn when x*x' + y*y' falls to 0 set x' = k * x', y' = k * y'"
+  half_turn = pi * ((F64(1838 + b) / 2.0).powi(3) / 4902.8).sqrt()
+  expect are_near(times(text, 86400.0), [half_turn, half_turn], 1e-8)
+}
+
+test "an orbit of eccentricity 1e-9 shows every apsis of a day" {
+  text = lunar_ellipse("1838 * (1 - 1e-9)", "1838 * (1 + 1e-9)")
+    + "event apsis when x*x' + y*y' crosses 0"
+  half_turn = pi * (1838.0.powi(3) / 4902.8).sqrt()
+  expect are_near(times(text, 86400.0), List.filled_by(24, k => F64(k + 1) * half_turn), 0.01)
+}
