@@ -464,3 +464,105 @@ test "an orbit of eccentricity 1e-9 shows every apsis of a day" {
   half_turn = pi * (1838.0.powi(3) / 4902.8).sqrt()
   expect are_near(times(text, 86400.0), List.filled_by(24, k => F64(k + 1) * half_turn), 0.01)
 }
+
+type Turns = Int where 1 <= it <= 30
+type Digits = Int where 9 <= it <= 16
+
+// Steps are chosen for a tolerance of this many digits, or else fixed, in tenths of a radian. A
+// longer fixed step would have an ordinary error, which is part of the flight that was asked for.
+type Stepping = chosen(Digits) | fixed(ShortStep)
+type ShortStep = Int where 1 <= it <= 4
+
+// `radian` is how long the model takes to turn through one.
+fn Stepping.fly(self, text: Str, turns: Int, radian: F64) -> Table {
+  end = (2.0 * pi * F64(turns) + 1.0) * radian
+  match self {
+    :chosen(digits) => {
+      tolerance = 10.0.powi(-digits)
+      fly(text, end, none, Accuracy { order: step.best_order(tolerance), tolerance })
+    }
+    :fixed(tenths) => fly_fixed(text, end, "{radian.abs()} * {tenths} / 10", 20)
+  }
+}
+
+test "a flight's own error makes no event, however long it adds up" (
+  stepping: Stepping,
+  turns: Turns,
+  size: Tenths,
+) {
+  // In truth each of these stays on B, touches it or only nears it.
+  circle = lunar_ellipse("1000 + 10 * c", "a")
+  swing = "x'' = -x\nx(0) = 0\nx'(0) = c\n"
+  (text, radian) = each(
+    ("{circle}event e when x*x' + y*y' crosses 0", 700.0),
+    ("{circle}event e when r crosses a", 700.0),
+    (lunar_ellipse("1500", "1500 + 5 * c") + "event e when r crosses b", 900.0),
+    ("{swing}event e when x^2 + x'^2 crosses c^2", 1.0),
+    ("{swing}event e when x crosses c * sin(t)", 1.0),
+    ("{swing}event e when x crosses c", 1.0),
+    ("x' = c - x\nx(0) = 0\nevent e when x crosses c", 1.0),
+    ("x'' = c - x - 3 * x'\nx(0) = 0\nx'(0) = 0\nevent e when x' crosses 0", 1.0),
+  )
+
+  flown = stepping.fly("c = {size}\n{text}", turns, radian)
+  expect flown.failure is none and flown.events().is_empty()
+}
+
+test "a burn that leaves a circle isn't repeated, whatever came before" (
+  stepping: Stepping,
+  turns: Turns,
+  size: Tenths,
+) {
+  // The burn is at the first highest point after the wait, and a later one ends the circle.
+  text = lunar_ellipse("1838", "1838 + 10 * {size}")
+    + "wait = {each(0, 10)} * 2 * pi * sqrt(((a + b) / 2)^3 / mu)\n"
+    + "n' = 0\nn(0) = 0\nk = 1 + n * (sqrt((a + b) / (2 * a)) - 1)\n"
+    + "event burn when x*x' + y*y' falls to 0 set x' = k * x', y' = k * y'\n"
+    + "event arm when t rises to wait + 1 set n = 1\n"
+    + "event later when t rises to wait + 50000 set n = 0, x' = 0.99 * x', y' = 0.99 * y'"
+  flown = stepping.fly(text, 30 + turns / 3, 1000.0)
+  expect flown.failure is none
+  expect flown.notes().contains("after arm, before burn, after burn, before later, after later")
+}
+
+test "a swing that's well above a flight's own error is never missed" (
+  stepping: Stepping,
+  turns: Turns,
+  is_backward: Bool,
+) {
+  // One swing is small beside its variable, and the other is small only because it has died down.
+  depth = if stepping is :chosen(digits) { 10.0.powi(5 - digits) } else { 1e-10 }
+  (text, radian) = each(
+    ("x'' = 1 - x\nx(0) = 1\nx'(0) = {depth}\nevent e when x crosses 1", 1.0),
+    ("x'' = -1.01 * x - x' / 5\nx(0) = 0\nx'(0) = 1\nevent e when x crosses 0", 1.0),
+  )
+
+  sign = if is_backward { -1.0 } else { 1.0 }
+  flown = stepping.fly(text, turns, sign * radian)
+  expected = List.filled_by(2 * turns, k => sign * pi * F64(k + 1))
+  expect flown.failure is none and are_near(flown.events().map(row => row.time), expected, 0.1)
+}
+
+type RoughDigits = Int where 3 <= it <= 16
+
+test "a bounce that's smaller than a flight's own error stays above its floor" (
+  percent: Restitution,
+  digits: RoughDigits,
+) {
+  (floor, speed) = each(("0.5", "0"), ("t / 3", "1 / 3"), ("sin(t) / 3", "cos(t) / 3"))
+  restitution = each("{percent} / 100", "{percent} / 1e5")
+  text = "h'' = -2 - h' / 2\nh(0) = 1\nh'(0) = 0\n"
+    + "event e when h falls to {floor} set h' = {speed} - (h' - {speed}) * {restitution}"
+  tolerance = 10.0.powi(-digits)
+  flown = fly(text, 100.0, none, Accuracy { order: step.best_order(tolerance), tolerance })
+  expect flown.failure is some(message) and message.contains("crowds together")
+}
+
+test "events that put each other ever nearer to B aren't lost in the flight's own error" {
+  text = "x' = ln(0.1 + (t / (2 + y^2))^2) - y\ny' = x - y^3\nx(0) = 0\ny(0) = 1\n"
+    + "event e when t / (2 + x^2) crosses y - 0.3 set x = -x\n"
+    + "event f when x^3 falls to 1.5 set x = -x"
+  tolerance = each(1e-10, 1e-16)
+  flown = fly(text, 8.0, none, Accuracy { order: step.best_order(tolerance), tolerance })
+  expect flown.failure is some(message) and message.contains("crowds together")
+}
