@@ -47,15 +47,20 @@ routine, and steps through a sample flight with that routine.
   replace any other row for that time.
 - `series` ignores events, and their words are free to use as names.
 
-**The rule for rounding: A has to get clear of B, by more than rounding, on one side and then on the
-other.** So a touch is no event, and nor is staying on B or only nearing it. At the flight's end,
-just arriving on B is enough. An event's time is where A - B changes sign, or failing that, a time
-at which A is still within rounding of B.
+**The rule for small swings: A has to get clear of B, by more than the flight's own error, on one
+side and then on the other.** So a touch is no event, and nor is staying on B or only nearing it. At
+the flight's end, just arriving on B is enough. An event's time is where A - B changes sign, or
+failing that, a time at which A is still within that error of B.
 
-A variable's rounding is about 1e-15 of the values that it has in a step, and the time has none. So
-a crossing is found however brief it is, if it's a few times deeper than that and above 1e-308.
-These are the crossings of the flight as it's flown, whose errors add up. After many turns a
-circular orbit may show an apsis, and a touch may have become two crossings.
+Each step that moves a variable adds to its error about 1e-15 of the values that it has in a step,
+or up to the tolerance if that's more. The count stops at 1e-6, and the time has no error. A
+crossing is found however brief it is, if it's a few times deeper than that and above 1e-308. After
+a day in a low lunar orbit, that's an eccentricity of about 3e-13. Where a `set` sends A off from B
+at a speed that's beyond doubt, only one step's rounding counts, so a ball's lowest bounces show.
+
+A flight that's further out than that count can still show a false event. That takes a fixed step's
+ordinary error, a rough flight's beyond 1e-6, or equations that magnify an error or pass it to
+another variable, as an orbit's error in height slowly becomes one in its angle.
 
 A flight stops with exit code 1 if a condition or a new value is undefined or overflows, if it goes
 backward into a `set`, or if events crowd together until floats can't separate them. So a bouncing

@@ -91,23 +91,41 @@ pub fn Course.slope(self, at: Size, time: F64) -> F64 {
   step.to_float(factor) * @expand(time, 1.0, 1)[a][1]
 }
 
-// Returns the side that a condition is moving toward as a forward step starts, or none if its slope
-// is only what rounding has left. `noise` is the rounding in its value. `routine` is the step's.
-pub fn Course.heading(self, routine: Routine, at: Size, noise: F64) -> Side? {
-  :scaled(factor, a) = @excerpt.terms[at] else return none
-  slope = @slope(at, @start.time)
-  if slope == 0.0 { return none }
+// The side that a condition is moving toward as time increases. It's sure if the flight's own error
+// can't account for the slope either.
+pub data Heading { side: Side, is_sure: Bool }
 
-  // By the time that the slope has taken it well clear, rounding in the rates mustn't have.
+// Returns none if the slope at this point is only what rounding has left. `noise` is the rounding
+// in the condition's value. `routine` is the step's.
+pub fn Course.heading(self, routine: Routine, at: Size, now: Point, noise: F64) -> Heading? {
+  slope = @slope(at, now.time.value)
+  side = try Reading { value: slope }.side()
+
+  // By the time that the slope has taken it well clear, what's unsure in the rates mustn't have.
   duration = step.margin * noise / slope.abs()
-  var later = @point(@start.time)
+  if not (@noise_after(routine, at, now, @start.noise, duration) <= 2.0 * noise) { return none }
+  errors = now.estimates(routine).map(estimate => estimate.error)
+  Heading { side, is_sure: @noise_after(routine, at, now, errors, duration) <= 2.0 * noise }
+}
+
+// Returns the noise in a condition, once the rates have acted for a while with this noise in the
+// routine's series.
+fn Course.noise_after(
+  self,
+  routine: Routine,
+  at: Size,
+  now: Point,
+  noise: [F64],
+  duration: F64,
+) -> F64 {
+  var later = @point(now.time.value)
   later.time.noise = F64.epsilon() * duration
   for position, variable in routine.variables {
-    later.state[position].noise += step.noise_in(variable.rate, @start.noise) * duration
+    later.state[position].noise += step.noise_in(variable.rate, noise) * duration
   }
 
-  later_noise = step.float_size(factor) * later.estimates(@excerpt.routine)[a].noise
-  if later_noise <= 2.0 * noise { Reading { value: slope }.side() } else { none }
+  later_noise = later.estimates(@excerpt.routine).map(estimate => estimate.noise)
+  step.noise_in(@excerpt.terms[at], later_noise)
 }
 
 // Expands the conditions about `time`, with `unit` as the unit of time. If that's the length of a

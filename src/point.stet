@@ -11,8 +11,8 @@ pub fn Side.opposite(self) -> Side {
   if self is :below { :above } else { :below }
 }
 
-// A value, and how far rounding may have moved it.
-pub data Reading { value: F64, noise: F64 = 0.0 }
+// A value, how far rounding may have moved it, and how far the whole flight's error may have.
+pub data Reading { value: F64, noise: F64 = 0.0, error: F64 = 0.0 }
 
 // Returns none if the value is within rounding of 0.
 pub fn Reading.side(self) -> Side? {
@@ -26,10 +26,13 @@ pub fn Reading.has_left(self, side: Side) -> Bool {
 
 // A value at one moment, and how far rounding may have moved it. If the moment was itself rounded,
 // `drift` is the value's change in that much time. It has a sign, so that it cancels in the gap
-// between two things that move together.
-pub data Estimate { value: F64, noise: F64 = 0.0, drift: F64 = 0.0 }
+// between two things that move together. `error` is the whole flight's, or 0 if it wasn't asked
+// for.
+pub data Estimate { value: F64, noise: F64 = 0.0, drift: F64 = 0.0, error: F64 = 0.0 }
 
-pub fn Estimate.reading(self) -> Reading { Reading { value: @value, noise: @noise + @drift.abs() } }
+pub fn Estimate.reading(self) -> Reading {
+  Reading { value: @value, noise: @noise + @drift.abs(), error: @error }
+}
 
 pub fn float_spacing(value: F64) -> F64 { value.abs().nextafter(F64.infinity()) - value.abs() }
 
@@ -65,6 +68,7 @@ pub fn Point.work_out(self, excerpt: Excerpt) -> List<Estimate> {
         value: factor * unscaled.value,
         noise: factor.abs() * unscaled.noise,
         drift: factor * unscaled.drift,
+        error: factor.abs() * unscaled.error,
       }
     }
   })
@@ -80,17 +84,27 @@ pub fn Point.estimates(self, routine: Routine) -> List<Estimate> {
     series.follow(routine, [@time.value, @time.drift], variables)
   }
 
-  noise = step.rounding_noise(routine, known, (at, worst) => {
-    // Below the smallest normal float, rounding no longer shrinks with the value.
-    F64.smallest_normal() + match routine.operations[at] {
-      :variable(_) => @state[at].noise
-      :time => @time.noise
-      else => worst
-    }
+  noise = @spread(routine, known, input => input.noise)
+  var estimates = List.filled_by(known.size, at => {
+    Estimate { value: known[at][0], noise: noise[at], drift: known[at].get(1) else 0.0 }
   })
 
-  List.filled_by(known.size, at => {
-    Estimate { value: known[at][0], noise: noise[at], drift: known[at].get(1) else 0.0 }
+  if @state.any(variable => variable.error > 0.0) {
+    for at, error in @spread(routine, known, input => input.error) { estimates[at].error = error }
+  }
+
+  estimates
+}
+
+// Bounds how far each series' value is moved, if the time and the variables are off by this much.
+fn Point.spread(self, routine: Routine, known: [List<F64>], off: fn(Estimate) -> F64) -> List<F64> {
+  step.rounding_noise(routine, known, (at, worst) => {
+    // Below the smallest normal float, rounding no longer shrinks with the value.
+    F64.smallest_normal() + match routine.operations[at] {
+      :variable(_) => off(@state[at])
+      :time => off(@time)
+      else => worst
+    }
   })
 }
 

@@ -42,7 +42,11 @@ pub fn flight_table<E>(model: Model, itinerary: Itinerary, print: fn(Str) fails 
   (start, state) = model.start_as<F64>()
   end = itinerary.end
   flight = Flight(model.routine, start, state, itinerary.accuracy, model.events is not none)
-  watching = if model.events is some(events) { Watch(events, start, state, end) } else { none }
+  watching = if model.events is some(events) {
+    Watch(events, model.routine, start, state, end)
+  } else {
+    none
+  }
 
   print("# The flight from t = {start} to t = {end}, at order {itinerary.accuracy.order}.\n")
   print("#" + row("t", model.routine.variables.map(variable => variable.name[..]))[1..])
@@ -70,6 +74,10 @@ fn print_chosen_steps<E>(
   while flight.here.time != end {
     passed = flight.advance(end)
     steps += 1
+    if edit watching is some(watch) {
+      watch.begin_step(passed, flight.here.time, itinerary.accuracy.tolerance)
+    }
+
     if edit watching is some(watch)
         and rows.print_events(edit watch, passed, flight.here.time, print) is some(cut) {
       :set(instant, after) = cut else break
@@ -106,6 +114,7 @@ fn print_fixed_steps<E>(
     time = flight.here.time
     step_end = schedule.next_end(time) else fail Refused { time, reason: :too_short }
     steps += 1
+    if edit watching is some(watch) { watch.begin_step(flight.here, step_end, tolerance: 0.0) }
     course = Course { excerpt: equations, start: flight.here, end: step_end }
     if rows.print_within(course, edit flying_ahead, edit watching, print) is some(cut)
         and edit watching is some(watch) {

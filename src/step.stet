@@ -177,6 +177,7 @@ pub fn rounding_noise(
 ) -> List<F64> {
   sizes = known.map(terms => terms[0].abs())
   var noise = List<F64>()
+  noise.reserve(sizes.size)
   for at, operation in routine.operations {
     inherited = match operation {
       :variable(_) | :time => 0.0

@@ -1,4 +1,5 @@
 // What's remembered of one event's condition, A - B, from one reading to the next.
+import ./course { Heading }
 import ./point { Reading, Side }
 
 // A `set` that happens again within this many floats of time can't be told from the last one.
@@ -13,6 +14,11 @@ const fed_bounce_roundings = 1e4
 pub data Track {
   side: Side? = none,  // Where it was last clear. This is none if it has started on B since.
   slack: F64 = 0.0,    // Rounding from the last instant, which counts until it's clear of that.
+  error: F64 = 0.0,    // The flight's largest error since it was last clear, which counts likewise.
+
+  // A `set` has left it near B with a speed that's beyond doubt, so only rounding counts until it
+  // has got clear of the flight's error. That keeps a ball's lowest bounces above its floor.
+  is_launched: Bool = false,
 
   // The rest is for telling when a `set` crowds together with others.
   is_rebounding: Bool = false,  // It hasn't been clear since it happened.
@@ -30,10 +36,21 @@ pub data Bounce {
   longest: F64 = 0.0,
 }
 
+// Returns the reading with all that it has to get clear of as its noise.
+fn Track.judged(self, reading: Reading) -> Reading {
+  error = if @is_launched { 0.0 } else { max(reading.error, @error) }
+  Reading { value: reading.value, noise: max(reading.noise, error) }
+}
+
+// Returns none if the reading is within rounding of B, or within the flight's own error.
+pub fn Track.clear_side(self, reading: Reading) -> Side? { @judged(reading).side() }
+
 // Takes a reading along the flight.
 pub fn Track.update(edit self, reading: Reading) {
-  side = reading.side() else return
-  self = Track { side, last_gap: @last_gap, bounce: @bounce }
+  @error = max(@error, reading.error)
+  side = @clear_side(reading) else return
+  is_launched = @is_launched and reading.value.abs() <= reading.error
+  self = Track { side, is_launched, last_gap: @last_gap, bounce: @bounce }
   if edit @bounce is some(bounce) {
     bounce.height =
       max(bounce.height, if side == bounce.side { reading.value.abs() } else { F64.infinity() })
@@ -70,12 +87,21 @@ pub fn Track.start_bounce(edit self, time: F64, noise: F64) -> Bool {
   true
 }
 
-// Takes the readings from either side of an instant's `set`s. A jump is never a crossing.
-pub fn Track.jump(edit self, before: Reading, after: Reading, has_happened: Bool) {
-  if has_happened or before.side() is not none { @side = none }
+// Takes the readings from either side of an instant's `set`s. A jump is never a crossing. `heading`
+// is given the rounding, and returns where the condition is going.
+pub fn Track.jump<E>(
+  edit self,
+  before: Reading,
+  after: Reading,
+  has_happened: Bool,
+  heading: fn(F64) -> Heading? fails E,
+) {
+  // A slope that was within the flight's error says nothing of where it is by now.
+  if @is_rebounding and not @is_launched { @bound_for = none }
+  if has_happened or @clear_side(before) is not none { @side = none }
   if has_happened { @is_rebounding = true }
   if @last_gap is some(last) {
-    gap = if has_happened { last } else { before }
+    gap = if has_happened { last } else { @judged(before) }
     if gap.side() is some(side) and gap.value.abs() <= last_gap_roundings * after.noise {
       @bound_for = side
     }
@@ -90,8 +116,15 @@ pub fn Track.jump(edit self, before: Reading, after: Reading, has_happened: Bool
     before
   }
 
+  if @clear_side(reading) is none and heading(reading.noise) is some(toward) {
+    if toward.is_sure { @is_launched = true }
+    if @bound_for is none and @is_rebounding and (has_happened or @is_launched) {
+      @bound_for = toward.side
+    }
+  }
+
   @settle(reading)
   if not has_happened { return }
-  @last_gap = reading
+  @last_gap = @judged(reading)
   if reading.side() is not none and edit @bounce is some(bounce) { bounce.height = F64.infinity() }
 }

@@ -1,10 +1,13 @@
 // Finds a flight's events, in the order that it meets them, so that nothing beyond one is looked at
-// before it's been dealt with. A condition, A - B, is clear if it's further from 0 than rounding.
-// Its event happens when it goes from clear on one side to clear on the other.
-import ./course { Course }
+// before it's been dealt with. A condition, A - B, is clear if it's further from 0 than rounding
+// and the flight's own error. Its event happens when it goes from clear on one side to clear on the
+// other.
+import ./course { Course, Heading }
+import ./doubt { Doubt }
 import ./event { Events }
 import ./flight { Flight, Stopped }
 import ./point { Point, Reading, Side }
+import ./routine { Routine }
 import ./series { Blocked }
 import ./step { Expansion }
 import ./track { Track }
@@ -17,10 +20,12 @@ const pieces_ahead = 1024.0
 
 pub type Watch {
   pub readonly events: read Events,
+  routine: read Routine,
   pub readonly time: F64,  // Every event up to here has been found.
   end: F64,
   pub readonly is_forward: Bool,
   tracks: List<Track>,
+  doubt: Doubt,
   piece_length: F64 = F64.infinity(),
   last_step_length: F64 = 0.0,  // This is only kept for a fixed step that no event cut short.
 }
@@ -28,19 +33,27 @@ pub type Watch {
 // Events that happen at the same time, by their positions in the model's list, in that order.
 pub data Instant { point: Point, events: List<Size> }
 
-pub fn Watch.new(events: Events, time: F64, state: [F64], end: F64) -> Watch {
+pub fn Watch.new(events: Events, routine: Routine, time: F64, state: [F64], end: F64) -> Watch {
   var watch = Watch {
     events,
+    routine,
     time,
     end,
     is_forward: time < end,
     tracks: List.filled(events.list.size, Track {}),
+    doubt: Doubt(routine),
   }
 
   start = Point { ..Point(time, state), time: point.rounded_time(time) }
   readings = watch.read(start) catch blocked { fail Stopped { time, cause: blocked } }
   for at, reading in readings { watch.tracks[at].settle(reading) }
   watch
+}
+
+// Counts the error of the step that's about to be watched. A fixed step's tolerance is 0, since its
+// ordinary error is part of the flight that was asked for.
+pub fn Watch.begin_step(edit self, start: Expansion, end: F64, tolerance: F64) {
+  @doubt.add_step(start, (end - start.time).abs(), tolerance)
 }
 
 // Moves on by a piece of the step, or to the first events in that piece, which it returns.
@@ -63,7 +76,9 @@ pub fn Watch.note_fixed_step(edit self, length: F64) { @last_step_length = lengt
 pub fn Watch.resume(edit self, instant: Instant, after: Point, flight: Flight) {
   time = @time
   @last_step_length = 0.0
+  @doubt.carry_over(instant.point, after)
   course = Course { excerpt: @events.conditions, start: flight.here, end: time }
+  now = @point(course, time)
   {
     (old_readings, new_readings) = (@read(instant.point), @read_afresh(after))
     for at, event in @events.list {
@@ -73,10 +88,9 @@ pub fn Watch.resume(edit self, instant: Instant, after: Point, flight: Flight) {
         fail event.halt(time, :crowded)
       }
 
-      track.jump(before, new_readings[at], has_happened)
-      if event.sets() and track.is_rebounding and track.bound_for is none {
-        track.bound_for = course.heading(flight.routine, at, track.slack)
-      }
+      track.jump(before, new_readings[at], has_happened, noise => {
+        course.heading(flight.routine, at, now, noise)
+      })
     }
   } catch Blocked(blocked) {
     fail Stopped { time, cause: blocked }
@@ -114,10 +128,21 @@ fn Watch.slope(self, start: Expansion, at: Size) -> F64 {
 fn Watch.check_is_separated(self, piece: Piece) {
   for at, event in @events.list {
     side = @tracks[at].bound_for else continue
-    if event.sets() and @is_event_to_leave(at, side) and piece.last[at].side() == side.opposite() {
+    is_through = @tracks[at].clear_side(piece.last[at]) == side.opposite()
+    if event.sets() and @is_event_to_leave(at, side) and is_through {
       fail event.halt(@time, :crowded)
     }
   }
+}
+
+// These two have the flight's error too. It isn't needed to find a zero, and takes time to work
+// out.
+fn Watch.point(self, course: Course, time: F64) -> Point {
+  @doubt.marked(course.point(time), (time - course.start.time).abs())
+}
+
+fn Watch.instant(self, course: Course, time: F64) -> Point {
+  @doubt.marked(course.instant(time), (time - course.start.time).abs())
 }
 
 fn Watch.read(self, point: Point) -> List<Reading> {
@@ -175,7 +200,7 @@ fn Watch.readings_if_told(
   is_shortest: Bool,
 ) -> List<Reading>? {
   outlooks = try course.outlooks(@time, end)
-  last = @read(course.point(end))
+  last = @read(@point(course, end))
   for at, outlook in outlooks {
     if outlook.is_told_by(first[at], last[at], is_shortest) { continue }
     if is_shortest {
@@ -212,19 +237,23 @@ fn Watch.has_left(self, at: Size, reading: Reading) -> Bool {
 }
 
 // Says whether a condition that has this reading at `time` is crossing there, or has just crossed,
-// as its event needs. If it's within rounding of 0, it takes a look ahead to tell that from a
-// touch.
+// as its event needs. If it isn't clear, it takes a look ahead to tell that from a touch.
 fn Watch.is_crossing(self, course: Course, at: Size, time: F64, reading: Reading) -> Bool {
   side = @armed_side(at) else return false
-  if reading.side() is some(now) { return now != side }
-
-  var length = point.float_spacing(time)
+  reach = min(pieces_ahead * @piece_length, overreach * course.length())
+  var latest = reading, length = 0.0
   loop {
-    ahead = @read(course.point(@after(time, length))) catch _ { return false }
-    if ahead[at].side() is some(next) { return next != side }
-    length *= 2.0
-    if length > min(pieces_ahead * @piece_length, overreach * course.length()) { return false }
+    if latest.side() == side { return false }
+    if @tracks[at].clear_side(latest) is not none { return true }
+    if length > reach / 2.0 { break }
+    length = max(2.0 * length, point.float_spacing(time))
+    latest = @read(@point(course, @after(time, length)))[at] catch _ { return false }
   }
+
+  // A short step may end before it's clear. To wait would make a sure crossing late.
+  if latest.side() is none { return false }
+  heading = course.heading(@routine, at, @point(course, time), reading.noise) catch _ { none }
+  heading == Heading { side: if @is_forward { side.opposite() } else { side }, is_sure: true }
 }
 
 data Found { time: F64, events: List<Size> }
@@ -234,7 +263,7 @@ fn Watch.first_events(self, course: Course, piece: Piece) -> Found {
   // A condition that lingers just past 0 isn't looked at again until it's clear.
   var crossing = @positions_where(at => {
     @has_left(at, piece.last[at])
-      and (piece.last[at].side() is not none or not @has_left(at, piece.first[at]))
+      and (@tracks[at].clear_side(piece.last[at]) is not none or not @has_left(at, piece.first[at]))
       and @is_crossing(course, at, piece.end, piece.last[at])
   })
 
@@ -243,7 +272,7 @@ fn Watch.first_events(self, course: Course, piece: Piece) -> Found {
   var found = Found { time: piece.end, events: [] }
   while not crossing.is_empty() {
     next = @first_zero(course, crossing, piece)
-    readings = @read(course.instant(next.time))
+    readings = @read(@instant(course, next.time))
     if found.events.any(at => readings[at].side() is not none) { return found }
     events = @positions_where(at => {
       found.events.has(at)
@@ -265,12 +294,12 @@ fn Watch.with_arrivals(self, course: Course, take found: Found) -> Found {
   if found.events.any(at => readings[at].side() is not none) { return found }
 
   length = max(course.length(), @last_step_length)
-  earlier = @read(course.point(@after(@end, -overreach * length)))
+  earlier = @read(@point(course, @after(@end, -overreach * length)))
   events = @positions_where(at => {
     found.events.has(at)
       or (@armed_side(at) is not none
         and readings[at].side() is none
-        and earlier[at].side() is not none)
+        and @tracks[at].clear_side(earlier[at]) is not none)
   })
 
   Found { time: @end, events }
@@ -324,9 +353,9 @@ fn Watch.move_to(edit self, course: Course, piece: Piece, take found: Found) -> 
   }
 
   // The time may be a float short of the zero, where a condition's reading would undo its event.
-  for at, reading in @read(course.point(found.time)) {
+  for at, reading in @read(@point(course, found.time)) {
     if found.events.has(at) { @tracks[at].cross(reading) } else { @tracks[at].update(reading) }
   }
 
-  Instant { point: course.instant(found.time), events: found.events }
+  Instant { point: @instant(course, found.time), events: found.events }
 }
