@@ -14,15 +14,16 @@ These hold within the limits that README.md gives.
 4. The routine never does the same operation twice.
 5. The routine that's printed is the one that's flown.
 6. A flight that can't go on stops and says so. It never prints numbers from beyond that point.
-7. A flight that ends without complaint has felt every force in its equations, however brief.
-8. No crossing that floats can resolve is missed or reported twice, however brief it is and however
+7. A flight that ends without complaint has felt every force in its equations, however brief, by
+   each row that comes after it.
+8. No event is invented, and no crossing is missed or reported twice, however brief it is and however
    long the step.
 9. Nothing that lies beyond a `stop`, or that a `set` averts, prints a row or makes the flight fail.
 10. A bouncing ball never falls through its floor.
-11. A model without events gives the same output as it did before there were events, as fast.
+11. Events cost a model that has none nothing, in its output or its speed.
 12. With `--step`, the state at each step's end is what the printed routine gives for that step,
     from the state at its start. The ordinary error of a low order neither fails nor shortens one.
-13. Without `--step`, every output is as it was before there was that option, as fast.
+13. Fixed steps cost a flight without `--step` nothing, in its output or its speed.
 
 ## Other rules
 - The exact mode answers equations that aren't polynomial if it needs no irrational number, as for
@@ -41,7 +42,7 @@ These hold within the limits that README.md gives.
 - A flight stops where a divisor, or the argument of one of those, reaches 0 or is lost in rounding,
   even if the solution could go on, as for `sin(t)/t`. The rows before that point are kept.
 - A step may pass over a pulse, even one that floats can't resolve, if all that the pulse could do
-  is within the step's error for the variable's own size.
+  is within the step's error for the size that the variable has there.
 - A variable that leaves 0 more flatly than the order can show, as with `x' = t^30`, begins with
   very short steps. In a step of only a few floats of time, a size below 1 counts as 1. If such a
   power is in an exponent, and no step is short enough for it, the flight stops.
@@ -69,8 +70,8 @@ These hold within the limits that README.md gives.
   The routine isn't printed if an event has a constant that's too large for a float.
 - The state that a `set` leaves only has to be flyable once every event at that time has happened,
   and not at all at the flight's end.
-- Events leave the steps as they'd be without them, unless a step has to be shorter for a pulse to
-  be felt at an event inside it. A step that `stop` or `set` cuts short counts as one.
+- Events leave the steps as they'd be without them. A step that `stop` or `set` cuts short counts
+  as one.
 - Plain events that crowd together stop the flight too, as a pulse that's too brief.
 - A `stop` doesn't win a tie with a singular point. If an equation or a condition has `sqrt(h)`, a
   flight fails just short of `h falls to 0 stop`.

@@ -128,7 +128,8 @@ the equations at order 20 or more, so a low order doesn't make the command much 
 A brief force, such as the burn `0.002 * exp(-((t - 3400) / 5)^2)`, is flown wherever it falls,
 forward or backward, and whether it depends on the time or the state. Before a step is taken, every
 quantity is bounded over the whole of it, and the step is shortened until no force or singular point
-can lie unseen between its ends. Steps are short only near the pulse. A fixed step can't be
+can lie unseen between its ends. So each row has felt the forces before it, to the accuracy of its
+own values, however far off the end is. Steps are short only near the pulse. A fixed step can't be
 shortened, and stops the flight instead.
 
 Floats set these limits. Beyond the first three, the flight stops at the pulse and exits with 1.

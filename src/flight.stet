@@ -112,7 +112,6 @@ fn Flight.attempt(self, time: F64) -> Expansion? {
   h = time - @here.time
   if not @here.is_regular_for(@routine, @accuracy, h.abs()) { return none }
   if not @here.foresees(@routine, @accuracy, h) { return none }
-  if @has_events and not @here.foresees_early(@routine, @accuracy, h) { return none }
   next = Expansion(@routine, time, @here.state_at(@routine, time), @accuracy.order)
   if @here.leads_to(next, @routine, @accuracy) { next } else { none }
 }

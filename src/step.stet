@@ -2,7 +2,7 @@
 // the step is tested, since those terms can mislead: at t = 0, they're all 0 for x' = t^30. It's
 // tested all along its length as well as at its end, since a pulse can be 0 at both ends.
 import ./constant { Constant }
-import ./enclosure { Error }
+import ./enclosure { Enclosure, Error }
 import ./routine { Routine, Term }
 import ./series
 
@@ -111,7 +111,7 @@ pub fn Expansion.foresees(self, routine: Routine, accuracy: Accuracy, h: F64) ->
     if not @can_overlook(missed, enclosures[at].size, tolerance, h) { return false }
   }
 
-  true
+  @foresees_early(routine, enclosures, tolerance, h)
 }
 
 // A pulse is judged by the variable's own size alone, so that even the weakest is felt.
@@ -120,22 +120,49 @@ pub fn Expansion.can_overlook(self, missed: Error, size: F64, tolerance: F64, h:
   missed.hidden <= allowed * size and missed.flat <= allowed * max(size, @least_size(h))
 }
 
-// Says the same of the step's early parts, where an event may cut it short. A pulse there is lost
-// in the size that a variable such as t^4 only gets to later.
-pub fn Expansion.foresees_early(self, routine: Routine, accuracy: Accuracy, h: F64) -> Bool {
+// Says whether the step's early parts, which may have a row or an event, hide nothing either. A
+// pulse there is lost in the size that a variable such as t^4 only gets to later.
+fn Expansion.foresees_early(
+  self,
+  routine: Routine,
+  take enclosures: List<Enclosure>,
+  tolerance: F64,
+  h: F64,
+) -> Bool {
+  // A bound on a pulse's effect grows in step with the time. So if it's small beside a variable's
+  // value and slope, it's small in every earlier part too.
   var part = h
-  while @time + part / margin != @time
-      and @known[..routine.variables.size].any(terms => outgrows_slope(terms, part.abs())) {
-    part /= margin
-    if not @foresees(routine, accuracy, part) { return false }
+  while @time + part / 2.0 != @time
+      and not @foresees_late_half(routine, enclosures, tolerance, part, term_count: 2) {
+    term_count = @known[0].size
+    if not @foresees_late_half(routine, enclosures, tolerance, part, term_count) {
+      enclosures = enclosure.enclose(routine, self, part, tolerance) else return false
+      if not @foresees_late_half(routine, enclosures, tolerance, part, term_count) { return false }
+    }
+
+    part /= 2.0
   }
 
   true
 }
 
-// A bound on a pulse's effect grows in step with the time, so only faster growth can outweigh it.
-fn outgrows_slope(terms: [F64], length: F64) -> Bool {
-  total_size(terms, length) > margin * max(total_size(terms[..2], length), tiny)
+// Judges what may be hidden up to h by the size that each variable's first terms have at h / 2.
+fn Expansion.foresees_late_half(
+  self,
+  routine: Routine,
+  enclosures: [Enclosure],
+  tolerance: F64,
+  h: F64,
+  term_count: Size,
+) -> Bool {
+  for at, variable in routine.variables {
+    :scaled(factor, a) = variable.rate else continue
+    hidden = enclosures[a].error.hidden * float_size(factor) * h.abs()
+    size = max(total_size(@known[at][..term_count], h.abs() / 2.0), tiny)
+    if hidden > margin * margin * tolerance * size { return false }
+  }
+
+  true
 }
 
 // Says whether the step from here to `next` was accurate. Each variable's series has to arrive with
