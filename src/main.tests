@@ -363,6 +363,101 @@ test "events at one time happen in turn, and a jump isn't a crossing" with scena
   ]))
 }
 
+test "bounces at one time that leave a ball heading through its floor are refused" with scenarios {
+  text = """
+    a'' = -2
+    b'' = -2
+    a(0) = 1
+    a'(0) = 0
+    b(0) = 4
+    b'(0) = -3
+    event floor when a falls to 0 set a' = -a'
+    event hit when b falls to a set a' = b', b' = a'
+    until 5
+    """
+
+  with_tool(() => {
+    expect_table(each("", "--until 1"), text, 1, [
+      "0 1 0 4 -3",
+      "1 0 -2 0 -5  # before floor",
+      "1 0 2 0 -5  # after floor",
+      "1 0 2 0 -5  # before hit",
+      "1 0 -5 0 2  # after hit",
+    ])
+    expect run_command("fly -", input: text).stderr.contains("t = 1: event floor ")
+  })
+}
+
+test "the same goes for a fixed step, and for one ball that heads through another" with scenarios {
+  text = """
+    a'' = 0
+    b'' = 0
+    a(0) = 1
+    a'(0) = -1
+    b(0) = 3
+    b'(0) = -3
+    event hit when b falls to a set a' = b', b' = a'
+    event floor when a falls to 0 set a' = -a'
+    until 2
+    """
+
+  with_tool(() => {
+    expect_table("--step 2", text, 1, [
+      "0 1 -1 3 -3",
+      "1 0 -1 0 -3  # before hit",
+      "1 0 -3 0 -1  # after hit",
+      "1 0 -3 0 -1  # before floor",
+      "1 0 3 0 -1  # after floor",
+    ])
+    expect run_command("fly - --step 2", input: text).stderr.contains("t = 1: event hit ")
+  })
+}
+
+test "a ball bounces out of a square corner" with scenarios {
+  text = """
+    x'' = 0
+    y'' = 0
+    x(0) = 1
+    x'(0) = -1
+    y(0) = 2
+    y'(0) = -2
+    event wall when x falls to 0 set x' = -x'
+    event floor when y falls to 0 set y' = -y'
+    until 2
+    """
+
+  with_tool(() => expect_table("", text, 0, [
+    "0 1 -1 2 -2",
+    "1 0 -1 0 -2  # before wall",
+    "1 0 1 0 -2  # after wall",
+    "1 0 1 0 -2  # before floor",
+    "1 0 1 0 2  # after floor",
+    "2 1 1 2 2",
+    "# Steps: 2.",
+  ]))
+}
+
+test "events at one time that only slow A let it through B" with scenarios {
+  text = """
+    h'' = 0
+    h(0) = 4
+    h'(0) = -4
+    event splash when h falls to 0 set h' = h' / 2
+    event chute when t rises to 1 set h' = h' / 2
+    until 3
+    """
+
+  with_tool(() => expect_table("", text, 0, [
+    "0 4 -4",
+    "1 0 -4  # before splash",
+    "1 0 -2  # after splash",
+    "1 0 -2  # before chute",
+    "1 0 -1  # after chute",
+    "3 -2 -1",
+    "# Steps: 2.",
+  ]))
+}
+
 test "a bounce starts on B, which isn't another crossing" with scenarios {
   text = """
     h'' = -2
