@@ -566,3 +566,55 @@ test "events that put each other ever nearer to B aren't lost in the flight's ow
   flown = fly(text, 8.0, none, Accuracy { order: step.best_order(tolerance), tolerance })
   expect flown.failure is some(message) and message.contains("crowds together")
 }
+
+type Degrees = Int where 5 <= it <= 85
+type Lean = Int where -4 <= it <= 4
+
+test "a ball that hits both walls of a V at once stays in it, or the flight stops there" (
+  slope: Degrees,
+  lean: Lean,
+  percent: Restitution,
+  is_fixed: Bool,
+) {
+  // It comes down to the bottom at t = 1, from `lean` degrees off the middle.
+  angle = F64(slope).to_radians()
+  (sine, cosine) = (angle.sin(), angle.cos())
+  direction = each("falls to", "crosses")
+  text = "x'' = 0\ny'' = 0\nx(0) = {lean} / 57\nx'(0) = -({lean}) / 57\ny(0) = 1\ny'(0) = -1\n"
+    + "s = {sine}\nc = {cosine}\nk = 1 + {percent} / 95\n"
+    + "l = k * (c * y' + s * x')\nr = k * (c * y' - s * x')\n"
+    + "event left when c * y {direction} -s * x set x' = x' - s * l, y' = y' - c * l\n"
+    + "event right when c * y {direction} s * x set x' = x' + s * r, y' = y' - c * r"
+  flown = if is_fixed { fly_fixed(text, 2.0, "0.3", 2) } else { fly(text, 2.0) }
+  expect flown.notes() == "before left, after left, before right, after right"
+
+  // How fast the last bounce has left it moving away from each wall.
+  [_, across, _, up] = flown.events()[3].state else panic("there are four variables")
+  (left, right) = (cosine * up + sine * across, cosine * up - sine * across)
+  if flown.failure is some(message) {
+    expect (left < 0.0 and message.contains("event left "))
+      or (right < 0.0 and message.contains("event right "))
+  } else {
+    expect min(left, right) > -1e-13
+  }
+}
+
+test "events at one time go on if none of them undoes a bounce" {
+  (floor, timed) = ("event e when h falls to 0 set", "event f when t rises to 1 set")
+  events = each(
+    "{floor} h' = -h'\n{timed} h' = 0",              // It's stopped dead.
+    "{floor} h' = -h'\n{timed} h = -1, h' = -1",     // It jumps through.
+    "{floor} h = 5, h' = 1\n{timed} h' = -1",        // It's no longer on its floor.
+    "{floor} n = 1\n{timed} h' = -9",                // It's only counted there.
+    "{timed} h' = 3\n{floor} h' = -5",               // It's sent through anyway.
+    "{timed} n = 1\n{floor} h' = h' * (2 * n - 1)",  // A trapdoor opens.
+  )
+
+  expect fly("h'' = -2\nn' = 0\nh(0) = 1\nh'(0) = 0\nn(0) = 0\n{events}", 1.5).failure is none
+}
+
+test "a stop at the same time as such bounces ends the flight well" {
+  text = "h'' = -2\nh(0) = 1\nh'(0) = 0\nevent e when h falls to 0 set h' = -h'\n"
+    + "event f when t rises to 1 set h' = -1\nevent g when t rises to 1 stop"
+  expect fly(text, 2.0).failure is none
+}
