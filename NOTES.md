@@ -66,6 +66,9 @@ These hold within the limits that README.md gives.
   Its event then gets no row.
 - Events are at the same time if rounding can't tell their times apart. All of them happen, even if
   an earlier line's `set` takes a later one's A away from B.
+- A bounce that other events at its time undo stops the flight even at its end, but not if one of
+  them is a `stop`. So does a bounce that sends A through B because an earlier line had already
+  turned it back, since the ball would fall through its floor.
 - A condition that's undefined at the start stops the flight before any row, as an equation does.
   The routine isn't printed if an event has a constant that's too large for a float.
 - The state that a `set` leaves only has to be flyable once every event at that time has happened,

@@ -67,6 +67,10 @@ backward into a `set`, or if events crowd together until floats can't separate t
 ball's flight ends as it comes to rest. One that's stopped dead by `set h' = 0` starts on its floor,
 and falls on unless the event also switches off gravity.
 
+A flight also stops if a `set` has turned its A back from B, and the other events at that time leave
+A heading through B again, as for a ball that's dropped down the middle of a V. The model doesn't
+say which bounce comes next. Their rows are kept, and the message names that event.
+
 ## Commands
 
 Each takes a model's file, or `-` for standard input.

@@ -28,13 +28,14 @@ pub spec fn Events.are_printed_as_flown(self, equations: Routine) -> Bool {
 // The flight can't get past this event.
 pub data Halted { time: F64, name: Text, problem: Problem }
 
-pub type Problem = irreversible | crowded | misdirected | undefined(Blocked)
+pub type Problem = irreversible | crowded | undone | misdirected | undefined(Blocked)
 
 Halted is Shown {
   fn text(self) -> Text {
     reason = match @problem {
       :irreversible => "sets a value, which a backward flight can't undo"
       :crowded => "crowds together with others, until floating point can't separate them"
+      :undone => "can't rebound, since other events at that time leave it heading through again"
       :misdirected =>
         "can't rebound, since the step's error has turned its speed, so shorten --step"
       :undefined(blocked) => "has a new value that's undefined: {blocked}"

@@ -203,8 +203,10 @@ fn Rows.print_events<E>(
 // Each event sees the state that the last one left.
 fn print_instant<E>(watch: Watch, instant: Instant, print: fn(Str) fails E) -> Cut? {
   var now = copy instant.point, has_set = false
+  var states = List<Point>()
   for at in instant.events {
     event = watch.events.list[at]
+    states.push(now)
     match event.action {
       :report => print(event_row(now, event.name))
       :stop => {
@@ -221,7 +223,10 @@ fn print_instant<E>(watch: Watch, instant: Instant, print: fn(Str) fails E) -> C
     }
   }
 
-  if has_set { :set(instant, now) } else { none }
+  if not has_set { return none }
+  states.push(now)
+  watch.check_bounces(instant, states)
+  :set(instant, now)
 }
 
 fn event_row(point: Point, label: Str) -> Text {

@@ -97,6 +97,43 @@ pub fn Watch.resume(edit self, instant: Instant, after: Point, flight: Flight) {
   }
 }
 
+// Events at one time can leave a ball that has just bounced heading through its floor again. The
+// model doesn't settle which bounce would come next. `states` has the point before each of the
+// instant's events, and then the one after them all.
+pub fn Watch.check_bounces(self, instant: Instant, states: [Point]) {
+  if instant.events.count(at => @events.list[at].sets()) < 2 { return }
+  for turn, at in instant.events {
+    event = @events.list[at]
+    if not event.sets() { continue }
+
+    // Only the last state has to be flyable, and that's for the flight to find out.
+    is_undone = @is_bounce_undone(at, instant.point, states[turn..]) catch _ { false }
+    if is_undone { fail event.halt(@time, :undone) }
+  }
+}
+
+// `states` begins just before the event.
+fn Watch.is_bounce_undone(self, at: Size, arrival: Point, states: [Point]) -> Bool {
+  through = @tracks[at].side else panic("it has just crossed")
+  last = states[states.size - 1]
+  gap = @read(last)[at]
+  is_on_b = gap.side() is none or gap.value == @read(arrival)[at].value
+  if not is_on_b or @side_ahead(at, last) != through { return false }
+
+  // In a shallow V, one wall turns the ball back from both, and the other's bounce sends it
+  // through.
+  is_already_back = @side_ahead(at, states[0]) == through.opposite()
+  bounced = if is_already_back { @events.list[at].apply(arrival) } else { states[1] }
+  @side_ahead(at, bounced) == through.opposite()
+}
+
+// Returns the side that a condition would move toward, if the flight went on from this point.
+fn Watch.side_ahead(self, at: Size, now: Point) -> Side? {
+  start = Expansion(@routine, @time, now.values(), 2)
+  course = Course { excerpt: @events.conditions, start, end: @time }
+  course.heading(@routine, at, now, @read(now)[at].noise)?.side
+}
+
 // A long fixed step's error can bring a ball down to its floor with a speed that's upward, or 0. A
 // bounce would then send it through. This is asked once the flight has resumed from `passed`.
 pub fn Watch.check_rebounds(self, instant: Instant, passed: Expansion, flight: Flight) {
