@@ -28,6 +28,12 @@ test "the solution's end doesn't matter if it's beyond an event, though the step
   expect late.failure is none and late.notes() == notes and late.events()[0].time > 1.0
 }
 
+test "a stop or a set that never happens doesn't hide the solution's end" {
+  event = each("x falls to -1 stop", "x falls to -1 set x = 0", "t rises to 5 set x = 0")
+  flown = fly_fixed("x' = x^2\nx(0) = 1\nevent e when {event}", 1.02, "0.1", 2)
+  expect flown.stop_time().is_near(1.0, 1e-12) and flown.rows.last()?.time == 0.9
+}
+
 test "a stop that's too late doesn't let the steps past the end of their own solution" {
   flown = fly_fixed("x' = x^2\nx(0) = 1\nevent e when t rises to 1.3 stop", 2.0, "0.45", 2)
   last = flown.rows[flown.rows.size - 1]
