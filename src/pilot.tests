@@ -55,3 +55,51 @@ test "a long step doesn't wait for steps that it doesn't need" {
   text = "x'' = -x^3\nx(0) = 1\nx'(0) = 0\nevent e when t rises to 7 stop"
   expect fly_fixed(text, 1e15, "1e15", 2).notes() == "e"
 }
+
+type Level = Int where 2 <= it <= 99
+
+test "fixed steps only pass the solution's end on their way to an event that it reaches" (
+  order: Order,
+  step: Hundredths,
+  level: Level,
+  beyond: Hundredths,
+  is_backward: Bool,
+) {
+  sign = if is_backward { -1.0 } else { 1.0 }
+  (text, length) = ("x' = {sign} * x^2\nx(0) = 1\n", "{step} / 1000")
+  end = sign * (1.0 + F64(beyond) / 2000.0)
+  (condition, is_reached) = each(
+    ("x crosses {level}", true),
+    ("x crosses -{level}", false),
+    ("{sign} * t crosses 1 + {level} / 1000", false),
+  )
+
+  action = if is_backward { "stop" } else { each("stop", "set x = -1") }
+  flown = fly_fixed("{text}event e when {condition} {action}", end, length, order)
+  if flown.events().is_empty() {
+    expect flown == fly_fixed(text, end, length, order)
+  } else {
+    expect is_reached and flown.failure is none
+  }
+}
+
+test "late steps fly on to their event, however many it takes and whatever is on the way" (
+  order: Order,
+  step: Hundredths,
+  level: Level,
+) {
+  others = each(
+    "",
+    "event f when sin(x / 1000) crosses 0",
+    "event f when t rises to 1.0001 set x = 1.01 * x",
+  )
+
+  text = "x' = x^2\nx(0) = 1\nevent e when x rises to {level}^2 stop\n{others}"
+  flown = fly_fixed(text, 9.0, "{step} / 1000", order)
+  expect flown.failure is none and flown.notes().ends_with("e")
+}
+
+test "the search for such an event isn't held up by plain ones that crowd at the solution's end" {
+  text = "x' = x^2\nx(0) = 1\nevent e when x falls to -1 stop\nevent f when sin(x) crosses 0"
+  expect fly_fixed(text, 2.0, "0.1", 2).stop_time().is_near(1.0, 1e-12)
+}
