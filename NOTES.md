@@ -1,9 +1,7 @@
 # Notes
 
 ## Open questions about the spec
-- **Should a fixed step fly on over a pulse or a singular point, as the printed routine would?** It
-  doesn't. The ticket says that ordinary error is no failure, but rules 6, 7 and 10 still hold, and
-  a step can't be shortened. So the flight stops with exit code 1, and keeps its earlier rows.
+None.
 
 ## Rules that must always hold
 These hold within the limits that README.md gives.
@@ -83,9 +81,8 @@ These hold within the limits that README.md gives.
 - A fixed step that's too short for floats to tell its two ends apart stops the flight.
 - With `--step`, the tolerance chooses the order and does nothing else.
 - With `--step`, the solution is flown at full accuracy alongside, from the start or the last `set`,
-  and the flight stops where that does. In a model with a `stop` or a `set`, it's tried again from
-  the fixed step's own start first, since the steps may only be late for their event. If that
-  solution ends before the step gets to the event, the flight fails.
+  and the flight stops where that does. The steps only go past that point if the solution reaches a
+  `stop` or a `set` first, and they get to that same event before the flight is over.
 - A fixed step meets a bell curve about 2.8 widths before its middle, so a `stop` or an end that's
   earlier is safe. A force that only grows or fades in a step, however steeply, is ordinary error.
 - A fixed step may pass over a pulse that changes no variable by more than rounding.

@@ -124,8 +124,10 @@ stops with exit code 1, and keeps its earlier rows, where a step would:
   felt, but the error can be huge.
 - **Bounce a ball into its floor,** because its error has reversed the speed there.
 
-Nothing counts that lies beyond a `stop` as it's flown, or that a `set` averts. These checks follow
-the equations at order 20 or more, so a low order doesn't make the command much quicker.
+Nothing counts that lies beyond a `stop` as it's flown, or that a `set` averts. Steps that are only
+late for such an event, which the solution does reach, fly on to it. One that they don't get to
+changes nothing. These checks follow the equations at order 20 or more, so a low order doesn't make
+the command much quicker.
 
 ## Pulses
 

@@ -49,7 +49,7 @@ const max_blocked_steps_with_events = 64
 
 pub type Flight {
   pub readonly routine: read Routine,
-  accuracy: Accuracy,
+  pub readonly accuracy: Accuracy,
   has_events: Bool,
   pub readonly here: Expansion,
   blocked_steps: Int = 0,  // How many of the latest steps were as long as an obstacle allowed.

@@ -34,10 +34,9 @@ test "a stop or a set that never happens doesn't hide the solution's end" {
   expect flown.stop_time().is_near(1.0, 1e-12) and flown.rows.last()?.time == 0.9
 }
 
-test "a stop that's too late doesn't let the steps past the end of their own solution" {
+test "a stop that's too late doesn't let the steps past the solution's end" {
   flown = fly_fixed("x' = x^2\nx(0) = 1\nevent e when t rises to 1.3 stop", 2.0, "0.45", 2)
-  last = flown.rows[flown.rows.size - 1]
-  expect last.time == 0.9 and flown.stop_time().is_near(0.9 + 1.0 / last.state[0], 1e-12)
+  expect flown.rows.last()?.time == 0.9 and flown.stop_time().is_near(1.0, 1e-12)
 }
 
 test "a set can bring the solution's end nearer" {

@@ -109,7 +109,7 @@ fn print_fixed_steps<E>(
   var steps = 0, rows = Rows { model, interval: itinerary.interval }
   equations = Excerpt { routine: model.routine, terms: [] }
   var schedule = Schedule(model.start_time, length, end)
-  var flying_ahead = pilot.for_flight(model, flight.here, end)
+  var flying_ahead = pilot.for_flight(model, flight, schedule, watching, end)
   while flight.here.time != end {
     time = flight.here.time
     step_end = schedule.next_end(time) else fail Refused { time, reason: :too_short }
@@ -123,7 +123,7 @@ fn print_fixed_steps<E>(
       resumed = Flight(model.routine, watch.time, after.values(), itinerary.accuracy)
       watch.resume(instant, after, resumed)
       watch.check_rebounds(instant, flight.here, resumed)
-      flying_ahead = pilot.for_flight(model, resumed.here, end)
+      flying_ahead = pilot.for_flight(model, resumed, schedule, watch, end)
       flight = resumed
       continue
     }
@@ -165,6 +165,8 @@ fn Rows.print_within<E>(
   edit watching: Watch?,
   print: fn(Str) fails E,
 ) -> Cut? {
+  from constants
+
   var scout = Scout(course)
   while scout.time != course.end {
     scout.advance(edit flying_ahead)
@@ -187,6 +189,8 @@ fn Rows.print_events<E>(
   step_end: F64,
   print: fn(Str) fails E,
 ) -> Cut? {
+  from constants
+
   events = @model.events else panic("only a model with events is watched")
   course = Course { excerpt: events.conditions, start: passed, end: step_end }
   while watch.time != step_end {

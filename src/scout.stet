@@ -32,12 +32,7 @@ pub fn Scout.advance(edit self, edit flying_ahead: Pilot?) {
   from constants
 
   if @followed == @time { @follow_piece() }
-  flown = if edit flying_ahead is some(ahead) {
-    ahead.fly_past(@time, @course.start)
-  } else {
-    @followed
-  }
-
+  flown = if edit flying_ahead is some(ahead) { ahead.fly_past(@time) } else { @followed }
   @time = schedule.limited(@time, flown, @followed)
 }
 

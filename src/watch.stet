@@ -4,7 +4,7 @@
 // other.
 import ./course { Course, Heading }
 import ./doubt { Doubt }
-import ./event { Events }
+import ./event { Event, Events }
 import ./flight { Flight, Stopped }
 import ./point { Point, Reading, Side }
 import ./routine { Routine }
@@ -25,6 +25,7 @@ pub type Watch {
   end: F64,
   pub readonly is_forward: Bool,
   tracks: List<Track>,
+  is_ignored: List<Bool>,
   doubt: Doubt,
   piece_length: F64 = F64.infinity(),
   last_step_length: F64 = 0.0,  // This is only kept for a fixed step that no event cut short.
@@ -41,6 +42,7 @@ pub fn Watch.new(events: Events, routine: Routine, time: F64, state: [F64], end:
     end,
     is_forward: time < end,
     tracks: List.filled(events.list.size, Track {}),
+    is_ignored: List.filled(events.list.size, false),
     doubt: Doubt(routine),
   }
 
@@ -48,6 +50,11 @@ pub fn Watch.new(events: Events, routine: Routine, time: F64, state: [F64], end:
   readings = watch.read(start) catch blocked { fail Stopped { time, cause: blocked } }
   for at, reading in readings { watch.tracks[at].settle(reading) }
   watch
+}
+
+// Returns a watch that finds only the other events, and takes no time over these.
+pub fn Watch.ignoring(self, is_ignored: fn(Event) -> Bool) -> Watch {
+  Watch { ..self, is_ignored: @events.list.map(is_ignored) }
 }
 
 // Counts the error of the step that's about to be watched. A fixed step's tolerance is 0, since its
@@ -67,6 +74,17 @@ pub fn Watch.advance(edit self, course: Course) -> Instant? {
   } catch Blocked(blocked) {
     fail Stopped { time, cause: blocked }
   }
+}
+
+// Moves on through the whole of a step, or to the first events in it, which it returns.
+pub fn Watch.first_in_step(edit self, start: Expansion, end: F64, tolerance: F64) -> Instant? {
+  @begin_step(start, end, tolerance)
+  course = Course { excerpt: @events.conditions, start, end }
+  while @time != end {
+    if @advance(course) is some(instant) { return instant }
+  }
+
+  none
 }
 
 // A flight's last fixed step may be only a few floats long, which is too little to look back over.
@@ -239,7 +257,7 @@ fn Watch.readings_if_told(
   outlooks = try course.outlooks(@time, end)
   last = @read(@point(course, end))
   for at, outlook in outlooks {
-    if outlook.is_told_by(first[at], last[at], is_shortest) { continue }
+    if @is_ignored[at] or outlook.is_told_by(first[at], last[at], is_shortest) { continue }
     if is_shortest {
       fail Blocked { line: @events.list[at].line, obstacle: :too_brief }
     }
@@ -266,7 +284,7 @@ fn Watch.is_event_to_leave(self, at: Size, side: Side) -> Bool {
 // Returns the side that an event's condition is on, if leaving that side would be the event.
 fn Watch.armed_side(self, at: Size) -> Side? {
   side = try @tracks[at].side
-  if @is_event_to_leave(at, side) { side } else { none }
+  if @is_event_to_leave(at, side) and not @is_ignored[at] { side } else { none }
 }
 
 fn Watch.has_left(self, at: Size, reading: Reading) -> Bool {
