@@ -102,3 +102,21 @@ test "the search for such an event isn't held up by plain ones that crowd at the
   text = "x' = x^2\nx(0) = 1\nevent e when x falls to -1 stop\nevent f when sin(x) crosses 0"
   expect fly_fixed(text, 2.0, "0.1", 2).stop_time().is_near(1.0, 1e-12)
 }
+
+test "a set that doesn't touch the solution doesn't hide its end" (order: Order, step: Hundredths) {
+  event = each(
+    "t rises to 0.5 set n = n + 1",
+    "sin(100 * t) crosses 0 set n = x, x = x",
+    "x rises to 18 set n = 1",
+  )
+
+  text = "x' = x^2\nn' = x\nx(0) = 1\nn(0) = 0\nevent e when {event}"
+  flown = fly_fixed(text, 1.02, "{step} / 1000", order)
+  expect flown.stop_time().is_near(1.0, 1e-12) and flown.rows.all(row => row.time < 1.0)
+}
+
+test "a set does reach the solution by way of a linear equation" {
+  text = "x' = x^2 + y\ny' = z\nz' = 0\nx(0) = 1\ny(0) = 0\nz(0) = 0\n"
+    + "event e when t rises to 0.5 set z = 400"
+  expect fly_fixed(text, 0.95, "0.1", 2).stop_time() < 0.9
+}
