@@ -80,9 +80,10 @@ These hold within the limits that README.md gives.
   step that's irrational, such as `pi/4`, counts as its own nearest float there.
 - A fixed step that's too short for floats to tell its two ends apart stops the flight.
 - With `--step`, the tolerance chooses the order and does nothing else.
-- With `--step`, the solution is flown at full accuracy alongside, from the start or the last `set`,
-  and the flight stops where that does. The steps only go past that point if the solution reaches a
-  `stop` or a `set` first, and they get to that same event before the flight is over.
+- With `--step`, the solution is flown at full accuracy alongside, and the flight stops where that
+  does. The steps only go past that point if the solution reaches a `stop` or a `set` first, and
+  they get to that same event before the flight is over. A `set` that changes nothing on which a
+  nonlinear part of the equations depends, as a counter does, doesn't count for that.
 - A fixed step meets a bell curve about 2.8 widths before its middle, so a `stop` or an end that's
   earlier is safe. A force that only grows or fades in a step, however steeply, is ordinary error.
 - A fixed step may pass over a pulse that changes no variable by more than rounding.

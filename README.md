@@ -116,7 +116,8 @@ The ordinary error of a low order or a long step is shown as it is, however larg
 stops with exit code 1, and keeps its earlier rows, where a step would:
 
 - **Pass a singular point,** either of the solution or along the step's own series. So `x' = x^2`
-  from 1 stops at t = 1, though the routine would give numbers beyond it.
+  from 1 stops at t = 1, though the routine would give numbers beyond it. After a `set` that
+  affects the equations' nonlinear parts, the solution is the one from the state that it leaves.
 - **Miss a pulse.** A bell curve such as `exp(-(t / w)^2)` is flown with a step of up to 2 w, and
   refused from about 2.5 w, at orders up to 20. A higher order may allow more. A dip in a divisor,
   as in `1 / (1 + (t / w)^2)` or a close approach, is refused from about 7 w, other shapes from 10

@@ -1,9 +1,12 @@
 // Flies just ahead of a fixed step's flight, with steps that it chooses, to find where the solution
 // ends. A step's series are finite everywhere, so they'd run on past t = 1 for x' = x^2 from 1.
+import ./event { Event }
 import ./flight { Flight, Reason, Refused }
 import ./model { Model }
+import ./point { Point }
+import ./routine { Routine }
 import ./schedule { Schedule }
-import ./step { Accuracy }
+import ./step { Accuracy, Expansion }
 import ./watch { Watch }
 
 const full_accuracy = Accuracy { order: 20, tolerance: 1e-16 }
@@ -12,15 +15,25 @@ const full_accuracy = Accuracy { order: 20, tolerance: 1e-16 }
 data Departure {
   time: F64,
   state: List<F64>,
+  solution: List<F64>,  // The state that the pilot set off from.
   accuracy: Accuracy,
   schedule: Schedule,
   watching: Watch?,
 }
 
+fn Departure.new(fixed: Flight, take schedule: Schedule, take watching: Watch?) -> Departure {
+  from watching
+
+  (time, state, accuracy) = (fixed.here.time, fixed.state(), fixed.accuracy)
+  Departure { time, state, solution: state, accuracy, schedule, watching }
+}
+
 pub type Pilot {
   model: read Model,
+  is_critical: List<Bool>,  // Whether each series has a say in where the solution ends.
   departure: Departure,
-  flight: Flight?,  // This is none once it has met an end that an event averts.
+  flight: Flight?,     // This is none once it has met an end that an event averts.
+  passed: Expansion?,  // The start of its latest step.
   end: F64,
 }
 
@@ -35,19 +48,56 @@ pub fn for_flight(
   from model, watching
 
   if model.routine.convolution_count() == 0 { return none }
-  (time, accuracy) = (fixed.here.time, fixed.accuracy)
-  departure = Departure { time, state: fixed.state(), accuracy, schedule, watching }
-  Pilot { model, flight: departure.accurate_flight(model), departure, end }
+  departure = Departure(fixed, schedule, watching)
+  flight = departure.accurate_flight(model)
+  Pilot { model, is_critical: critical_series(model.routine), departure, flight, passed: none, end }
+}
+
+// Finds the series that aren't linear, and all that they depend on.
+fn critical_series(routine: Routine) -> List<Bool> {
+  var is_critical = List.filled(routine.operations.size, false), waiting = List<Size>()
+  for at, operation in routine.operations {
+    if operation.is_convolution() { waiting.push(at) }
+  }
+
+  while waiting.pop() is some(at) {
+    if replace(edit is_critical[at], true) { continue }
+    waiting.append(routine.operations[at].operands())
+    if routine.variables.get(at)?.rate is some(:scaled(_, rate)) { waiting.push(rate) }
+  }
+
+  is_critical
+}
+
+// Sets off again from the state that a `set` has left. If that changed nothing critical, the pilot
+// keeps its own values for those, since the steps' error would move the solution's end.
+pub fn Pilot.resume(
+  edit self,
+  before: Point,
+  resumed: Flight,
+  schedule: Schedule,
+  take watch: Watch,
+) {
+  var departure = Departure(resumed, schedule, watch)
+  critical = List.filled_by(departure.state.size, at => at).filter(at => @is_critical[at])
+  if @passed.take() is some(passed)
+      and critical.all(at => departure.state[at] == before.state[at].value) {
+    own = passed.state_at(@model.routine, departure.time)
+    for at in critical { departure.solution[at] = own[at] }
+  }
+
+  @flight = departure.accurate_flight(@model)
+  @departure = departure
 }
 
 fn Departure.accurate_flight(self, model: Model) -> Flight {
   from model
 
   has_events = model.events is not none
-  Flight(model.routine, @time, @state, full_accuracy, has_events) catch _ {
+  Flight(model.routine, @time, @solution, full_accuracy, has_events) catch _ {
     // The step's own order may have been lowered so that the coefficients fit in floats.
     accuracy = Accuracy { ..@accuracy, tolerance: (-2.0 * F64(@accuracy.order)).exp() }
-    Flight(model.routine, @time, @state, accuracy, has_events)
+    Flight(model.routine, @time, @solution, accuracy, has_events)
   }
 }
 
@@ -55,9 +105,9 @@ fn Departure.accurate_flight(self, model: Model) -> Flight {
 pub fn Pilot.fly_past(edit self, time: F64) -> F64 {
   edit flight = @flight else return @end
   while (if time < @end { flight.here.time <= time } else { flight.here.time >= time }) {
-    _ = flight.advance(@end) catch stopped {
-      if @departure.is_late_for_event(@model, @end) {
-        @flight = none
+    @passed = flight.advance(@end) catch stopped {
+      if @are_steps_late() {
+        (@flight, @passed) = (none, none)
         return @end
       }
 
@@ -72,14 +122,23 @@ pub fn Pilot.fly_past(edit self, time: F64) -> F64 {
 // Says whether the solution reaches a `stop` or a `set` before it ends, and the fixed steps will
 // get to that event too. Both are flown again for this, so that other flights needn't be watched
 // twice.
-fn Departure.is_late_for_event(self, model: Model, end: F64) -> Bool {
-  watch = @watching else return false
-  cuts_only = watch.ignoring(event => event.action is :report)
+fn Pilot.are_steps_late(self) -> Bool {
+  watch = @departure.watching else return false
+  averting = watch.ignoring(event => not @may_avert(event))
+  cutting = watch.ignoring(event => event.action is :report)
   {
-    awaited = @first_events(model, cuts_only, end)
-    not awaited.is_empty() and @steps_reach(awaited, model, cuts_only, end)
+    awaited = @departure.first_events(@model, averting, @end)
+    not awaited.is_empty() and @departure.steps_reach(awaited, @model, cutting, @end)
   } catch _ {
     false
+  }
+}
+
+fn Pilot.may_avert(self, event: Event) -> Bool {
+  match event.action {
+    :report => false
+    :stop => true
+    :set(variables, _) => variables.any(at => @is_critical[at])
   }
 }
 

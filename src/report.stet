@@ -123,7 +123,7 @@ fn print_fixed_steps<E>(
       resumed = Flight(model.routine, watch.time, after.values(), itinerary.accuracy)
       watch.resume(instant, after, resumed)
       watch.check_rebounds(instant, flight.here, resumed)
-      flying_ahead = pilot.for_flight(model, resumed, schedule, watch, end)
+      if edit flying_ahead is some(ahead) { ahead.resume(instant.point, resumed, schedule, watch) }
       flight = resumed
       continue
     }
