@@ -83,7 +83,8 @@ These hold within the limits that README.md gives.
 - With `--step`, the solution is flown at full accuracy alongside, and the flight stops where that
   does. The steps only go past that point if the solution reaches a `stop` or a `set` first, and
   they get to that same event before the flight is over. A `set` that changes nothing on which a
-  nonlinear part of the equations depends, as a counter does, doesn't count for that.
+  nonlinear part of the equations depends, as a counter does, doesn't count for that. Nor
+  does an event that's only reached once a condition swings hundreds of times in each step.
 - A fixed step meets a bell curve about 2.8 widths before its middle, so a `stop` or an end that's
   earlier is safe. A force that only grows or fades in a step, however steeply, is ordinary error.
 - A fixed step may pass over a pulse that changes no variable by more than rounding.

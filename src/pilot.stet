@@ -1,5 +1,6 @@
 // Flies just ahead of a fixed step's flight, with steps that it chooses, to find where the solution
 // ends. A step's series are finite everywhere, so they'd run on past t = 1 for x' = x^2 from 1.
+import ./course { Course }
 import ./event { Event }
 import ./flight { Flight, Reason, Refused }
 import ./model { Model }
@@ -7,9 +8,13 @@ import ./point { Point }
 import ./routine { Routine }
 import ./schedule { Schedule }
 import ./step { Accuracy, Expansion }
-import ./watch { Watch }
+import ./watch { Instant, Watch }
 
 const full_accuracy = Accuracy { order: 20, tolerance: 1e-16 }
+
+// A condition such as sin(x) swings ever faster toward a point where x is infinite. The search for
+// an event there is given up at a step that needs more pieces than this.
+const max_pieces = 10_000
 
 // The fixed steps as they were when the pilot set off, at the flight's start or at a `set`.
 data Departure {
@@ -147,7 +152,8 @@ fn Departure.first_events(self, model: Model, take watch: Watch, end: F64) -> Li
   var flight = @accurate_flight(model)
   while flight.here.time != end {
     passed = flight.advance(end)
-    if watch.first_in_step(passed, flight.here.time, full_accuracy.tolerance) is some(instant) {
+    if first_in_step(edit watch, passed, flight.here.time, full_accuracy.tolerance)
+        is some(instant) {
       return instant.events
     }
   }
@@ -160,7 +166,7 @@ fn Departure.steps_reach(self, awaited: [Size], model: Model, take watch: Watch,
   var schedule = copy @schedule, flight = Flight(model.routine, @time, @state, @accuracy)
   while flight.here.time != end {
     step_end = schedule.next_end(flight.here.time) else return false
-    instant = watch.first_in_step(flight.here, step_end, tolerance: 0.0) else {
+    instant = first_in_step(edit watch, flight.here, step_end, tolerance: 0.0) else {
       state = flight.here.state_at(model.routine, step_end)
       flight = Flight(model.routine, step_end, state, @accuracy)
       continue
@@ -178,4 +184,18 @@ fn Departure.steps_reach(self, awaited: [Size], model: Model, take watch: Watch,
   }
 
   false
+}
+
+data Endless {}
+
+// Watches the whole of a step, or up to the first events in it, which it returns.
+fn first_in_step(edit watch: Watch, start: Expansion, end: F64, tolerance: F64) -> Instant? {
+  watch.begin_step(start, end, tolerance)
+  course = Course { excerpt: watch.events.conditions, start, end }
+  for _ in 0..max_pieces {
+    if watch.advance(course) is some(instant) { return instant }
+    if watch.time == end { return none }
+  }
+
+  fail Endless {}
 }

@@ -98,8 +98,9 @@ test "late steps fly on to their event, however many it takes and whatever is on
   expect flown.failure is none and flown.notes().ends_with("e")
 }
 
-test "the search for such an event isn't held up by plain ones that crowd at the solution's end" {
-  text = "x' = x^2\nx(0) = 1\nevent e when x falls to -1 stop\nevent f when sin(x) crosses 0"
+test "the search for such an event isn't held up by endless swings at the solution's end" {
+  swinging = each("sin(x) crosses 0", "sin(x) falls to 1 stop", "sin(x) + cos(x) crosses 1.5 stop")
+  text = "x' = x^2\nx(0) = 1\nevent e when x falls to -1 stop\nevent f when {swinging}"
   expect fly_fixed(text, 2.0, "0.1", 2).stop_time().is_near(1.0, 1e-12)
 }
 

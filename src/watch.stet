@@ -76,17 +76,6 @@ pub fn Watch.advance(edit self, course: Course) -> Instant? {
   }
 }
 
-// Moves on through the whole of a step, or to the first events in it, which it returns.
-pub fn Watch.first_in_step(edit self, start: Expansion, end: F64, tolerance: F64) -> Instant? {
-  @begin_step(start, end, tolerance)
-  course = Course { excerpt: @events.conditions, start, end }
-  while @time != end {
-    if @advance(course) is some(instant) { return instant }
-  }
-
-  none
-}
-
 // A flight's last fixed step may be only a few floats long, which is too little to look back over.
 pub fn Watch.note_fixed_step(edit self, length: F64) { @last_step_length = length }
 
