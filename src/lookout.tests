@@ -161,3 +161,9 @@ test "a pulse isn't lost in the error that it makes" {
   text = "x' = {strength} / (1 + (t - {each("1.8", "2.2", "2.9")})^2)\nx(0) = 1"
   expect fly_fixed(text, 25.0, "25", order).has_missed_a_pulse()
 }
+
+test "a swinging pulse is refused as promptly from 0 as from 1" {
+  text = "x' = t^2 * sin(t) * exp(-((t - 1000) / 10)^2)\nx(0) = {each(1, 0)}"
+  flown = fly_fixed(text, 2000.0, "60", 20)
+  expect flown.has_missed_a_pulse() and flown.stop_time().is_near(930.0, 2.0)
+}
