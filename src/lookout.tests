@@ -167,3 +167,76 @@ test "a swinging pulse is refused as promptly from 0 as from 1" {
   flown = fly_fixed(text, 2000.0, "60", 20)
   expect flown.has_missed_a_pulse() and flown.stop_time().is_near(930.0, 2.0)
 }
+
+// Each of these swings or passes through 0, which makes crests all down the flank of a bell.
+const carriers: List<Text> = [
+  "sin(u)",
+  "t^2 * sin(10 * u)",
+  "t^4 * cos(5 * u)",
+  "sin(u / 3)^2",
+  "(u + 20) * (u + 26)",
+]
+
+type Quarters = Int where 1 <= it <= 60
+type Smallness = Int where 0 <= it <= 200
+
+test "a fixed step is flown or refused near its pulse, however small the variable is" (
+  placing: Placing,
+  strength_power: StrengthPower,
+  smallness: Smallness,
+  order: Order,
+  quarters: Quarters,
+) {
+  set_time_limit(120s)
+  (width, sign) = (placing.width(), placing.sign())
+  start = sign * (placing.middle() - 40.0 * width)
+  first = if smallness % 2 == 0 { 0.0 } else { 10.0.powi(strength_power - smallness - 20) }
+  text = placing.definition().replace("s(0) = 0", "s({start}) = {start}")
+    + "x' = 1e{strength_power} * {each(carriers)} * exp(-u^2)\n"
+    + "x({start}) = {first}"
+  flown = fly_fixed(text, start + sign * 45.0 * width, "{width} * {quarters} / 4", order)
+  if flown.failure is none {
+    expect quarters <= 12
+  } else {
+    expect flown.has_missed_a_pulse() and quarters > 2
+    expect -7.001 < (sign * flown.stop_time() - placing.middle()) / width < 12.0
+  }
+}
+
+type Depth = Int where 620 <= it <= 700
+
+test "a fixed step comes to a verdict on a force that's near the least that floats hold" (
+  depth: Depth,
+  quarters: Quarters,
+) {
+  set_time_limit(120s)
+  text = "u = (t - 1000) / 10\nx' = {each(carriers)} * exp(-{depth} - u^2)\nx(900) = 0"
+  flown = fly_fixed(text, 1100.0, "{quarters} * 10 / 4", 20)
+  expect flown.failure is none or flown.has_missed_a_pulse()
+}
+
+test "a pulse isn't lost on the flank of a later one" {
+  early = each(
+    "1e-30 * exp(-((t - 100) / 0.1)^2)",
+    "1e-30 / (1 + ((t - 100) / 0.1)^2)^2",
+    "1e-30 * sin(t / 64)^10000",
+    "late * exp(-((t - 100) / 0.1)^2)",
+    "exp(t / 1000 - 60) * sin(t / 64)^10000",
+  )
+
+  text = "late = exp(-((t - 1000) / 100)^2)\nx' = late + {early}\nx(0) = 0"
+  flown = fly_fixed(text, 2000.0, "30", 20)
+  expect flown.has_missed_a_pulse() and flown.stop_time().is_near(100.0, 4.0)
+}
+
+test "a swinging burn that the steps resolve is flown, though its variable starts at rest" {
+  text = "z'' = -z / 1e6 + 0.002 * sin(t / 300) * exp(-((t - 3400) / 120)^2)\nz(0) = 0\nz'(0) = 0"
+  (fixed, chosen) = (fly_fixed(text, 7200.0, "60", 20), tables.fly(text, 7200.0))
+  expect fixed.failure is none
+  expect fixed.rows[120].state[0].is_near(chosen.rows[chosen.rows.size - 1].state[0], 1e-9)
+}
+
+test "a piece's length doesn't decide whether a faint force is a pulse" {
+  text = "x'' = (t - 100) * exp(-664 - ((t - 300) / 10)^2)\nx(0) = 0\nx'(0) = 0"
+  expect fly_fixed(text, 600.0, "300", 4).has_missed_a_pulse()
+}
