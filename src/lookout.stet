@@ -20,6 +20,10 @@ const most_widths = 64.0
 // A crest begins where it's within exp(-8) of its top. A flight may end further down its flank.
 const crest_depth = 8.0
 
+// Further down than exp(-49), which is 7 widths, a rising flank isn't yet its pulse. Anything that
+// swings or passes through 0 makes crests all along it, but they only grow.
+const flank_depth = 49.0
+
 // Below this a quantity's slope and bend may have underflowed.
 const least_height = 1e-290
 
@@ -115,9 +119,11 @@ pub fn Lookout.missed_series(self, routine: Routine, latest: Expansion) -> Size?
   length = (latest.time - @first.time).abs()
   for at, profile in @profiles {
     // A dip may ride on something much larger, as in 20 - ln(1 + t^2), and no order gets past it.
-    is_missed =
-      @dips[at].is_brief(length) or (@errors[at] > profile.peak / 4.0 and profile.is_brief(length))
-    if is_missed and @matters(routine, latest, at) { return at }
+    is_dip = @dips[at].is_brief(length)
+    is_missed = is_dip or (@errors[at] > profile.peak / 4.0 and profile.is_brief(length))
+    if not is_missed { continue }
+    is_own_pulse = is_dip or resolution.is_exponential(routine.operations[at])
+    if @matters(routine, latest, at, is_own_pulse) { return at }
   }
 
   none
@@ -125,20 +131,44 @@ pub fn Lookout.missed_series(self, routine: Routine, latest: Expansion) -> Size?
 
 // Says whether a series' error, for as long as the step has lasted, changes a variable by more than
 // rounding. Sizes go by the step's start, since a series that has diverged would excuse anything.
-fn Lookout.matters(self, routine: Routine, sample: Expansion, series: Size) -> Bool {
+// An error that a far flank accounts for doesn't count, unless the series makes a pulse of its own.
+fn Lookout.matters(
+  self,
+  routine: Routine,
+  sample: Expansion,
+  series: Size,
+  is_own_pulse: Bool,
+) -> Bool {
   length = (sample.time - @first.time).abs()
   spread = step.rounding_noise(routine, sample.known, (at, worst) => {
     if at == series { @errors[at] } else { worst }
   })
 
+  flanks = @from_flanks(routine, sample)
   for at, variable in routine.variables {
     effect = noise_in(variable.rate, spread)
     size = step.total_size(@first.known[at][..2], length / @unit.abs())
     if effect > margin * noise_in(variable.rate, sample.noise)
-        and effect * length > margin * F64.epsilon() * size {
+        and effect * length > margin * F64.epsilon() * size
+        and (is_own_pulse or not (effect < margin * noise_in(variable.rate, flanks))) {
       return true
     }
   }
 
   false
+}
+
+// Returns how much far flanks may have added to each series, so far in the step.
+fn Lookout.from_flanks(self, routine: Routine, sample: Expansion) -> List<F64> {
+  peaks: List<List<F64>> = @profiles.map(profile => [profile.peak])
+  step.rounding_noise(routine, peaks, (at, worst) => {
+    if @is_far_flank(routine, sample, at) { @profiles[at].peak } else { worst }
+  })
+}
+
+// Says whether a series is far down a flank, and has at least doubled in this step.
+fn Lookout.is_far_flank(self, routine: Routine, sample: Expansion, at: Size) -> Bool {
+  exponent = resolution.exponent(routine.operations[at], sample, sample.noise) else return false
+  has_doubled = @profiles[at].height >= 2.0 * @first.known[at][0]
+  has_doubled and exponent.value < 0.0 and exponent.depth() > flank_depth
 }

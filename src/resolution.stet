@@ -16,8 +16,18 @@ const steep_exponent = 16.0
 const steep_exponent_with_zeros = 1024.0
 
 pub fn is_exponential(operation: Operation) -> Bool {
-  operation is :exponential(_)
-    or (operation is :power(_, exponent) and float_size(exponent) >= steep_exponent)
+  operation is :exponential(_) or (operation is :power(_, p) and float_size(p) >= steep_exponent)
+}
+
+// Returns the logarithm of an exponential or a steep power, which doesn't underflow as they do.
+pub fn exponent(operation: Operation, point: Expansion, noise: [F64]) -> Quantity? {
+  match operation {
+    :exponential(a) => Quantity(point, noise, a)
+    :power(a, p) if is_exponential(operation) => {
+      Quantity(point, noise, a).logarithm() * step.to_float(p)
+    }
+    else => none
+  }
 }
 
 // Returns a series that rounding blurs too much at the end of the step from `here` to `next`.
@@ -52,11 +62,11 @@ fn first_blurred(routine: Routine, point: Expansion, noise: [F64]) -> Size? {
 // A pulse is made by an exponential, by a steep power, or by a divisor or a logarithm's argument
 // that dips and rises again. A square root only makes a corner there.
 fn is_blurred(routine: Routine, point: Expansion, noise: [F64], at: Size) -> Bool {
+  if exponent(routine.operations[at], point, noise) is some(quantity) {
+    return quantity.blurs_as_exponent()
+  }
+
   match routine.operations[at] {
-    :exponential(a) => Quantity(point, noise, a).blurs_as_exponent()
-    :power(a, exponent) if float_size(exponent) >= steep_exponent => {
-      (Quantity(point, noise, a).logarithm() * step.to_float(exponent)).blurs_as_exponent()
-    }
     :square(_) => {
       0.0 < max_blur * point.known[at][0] < noise[at]
         and is_steep_whole_power(routine, at)
@@ -83,13 +93,17 @@ pub fn Quantity.logarithm(self) -> Quantity {
   Quantity { ..relative, value: @value.abs().ln(), bend }
 }
 
-fn Quantity.blurs_as_exponent(self) -> Bool {
-  // Far down a flank more noise is harmless, since little of the pulse is there. The depth is taken
-  // from the parabola's top, unless 0 is nearer.
-  depth = @value.abs().min_ignoring_nan(@slope * @slope / (4.0 * @bend.abs()))
+// Returns how far down its flank an exponent is. That's from the parabola's top, unless 0 is
+// nearer.
+pub fn Quantity.depth(self) -> F64 {
+  @value.abs().min_ignoring_nan(@slope * @slope / (4.0 * @bend.abs()))
+}
 
+fn Quantity.blurs_as_exponent(self) -> Bool {
+  // Far down a flank more noise is harmless, since little of the pulse is there.
   // Where the pulse is 0, the noise only matters if all of it could be a few floats away.
-  @noise.abs() > max_blur * max(depth, 1.0) and (@value + margin * @worst_noise.abs()).exp() > 0.0
+  @noise.abs() > max_blur * max(@depth(), 1.0)
+    and (@value + margin * @worst_noise.abs()).exp() > 0.0
 }
 
 // Only a divisor that's near its turning point counts. One that's heading for 0 doesn't, so that a

@@ -20,6 +20,7 @@ pub type Scout {
   pub readonly time: F64,  // Nothing is in the step's way up to here.
   followed: F64,           // The pieces have got this far, which may be further than the pilot has.
   piece_length: F64 = F64.infinity(),
+  longest_piece: F64 = 0.0,
   lookout: Lookout? = none,
 }
 
@@ -62,9 +63,13 @@ fn Scout.try_piece(edit self, end: F64) -> Reason? {
   if @time != @course.start.time or end != @course.end {
     var lookout = @lookout else Lookout(piece, h, excerpt.routine)
     samples = piece.known[0].size / terms_for_each_sample
+
+    // In the unit of a piece that's closing in, a bend would underflow. Then the verdict would hang
+    // on the piece's length, and the scout could creep on by single floats.
+    unit = max(h.abs(), @longest_piece).copysign(h)
     for left in reverse 0..samples {
-      sample = @course.sample(end - h * (F64(left) / F64(samples)), h)
-      lookout.note(excerpt.routine, sample, h)
+      sample = @course.sample(end - h * (F64(left) / F64(samples)), unit)
+      lookout.note(excerpt.routine, sample, unit)
       if lookout.missed_series(excerpt.routine, sample) is some(at) {
         return :pulse(excerpt.routine.lines[at])
       }
@@ -73,7 +78,7 @@ fn Scout.try_piece(edit self, end: F64) -> Reason? {
     @lookout = lookout
   }
 
-  (@followed, @piece_length) = (end, h.abs())
+  (@followed, @piece_length, @longest_piece) = (end, h.abs(), max(h.abs(), @longest_piece))
   none
 }
 
