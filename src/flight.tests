@@ -514,3 +514,9 @@ test "a pulse in the state has the effect that it has in the time, or the flight
 
   expect is_close(by_state.state[0] / by_time.state[0], 1.0, 1e-6)
 }
+
+test "a slow decay has nine right digits, or stops" {
+  end = each(1e60, 1e100)
+  arrival = fly("x' = -x^2\nx(0) = 1", end) catch Stopped(_) { return }
+  expect is_close(arrival.state[0] * end, 1.0, 1e-9)
+}
