@@ -520,3 +520,52 @@ test "a slow decay has nine right digits, or stops" {
   arrival = fly("x' = -x^2\nx(0) = 1", end) catch Stopped(_) { return }
   expect is_close(arrival.state[0] * end, 1.0, 1e-9)
 }
+
+type TinyPower = Int where 0 <= it <= 99
+type SlowPower = Int where 0 <= it <= 180
+type PartPower = Int where 0 <= it <= 45
+
+test "a value above 1e-100 has nine right digits, unless it's so slow that the flight stops" (
+  size_power: TinyPower,
+  time_power: SlowPower,
+  part_power: PartPower,
+) {
+  set_time_limit(120s)
+
+  // `a` is x in a unit of size, and `p` is that in a smaller one, which the rate magnifies again.
+  (rate, expected) = each(
+    ("-p^2 / k^2", 0.5),
+    ("-p^5 / k^5", 5.0.pow(-0.25)),
+    ("p^2 / k^2 / 2", 2.0),
+    ("-p^3 / k^3 * s^2", 0.6.sqrt()),
+  )
+
+  (size, time) = (10.0.powi(-size_power), 10.0.powi(time_power))
+  text = "k = 1e-{part_power}\na = x / {size}\np = k * a\ns = t / {time}\n"
+    + "x' = ({rate}) * {size} / {time}\nx(0) = {size}"
+  arrival = fly(text, time) catch Stopped(_) {
+    expect size_power + 5 * part_power + 3 * time_power > 280
+    return
+  }
+
+  expect is_close(arrival.state[0] / size / expected, 1.0, 1e-9)
+}
+
+test "a decay by any power has nine right digits or stops, however far it goes" {
+  set_time_limit(120s)
+  (power, end) = (each(1, 2, 4), each(1e40, 1e75, 1e300))
+  arrival = fly(
+    "x' = -x^{power + 1} / {power}\nx(0) = 1",
+    end,
+    max_steps: 500_000,
+  ) catch Stopped(stopped) {
+    expect stopped.time > 1e75
+    return
+  }
+
+  expect is_close(arrival.state[0] * end.pow(1.0 / F64(power)), 1.0, 1e-9)
+}
+
+test "a quick decay is flown on below the least float" {
+  expect fly("x' = -x\nx(0) = 1", 800.0).state[0].abs() < 1e-100
+}
