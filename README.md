@@ -93,10 +93,17 @@ and shares its work with the equations, and `after_NAME(t0, state)`, which gives
 
 Without `--step`, `fly` chooses each step's length itself. To find events, it runs the conditions'
 part of the routine again along each step, in pieces that are short enough for them. The tolerance
-is relative to each variable's own size, in any units, though a variable or a part of its equation
-that's below about 1e-100 may lose digits. It's an aim and not a bound, and errors add up over a
-flight. Stiff equations take many steps, and a flight toward endless oscillation, as in `sin(1/t)`,
-runs until you stop it.
+is relative to each variable's own size, in any units. It's an aim and not a bound, and errors add
+up over a flight. Stiff equations take many steps, and a flight toward endless oscillation, as in
+`sin(1/t)`, runs until you stop it.
+
+**Tiny values.** A variable that's below 1e-100 only has to stay so, and may have no right digits,
+as at the end of `x' = -x` from 1 until 800. A part of an equation may lose digits below about
+1e-290, and counts as 0 below 1e-308. A variable that changes very slowly loses its
+higher coefficients to underflow. It takes more steps and keeps about nine digits, until it has none
+left beyond the square. Then the flight stops with exit code 1. That's where its size over the cube
+of the time that it takes to change is below about 1e-320, so `x' = -x^2` from 1 stops near
+t = 8e80.
 
 The exit code is 1 for a mistake in the model or a flight that can't go on, as at a collision, and 2
 for a wrong option or a failure to read or write.

@@ -38,9 +38,9 @@ Refused is Shown {
   }
 }
 
-// A step may overflow just because it was too long. If overflow alone sets the length of this many
-// in a row, it's in the flight's path, and steps that are too short to change the state would creep
-// on for ever.
+// A step may overflow, or need terms that have underflowed, just because it was too long. If that
+// alone sets the length of this many in a row, it's in the flight's path, and steps that are too
+// short to change the state would creep on for ever.
 const max_blocked_steps = 16
 
 // Each of those steps goes at least halfway there, so this many get to any event that's short of
@@ -54,6 +54,7 @@ pub type Flight {
   pub readonly here: Expansion,
   blocked_steps: Int = 0,  // How many of the latest steps were as long as an obstacle allowed.
   blurred: Size? = none,   // A series that rounding has blurred too much here to go on with.
+  last_length: F64 = F64.infinity(),
 }
 
 pub fn Flight.new(
@@ -83,6 +84,12 @@ pub fn Flight.advance(edit self, end: F64) -> Expansion {
 
   remaining = (end - time).abs()
   var length = min(min(@here.proposed_length(@routine, @accuracy), remaining), F64.max_value())
+
+  // Lengths that are far too long would otherwise all be tried again at every step.
+  if @here.has_underflowed(@routine, @last_length) {
+    while length > 4.0 * @last_length { length /= 2.0 }
+  }
+
   var cause: Blocked? = none  // The obstacle, if any, that the last refused length met.
   loop {
     next_time = if length == remaining { end } else { time + length.copysign(end - time) }
@@ -98,6 +105,7 @@ pub fn Flight.advance(edit self, end: F64) -> Expansion {
       @blocked_steps = if cause is none { 0 } else { @blocked_steps + 1 }
       limit = if @has_events { max_blocked_steps_with_events } else { max_blocked_steps }
       if @blocked_steps > limit { fail Stopped { time, cause } }
+      @last_length = length
       @blurred = resolution.blurred_series(@routine, @here, accepted)
       return replace(edit @here, accepted)
     }

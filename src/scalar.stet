@@ -10,6 +10,7 @@ pub table Obstacle | message: Str {
   overflow         | "a number is too large for floating point"
   not_exact        | "the exact mode meets a number that's irrational, or too long to keep"
   too_brief        | "a pulse is too brief for floating point to resolve"
+  underflow        | "a variable changes so slowly that its coefficients underflow"
 }
 
 pub trait Scalar: Copy + Owned {

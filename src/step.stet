@@ -4,7 +4,7 @@
 import ./constant { Constant }
 import ./enclosure { Enclosure, Error }
 import ./routine { Routine, Term }
-import ./series
+import ./series { Blocked }
 
 pub type Order = u32 where it >= 2, "has to be at least 2"
 pub type Tolerance = F64 where 0.0 < it < 1.0, "has to be between 0 and 1"
@@ -21,8 +21,11 @@ fn Accuracy.reachable_tolerance(self) -> F64 { max(@tolerance, F64.epsilon()) }
 // How many times too large an estimated error has to be for a step to be refused.
 pub const margin = 16.0
 
-// Below this a quantity may lose digits, since its higher terms and their products can underflow.
+// Below this a variable may lose digits, so that one which dies away can be flown on.
 const tiny = 1e-100
+
+// With no more terms than this, a variable needs so many steps that their errors spoil its digits.
+const least_terms = 3
 
 // The order that needs the least work for a tolerance (Jorba and Zou, 2005).
 pub fn best_order(tolerance: Tolerance) -> Order {
@@ -42,6 +45,17 @@ pub fn Expansion.new(routine: Routine, time: F64, state: [F64], order: Order) ->
 
 pub fn Expansion.state_at(self, routine: Routine, time: F64) -> List<F64> {
   @known[..routine.variables.size].map(terms => value_at(terms, time - @time))
+}
+
+// Says whether a variable that moves in this length of time has terms that dwindle to 0. Those
+// propose no length.
+pub fn Expansion.has_underflowed(self, routine: Routine, length: F64) -> Bool {
+  @known[..routine.variables.size].any(terms => {
+    terms.last() == 0.0
+      and terms[1].abs() * length > F64.epsilon() * max(terms[0].abs(), tiny)
+      and terms.last_where(term => term != 0.0) is some(last)
+      and last.abs() < tiny * tiny
+  })
 }
 
 // Estimates the radius of convergence from the last two terms, since one may be 0 by symmetry, and
@@ -166,15 +180,17 @@ fn Expansion.foresees_late_half(
 }
 
 // Says whether the step from here to `next` was accurate. Each variable's series has to arrive with
-// the slope that its equation gives there, and without losing digits to terms that cancel.
+// the slope that its equation gives there, and without losing digits to terms that cancel. It fails
+// if one goes astray because underflow has left it too few terms.
 pub fn Expansion.leads_to(self, next: Expansion, routine: Routine, accuracy: Accuracy) -> Bool {
   h = next.time - @time
   tolerance = accuracy.reachable_tolerance()
 
   // No shorter step would reduce the rounding in the equations themselves, or the digits that their
-  // tiny parts lose, so those are allowed for. A step reaches its time exactly, however late it is.
+  // parts lose to underflow, so those are allowed for. A step reaches its time exactly, however
+  // late it is.
   noise = rounding_noise(routine, next.known, (at, worst) => {
-    F64.epsilon() * tiny
+    F64.smallest_normal()
       + (if routine.operations[at] is :time { F64.epsilon() * h.abs() } else { worst })
   })
 
@@ -189,10 +205,19 @@ pub fn Expansion.leads_to(self, next: Expansion, routine: Routine, accuracy: Acc
     most_excused = noise_in(variable.rate, next.noise) * reach + tolerance
     excused = (noise_in(variable.rate, noise) * reach).min_ignoring_nan(most_excused)
     truncation_error = (slope_at(terms, h) - next.known[at][1]).abs() * reach - margin * excused
+    if truncation_error > allowed and has_too_few_terms(terms, h) {
+      fail Blocked { line: routine.lines[at], obstacle: :underflow }
+    }
+
     if not (rounding_error <= allowed and truncation_error <= allowed) { return false }
   }
 
   true
+}
+
+// A term that has underflowed can only matter in a step that's longer than 1.
+fn has_too_few_terms(terms: [F64], h: F64) -> Bool {
+  h.abs() > 1.0 and terms[min(least_terms, terms.size - 1)..].all(term => term == 0.0)
 }
 
 // Bounds the rounding error in each series' value. In sin(3.1 * t), for instance, it grows with t.
