@@ -11,6 +11,10 @@ const last_gap_roundings = 1e6
 // Rounding can feed a bounce of up to this many roundings, and keep it going for ever.
 const fed_bounce_roundings = 1e4
 
+// An earlier error counts for no more than this many times the present one. A condition may be so
+// sensitive at one place that it would never get clear again.
+const most_error_ratio = 1e4
+
 pub data Track {
   side: Side? = none,  // Where it was last clear. This is none if it has started on B since.
   slack: F64 = 0.0,    // Rounding from the last instant, which counts until it's clear of that.
@@ -38,8 +42,9 @@ pub data Bounce {
 
 // Returns the reading with all that it has to get clear of as its noise.
 fn Track.judged(self, reading: Reading) -> Reading {
-  error = if @is_launched { 0.0 } else { max(reading.error, @error) }
-  Reading { value: reading.value, noise: max(reading.noise, error) }
+  error = max(reading.error, min(@error, most_error_ratio * reading.error))
+  noise = if @is_launched { reading.noise } else { reading.noise.max_ignoring_nan(error) }
+  Reading { value: reading.value, noise }
 }
 
 // Returns none if the reading is within rounding of B, or within the flight's own error.
@@ -47,7 +52,7 @@ pub fn Track.clear_side(self, reading: Reading) -> Side? { @judged(reading).side
 
 // Takes a reading along the flight.
 pub fn Track.update(edit self, reading: Reading) {
-  @error = max(@error, reading.error)
+  @error = @error.max_ignoring_nan(reading.error)
   side = @clear_side(reading) else return
   is_launched = @is_launched and reading.value.abs() <= reading.error
   self = Track { side, is_launched, last_gap: @last_gap, bounce: @bounce }

@@ -618,3 +618,15 @@ test "a stop at the same time as such bounces ends the flight well" {
     + "event f when t rises to 1 set h' = -1\nevent g when t rises to 1 stop"
   expect fly(text, 2.0).failure is none
 }
+
+test "an error that's huge at one place doesn't hide the crossings after it" {
+  // Near u = 0 the flight's error in x is far more than the width.
+  text = "{spring}u = (x - 0.5) / 1e-9\n" + "event e when 1e9 * exp(-u^2 - t^8) - sin(t) falls to 0"
+  flown = fly(text, 13.0, none, Accuracy { order: 8, tolerance: 1e-6 })
+  expect flown.failure is none
+  expect are_near(
+    flown.events().map(row => row.time).filter(t => t > 1.0),
+    [2.0 * pi, 4.0 * pi],
+    1e-14,
+  )
+}
