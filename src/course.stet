@@ -142,7 +142,10 @@ fn Course.expand(self, time: F64, unit: F64, order: Size) -> List<List<F64>> {
 fn moved(terms: [F64], offset: F64, unit: F64, order: Size) -> List<F64> {
   var result = copy terms
   for done in 0..result.size {
-    for k in reverse done + 1..result.size { result[k - 1] += offset * result[k] }
+    if offset != 0.0 {
+      for k in reverse done + 1..result.size { result[k - 1] += offset * result[k] }
+    }
+
     for k in done + 1..result.size { result[k] *= unit }
   }
 
