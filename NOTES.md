@@ -88,6 +88,6 @@ These hold within the limits that README.md gives.
 - A fixed step meets a bell curve about 2.8 widths before its middle, so a `stop` or an end that's
   earlier is safe. A force that only grows or fades in a step, however steeply, is ordinary error.
 - A bell that's multiplied by something that swings or passes through 0 may be met from 7 widths
-  before its middle. Before that, a flank that doubles in a step counts as a force that only grows,
-  unless it's multiplied by a pulse that an exponential or a dip makes.
+  before its middle. It's met earlier if it doesn't double in a step, or if the step's own error
+  has outgrown it.
 - A fixed step may pass over a pulse that changes no variable by more than rounding.

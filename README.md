@@ -129,7 +129,8 @@ stops with exit code 1, and keeps its earlier rows, where a step would:
   refused from about 2.5 w, at orders up to 20. A higher order may allow more. A dip in a divisor,
   as in `1 / (1 + (t / w)^2)` or a close approach, is refused from about 7 w, other shapes from 10
   to 20 widths, and a steady swing from 14 turns in one step. Short of those limits the force is
-  felt, but the error can be huge.
+  felt, but the error can be huge. More than 7 widths before its middle, a bell's flank counts as a
+  force that only grows, even if a swing or a power of one multiplies it.
 - **Bounce a ball into its floor,** because its error has reversed the speed there.
 
 Nothing counts that lies beyond a `stop` as it's flown, or that a `set` averts. Steps that are only
@@ -216,16 +217,18 @@ in src/proofs/.
   right, and is given the program's powers, sines and the like, which may differ from its own in the
   last bit. One more model runs as it's printed, and is also compared with Runge-Kutta.
 - A flight's accuracy, against Kepler's equation, Arenstorf's orbit, conserved quantities and the
-  same flight in other units, and that a flight stops at a singular point. Each step is also checked
-  against the equations as it's taken.
+  same flight in other units, and that a flight stops at a singular point. Generated tiny and slow
+  flights have to keep nine digits or stop. Each step is also checked against the equations as it's
+  taken.
 - That every pulse is felt. Generated pulses of many shapes, widths and strengths are compared with
   their known effects, and have to stop the flight if they lead to a singular point or are too
-  narrow for floats. The bounds on a step are compared with the values at points along it. They
-  allow for rounding by an estimate.
+  narrow for floats. A row has to have them however fast its variable grows afterward. The bounds on
+  a step are compared with the values at points along it. They allow for rounding by an estimate.
 - Everything about events in a flight: that each is found once and on time, that nothing beyond a
   `stop` matters, and that a ball stays above its floor. Generated crossings of many widths and
   depths are compared with their known times, and 300 generated conditions with the signs that
-  Python finds along the flight.
+  Python finds along the flight. Generated flights that only touch or near B have to show no event,
+  and generated balls have to stay in a V or stop the flight. A flight's own error is an estimate.
 - Everything about a fixed step. For the 300 generated models, Python takes three steps with the
   printed routine and has to get every row to the last bit, as it does for a long flight with
   `set`s. Generated pulses, singular points and balls have to stop the flight or be flown. The
