@@ -14,8 +14,8 @@ These hold within the limits that README.md gives.
 6. A flight that can't go on stops and says so. It never prints numbers from beyond that point.
 7. A flight that ends without complaint has felt every force in its equations, however brief, by
    each row that comes after it.
-8. No event is invented, and no crossing is missed or reported twice, however brief it is and however
-   long the step.
+8. No event is invented, and no crossing is missed or reported twice, however brief it is and
+   however long the step.
 9. Nothing that lies beyond a `stop`, or that a `set` averts, prints a row or makes the flight fail.
 10. A bouncing ball never falls through its floor.
 11. Events cost a model that has none nothing, in its output or its speed.
@@ -83,8 +83,8 @@ These hold within the limits that README.md gives.
 - With `--step`, the solution is flown at full accuracy alongside, and the flight stops where that
   does. The steps only go past that point if the solution reaches a `stop` or a `set` first, and
   they get to that same event before the flight is over. A `set` that changes nothing on which a
-  nonlinear part of the equations depends, as a counter does, doesn't count for that. Nor
-  does an event that's only reached once a condition swings hundreds of times in each step.
+  nonlinear part of the equations depends, as a counter does, doesn't count for that. Nor does an
+  event that's only reached once a condition swings hundreds of times in each step.
 - A fixed step meets a bell curve about 2.8 widths before its middle, so a `stop` or an end that's
   earlier is safe. A force that only grows or fades in a step, however steeply, is ordinary error.
 - A bell that's multiplied by something that swings or passes through 0 may be met from 7 widths
