@@ -602,3 +602,114 @@ test "a step that floats can't take stops the flight" with scenarios {
     expect result.exit_code == 1 and result.stderr.contains("t = 0.5: --step is too short")
   })
 }
+
+test "the routine has a sine's companion, and a repeated sine only once" with scenarios {
+  expected = """
+    # A Taylor series routine for the state [x, x'].
+    # Series: 4. Convolutions for each coefficient: 2.
+    from math import cos, exp, log, sin, sqrt
+
+
+    def coefficients(t0, state, order):
+        # Coefficient 0 of each series is its value at time t0.
+        x = \{0: state[0]}  # line 1
+        x_dot = \{0: state[1]}  # line 1
+        u1 = \{0: sin(x[0])}  # line 1
+        u2 = \{0: cos(x[0])}  # line 1
+        for k in range(1, order + 1):
+            x[k] = x_dot[k-1] / k
+            x_dot[k] = -4 * u1[k-1] / k
+            u1[k] = sum(j * x[j] * u2[k-j] for j in range(1, k + 1)) / k
+            u2[k] = -sum(j * x[j] * u1[k-j] for j in range(1, k + 1)) / k
+        return [x, x_dot]
+
+
+    def step(t0, state, h, order):
+        # Returns the state at time t0 + h.
+        new_state = []
+        for series in coefficients(t0, state, order):
+            value = 0
+            for k in range(order, -1, -1):
+                value = value * h + series[k]
+            new_state.append(value)
+        return new_state
+    """
+
+  with_tool(() => {
+    expect run_command("routine -", input: "x'' = -3 * sin(x) - sin(x)\nx(0) = 1\nx'(0) = 0\n")
+      == CommandResult { stdout: "{expected}\n" }
+  })
+}
+
+test "the exact mode refuses a rounded factor" with scenarios {
+  with_tool(() => {
+    expect run_command("series - --exact --order 2", input: "x' = pi * x\nx(0) = 1")
+      == refusal("line 1: the exact mode meets a number that's irrational, or too long to keep")
+  })
+}
+
+test "--until can turn a model's flight backward" with scenarios {
+  text = "h'' = -2\nh(0) = 9\nh'(0) = 1\nuntil 3"
+  with_tool(() => expect_table("--tolerance 1e-6 --until -2 --every 1", text, 0, [
+    "0 9 1",
+    "-1 7 3",
+    "-2 3 5",
+    "# Steps: 1.",
+  ]))
+}
+
+test "fixed steps that are late for a stop fly on past the solution's end" with scenarios {
+  text = "x' = x^2\nx(0) = 1\nevent full when x rises to 4329137631/268435456 stop\nuntil 3"
+  with_tool(() => expect_table("--step 0.5 --order 2", text, 0, [
+    "0 1",
+    "0.5 1.75",
+    "1 4.62109375",
+    "1.25 16.127294417470694  # full",
+    "# Steps: 3.",
+  ]))
+}
+
+// Expects a flight to print these rows, and then to stop with this time and reason.
+fn expect_stop(options: Str, text: Str, lines: [Str], message: Str) {
+  expect_table(options, text, 1, lines)
+  expect run_command("fly - {options}", input: text).stderr
+    == "taylor: the flight stops at t = {message}\n"
+}
+
+test "a bounce that a fixed step's error has turned keeps its rows" with scenarios {
+  text = "h'' = -2 - h'\nh(0) = 9\nh'(0) = 0\nevent bounce when h falls to 0 set h' = -h' / 2"
+  lines = ["0 9 0", "3 0 3  # before bounce", "3 0 -1.5  # after bounce"]
+  reason = "can't rebound, since the step's error has turned its speed, so shorten --step"
+  with_tool(() => {
+    expect_stop("--step 4 --order 2 --until 9", text, lines, "3: event bounce {reason}")
+  })
+}
+
+test "a rebound that's too low for floats keeps its rows" with scenarios {
+  text = "h'' = -2\nh(0) = 6\nh'(0) = 0\nevent bounce when h falls to 5 set h' = -1e-9 * h'"
+  lines = ["0 6 0", "1 5 -2  # before bounce", "1 5 2e-9  # after bounce"]
+  reason = "crowds together with others, until floating point can't separate them"
+  with_tool(() => expect_stop("--every 10 --until 2", text, lines, "1: event bounce {reason}"))
+}
+
+test "an event whose new value is undefined gets no row" with scenarios {
+  text = "x' = 1\nx(0) = 0\nevent reset when x rises to 2.5 set x = sqrt(1 - x)\nuntil 4"
+  message = "2.5: event reset has a new value that's undefined: "
+    + "line 3: a root, a logarithm or a power that isn't whole needs a positive number"
+  with_tool(() => expect_stop("--every 1", text, ["0 0", "1 1", "2 2"], message))
+}
+
+test "a step that's too short for floats keeps the first row" with scenarios {
+  message = "1: --step is too short for floating point to tell a step's ends apart"
+  with_tool(() => expect_stop("--step 1e-20", "x' = x\nx(1) = 3\nuntil 2", ["1 3"], message))
+}
+
+test "only a chosen step's overflow comes with a hint at its cause" with scenarios {
+  (text, reason) =
+    ("x' = x^2\nx(0) = 1\nuntil 2", "line 1: a number is too large for floating point")
+  with_tool(() => {
+    expect run_command("fly -", input: text).stderr
+      .ends_with(": {reason}, as happens near a singular point or at too high an order\n")
+    expect run_command("fly - --step 0.1", input: text).stderr.ends_with(": {reason}\n")
+  })
+}

@@ -98,6 +98,19 @@ test "late steps fly on to their event, however many it takes and whatever is on
   expect flown.failure is none and flown.notes().ends_with("e")
 }
 
+test "late steps that are refused at an event on their way stop there, and name it" {
+  (sign, others, reason) = each(
+    (1.0, "event f when h falls to 0 set h' = 1\nevent g when t crosses 1.02 set h' = -1", "can't"),
+    (-1.0, "event f when h crosses 0 set h' = 0", "sets a value"),
+  )
+
+  text = "x' = {sign} * x^2\nh'' = 0\nx(0) = 1\nh(0) = 1.02\nh'(0) = {-sign}\n"
+    + "event e when x crosses 100 stop\n{others}"
+  flown = fly_fixed(text, 2.0 * sign, "0.1", 2)
+  expect flown.stop_time().is_near(1.02 * sign, 1e-12)
+  expect flown.failure is some(message) and message.contains("event f {reason}")
+}
+
 test "the search for such an event isn't held up by endless swings at the solution's end" {
   swinging = each("sin(x) crosses 0", "sin(x) falls to 1 stop", "sin(x) + cos(x) crosses 1.5 stop")
   text = "x' = x^2\nx(0) = 1\nevent e when x falls to -1 stop\nevent f when {swinging}"
