@@ -2,6 +2,7 @@
 import ./point { Estimate, Point }
 import ./routine { Excerpt, Routine }
 import ./series { Blocked }
+import ./stopped { Problem, Stopped }
 import ./syntax { Direction }
 
 pub data Event { name: Text, line: Int, direction: Direction, action: Action }
@@ -25,30 +26,10 @@ pub spec fn Events.are_printed_as_flown(self, equations: Routine) -> Bool {
   }
 }
 
-// The flight can't get past this event.
-pub data Halted { time: F64, name: Text, problem: Problem }
-
-pub type Problem = irreversible | crowded | undone | misdirected | undefined(Blocked)
-
-Halted is Shown {
-  fn text(self) -> Text {
-    reason = match @problem {
-      :irreversible => "sets a value, which a backward flight can't undo"
-      :crowded => "crowds together with others, until floating point can't separate them"
-      :undone => "can't rebound, since other events at that time leave it heading through again"
-      :misdirected =>
-        "can't rebound, since the step's error has turned its speed, so shorten --step"
-      :undefined(blocked) => "has a new value that's undefined: {blocked}"
-    }
-
-    "the flight stops at t = {@time}: event {@name} {reason}"
-  }
-}
-
 pub fn Event.sets(self) -> Bool { @action is :set(_, _) }
 
-pub fn Event.halt(self, time: F64, take problem: Problem) -> Halted {
-  Halted { time, name: @name, problem }
+pub fn Event.halt(self, time: F64, take problem: Problem) -> Stopped {
+  Stopped { time, cause: :event(@name, problem) }
 }
 
 // Returns the point just after this event. Its new values are all worked out from `before`.

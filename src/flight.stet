@@ -3,40 +3,7 @@ import ./resolution
 import ./routine { Routine }
 import ./series { Blocked }
 import ./step { Accuracy, Expansion }
-
-// The flight can't get past `time`. The cause is none if the steps just shrank to nothing.
-pub data Stopped { time: F64, cause: Blocked? }
-
-Stopped is Shown {
-  fn text(self) -> Text {
-    reason = if @cause is some(blocked) {
-      hint = ", as happens near a singular point or at too high an order"
-      "{blocked}{if blocked.obstacle is :overflow { hint } else { "" }}"
-    } else {
-      "its steps have shrunk to nothing, as they do at a collision or another singular point"
-    }
-
-    "the flight stops at t = {@time}: {reason}"
-  }
-}
-
-// A fixed step can't go past `time`.
-pub data Refused { time: F64, reason: Reason }
-
-pub type Reason = too_short | singular | blocked(Blocked) | pulse(line: Int)
-
-Refused is Shown {
-  fn text(self) -> Text {
-    reason = match @reason {
-      :too_short => "--step is too short for floating point to tell a step's ends apart"
-      :singular => "it meets a collision or another singular point, or a pulse as sharp as one"
-      :blocked(blocked) => "{blocked}"
-      :pulse(line) => "line {line}: a force is too brief for a step this long, so shorten --step"
-    }
-
-    "the flight stops at t = {@time}: {reason}"
-  }
-}
+import ./stopped { Cause, Stopped }
 
 // A step may overflow, or need terms that have underflowed, just because it was too long. If that
 // alone sets the length of this many in a row, it's in the flight's path, and steps that are too
@@ -65,7 +32,7 @@ pub fn Flight.new(
   has_events: Bool = false,
 ) -> Flight {
   here = Expansion(routine, time, state, accuracy.order) catch blocked {
-    fail Stopped { time, cause: blocked }
+    fail Stopped { time, cause: :obstacle(blocked) }
   }
 
   Flight { routine, accuracy, has_events, here }
@@ -79,7 +46,10 @@ pub fn Flight.state(self) -> List<F64> {
 pub fn Flight.advance(edit self, end: F64) -> Expansion {
   time = @here.time
   if @blurred is some(at) {
-    fail Stopped { time, cause: Blocked { line: @routine.lines[at], obstacle: :too_brief } }
+    fail Stopped {
+      time,
+      cause: :obstacle(Blocked { line: @routine.lines[at], obstacle: :too_brief }),
+    }
   }
 
   remaining = (end - time).abs()
@@ -90,19 +60,19 @@ pub fn Flight.advance(edit self, end: F64) -> Expansion {
     while length > 4.0 * @last_length { length /= 2.0 }
   }
 
-  var cause: Blocked? = none  // The obstacle, if any, that the last refused length met.
+  var cause = Cause.shrunken_steps  // This is an obstacle if the last refused length met one.
   loop {
     next_time = if length == remaining { end } else { time + length.copysign(end - time) }
     if next_time == time { fail Stopped { time, cause } }
 
-    var obstacle: Blocked? = none
+    var refusal = Cause.shrunken_steps
     next = @attempt(next_time) catch blocked {
-      obstacle = blocked
+      refusal = :obstacle(blocked)
       none
     }
 
     if take next is some(accepted) {
-      @blocked_steps = if cause is none { 0 } else { @blocked_steps + 1 }
+      @blocked_steps = if cause is :obstacle(_) { @blocked_steps + 1 } else { 0 }
       limit = if @has_events { max_blocked_steps_with_events } else { max_blocked_steps }
       if @blocked_steps > limit { fail Stopped { time, cause } }
       @last_length = length
@@ -110,7 +80,7 @@ pub fn Flight.advance(edit self, end: F64) -> Expansion {
       return replace(edit @here, accepted)
     }
 
-    cause = obstacle
+    cause = refusal
     length /= 2.0
   }
 }

@@ -204,7 +204,7 @@ test "a flight with nothing in its way gets to its end, however far that is" (
 }
 
 test "a value that outgrows floats stops the flight" {
-  expect fly("x' = x\nx(0) = 1e300", 100.0) fails Stopped { cause: some(_), .. }
+  expect fly("x' = x\nx(0) = 1e300", 100.0) fails Stopped { cause: :obstacle(_), .. }
 }
 
 test "a short burn changes a lunar orbit" {
@@ -437,7 +437,10 @@ test "a pulse that rounding would spoil stops the flight" {
   )
 
   text = "u = (s - 1000000.3) / {width}\nx' = {formula}\ns' = 1\nx(0) = 0\ns(0) = 1e6"
-  expect fly(text, 1.0) fails Stopped { cause: some(Blocked { line: 2, obstacle: :too_brief }), .. }
+  expect fly(text, 1.0) fails Stopped {
+    cause: :obstacle(Blocked { line: 2, obstacle: :too_brief }),
+    ..,
+  }
 }
 
 test "a flight that starts inside such a pulse stops too" {

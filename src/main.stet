@@ -4,14 +4,13 @@ import io
 import scan
 import system
 import ./constant { Constant }
-import ./event { Halted }
-import ./flight { Refused, Stopped }
 import ./fraction { Fraction }
 import ./model { Mistake, Model }
 import ./python
 import ./report
 import ./series { Blocked }
 import ./step { Accuracy, Order, Tolerance }
+import ./stopped { Stopped }
 
 // Turns equations of motion into recurrences for their Taylor coefficients.
 type Command =
@@ -125,8 +124,6 @@ fn main() -> u8 {
       Mistake(mistake) => complain(1, "{mistake}")
       Blocked(blocked) => complain(1, "{blocked}")
       Stopped(stopped) => complain(1, "{stopped}")
-      Refused(refused) => complain(1, "{refused}")
-      Halted(halted) => complain(1, "{halted}")
       Misuse(misuse) => complain(2, misuse.message)
       io.Error(error) => complain(2, "{error}")
     }

@@ -2,12 +2,13 @@
 // ends. A step's series are finite everywhere, so they'd run on past t = 1 for x' = x^2 from 1.
 import ./course { Course }
 import ./event { Event }
-import ./flight { Flight, Reason, Refused }
+import ./flight { Flight }
 import ./model { Model }
 import ./point { Point }
 import ./routine { Routine }
 import ./schedule { Schedule }
 import ./step { Accuracy, Expansion }
+import ./stopped { Cause, Stopped }
 import ./watch { Instant, Watch }
 
 const full_accuracy = Accuracy { order: 20, tolerance: 1e-16 }
@@ -116,8 +117,12 @@ pub fn Pilot.fly_past(edit self, time: F64) -> F64 {
         return @end
       }
 
-      reason: Reason = if stopped.cause is some(blocked) { :blocked(blocked) } else { :singular }
-      fail Refused { time, reason }
+      cause: Cause = match stopped.cause {
+        :obstacle(blocked) => :obstacle_in_step(blocked)
+        else => :singular_point_in_step
+      }
+
+      fail Stopped { time, cause }
     }
   }
 

@@ -1,7 +1,7 @@
 // The text of the program's results.
 import ./constant { Constant }
 import ./course { Course }
-import ./flight { Flight, Refused }
+import ./flight { Flight }
 import ./model { Model }
 import ./pilot { Pilot }
 import ./point { Point }
@@ -11,6 +11,7 @@ import ./schedule { Schedule }
 import ./scout { Scout }
 import ./solution
 import ./step { Accuracy, Expansion }
+import ./stopped { Stopped }
 import ./watch { Instant, Watch }
 
 // Lists each variable's coefficients at the start of the flight.
@@ -112,7 +113,7 @@ fn print_fixed_steps<E>(
   var flying_ahead = pilot.for_flight(model, flight, schedule, watching, end)
   while flight.here.time != end {
     time = flight.here.time
-    step_end = schedule.next_end(time) else fail Refused { time, reason: :too_short }
+    step_end = schedule.next_end(time) else fail Stopped { time, cause: :too_short_step }
     steps += 1
     if edit watching is some(watch) { watch.begin_step(flight.here, step_end, tolerance: 0.0) }
     course = Course { excerpt: equations, start: flight.here, end: step_end }

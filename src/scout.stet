@@ -3,13 +3,12 @@
 // it a piece at a time, and its rows and events are only dealt with as far as the scout has got.
 import ./course { Course }
 import ./enclosure
-import ./flight { Reason, Refused }
 import ./lookout { Lookout }
 import ./pilot { Pilot }
 import ./routine { Routine }
 import ./schedule
-import ./series { Blocked }
 import ./step { Expansion }
+import ./stopped { Cause, Stopped }
 
 // A higher order allows longer pieces, which need more samples for a crest to show.
 const terms_for_each_sample = 10
@@ -45,19 +44,19 @@ fn Scout.follow_piece(edit self) {
   loop {
     proposed = if length == remaining { step_end } else { time + length.copysign(step_end - time) }
     end = if proposed == time { nearest } else { proposed }
-    obstacle = @try_piece(end) catch blocked { Reason.blocked(blocked) }
-    reason = obstacle else return
-    if end == nearest { fail Refused { time, reason } }
+    obstacle = @try_piece(end) catch blocked { Cause.obstacle_in_step(blocked) }
+    cause = obstacle else return
+    if end == nearest { fail Stopped { time, cause } }
     length /= 2.0
   }
 }
 
 // Follows the piece up to `end`, or returns what may be in it. A shorter one may prove to be clear.
-fn Scout.try_piece(edit self, end: F64) -> Reason? {
+fn Scout.try_piece(edit self, end: F64) -> Cause? {
   (excerpt, h) = (@course.excerpt, end - @time)
   _ = @course.point(end).work_out(excerpt)
   piece = @course.piece(@time, end)
-  if not hides_nothing(excerpt.routine, piece, h) { return :singular }
+  if not hides_nothing(excerpt.routine, piece, h) { return :singular_point_in_step }
 
   // If one piece follows the whole step, the step has only the error of its order.
   if @time != @course.start.time or end != @course.end {
@@ -71,7 +70,7 @@ fn Scout.try_piece(edit self, end: F64) -> Reason? {
       sample = @course.sample(end - h * (F64(left) / F64(samples)), unit)
       lookout.note(excerpt.routine, sample, unit)
       if lookout.missed_series(excerpt.routine, sample) is some(at) {
-        return :pulse(excerpt.routine.lines[at])
+        return :pulse_in_step(excerpt.routine.lines[at])
       }
     }
 

@@ -5,11 +5,12 @@
 import ./course { Course, Heading }
 import ./doubt { Doubt }
 import ./event { Event, Events }
-import ./flight { Flight, Stopped }
+import ./flight { Flight }
 import ./point { Point, Reading, Side }
 import ./routine { Routine }
 import ./series { Blocked }
 import ./step { Expansion }
+import ./stopped { Stopped }
 import ./track { Track }
 
 // A step's series are still good for this share of its length beyond its end.
@@ -47,7 +48,7 @@ pub fn Watch.new(events: Events, routine: Routine, time: F64, state: [F64], end:
   }
 
   start = Point { ..Point(time, state), time: point.rounded_time(time) }
-  readings = watch.read(start) catch blocked { fail Stopped { time, cause: blocked } }
+  readings = watch.read(start) catch blocked { fail Stopped { time, cause: :obstacle(blocked) } }
   for at, reading in readings { watch.tracks[at].settle(reading) }
   watch
 }
@@ -72,7 +73,7 @@ pub fn Watch.advance(edit self, course: Course) -> Instant? {
     found = @first_events(course, piece)
     @move_to(course, piece, found)
   } catch Blocked(blocked) {
-    fail Stopped { time, cause: blocked }
+    fail Stopped { time, cause: :obstacle(blocked) }
   }
 }
 
@@ -100,7 +101,7 @@ pub fn Watch.resume(edit self, instant: Instant, after: Point, flight: Flight) {
       })
     }
   } catch Blocked(blocked) {
-    fail Stopped { time, cause: blocked }
+    fail Stopped { time, cause: :obstacle(blocked) }
   }
 }
 
@@ -159,7 +160,7 @@ pub fn Watch.check_rebounds(self, instant: Instant, passed: Expansion, flight: F
       }
     }
   } catch Blocked(blocked) {
-    fail Stopped { time, cause: blocked }
+    fail Stopped { time, cause: :obstacle(blocked) }
   }
 }
 
@@ -228,7 +229,7 @@ fn Watch.next_piece(edit self, course: Course) -> Piece {
     if end == nearest {
       // There's a singular point within a few floats. Reading across them usually finds its line.
       _ = @read(course.instant(@time, floats: step.margin))
-      fail Stopped { time: @time, cause: none }
+      fail Stopped { time: @time, cause: :shrunken_steps }
     }
 
     length /= 2.0
