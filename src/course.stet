@@ -3,10 +3,11 @@
 // own series, while the variables keep to the step's. A fixed step's equations are followed in the
 // same way.
 import ./enclosure { Enclosure }
+import ./expansion { Expansion, float_size, slope_at, to_float, total_size, value_at }
 import ./point { Estimate, Point, Reading, Side }
+import ./rounding { margin, noise_in }
 import ./routine { Excerpt, Routine }
 import ./series
-import ./step { Expansion, total_size, value_at }
 
 // Conditions are followed to the last bit at any tolerance, which a lower order would make slow.
 const least_order = 20
@@ -36,7 +37,7 @@ pub fn Course.instant(self, time: F64, floats: F64 = 1.0) -> Point {
   var blurred = @point(time)
   blurred.time.drift = floats * point.rounded_time(time).drift
   for at, terms in @variables() {
-    blurred.state[at].drift = step.slope_at(terms, time - @start.time) * blurred.time.drift
+    blurred.state[at].drift = slope_at(terms, time - @start.time) * blurred.time.drift
   }
 
   blurred
@@ -54,12 +55,12 @@ pub data Outlook {
 pub fn Course.outlooks(self, from: F64, to: F64) -> List<Outlook>? {
   routine = @excerpt.routine
   here = @piece(from, to)
-  (known, first, last) = (here.known, here.noise, @rounding(to))
+  (known, first, last) = (here.known, here.noise, @noise_at(to))
   enclosures = try enclosure.enclose(routine, here, 1.0, F64.epsilon())
   @excerpt.terms.map(term => match term {
     :constant(_) => Outlook { avoids_zero: false, is_monotonic: true, change: 0.0, unseen: 0.0 }
     :scaled(factor, a) => {
-      Outlook(step.float_size(factor), known[a], enclosures[a], max(first[a], last[a]))
+      Outlook(float_size(factor), known[a], enclosures[a], max(first[a], last[a]))
     }
   })
 }
@@ -67,16 +68,16 @@ pub fn Course.outlooks(self, from: F64, to: F64) -> List<Outlook>? {
 // Expands the excerpt about `from`, in a unit of time that takes it to `to`.
 pub fn Course.piece(self, from: F64, to: F64) -> Expansion {
   known = @expand(from, to - from, max(@start.known[0].size - 1, least_order))
-  Expansion { time: from, known, noise: @rounding(from) }
+  Expansion { time: from, known, noise: @noise_at(from) }
 }
 
 // Returns just enough coefficients for each series' slope and bend, in this unit of time.
 pub fn Course.sample(self, time: F64, unit: F64) -> Expansion {
-  Expansion { time, known: @expand(time, unit, 2), noise: @rounding(time) }
+  Expansion { time, known: @expand(time, unit, 2), noise: @noise_at(time) }
 }
 
 // Returns the rounding in each series as an enclosure counts it, with the time's own.
-fn Course.rounding(self, time: F64) -> List<F64> {
+fn Course.noise_at(self, time: F64) -> List<F64> {
   rounded = Point {
     ..@point(time),
     time: Estimate { value: time, noise: point.float_spacing(time) },
@@ -88,7 +89,7 @@ fn Course.rounding(self, time: F64) -> List<F64> {
 // Returns a condition's slope along the step's series.
 pub fn Course.slope(self, at: Size, time: F64) -> F64 {
   :scaled(factor, a) = @excerpt.terms[at] else return 0.0
-  step.to_float(factor) * @expand(time, 1.0, 1)[a][1]
+  to_float(factor) * @expand(time, 1.0, 1)[a][1]
 }
 
 // The side that a condition is moving toward as time increases. It's sure if the flight's own error
@@ -102,7 +103,7 @@ pub fn Course.heading(self, routine: Routine, at: Size, now: Point, noise: F64) 
   side = try Reading { value: slope }.side()
 
   // By the time that the slope has taken it well clear, what's unsure in the rates mustn't have.
-  duration = step.margin * noise / slope.abs()
+  duration = margin * noise / slope.abs()
   if not (@noise_after(routine, at, now, @start.noise, duration) <= 2.0 * noise) { return none }
   errors = now.estimates(routine).map(estimate => estimate.error)
   Heading { side, is_sure: @noise_after(routine, at, now, errors, duration) <= 2.0 * noise }
@@ -121,11 +122,11 @@ fn Course.noise_after(
   var later = @point(now.time.value)
   later.time.noise = F64.epsilon() * duration
   for position, variable in routine.variables {
-    later.state[position].noise += step.noise_in(variable.rate, noise) * duration
+    later.state[position].noise += noise_in(variable.rate, noise) * duration
   }
 
   later_noise = later.estimates(@excerpt.routine).map(estimate => estimate.noise)
-  step.noise_in(@excerpt.terms[at], later_noise)
+  noise_in(@excerpt.terms[at], later_noise)
 }
 
 // Expands the conditions about `time`, with `unit` as the unit of time. If that's the length of a
@@ -161,7 +162,7 @@ fn Outlook.new(factor: F64, terms: [F64], enclosure: Enclosure, noise: F64) -> O
   // A series can round far more than the piece's ends do. Seen from afar, sqrt(3 + u^2) has lost
   // its 3, and its series runs straight on through 0.
   error = enclosure.error
-  excess = if error.ordinary <= step.margin * noise { 0.0 } else { error.ordinary }
+  excess = if error.ordinary <= margin * noise { 0.0 } else { error.ordinary }
   Outlook {
     avoids_zero: enclosure.values.smallest_size() > 0.0,
     is_monotonic: 2.0 * change_of_slope < terms[1].abs(),

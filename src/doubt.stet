@@ -1,8 +1,9 @@
 // Keeps count of a flight's own error, which adds up over its steps. A swing that's no larger may
 // not be real, as when a circular orbit has become slightly oval.
+import ./expansion { Expansion, total_size }
 import ./point { Point, variable_rounding }
+import ./rounding { noise_in }
 import ./routine { Routine }
-import ./step { Expansion }
 
 // A rough flight's error is counted up to this share of a variable's size. It would otherwise grow
 // until it hid every event.
@@ -22,13 +23,13 @@ pub fn Doubt.new(routine: Routine) -> Doubt {
 // Counts a step from `start`. It rounds each variable that it moves, and its series may be short of
 // the truth by as much as the tolerance.
 pub fn Doubt.add_step(edit self, start: Expansion, length: F64, tolerance: F64) {
-  noise = step.rounding_noise(@routine, start.known, (at, worst) => {
+  noise = rounding.noise(@routine, start.known, (at, worst) => {
     if @routine.operations[at] is :time { 0.0 } else { worst }
   })
 
   for at, variable in @routine.variables {
     terms = start.known[at]
-    @rate_noise[at] = step.noise_in(variable.rate, noise)
+    @rate_noise[at] = noise_in(variable.rate, noise)
     if terms[1..].all(term => term == 0.0) { continue }
     truncation = share_of_last_terms(terms, length).min_ignoring_nan(tolerance)
     added = max(truncation / variable_rounding, 1.0)
@@ -39,7 +40,7 @@ pub fn Doubt.add_step(edit self, start: Expansion, length: F64, tolerance: F64) 
 // It takes the last two, since one may be 0 by symmetry.
 fn share_of_last_terms(terms: [F64], length: F64) -> F64 {
   first = terms.size - 2
-  step.total_size(terms[first..], length) * length.powi(first) / step.total_size(terms, length)
+  total_size(terms[first..], length) * length.powi(first) / total_size(terms, length)
 }
 
 // Gives each variable its error, at a point that's this long after the latest step's start.

@@ -4,9 +4,10 @@
 // A quantity is bounded in two ways, and each mends the other. Its series with a bound on the error
 // (a Taylor model) sees that x^2 + y^2 is steady in an orbit, and interval arithmetic sees that
 // exp(-t^2) is tiny even where its series is useless.
+import ./expansion { Expansion, to_float }
 import ./interval { Interval, everything }
+import ./rounding { margin }
 import ./routine { Operation, Routine }
-import ./step { Expansion, margin, to_float }
 
 // A bound on how far a quantity is from its series, split by where the difference arose.
 pub data Error {
@@ -75,11 +76,10 @@ pub fn enclose(routine: Routine, here: Expansion, h: F64, tolerance: F64) -> Lis
 
     // If a step moves a quantity no more than rounding does, a shorter one may not move it at all.
     is_blurred = span.high - span.low + truncation <= margin * here.noise[at]
-    rounding = F64.epsilon() * size
     error = outcome.inherited
       .map(part => part.min_ignoring_nan(most))
       .plus(classified(truncation, operation, size, tolerance, is_blurred))
-      .plus(Error { ordinary: rounding })
+      .plus(Error { ordinary: F64.epsilon() * size })
 
     values = span.widened(error.total()).overlap(outcome.values)
     enclosures.push(Enclosure { values, size, error })

@@ -1,8 +1,10 @@
 // Steps a routine through time, forward or backward.
+import ./accuracy { Accuracy }
+import ./expansion { Expansion }
 import ./resolution
 import ./routine { Routine }
 import ./series { Blocked }
-import ./step { Accuracy, Expansion }
+import ./step
 import ./stopped { Cause, Stopped }
 
 // A step may overflow, or need terms that have underflowed, just because it was too long. If that
@@ -53,10 +55,11 @@ pub fn Flight.advance(edit self, end: F64) -> Expansion {
   }
 
   remaining = (end - time).abs()
-  var length = min(min(@here.proposed_length(@routine, @accuracy), remaining), F64.max_value())
+  var length =
+    min(min(step.proposed_length(@here, @routine, @accuracy), remaining), F64.max_value())
 
   // Lengths that are far too long would otherwise all be tried again at every step.
-  if @here.has_underflowed(@routine, @last_length) {
+  if step.has_underflowed(@here, @routine, @last_length) {
     while length > 4.0 * @last_length { length /= 2.0 }
   }
 
@@ -88,8 +91,8 @@ pub fn Flight.advance(edit self, end: F64) -> Expansion {
 // Returns the expansion at `time`, or none if one step can't be trusted to get there.
 fn Flight.attempt(self, time: F64) -> Expansion? {
   h = time - @here.time
-  if not @here.is_regular_for(@routine, @accuracy, h.abs()) { return none }
-  if not @here.foresees(@routine, @accuracy, h) { return none }
+  if not step.is_regular_for(@here, @routine, @accuracy, h.abs()) { return none }
+  if not step.foresees(@here, @routine, @accuracy, h) { return none }
   next = Expansion(@routine, time, @here.state_at(@routine, time), @accuracy.order)
-  if @here.leads_to(next, @routine, @accuracy) { next } else { none }
+  if step.leads_to(@here, next, @routine, @accuracy) { next } else { none }
 }

@@ -48,7 +48,8 @@ test "an orbit keeps to Kepler's equation" (percent: Percent, angle: Angle) {
 }
 
 test "a low order or a loose tolerance is less accurate, but no worse than it says" {
-  (order, tolerance) = each((u32(2), 1e-4), (u32(5), 1e-6), (step.best_order(1e-9), 1e-9))
+  (order, tolerance) =
+    each((u32(2), 1e-4), (u32(5), 1e-6), (Accuracy.for_tolerance(1e-9).order, 1e-9))
   arrival = fly(spring, 10.0, Accuracy { order, tolerance })
   expect is_close(arrival.state[0], 10.0.sin(), tolerance * F64(arrival.steps))
 }
@@ -106,7 +107,7 @@ test "a flight is as accurate in any units, and from any epoch" (
 ) {
   motion = each(Motion.all)
   tolerance = if is_rough { 1e-7 } else { 1e-16 }
-  accuracy = Accuracy { order: step.best_order(tolerance), tolerance }
+  accuracy = Accuracy.for_tolerance(tolerance)
   time = 1.0.ldexp(time_bits)
   start = if starts_late { 8e8 * time } else { 0.0 }
   got = motion.in_units(10.0.powi(size_power), time, start, accuracy)

@@ -2,9 +2,10 @@
 // a higher order would cure, or a force that only grows, fades or swings. A pulse is a crest that's
 // much briefer than the step, that even the pieces' high order can't follow from the step's start,
 // and that matters to a variable.
+import ./expansion { Expansion, total_size, value_at }
 import ./resolution { Quantity }
+import ./rounding { margin, noise_in }
 import ./routine { Operation, Routine }
-import ./step { Expansion, margin, noise_in, value_at }
 
 // A crest is brief if the step is more than `widths` times its width, as in exp(-(t / width)^2),
 // and it's more than `contrast` times the quantity's mean size. Mild ones are part of any orbit.
@@ -140,14 +141,14 @@ fn Lookout.matters(
   is_own_pulse: Bool,
 ) -> Bool {
   length = (sample.time - @first.time).abs()
-  spread = step.rounding_noise(routine, sample.known, (at, worst) => {
+  spread = rounding.noise(routine, sample.known, (at, worst) => {
     if at == series { @errors[at] } else { worst }
   })
 
   flanks = @from_flanks(routine, sample)
   for at, variable in routine.variables {
     effect = noise_in(variable.rate, spread)
-    size = step.total_size(@first.known[at][..2], length / @unit.abs())
+    size = total_size(@first.known[at][..2], length / @unit.abs())
     if effect > margin * noise_in(variable.rate, sample.noise)
         and effect * length > margin * F64.epsilon() * size
         and (is_own_pulse or not (effect < margin * noise_in(variable.rate, flanks))) {
@@ -161,7 +162,7 @@ fn Lookout.matters(
 // Returns how much far flanks may have added to each series, so far in the step.
 fn Lookout.from_flanks(self, routine: Routine, sample: Expansion) -> List<F64> {
   peaks: List<List<F64>> = @profiles.map(profile => [profile.peak])
-  step.rounding_noise(routine, peaks, (at, worst) => {
+  rounding.noise(routine, peaks, (at, worst) => {
     if @is_far_flank(routine, sample, at) { @profiles[at].peak } else { worst }
   })
 }

@@ -3,13 +3,13 @@ import cli
 import io
 import scan
 import system
+import ./accuracy { Accuracy, Order, Tolerance }
 import ./constant { Constant }
 import ./fraction { Fraction }
 import ./model { Mistake, Model }
 import ./python
 import ./report
 import ./series { Blocked }
-import ./step { Accuracy, Order, Tolerance }
 import ./stopped { Stopped }
 
 // Turns equations of motion into recurrences for their Taylor coefficients.
@@ -76,7 +76,7 @@ fn itinerary(loaded: Model, options: FlyOptions) -> report.Itinerary {
     fail Misuse { message: "the flight's end is too large for floating point" }
   }
 
-  order = options.order else step.best_order(options.tolerance)
+  order = options.order else Accuracy.for_tolerance(options.tolerance).order
   report.Itinerary {
     end,
     interval: read_duration("--every", options.interval),

@@ -1,13 +1,14 @@
 // Flies just ahead of a fixed step's flight, with steps that it chooses, to find where the solution
 // ends. A step's series are finite everywhere, so they'd run on past t = 1 for x' = x^2 from 1.
+import ./accuracy { Accuracy }
 import ./course { Course }
 import ./event { Event }
+import ./expansion { Expansion }
 import ./flight { Flight }
 import ./model { Model }
 import ./point { Point }
 import ./routine { Routine }
 import ./schedule { Schedule }
-import ./step { Accuracy, Expansion }
 import ./stopped { Cause, Stopped }
 import ./watch { Instant, Watch }
 

@@ -1,9 +1,9 @@
 // Works out conditions and new values at one moment, with the rounding that there may be in each.
 import ./constant { Constant }
+import ./rounding
 import ./routine { Excerpt, Routine }
 import ./scalar { Obstacle }
 import ./series { Blocked }
-import ./step
 
 pub type Side = below | above
 
@@ -98,7 +98,7 @@ pub fn Point.estimates(self, routine: Routine) -> List<Estimate> {
 
 // Bounds how far each series' value is moved, if the time and the variables are off by this much.
 fn Point.spread(self, routine: Routine, known: [List<F64>], off: fn(Estimate) -> F64) -> List<F64> {
-  step.rounding_noise(routine, known, (at, worst) => {
+  rounding.noise(routine, known, (at, worst) => {
     // Below the smallest normal float, rounding no longer shrinks with the value.
     F64.smallest_normal() + match routine.operations[at] {
       :variable(_) => off(@state[at])

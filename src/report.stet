@@ -1,6 +1,8 @@
 // The text of the program's results.
+import ./accuracy { Accuracy }
 import ./constant { Constant }
 import ./course { Course }
+import ./expansion { Expansion }
 import ./flight { Flight }
 import ./model { Model }
 import ./pilot { Pilot }
@@ -10,7 +12,6 @@ import ./scalar { Scalar }
 import ./schedule { Schedule }
 import ./scout { Scout }
 import ./solution
-import ./step { Accuracy, Expansion }
 import ./stopped { Stopped }
 import ./watch { Instant, Watch }
 

@@ -1,7 +1,8 @@
 // Finds a pulse that floats can't resolve. A shorter step doesn't help there: the pulse's place is
 // rounded at each step, and a step that's short enough doesn't move the state at all.
+import ./expansion { Expansion, float_size, to_float, value_at }
+import ./rounding { margin }
 import ./routine { Operation, Routine }
-import ./step { Expansion, float_size, margin }
 
 // The relative error that rounding may make in a pulse.
 const max_blur = 1e-7
@@ -24,7 +25,7 @@ pub fn exponent(operation: Operation, point: Expansion, noise: [F64]) -> Quantit
   match operation {
     :exponential(a) => Quantity(point, noise, a)
     :power(a, p) if is_exponential(operation) => {
-      Quantity(point, noise, a).logarithm() * step.to_float(p)
+      Quantity(point, noise, a).logarithm() * to_float(p)
     }
     else => none
   }
@@ -36,10 +37,10 @@ pub fn blurred_series(routine: Routine, here: Expansion, next: Expansion) -> Siz
   if first_blurred(routine, next, next.noise) is none { return none }
 
   h = next.time - here.time
-  noise = step.rounding_noise(routine, next.known, (at, worst) => match routine.operations[at] {
+  noise = rounding.noise(routine, next.known, (at, worst) => match routine.operations[at] {
     :time => exact_share * worst
     :variable(_) => {
-      change = step.value_at(here.known[at][1..], h) * h
+      change = value_at(here.known[at][1..], h) * h
       max((next.known[at][0] - here.known[at][0] - change).abs(), exact_share * worst)
     }
 

@@ -3,11 +3,12 @@
 // it a piece at a time, and its rows and events are only dealt with as far as the scout has got.
 import ./course { Course }
 import ./enclosure
+import ./expansion { Expansion, float_size, total_size }
 import ./lookout { Lookout }
 import ./pilot { Pilot }
 import ./routine { Routine }
 import ./schedule
-import ./step { Expansion }
+import ./step
 import ./stopped { Cause, Stopped }
 
 // A higher order allows longer pieces, which need more samples for a crest to show.
@@ -86,11 +87,11 @@ fn hides_nothing(routine: Routine, piece: Expansion, h: F64) -> Bool {
   enclosures = enclosure.enclose(routine, piece, 1.0, F64.epsilon()) else return false
   for at, variable in routine.variables {
     :scaled(factor, a) = variable.rate else continue
-    missed = enclosures[a].error.times(step.float_size(factor)).times(h.abs())
+    missed = enclosures[a].error.times(float_size(factor)).times(h.abs())
 
     // An event may end the step early, so a size that the variable only grows to doesn't count.
-    size = step.total_size(piece.known[at][..2], 1.0)
-    if not piece.can_overlook(missed, size, F64.epsilon(), h) { return false }
+    size = total_size(piece.known[at][..2], 1.0)
+    if not step.can_overlook(piece, missed, size, F64.epsilon(), h) { return false }
   }
 
   true

@@ -56,7 +56,7 @@ test "every row has felt the pulses before it, to the accuracy of its own value"
   digits: Digits,
 ) {
   tolerance = 10.0.powi(-digits)
-  accuracy = Accuracy { order: each(best_order(tolerance), 20, 40), tolerance }
+  accuracy = Accuracy { order: each(Accuracy.for_tolerance(tolerance).order, 20, 40), tolerance }
   text = growth.definition() + each("", "event e when x crosses -1")
   x = row_at("1.1", text, growth.end(), accuracy)[1]
   expect (x / (1.1.powi(growth.power) + growth.share())).is_near(1.0, 1e3 * tolerance)

@@ -1,8 +1,8 @@
 // Helpers for tests that fly whole models, and read the printed table.
+import ./accuracy { Accuracy }
 import ./constant { Constant }
 import ./model
 import ./report { Itinerary }
-import ./step { Accuracy }
 
 pub data Row { time: F64, state: List<F64>, note: Text }
 

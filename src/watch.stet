@@ -5,11 +5,12 @@
 import ./course { Course, Heading }
 import ./doubt { Doubt }
 import ./event { Event, Events }
+import ./expansion { Expansion }
 import ./flight { Flight }
 import ./point { Point, Reading, Side }
+import ./rounding { margin }
 import ./routine { Routine }
 import ./series { Blocked }
-import ./step { Expansion }
 import ./stopped { Stopped }
 import ./track { Track }
 
@@ -228,7 +229,7 @@ fn Watch.next_piece(edit self, course: Course) -> Piece {
 
     if end == nearest {
       // There's a singular point within a few floats. Reading across them usually finds its line.
-      _ = @read(course.instant(@time, floats: step.margin))
+      _ = @read(course.instant(@time, floats: margin))
       fail Stopped { time: @time, cause: :shrunken_steps }
     }
 

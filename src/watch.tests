@@ -1,7 +1,7 @@
 // These tests fly whole models, and read the events from the printed table.
 import math { pi }
+import ./accuracy { Accuracy }
 import ./model
-import ./step { Accuracy }
 import ./tables { Table, fly, fly_fixed }
 
 // Returns the times of a flight's events, and expects it to end well.
@@ -477,10 +477,7 @@ type ShortStep = Int where 1 <= it <= 4
 fn Stepping.fly(self, text: Str, turns: Int, radian: F64) -> Table {
   end = (2.0 * pi * F64(turns) + 1.0) * radian
   match self {
-    :chosen(digits) => {
-      tolerance = 10.0.powi(-digits)
-      fly(text, end, none, Accuracy { order: step.best_order(tolerance), tolerance })
-    }
+    :chosen(digits) => fly(text, end, none, Accuracy.for_tolerance(10.0.powi(-digits)))
     :fixed(tenths) => fly_fixed(text, end, "{radian.abs()} * {tenths} / 10", 20)
   }
 }
@@ -553,8 +550,7 @@ test "a bounce that's smaller than a flight's own error stays above its floor" (
   restitution = each("{percent} / 100", "{percent} / 1e5")
   text = "h'' = -2 - h' / 2\nh(0) = 1\nh'(0) = 0\n"
     + "event e when h falls to {floor} set h' = {speed} - (h' - {speed}) * {restitution}"
-  tolerance = 10.0.powi(-digits)
-  flown = fly(text, 100.0, none, Accuracy { order: step.best_order(tolerance), tolerance })
+  flown = fly(text, 100.0, none, Accuracy.for_tolerance(10.0.powi(-digits)))
   expect flown.failure is some(message) and message.contains("crowds together")
 }
 
@@ -562,8 +558,7 @@ test "events that put each other ever nearer to B aren't lost in the flight's ow
   text = "x' = ln(0.1 + (t / (2 + y^2))^2) - y\ny' = x - y^3\nx(0) = 0\ny(0) = 1\n"
     + "event e when t / (2 + x^2) crosses y - 0.3 set x = -x\n"
     + "event f when x^3 falls to 1.5 set x = -x"
-  tolerance = each(1e-10, 1e-16)
-  flown = fly(text, 8.0, none, Accuracy { order: step.best_order(tolerance), tolerance })
+  flown = fly(text, 8.0, none, Accuracy.for_tolerance(each(1e-10, 1e-16)))
   expect flown.failure is some(message) and message.contains("crowds together")
 }
 
