@@ -1,6 +1,7 @@
 // Steps a routine through time, forward or backward.
 import ./accuracy { Accuracy }
 import ./expansion { Expansion }
+import ./foresight
 import ./resolution
 import ./routine { Routine }
 import ./series { Blocked }
@@ -92,7 +93,10 @@ pub fn Flight.advance(edit self, end: F64) -> Expansion {
 fn Flight.attempt(self, time: F64) -> Expansion? {
   h = time - @here.time
   if not step.is_regular_for(@here, @routine, @accuracy, h.abs()) { return none }
-  if not step.foresees(@here, @routine, @accuracy, h) { return none }
+  if not foresight.foresees_step(@here, @routine, @accuracy.reachable_tolerance(), h) {
+    return none
+  }
+
   next = Expansion(@routine, time, @here.state_at(@routine, time), @accuracy.order)
   if step.leads_to(@here, next, @routine, @accuracy) { next } else { none }
 }

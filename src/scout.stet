@@ -2,13 +2,10 @@
 // wanted, but it mustn't pass a singular point or miss a pulse. So the equations are followed along
 // it a piece at a time, and its rows and events are only dealt with as far as the scout has got.
 import ./course { Course }
-import ./enclosure
-import ./expansion { Expansion, float_size, total_size }
+import ./foresight
 import ./lookout { Lookout }
 import ./pilot { Pilot }
-import ./routine { Routine }
 import ./schedule
-import ./step
 import ./stopped { Cause, Stopped }
 
 // A higher order allows longer pieces, which need more samples for a crest to show.
@@ -57,7 +54,7 @@ fn Scout.try_piece(edit self, end: F64) -> Cause? {
   (excerpt, h) = (@course.excerpt, end - @time)
   _ = @course.point(end).work_out(excerpt)
   piece = @course.piece(@time, end)
-  if not hides_nothing(excerpt.routine, piece, h) { return :singular_point_in_step }
+  if not foresight.foresees_piece(piece, excerpt.routine, h) { return :singular_point_in_step }
 
   // If one piece follows the whole step, the step has only the error of its order.
   if @time != @course.start.time or end != @course.end {
@@ -80,19 +77,4 @@ fn Scout.try_piece(edit self, end: F64) -> Cause? {
 
   (@followed, @piece_length, @longest_piece) = (end, h.abs(), max(h.abs(), @longest_piece))
   none
-}
-
-// Says whether a piece is sure to have no force or singular point in it that its series miss.
-fn hides_nothing(routine: Routine, piece: Expansion, h: F64) -> Bool {
-  enclosures = enclosure.enclose(routine, piece, 1.0, F64.epsilon()) else return false
-  for at, variable in routine.variables {
-    :scaled(factor, a) = variable.rate else continue
-    missed = enclosures[a].error.times(float_size(factor)).times(h.abs())
-
-    // An event may end the step early, so a size that the variable only grows to doesn't count.
-    size = total_size(piece.known[at][..2], 1.0)
-    if not step.can_overlook(piece, missed, size, F64.epsilon(), h) { return false }
-  }
-
-  true
 }

@@ -2,14 +2,15 @@
 // the step is tested, since those terms can mislead: at t = 0, they're all 0 for x' = t^30. It's
 // tested all along its length as well as at its end, since a pulse can be 0 at both ends.
 import ./accuracy { Accuracy }
-import ./enclosure { Enclosure, Error }
-import ./expansion { Expansion, float_size, slope_at, total_size }
+import ./expansion { Expansion, slope_at, total_size }
+import ./foresight { tiny }
 import ./rounding { margin, noise_in }
 import ./routine { Routine }
 import ./series { Blocked }
 
-// Below this a variable may lose digits, so that one which dies away can be flown on.
-const tiny = 1e-100
+// A series that ends in zeros is either a polynomial or has underflowed. It's taken to have
+// underflowed if its last other term is tiny even beside a tiny variable.
+const dwindled_term = tiny * tiny
 
 // With no more terms than this, a variable needs so many steps that their errors spoil its digits.
 const least_terms = 3
@@ -21,7 +22,7 @@ pub fn has_underflowed(here: Expansion, routine: Routine, length: F64) -> Bool {
     terms.last() == 0.0
       and terms[1].abs() * length > F64.epsilon() * max(terms[0].abs(), tiny)
       and terms.last_where(term => term != 0.0) is some(last)
-      and last.abs() < tiny * tiny
+      and last.abs() < dwindled_term
   })
 }
 
@@ -75,79 +76,6 @@ pub fn is_regular_for(here: Expansion, routine: Routine, accuracy: Accuracy, len
   })
 }
 
-// A smaller variable's error is judged as if it had this size. A flat start, as in x' = t^30, is
-// all of a variable that starts at 0, however short the step. So steps shrink until it's tiny, or
-// until they're about as short as the clock can tell, and then an error is judged beside 1.
-fn least_size(here: Expansion, h: F64) -> F64 {
-  if h.abs() <= margin * F64.epsilon() * here.time.abs() { 1.0 } else { tiny }
-}
-
-// Says whether a step of h is sure to have no force or singular point in it that the series miss.
-pub fn foresees(here: Expansion, routine: Routine, accuracy: Accuracy, h: F64) -> Bool {
-  tolerance = accuracy.reachable_tolerance()
-  enclosures = enclosure.enclose(routine, here, h, tolerance) else return false
-  for at, variable in routine.variables {
-    :scaled(factor, a) = variable.rate else continue
-    missed = enclosures[a].error.times(float_size(factor)).times(h.abs())
-    if not can_overlook(here, missed, enclosures[at].size, tolerance, h) { return false }
-  }
-
-  foresees_early(here, routine, enclosures, tolerance, h)
-}
-
-// A pulse is judged by the variable's own size alone, so that even the weakest is felt.
-pub fn can_overlook(here: Expansion, missed: Error, size: F64, tolerance: F64, h: F64) -> Bool {
-  allowed = margin * tolerance
-  missed.hidden <= allowed * size and missed.flat <= allowed * max(size, least_size(here, h))
-}
-
-// Says whether the step's early parts, which may have a row or an event, hide nothing either. A
-// pulse there is lost in the size that a variable such as t^4 only gets to later.
-fn foresees_early(
-  here: Expansion,
-  routine: Routine,
-  take enclosures: List<Enclosure>,
-  tolerance: F64,
-  h: F64,
-) -> Bool {
-  // A bound on a pulse's effect grows in step with the time. So if it's small beside a variable's
-  // value and slope, it's small in every earlier part too.
-  var part = h
-  while here.time + part / 2.0 != here.time
-      and not foresees_late_half(here, routine, enclosures, tolerance, part, term_count: 2) {
-    term_count = here.known[0].size
-    if not foresees_late_half(here, routine, enclosures, tolerance, part, term_count) {
-      enclosures = enclosure.enclose(routine, here, part, tolerance) else return false
-      if not foresees_late_half(here, routine, enclosures, tolerance, part, term_count) {
-        return false
-      }
-    }
-
-    part /= 2.0
-  }
-
-  true
-}
-
-// Judges what may be hidden up to h by the size that each variable's first terms have at h / 2.
-fn foresees_late_half(
-  here: Expansion,
-  routine: Routine,
-  enclosures: [Enclosure],
-  tolerance: F64,
-  h: F64,
-  term_count: Size,
-) -> Bool {
-  for at, variable in routine.variables {
-    :scaled(factor, a) = variable.rate else continue
-    hidden = enclosures[a].error.hidden * float_size(factor) * h.abs()
-    size = max(total_size(here.known[at][..term_count], h.abs() / 2.0), tiny)
-    if hidden > margin * margin * tolerance * size { return false }
-  }
-
-  true
-}
-
 // Says whether the step from here to `next` was accurate. Each variable's series has to arrive with
 // the slope that its equation gives there, and without losing digits to terms that cancel. It fails
 // if one goes astray because underflow has left it too few terms.
@@ -165,7 +93,7 @@ pub fn leads_to(here: Expansion, next: Expansion, routine: Routine, accuracy: Ac
 
   for at, variable in routine.variables {
     terms = here.known[at]
-    size = max(max(terms[0].abs(), next.known[at][0].abs()), least_size(here, h))
+    size = max(max(terms[0].abs(), next.known[at][0].abs()), foresight.least_size(here.time, h))
     allowed = margin * tolerance * size
     rounding_error = F64.epsilon() * total_size(terms, h.abs())
 

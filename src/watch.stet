@@ -8,7 +8,6 @@ import ./event { Event, Events }
 import ./expansion { Expansion }
 import ./flight { Flight }
 import ./point { Point, Reading, Side }
-import ./rounding { margin }
 import ./routine { Routine }
 import ./series { Blocked }
 import ./stopped { Stopped }
@@ -19,6 +18,9 @@ const overreach = 1.0 / 64.0
 
 // A look ahead goes no further than this many pieces, so that it doesn't leap over another pulse.
 const pieces_ahead = 1024.0
+
+// A piece that can't be followed to the next float has a singular point within about this many.
+const singular_floats = 16.0
 
 pub type Watch {
   pub readonly events: read Events,
@@ -228,8 +230,8 @@ fn Watch.next_piece(edit self, course: Course) -> Piece {
     }
 
     if end == nearest {
-      // There's a singular point within a few floats. Reading across them usually finds its line.
-      _ = @read(course.instant(@time, floats: margin))
+      // Reading across the singular point usually finds its line.
+      _ = @read(course.instant(@time, floats: singular_floats))
       fail Stopped { time: @time, cause: :shrunken_steps }
     }
 
