@@ -78,7 +78,7 @@ pub fn Lookout.note(edit self, routine: Routine, sample: Expansion, unit: F64) {
   for at, operation in routine.operations {
     own = Quantity(sample, sample.noise, at)
     @profiles[at].note(own.value.abs(), own.logarithm(), unit, elapsed)
-    if operation is :quotient(_, a) | :sqrt(a) | :power(a, _) | :logarithm(a) {
+    if operation.nonzero_operand() is some(a) {
       argument = Quantity(sample, sample.noise, a)
       @dips[at].note(1.0 / argument.value.abs(), argument.logarithm() * -1.0, unit, elapsed)
     }

@@ -111,16 +111,11 @@ fn Point.spread(self, routine: Routine, known: [List<F64>], off: fn(Estimate) ->
 // As in an equation, a divisor or an argument that's lost in rounding counts as 0.
 fn check_is_defined(routine: Routine, estimates: [Estimate]) {
   for at, operation in routine.operations {
-    (argument, obstacle) = match operation {
-      :quotient(_, a) => (a, Obstacle.zero_divisor)
-      :power(a, exponent) if exponent.is_negative() => (a, Obstacle.zero_divisor)
-      :sqrt(a) | :power(a, _) | :logarithm(a) => (a, Obstacle.not_positive)
-      else => continue
-    }
-
-    if estimates[argument].reading().side() is none {
-      fail Blocked { line: routine.lines[at], obstacle }
-    }
+    a = operation.nonzero_operand() else continue
+    if estimates[a].reading().side() is not none { continue }
+    divides = operation is :quotient(_, _) or (operation is :power(_, p) and p.is_negative())
+    obstacle: Obstacle = if divides { :zero_divisor } else { :not_positive }
+    fail Blocked { line: routine.lines[at], obstacle }
   }
 }
 

@@ -240,6 +240,16 @@ pub fn Operation.operands(self) -> List<Size> {
   }
 }
 
+// Returns the operand that has to stay away from 0: a divisor, or the argument of a root, a power
+// or a logarithm.
+pub fn Operation.nonzero_operand(self) -> Size? {
+  match self {
+    :variable(_) | :time | :shift(_, _) | :scale(_, _) | :sum(_, _) | :difference(_, _) => none
+    :square(_) | :product(_, _) | :sine(_) | :cosine(_) | :exponential(_) => none
+    :quotient(_, a) | :sqrt(a) | :power(a, _) | :logarithm(a) => a
+  }
+}
+
 fn Operation.has_rounded_part(self, is_rounded: [Bool]) -> Bool {
   match self {
     :variable(_) | :time => false

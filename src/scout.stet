@@ -3,6 +3,7 @@
 // it a piece at a time, and its rows and events are only dealt with as far as the scout has got.
 import ./course { Course }
 import ./foresight
+import ./halving { Halving }
 import ./lookout { Lookout }
 import ./pilot { Pilot }
 import ./schedule
@@ -36,16 +37,10 @@ pub fn Scout.advance(edit self, edit flying_ahead: Pilot?) {
 
 // The pieces close in on an obstacle, so any event that's short of it comes first.
 fn Scout.follow_piece(edit self) {
-  (time, step_end) = (@time, @course.end)
-  (nearest, remaining) = (time.nextafter(step_end), (step_end - time).abs())
-  var length = min(min(2.0 * @piece_length, remaining), F64.max_value())
-  loop {
-    proposed = if length == remaining { step_end } else { time + length.copysign(step_end - time) }
-    end = if proposed == time { nearest } else { proposed }
-    obstacle = @try_piece(end) catch blocked { Cause.obstacle_in_step(blocked) }
+  for trial in Halving(@time, @course.end, @piece_length) {
+    obstacle = @try_piece(trial.end) catch blocked { Cause.obstacle_in_step(blocked) }
     cause = obstacle else return
-    if end == nearest { fail Stopped { time, cause } }
-    length /= 2.0
+    if trial.is_shortest { fail Stopped { time: @time, cause } }
   }
 }
 

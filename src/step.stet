@@ -63,16 +63,13 @@ fn relative_radius(terms: [F64], k: Int) -> F64 {
 // 0 for this long. A series can run smoothly through such a point, and be the wrong function
 // beyond.
 pub fn is_regular_for(here: Expansion, routine: Routine, accuracy: Accuracy, length: F64) -> Bool {
-  routine.operations.all(operation => match operation {
-    :quotient(_, a) | :sqrt(a) | :power(a, _) | :logarithm(a) => {
-      gap = here.known[a][0].abs()
+  routine.operations.all(operation => {
+    a = operation.nonzero_operand() else return true
+    gap = here.known[a][0].abs()
 
-      // If a step's share of the gap were lost in rounding, time would go on and the state
-      // wouldn't.
-      is_resolved = gap * accuracy.share_of_radius() > 2.0 * here.noise[a]
-      is_resolved and total_size(here.known[a][1..], length) * length < gap
-    }
-    else => true
+    // If a step's share of the gap were lost in rounding, time would go on and the state wouldn't.
+    is_resolved = gap * accuracy.share_of_radius() > 2.0 * here.noise[a]
+    is_resolved and total_size(here.known[a][1..], length) * length < gap
   })
 }
 

@@ -7,6 +7,7 @@ import ./doubt { Doubt }
 import ./event { Event, Events }
 import ./expansion { Expansion }
 import ./flight { Flight }
+import ./halving { Halving, Trial }
 import ./point { Point, Reading, Side }
 import ./routine { Routine }
 import ./series { Blocked }
@@ -214,44 +215,30 @@ data Piece { end: F64, first: List<Reading>, last: List<Reading> }
 
 fn Watch.next_piece(edit self, course: Course) -> Piece {
   first = @read(course.point(@time))
-  (nearest, remaining) = (@time.nextafter(course.end), (course.end - @time).abs())
-  var length = min(2.0 * @piece_length, remaining)
-  loop {
-    proposed = if length == remaining { course.end } else { @after(@time, length) }
-    end = if proposed == @time { nearest } else { proposed }
-    last = @readings_if_told(course, first, end, is_shortest: end == nearest) catch blocked {
-      if end == nearest { fail blocked }
+  for trial in Halving(@time, course.end, @piece_length) {
+    last = @readings_if_told(course, first, trial) catch blocked {
+      if trial.is_shortest { fail blocked }
       none
     }
 
     if take last is some(readings) {
-      if end != course.end { @piece_length = (end - @time).abs() }
-      return Piece { end, first, last: readings }
+      if trial.end != course.end { @piece_length = (trial.end - @time).abs() }
+      return Piece { end: trial.end, first, last: readings }
     }
-
-    if end == nearest {
-      // Reading across the singular point usually finds its line.
-      _ = @read(course.instant(@time, floats: singular_floats))
-      fail Stopped { time: @time, cause: :shrunken_steps }
-    }
-
-    length /= 2.0
   }
+
+  // Reading across the singular point usually finds its line.
+  _ = @read(course.instant(@time, floats: singular_floats))
+  fail Stopped { time: @time, cause: :shrunken_steps }
 }
 
-// Returns the readings at `end`, or none if the piece up to there is too long.
-fn Watch.readings_if_told(
-  self,
-  course: Course,
-  first: [Reading],
-  end: F64,
-  is_shortest: Bool,
-) -> List<Reading>? {
-  outlooks = try course.outlooks(@time, end)
-  last = @read(@point(course, end))
+// Returns the readings at the trial's end, or none if the piece up to there is too long.
+fn Watch.readings_if_told(self, course: Course, first: [Reading], trial: Trial) -> List<Reading>? {
+  outlooks = try course.outlooks(@time, trial.end)
+  last = @read(@point(course, trial.end))
   for at, outlook in outlooks {
-    if @is_ignored[at] or outlook.is_told_by(first[at], last[at], is_shortest) { continue }
-    if is_shortest {
+    if @is_ignored[at] or outlook.is_told_by(first[at], last[at], trial.is_shortest) { continue }
+    if trial.is_shortest {
       fail Blocked { line: @events.list[at].line, obstacle: :too_brief }
     }
 
