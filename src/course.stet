@@ -5,7 +5,7 @@
 import ./enclosure { Enclosure }
 import ./expansion { Expansion, float_size, slope_at, to_float, total_size, value_at }
 import ./point { Estimate, Point, Reading, Side }
-import ./rounding { margin, noise_in }
+import ./rounding { error_in, margin }
 import ./routine { Excerpt, Routine }
 import ./series
 
@@ -122,11 +122,11 @@ fn Course.noise_after(
   var later = @point(now.time.value)
   later.time.noise = F64.epsilon() * duration
   for position, variable in routine.variables {
-    later.state[position].noise += noise_in(variable.rate, noise) * duration
+    later.state[position].noise += error_in(variable.rate, noise) * duration
   }
 
   later_noise = later.estimates(@excerpt.routine).map(estimate => estimate.noise)
-  noise_in(@excerpt.terms[at], later_noise)
+  error_in(@excerpt.terms[at], later_noise)
 }
 
 // Expands the conditions about `time`, with `unit` as the unit of time. If that's the length of a

@@ -2,7 +2,7 @@
 // not be real, as when a circular orbit has become slightly oval.
 import ./expansion { Expansion, total_size }
 import ./point { Point, variable_rounding }
-import ./rounding { noise_in }
+import ./rounding { error_in }
 import ./routine { Routine }
 
 // A rough flight's error is counted up to this share of a variable's size. It would otherwise grow
@@ -29,7 +29,7 @@ pub fn Doubt.add_step(edit self, start: Expansion, length: F64, tolerance: F64) 
 
   for at, variable in @routine.variables {
     terms = start.known[at]
-    @rate_noise[at] = noise_in(variable.rate, noise)
+    @rate_noise[at] = error_in(variable.rate, noise)
     if terms[1..].all(term => term == 0.0) { continue }
     truncation = share_of_last_terms(terms, length).min_ignoring_nan(tolerance)
     added = max(truncation / variable_rounding, 1.0)

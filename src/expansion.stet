@@ -19,6 +19,9 @@ pub fn Expansion.state_at(self, routine: Routine, time: F64) -> List<F64> {
   @known[..routine.variables.size].map(terms => value_at(terms, time - @time))
 }
 
+// Returns the size of each series' value.
+pub fn sizes(known: [List<F64>]) -> List<F64> { known.map(terms => terms[0].abs()) }
+
 pub fn value_at(terms: [F64], h: F64) -> F64 {
   var value = 0.0
   for term in reverse terms { value = value * h + term }

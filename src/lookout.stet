@@ -4,7 +4,7 @@
 // and that matters to a variable.
 import ./expansion { Expansion, total_size, value_at }
 import ./resolution { Quantity }
-import ./rounding { margin, noise_in }
+import ./rounding { error_in, margin }
 import ./routine { Operation, Routine }
 
 // A crest is brief if the step is more than `widths` times its width, as in exp(-(t / width)^2),
@@ -141,17 +141,17 @@ fn Lookout.matters(
   is_own_pulse: Bool,
 ) -> Bool {
   length = (sample.time - @first.time).abs()
-  spread = rounding.noise(routine, sample.known, (at, worst) => {
+  effects = rounding.spread(routine, expansion.sizes(sample.known), (at, worst) => {
     if at == series { @errors[at] } else { worst }
   })
 
   flanks = @from_flanks(routine, sample)
   for at, variable in routine.variables {
-    effect = noise_in(variable.rate, spread)
+    effect = error_in(variable.rate, effects)
     size = total_size(@first.known[at][..2], length / @unit.abs())
-    if effect > margin * noise_in(variable.rate, sample.noise)
+    if effect > margin * error_in(variable.rate, sample.noise)
         and effect * length > margin * F64.epsilon() * size
-        and (is_own_pulse or not (effect < margin * noise_in(variable.rate, flanks))) {
+        and (is_own_pulse or not (effect < margin * error_in(variable.rate, flanks))) {
       return true
     }
   }
@@ -159,10 +159,10 @@ fn Lookout.matters(
   false
 }
 
-// Returns how much far flanks may have added to each series, so far in the step.
+// Returns how much far flanks may have added to each series, so far in the step. The whole of such
+// a flank counts as an error, and every series as being at its peak.
 fn Lookout.from_flanks(self, routine: Routine, sample: Expansion) -> List<F64> {
-  peaks: List<List<F64>> = @profiles.map(profile => [profile.peak])
-  rounding.noise(routine, peaks, (at, worst) => {
+  rounding.spread(routine, @profiles.map(profile => profile.peak), (at, worst) => {
     if @is_far_flank(routine, sample, at) { @profiles[at].peak } else { worst }
   })
 }

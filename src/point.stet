@@ -1,5 +1,6 @@
 // Works out conditions and new values at one moment, with the rounding that there may be in each.
 import ./constant { Constant }
+import ./expansion
 import ./rounding
 import ./routine { Excerpt, Routine }
 import ./scalar { Obstacle }
@@ -98,7 +99,7 @@ pub fn Point.estimates(self, routine: Routine) -> List<Estimate> {
 
 // Bounds how far each series' value is moved, if the time and the variables are off by this much.
 fn Point.spread(self, routine: Routine, known: [List<F64>], off: fn(Estimate) -> F64) -> List<F64> {
-  rounding.noise(routine, known, (at, worst) => {
+  rounding.spread(routine, expansion.sizes(known), (at, worst) => {
     // Below the smallest normal float, rounding no longer shrinks with the value.
     F64.smallest_normal() + match routine.operations[at] {
       :variable(_) => off(@state[at])

@@ -6,9 +6,14 @@ import ./routine { Routine, Term }
 pub const margin = 16.0
 
 // Bounds the rounding error in each series' value. In sin(3.1 * t), for instance, it grows with t.
-// `refine` is given each series and its bound, and returns the bound to go on with.
 pub fn noise(routine: Routine, known: [List<F64>], refine: fn(Size, F64) -> F64) -> List<F64> {
-  sizes = known.map(terms => terms[0].abs())
+  spread(routine, expansion.sizes(known), refine)
+}
+
+// Passes an error of any kind on through the routine, whose series have these sizes. `refine` is
+// given each series and the most that its operands' errors and its own rounding could move it. It
+// returns the bound to go on with, and so says where errors come in.
+pub fn spread(routine: Routine, sizes: [F64], refine: fn(Size, F64) -> F64) -> List<F64> {
   var bounds = List<F64>()
   bounds.reserve(sizes.size)
   for at, operation in routine.operations {
@@ -32,9 +37,10 @@ pub fn noise(routine: Routine, known: [List<F64>], refine: fn(Size, F64) -> F64)
   bounds
 }
 
-pub fn noise_in(term: Term, noise: [F64]) -> F64 {
+// Returns the bound on a term's error, given the bound for each series.
+pub fn error_in(term: Term, bounds: [F64]) -> F64 {
   match term {
     :constant(_) => 0.0
-    :scaled(factor, a) => float_size(factor) * noise[a]
+    :scaled(factor, a) => float_size(factor) * bounds[a]
   }
 }

@@ -4,7 +4,7 @@
 import ./accuracy { Accuracy }
 import ./expansion { Expansion, slope_at, total_size }
 import ./foresight { tiny }
-import ./rounding { margin, noise_in }
+import ./rounding { error_in, margin }
 import ./routine { Routine }
 import ./series { Blocked }
 
@@ -38,7 +38,7 @@ pub fn proposed_length(here: Expansion, routine: Routine, accuracy: Accuracy) ->
     for at, variable in routine.variables {
       // A rate that's lost in rounding has no digits to follow, and would ask for steps that are
       // too short to move the state.
-      if here.known[at][1].abs() < margin * noise_in(variable.rate, here.noise) { continue }
+      if here.known[at][1].abs() < margin * error_in(variable.rate, here.noise) { continue }
       radius = min(radius, relative_radius(here.known[at], k))
     }
   }
@@ -96,8 +96,8 @@ pub fn leads_to(here: Expansion, next: Expansion, routine: Routine, accuracy: Ac
 
     // A tiny part can be magnified without limit, as in ln(x), and mustn't excuse a large error.
     reach = h.abs() / F64(terms.size)
-    most_excused = noise_in(variable.rate, next.noise) * reach + tolerance
-    excused = (noise_in(variable.rate, noise) * reach).min_ignoring_nan(most_excused)
+    most_excused = error_in(variable.rate, next.noise) * reach + tolerance
+    excused = (error_in(variable.rate, noise) * reach).min_ignoring_nan(most_excused)
     truncation_error = (slope_at(terms, h) - next.known[at][1]).abs() * reach - margin * excused
     if truncation_error > allowed and has_too_few_terms(terms, h) {
       fail Blocked { line: routine.lines[at], obstacle: :underflow }
