@@ -22,6 +22,7 @@ pub fn Course.length(self) -> F64 { (@end - @start.time).abs() }
 
 fn Course.variables(self) -> [List<F64>] { @start.known[..@excerpt.routine.variables.size] }
 
+// Returns the state at this time, with its rounding and without the flight's error.
 pub fn Course.point(self, time: F64) -> Point {
   h = time - @start.time
   state = @variables().map(terms => Estimate {
@@ -32,8 +33,8 @@ pub fn Course.point(self, time: F64) -> Point {
   Point { time: Estimate { value: time }, state }
 }
 
-// The point for a moment that was rounded to this time, or that's within some floats of it.
-pub fn Course.instant(self, time: F64, floats: F64 = 1.0) -> Point {
+// Returns the point for a moment that was rounded to this time, or that's within some floats of it.
+pub fn Course.blurred_point(self, time: F64, floats: F64 = 1.0) -> Point {
   var blurred = @point(time)
   blurred.time.drift = floats * point.rounded_time(time).drift
   for at, terms in @variables() {

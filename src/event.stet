@@ -1,7 +1,7 @@
 // A model's events, with their conditions and new values broken into operations.
+import ./obstacle { Obstacle }
 import ./point { Estimate, Point }
 import ./routine { Excerpt, Routine }
-import ./series { Blocked }
 import ./stopped { Problem, Stopped }
 import ./syntax { Direction }
 
@@ -36,11 +36,11 @@ pub fn Event.halt(self, time: F64, take problem: Problem) -> Stopped {
 pub fn Event.apply(self, before: Point) -> Point {
   :set(variables, values) = @action else return copy before
   time = before.time.value
-  estimates = before.work_out(values) catch blocked { fail @halt(time, :undefined(blocked)) }
+  estimates = before.work_out(values) catch obstacle { fail @halt(time, :undefined(obstacle)) }
   var after = copy before
   for at, estimate in estimates {
     if not estimate.value.is_finite() {
-      fail @halt(time, :undefined(Blocked { line: @line, obstacle: :overflow }))
+      fail @halt(time, :undefined(Obstacle { line: @line, kind: :overflow }))
     }
 
     noise = max(estimate.noise, point.variable_rounding * estimate.value.abs())

@@ -2,9 +2,9 @@
 import ./accuracy { Accuracy }
 import ./expansion { Expansion }
 import ./foresight
+import ./obstacle { Obstacle }
 import ./resolution
 import ./routine { Routine }
-import ./series { Blocked }
 import ./step
 import ./stopped { Cause, Stopped }
 
@@ -34,8 +34,8 @@ pub fn Flight.new(
   accuracy: Accuracy,
   has_events: Bool = false,
 ) -> Flight {
-  here = Expansion(routine, time, state, accuracy.order) catch blocked {
-    fail Stopped { time, cause: :obstacle(blocked) }
+  here = Expansion(routine, time, state, accuracy.order) catch obstacle {
+    fail Stopped { time, cause: :obstacle(obstacle) }
   }
 
   Flight { routine, accuracy, has_events, here }
@@ -49,10 +49,7 @@ pub fn Flight.state(self) -> List<F64> {
 pub fn Flight.advance(edit self, end: F64) -> Expansion {
   time = @here.time
   if @blurred is some(at) {
-    fail Stopped {
-      time,
-      cause: :obstacle(Blocked { line: @routine.lines[at], obstacle: :too_brief }),
-    }
+    fail Stopped { time, cause: :obstacle(Obstacle { line: @routine.lines[at], kind: :too_brief }) }
   }
 
   remaining = (end - time).abs()
@@ -70,8 +67,8 @@ pub fn Flight.advance(edit self, end: F64) -> Expansion {
     if next_time == time { fail Stopped { time, cause } }
 
     var refusal = Cause.shrunken_steps
-    next = @attempt(next_time) catch blocked {
-      refusal = :obstacle(blocked)
+    next = @attempt(next_time) catch obstacle {
+      refusal = :obstacle(obstacle)
       none
     }
 

@@ -439,7 +439,7 @@ test "a pulse that rounding would spoil stops the flight" {
 
   text = "u = (s - 1000000.3) / {width}\nx' = {formula}\ns' = 1\nx(0) = 0\ns(0) = 1e6"
   expect fly(text, 1.0) fails Stopped {
-    cause: :obstacle(Blocked { line: 2, obstacle: :too_brief }),
+    cause: :obstacle(Obstacle { line: 2, kind: :too_brief }),
     ..,
   }
 }

@@ -3,7 +3,7 @@
 // much briefer than the step, that even the pieces' high order can't follow from the step's start,
 // and that matters to a variable.
 import ./expansion { Expansion, total_size, value_at }
-import ./resolution { Quantity }
+import ./resolution { Parabola }
 import ./rounding { error_in, margin }
 import ./routine { Operation, Routine }
 
@@ -76,10 +76,10 @@ fn makes_corner(operation: Operation) -> Bool {
 pub fn Lookout.note(edit self, routine: Routine, sample: Expansion, unit: F64) {
   elapsed = (sample.time - @time).abs()
   for at, operation in routine.operations {
-    own = Quantity(sample, sample.noise, at)
+    own = Parabola(sample, sample.noise, at)
     @profiles[at].note(own.value.abs(), own.logarithm(), unit, elapsed)
     if operation.nonzero_operand() is some(a) {
-      argument = Quantity(sample, sample.noise, a)
+      argument = Parabola(sample, sample.noise, a)
       @dips[at].note(1.0 / argument.value.abs(), argument.logarithm() * -1.0, unit, elapsed)
     }
 
@@ -91,7 +91,7 @@ pub fn Lookout.note(edit self, routine: Routine, sample: Expansion, unit: F64) {
   @time = sample.time
 }
 
-fn Profile.note(edit self, height: F64, logarithm: Quantity, unit: F64, elapsed: F64) {
+fn Profile.note(edit self, height: F64, logarithm: Parabola, unit: F64, elapsed: F64) {
   @area += (@height + height) / 2.0 * elapsed
   (@height, @peak) = (height, max(@peak, height))
   if @crest is some(crest) and crest.height < @peak / 2.0 { @crest = none }
@@ -103,7 +103,7 @@ fn Profile.note(edit self, height: F64, logarithm: Quantity, unit: F64, elapsed:
 
 // Takes a quantity for a bell curve, whose logarithm is a parabola. Returns its width, or the
 // distance to its top if that's more, so that a power such as t^9 is as wide as it has lasted.
-fn crest_width(logarithm: Quantity) -> F64? {
+fn crest_width(logarithm: Parabola) -> F64? {
   sharpness = -logarithm.bend
   depth = logarithm.slope * logarithm.slope / (4.0 * sharpness)
   if sharpness > 0.0 and depth <= crest_depth { (max(depth, 1.0) / sharpness).sqrt() } else { none }

@@ -7,9 +7,9 @@ import ./accuracy { Accuracy, Order, Tolerance }
 import ./constant { Constant }
 import ./fraction { Fraction }
 import ./model { Mistake, Model }
+import ./obstacle { Obstacle }
 import ./python
 import ./report
-import ./series { Blocked }
 import ./stopped { Stopped }
 
 // Turns equations of motion into recurrences for their Taylor coefficients.
@@ -122,7 +122,7 @@ fn main() -> u8 {
         complain(1, "line {error.line}, column {error.column}: {error.message}")
       }
       Mistake(mistake) => complain(1, "{mistake}")
-      Blocked(blocked) => complain(1, "{blocked}")
+      Obstacle(obstacle) => complain(1, "{obstacle}")
       Stopped(stopped) => complain(1, "{stopped}")
       Misuse(misuse) => complain(2, misuse.message)
       io.Error(error) => complain(2, "{error}")

@@ -94,8 +94,8 @@ pub fn Model.start_as<T: Scalar>(self) -> (T, List<T>) {
       and every at, value in @start { value.equals(result.1[at].exact_value()) }
   }
 
-  (T.of_constant(@start_time), @start.map(value => T.of_constant(value))) catch obstacle {
-    fail Mistake { line: none, message: "in the start values, {obstacle.message}" }
+  (T.of_constant(@start_time), @start.map(value => T.of_constant(value))) catch kind {
+    fail Mistake { line: none, message: "in the start values, {kind.message}" }
   }
 }
 
@@ -160,16 +160,16 @@ pub fn from_statements(statements: [Statement]) -> Model {
   prove are_positions_of(variables, positions)
   proof first_scope_is_described(statements, variables, builder, names)
   first_names = names
-  var flight = Flight { start: List.filled(declared.size, none) }
+  var endpoints = Endpoints { start: List.filled(declared.size, none) }
   for done, statement in statements {
     invariant all_held(builder, names) and builder.routine.names() == variables
     invariant are_constants(constants_after(statements, done), names)
     invariant describes_at(statements, done, variables, builder, names)
     invariant has_rates_before(statements, done, variables, builder.routine.rates())
-    invariant flight.follows(statements, done, variables)
+    invariant endpoints.follows(statements, done, variables)
     invariant if starts_linear(statements, done) { builder.routine.convolution_count() == 0 }
 
-    spec (before, known, planned) = (builder, names, flight)
+    spec (before, known, planned) = (builder, names, endpoints)
     spec place = Place { statements, at: done, variables, builder }
     builder.line = statement.line
     match statement.meaning {
@@ -191,24 +191,24 @@ pub fn from_statements(statements: [Statement]) -> Model {
       :start(name, time, value) => {
         at = positions.get(name)
           else fail mistake(statement.line, "no equation needs a start value for {name}")
-        if flight.start[at] is not none {
+        if endpoints.start[at] is not none {
           fail mistake(statement.line, "{name} already has a start value")
         }
 
         when = evaluate_constant(edit builder, names, time)
         proof value_is_found(:constant(when), time, place, builder, names)
-        flight.start_at(when, statement.line)
+        endpoints.start_at(when, statement.line)
         number = evaluate_constant(edit builder, names, value)
         proof value_is_found(:constant(number), value, place, builder, names)
-        flight.start[at] = number
-        proof start_is_set(statements, done, variables, flight, at)
+        endpoints.start[at] = number
+        proof start_is_set(statements, done, variables, endpoints, at)
       }
       :until(time) => {
-        if flight.end_time is not none {
+        if endpoints.end_time is not none {
           fail mistake(statement.line, "there's already an `until`")
         }
 
-        flight.end_time = evaluate_constant(edit builder, names, time)
+        endpoints.end_time = evaluate_constant(edit builder, names, time)
       }
       :event(_, _, _, _) => {}
     }
@@ -216,17 +216,17 @@ pub fn from_statements(statements: [Statement]) -> Model {
     proof {
       names_stay(statements, done, variables, before, builder, known, names)
       rates_stay(statements, done, variables, before.routine, builder.routine)
-      starts_stay(statements, done, variables, planned, flight)
+      starts_stay(statements, done, variables, planned, endpoints)
     }
   }
 
-  start = flight.start_values(declared)
-  start_time = flight.start_time else panic("every start value has a time")
+  start = endpoints.start_values(declared)
+  start_time = endpoints.start_time else panic("every start value has a time")
   routine = builder.routine.without_unused().routine
   prove routine.names() == variables and routine.rates() == builder.routine.rates()
-  prove start.map(value => some(value)) == flight.start
+  prove start.map(value => some(value)) == endpoints.start
   events = read_events(builder, statements, copy first_names, names, positions)
-  Model { routine, start_time, start, end_time: flight.end_time, events }
+  Model { routine, start_time, start, end_time: endpoints.end_time, events }
 }
 
 // Events are read after everything else. Otherwise they could change the order of the equations'
@@ -326,10 +326,10 @@ fn built_in_constants() -> Names {
 
 fn mistake(line: Int, take message: Text) -> Mistake { Mistake { line, message } }
 
-// What the model has said so far about its sample flight.
-data Flight { start: List<Constant?>, start_time: Constant? = none, end_time: Constant? = none }
+// What the model has said so far about where its sample flight starts and ends.
+data Endpoints { start: List<Constant?>, start_time: Constant? = none, end_time: Constant? = none }
 
-fn Flight.start_at(edit self, take time: Constant, line: Int) {
+fn Endpoints.start_at(edit self, take time: Constant, line: Int) {
   if @start_time is some(earlier) and earlier != time {
     fail mistake(line, "every start value has to be for the same time")
   }
@@ -337,7 +337,7 @@ fn Flight.start_at(edit self, take time: Constant, line: Int) {
   @start_time = time
 }
 
-fn Flight.start_values(self, declared: [(Text, Int)]) -> List<Constant> {
+fn Endpoints.start_values(self, declared: [(Text, Int)]) -> List<Constant> {
   claim if succeeds {
     result.size == declared.size
       and every at, value in result { @start.get(at) == some(some(value)) }

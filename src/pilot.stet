@@ -119,7 +119,7 @@ pub fn Pilot.fly_past(edit self, time: F64) -> F64 {
       }
 
       cause: Cause = match stopped.cause {
-        :obstacle(blocked) => :obstacle_in_step(blocked)
+        :obstacle(obstacle) => :obstacle_in_step(obstacle)
         else => :singular_point_in_step
       }
 

@@ -1,10 +1,10 @@
 // Works out conditions and new values at one moment, with the rounding that there may be in each.
 import ./constant { Constant }
 import ./expansion
+import ./obstacle { Obstacle, ObstacleKind }
 import ./rounding
 import ./routine { Excerpt, Routine }
-import ./scalar { Obstacle }
-import ./series { Blocked }
+import ./series
 
 pub type Side = below | above
 
@@ -115,8 +115,8 @@ fn check_is_defined(routine: Routine, estimates: [Estimate]) {
     a = operation.nonzero_operand() else continue
     if estimates[a].reading().side() is not none { continue }
     divides = operation is :quotient(_, _) or (operation is :power(_, p) and p.is_negative())
-    obstacle: Obstacle = if divides { :zero_divisor } else { :not_positive }
-    fail Blocked { line: routine.lines[at], obstacle }
+    kind: ObstacleKind = if divides { :zero_divisor } else { :not_positive }
+    fail Obstacle { line: routine.lines[at], kind }
   }
 }
 

@@ -22,14 +22,14 @@ test "the time has no rounding" {
 }
 
 test "a divisor or an argument that's lost in rounding is undefined" {
-  (expression, obstacle) = each(
-    ("1 / x", Obstacle.zero_divisor),
-    ("t / x", Obstacle.zero_divisor),
-    ("sqrt(x)", Obstacle.not_positive),
-    ("x^1.5", Obstacle.not_positive),
-    ("ln(x)", Obstacle.not_positive),
+  (expression, kind) = each(
+    ("1 / x", ObstacleKind.zero_divisor),
+    ("t / x", ObstacleKind.zero_divisor),
+    ("sqrt(x)", ObstacleKind.not_positive),
+    ("x^1.5", ObstacleKind.not_positive),
+    ("ln(x)", ObstacleKind.not_positive),
   )
 
   expect reading(expression, 1e-17).value.is_finite()
-  expect reading(expression, 1e-17, noise: 1e-16) fails Blocked { line: 3, obstacle }
+  expect reading(expression, 1e-17, noise: 1e-16) fails Obstacle { line: 3, kind }
 }

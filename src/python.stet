@@ -2,9 +2,9 @@
 import ./constant { Constant }
 import ./event { Event, Events }
 import ./model { Model }
+import ./obstacle { Obstacle }
 import ./routine { Excerpt, Operation, Routine, Term }
 import ./scalar
-import ./series { Blocked }
 
 // Python's keywords, and the names that the printed code uses for itself.
 const reserved_names = """
@@ -109,8 +109,8 @@ fn term_formula(term: Term, names: [Text], index: Str, line: Int) -> Text {
   match term {
     :constant(value) => number(value)
     :scaled(factor, a) => times(factor, "{names[a]}[{index}]")
-  } catch obstacle {
-    fail Blocked { line, obstacle }
+  } catch kind {
+    fail Obstacle { line, kind }
   }
 }
 
@@ -128,7 +128,7 @@ fn assignments(routine: Routine, names: [Text]) -> Formulas {
   var first = "", later = ""
   for at, name in names {
     line = routine.lines[at]
-    formulas = formulas(routine, names, at) catch obstacle { fail Blocked { line, obstacle } }
+    formulas = formulas(routine, names, at) catch kind { fail Obstacle { line, kind } }
     first.add("    {name} = \{0: {formulas.first}}")
     first.add(if routine.operations[at] is :time { "\n" } else { "  # line {line}\n" })
     later.add("        {name}[k] = {formulas.later}\n")

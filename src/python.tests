@@ -46,7 +46,7 @@ test "names that would clash are told apart" {
 }
 
 test "a constant that no float can hold is refused" {
-  expect printed("x(0) = 1\nx' = 1e400 * x") fails Blocked { line: 2, obstacle: :overflow }
+  expect printed("x(0) = 1\nx' = 1e400 * x") fails Obstacle { line: 2, kind: :overflow }
 }
 
 test "conditions come with the equations' series, and new values have a function of their own" {

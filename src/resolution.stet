@@ -21,11 +21,11 @@ pub fn is_exponential(operation: Operation) -> Bool {
 }
 
 // Returns the logarithm of an exponential or a steep power, which doesn't underflow as they do.
-pub fn exponent(operation: Operation, point: Expansion, noise: [F64]) -> Quantity? {
+pub fn exponent(operation: Operation, point: Expansion, noise: [F64]) -> Parabola? {
   match operation {
-    :exponential(a) => Quantity(point, noise, a)
+    :exponential(a) => Parabola(point, noise, a)
     :power(a, p) if is_exponential(operation) => {
-      Quantity(point, noise, a).logarithm() * to_float(p)
+      Parabola(point, noise, a).logarithm() * to_float(p)
     }
     else => none
   }
@@ -63,44 +63,44 @@ fn first_blurred(routine: Routine, point: Expansion, noise: [F64]) -> Size? {
 // A pulse is made by an exponential, by a steep power, or by a divisor or a logarithm's argument
 // that dips and rises again. A square root only makes a corner there.
 fn is_blurred(routine: Routine, point: Expansion, noise: [F64], at: Size) -> Bool {
-  if exponent(routine.operations[at], point, noise) is some(quantity) {
-    return quantity.blurs_as_exponent()
+  if exponent(routine.operations[at], point, noise) is some(parabola) {
+    return parabola.blurs_as_exponent()
   }
 
   match routine.operations[at] {
     :square(_) => {
       0.0 < max_blur * point.known[at][0] < noise[at]
         and is_steep_whole_power(routine, at)
-        and Quantity(point, noise, at).logarithm().blurs_as_exponent()
+        and Parabola(point, noise, at).logarithm().blurs_as_exponent()
     }
-    :quotient(_, a) | :power(a, _) | :logarithm(a) => Quantity(point, noise, a).blurs_as_divisor()
+    :quotient(_, a) | :power(a, _) | :logarithm(a) => Parabola(point, noise, a).blurs_as_divisor()
     else => false
   }
 }
 
 // A series' first three coefficients, with the noise in its value and the most that could be.
-pub data Quantity { value: F64, slope: F64, bend: F64, noise: F64, worst_noise: F64 }
+pub data Parabola { value: F64, slope: F64, bend: F64, noise: F64, worst_noise: F64 }
 
-pub Quantity is vector
+pub Parabola is vector
 
-pub fn Quantity.new(point: Expansion, noise: [F64], at: Size) -> Quantity {
+pub fn Parabola.new(point: Expansion, noise: [F64], at: Size) -> Parabola {
   [value, slope, bend, ..] = point.known[at] else panic("an order is at least 2")
-  Quantity { value, slope, bend, noise: noise[at], worst_noise: point.noise[at] }
+  Parabola { value, slope, bend, noise: noise[at], worst_noise: point.noise[at] }
 }
 
-pub fn Quantity.logarithm(self) -> Quantity {
+pub fn Parabola.logarithm(self) -> Parabola {
   relative = self / @value
   bend = relative.bend - relative.slope * relative.slope / 2.0
-  Quantity { ..relative, value: @value.abs().ln(), bend }
+  Parabola { ..relative, value: @value.abs().ln(), bend }
 }
 
 // Returns how far down its flank an exponent is. That's from the parabola's top, unless 0 is
 // nearer.
-pub fn Quantity.depth(self) -> F64 {
+pub fn Parabola.depth(self) -> F64 {
   @value.abs().min_ignoring_nan(@slope * @slope / (4.0 * @bend.abs()))
 }
 
-fn Quantity.blurs_as_exponent(self) -> Bool {
+fn Parabola.blurs_as_exponent(self) -> Bool {
   // Far down a flank more noise is harmless, since little of the pulse is there.
   // Where the pulse is 0, the noise only matters if all of it could be a few floats away.
   @noise.abs() > max_blur * max(@depth(), 1.0)
@@ -109,7 +109,7 @@ fn Quantity.blurs_as_exponent(self) -> Bool {
 
 // Only a divisor that's near its turning point counts. One that's heading for 0 doesn't, so that a
 // flight still gets as close to a singular point as it can.
-fn Quantity.blurs_as_divisor(self) -> Bool {
+fn Parabola.blurs_as_divisor(self) -> Bool {
   @noise > max_blur * @value.abs() and (@value * @bend).abs() > @slope * @slope
 }
 

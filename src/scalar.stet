@@ -1,17 +1,8 @@
 // The two kinds of number that a routine runs on: floats, and fractions in the exact mode.
 import ./constant { Constant }
 import ./fraction { Fraction }
+import ./obstacle { ObstacleKind }
 import ./rational { Rational, whole }
-
-// Why a coefficient can't be computed, or can't be relied on.
-pub table Obstacle | message: Str {
-  zero_divisor     | "a divisor is zero"
-  not_positive     | "a root, a logarithm or a power that isn't whole needs a positive number"
-  overflow         | "a number is too large for floating point"
-  not_exact        | "the exact mode meets a number that's irrational, or too long to keep"
-  too_brief        | "a pulse is too brief for floating point to resolve"
-  underflow        | "a variable changes so slowly that its coefficients underflow"
-}
 
 pub trait Scalar: Copy + Owned {
   // The claims are only about numbers that are exact.
@@ -21,7 +12,7 @@ pub trait Scalar: Copy + Owned {
   of_int(number: Int) -> Self
     claim if Self.is_exact() { result.exact_value() == whole(number) }
 
-  of_constant(value: Constant) -> Self fails Obstacle
+  of_constant(value: Constant) -> Self fails ObstacleKind
     claim if Self.is_exact() { succeeds == value.is_exact() }
     claim if Self.is_exact() and succeeds { result.exact_value() == value.value() }
 
@@ -50,15 +41,15 @@ pub trait Scalar: Copy + Owned {
   has_overflowed(self) -> Bool
     claim if Self.is_exact() { not result }
 
-  square_root(self) -> Self fails Obstacle
+  square_root(self) -> Self fails ObstacleKind
 
-  raise(self, exponent: Constant) -> Self fails Obstacle
+  raise(self, exponent: Constant) -> Self fails ObstacleKind
     claim if Self.is_exact() and succeeds { exponent.is_exact() }
 
-  sine(self) -> Self fails Obstacle
-  cosine(self) -> Self fails Obstacle
-  exponential(self) -> Self fails Obstacle
-  logarithm(self) -> Self fails Obstacle
+  sine(self) -> Self fails ObstacleKind
+  cosine(self) -> Self fails ObstacleKind
+  exponential(self) -> Self fails ObstacleKind
+  logarithm(self) -> Self fails ObstacleKind
 }
 
 pub F64 is Scalar {
@@ -86,7 +77,7 @@ pub F64 is Scalar {
 }
 
 pub fn to_float(value: Constant) -> F64 {
-  value.to_float() catch constant.Undefined(_) { fail Obstacle.overflow }
+  value.to_float() catch constant.Undefined(_) { fail ObstacleKind.overflow }
 }
 
 pub Fraction is Scalar {
@@ -118,7 +109,7 @@ pub Fraction is Scalar {
 
 // A sine, a cosine, an exponential or a logarithm is irrational at every fraction but one.
 fn only_rational_value(argument: Fraction, at: Int, value: Int) -> Fraction {
-  if argument != Fraction.from_int(at) { fail Obstacle.not_exact }
+  if argument != Fraction.from_int(at) { fail ObstacleKind.not_exact }
   Fraction.from_int(value)
 }
 
@@ -126,9 +117,9 @@ fn to_fraction(value: Constant) -> Fraction {
   // A rounded constant never enters the exact mode.
   claim if value.exact is some(exact) { succeeds and result == exact } else { fails }
 
-  value.exact else fail Obstacle.not_exact
+  value.exact else fail ObstacleKind.not_exact
 }
 
 fn exact_power(base: Fraction, exponent: Constant) -> Fraction {
-  constant.exact_power(base, to_fraction(exponent)) else fail Obstacle.not_exact
+  constant.exact_power(base, to_fraction(exponent)) else fail ObstacleKind.not_exact
 }

@@ -38,8 +38,8 @@ pub fn Scout.advance(edit self, edit flying_ahead: Pilot?) {
 // The pieces close in on an obstacle, so any event that's short of it comes first.
 fn Scout.follow_piece(edit self) {
   for trial in Halving(@time, @course.end, @piece_length) {
-    obstacle = @try_piece(trial.end) catch blocked { Cause.obstacle_in_step(blocked) }
-    cause = obstacle else return
+    found = @try_piece(trial.end) catch obstacle { Cause.obstacle_in_step(obstacle) }
+    cause = found else return
     if trial.is_shortest { fail Stopped { time: @time, cause } }
   }
 }

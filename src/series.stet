@@ -7,18 +7,12 @@ must only panic explicitly
 part proofs/series
 
 import ./constant { Constant }
+import ./obstacle { Obstacle, ObstacleKind }
 import ./polynomial { Polynomial, convolution }
 import ./rational { Rational, whole }
 import ./recurrence { Table, chained, is_power, polynomial_of, is_true_up_to, table_of, values_of }
 import ./routine { Operation, Routine, Term, has_companion }
-import ./scalar { Obstacle, Scalar }
-
-// A recurrence that has no value, and the line of the model that it came from.
-pub data Blocked { line: Int, obstacle: Obstacle }
-
-Blocked is Shown {
-  fn text(self) -> Text { "line {@line}: {@obstacle.message}" }
-}
+import ./scalar { Scalar }
 
 // Returns coefficients 0 to `order` of each series, about the given time and state.
 pub fn expand<T: Scalar>(routine: Routine, time: T, state: [T], order: u32) -> List<List<T>> {
@@ -49,8 +43,8 @@ pub fn expand<T: Scalar>(routine: Routine, time: T, state: [T], order: u32) -> L
       invariant if T.is_exact() and k == 0 { routine.has_exact_operations(at) }
       invariant if T.is_exact() and k == 1 { routine.has_exact_rates(at) }
 
-      value = coefficient(routine, known, at, k, time, state) catch obstacle {
-        fail Blocked { line: routine.lines[at], obstacle }
+      value = coefficient(routine, known, at, k, time, state) catch kind {
+        fail Obstacle { line: routine.lines[at], kind }
       }
 
       spec (before, next) = (known, value)
@@ -81,8 +75,8 @@ pub fn follow(routine: Routine, time: [F64], variables: [List<F64>]) -> List<Lis
       value = match routine.operations[at] {
         :variable(_) => variables[at][k]
         :time => time[k]
-        else => coefficient(routine, known, at, k, 0.0, state) catch obstacle {
-          fail Blocked { line: routine.lines[at], obstacle }
+        else => coefficient(routine, known, at, k, 0.0, state) catch kind {
+          fail Obstacle { line: routine.lines[at], kind }
         }
       }
 
@@ -168,7 +162,7 @@ inline fn coefficient<T: Scalar>(
     :logarithm(a) => logarithm(own, known[a], k)
   }
 
-  if value.has_overflowed() { fail Obstacle.overflow }
+  if value.has_overflowed() { fail ObstacleKind.overflow }
 
   spec table = table_of(time, state, known).with_series(at, with_next(own, value))
   prove table.get(at) == with_next(own, value) and table.get(at).at(k) == value.exact_value()
@@ -264,7 +258,7 @@ fn quotient<T: Scalar>(u: [T], a: [T], b: [T], k: Size) -> T {
     }
   }
 
-  if b[0].signum() == 0 { fail Obstacle.zero_divisor }
+  if b[0].signum() == 0 { fail ObstacleKind.zero_divisor }
   a[k].subtract(product_sum(u, b, k, k)).divide(b[0])
 }
 
@@ -279,7 +273,7 @@ fn square_root<T: Scalar>(u: [T], a: [T], k: Size) -> T {
     }
   }
 
-  if a[0].signum() <= 0 { fail Obstacle.not_positive }
+  if a[0].signum() <= 0 { fail ObstacleKind.not_positive }
   if k == 0 { return a[0].square_root() }
   a[k].subtract(symmetric_sum(u, 1, k)).divide(u[0].add(u[0]))
 }
@@ -298,8 +292,8 @@ fn power<T: Scalar>(u: [T], a: [T], exponent: Constant, k: Size) -> T {
 
   if k == 0 {
     is_whole = exponent.exact is some(exact) and exact.is_whole()
-    if not is_whole and a[0].signum() <= 0 { fail Obstacle.not_positive }
-    if a[0].signum() == 0 { fail Obstacle.zero_divisor }
+    if not is_whole and a[0].signum() <= 0 { fail ObstacleKind.not_positive }
+    if a[0].signum() == 0 { fail ObstacleKind.zero_divisor }
     return a[0].raise(exponent)
   }
 
@@ -324,7 +318,7 @@ fn logarithm<T: Scalar>(u: [T], a: [T], k: Size) -> T {
     chained(with_next(u, result), polynomial_of(a), k) == polynomial_of(a).weighted().at(k)
   }
 
-  if a[0].signum() <= 0 { fail Obstacle.not_positive }
+  if a[0].signum() <= 0 { fail ObstacleKind.not_positive }
   if k == 0 { return a[0].logarithm() }
 
   var total = T.of_int(0)

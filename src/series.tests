@@ -47,10 +47,10 @@ test "a circular orbit's x is a cosine" {
   expect exact(orbit + start) == "1 0 -1/2 0 1/24 0 -1/720 0"
 }
 
-fn obstacle<T: Scalar>(rate: Str) -> Obstacle? {
-  _ = first_series<T>("x(0) = 2\nx' = {rate}", 3) catch Blocked(blocked) {
-    expect blocked.line == 2
-    return blocked.obstacle
+fn obstacle_kind<T: Scalar>(rate: Str) -> ObstacleKind? {
+  _ = first_series<T>("x(0) = 2\nx' = {rate}", 3) catch Obstacle(obstacle) {
+    expect obstacle.line == 2
+    return obstacle.kind
   }
 
   none
@@ -70,8 +70,8 @@ test "the exact mode refuses what it would have to round" {
     "ln(x)",
     "3^t",
   )
-  expect obstacle<Fraction>(rate) == :not_exact
-  expect obstacle<F64>(rate) is none
+  expect obstacle_kind<Fraction>(rate) == :not_exact
+  expect obstacle_kind<F64>(rate) is none
 }
 
 test "different numbers that round alike don't cancel in the exact mode" {
@@ -81,8 +81,8 @@ test "different numbers that round alike don't cancel in the exact mode" {
     "x * (x + pi)^2 - x * (x + (pi + 1e-30))^2",
   )
 
-  expect obstacle<Fraction>(rate) == :not_exact
-  expect obstacle<F64>(rate) is none
+  expect obstacle_kind<Fraction>(rate) == :not_exact
+  expect obstacle_kind<F64>(rate) is none
 }
 
 test "what's rounded does no harm in the exact mode if it makes no difference" {
@@ -92,19 +92,19 @@ test "what's rounded does no harm in the exact mode if it makes no difference" {
 
 test "a series that doesn't exist is refused in both modes" {
   (rate, reason) = each(
-    ("1 / t", Obstacle.zero_divisor),
-    ("x / t", Obstacle.zero_divisor),
-    ("sqrt(t)", Obstacle.not_positive),
-    ("sqrt(-x)", Obstacle.not_positive),
-    ("ln(t)", Obstacle.not_positive),
-    ("t^1.5", Obstacle.not_positive),
-    ("(-x)^1.5", Obstacle.not_positive),
+    ("1 / t", ObstacleKind.zero_divisor),
+    ("x / t", ObstacleKind.zero_divisor),
+    ("sqrt(t)", ObstacleKind.not_positive),
+    ("sqrt(-x)", ObstacleKind.not_positive),
+    ("ln(t)", ObstacleKind.not_positive),
+    ("t^1.5", ObstacleKind.not_positive),
+    ("(-x)^1.5", ObstacleKind.not_positive),
   )
 
-  expect obstacle<Fraction>(rate) == reason and obstacle<F64>(rate) == reason
+  expect obstacle_kind<Fraction>(rate) == reason and obstacle_kind<F64>(rate) == reason
 }
 
 test "only floats overflow" {
   rate = each("x^2000", "1e400 * x")
-  expect obstacle<F64>(rate) == :overflow and obstacle<Fraction>(rate) is none
+  expect obstacle_kind<F64>(rate) == :overflow and obstacle_kind<Fraction>(rate) is none
 }

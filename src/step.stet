@@ -4,9 +4,9 @@
 import ./accuracy { Accuracy }
 import ./expansion { Expansion, slope_at, total_size }
 import ./foresight { tiny }
+import ./obstacle { Obstacle }
 import ./rounding { error_in, margin }
 import ./routine { Routine }
-import ./series { Blocked }
 
 // A series that ends in zeros is either a polynomial or has underflowed. It's taken to have
 // underflowed if its last other term is tiny even beside a tiny variable.
@@ -100,7 +100,7 @@ pub fn leads_to(here: Expansion, next: Expansion, routine: Routine, accuracy: Ac
     excused = (error_in(variable.rate, noise) * reach).min_ignoring_nan(most_excused)
     truncation_error = (slope_at(terms, h) - next.known[at][1]).abs() * reach - margin * excused
     if truncation_error > allowed and has_too_few_terms(terms, h) {
-      fail Blocked { line: routine.lines[at], obstacle: :underflow }
+      fail Obstacle { line: routine.lines[at], kind: :underflow }
     }
 
     if not (rounding_error <= allowed and truncation_error <= allowed) { return false }

@@ -1,21 +1,21 @@
 // Why a flight can't go on, and how that's told to the user.
-import ./series { Blocked }
+import ./obstacle { Obstacle }
 
 // The flight can't get past `time`.
 pub data Stopped { time: F64, cause: Cause }
 
 pub type Cause =
-  | obstacle(Blocked)
+  | obstacle(Obstacle)
   | shrunken_steps
   | event(name: Text, Problem)
   // The rest are only for fixed steps.
   | too_short_step
-  | obstacle_in_step(Blocked)
+  | obstacle_in_step(Obstacle)
   | singular_point_in_step
   | pulse_in_step(line: Int)
 
 // Why a flight can't get past an event.
-pub type Problem = irreversible | crowded | undone | misdirected | undefined(Blocked)
+pub type Problem = irreversible | crowded | undone | misdirected | undefined(Obstacle)
 
 Stopped is Shown {
   fn text(self) -> Text { "the flight stops at t = {@time}: {@cause.message()}" }
@@ -23,9 +23,9 @@ Stopped is Shown {
 
 fn Cause.message(self) -> Text {
   match self {
-    :obstacle(blocked) if blocked.obstacle is :overflow =>
-      "{blocked}, as happens near a singular point or at too high an order"
-    :obstacle(blocked) | :obstacle_in_step(blocked) => "{blocked}"
+    :obstacle(obstacle) if obstacle.kind is :overflow =>
+      "{obstacle}, as happens near a singular point or at too high an order"
+    :obstacle(obstacle) | :obstacle_in_step(obstacle) => "{obstacle}"
     :shrunken_steps =>
       "its steps have shrunk to nothing, as they do at a collision or another singular point"
     :event(name, problem) => "event {name} {problem.message()}"
@@ -43,6 +43,6 @@ fn Problem.message(self) -> Text {
     :crowded => "crowds together with others, until floating point can't separate them"
     :undone => "can't rebound, since other events at that time leave it heading through again"
     :misdirected => "can't rebound, since the step's error has turned its speed, so shorten --step"
-    :undefined(blocked) => "has a new value that's undefined: {blocked}"
+    :undefined(obstacle) => "has a new value that's undefined: {obstacle}"
   }
 }

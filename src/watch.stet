@@ -8,9 +8,9 @@ import ./event { Event, Events }
 import ./expansion { Expansion }
 import ./flight { Flight }
 import ./halving { Halving, Trial }
+import ./obstacle { Obstacle }
 import ./point { Point, Reading, Side }
 import ./routine { Routine }
-import ./series { Blocked }
 import ./stopped { Stopped }
 import ./track { Track }
 
@@ -52,7 +52,7 @@ pub fn Watch.new(events: Events, routine: Routine, time: F64, state: [F64], end:
   }
 
   start = Point { ..Point(time, state), time: point.rounded_time(time) }
-  readings = watch.read(start) catch blocked { fail Stopped { time, cause: :obstacle(blocked) } }
+  readings = watch.read(start) catch obstacle { fail Stopped { time, cause: :obstacle(obstacle) } }
   for at, reading in readings { watch.tracks[at].settle(reading) }
   watch
 }
@@ -76,8 +76,8 @@ pub fn Watch.advance(edit self, course: Course) -> Instant? {
     @check_is_separated(piece)
     found = @first_events(course, piece)
     @move_to(course, piece, found)
-  } catch Blocked(blocked) {
-    fail Stopped { time, cause: :obstacle(blocked) }
+  } catch Obstacle(obstacle) {
+    fail Stopped { time, cause: :obstacle(obstacle) }
   }
 }
 
@@ -90,7 +90,7 @@ pub fn Watch.resume(edit self, instant: Instant, after: Point, flight: Flight) {
   @last_step_length = 0.0
   @doubt.carry_over(instant.point, after)
   course = Course { excerpt: @events.conditions, start: flight.here, end: time }
-  now = @point(course, time)
+  now = @point_with_error(course, time)
   {
     (old_readings, new_readings) = (@read(instant.point), @read_afresh(after))
     for at, event in @events.list {
@@ -104,8 +104,8 @@ pub fn Watch.resume(edit self, instant: Instant, after: Point, flight: Flight) {
         course.heading(flight.routine, at, now, noise)
       })
     }
-  } catch Blocked(blocked) {
-    fail Stopped { time, cause: :obstacle(blocked) }
+  } catch Obstacle(obstacle) {
+    fail Stopped { time, cause: :obstacle(obstacle) }
   }
 }
 
@@ -163,8 +163,8 @@ pub fn Watch.check_rebounds(self, instant: Instant, passed: Expansion, flight: F
         fail event.halt(time, :misdirected)
       }
     }
-  } catch Blocked(blocked) {
-    fail Stopped { time, cause: :obstacle(blocked) }
+  } catch Obstacle(obstacle) {
+    fail Stopped { time, cause: :obstacle(obstacle) }
   }
 }
 
@@ -184,14 +184,15 @@ fn Watch.check_is_separated(self, piece: Piece) {
   }
 }
 
-// These two have the flight's error too. It isn't needed to find a zero, and takes time to work
-// out.
-fn Watch.point(self, course: Course, time: F64) -> Point {
-  @doubt.marked(course.point(time), (time - course.start.time).abs())
+// Adds the flight's error to one of the course's points. It isn't needed to find a zero, and takes
+// time to work out.
+fn Watch.with_error(self, course: Course, take point: Point) -> Point {
+  elapsed = (point.time.value - course.start.time).abs()
+  @doubt.marked(point, elapsed)
 }
 
-fn Watch.instant(self, course: Course, time: F64) -> Point {
-  @doubt.marked(course.instant(time), (time - course.start.time).abs())
+fn Watch.point_with_error(self, course: Course, time: F64) -> Point {
+  @with_error(course, course.point(time))
 }
 
 fn Watch.read(self, point: Point) -> List<Reading> {
@@ -203,7 +204,7 @@ fn Watch.read(self, point: Point) -> List<Reading> {
 fn Watch.read_afresh(self, point: Point) -> List<Reading> {
   readings = point.work_out(@events.conditions).map(estimate => estimate.reading())
   if readings.find_where(reading => not reading.value.is_finite()) is some(at) {
-    fail Blocked { line: @events.list[at].line, obstacle: :overflow }
+    fail Obstacle { line: @events.list[at].line, kind: :overflow }
   }
 
   readings
@@ -216,8 +217,8 @@ data Piece { end: F64, first: List<Reading>, last: List<Reading> }
 fn Watch.next_piece(edit self, course: Course) -> Piece {
   first = @read(course.point(@time))
   for trial in Halving(@time, course.end, @piece_length) {
-    last = @readings_if_told(course, first, trial) catch blocked {
-      if trial.is_shortest { fail blocked }
+    last = @readings_if_told(course, first, trial) catch obstacle {
+      if trial.is_shortest { fail obstacle }
       none
     }
 
@@ -228,18 +229,18 @@ fn Watch.next_piece(edit self, course: Course) -> Piece {
   }
 
   // Reading across the singular point usually finds its line.
-  _ = @read(course.instant(@time, floats: singular_floats))
+  _ = @read(course.blurred_point(@time, floats: singular_floats))
   fail Stopped { time: @time, cause: :shrunken_steps }
 }
 
 // Returns the readings at the trial's end, or none if the piece up to there is too long.
 fn Watch.readings_if_told(self, course: Course, first: [Reading], trial: Trial) -> List<Reading>? {
   outlooks = try course.outlooks(@time, trial.end)
-  last = @read(@point(course, trial.end))
+  last = @read(@point_with_error(course, trial.end))
   for at, outlook in outlooks {
     if @is_ignored[at] or outlook.is_told_by(first[at], last[at], trial.is_shortest) { continue }
     if trial.is_shortest {
-      fail Blocked { line: @events.list[at].line, obstacle: :too_brief }
+      fail Obstacle { line: @events.list[at].line, kind: :too_brief }
     }
 
     return none
@@ -282,12 +283,15 @@ fn Watch.is_crossing(self, course: Course, at: Size, time: F64, reading: Reading
     if @tracks[at].clear_side(latest) is not none { return true }
     if length > reach / 2.0 { break }
     length = max(2.0 * length, point.float_spacing(time))
-    latest = @read(@point(course, @after(time, length)))[at] catch _ { return false }
+    latest = @read(@point_with_error(course, @after(time, length)))[at] catch _ { return false }
   }
 
   // A short step may end before it's clear. To wait would make a sure crossing late.
   if latest.side() is none { return false }
-  heading = course.heading(@routine, at, @point(course, time), reading.noise) catch _ { none }
+  heading = course.heading(@routine, at, @point_with_error(course, time), reading.noise) catch _ {
+    none
+  }
+
   heading == Heading { side: if @is_forward { side.opposite() } else { side }, is_sure: true }
 }
 
@@ -307,7 +311,7 @@ fn Watch.first_events(self, course: Course, piece: Piece) -> Found {
   var found = Found { time: piece.end, events: [] }
   while not crossing.is_empty() {
     next = @first_zero(course, crossing, piece)
-    readings = @read(@instant(course, next.time))
+    readings = @read(@with_error(course, course.blurred_point(next.time)))
     if found.events.any(at => readings[at].side() is not none) { return found }
     events = @positions_where(at => {
       found.events.has(at)
@@ -325,11 +329,11 @@ fn Watch.first_events(self, course: Course, piece: Piece) -> Found {
 
 // Adds the conditions that reach 0 just as the flight ends, but not those that have lingered there.
 fn Watch.with_arrivals(self, course: Course, take found: Found) -> Found {
-  readings = @read(course.instant(@end))
+  readings = @read(course.blurred_point(@end))
   if found.events.any(at => readings[at].side() is not none) { return found }
 
   length = max(course.length(), @last_step_length)
-  earlier = @read(@point(course, @after(@end, -overreach * length)))
+  earlier = @read(@point_with_error(course, @after(@end, -overreach * length)))
   events = @positions_where(at => {
     found.events.has(at)
       or (@armed_side(at) is not none
@@ -388,9 +392,9 @@ fn Watch.move_to(edit self, course: Course, piece: Piece, take found: Found) -> 
   }
 
   // The time may be a float short of the zero, where a condition's reading would undo its event.
-  for at, reading in @read(@point(course, found.time)) {
+  for at, reading in @read(@point_with_error(course, found.time)) {
     if found.events.has(at) { @tracks[at].cross(reading) } else { @tracks[at].update(reading) }
   }
 
-  Instant { point: @instant(course, found.time), events: found.events }
+  Instant { point: @with_error(course, course.blurred_point(found.time)), events: found.events }
 }

@@ -272,7 +272,7 @@ proof fn rates_stay(
   }
 }
 
-spec fn Flight.follows(self, statements: [Statement], count: Int, variables: [Text]) -> Bool {
+spec fn Endpoints.follows(self, statements: [Statement], count: Int, variables: [Text]) -> Bool {
   @start.size == variables.size
     and every at in 0..count { has_start(statements, at, variables, @start_time, @start) }
 }
@@ -281,17 +281,17 @@ proof fn start_is_set(
   statements: [Statement],
   at: Int,
   variables: [Text],
-  flight: Flight,
+  endpoints: Endpoints,
   position: Int,
 ) {
-  require 0 <= at < statements.size, 0 <= position < flight.start.size
+  require 0 <= at < statements.size, 0 <= position < endpoints.start.size
   require statements[at].meaning is :start(name, time, value)
     and variables.get(position) == name
-    and flight.start_time is some(when)
+    and endpoints.start_time is some(when)
     and is_value_at(:number(when), time, statements, at, variables)
-    and flight.start[position] is some(number)
+    and endpoints.start[position] is some(number)
     and is_value_at(:number(number), value, statements, at, variables)
-  claim has_start(statements, at, variables, flight.start_time, flight.start)
+  claim has_start(statements, at, variables, endpoints.start_time, endpoints.start)
 }
 
 // A statement leaves alone the start that earlier ones gave.
@@ -299,8 +299,8 @@ proof fn starts_stay(
   statements: [Statement],
   done: Int,
   variables: [Text],
-  before: Flight,
-  after: Flight,
+  before: Endpoints,
+  after: Endpoints,
 ) {
   require 0 <= done < statements.size, before.follows(statements, done, variables)
   require after.start.size == before.start.size
