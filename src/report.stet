@@ -5,12 +5,12 @@ import ./course { Course }
 import ./expansion { Expansion }
 import ./flight { Flight }
 import ./model { Model }
-import ./pilot { Pilot }
+import ./path_check { PathCheck }
 import ./point { Point }
+import ./reference { Reference }
 import ./routine { Excerpt }
 import ./scalar { Scalar }
 import ./schedule { Schedule }
-import ./scout { Scout }
 import ./solution
 import ./stopped { Stopped }
 import ./watch { Instant, Watch }
@@ -111,21 +111,21 @@ fn print_fixed_steps<E>(
   var steps = 0, rows = Rows { model, interval: itinerary.interval }
   equations = Excerpt { routine: model.routine, terms: [] }
   var schedule = Schedule(model.start_time, length, end)
-  var flying_ahead = pilot.for_flight(model, flight, schedule, watching, end)
+  var ahead = reference.for_flight(model, flight, schedule, watching, end)
   while flight.here.time != end {
     time = flight.here.time
     step_end = schedule.next_end(time) else fail Stopped { time, cause: :too_short_step }
     steps += 1
     if edit watching is some(watch) { watch.begin_step(flight.here, step_end, tolerance: 0.0) }
     course = Course { excerpt: equations, start: flight.here, end: step_end }
-    if rows.print_within(course, edit flying_ahead, edit watching, print) is some(cut)
+    if rows.print_within(course, edit ahead, edit watching, print) is some(cut)
         and edit watching is some(watch) {
       :set(instant, after) = cut else break
       if watch.time == end { break }
       resumed = Flight(model.routine, watch.time, after.values(), itinerary.accuracy)
       watch.resume(instant, after, resumed)
       watch.check_rebounds(instant, flight.here, resumed)
-      if edit flying_ahead is some(ahead) { ahead.resume(instant.point, resumed, schedule, watch) }
+      if edit ahead is some(accurate) { accurate.resume(instant.point, resumed, schedule, watch) }
       flight = resumed
       continue
     }
@@ -163,21 +163,21 @@ type Cut = stop | set(Instant, after: Point)
 fn Rows.print_within<E>(
   edit self,
   course: Course,
-  edit flying_ahead: Pilot?,
+  edit ahead: Reference?,
   edit watching: Watch?,
   print: fn(Str) fails E,
 ) -> Cut? {
   from constants
 
-  var scout = Scout(course)
-  while scout.time != course.end {
-    scout.advance(edit flying_ahead)
+  var path = PathCheck(course)
+  while path.time != course.end {
+    path.advance(edit ahead)
     if edit watching is some(watch)
-        and @print_events(edit watch, course.start, scout.time, print) is some(cut) {
+        and @print_events(edit watch, course.start, path.time, print) is some(cut) {
       return cut
     }
 
-    @print_intervals(course.start, scout.time, print)
+    @print_intervals(course.start, path.time, print)
   }
 
   none

@@ -40,7 +40,7 @@ data Profile {
 data Crest { height: F64, width: F64 }
 
 // `first` is the step's first piece, and `unit` is that piece's length, with its sign.
-pub type Lookout {
+pub type PulseCheck {
   first: Expansion,
   unit: F64,
   time: F64,
@@ -49,7 +49,7 @@ pub type Lookout {
   errors: List<F64>,        // The furthest that each series has been from the first piece's.
 }
 
-pub fn Lookout.new(take first: Expansion, unit: F64, routine: Routine) -> Lookout {
+pub fn PulseCheck.new(take first: Expansion, unit: F64, routine: Routine) -> PulseCheck {
   var profiles = List<Profile>()
   for operation in routine.operations {
     is_exponential = resolution.is_exponential(operation)
@@ -62,9 +62,9 @@ pub fn Lookout.new(take first: Expansion, unit: F64, routine: Routine) -> Lookou
   })
 
   errors = List.filled(routine.operations.size, 0.0)
-  var lookout = Lookout { first, unit, time: first.time, profiles, dips, errors }
-  lookout.note(routine, first, unit)
-  lookout
+  var pulses = PulseCheck { first, unit, time: first.time, profiles, dips, errors }
+  pulses.note(routine, first, unit)
+  pulses
 }
 
 // A dip is far milder there than in a divisor, and a speed has one at the top of any steep throw.
@@ -73,7 +73,7 @@ fn makes_corner(operation: Operation) -> Bool {
 }
 
 // Takes the next sample along the step, whose coefficients are in this unit of time.
-pub fn Lookout.note(edit self, routine: Routine, sample: Expansion, unit: F64) {
+pub fn PulseCheck.note(edit self, routine: Routine, sample: Expansion, unit: F64) {
   elapsed = (sample.time - @time).abs()
   for at, operation in routine.operations {
     own = Parabola(sample, sample.noise, at)
@@ -116,7 +116,7 @@ fn Profile.is_brief(self, length: F64) -> Bool {
 }
 
 // Returns a series with a pulse that the step has missed, if it goes as far as the latest sample.
-pub fn Lookout.missed_series(self, routine: Routine, latest: Expansion) -> Size? {
+pub fn PulseCheck.missed_series(self, routine: Routine, latest: Expansion) -> Size? {
   length = (latest.time - @first.time).abs()
   for at, profile in @profiles {
     // A dip may ride on something much larger, as in 20 - ln(1 + t^2), and no order gets past it.
@@ -133,7 +133,7 @@ pub fn Lookout.missed_series(self, routine: Routine, latest: Expansion) -> Size?
 // Says whether a series' error, for as long as the step has lasted, changes a variable by more than
 // rounding. Sizes go by the step's start, since a series that has diverged would excuse anything.
 // An error that a far flank accounts for doesn't count, unless the series makes a pulse of its own.
-fn Lookout.matters(
+fn PulseCheck.matters(
   self,
   routine: Routine,
   sample: Expansion,
@@ -161,14 +161,14 @@ fn Lookout.matters(
 
 // Returns how much far flanks may have added to each series, so far in the step. The whole of such
 // a flank counts as an error, and every series as being at its peak.
-fn Lookout.from_flanks(self, routine: Routine, sample: Expansion) -> List<F64> {
+fn PulseCheck.from_flanks(self, routine: Routine, sample: Expansion) -> List<F64> {
   rounding.spread(routine, @profiles.map(profile => profile.peak), (at, worst) => {
     if @is_far_flank(routine, sample, at) { @profiles[at].peak } else { worst }
   })
 }
 
 // Says whether a series is far down a flank, and has at least doubled in this step.
-fn Lookout.is_far_flank(self, routine: Routine, sample: Expansion, at: Size) -> Bool {
+fn PulseCheck.is_far_flank(self, routine: Routine, sample: Expansion, at: Size) -> Bool {
   exponent = resolution.exponent(routine.operations[at], sample, sample.noise) else return false
   has_doubled = @profiles[at].height >= 2.0 * @first.known[at][0]
   has_doubled and exponent.value < 0.0 and exponent.depth() > flank_depth

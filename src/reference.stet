@@ -1,5 +1,5 @@
-// Flies just ahead of a fixed step's flight, with steps that it chooses, to find where the solution
-// ends. A step's series are finite everywhere, so they'd run on past t = 1 for x' = x^2 from 1.
+// The reference solution, which is flown just ahead of fixed steps to find where the solution ends.
+// A step's series are finite everywhere, so they'd run on past t = 1 for x' = x^2 from 1.
 import ./accuracy { Accuracy }
 import ./course { Course }
 import ./event { Event }
@@ -18,11 +18,11 @@ const full_accuracy = Accuracy { order: 20, tolerance: 1e-16 }
 // an event there is given up at a step that needs more pieces than this.
 const max_pieces = 10_000
 
-// The fixed steps as they were when the pilot set off, at the flight's start or at a `set`.
+// The fixed steps as they were when the reference set off, at the flight's start or at a `set`.
 data Departure {
   time: F64,
   state: List<F64>,
-  solution: List<F64>,  // The state that the pilot set off from.
+  solution: List<F64>,  // The state that the reference set off from.
   accuracy: Accuracy,
   schedule: Schedule,
   watching: Watch?,
@@ -35,7 +35,7 @@ fn Departure.new(fixed: Flight, take schedule: Schedule, take watching: Watch?) 
   Departure { time, state, solution: state, accuracy, schedule, watching }
 }
 
-pub type Pilot {
+pub type Reference {
   model: read Model,
   is_critical: List<Bool>,  // Whether each series has a say in where the solution ends.
   departure: Departure,
@@ -51,13 +51,20 @@ pub fn for_flight(
   schedule: Schedule,
   take watching: Watch?,
   end: F64,
-) -> Pilot? {
+) -> Reference? {
   from model, watching
 
   if model.routine.convolution_count() == 0 { return none }
   departure = Departure(fixed, schedule, watching)
   flight = departure.accurate_flight(model)
-  Pilot { model, is_critical: critical_series(model.routine), departure, flight, passed: none, end }
+  Reference {
+    model,
+    is_critical: critical_series(model.routine),
+    departure,
+    flight,
+    passed: none,
+    end,
+  }
 }
 
 // Finds the series that aren't linear, and all that they depend on.
@@ -76,9 +83,9 @@ fn critical_series(routine: Routine) -> List<Bool> {
   is_critical
 }
 
-// Sets off again from the state that a `set` has left. If that changed nothing critical, the pilot
-// keeps its own values for those, since the steps' error would move the solution's end.
-pub fn Pilot.resume(
+// Sets off again from the state that a `set` has left. If that changed nothing critical, the
+// reference keeps its own values for those, since the steps' error would move the solution's end.
+pub fn Reference.resume(
   edit self,
   before: Point,
   resumed: Flight,
@@ -109,7 +116,7 @@ fn Departure.accurate_flight(self, model: Model) -> Flight {
 }
 
 // Returns a later time than this one, up to which the fixed steps may go on.
-pub fn Pilot.fly_past(edit self, time: F64) -> F64 {
+pub fn Reference.fly_past(edit self, time: F64) -> F64 {
   edit flight = @flight else return @end
   while (if time < @end { flight.here.time <= time } else { flight.here.time >= time }) {
     @passed = flight.advance(@end) catch stopped {
@@ -133,7 +140,7 @@ pub fn Pilot.fly_past(edit self, time: F64) -> F64 {
 // Says whether the solution reaches a `stop` or a `set` before it ends, and the fixed steps will
 // get to that event too. Both are flown again for this, so that other flights needn't be watched
 // twice.
-fn Pilot.are_steps_late(self) -> Bool {
+fn Reference.are_steps_late(self) -> Bool {
   watch = @departure.watching else return false
   averting = watch.ignoring(event => not @may_avert(event))
   cutting = watch.ignoring(event => event.action is :report)
@@ -145,7 +152,7 @@ fn Pilot.are_steps_late(self) -> Bool {
   }
 }
 
-fn Pilot.may_avert(self, event: Event) -> Bool {
+fn Reference.may_avert(self, event: Event) -> Bool {
   match event.action {
     :report => false
     :stop => true
