@@ -4,11 +4,11 @@ import ./accuracy { Accuracy }
 import ./course { Course }
 import ./event { Event }
 import ./expansion { Expansion }
-import ./flight { Flight }
 import ./model { Model }
 import ./point { Point }
 import ./routine { Routine }
 import ./schedule { Schedule }
+import ./step { Stepper }
 import ./stopped { Cause, Stopped }
 import ./watch { Instant, Watch }
 
@@ -28,7 +28,7 @@ data Departure {
   watching: Watch?,
 }
 
-fn Departure.new(fixed: Flight, take schedule: Schedule, take watching: Watch?) -> Departure {
+fn Departure.new(fixed: Stepper, take schedule: Schedule, take watching: Watch?) -> Departure {
   from watching
 
   (time, state, accuracy) = (fixed.here.time, fixed.state(), fixed.accuracy)
@@ -39,7 +39,7 @@ pub type Reference {
   model: read Model,
   is_critical: List<Bool>,  // Whether each series has a say in where the solution ends.
   departure: Departure,
-  flight: Flight?,     // This is none once it has met an end that an event averts.
+  flight: Stepper?,    // This is none once it has met an end that an event averts.
   passed: Expansion?,  // The start of its latest step.
   end: F64,
 }
@@ -47,7 +47,7 @@ pub type Reference {
 // Returns none for linear equations, whose solutions never end.
 pub fn for_flight(
   model: Model,
-  fixed: Flight,
+  fixed: Stepper,
   schedule: Schedule,
   take watching: Watch?,
   end: F64,
@@ -88,7 +88,7 @@ fn critical_series(routine: Routine) -> List<Bool> {
 pub fn Reference.resume(
   edit self,
   before: Point,
-  resumed: Flight,
+  resumed: Stepper,
   schedule: Schedule,
   take watch: Watch,
 ) {
@@ -104,14 +104,14 @@ pub fn Reference.resume(
   @departure = departure
 }
 
-fn Departure.accurate_flight(self, model: Model) -> Flight {
+fn Departure.accurate_flight(self, model: Model) -> Stepper {
   from model
 
   has_events = model.events is not none
-  Flight(model.routine, @time, @solution, full_accuracy, has_events) catch _ {
+  Stepper(model.routine, @time, @solution, full_accuracy, has_events) catch _ {
     // The step's own order may have been lowered so that the coefficients fit in floats.
     accuracy = Accuracy { ..@accuracy, tolerance: (-2.0 * F64(@accuracy.order)).exp() }
-    Flight(model.routine, @time, @solution, accuracy, has_events)
+    Stepper(model.routine, @time, @solution, accuracy, has_events)
   }
 }
 
@@ -176,12 +176,12 @@ fn Departure.first_events(self, model: Model, take watch: Watch, end: F64) -> Li
 
 // Says whether the fixed steps get to one of these events before the flight is over.
 fn Departure.steps_reach(self, awaited: [Size], model: Model, take watch: Watch, end: F64) -> Bool {
-  var schedule = copy @schedule, flight = Flight(model.routine, @time, @state, @accuracy)
+  var schedule = copy @schedule, flight = Stepper(model.routine, @time, @state, @accuracy)
   while flight.here.time != end {
     step_end = schedule.next_end(flight.here.time) else return false
     instant = first_in_step(edit watch, flight.here, step_end, tolerance: 0.0) else {
       state = flight.here.state_at(model.routine, step_end)
-      flight = Flight(model.routine, step_end, state, @accuracy)
+      flight = Stepper(model.routine, step_end, state, @accuracy)
       continue
     }
 
@@ -192,7 +192,7 @@ fn Departure.steps_reach(self, awaited: [Size], model: Model, take watch: Watch,
       now = watch.events.list[at].apply(now)
     }
 
-    flight = Flight(model.routine, watch.time, now.values(), @accuracy)
+    flight = Stepper(model.routine, watch.time, now.values(), @accuracy)
     watch.resume(instant, now, flight)
   }
 

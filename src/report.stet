@@ -3,7 +3,6 @@ import ./accuracy { Accuracy }
 import ./constant { Constant }
 import ./course { Course }
 import ./expansion { Expansion }
-import ./flight { Flight }
 import ./model { Model }
 import ./path_check { PathCheck }
 import ./point { Point }
@@ -12,6 +11,7 @@ import ./routine { Excerpt }
 import ./scalar { Scalar }
 import ./schedule { Schedule }
 import ./solution
+import ./step { Stepper }
 import ./stopped { Stopped }
 import ./watch { Instant, Watch }
 
@@ -43,7 +43,7 @@ const column_width = 25
 pub fn flight_table<E>(model: Model, itinerary: Itinerary, print: fn(Str) fails E) {
   (start, state) = model.start_as<F64>()
   end = itinerary.end
-  flight = Flight(model.routine, start, state, itinerary.accuracy, model.events is not none)
+  flight = Stepper(model.routine, start, state, itinerary.accuracy, model.events is not none)
   watching = if model.events is some(events) {
     Watch(events, model.routine, start, state, end)
   } else {
@@ -67,7 +67,7 @@ pub fn flight_table<E>(model: Model, itinerary: Itinerary, print: fn(Str) fails 
 fn print_chosen_steps<E>(
   model: Model,
   itinerary: Itinerary,
-  take flight: Flight,
+  take flight: Stepper,
   take watching: Watch?,
   print: fn(Str) fails E,
 ) -> Int {
@@ -85,7 +85,7 @@ fn print_chosen_steps<E>(
       :set(instant, after) = cut else break
       if watch.time == end { break }
       flight =
-        Flight(model.routine, watch.time, after.values(), itinerary.accuracy, has_events: true)
+        Stepper(model.routine, watch.time, after.values(), itinerary.accuracy, has_events: true)
       watch.resume(instant, after, flight)
       continue
     }
@@ -103,7 +103,7 @@ fn print_fixed_steps<E>(
   model: Model,
   itinerary: Itinerary,
   length: Constant,
-  take flight: Flight,
+  take flight: Stepper,
   take watching: Watch?,
   print: fn(Str) fails E,
 ) -> Int {
@@ -122,7 +122,7 @@ fn print_fixed_steps<E>(
         and edit watching is some(watch) {
       :set(instant, after) = cut else break
       if watch.time == end { break }
-      resumed = Flight(model.routine, watch.time, after.values(), itinerary.accuracy)
+      resumed = Stepper(model.routine, watch.time, after.values(), itinerary.accuracy)
       watch.resume(instant, after, resumed)
       watch.check_rebounds(instant, flight.here, resumed)
       if edit ahead is some(accurate) { accurate.resume(instant.point, resumed, schedule, watch) }
@@ -134,7 +134,7 @@ fn print_fixed_steps<E>(
     if rows.shows_step_end(step_end, end) { print(row(step_end, state)) }
     if step_end == end { break }
     if edit watching is some(watch) { watch.note_fixed_step((step_end - time).abs()) }
-    flight = Flight(model.routine, step_end, state, itinerary.accuracy)
+    flight = Stepper(model.routine, step_end, state, itinerary.accuracy)
   }
 
   steps

@@ -1,12 +1,23 @@
-// Decides how long a step may be. A length is proposed from the last terms of the series, and then
-// the step is tested, since those terms can mislead: at t = 0, they're all 0 for x' = t^30. It's
-// tested all along its length as well as at its end, since a pulse can be 0 at both ends.
+// Chooses the length of each step, forward or backward. A length is proposed from the last terms of
+// the series, and then the step is tested, since those terms can mislead: at t = 0, they're all 0
+// for x' = t^30. It's tested at its end here, and all along its length in foresight.stet.
 import ./accuracy { Accuracy }
 import ./expansion { Expansion, slope_at, total_size }
 import ./foresight { tiny }
 import ./obstacle { Obstacle }
+import ./resolution
 import ./rounding { error_in, margin }
 import ./routine { Routine }
+import ./stopped { Cause, Stopped }
+
+// A step may overflow, or need terms that have underflowed, just because it was too long. If that
+// alone sets the length of this many in a row, it's in the flight's path, and steps that are too
+// short to change the state would creep on for ever.
+const max_blocked_steps = 16
+
+// Each of those steps goes at least halfway there, so this many get to any event that's short of
+// it.
+const max_blocked_steps_with_events = 64
 
 // A series that ends in zeros is either a polynomial or has underflowed. It's taken to have
 // underflowed if its last other term is tiny even beside a tiny variable.
@@ -15,9 +26,89 @@ const dwindled_term = tiny * tiny
 // With no more terms than this, a variable needs so many steps that their errors spoil its digits.
 const least_terms = 3
 
+pub type Stepper {
+  pub readonly routine: read Routine,
+  pub readonly accuracy: Accuracy,
+  has_events: Bool,
+  pub readonly here: Expansion,
+  blocked_steps: Int = 0,  // How many of the latest steps were as long as an obstacle allowed.
+  blurred: Size? = none,   // A series that rounding has blurred too much here to go on with.
+  last_length: F64 = F64.infinity(),
+}
+
+pub fn Stepper.new(
+  routine: Routine,
+  time: F64,
+  state: [F64],
+  accuracy: Accuracy,
+  has_events: Bool = false,
+) -> Stepper {
+  here = Expansion(routine, time, state, accuracy.order) catch obstacle {
+    fail Stopped { time, cause: :obstacle(obstacle) }
+  }
+
+  Stepper { routine, accuracy, has_events, here }
+}
+
+pub fn Stepper.state(self) -> List<F64> {
+  @here.known[..@routine.variables.size].map(terms => terms[0])
+}
+
+// Takes one step toward `end`, and returns the expansion that holds throughout that step.
+pub fn Stepper.advance(edit self, end: F64) -> Expansion {
+  time = @here.time
+  if @blurred is some(at) {
+    fail Stopped { time, cause: :obstacle(Obstacle { line: @routine.lines[at], kind: :too_brief }) }
+  }
+
+  remaining = (end - time).abs()
+  var length = min(min(proposed_length(@here, @routine, @accuracy), remaining), F64.max_value())
+
+  // Lengths that are far too long would otherwise all be tried again at every step.
+  if has_underflowed(@here, @routine, @last_length) {
+    while length > 4.0 * @last_length { length /= 2.0 }
+  }
+
+  var cause = Cause.shrunken_steps  // This is an obstacle if the last refused length met one.
+  loop {
+    next_time = if length == remaining { end } else { time + length.copysign(end - time) }
+    if next_time == time { fail Stopped { time, cause } }
+
+    var refusal = Cause.shrunken_steps
+    next = @attempt(next_time) catch obstacle {
+      refusal = :obstacle(obstacle)
+      none
+    }
+
+    if take next is some(accepted) {
+      @blocked_steps = if cause is :obstacle(_) { @blocked_steps + 1 } else { 0 }
+      limit = if @has_events { max_blocked_steps_with_events } else { max_blocked_steps }
+      if @blocked_steps > limit { fail Stopped { time, cause } }
+      @last_length = length
+      @blurred = resolution.blurred_series(@routine, @here, accepted)
+      return replace(edit @here, accepted)
+    }
+
+    cause = refusal
+    length /= 2.0
+  }
+}
+
+// Returns the expansion at `time`, or none if one step can't be trusted to get there.
+fn Stepper.attempt(self, time: F64) -> Expansion? {
+  h = time - @here.time
+  if not is_regular_for(@here, @routine, @accuracy, h.abs()) { return none }
+  if not foresight.foresees_step(@here, @routine, @accuracy.reachable_tolerance(), h) {
+    return none
+  }
+
+  next = Expansion(@routine, time, @here.state_at(@routine, time), @accuracy.order)
+  if leads_to(@here, next, @routine, @accuracy) { next } else { none }
+}
+
 // Says whether a variable that moves in this length of time has terms that dwindle to 0. Those
 // propose no length.
-pub fn has_underflowed(here: Expansion, routine: Routine, length: F64) -> Bool {
+fn has_underflowed(here: Expansion, routine: Routine, length: F64) -> Bool {
   here.known[..routine.variables.size].any(terms => {
     terms.last() == 0.0
       and terms[1].abs() * length > F64.epsilon() * max(terms[0].abs(), tiny)
@@ -28,7 +119,7 @@ pub fn has_underflowed(here: Expansion, routine: Routine, length: F64) -> Bool {
 
 // Estimates the radius of convergence from the last two terms, since one may be 0 by symmetry, and
 // returns a share of it. That may be infinite.
-pub fn proposed_length(here: Expansion, routine: Routine, accuracy: Accuracy) -> F64 {
+fn proposed_length(here: Expansion, routine: Routine, accuracy: Accuracy) -> F64 {
   order = Int(accuracy.order)
   var radius = F64.infinity()
   for k in order - 1..=order {
@@ -62,7 +153,7 @@ fn relative_radius(terms: [F64], k: Int) -> F64 {
 // Says whether every divisor, and every argument of a root, a power or a logarithm, stays away from
 // 0 for this long. A series can run smoothly through such a point, and be the wrong function
 // beyond.
-pub fn is_regular_for(here: Expansion, routine: Routine, accuracy: Accuracy, length: F64) -> Bool {
+fn is_regular_for(here: Expansion, routine: Routine, accuracy: Accuracy, length: F64) -> Bool {
   routine.operations.all(operation => {
     a = operation.nonzero_operand() else return true
     gap = here.known[a][0].abs()
@@ -76,7 +167,7 @@ pub fn is_regular_for(here: Expansion, routine: Routine, accuracy: Accuracy, len
 // Says whether the step from here to `next` was accurate. Each variable's series has to arrive with
 // the slope that its equation gives there, and without losing digits to terms that cancel. It fails
 // if one goes astray because underflow has left it too few terms.
-pub fn leads_to(here: Expansion, next: Expansion, routine: Routine, accuracy: Accuracy) -> Bool {
+fn leads_to(here: Expansion, next: Expansion, routine: Routine, accuracy: Accuracy) -> Bool {
   h = next.time - here.time
   tolerance = accuracy.reachable_tolerance()
 

@@ -6,11 +6,11 @@ import ./course { Course, Heading }
 import ./doubt { Doubt }
 import ./event { Event, Events }
 import ./expansion { Expansion }
-import ./flight { Flight }
 import ./halving { Halving, Trial }
 import ./obstacle { Obstacle }
 import ./point { Point, Reading, Side }
 import ./routine { Routine }
+import ./step { Stepper }
 import ./stopped { Stopped }
 import ./track { Track }
 
@@ -85,7 +85,7 @@ pub fn Watch.advance(edit self, course: Course) -> Instant? {
 pub fn Watch.note_fixed_step(edit self, length: F64) { @last_step_length = length }
 
 // Goes on from the state that an instant's events have set, about which `flight` is expanded.
-pub fn Watch.resume(edit self, instant: Instant, after: Point, flight: Flight) {
+pub fn Watch.resume(edit self, instant: Instant, after: Point, flight: Stepper) {
   time = @time
   @last_step_length = 0.0
   @doubt.carry_over(instant.point, after)
@@ -148,7 +148,7 @@ fn Watch.side_ahead(self, at: Size, now: Point) -> Side? {
 
 // A long fixed step's error can bring a ball down to its floor with a speed that's upward, or 0. A
 // bounce would then send it through. This is asked once the flight has resumed from `passed`.
-pub fn Watch.check_rebounds(self, instant: Instant, passed: Expansion, flight: Flight) {
+pub fn Watch.check_rebounds(self, instant: Instant, passed: Expansion, flight: Stepper) {
   time = @time
   {
     reached = Expansion(flight.routine, time, instant.point.values(), 2)
