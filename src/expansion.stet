@@ -15,6 +15,10 @@ pub fn Expansion.new(routine: Routine, time: F64, state: [F64], order: Order) ->
   Expansion { time, known, noise }
 }
 
+pub fn Expansion.state(self, routine: Routine) -> List<F64> {
+  @known[..routine.variables.size].map(terms => terms[0])
+}
+
 pub fn Expansion.state_at(self, routine: Routine, time: F64) -> List<F64> {
   @known[..routine.variables.size].map(terms => value_at(terms, time - @time))
 }

@@ -1,16 +1,14 @@
 // The reference solution, which is flown just ahead of fixed steps to find where the solution ends.
 // A step's series are finite everywhere, so they'd run on past t = 1 for x' = x^2 from 1.
 import ./accuracy { Accuracy }
-import ./course { Course }
 import ./event { Event }
 import ./expansion { Expansion }
+import ./flight { Departure }
 import ./model { Model }
 import ./point { Point }
 import ./routine { Routine }
-import ./schedule { Schedule }
 import ./step { Stepper }
 import ./stopped { Cause, Stopped }
-import ./watch { Instant, Watch }
 
 const full_accuracy = Accuracy { order: 20, tolerance: 1e-16 }
 
@@ -18,53 +16,42 @@ const full_accuracy = Accuracy { order: 20, tolerance: 1e-16 }
 // an event there is given up at a step that needs more pieces than this.
 const max_pieces = 10_000
 
-// The fixed steps as they were when the reference set off, at the flight's start or at a `set`.
-data Departure {
-  time: F64,
-  state: List<F64>,
-  solution: List<F64>,  // The state that the reference set off from.
-  accuracy: Accuracy,
-  schedule: Schedule,
-  watching: Watch?,
-}
-
-fn Departure.new(fixed: Stepper, take schedule: Schedule, take watching: Watch?) -> Departure {
-  from watching
-
-  (time, state, accuracy) = (fixed.here.time, fixed.state(), fixed.accuracy)
-  Departure { time, state, solution: state, accuracy, schedule, watching }
-}
-
 pub type Reference {
   model: read Model,
-  is_critical: List<Bool>,  // Whether each series has a say in where the solution ends.
-  departure: Departure,
-  flight: Stepper?,    // This is none once it has met an end that an event averts.
-  passed: Expansion?,  // The start of its latest step.
   end: F64,
+  is_critical: List<Bool>,  // Whether each series has a say in where the solution ends.
+  steps: Departure,         // The fixed steps, at the flight's start or at its latest `set`.
+  solution: Solution?,      // This is none once it has met an end that an event averts.
+}
+
+// `first_state` is the one that it set off from, and `passed` is the start of its latest step.
+data Solution {
+  first_state: List<F64>,
+  stepper: Stepper,
+  here: Expansion,
+  passed: Expansion? = none,
 }
 
 // Returns none for linear equations, whose solutions never end.
-pub fn for_flight(
-  model: Model,
-  fixed: Stepper,
-  schedule: Schedule,
-  take watching: Watch?,
-  end: F64,
-) -> Reference? {
-  from model, watching
-
+pub fn for_flight(model: Model, take steps: Departure, end: F64) -> Reference? {
   if model.routine.convolution_count() == 0 { return none }
-  departure = Departure(fixed, schedule, watching)
-  flight = departure.accurate_flight(model)
-  Reference {
-    model,
-    is_critical: critical_series(model.routine),
-    departure,
-    flight,
-    passed: none,
-    end,
+  solution = Solution(model, steps, steps.state)
+  Reference { model, end, is_critical: critical_series(model.routine), steps, solution }
+}
+
+// Sets off at the same time as the fixed steps, from this state.
+fn Solution.new(model: Model, steps: Departure, take state: List<F64>) -> Solution {
+  from model
+
+  var accuracy = full_accuracy
+  here = flight.expand(model.routine, steps.time, state, accuracy) catch _ {
+    // The steps' own order may have been lowered so that the coefficients fit in floats.
+    order = steps.accuracy.order
+    accuracy = Accuracy { order, tolerance: (-2.0 * F64(order)).exp() }
+    flight.expand(model.routine, steps.time, state, accuracy)
   }
+
+  Solution { first_state: state, stepper: Stepper(model, accuracy), here }
 }
 
 // Finds the series that aren't linear, and all that they depend on.
@@ -85,43 +72,25 @@ fn critical_series(routine: Routine) -> List<Bool> {
 
 // Sets off again from the state that a `set` has left. If that changed nothing critical, the
 // reference keeps its own values for those, since the steps' error would move the solution's end.
-pub fn Reference.resume(
-  edit self,
-  before: Point,
-  resumed: Stepper,
-  schedule: Schedule,
-  take watch: Watch,
-) {
-  var departure = Departure(resumed, schedule, watch)
-  critical = List.filled_by(departure.state.size, at => at).filter(at => @is_critical[at])
-  if @passed.take() is some(passed)
-      and critical.all(at => departure.state[at] == before.state[at].value) {
-    own = passed.state_at(@model.routine, departure.time)
-    for at in critical { departure.solution[at] = own[at] }
+pub fn Reference.resume(edit self, before: Point, take steps: Departure) {
+  var state = copy steps.state
+  critical = List.filled_by(state.size, at => at).filter(at => @is_critical[at])
+  if @solution?.passed is some(passed) and critical.all(at => state[at] == before.state[at].value) {
+    own = passed.state_at(@model.routine, steps.time)
+    for at in critical { state[at] = own[at] }
   }
 
-  @flight = departure.accurate_flight(@model)
-  @departure = departure
-}
-
-fn Departure.accurate_flight(self, model: Model) -> Stepper {
-  from model
-
-  has_events = model.events is not none
-  Stepper(model.routine, @time, @solution, full_accuracy, has_events) catch _ {
-    // The step's own order may have been lowered so that the coefficients fit in floats.
-    accuracy = Accuracy { ..@accuracy, tolerance: (-2.0 * F64(@accuracy.order)).exp() }
-    Stepper(model.routine, @time, @solution, accuracy, has_events)
-  }
+  @solution = Solution(@model, steps, state)
+  @steps = steps
 }
 
 // Returns a later time than this one, up to which the fixed steps may go on.
 pub fn Reference.fly_past(edit self, time: F64) -> F64 {
-  edit flight = @flight else return @end
-  while (if time < @end { flight.here.time <= time } else { flight.here.time >= time }) {
-    @passed = flight.advance(@end) catch stopped {
+  edit solution = @solution else return @end
+  while (if time < @end { solution.here.time <= time } else { solution.here.time >= time }) {
+    next = solution.stepper.advance(solution.here, @end) catch stopped {
       if @are_steps_late() {
-        (@flight, @passed) = (none, none)
+        @solution = none
         return @end
       }
 
@@ -132,24 +101,30 @@ pub fn Reference.fly_past(edit self, time: F64) -> F64 {
 
       fail Stopped { time, cause }
     }
+
+    solution.passed = replace(edit solution.here, next)
   }
 
-  flight.here.time
+  solution.here.time
 }
 
 // Says whether the solution reaches a `stop` or a `set` before it ends, and the fixed steps will
-// get to that event too. Both are flown again for this, so that other flights needn't be watched
+// get to that event too. Both are rehearsed for this, so that other flights needn't be watched
 // twice.
 fn Reference.are_steps_late(self) -> Bool {
-  watch = @departure.watching else return false
-  averting = watch.ignoring(event => not @may_avert(event))
-  cutting = watch.ignoring(event => event.action is :report)
-  {
-    awaited = @departure.first_events(@model, averting, @end)
-    not awaited.is_empty() and @departure.steps_reach(awaited, @model, cutting, @end)
-  } catch _ {
-    false
+  watch = @steps.watch else return false
+  solution = @solution else panic("it has only just met its end")
+  accurate = Departure {
+    time: @steps.time,
+    state: solution.first_state,
+    accuracy: solution.stepper.accuracy,
+    schedule: none,
+    watch: watch.for_rehearsal(event => not @may_avert(event)),
   }
+
+  awaited = @events_reached(accurate, _ => true) else return false
+  fixed = Departure { ..@steps, watch: watch.for_rehearsal(event => event.action is :report) }
+  @events_reached(fixed, at => awaited.has(at)) is not none
 }
 
 fn Reference.may_avert(self, event: Event) -> Bool {
@@ -160,55 +135,24 @@ fn Reference.may_avert(self, event: Event) -> Bool {
   }
 }
 
-// Returns the solution's first events.
-fn Departure.first_events(self, model: Model, take watch: Watch, end: F64) -> List<Size> {
-  var flight = @accurate_flight(model)
-  while flight.here.time != end {
-    passed = flight.advance(end)
-    if first_in_step(edit watch, passed, flight.here.time, full_accuracy.tolerance)
-        is some(instant) {
-      return instant.events
-    }
+// Why a rehearsal is broken off.
+type Ending = reached(List<Size>) | endless
+
+// Rehearses until an awaited event is due, and returns it and the later ones at its time. Returns
+// none if the flight ends, stops or fails first.
+fn Reference.events_reached(
+  self,
+  take departure: Departure,
+  is_awaited: fn(Size) -> Bool,
+) -> List<Size>? {
+  var pieces = 0
+  flight.rehearse(@model, departure, @end, progress => {
+    pieces = if progress is :stretch(_, _) { pieces + 1 } else { 0 }
+    if pieces > max_pieces { fail Ending.endless }
+    if progress is :due(events) and is_awaited(events[0]) { fail Ending.reached(copy events) }
+  }) catch e {
+    if e is Ending(:reached(events)) { return events }
   }
 
-  []
-}
-
-// Says whether the fixed steps get to one of these events before the flight is over.
-fn Departure.steps_reach(self, awaited: [Size], model: Model, take watch: Watch, end: F64) -> Bool {
-  var schedule = copy @schedule, flight = Stepper(model.routine, @time, @state, @accuracy)
-  while flight.here.time != end {
-    step_end = schedule.next_end(flight.here.time) else return false
-    instant = first_in_step(edit watch, flight.here, step_end, tolerance: 0.0) else {
-      state = flight.here.state_at(model.routine, step_end)
-      flight = Stepper(model.routine, step_end, state, @accuracy)
-      continue
-    }
-
-    var now = copy instant.point
-    for at in instant.events {
-      if awaited.has(at) { return true }
-      if watch.events.list[at].action is :stop { return false }
-      now = watch.events.list[at].apply(now)
-    }
-
-    flight = Stepper(model.routine, watch.time, now.values(), @accuracy)
-    watch.resume(instant, now, flight)
-  }
-
-  false
-}
-
-data Endless {}
-
-// Watches the whole of a step, or up to the first events in it, which it returns.
-fn first_in_step(edit watch: Watch, start: Expansion, end: F64, tolerance: F64) -> Instant? {
-  watch.begin_step(start, end, tolerance)
-  course = Course { excerpt: watch.events.conditions, start, end }
-  for _ in 0..max_pieces {
-    if watch.advance(course) is some(instant) { return instant }
-    if watch.time == end { return none }
-  }
-
-  fail Endless {}
+  none
 }

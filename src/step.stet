@@ -4,6 +4,7 @@
 import ./accuracy { Accuracy }
 import ./expansion { Expansion, slope_at, total_size }
 import ./foresight { tiny }
+import ./model { Model }
 import ./obstacle { Obstacle }
 import ./resolution
 import ./rounding { error_in, margin }
@@ -27,45 +28,31 @@ const dwindled_term = tiny * tiny
 const least_terms = 3
 
 pub type Stepper {
-  pub readonly routine: read Routine,
+  routine: read Routine,
   pub readonly accuracy: Accuracy,
   has_events: Bool,
-  pub readonly here: Expansion,
   blocked_steps: Int = 0,  // How many of the latest steps were as long as an obstacle allowed.
-  blurred: Size? = none,   // A series that rounding has blurred too much here to go on with.
+  blurred: Size? = none,  // A series that the last step left too blurred by rounding to go on with.
   last_length: F64 = F64.infinity(),
 }
 
-pub fn Stepper.new(
-  routine: Routine,
-  time: F64,
-  state: [F64],
-  accuracy: Accuracy,
-  has_events: Bool = false,
-) -> Stepper {
-  here = Expansion(routine, time, state, accuracy.order) catch obstacle {
-    fail Stopped { time, cause: :obstacle(obstacle) }
-  }
-
-  Stepper { routine, accuracy, has_events, here }
+pub fn Stepper.new(model: Model, accuracy: Accuracy) -> Stepper {
+  Stepper { routine: model.routine, accuracy, has_events: model.events is not none }
 }
 
-pub fn Stepper.state(self) -> List<F64> {
-  @here.known[..@routine.variables.size].map(terms => terms[0])
-}
-
-// Takes one step toward `end`, and returns the expansion that holds throughout that step.
-pub fn Stepper.advance(edit self, end: F64) -> Expansion {
-  time = @here.time
+// Takes one step toward `end`, throughout which `here` holds. Returns the expansion at the step's
+// end, which is where the next has to start.
+pub fn Stepper.advance(edit self, here: Expansion, end: F64) -> Expansion {
+  time = here.time
   if @blurred is some(at) {
     fail Stopped { time, cause: :obstacle(Obstacle { line: @routine.lines[at], kind: :too_brief }) }
   }
 
   remaining = (end - time).abs()
-  var length = min(min(proposed_length(@here, @routine, @accuracy), remaining), F64.max_value())
+  var length = min(min(proposed_length(here, @routine, @accuracy), remaining), F64.max_value())
 
   // Lengths that are far too long would otherwise all be tried again at every step.
-  if has_underflowed(@here, @routine, @last_length) {
+  if has_underflowed(here, @routine, @last_length) {
     while length > 4.0 * @last_length { length /= 2.0 }
   }
 
@@ -75,7 +62,7 @@ pub fn Stepper.advance(edit self, end: F64) -> Expansion {
     if next_time == time { fail Stopped { time, cause } }
 
     var refusal = Cause.shrunken_steps
-    next = @attempt(next_time) catch obstacle {
+    next = @attempt(here, next_time) catch obstacle {
       refusal = :obstacle(obstacle)
       none
     }
@@ -85,8 +72,8 @@ pub fn Stepper.advance(edit self, end: F64) -> Expansion {
       limit = if @has_events { max_blocked_steps_with_events } else { max_blocked_steps }
       if @blocked_steps > limit { fail Stopped { time, cause } }
       @last_length = length
-      @blurred = resolution.blurred_series(@routine, @here, accepted)
-      return replace(edit @here, accepted)
+      @blurred = resolution.blurred_series(@routine, here, accepted)
+      return accepted
     }
 
     cause = refusal
@@ -95,15 +82,13 @@ pub fn Stepper.advance(edit self, end: F64) -> Expansion {
 }
 
 // Returns the expansion at `time`, or none if one step can't be trusted to get there.
-fn Stepper.attempt(self, time: F64) -> Expansion? {
-  h = time - @here.time
-  if not is_regular_for(@here, @routine, @accuracy, h.abs()) { return none }
-  if not foresight.foresees_step(@here, @routine, @accuracy.reachable_tolerance(), h) {
-    return none
-  }
+fn Stepper.attempt(self, here: Expansion, time: F64) -> Expansion? {
+  h = time - here.time
+  if not is_regular_for(here, @routine, @accuracy, h.abs()) { return none }
+  if not foresight.foresees_step(here, @routine, @accuracy.reachable_tolerance(), h) { return none }
 
-  next = Expansion(@routine, time, @here.state_at(@routine, time), @accuracy.order)
-  if leads_to(@here, next, @routine, @accuracy) { next } else { none }
+  next = Expansion(@routine, time, here.state_at(@routine, time), @accuracy.order)
+  if leads_to(here, next, @routine, @accuracy) { next } else { none }
 }
 
 // Says whether a variable that moves in this length of time has terms that dwindle to 0. Those

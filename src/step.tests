@@ -1,4 +1,5 @@
 import math { pi }
+import ./flight
 import ./model
 
 data Arrival { state: List<F64>, steps: Int }
@@ -6,16 +7,14 @@ data Arrival { state: List<F64>, steps: Int }
 const usual = Accuracy { order: 20, tolerance: 1e-16 }
 
 fn fly(text: Str, end: F64, accuracy: Accuracy = usual, max_steps: Int? = none) -> Arrival {
-  read = model.read(text)
-  (time, state) = read.start_as<F64>()
-  var flight = Stepper(read.routine, time, state, accuracy), steps = 0
-  while flight.here.time != end {
-    _ = flight.advance(end)
-    steps += 1
-    if max_steps is some(limit) { expect steps <= limit }
-  }
+  var arrival = Arrival { state: [], steps: 0 }
+  _ = flight.fly(model.read(text), end, accuracy, none, progress => {
+    if progress is :start(_, state) | :step_end(_, state) { arrival.state = copy state }
+    if progress is :step_end(_, _) { arrival.steps += 1 }
+    if max_steps is some(limit) { expect arrival.steps <= limit }
+  })
 
-  Arrival { state: flight.state(), steps }
+  arrival
 }
 
 fn is_close(got: F64, expected: F64, tolerance: F64 = 1e-13) -> Bool {

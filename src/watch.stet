@@ -6,11 +6,11 @@ import ./course { Course, Heading }
 import ./doubt { Doubt }
 import ./event { Event, Events }
 import ./expansion { Expansion }
+import ./flight { Progress }
 import ./halving { Halving, Trial }
 import ./obstacle { Obstacle }
 import ./point { Point, Reading, Side }
 import ./routine { Routine }
-import ./step { Stepper }
 import ./stopped { Stopped }
 import ./track { Track }
 
@@ -24,13 +24,14 @@ const pieces_ahead = 1024.0
 const singular_floats = 16.0
 
 pub type Watch {
-  pub readonly events: read Events,
+  events: read Events,
   routine: read Routine,
-  pub readonly time: F64,  // Every event up to here has been found.
+  time: F64,  // Every event up to here has been found.
   end: F64,
-  pub readonly is_forward: Bool,
+  is_forward: Bool,
   tracks: List<Track>,
   is_ignored: List<Bool>,
+  is_rehearsal: Bool = false,
   doubt: Doubt,
   piece_length: F64 = F64.infinity(),
   last_step_length: F64 = 0.0,  // This is only kept for a fixed step that no event cut short.
@@ -38,6 +39,8 @@ pub type Watch {
 
 // Events that happen at the same time, by their positions in the model's list, in that order.
 pub data Instant { point: Point, events: List<Size> }
+
+pub fn Instant.time(self) -> F64 { @point.time.value }
 
 pub fn Watch.new(events: Events, routine: Routine, time: F64, state: [F64], end: F64) -> Watch {
   var watch = Watch {
@@ -57,19 +60,61 @@ pub fn Watch.new(events: Events, routine: Routine, time: F64, state: [F64], end:
   watch
 }
 
-// Returns a watch that finds only the other events, and takes no time over these.
-pub fn Watch.ignoring(self, is_ignored: fn(Event) -> Bool) -> Watch {
-  Watch { ..self, is_ignored: @events.list.map(is_ignored) }
+// Returns a watch for a rehearsal, which finds only the other events and takes no time over these.
+pub fn Watch.for_rehearsal(self, is_ignored: fn(Event) -> Bool) -> Watch {
+  Watch { ..self, is_ignored: @events.list.map(is_ignored), is_rehearsal: true }
 }
 
-// Counts the error of the step that's about to be watched. A fixed step's tolerance is 0, since its
-// ordinary error is part of the flight that was asked for.
+// Counts the error of the step that's about to be watched. A rehearsal stands for the solution or
+// for fixed steps, so it has no tolerance to count.
 pub fn Watch.begin_step(edit self, start: Expansion, end: F64, tolerance: F64) {
-  @doubt.add_step(start, (end - start.time).abs(), tolerance)
+  @doubt.add_step(start, (end - start.time).abs(), if @is_rehearsal { 0.0 } else { tolerance })
+}
+
+// How events end a step.
+pub type Cut = stop | set(Instant, after: Point)
+
+// Goes along the step from `start` as far as `until`, or until an event cuts it short.
+pub fn Watch.pass<E>(edit self, start: Expansion, until: F64, tell: fn(Progress) fails E) -> Cut? {
+  from constants
+
+  course = Course { excerpt: @events.conditions, start, end: until }
+  while @time != until {
+    found = @advance(course)
+    tell(:stretch(start, @time))
+    if found is some(instant) and @apply(instant, tell) is some(cut) { return cut }
+  }
+
+  none
+}
+
+// Has an instant's events happen. Each sees the state that the last one left.
+//
+// A rehearsal goes on past a backward `set` or an undone bounce. If it ended there, the flight
+// would be stopped earlier for a singular point, where it should get to that event and name it.
+fn Watch.apply<E>(self, instant: Instant, tell: fn(Progress) fails E) -> Cut? {
+  from constants
+
+  var states: List<Point> = [instant.point]
+  for turn, at in instant.events {
+    tell(:due(instant.events[turn..]))
+    event = @events.list[at]
+    if event.sets() and not @is_forward and not @is_rehearsal {
+      fail event.halt(@time, :irreversible)
+    }
+
+    states.push(event.apply(states[turn]))
+    tell(:event(event, states[turn], states[turn + 1]))
+    if event.action is :stop { return :stop }
+  }
+
+  if not instant.events.any(at => @events.list[at].sets()) { return none }
+  if not @is_rehearsal { @check_bounces(instant, states) }
+  :set(instant, states[instant.events.size])
 }
 
 // Moves on by a piece of the step, or to the first events in that piece, which it returns.
-pub fn Watch.advance(edit self, course: Course) -> Instant? {
+fn Watch.advance(edit self, course: Course) -> Instant? {
   time = @time
   {
     piece = @next_piece(course)
@@ -84,12 +129,12 @@ pub fn Watch.advance(edit self, course: Course) -> Instant? {
 // A flight's last fixed step may be only a few floats long, which is too little to look back over.
 pub fn Watch.note_fixed_step(edit self, length: F64) { @last_step_length = length }
 
-// Goes on from the state that an instant's events have set, about which `flight` is expanded.
-pub fn Watch.resume(edit self, instant: Instant, after: Point, flight: Stepper) {
+// Goes on from the state that an instant's events have set, about which `here` is expanded.
+pub fn Watch.resume(edit self, instant: Instant, after: Point, here: Expansion) {
   time = @time
   @last_step_length = 0.0
   @doubt.carry_over(instant.point, after)
-  course = Course { excerpt: @events.conditions, start: flight.here, end: time }
+  course = Course { excerpt: @events.conditions, start: here, end: time }
   now = @point_with_error(course, time)
   {
     (old_readings, new_readings) = (@read(instant.point), @read_afresh(after))
@@ -101,7 +146,7 @@ pub fn Watch.resume(edit self, instant: Instant, after: Point, flight: Stepper) 
       }
 
       track.jump(before, new_readings[at], has_happened, noise => {
-        course.heading(flight.routine, at, now, noise)
+        course.heading(@routine, at, now, noise)
       })
     }
   } catch Obstacle(obstacle) {
@@ -112,7 +157,7 @@ pub fn Watch.resume(edit self, instant: Instant, after: Point, flight: Stepper) 
 // Events at one time can leave a ball that has just bounced heading through its floor again. The
 // model doesn't settle which bounce would come next. `states` has the point before each of the
 // instant's events, and then the one after them all.
-pub fn Watch.check_bounces(self, instant: Instant, states: [Point]) {
+fn Watch.check_bounces(self, instant: Instant, states: [Point]) {
   if instant.events.count(at => @events.list[at].sets()) < 2 { return }
   for turn, at in instant.events {
     event = @events.list[at]
@@ -148,14 +193,14 @@ fn Watch.side_ahead(self, at: Size, now: Point) -> Side? {
 
 // A long fixed step's error can bring a ball down to its floor with a speed that's upward, or 0. A
 // bounce would then send it through. This is asked once the flight has resumed from `passed`.
-pub fn Watch.check_rebounds(self, instant: Instant, passed: Expansion, flight: Stepper) {
+pub fn Watch.check_rebounds(self, instant: Instant, passed: Expansion, here: Expansion) {
   time = @time
   {
-    reached = Expansion(flight.routine, time, instant.point.values(), 2)
+    reached = Expansion(@routine, time, instant.point.values(), 2)
     for at in instant.events {
       event = @events.list[at]
       if not (event.sets() and @tracks[at].is_rebounding) { continue }
-      (flown, before, after) = (@slope(passed, at), @slope(reached, at), @slope(flight.here, at))
+      (flown, before, after) = (@slope(passed, at), @slope(reached, at), @slope(here, at))
       onward = Reading { value: flown }.side() else continue
       is_turned_through = Reading { value: before }.side() == onward.opposite()
         and Reading { value: after }.side() == onward
