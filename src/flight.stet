@@ -2,6 +2,7 @@
 import ./accuracy { Accuracy }
 import ./constant { Constant }
 import ./course { Course }
+import ./crossing { Instant }
 import ./event { Event }
 import ./expansion { Expansion }
 import ./model { Model }
@@ -12,7 +13,7 @@ import ./routine { Excerpt, Routine }
 import ./schedule { Schedule }
 import ./step { Stepper }
 import ./stopped { Stopped }
-import ./watch { Cut, Instant, Watch }
+import ./watch { Cut, Watch }
 
 // What a flight tells its caller, in the order that it gets there.
 pub type Progress =
@@ -70,7 +71,7 @@ pub fn rehearse<E>(model: Model, take departure: Departure, end: F64, tell: fn(P
 // Expands the equations about a state that a flight has to go on departure.
 pub fn expand(routine: Routine, time: F64, state: [F64], accuracy: Accuracy) -> Expansion {
   Expansion(routine, time, state, accuracy.order) catch obstacle {
-    fail Stopped { time, cause: :obstacle(obstacle) }
+    fail stopped.by_obstacle(time, obstacle)
   }
 }
 
@@ -190,7 +191,7 @@ fn Flight.resume(edit self, passed: Expansion, instant: Instant, after: Point) -
   match edit @pace {
     :chosen(stepper) => stepper = Stepper(@model, @accuracy)
     :fixed(schedule) => {
-      if @checked_equations is not none { watch.check_rebounds(instant, passed, here) }
+      if @checked_equations is not none { watch.check_fixed_bounces(instant, passed, here) }
       if edit @reference is some(solution) {
         departure = Departure { time, state, accuracy: @accuracy, schedule, watch }
         solution.resume(instant.point, departure)

@@ -45,7 +45,7 @@ pub fn Stepper.new(model: Model, accuracy: Accuracy) -> Stepper {
 pub fn Stepper.advance(edit self, here: Expansion, end: F64) -> Expansion {
   time = here.time
   if @blurred is some(at) {
-    fail Stopped { time, cause: :obstacle(Obstacle { line: @routine.lines[at], kind: :too_brief }) }
+    fail stopped.by_obstacle(time, Obstacle { line: @routine.lines[at], kind: :too_brief })
   }
 
   remaining = (end - time).abs()

@@ -17,6 +17,10 @@ pub type Cause =
 // Why a flight can't get past an event.
 pub type Problem = irreversible | crowded | undone | misdirected | undefined(Obstacle)
 
+pub fn by_obstacle(time: F64, obstacle: Obstacle) -> Stopped {
+  Stopped { time, cause: :obstacle(obstacle) }
+}
+
 Stopped is Shown {
   fn text(self) -> Text { "the flight stops at t = {@time}: {@cause.message()}" }
 }
