@@ -12,8 +12,5 @@ pub fn Accuracy.for_tolerance(tolerance: Tolerance) -> Accuracy {
   Accuracy { order: u32(max(order, 2)), tolerance }
 }
 
-// The part of a series' radius of convergence that makes its last term as small as the tolerance.
-pub fn Accuracy.share_of_radius(self) -> F64 { @tolerance.pow(1.0 / F64(@order)) }
-
 // No step can be more accurate than a float.
 pub fn Accuracy.reachable_tolerance(self) -> F64 { max(@tolerance, F64.epsilon()) }

@@ -142,16 +142,16 @@ fn Course.expand(self, time: F64, unit: F64, order: Size) -> List<List<F64>> {
 
 // Returns the coefficients of p(offset + unit * s), for the polynomial p that has these terms.
 fn moved(terms: [F64], offset: F64, unit: F64, order: Size) -> List<F64> {
-  var result = copy terms
-  for done in 0..result.size {
+  var result = List.filled(max(terms.size, order + 1), 0.0)
+  result[..terms.size].copy_from(terms)
+  for done in 0..terms.size {
     if offset != 0.0 {
-      for k in reverse done + 1..result.size { result[k - 1] += offset * result[k] }
+      for k in reverse done + 1..terms.size { result[k - 1] += offset * result[k] }
     }
 
-    for k in done + 1..result.size { result[k] *= unit }
+    for k in done + 1..terms.size { result[k] *= unit }
   }
 
-  result.grow_to(order + 1, 0.0)
   result.truncate(order + 1)
   result
 }

@@ -212,9 +212,9 @@ fn Terms.new(known: [List<F64>], h: F64) -> Terms {
   count = known[0].size
 
   // A power of h is applied in two halves, since it may be out of range where the term isn't.
-  var powers: List<F64> = [1.0]
+  var powers = List.filled(count / 2 + 1, 1.0)
   for k in 0..count / 2 {
-    powers.push((powers[k] * h).clamp(-F64.max_value(), F64.max_value()))
+    powers[k + 1] = (powers[k] * h).clamp(-F64.max_value(), F64.max_value())
   }
 
   halves = List.filled_by(count, k => (powers[k / 2], powers[(k + 1) / 2]))

@@ -44,7 +44,7 @@ pub fn fly<E>(
   departure = Departure { time, state, accuracy, schedule, watch }
   var flight = Flight(model, departure, end)
   if fixed_step is not none {
-    flight.checked_equations = Excerpt { routine: model.routine, terms: [] }
+    flight.checks_fixed_steps = true
     flight.reference = reference.for_flight(model, departure, end)
   }
 
@@ -68,7 +68,7 @@ pub fn rehearse<E>(model: Model, take departure: Departure, end: F64, tell: fn(P
   _ = flight.run(start, tell)
 }
 
-// Expands the equations about a state that a flight has to go on departure.
+// Expands the equations about a state that a flight has to go on from.
 pub fn expand(routine: Routine, time: F64, state: [F64], accuracy: Accuracy) -> Expansion {
   Expansion(routine, time, state, accuracy.order) catch obstacle {
     fail stopped.by_obstacle(time, obstacle)
@@ -82,8 +82,9 @@ type Flight {
   pace: Pace,
   watch: Watch?,  // This is none if the model has no events.
 
-  // A chosen step is tested before it's taken. A fixed one is checked along the way, with these.
-  checked_equations: Excerpt? = none,
+  // A chosen step is tested before it's taken. A fixed one is checked along the way, unless the
+  // flight is a rehearsal.
+  checks_fixed_steps: Bool = false,
   reference: Reference? = none,
 }
 
@@ -140,7 +141,8 @@ fn Flight.next_step(edit self, here: Expansion) -> Step {
 fn Flight.follow<E>(edit self, start: Expansion, end: F64, tell: fn(Progress) fails E) -> Cut? {
   from constants
 
-  excerpt = @checked_equations else return pass(edit @watch, start, end, tell)
+  if not @checks_fixed_steps { return pass(edit @watch, start, end, tell) }
+  excerpt = Excerpt { routine: @model.routine, terms: [] }
   var path = PathCheck(Course { excerpt, start, end })
   while path.time != end {
     path.advance(edit @reference)
@@ -175,7 +177,7 @@ fn Flight.finish<E>(
   state = step.arrival?.state(routine) else start.state_at(routine, step.end)
   tell(:step_end(step.end, state))
   if step.end == @end { return none }
-  if @checked_equations is not none and edit @watch is some(watch) {
+  if @checks_fixed_steps and edit @watch is some(watch) {
     watch.note_fixed_step((step.end - start.time).abs())
   }
 
@@ -191,7 +193,7 @@ fn Flight.resume(edit self, passed: Expansion, instant: Instant, after: Point) -
   match edit @pace {
     :chosen(stepper) => stepper = Stepper(@model, @accuracy)
     :fixed(schedule) => {
-      if @checked_equations is not none { watch.check_fixed_bounces(instant, passed, here) }
+      if @checks_fixed_steps { watch.check_fixed_bounces(instant, passed, here) }
       if edit @reference is some(solution) {
         departure = Departure { time, state, accuracy: @accuracy, schedule, watch }
         solution.resume(instant.point, departure)

@@ -30,6 +30,7 @@ const least_terms = 3
 pub type Stepper {
   routine: read Routine,
   pub readonly accuracy: Accuracy,
+  share_of_radius: F64,  // The part of a series' radius that makes its last term the tolerance.
   has_events: Bool,
   blocked_steps: Int = 0,  // How many of the latest steps were as long as an obstacle allowed.
   blurred: Size? = none,  // A series that the last step left too blurred by rounding to go on with.
@@ -37,7 +38,13 @@ pub type Stepper {
 }
 
 pub fn Stepper.new(model: Model, accuracy: Accuracy) -> Stepper {
-  Stepper { routine: model.routine, accuracy, has_events: model.events is not none }
+  share_of_radius = accuracy.tolerance.pow(1.0 / F64(accuracy.order))
+  Stepper {
+    routine: model.routine,
+    accuracy,
+    share_of_radius,
+    has_events: model.events is not none,
+  }
 }
 
 // Takes one step toward `end`, throughout which `here` holds. Returns the expansion at the step's
@@ -49,10 +56,10 @@ pub fn Stepper.advance(edit self, here: Expansion, end: F64) -> Expansion {
   }
 
   remaining = (end - time).abs()
-  var length = min(min(proposed_length(here, @routine, @accuracy), remaining), F64.max_value())
+  var length = min(min(@proposed_length(here), remaining), F64.max_value())
 
   // Lengths that are far too long would otherwise all be tried again at every step.
-  if has_underflowed(here, @routine, @last_length) {
+  if @has_underflowed(here) {
     while length > 4.0 * @last_length { length /= 2.0 }
   }
 
@@ -84,19 +91,19 @@ pub fn Stepper.advance(edit self, here: Expansion, end: F64) -> Expansion {
 // Returns the expansion at `time`, or none if one step can't be trusted to get there.
 fn Stepper.attempt(self, here: Expansion, time: F64) -> Expansion? {
   h = time - here.time
-  if not is_regular_for(here, @routine, @accuracy, h.abs()) { return none }
+  if not @is_regular_for(here, h.abs()) { return none }
   if not foresight.foresees_step(here, @routine, @accuracy.reachable_tolerance(), h) { return none }
 
   next = Expansion(@routine, time, here.state_at(@routine, time), @accuracy.order)
-  if leads_to(here, next, @routine, @accuracy) { next } else { none }
+  if @leads_to(here, next) { next } else { none }
 }
 
-// Says whether a variable that moves in this length of time has terms that dwindle to 0. Those
+// Says whether a variable that moves in a step like the last has terms that dwindle to 0. Those
 // propose no length.
-fn has_underflowed(here: Expansion, routine: Routine, length: F64) -> Bool {
-  here.known[..routine.variables.size].any(terms => {
+fn Stepper.has_underflowed(self, here: Expansion) -> Bool {
+  here.known[..@routine.variables.size].any(terms => {
     terms.last() == 0.0
-      and terms[1].abs() * length > F64.epsilon() * max(terms[0].abs(), tiny)
+      and terms[1].abs() * @last_length > F64.epsilon() * max(terms[0].abs(), tiny)
       and terms.last_where(term => term != 0.0) is some(last)
       and last.abs() < dwindled_term
   })
@@ -104,14 +111,14 @@ fn has_underflowed(here: Expansion, routine: Routine, length: F64) -> Bool {
 
 // Estimates the radius of convergence from the last two terms, since one may be 0 by symmetry, and
 // returns a share of it. That may be infinite.
-fn proposed_length(here: Expansion, routine: Routine, accuracy: Accuracy) -> F64 {
-  order = Int(accuracy.order)
+fn Stepper.proposed_length(self, here: Expansion) -> F64 {
+  order = Int(@accuracy.order)
   var radius = F64.infinity()
   for k in order - 1..=order {
     var largest = 0.0
     for terms in here.known { largest = max(largest, terms[k].abs() / size_of(terms[0])) }
     radius = min(radius, largest.pow(-1.0 / F64(k)))
-    for at, variable in routine.variables {
+    for at, variable in @routine.variables {
       // A rate that's lost in rounding has no digits to follow, and would ask for steps that are
       // too short to move the state.
       if here.known[at][1].abs() < margin * error_in(variable.rate, here.noise) { continue }
@@ -120,7 +127,7 @@ fn proposed_length(here: Expansion, routine: Routine, accuracy: Accuracy) -> F64
   }
 
   // Only the test of a step may end a flight, so this never proposes less than the clock can tell.
-  max(radius * accuracy.share_of_radius(), here.time.abs() * F64.epsilon())
+  max(radius * @share_of_radius, here.time.abs() * F64.epsilon())
 }
 
 // Returns how long it takes term k to outgrow the first two. That doesn't depend on the variable's
@@ -138,13 +145,13 @@ fn relative_radius(terms: [F64], k: Int) -> F64 {
 // Says whether every divisor, and every argument of a root, a power or a logarithm, stays away from
 // 0 for this long. A series can run smoothly through such a point, and be the wrong function
 // beyond.
-fn is_regular_for(here: Expansion, routine: Routine, accuracy: Accuracy, length: F64) -> Bool {
-  routine.operations.all(operation => {
+fn Stepper.is_regular_for(self, here: Expansion, length: F64) -> Bool {
+  @routine.operations.all(operation => {
     a = operation.nonzero_operand() else return true
     gap = here.known[a][0].abs()
 
     // If a step's share of the gap were lost in rounding, time would go on and the state wouldn't.
-    is_resolved = gap * accuracy.share_of_radius() > 2.0 * here.noise[a]
+    is_resolved = gap * @share_of_radius > 2.0 * here.noise[a]
     is_resolved and total_size(here.known[a][1..], length) * length < gap
   })
 }
@@ -152,19 +159,19 @@ fn is_regular_for(here: Expansion, routine: Routine, accuracy: Accuracy, length:
 // Says whether the step from here to `next` was accurate. Each variable's series has to arrive with
 // the slope that its equation gives there, and without losing digits to terms that cancel. It fails
 // if one goes astray because underflow has left it too few terms.
-fn leads_to(here: Expansion, next: Expansion, routine: Routine, accuracy: Accuracy) -> Bool {
+fn Stepper.leads_to(self, here: Expansion, next: Expansion) -> Bool {
   h = next.time - here.time
-  tolerance = accuracy.reachable_tolerance()
+  tolerance = @accuracy.reachable_tolerance()
 
   // No shorter step would reduce the rounding in the equations themselves, or the digits that their
   // parts lose to underflow, so those are allowed for. A step reaches its time exactly, however
   // late it is.
-  noise = rounding.noise(routine, next.known, (at, worst) => {
+  noise = rounding.noise(@routine, next.known, (at, worst) => {
     F64.smallest_normal()
-      + (if routine.operations[at] is :time { F64.epsilon() * h.abs() } else { worst })
+      + (if @routine.operations[at] is :time { F64.epsilon() * h.abs() } else { worst })
   })
 
-  for at, variable in routine.variables {
+  for at, variable in @routine.variables {
     terms = here.known[at]
     size = max(max(terms[0].abs(), next.known[at][0].abs()), foresight.least_size(here.time, h))
     allowed = margin * tolerance * size
@@ -176,7 +183,7 @@ fn leads_to(here: Expansion, next: Expansion, routine: Routine, accuracy: Accura
     excused = (error_in(variable.rate, noise) * reach).min_ignoring_nan(most_excused)
     truncation_error = (slope_at(terms, h) - next.known[at][1]).abs() * reach - margin * excused
     if truncation_error > allowed and has_too_few_terms(terms, h) {
-      fail Obstacle { line: routine.lines[at], kind: :underflow }
+      fail Obstacle { line: @routine.lines[at], kind: :underflow }
     }
 
     if not (rounding_error <= allowed and truncation_error <= allowed) { return false }
