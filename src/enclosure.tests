@@ -13,7 +13,7 @@ const formulas: List<Text> = [
 
 type Formula = Int where 0 <= it <= 5
 type Order = Int where 2 <= it <= 20
-type Tenths = Int where -20 <= it <= 20
+type Start = Int where -20 <= it <= 20
 type Halvings = Int where 0 <= it <= 6
 
 fn value_at(terms: [F64], h: F64) -> F64 {
@@ -23,7 +23,7 @@ fn value_at(terms: [F64], h: F64) -> F64 {
 test "an enclosure holds at every point of its step" (
   formula: Formula,
   order: Order,
-  start: Tenths,
+  start: Start,
   halvings: Halvings,
   is_backward: Bool,
 ) {

@@ -1,10 +1,7 @@
 // These tests fly whole models with a fixed step.
-import ./tables { fly_fixed }
+import ./tables { GapPower, Tenths, clock, fly_fixed }
 
 type Order = Int where 2 <= it <= 30
-type Tenths = Int where 1 <= it <= 99
-
-const clock = "x' = 1\nx(0) = 0\n"
 
 test "a fixed step stops at a singular point, and keeps the rows before it" (
   order: Order,
@@ -33,8 +30,6 @@ test "a fixed step stops at an overflow, with no row for it" {
   expect flown.rows.map(row => row.time) == [0.0, 1e8]
   expect fly_fixed("x' = 0\nx(-1e308) = 0", 1e308, "1e400", 2).failure is not none
 }
-
-type GapPower = Int where -11 <= it <= 0
 
 test "nothing in a fixed step matters if it's beyond a stop, or a set averts it" (
   gap_power: GapPower,

@@ -1,11 +1,12 @@
 // These tests fly whole models with a fixed step.
 import math { pi }
+import ./pulses { Placing, StrengthPower }
 import ./tables { Table, fly_fixed }
 
 type Order = Int where 2 <= it <= 40
 
 // Each is a pulse at u = 0, about 1 wide. The last ones ride on something that doesn't go away.
-const pulses: List<Text> = [
+const shapes: List<Text> = [
   "exp(-u^2)",
   "exp(-u^8)",
   "exp(-u^24)",
@@ -26,41 +27,35 @@ fn Table.has_missed_a_pulse(self) -> Bool {
   @failure is some(message) and message.contains("too brief for a step this long")
 }
 
-type Tenths = Int where 0 <= it <= 1000
-type WidthPower = Int where -4 <= it <= 0
-type StrengthPower = Int where -40 <= it <= 40
+// A pulse in a flight from 0 to 200, or to -200, that's no more than 1 wide.
+type NearPlacing = Placing where it.place <= 1000 and it.width_power <= 0
 
-// A pulse in a flight from 0 to 200, or to -200. Its middle is `place` tenths beyond 50.
-data Placing { place: Tenths, width_power: WidthPower, goes_by_state: Bool, is_backward: Bool }
+// How far the pulse's middle is from 0.
+fn distance(placing: Placing) -> F64 { 50.0 + F64(placing.place) / 10.0 }
 
-fn Placing.sign(self) -> F64 {
-  if @is_backward { -1.0 } else { 1.0 }
+fn definition(placing: Placing, start: F64 = 0.0) -> Text {
+  placing.definition(start, placing.sign() * distance(placing))
 }
 
-fn Placing.middle(self) -> F64 { 50.0 + F64(@place) / 10.0 }
-fn Placing.width(self) -> F64 { 10.0.powi(@width_power) }
-
-fn Placing.definition(self) -> Text {
-  "s' = 1\ns(0) = 0\n"
-    + "u = ({@sign()} * {if @goes_by_state { "s" } else { "t" }} - {@middle()}) / {@width()}\n"
-}
+// What's added to a time, in a unit that each test gives.
+type Offset = Int where 0 <= it <= 1000
 
 test "a fixed step that's too long for a pulse stops the flight there" (
-  placing: Placing,
+  placing: NearPlacing,
   strength_power: StrengthPower,
   order: Order,
-  step: Tenths,
+  step: Offset,
 ) {
   set_time_limit(120s)
-  formula = each(pulses)
-  text = "{placing.definition()}x' = 1e{strength_power} * ({formula})\nx(0) = 0"
+  formula = each(shapes)
+  text = "{definition(placing)}x' = 1e{strength_power} * ({formula})\nx(0) = 0"
   flown = fly_fixed(text, 200.0 * placing.sign(), "20 + {step} / 10", order, interval: "0.5")
   expect flown.has_missed_a_pulse()
 
   // The rows go up to the pulse, and not past it. A logarithm's flank is broad at any width.
   flank = if formula.contains("ln") { 1.0 } else { 32.0 * placing.width() }
   stop = flown.stop_time() * placing.sign()
-  expect -flank < stop - placing.middle() < 12.0 * placing.width()
+  expect -flank < stop - distance(placing) < 12.0 * placing.width()
   expect flown.rows.last() is some(last) and 0.0 <= stop - last.time * placing.sign() <= 0.5
 }
 
@@ -102,7 +97,7 @@ test "a pulse isn't lost in a step's ordinary error, or in a size that's only re
   expect fly_fixed(text, end, step, 3).has_missed_a_pulse()
 }
 
-test "a pulse is flown with steps that are short enough for it" (order: Order, place: Tenths) {
+test "a pulse is flown with steps that are short enough for it" (order: Order, place: Offset) {
   set_time_limit(120s)
   (formula, area, step) = each(
     ("exp(-u^2)", pi.sqrt(), "1"),
@@ -116,14 +111,14 @@ test "a pulse is flown with steps that are short enough for it" (order: Order, p
   expect flown.rows.last() is some(last) and last.state[0].is_near(area, 0.01)
 }
 
-test "a pulse that can't matter doesn't stop a fixed step" (placing: Placing, order: Order) {
+test "a pulse that can't matter doesn't stop a fixed step" (placing: NearPlacing, order: Order) {
   (rate, rest) = each(
     ("on * exp(-u^2)", ""),
     ("exp(-u^2)", "event e when u crosses -4 stop"),
     ("(1 + on) * exp(-u^2)", "event e when u crosses -30 stop"),
   )
 
-  text = "{placing.definition()}x' = sin(t) + {rate}\non' = 0\nx(0) = 1\non(0) = 0\n{rest}"
+  text = "{definition(placing)}x' = sin(t) + {rate}\non' = 0\nx(0) = 1\non(0) = 0\n{rest}"
   expect fly_fixed(text, 200.0 * placing.sign(), "7", order).failure is none
 }
 
@@ -181,7 +176,7 @@ type Quarters = Int where 1 <= it <= 60
 type Smallness = Int where 0 <= it <= 200
 
 test "a fixed step is flown or refused near its pulse, however small the variable is" (
-  placing: Placing,
+  placing: NearPlacing,
   strength_power: StrengthPower,
   smallness: Smallness,
   order: Order,
@@ -189,9 +184,9 @@ test "a fixed step is flown or refused near its pulse, however small the variabl
 ) {
   set_time_limit(120s)
   (width, sign) = (placing.width(), placing.sign())
-  start = sign * (placing.middle() - 40.0 * width)
+  start = sign * (distance(placing) - 40.0 * width)
   first = if smallness % 2 == 0 { 0.0 } else { 10.0.powi(strength_power - smallness - 20) }
-  text = placing.definition().replace("s(0) = 0", "s({start}) = {start}")
+  text = definition(placing, start)
     + "x' = 1e{strength_power} * {each(carriers)} * exp(-u^2)\n"
     + "x({start}) = {first}"
   flown = fly_fixed(text, start + sign * 45.0 * width, "{width} * {quarters} / 4", order)
@@ -199,7 +194,7 @@ test "a fixed step is flown or refused near its pulse, however small the variabl
     expect quarters <= 12
   } else {
     expect flown.has_missed_a_pulse() and quarters > 2
-    expect -7.001 < (sign * flown.stop_time() - placing.middle()) / width < 12.0
+    expect -7.001 < (sign * flown.stop_time() - distance(placing)) / width < 12.0
   }
 }
 

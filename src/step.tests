@@ -1,12 +1,13 @@
 import math { pi }
 import ./flight
 import ./model
+import ./pulses { Placing, StrengthPower }
+import ./tables { fly, spring, usual }
 
 data Arrival { state: List<F64>, steps: Int }
 
-const usual = Accuracy { order: 20, tolerance: 1e-16 }
-
-fn fly(text: Str, end: F64, accuracy: Accuracy = usual, max_steps: Int? = none) -> Arrival {
+// Flies without printing, and fails if the flight stops.
+fn arrive(text: Str, end: F64, accuracy: Accuracy = usual, max_steps: Int? = none) -> Arrival {
   var arrival = Arrival { state: [], steps: 0 }
   _ = flight.fly(model.read(text), end, accuracy, none, progress => {
     if progress is :start(_, state) | :step_end(_, state) { arrival.state = copy state }
@@ -21,8 +22,6 @@ fn is_close(got: F64, expected: F64, tolerance: F64 = 1e-13) -> Bool {
   (got - expected).abs() <= tolerance * max(expected.abs(), 1.0)
 }
 
-const spring = "x'' = -x\nx(0) = 0\nx'(0) = 1"
-
 // An orbit whose period is 2 pi, starting at its lowest point.
 fn orbit(eccentricity: Str) -> Text {
   "e = {eccentricity}\nr = sqrt(x^2 + y^2)\nx'' = -x / r^3\ny'' = -y / r^3\n"
@@ -31,7 +30,7 @@ fn orbit(eccentricity: Str) -> Text {
 
 test "a spring follows a sine, forward and backward" {
   end = each(100.0, -100.0, 1e-9, 0.0)
-  arrival = fly(spring, end)
+  arrival = arrive(spring, end)
   expect is_close(arrival.state[0], end.sin()) and is_close(arrival.state[1], end.cos())
   expect arrival.steps < 100
 }
@@ -41,7 +40,7 @@ type Angle = Int where -12 <= it <= 12
 
 test "an orbit keeps to Kepler's equation" (percent: Percent, angle: Angle) {
   (e, anomaly) = (F64(percent) / 100.0, F64(angle))
-  state = fly(orbit("{percent}/100"), anomaly - e * anomaly.sin()).state
+  state = arrive(orbit("{percent}/100"), anomaly - e * anomaly.sin()).state
   expect is_close(state[0], anomaly.cos() - e, 1e-11)
   expect is_close(state[2], (1.0 - e * e).sqrt() * anomaly.sin(), 1e-11)
 }
@@ -49,20 +48,20 @@ test "an orbit keeps to Kepler's equation" (percent: Percent, angle: Angle) {
 test "a low order or a loose tolerance is less accurate, but no worse than it says" {
   (order, tolerance) =
     each((u32(2), 1e-4), (u32(5), 1e-6), (Accuracy.for_tolerance(1e-9).order, 1e-9))
-  arrival = fly(spring, 10.0, Accuracy { order, tolerance })
+  arrival = arrive(spring, 10.0, Accuracy { order, tolerance })
   expect is_close(arrival.state[0], 10.0.sin(), tolerance * F64(arrival.steps))
 }
 
 test "a very high order doesn't lose digits to long steps" {
   expect is_close(
-    fly(spring, 100.0, Accuracy { order: 200, tolerance: 1e-16 }).state[0],
+    arrive(spring, 100.0, Accuracy { order: 200, tolerance: 1e-16 }).state[0],
     100.0.sin(),
   )
 }
 
 test "a tiny variable keeps its digits" {
-  expect is_close(fly("x' = -x\nx(0) = 1", 100.0).state[0] * 100.0.exp(), 1.0)
-  expect is_close(fly("x'' = -x\nx(0) = 1e-20\nx'(0) = 0", 100.0).state[0] * 1e20, 100.0.cos())
+  expect is_close(arrive("x' = -x\nx(0) = 1", 100.0).state[0] * 100.0.exp(), 1.0)
+  expect is_close(arrive("x'' = -x\nx(0) = 1e-20\nx'(0) = 0", 100.0).state[0] * 1e20, 100.0.cos())
 }
 
 test "a tiny variable keeps its digits when its last terms are 0" {
@@ -72,7 +71,7 @@ test "a tiny variable keeps its digits when its last terms are 0" {
     ("x' = 1e20 * y\ny' = t^30\nx(0) = 0\ny(0) = 0", 0.3, 1e20 * 0.3.powi(32) / 992.0),
   )
 
-  expect is_close(fly(text, end).state[0] / expected, 1.0)
+  expect is_close(arrive(text, end).state[0] / expected, 1.0)
 }
 
 // The rates of x and y, and x's start. The rates go by `a` and `b`, which are x and y in a unit of
@@ -92,7 +91,7 @@ fn Motion.in_units(self, size: F64, time: F64, start: F64, accuracy: Accuracy) -
   text = "a = x / {size}\nb = y / {size}\ns = (t - {start}) / {time}\n"
     + "x' = ({@x_rate}) * {size} / {time}\ny' = ({@y_rate}) * {size} / {time}\n"
     + "x({start}) = {@x_start} * {size}\ny({start}) = 0"
-  fly(text, start + 3.0 * time, accuracy, max_steps: 5000).state[0] / size
+  arrive(text, start + 3.0 * time, accuracy, max_steps: 5000).state[0] / size
 }
 
 type SizePower = Int where -40 <= it <= 20
@@ -120,72 +119,71 @@ test "a part that underflows doesn't hold up the flight, though it's magnified" 
     ("x' = 1e300 * y^6\ny' = y\nx(0) = 0\ny(0) = 1e-60", 100.0, 1e-60 * 600.0.exp() / 6.0),
   )
 
-  expect is_close(fly(text, end, max_steps: 1000).state[0] / expected, 1.0, 1e-12)
+  expect is_close(arrive(text, end, max_steps: 1000).state[0] / expected, 1.0, 1e-12)
 }
 
 test "a tiny variable isn't flown through its singular point" {
-  expect is_close(stop_time("x' = t^2 * x * (1e60 * x)\nx(0) = 1e-60", 2.0), 3.0.cbrt())
+  expect is_close(fly("x' = t^2 * x * (1e60 * x)\nx(0) = 1e-60", 2.0).stop_time(), 3.0.cbrt())
 }
 
 test "a variable can pass through 0, however flatly, or die away to it" {
-  expect is_close(fly("x' = 20 * t^19\nx(-1) = 1", 1.0).state[0], 1.0)
-  expect is_close(fly("x' = 20 * (t - 1e9)^19\nx(1e9) = 1e-300", 1e9 + 1.0).state[0], 1.0)
+  expect is_close(arrive("x' = 20 * t^19\nx(-1) = 1", 1.0).state[0], 1.0)
+  expect is_close(arrive("x' = 20 * (t - 1e9)^19\nx(1e9) = 1e-300", 1e9 + 1.0).state[0], 1.0)
 
   // Once it's tiny, it only has to stay so.
-  expect fly("x' = -x\nx(0) = 1", 2000.0).state[0].abs() < 1e-100
+  expect arrive("x' = -x\nx(0) = 1", 2000.0).state[0].abs() < 1e-100
 }
 
 test "a polynomial solution takes one step" {
-  expect fly("x'' = -2\nx(0) = 0\nx'(0) = 0", 1000.0)
+  expect arrive("x'' = -2\nx(0) = 0\nx'(0) = 0", 1000.0)
     == Arrival { state: [-1e6, -2000.0], steps: 1 }
 }
 
 test "terms beyond the order aren't overlooked when the last ones are 0" {
-  expect is_close(fly("x' = 31 * t^30\nx(0) = 0", 2.0).state[0], 2.0.powi(31))
-  expect is_close(fly("x' = 1 + 31 * t^30\nx(1e-5) = 1e-5", 1.0).state[0], 2.0)
-  expect is_close(fly("x' = 7 * t^6 * x\nx(0) = 1", 1.0).state[0], 1.0.exp())
+  expect is_close(arrive("x' = 31 * t^30\nx(0) = 0", 2.0).state[0], 2.0.powi(31))
+  expect is_close(arrive("x' = 1 + 31 * t^30\nx(1e-5) = 1e-5", 1.0).state[0], 2.0)
+  expect is_close(arrive("x' = 7 * t^6 * x\nx(0) = 1", 1.0).state[0], 1.0.exp())
 
   // Both ends of this flight are flat, and the whole change is between them.
-  expect is_close(fly("x' = sin(t)^30\nx(0) = 0", pi).state[0], pi * 155117520.0 / 2.0.powi(30))
+  expect is_close(arrive("x' = sin(t)^30\nx(0) = 0", pi).state[0], pi * 155117520.0 / 2.0.powi(30))
 }
 
 test "rounding in a large angle doesn't slow the flight" {
-  arrival = fly("x' = 3.1 * cos(3.1 * t)\nx(1e9) = sin(3.1e9)", 1e9 + 100.0)
+  arrival = arrive("x' = 3.1 * cos(3.1 * t)\nx(1e9) = sin(3.1e9)", 1e9 + 100.0)
   expect arrival.steps < 1000 and is_close(arrival.state[0], 3_100_000_310.0.sin(), 1e-5)
 }
 
-fn stop_time(text: Str, end: F64 = 5.0) -> F64 {
-  _ = fly(text, end) catch Stopped(stopped) { return stopped.time }
-  panic("the flight went on")
-}
-
 test "a flight stops where its solution does" {
-  expect is_close(stop_time("x' = x^2\nx(0) = 1"), 1.0)
-  expect is_close(stop_time("x'' = -1 / x^2\nx(0) = 1\nx'(0) = 0"), pi / 8.0.sqrt())
-  expect is_close(stop_time("x' = 1 / t\nx(-1) = 0"), 0.0)
-  expect is_close(stop_time("x' = 1e-40 * (1e30 * (t - 1))^-1\nx(0) = 0"), 1.0)
-  expect is_close(stop_time("x' = ln(3 - t)\nx(0) = 0"), 3.0)
-  expect stop_time("x' = sqrt(x)\nx(2) = -1") == 2.0
+  expect is_close(fly("x' = x^2\nx(0) = 1", 5.0).stop_time(), 1.0)
+  expect is_close(fly("x'' = -1 / x^2\nx(0) = 1\nx'(0) = 0", 5.0).stop_time(), pi / 8.0.sqrt())
+  expect is_close(fly("x' = 1 / t\nx(-1) = 0", 5.0).stop_time(), 0.0)
+  expect is_close(fly("x' = 1e-40 * (1e30 * (t - 1))^-1\nx(0) = 0", 5.0).stop_time(), 1.0)
+  expect is_close(fly("x' = ln(3 - t)\nx(0) = 0", 5.0).stop_time(), 3.0)
+  expect fly("x' = sqrt(x)\nx(2) = -1", 5.0).stop_time() == 2.0
 }
 
 test "a square root isn't followed through 0 onto its negative branch" {
-  expect is_close(stop_time("x' = -sqrt(x)\nx(0) = 1"), 2.0)
-  expect is_close(stop_time("x' = sqrt(((t - 1) * (t - 2))^2)\nx(0) = 0"), 1.0)
+  expect is_close(fly("x' = -sqrt(x)\nx(0) = 1", 5.0).stop_time(), 2.0)
+  expect is_close(fly("x' = sqrt(((t - 1) * (t - 2))^2)\nx(0) = 0", 5.0).stop_time(), 1.0)
 }
 
 test "time doesn't creep on once the state is too near a singular point to move" {
   end = (pi / 2.6).ln()
-  expect is_close(stop_time("x' = -x * ln(cos(y))\ny' = y\nx(0) = 0.7\ny(0) = 1.3"), end)
-  expect is_close(stop_time("x' = ln(y)^-2\ny' = -y\nx(0) = 0.7\ny(0) = 1.3"), 1.3.ln())
-  expect is_close(stop_time("x' = sqrt(y - 1e6)\ny' = -1\nx(0) = 0\ny(0) = 1e6 + 1"), 1.0, 1e-8)
+  expect is_close(fly("x' = -x * ln(cos(y))\ny' = y\nx(0) = 0.7\ny(0) = 1.3", 5.0).stop_time(), end)
+  expect is_close(fly("x' = ln(y)^-2\ny' = -y\nx(0) = 0.7\ny(0) = 1.3", 5.0).stop_time(), 1.3.ln())
+  expect is_close(
+    fly("x' = sqrt(y - 1e6)\ny' = -1\nx(0) = 0\ny(0) = 1e6 + 1", 5.0).stop_time(),
+    1.0,
+    1e-8,
+  )
 }
 
 test "an overflow that only too long a step would meet doesn't stop the flight" {
-  expect is_close(fly("x' = 1 - exp(1000 * (x - 1))\nx(0) = 0", 2.0).state[0], 1.0)
+  expect is_close(arrive("x' = 1 - exp(1000 * (x - 1))\nx(0) = 0", 2.0).state[0], 1.0)
 }
 
 test "a slow decay isn't stopped for an overflow that it never nears" {
-  arrival = fly("x' = -x^2\nx(0) = 1", 1e15, Accuracy { order: 60, tolerance: 1e-16 })
+  arrival = arrive("x' = -x^2\nx(0) = 1", 1e15, Accuracy { order: 60, tolerance: 1e-16 })
   expect is_close(arrival.state[0], 1e-15)
 }
 
@@ -199,12 +197,12 @@ test "a flight with nothing in its way gets to its end, however far that is" (
   decades: Decades,
 ) {
   (end, accuracy) = (10.0.powi(decades), Accuracy { order: u32(order), tolerance: 1e-16 })
-  arrival = fly("x' = -x * (x / 1e30)^{power} / {power}\nx(0) = 1e30", end, accuracy)
+  arrival = arrive("x' = -x * (x / 1e30)^{power} / {power}\nx(0) = 1e30", end, accuracy)
   expect is_close(arrival.state[0], 1e30 * (1.0 + end).pow(-1.0 / F64(power)), 1e-11)
 }
 
 test "a value that outgrows floats stops the flight" {
-  expect fly("x' = x\nx(0) = 1e300", 100.0) fails Stopped { cause: :obstacle(_), .. }
+  expect arrive("x' = x\nx(0) = 1e300", 100.0) fails Stopped { cause: :obstacle(_), .. }
 }
 
 test "a short burn changes a lunar orbit" {
@@ -221,13 +219,13 @@ test "a short burn changes a lunar orbit" {
     y'(0) = sqrt(mu / 1838)
     """
 
-  state = fly(text, 7200.0).state
+  state = arrive(text, 7200.0).state
   expect state[0].is_near(1919.701724394, 1e-9) and state[2].is_near(-1.021979316, 1e-9)
 }
 
 test "a pulse acts even if it's 0 in floats at both ends of the flight" {
-  expect fly("x' = exp(-(t - 500)^2)\nx(0) = 0", 7200.0).state[0].is_near(1.772453850906, 1e-12)
-  expect fly("x' = exp(-((t - 3000) / 30)^8)\nx(0) = 0", 7200.0).state[0]
+  expect arrive("x' = exp(-(t - 500)^2)\nx(0) = 0", 7200.0).state[0].is_near(1.772453850906, 1e-12)
+  expect arrive("x' = exp(-((t - 3000) / 30)^8)\nx(0) = 0", 7200.0).state[0]
     .is_near(56.50456199098, 1e-11)
 }
 
@@ -260,55 +258,42 @@ fn Shape.area(self) -> F64 {
   }
 }
 
-type Middle = Int where 300 <= it <= 6900
-type WidthPower = Int where -4 <= it <= 1
-type StrengthPower = Int where -40 <= it <= 40
-
-// A pulse in a flight between t = 0 and t = 7200. If it goes by the state, it depends on s, which
-// keeps pace with the time.
-data Pulse {
-  shape: Shape,
-  middle: Middle,
-  width_power: WidthPower,
-  strength_power: StrengthPower,
-  goes_by_state: Bool,
-  is_backward: Bool,
-}
+// A pulse in a flight between t = 0 and t = 7200.
+data Pulse { shape: Shape, placing: Placing, strength_power: StrengthPower }
 
 fn Pulse.start(self) -> F64 {
-  if @is_backward { 7200.0 } else { 0.0 }
+  if @placing.is_backward { 7200.0 } else { 0.0 }
 }
 
 fn Pulse.end(self) -> F64 { 7200.0 - @start() }
-fn Pulse.width(self) -> F64 { 10.0.powi(@width_power) }
+fn Pulse.middle(self) -> F64 { 300.0 + F64(@placing.place) }
 
 // How much the pulse adds to a variable whose rate it is.
 fn Pulse.effect(self) -> F64 {
-  (@shape.area() * @width() * 10.0.powi(@strength_power)).copysign(@end() - @start())
+  @shape.area() * @placing.width() * 10.0.powi(@strength_power) * @placing.sign()
 }
 
 // The relative error to expect. The time is exact, but the state is rounded at each step.
 fn Pulse.tolerance(self) -> F64 {
-  1e-13 + (if @goes_by_state { 50.0 * F64.epsilon() * F64(@middle) / @width() } else { 0.0 })
+  state_error = 50.0 * F64.epsilon() * @middle() / @placing.width()
+  1e-13 + (if @placing.goes_by_state { state_error } else { 0.0 })
 }
 
 // The lines of a model that define s and `pulse`.
 fn Pulse.definition(self) -> Text {
-  "s' = 1\ns({@start()}) = {@start()}\n"
-    + "u = ({if @goes_by_state { "s" } else { "t" }} - {@middle}) / 1e{@width_power}\n"
-    + "pulse = 1e{@strength_power} * {@shape.formula}\n"
+  @placing.definition(@start(), @middle()) + "pulse = 1e{@strength_power} * {@shape.formula}\n"
 }
 
 test "any pulse has its whole effect, however brief or weak" (pulse: Pulse, starts_at_0: Bool) {
   first = if starts_at_0 { 0.0 } else { pulse.effect() }
-  x = fly("{pulse.definition()}x' = pulse\nx({pulse.start()}) = {first}", pulse.end()).state[1]
+  x = arrive("{pulse.definition()}x' = pulse\nx({pulse.start()}) = {first}", pulse.end()).state[1]
   expect is_close((x - first) / pulse.effect(), 1.0, pulse.tolerance())
 }
 
 test "any pulse is felt beside other forces" (pulse: Pulse) {
   (start, end) = (pulse.start(), pulse.end())
   rate = "pulse / {pulse.effect()} + cos(t / 100) / 100"
-  x = fly("{pulse.definition()}x' = {rate}\nx({start}) = sin({start} / 100)", end).state[1]
+  x = arrive("{pulse.definition()}x' = {rate}\nx({start}) = sin({start} / 100)", end).state[1]
   expect is_close(x - (end / 100.0).sin(), 1.0, pulse.tolerance())
 }
 
@@ -326,16 +311,17 @@ test "any pulse that drains a variable stops the flight" (pulse: Pulse, singular
 
   // Between two peaks m goes as u^3, so an error in m moves that point much further.
   widths = if pulse.shape is :two_peaks { pulse.tolerance().cbrt() } else { pulse.tolerance() }
-  expect stop_time(text, pulse.end()).is_near(F64(pulse.middle), 1e-11 + widths * pulse.width())
+  stop = fly(text, pulse.end()).stop_time()
+  expect stop.is_near(pulse.middle(), 1e-11 + widths * pulse.placing.width())
 }
 
 test "a pulse can be made of whole powers alone" {
   // Each of these is 0 at both ends, and so are its first 20 derivatives at the start.
-  expect is_close(fly("x' = 1e36 * t^30 * (0.1 - t)^2\nx(0) = 0", 0.1).state[0], 2e3 / 32736.0)
+  expect is_close(arrive("x' = 1e36 * t^30 * (0.1 - t)^2\nx(0) = 0", 0.1).state[0], 2e3 / 32736.0)
 
   var area = pi
   for n in 1..=5000 { area *= 1.0 - 0.5 / F64(n) }
-  expect is_close(fly("x' = sin(t)^10000\nx(0) = 0", 3.0 * pi).state[0], 3.0 * area, 1e-12)
+  expect is_close(arrive("x' = sin(t)^10000\nx(0) = 0", 3.0 * pi).state[0], 3.0 * area, 1e-12)
 }
 
 test "a pulse is felt at any order and tolerance" {
@@ -344,14 +330,14 @@ test "a pulse is felt at any order and tolerance" {
 
   shape = each(Shape.all)
   text = "u = t - 500\nx' = {shape.formula} / {shape.area()}\nx(0) = 1"
-  arrival = fly(text, 7200.0, Accuracy { order, tolerance })
+  arrival = arrive(text, 7200.0, Accuracy { order, tolerance })
   expect is_close(arrival.state[0], 2.0, 1e-13 + tolerance * F64(arrival.steps))
 }
 
 test "a pulse is felt from a flank where only the higher coefficients have underflowed" {
   hundredths = each(2460..2480)
   text = "x' = exp(-100 - (t / 8)^2)\nx({-8 * hundredths} / 100) = 0"
-  arrival = fly(text, each(1e7, 1e8, 1e9, 1e10), Accuracy { order: 40, tolerance: 1e-16 })
+  arrival = arrive(text, each(1e7, 1e8, 1e9, 1e10), Accuracy { order: 40, tolerance: 1e-16 })
   expect is_close(arrival.state[0] / (8.0 * Shape.faint.area()), 1.0)
 }
 
@@ -362,26 +348,27 @@ test "a weak pulse keeps its edge, even from the middle of its flat top" {
     ("u / (1 + u^24)", (pi / 24.0) / (pi / 12.0).sin()),
   )
 
-  arrival = fly("u = 5 * t\nx' = 5e-30 * {formula}\nx(0) = 0", 100.0)
+  arrival = arrive("u = 5 * t\nx' = 5e-30 * {formula}\nx(0) = 0", 100.0)
   expect is_close(arrival.state[0] * 1e30, area)
 }
 
 test "a pulse that only touches a singular point stops the flight, however little it matters" {
   text = "x' = 1e-40 * sqrt(1 - 2 * exp(-(t - 500)^2))\nx(0) = 1"
-  expect is_close(stop_time(text, 7200.0), 500.0 - 2.0.ln().sqrt())
+  expect is_close(fly(text, 7200.0).stop_time(), 500.0 - 2.0.ln().sqrt())
 }
 
 test "a long coast around a pulse is cheap" {
-  arrival = fly("x' = exp(-(t - 500)^2)\nx(-1e12) = 1", 1e12)
+  arrival = arrive("x' = exp(-(t - 500)^2)\nx(-1e12) = 1", 1e12)
   expect is_close(arrival.state[0], 1.0 + pi.sqrt()) and arrival.steps < 200
 
   // Here x and y swing widely, but r stays well away from the pulse.
   circle = orbit("0") + "\nz(0) = 0\nz' = "
-  expect fly(circle + "exp(-((r - 1.001) / 1e-6)^2)", 100.0).steps == fly(circle + "0", 100.0).steps
+  expect arrive(circle + "exp(-((r - 1.001) / 1e-6)^2)", 100.0).steps
+    == arrive(circle + "0", 100.0).steps
 }
 
 test "a flat start is soon passed, even if its steps have to move a large variable" {
-  arrival = fly("x' = 31 * (s - 1e9)^30\ns' = 1\nx(0) = 0\ns(0) = 1e9", 1.0)
+  arrival = arrive("x' = 31 * (s - 1e9)^30\ns' = 1\nx(0) = 0\ns(0) = 1e9", 1.0)
   expect arrival.steps < 200 and is_close(arrival.state[0], 1.0, 1e-4)
 }
 
@@ -390,7 +377,7 @@ test "a flat force of a large variable doesn't hold that variable still" {
     each(("u^20 / (1 + t)", "1e9", 0.024375777384517367), ("31 * u^30", "1e9 + 1e-7", 1.0))
 
   text = "u = s - 1e9\nx' = {rate}\ns' = 1\nx(0) = 0\ns(0) = {start}"
-  expect is_close(fly(text, 1.0, max_steps: 1000).state[0] / area, 1.0, 1e-4)
+  expect is_close(arrive(text, 1.0, max_steps: 1000).state[0] / area, 1.0, 1e-4)
 }
 
 // A force that starts as flatly as a power of u. That power goes in place of the #.
@@ -416,8 +403,8 @@ test "a flat force is flown alike wherever its variable starts" (
   place = 10.0.powi(place_power)
   start = place * (1.0 + F64(floats_away) * F64.epsilon())
   equation = "x' = {force.formula.replace("#", "{flatness}")}\nx(0) = 0\n"
-  by_time = fly("u = t\n{equation}", 1.0)
-  by_state = fly("u = s - {place}\n{equation}s' = 1\ns(0) = {start}", 1.0, max_steps: 1000)
+  by_time = arrive("u = t\n{equation}", 1.0)
+  by_state = arrive("u = s - {place}\n{equation}s' = 1\ns(0) = {start}", 1.0, max_steps: 1000)
 
   // Each step rounds s, and the power magnifies that.
   tolerance = 50.0 * F64(flatness) * place * F64.epsilon()
@@ -437,24 +424,25 @@ test "a pulse that rounding would spoil stops the flight" {
   )
 
   text = "u = (s - 1000000.3) / {width}\nx' = {formula}\ns' = 1\nx(0) = 0\ns(0) = 1e6"
-  expect fly(text, 1.0) fails Stopped {
+  expect arrive(text, 1.0) fails Stopped {
     cause: :obstacle(Obstacle { line: 2, kind: :too_brief }),
     ..,
   }
 }
 
 test "a flight that starts inside such a pulse stops too" {
-  expect stop_time("x' = exp(-((s - 3000) / 1e-14)^2)\ns' = 1\nx(0) = 0\ns(0) = 3000") < 1e-12
+  expect fly("x' = exp(-((s - 3000) / 1e-14)^2)\ns' = 1\nx(0) = 0\ns(0) = 3000", 5.0).stop_time()
+    < 1e-12
 }
 
 test "a narrow pulse is flown if each step reaches the state exactly" {
   text = "x' = 1e9 * exp(-((s - 3000) / 1e-9)^2)\ns' = 2\nx(0) = 0\ns(0) = 0"
-  expect is_close(fly(text, 7200.0).state[0], pi.sqrt() / 2.0)
+  expect is_close(arrive(text, 7200.0).state[0], pi.sqrt() / 2.0)
 }
 
 test "rounding in a large angle isn't taken for a pulse" {
   (rate, mean) = each(("exp(sin(a))", 1.2660658777520082), ("1 / (2 + cos(a))", 1.0 / 3.0.sqrt()))
-  arrival = fly("a = 2 * pi * t\nx' = {rate}\nx(1e9) = 0", 1e9 + 10.0)
+  arrival = arrive("a = 2 * pi * t\nx' = {rate}\nx(1e9) = 0", 1e9 + 10.0)
   expect is_close(arrival.state[0], 10.0 * mean, 1e-5)
 }
 
@@ -474,7 +462,7 @@ test "a pulse of any width is flown well, or the flight stops at it" (
   text = "u = ({if goes_by_state { "s - 701.1" } else { "t - 1000.1" }}) / {width}\n"
     + "x' = {shape.formula}\ns' = 0.7\nx({start}) = 0\ns({start}) = 0.7 * {start} + 1.03"
 
-  arrival = fly(text, end) catch Stopped(stopped) {
+  arrival = arrive(text, end) catch Stopped(stopped) {
     expect fineness > (if goes_by_state { 6 } else { 11 })
 
     // 2^(-u^2) shows in floats from 33 widths away, which s covers in 47 widths of time.
@@ -508,9 +496,9 @@ test "a pulse in the state has the effect that it has in the time, or the flight
   width = 1.0.ldexp(20 - fineness * 10 / 3)
   end = if is_backward { -200.0 } else { 200.0 }
   equation = "x' = {each(peaks)}\nx(0) = 0\n"
-  by_time = fly("u = t - {end / 2.0}\n{equation}", end)
+  by_time = arrive("u = t - {end / 2.0}\n{equation}", end)
   text = "u = (s - 1e6) / {width}\n{equation}s' = {width}\ns(0) = 1e6 - {end / 2.0} * {width}"
-  by_state = fly(text, end) catch Stopped(_) {
+  by_state = arrive(text, end) catch Stopped(_) {
     expect fineness > 8
     return
   }
@@ -520,7 +508,7 @@ test "a pulse in the state has the effect that it has in the time, or the flight
 
 test "a slow decay has nine right digits, or stops" {
   end = each(1e60, 1e100)
-  arrival = fly("x' = -x^2\nx(0) = 1", end) catch Stopped(_) { return }
+  arrival = arrive("x' = -x^2\nx(0) = 1", end) catch Stopped(_) { return }
   expect is_close(arrival.state[0] * end, 1.0, 1e-9)
 }
 
@@ -546,7 +534,7 @@ test "a value above 1e-100 has nine right digits, unless it's so slow that the f
   (size, time) = (10.0.powi(-size_power), 10.0.powi(time_power))
   text = "k = 1e-{part_power}\na = x / {size}\np = k * a\ns = t / {time}\n"
     + "x' = ({rate}) * {size} / {time}\nx(0) = {size}"
-  arrival = fly(text, time) catch Stopped(_) {
+  arrival = arrive(text, time) catch Stopped(_) {
     expect size_power + 5 * part_power + 3 * time_power > 280
     return
   }
@@ -557,7 +545,7 @@ test "a value above 1e-100 has nine right digits, unless it's so slow that the f
 test "a decay by any power has nine right digits or stops, however far it goes" {
   set_time_limit(120s)
   (power, end) = (each(1, 2, 4), each(1e40, 1e75, 1e300))
-  arrival = fly(
+  arrival = arrive(
     "x' = -x^{power + 1} / {power}\nx(0) = 1",
     end,
     max_steps: 500_000,
@@ -570,5 +558,5 @@ test "a decay by any power has nine right digits or stops, however far it goes" 
 }
 
 test "a quick decay is flown on below the least float" {
-  expect fly("x' = -x\nx(0) = 1", 800.0).state[0].abs() < 1e-100
+  expect arrive("x' = -x\nx(0) = 1", 800.0).state[0].abs() < 1e-100
 }

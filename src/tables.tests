@@ -9,7 +9,15 @@ pub data Row { time: F64, state: List<F64>, note: Text }
 // `failure` is the message of a flight that couldn't go on.
 pub data Table { rows: List<Row> = [], last_line: Text = "", failure: Text? = none }
 
-const usual = Accuracy { order: 20, tolerance: 1e-16 }
+pub const usual = Accuracy { order: 20, tolerance: 1e-16 }
+
+pub const clock = "x' = 1\nx(0) = 0\n"
+pub const spring = "x'' = -x\nx(0) = 0\nx'(0) = 1\n"
+
+pub type Tenths = Int where 1 <= it <= 99
+
+// The power of 10 that parts an event from the trouble beyond it.
+pub type GapPower = Int where -11 <= it <= 0
 
 pub fn fly(text: Str, end: F64, interval: Constant? = none, accuracy: Accuracy = usual) -> Table {
   table_of(text, Itinerary { end, interval, accuracy })

@@ -2,7 +2,7 @@
 import math { pi }
 import ./accuracy { Accuracy }
 import ./model
-import ./tables { Table, fly, fly_fixed }
+import ./tables { GapPower, Table, Tenths, clock, fly, fly_fixed, spring }
 
 // Returns the times of a flight's events, and expects it to end well.
 fn times(text: Str, end: F64) -> List<F64> {
@@ -15,9 +15,6 @@ fn are_near(got: [F64], expected: [F64], tolerance: F64) -> Bool {
   got.size == expected.size
     and List.filled_by(got.size, at => (got[at] - expected[at]).abs()).all(gap => gap <= tolerance)
 }
-
-const clock = "x' = 1\nx(0) = 0\n"
-const spring = "x'' = -x\nx(0) = 0\nx'(0) = 1\n"
 
 type Level = Int where -99 <= it <= 99
 
@@ -153,8 +150,6 @@ test "a time is told from the next float" {
     == "a, b"
 }
 
-type Tenths = Int where 1 <= it <= 99
-
 test "events at the same time come in the order of their lines, however they round" (
   speed: Tenths,
   time: Tenths,
@@ -223,8 +218,6 @@ test "an orbit that's underground for 13 seconds hits the ground" {
   expect flown.events()[0].time.is_near(3385.541838, 1e-6)
 }
 
-type GapPower = Int where -11 <= it <= 0
-
 test "nothing beyond a stop, or that a set averts, prints a row or fails" (gap_power: GapPower) {
   // Each of these goes wrong where d reaches 0, just after t = 1.
   trouble = each(
@@ -243,10 +236,12 @@ test "nothing beyond a stop, or that a set averts, prints a row or fails" (gap_p
   expect flown.rows.last()?.time == if action == "stop" { 1.0 } else { 5.0 }
 }
 
-test "a pulse before an event is felt, however far off the flight's end is" (decades: Tenths) {
+type Decades = Int where 0 <= it <= 98
+
+test "a pulse before an event is felt, however far off the flight's end is" (decades: Decades) {
   text = "x' = t^3 + 1000 * exp(-((t - 1) / 0.01)^2)\nx(0) = 0\n"
     + "event e when x rises to 10\nevent f when t rises to 2 stop"
-  flown = fly(text, 3.0 * 10.0.powi(decades - 1))
+  flown = fly(text, 3.0 * 10.0.powi(decades))
   expect flown.notes() == "e, f" and flown.events()[0].time.is_near(1.00088917822611, 1e-13)
   expect flown.events()[1].state[0].is_near(4.0 + 10.0 * pi.sqrt(), 1e-12)
 }
@@ -371,10 +366,11 @@ test "a craft that's left on B by its own event flies on" (tenths: Tenths) {
   expect flown.failure is none and flown.notes() == "before e, after e"
 }
 
+type StepLength = Int where 1 <= it <= 99  // Each test gives the unit.
 type LowOrder = Int where 2 <= it <= 6
 
 test "with a fixed step, each crossing is found once, even on a step's end" (
-  step: Tenths,
+  step: StepLength,
   order: LowOrder,
   is_backward: Bool,
 ) {
@@ -389,7 +385,7 @@ test "with a fixed step, each crossing is found once, even on a step's end" (
   expect flown.failure is none and are_near(flown.events().map(row => row.time), expected, 1e-13)
 }
 
-test "with a fixed step, a plain event changes no other row" (step: Tenths, order: LowOrder) {
+test "with a fixed step, a plain event changes no other row" (step: StepLength, order: LowOrder) {
   text = "x'' = -sin(x)\nx(0) = 0\nx'(0) = 1\n"
   flown = fly_fixed("{text}event e when sin(9 * x) crosses t / 30", 9.0, "{step} / 100", order)
   plain = fly_fixed(text, 9.0, "{step} / 100", order)
@@ -410,7 +406,7 @@ test "reaching B at the end counts, though the last fixed step is a sliver" {
 
 test "a ball never falls through its floor with a fixed step" (
   percent: Restitution,
-  step: Tenths,
+  step: StepLength,
   order: LowOrder,
 ) {
   (floor, drag) = (each(0.0, 1738.0), each(0.0, 0.5, 3.0))
@@ -465,6 +461,7 @@ test "an orbit of eccentricity 1e-9 shows every apsis of a day" {
   expect are_near(times(text, 86400.0), List.filled_by(24, k => F64(k + 1) * half_turn), 0.01)
 }
 
+type Scale = Int where 1 <= it <= 99
 type Turns = Int where 1 <= it <= 30
 type Digits = Int where 9 <= it <= 16
 
@@ -485,7 +482,7 @@ fn Stepping.fly(self, text: Str, turns: Int, radian: F64) -> Table {
 test "a flight's own error makes no event, however long it adds up" (
   stepping: Stepping,
   turns: Turns,
-  size: Tenths,
+  size: Scale,
 ) {
   // In truth each of these stays on B, touches it or only nears it.
   circle = lunar_ellipse("1000 + 10 * c", "a")
@@ -508,7 +505,7 @@ test "a flight's own error makes no event, however long it adds up" (
 test "a burn that leaves a circle isn't repeated, whatever came before" (
   stepping: Stepping,
   turns: Turns,
-  size: Tenths,
+  size: Scale,
 ) {
   // The burn is at the first highest point after the wait, and a later one ends the circle.
   text = lunar_ellipse("1838", "1838 + 10 * {size}")
