@@ -16,6 +16,10 @@ pub const spring = "x'' = -x\nx(0) = 0\nx'(0) = 1\n"
 
 pub type Tenths = Int where 1 <= it <= 99
 
+// A fixed step, in a unit that each test gives, and an order that shows its error.
+pub type StepLength = Int where 1 <= it <= 99
+pub type LowOrder = Int where 2 <= it <= 6
+
 // The power of 10 that parts an event from the trouble beyond it.
 pub type GapPower = Int where -11 <= it <= 0
 
@@ -55,4 +59,16 @@ pub fn Table.notes(self) -> Text { @events().map(row => row.note[..]).join(", ")
 pub fn Table.stop_time(self) -> F64 {
   message = @failure else panic("the flight went on")
   message.trim_prefix("the flight stops at t = ").cut(':').0.to_float() else panic("{message}")
+}
+
+// Returns the times of a flight's events, and expects it to end well.
+pub fn event_times(text: Str, end: F64) -> List<F64> {
+  flown = fly(text, end)
+  expect flown.failure is none
+  flown.events().map(row => row.time)
+}
+
+pub fn are_near(got: [F64], expected: [F64], tolerance: F64) -> Bool {
+  got.size == expected.size
+    and List.filled_by(got.size, at => (got[at] - expected[at]).abs()).all(gap => gap <= tolerance)
 }
