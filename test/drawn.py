@@ -6,11 +6,11 @@ import functools
 import keyword
 import math
 import operator
-import os
 import random
 import re
-import subprocess
 from fractions import Fraction
+
+from program import Flight, load, taylor
 
 MODELS, ORDER = 300, 14
 
@@ -29,12 +29,6 @@ FORMS = [
     "2^sin({a})", "(2 + cos({a}))^sin({b})", "(1e30 * {a} * {b} / 1e30)",
     "(1e-30 * {a} * (1e30 * {b}))",
 ]
-
-
-def taylor(model, command, *options):
-    arguments = [os.environ["PROGRAM"], command, "-", *options]
-    done = subprocess.run(arguments, input=model, text=True, stdout=subprocess.PIPE, check=True)
-    return done.stdout
 
 
 def listed(model, order):
@@ -124,17 +118,12 @@ class Powers(ast.NodeTransformer):
         return ast.Call(ast.Name("program's power", ast.Load()), [node.left, node.right], [])
 
 
-def load(source):
-    routine, tree = {}, ast.fix_missing_locations(Powers().visit(ast.parse(source)))
-    exec(compile(tree, "routine", "exec"), routine)
+def load_with_library(source):
+    tree = ast.fix_missing_locations(Powers().visit(ast.parse(source)))
+    routine = load(compile(tree, "routine", "exec"))
     assert all(routine[name] is getattr(math, name) for name in ["sin", "cos", "exp", "log"])
     routine.update(LIBRARY)
     return routine
-
-
-def rows_of(table):
-    lines = [line for line in table.splitlines() if not line.startswith("#")]
-    return [[float(cell) for cell in line.split()] for line in lines]
 
 
 # The routine takes the same fixed steps by itself, at any order, and has to give every row.
@@ -145,21 +134,20 @@ def check_fixed_steps(model, routine, end, order):
     for time in [float(Fraction(model.start_time) + k * step) for k in [1, 2]] + [end]:
         last_time, *state = rows[-1]
         rows.append([time, *routine["step"](last_time, state, time - last_time, order)])
-    assert rows_of(taylor(model.text, "fly", *options)) == rows
+    assert Flight(model.text, *options).rows == rows
 
 
 def check(model, direction, fixed_order):
     end = model.start_time + direction / 16
-    printed = taylor(model.text, "fly", f"--until={end}", "--order", str(ORDER))
-    source, table = printed.split("\n\n# The flight from")
+    flight = Flight(model.text, f"--until={end}", "--order", str(ORDER))
+    source, rows = flight.source, flight.rows
     assert source == taylor(model.text, "routine")
-    routine = load(source)
+    routine = load_with_library(source)
 
     series = listed(model.text, ORDER)
     computed = routine["coefficients"](model.start_time, model.start, ORDER)
     assert [[terms[k] for k in range(ORDER + 1)] for terms in computed] == series
 
-    rows = rows_of(table.partition("\n")[2])
     assert rows[0] == [model.start_time, *model.start] and rows[-1][0] == end
     for before, after in list(zip(rows, rows[1:]))[:3]:
         assert routine["step"](before[0], before[1:], after[0] - before[0], ORDER) == after[1:]

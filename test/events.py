@@ -1,29 +1,9 @@
 #!/usr/bin/env python3
 # Checks events against the printed routine, and gives the built program large flights with events.
 import math
-import os
 import random
-import subprocess
 
-
-def fly(model, *options, exit_code=0):
-    arguments = [os.environ["PROGRAM"], "fly", "-", *options]
-    done = subprocess.run(arguments, input=model, text=True, capture_output=True)
-    assert done.returncode == exit_code, (model, done.stderr)
-    source, table = done.stdout.split("# The flight from")
-    lines = [line.partition("  # ") for line in table.splitlines()[1:] if not line.startswith("#")]
-    return source, [([float(cell) for cell in cells.split()], note) for cells, _, note in lines]
-
-
-def load(source):
-    routine = {}
-    exec(source, routine)
-    return routine
-
-
-def times(rows, name):
-    return [row[0] for row, note in rows if note == name]
-
+from program import Flight, load
 
 # Drawn conditions on a circle, whose state is known at any time. Wherever Python sees a condition
 # change sign there has to be an odd number of events, and elsewhere an even number.
@@ -46,13 +26,13 @@ for seed in range(300):
     left, right, end = expression(draw, 3), expression(draw, 1), draw.choice([6, -6])
     model = f"x' = -y\ny' = x\nx(0) = 1\ny(0) = 0\nuntil {end}\n"
     model += f"event up when {left} rises to {right}\nevent down when {left} falls to {right}"
-    source, rows = fly(model)
+    flight = Flight(model)
     code = compile(f"{left} - {right}".replace("^", "**").replace("ln", "log"), "A - B", "eval")
 
     def difference(t):
         return eval(code, vars(math).copy(), {"t": t, "x": math.cos(t), "y": math.sin(t)})
 
-    ups, downs = times(rows, "up"), times(rows, "down")
+    ups, downs = flight.times("up"), flight.times("down")
     samples = [(t, difference(t)) for t in sorted(end * k / 997 for k in range(998))]
     samples = [(t, value > 0) for t, value in samples if abs(value) > 1e-9]
     for (start, was_above), (stop, is_above) in zip(samples, samples[1:]):
@@ -60,8 +40,8 @@ for seed in range(300):
         assert net == is_above - was_above, (model, start)
 
     # The printed series is that of A - B, and starts at 0 where its event happens.
-    conditions = load(source)["conditions"]
-    for row, note in rows:
+    conditions = load(flight.source)["conditions"]
+    for row, note in zip(flight.rows, flight.notes):
         if note:
             series = conditions(row[0], row[1:], 20)[note]
             later = math.fsum(series[k] * 1e-3**k for k in range(21))
@@ -80,10 +60,10 @@ model = """
     event step when x crosses 0.1 set x' = x' + x' / (r + t), range = -2 - x / (3 + x'^2)
     until 30
 """
-source, rows = fly(model)
-routine = load(source)
-assert len(times(rows, "after step")) > 3
-for (before, _), (after, note) in zip(rows, rows[1:]):
+flight = Flight(model)
+routine = load(flight.source)
+assert len(flight.times("after step")) > 3
+for before, after, note in zip(flight.rows, flight.rows[1:], flight.notes[1:]):
     if note == "after step":
         assert routine["after_step"](before[0], before[1:]) == after[1:], after
     else:
@@ -91,9 +71,9 @@ for (before, _), (after, note) in zip(rows, rows[1:]):
         assert all(abs(a - b) < 1e-14 for a, b in zip(stepped, after[1:])), after
 
 # With a fixed step it gives every row to the last bit, and no multiple of the step is left out.
-_, rows = fly(model, "--step", "0.3", "--order", "3")
-assert len(times(rows, "after step")) > 3 and times(rows, "") == [3 * k / 10 for k in range(101)]
-for (before, _), (after, note) in zip(rows, rows[1:]):
+flight = Flight(model, "--step", "0.3", "--order", "3")
+assert len(flight.times("after step")) > 3 and flight.times("") == [3 * k / 10 for k in range(101)]
+for before, after, note in zip(flight.rows, flight.rows[1:], flight.notes[1:]):
     if note == "after step":
         assert routine["after_step"](before[0], before[1:]) == after[1:], after
     else:
@@ -103,26 +83,26 @@ for (before, _), (after, note) in zip(rows, rows[1:]):
 orbit = "r = sqrt(x^2 + y^2)\nx'' = -x / r^3\ny'' = -y / r^3\n"
 orbit += "x(0) = 0.9\nx'(0) = 0\ny(0) = 0\ny'(0) = sqrt(1.1 / 0.9)\n"
 orbit += "event apsis when x*x' + y*y' crosses 0\nevent impact when r falls to 0.8999 stop"
-apsides = times(fly(orbit, "--until", "20000*pi + 1", "--every", "1e9")[1], "apsis")
+apsides = Flight(orbit, "--until", "20000*pi + 1", "--every", "1e9").times("apsis")
 assert len(apsides) == 20000
 assert all(abs(t - (k + 1) * math.pi) < 1e-7 for k, t in enumerate(apsides))
 
 # A ball bounces some ten thousand times before floats can't follow it.
 ball = "h'' = -2\nh(0) = 1739\nh'(0) = 0\nevent e when h falls to 1738 set h' = -0.999 * h'"
-_, rows = fly(ball, "--until", "3000", exit_code=1)
-assert abs(rows[-1][0][0] - 1999) < 0.1 and all(row[1] >= 1738 for row, _ in rows), rows[-1]
+rows = Flight(ball, "--until", "3000", exit_code=1).rows
+assert abs(rows[-1][0] - 1999) < 0.1 and all(row[1] >= 1738 for row in rows), rows[-1]
 
 # A thousand events, written in the opposite order to their times.
 model = "x'' = 0\nx(0) = 0\nx'(0) = 0\nuntil 1001\n"
 model += "\n".join(f"event e{i} when t rises to {i}.1 set x' = x' + 1" for i in range(1000, 0, -1))
-_, rows = fly(model)
-assert [note for _, note in rows[2:-1:2]] == [f"after e{i}" for i in range(1, 1001)]
-assert math.isclose(rows[-1][0][1], 500400, rel_tol=1e-12), rows[-1]
+flight = Flight(model)
+assert flight.notes[2:-1:2] == [f"after e{i}" for i in range(1, 1001)]
+assert math.isclose(flight.rows[-1][1], 500400, rel_tol=1e-12), flight.rows[-1]
 
 # A condition that shares a sum of 10,000 terms with its equation. That's close to sin(t) / t.
 count = 10_000
 terms = " + ".join(f"cos({2 * i + 1}/{2 * count} * t)" for i in range(count))
 model = f"f = {terms}\nx' = f\nx(0) = 0\nuntil 4\nevent e when f falls to 0 stop"
-source, rows = fly(model)
-assert f"Convolutions for each coefficient: {2 * count}." in source
-assert rows[-1][1] == "e" and abs(rows[-1][0][0] - math.pi) < 1e-11, rows[-1]
+flight = Flight(model)
+assert f"Convolutions for each coefficient: {2 * count}." in flight.source
+assert flight.notes[-1] == "e" and abs(flight.rows[-1][0] - math.pi) < 1e-11, flight.rows[-1]

@@ -2,11 +2,11 @@
 # The proof of the exact mode starts after a model is parsed, and ends before its coefficients are
 # printed. This covers both ends. It writes polynomials with few parentheses and with decimals of
 # every form, and compares the printed slope with what Python makes of the same text.
-import os
 import random
 import re
-import subprocess
 from fractions import Fraction
+
+from program import taylor
 
 START = {"t": Fraction(1, 2), "x": Fraction(-7, 5), "y": Fraction(3)}
 
@@ -47,7 +47,6 @@ def value_of(text):
 for seed in range(500):
     rate = total(random.Random(seed), 1)
     model = f"x' = {rate}\ny' = 0\nx(0.5) = -1.4\ny(1/2) = 3"
-    arguments = [os.environ["PROGRAM"], "series", "-", "--exact", "--order", "1"]
-    done = subprocess.run(arguments, input=model, text=True, stdout=subprocess.PIPE)
+    printed = taylor(model, "series", "--exact", "--order", "1")
     expected = ["x[0] = -7/5", f"x[1] = {value_of(rate)}", "y[0] = 3", "y[1] = 0"]
-    assert done.returncode == 0 and done.stdout.splitlines()[1:] == expected, (seed, model)
+    assert printed.splitlines()[1:] == expected, (seed, model)

@@ -1,8 +1,8 @@
 #!/usr/bin/env python3
 # Runs the routine that the built program prints, and compares it with the program's own results.
 import math
-import os
-import subprocess
+
+from program import Flight, load, taylor
 
 # This has every kind of operation, and names that mean something else in Python.
 MODEL = """
@@ -18,11 +18,6 @@ lambda(0.5) = 0.1
 """
 START_TIME, START = 0.5, [1.25, -0.3, -0.7, 0.4, 0.1]
 NAMES = ["x", "x'", "k", "k'", "lambda"]
-
-
-def taylor(command, *options):
-    arguments = [os.environ["PROGRAM"], command, "-", *options]
-    return subprocess.run(arguments, input=MODEL, text=True, stdout=subprocess.PIPE, check=True).stdout
 
 
 def expect_near(got, expected, tolerance):
@@ -52,11 +47,11 @@ def runge_kutta(duration, steps):
     return state
 
 
-routine = {}
-exec(taylor("routine"), routine)
+routine = load(taylor(MODEL, "routine"))
 
 # The printed recurrences give the program's coefficients.
-listed = dict(line.split(" = ") for line in taylor("series", "--order", "15").splitlines()[1:])
+lines = taylor(MODEL, "series", "--order", "15").splitlines()
+listed = dict(line.split(" = ") for line in lines[1:])
 for name, series in zip(NAMES, routine["coefficients"](START_TIME, START, 15)):
     expect_near([series[k] for k in range(16)], [float(listed[f"{name}[{k}]"]) for k in range(16)], 1e-13)
 
@@ -64,8 +59,7 @@ for name, series in zip(NAMES, routine["coefficients"](START_TIME, START, 15)):
 expect_near(routine["step"](START_TIME, START, 0.25, 30), runge_kutta(0.25, 1000), 1e-13)
 
 # Taking the flight's steps with the printed routine gives the flight's rows.
-table = taylor("fly", "--no-routine", "--until", "8").splitlines()
-rows = [[float(cell) for cell in line.split()] for line in table if not line.startswith("#")]
+rows = Flight(MODEL, "--no-routine", "--until", "8").rows
 assert len(rows) > 10 and rows[0] == [START_TIME, *START] and rows[-1][0] == 8
 for before, after in zip(rows, rows[1:]):
     expect_near(routine["step"](before[0], before[1:], after[0] - before[0], 20), after[1:], 1e-14)
