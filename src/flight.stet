@@ -1,4 +1,20 @@
-// Flies a model from its start to its end. `Flight.run` is the only loop over a flight's steps.
+// Flies a model from its start to its end. `Flight.run` is the only loop over a flight's steps, and
+// it tells its caller of its Progress, which report.stet prints. Each step goes through these:
+//
+// 1. Its end is found.
+//    - The Stepper (step.stet) chooses one that keeps to the tolerance and hides no pulse, or
+//    - with --step, the Schedule (schedule.stet) gives the next fixed one.
+// 2. A fixed step can't be shortened, so the PathCheck (path_check.stet) follows it a piece at a
+//    time, and stops the flight at a singular point. It asks two others:
+//    - The PulseCheck (pulse_check.stet) says whether the step has missed a pulse.
+//    - The Reference (reference.stet) flies the accurate solution alongside, and says whether that
+//      has ended. If so, it rehearses the flight to see whether an event comes first.
+// 3. The Watch (watch.stet) goes as far as the step is safe, and has its events happen.
+//    - Crossings (crossing.stet) finds them, allowing for the flight's own error (doubt.stet).
+//    - Bounces (bounce.stet) stops the flight if a `set` would let a ball through its floor.
+// 4. The flight goes on from the step's end, or from the state that a `set` has left.
+//
+// Any of them may fail with Stopped (stopped.stet), which ends the flight.
 import ./accuracy { Accuracy }
 import ./constant { Constant }
 import ./course { Course }
