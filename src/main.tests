@@ -192,6 +192,18 @@ test "a flight's options are checked before anything is printed" with scenarios 
   })
 }
 
+const readme: [u8] = embed "../README.md"
+
+test "the first flight in README.md prints what's shown there" with scenarios {
+  blocks = readme.utf8_lossy().split_text("```").map(block => copy block)
+  (command, some(rest)) = blocks[1].cut_text(" <<'END'\n") else panic("it's given no model")
+  arguments = command.cut_text("\ntmp/taylor ").1 else panic("it doesn't run the command")
+  with_tool(() => {
+    expect run_command(arguments, input: rest.trim_suffix("END\n"))
+      == CommandResult { stdout: blocks[3].trim_start() }
+  })
+}
+
 const lunar_orbit: [u8] = embed "../examples/lunar_orbit.txt"
 const lunar_impact: [u8] = embed "../examples/lunar_impact.txt"
 const arenstorf: [u8] = embed "../examples/arenstorf.txt"
