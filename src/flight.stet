@@ -193,6 +193,9 @@ fn Flight.finish<E>(
   state = step.arrival?.state(routine) else start.state_at(routine, step.end)
   tell(:step_end(step.end, state))
   if step.end == @end { return none }
+
+  // A rehearsal leaves this out, so it can miss an event that only just arrives in a last sliver of
+  // a step. The flight then stops where the solution ends, which is the safe mistake.
   if @checks_fixed_steps and edit @watch is some(watch) {
     watch.note_fixed_step((step.end - start.time).abs())
   }

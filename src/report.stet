@@ -1,4 +1,4 @@
-// The text of the program's results.
+// The text of the program's results. The flight itself is flown by flight.stet.
 import ./accuracy { Accuracy }
 import ./constant { Constant }
 import ./expansion { Expansion }

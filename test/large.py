@@ -45,7 +45,8 @@ assert math.hypot(x - 1, y) < 1e-7, (x, y)
 # Two hundred thousand fixed steps.
 flight = Flight(orbit, "--until", "200*pi", "--step", "pi/1000", "--order", "6")
 _, x, _, y, _ = flight.rows[-1]
-assert math.hypot(x - 1, y) < 1e-9 and flight.last_line == "# Steps: 200000.", (x, y, flight.last_line)
+assert math.hypot(x - 1, y) < 1e-9, (x, y)
+assert flight.last_line == "# Steps: 200000.", flight.last_line
 
 # The solution of x' = x^2 is x(0) / (1 - x(0) * t).
 lines = taylor("x' = x^2\nx(0) = 22/7", "series", "--exact", "--order", "300").splitlines()

@@ -11,7 +11,7 @@ def taylor(model, command, *options, exit_code=0):
     return done.stdout
 
 
-# Runs `fly`. `source` is the printed routine, and each row has a note that's empty but for an event.
+# Runs `fly`. `source` is the printed routine. Each row has a note, which is empty but for an event.
 class Flight:
     def __init__(self, model, *options, exit_code=0):
         printed = taylor(model, "fly", *options, exit_code=exit_code)
